@@ -1,0 +1,50 @@
+// The operator's choices about how carefully to go, and how long she expects each step to take.
+import json { Json }
+import ./forecast { Rate }
+
+pub type Percent = Int where 0 <= it <= 500, "Enter a whole number from 0 to 500."
+pub type Length = Int where 1 <= it <= 360, "Enter whole minutes, from 1 to 360."
+pub type Count = Int where it >= 1, "Enter a whole number, 1 or more."
+
+pub type Step = drain | restart | check
+pub Step is Json
+
+pub data Policy {
+  reserve_percent: Percent = 15,
+  batch_limit: Count = 12,
+  rack_limit: Count = 2,
+  drain_minutes: Length = 3,
+  restart_minutes: Length = 5,
+  check_minutes: Length = 2,
+  warm_minutes: Length = 20,
+}
+
+pub Policy is Json
+
+pub fn Policy.minutes_for(self, step: Step) -> Length {
+  match step {
+    :drain => @drain_minutes
+    :restart => @restart_minutes
+    :check => @check_minutes
+  }
+}
+
+// How long a batch is expected to be out of service.
+pub fn Policy.out_minutes(self) -> Int { @drain_minutes + @restart_minutes + @check_minutes }
+
+// A batch's whole expected duration, which lasts until its servers are warm again.
+pub fn Policy.batch_minutes(self) -> Int {
+  claim result == @drain_minutes + @restart_minutes + @check_minutes + @warm_minutes
+
+  @out_minutes() + @warm_minutes
+}
+
+// The least capacity that covers this traffic and the reserve on top of it.
+pub fn Policy.with_reserve(self, traffic: Rate) -> Int {
+  claim (result - 1) * 100 < traffic * (100 + @reserve_percent) <= result * 100
+
+  (traffic * (100 + @reserve_percent) + 99) / 100
+}
+
+expect Policy {}.batch_minutes() == 30
+expect [0, 100, 101].map(traffic => Policy {}.with_reserve(traffic)) == [0, 115, 117]
