@@ -1,0 +1,125 @@
+// One server's way through a run, and how much of its capacity can be counted on at each point.
+import json { Json }
+import ./forecast { Rate }
+import ./minutes { Minute }
+import ./policy { Length, Step }
+
+pub type Trouble = stuck(Step) | unknown
+pub Trouble is Json
+
+pub type Stage =
+  | waiting
+  | in_batch(Step)
+  | returned(Minute)  // It passed its check during this minute, and has been warming since.
+  | troubled(Trouble)
+  | skipped               // This exception is still serving.
+  | written_off(Trouble)  // This exception is out of service.
+
+pub Stage is Json
+
+// What the operator can say about one server.
+pub type Report = stuck | unknown | requeue | restarted | skip | write_off
+
+pub data Machine { name: Text, rack: Text, capacity: Rate }
+pub Machine is Json
+
+// A restart counts from the moment that it's asked for. If it then hangs, nobody can be sure that
+// it didn't happen, so it's never asked for again.
+pub type Server {
+  pub readonly machine: Machine,
+  pub readonly stage: Stage,
+  pub readonly restarts: Int,
+}
+  claim 0 <= @restarts <= 1
+  claim if @stage is :waiting | :in_batch(:drain) { @restarts == 0 }
+  claim if @stage is :in_batch(:restart) | :in_batch(:check) | :returned(_) { @restarts == 1 }
+
+pub Server is Json
+
+pub fn Server.new(machine: Machine) -> Server { Server { machine, stage: :waiting, restarts: 0 } }
+
+pub fn Server.is_waiting(self) -> Bool { @stage is :waiting }
+pub fn Server.is_in_batch(self) -> Bool { @stage is :in_batch(_) }
+pub fn Server.is_troubled(self) -> Bool { @stage is :troubled(_) }
+pub fn Server.is_restarted(self) -> Bool { @stage is :returned(_) }
+pub fn Server.is_exception(self) -> Bool { @stage is :skipped | :written_off(_) }
+
+// The capacity that can be counted on throughout a minute. Warming is counted from the end of the
+// minute in which the check was passed, so that a part of a minute is never taken for a whole one.
+pub fn Server.credit(self, minute: Minute, warm_minutes: Length) -> Rate {
+  claim result <= @machine.capacity
+  claim if @stage is :waiting | :skipped { result == @machine.capacity }
+  claim if @stage is :in_batch(_) | :troubled(_) | :written_off(_) { result == 0 }
+  claim if @stage is :returned(checked) {
+    result == @machine.capacity * min(max(minute - checked - 1, 0), warm_minutes) / warm_minutes
+  }
+
+  match @stage {
+    :waiting | :skipped => @machine.capacity
+    :returned(checked) if minute > checked + warm_minutes => @machine.capacity
+    :returned(checked) if minute > checked =>
+      @machine.capacity * (minute - checked - 1) / warm_minutes
+    else => 0
+  }
+}
+
+// Every change to a server obeys this. It stays the same machine, its restart is never forgotten,
+// and it only comes to the restart step if it has never been restarted.
+pub spec fn may_become(before: Server, after: Server) -> Bool {
+  after.machine == before.machine
+    and after.restarts >= before.restarts
+    and (after.stage != :in_batch(:restart) or after.stage == before.stage or before.restarts == 0)
+}
+
+pub fn Server.join_batch(edit self) {
+  require @is_waiting()
+  claim may_become(old self, self) and @stage == :in_batch(:drain)
+
+  @stage = :in_batch(:drain)
+}
+
+// Moves on to the next step. A server that isn't in the batch stays as it is.
+pub fn Server.finish_step(edit self, now: Minute) {
+  claim may_become(old self, self)
+  claim old @is_in_batch() or self == old self
+
+  match @stage {
+    :in_batch(:drain) => {
+      @stage = :in_batch(:restart)
+      @restarts += 1
+    }
+    :in_batch(:restart) => @stage = :in_batch(:check)
+    :in_batch(:check) => @stage = :returned(now)
+    else => {}
+  }
+}
+
+// Gives none for a report that makes no sense at this stage.
+fn Server.stage_after(self, report: Report, now: Minute) -> Stage? {
+  match (report, @stage) {
+    (:stuck, :in_batch(step)) => :troubled(:stuck(step))
+    (:stuck, :returned(_)) => :troubled(:stuck(:check))
+    (:unknown, :waiting | :in_batch(_) | :returned(_) | :skipped) => :troubled(:unknown)
+    (:requeue, :in_batch(_) | :troubled(_) | :skipped | :written_off(_)) if @restarts == 0 =>
+      :waiting
+    (:restarted, :troubled(_) | :written_off(_)) => :returned(now)
+    // One that got as far as its check was restarted, so it can only come back by warming up.
+    (:skip, :troubled(:stuck(:check))) => none
+    (:skip, :troubled(:unknown)) if @restarts > 0 => none
+    (:skip, :waiting | :troubled(_)) => :skipped
+    (:write_off, :troubled(trouble)) => :written_off(trouble)
+    else => none
+  }
+}
+
+pub fn Server.accepts(self, report: Report) -> Bool { @stage_after(report, 0) is not none }
+
+pub fn Server.hear(edit self, report: Report, now: Minute) -> ignorable Bool {
+  claim may_become(old self, self)
+  claim if result { not @is_in_batch() } else { self == old self }
+  claim if result and report == :unknown { @stage == :troubled(:unknown) }
+
+  @stage = @stage_after(report, now) else return false
+  if report == :restarted { @restarts = 1 }
+  true
+}
