@@ -56,9 +56,10 @@ pub fn Server.credit(self, minute: Minute, warm_minutes: Length) -> Rate {
 
   match @stage {
     :waiting | :skipped => @machine.capacity
-    :returned(checked) if minute > checked + warm_minutes => @machine.capacity
-    :returned(checked) if minute > checked =>
-      @machine.capacity * (minute - checked - 1) / warm_minutes
+    :returned(checked) => {
+      warmed = minute.saturating_sub(checked).clamp(1, warm_minutes + 1) - 1
+      @machine.capacity * warmed / warm_minutes
+    }
     else => 0
   }
 }

@@ -1,0 +1,128 @@
+// Chooses the next batch.
+import ./minutes { Minute }
+import ./run { Run }
+import ./server { Server }
+
+// What the servers outside a batch can be counted on for.
+pub spec fn remaining(run: Run, batch: [Size], minute: Minute) -> Int {
+  range_list(0, run.servers.size).sum(i => {
+    if batch.has(i) { 0 } else { run.servers[i].credit(minute, run.policy.warm_minutes) }
+  })
+}
+
+spec fn is_spread_out(run: Run, batch: [Size]) -> Bool {
+  every rack: Text {
+    batch.count(i => i < run.servers.size and run.servers[i].machine.rack == rack)
+      <= run.policy.rack_limit
+  }
+}
+
+// The most capacity that could go now, and stay away for a batch's whole expected duration.
+pub fn room(run: Run, now: Minute) -> Int {
+  claim every minute in now..=now + run.policy.batch_minutes() { result <= run.spare_at(minute) }
+  claim any minute in now..=now + run.policy.batch_minutes() { result == run.spare_at(minute) }
+
+  var least = run.spare_at(now)
+  for minute in now + 1..=now + run.policy.batch_minutes() {
+    least = min(least, run.spare_at(minute))
+  }
+
+  least
+}
+
+// The positions of the servers to restart next. It's empty if none can safely go.
+pub fn next_batch(run: Run, now: Minute) -> List<Size> {
+  // The batch itself gets no credit here, so the rule holds even if none of it comes back.
+  claim result.is_empty() or every minute in now..=now + run.policy.batch_minutes() {
+    remaining(run, result, minute) * 100
+      >= run.forecast.at(minute) * (100 + run.policy.reserve_percent)
+  }
+
+  claim every i in result { i < run.servers.size and run.servers[i].restarts == 0 }
+  claim result.size <= run.policy.batch_limit
+  claim is_spread_out(run, result)
+
+  // There's no needless pause: with no batch out, any one server that could go gets an offer.
+  claim if result.is_empty() and run.step() is none {
+    every server in run.servers {
+      not server.is_waiting() or server.machine.capacity > room(run, now)
+    }
+  }
+
+  var batch = List<Size>()
+  if run.step() is not none { return batch }
+  var left = room(run, now)
+  proof nothing_taken(run)
+  order = queue(run.servers)
+  for tried, position in order {
+    invariant every minute in now..=now + run.policy.batch_minutes() {
+      remaining(run, batch, minute) >= run.needed_at(minute) + left
+    }
+
+    invariant batch.is_empty() or left >= 0
+    invariant is_spread_out(run, batch)
+    invariant if batch.is_empty() {
+      left == room(run, now)
+        and every i in order[..tried] { run.servers[i].machine.capacity > left }
+    }
+
+    machine = run.servers[position].machine
+    if batch.size == run.policy.batch_limit { break }
+    neighbors = batch.count(other => run.servers[other].machine.rack == machine.rack)
+    if machine.capacity <= left and neighbors < run.policy.rack_limit {
+      prove every minute: Minute {
+        remaining(run, batch + [position], minute)
+          >= remaining(run, batch, minute) - machine.capacity
+      } by {
+        one_more_taken(run, batch, position, minute)
+      }
+
+      batch.push(position)
+      left -= machine.capacity
+    }
+  }
+
+  batch
+}
+
+// The waiting servers, in the order to try them. The racks with the most left to do come first, or
+// the run would end with a trickle from one rack. In a rack the largest comes first, since small
+// ones are easier to fit in when room is short.
+fn queue(servers: [Server]) -> List<Size> {
+  claim every i in result { i < servers.size and servers[i].is_waiting() }
+  claim every i in 0..servers.size {
+    if servers[i].is_waiting() { result.has(i) }
+  }
+
+  var waiting = List<Size>()
+  for position, server in servers {
+    if server.is_waiting() { waiting.push(position) }
+  }
+
+  waiting.sort_by(position => -servers[position].machine.capacity)
+  backlogs = rack_backlogs(servers, waiting)
+  waiting.sort_by(position => -backlogs[position])
+  waiting
+}
+
+// For each server in `order`, how many from its rack are still to go when its turn comes.
+fn rack_backlogs(servers: [Server], order: [Size]) -> List<Int> {
+  var backlogs = List.filled(servers.size, 0), counts = Map<Text, Int>()
+  for position in reverse order {
+    edit count = counts.get_or_insert(servers[position].machine.rack, 0)
+    count += 1
+    backlogs[position] = count
+  }
+
+  backlogs
+}
+
+proof fn nothing_taken(run: Run) {
+  claim every minute: Minute { remaining(run, [], minute) == run.capacity_at(minute) }
+}
+
+proof fn one_more_taken(run: Run, batch: [Size], position: Size, minute: Minute) {
+  require position < run.servers.size
+  claim remaining(run, batch + [position], minute)
+    >= remaining(run, batch, minute) - run.servers[position].machine.capacity
+}

@@ -1,0 +1,55 @@
+import ./fixtures { ten_servers }
+import ./server { Machine, Report }
+
+test "a batch takes exactly what the reserve leaves" {
+  expect next_batch(ten_servers([(0, 560)]), 0).size == 3
+  expect next_batch(ten_servers([(0, 561)]), 0).size == 2
+}
+
+test "a spike in the last minute of the warm-up holds the batch back" {
+  run = ten_servers([(0, 400), (99, 400), (100, 790), (101, 400)])
+  expect [69, 70, 100, 101].map(now => next_batch(run, now).size) == [5, 0, 0, 5]
+}
+
+test "a peak just after midnight is seen from the evening before" {
+  run = ten_servers([(9, 400), (10, 790), (11, 400)])
+  expect [1419, 1420].map(now => next_batch(run, now).size) == [5, 0]
+}
+
+test "stuck and unknown servers shrink later batches" {
+  var run = ten_servers([(0, 560)])
+  batch = run.begin_batch(0)
+  run.hear(batch[0], each(Report.stuck, Report.unknown), 1)
+  for _ in 0..3 { run.finish_step(10) }
+
+  expect next_batch(run, 100).size == 2
+}
+
+test "batches grow as the last one warms" {
+  var run = ten_servers([(0, 480)])
+  expect run.begin_batch(0).size == 4
+  for _ in 0..3 { run.finish_step(9) }
+
+  expect [14, 15, 20, 29, 30].map(now => next_batch(run, now).size) == [0, 1, 2, 3, 4]
+}
+
+test "nothing is offered while a batch is out" {
+  var run = ten_servers([(0, 0)])
+  run.policy.batch_limit = 2
+  expect run.begin_batch(0).size == 2
+  expect run.begin_batch(1).is_empty() and run.step_began == 0
+}
+
+test "a batch is spread over the racks" {
+  var run = ten_servers([(0, 0)])
+  run.policy.rack_limit = 1
+  expect next_batch(run, 0) == [0, 2, 4, 6, 8]
+}
+
+test "the fullest rack goes first, and a small server fills the room that's left" {
+  machines: List<(Text, u16)> = [("a", 500), ("b", 100), ("b", 300), ("b", 250), ("c", 50)]
+  servers =
+    machines.map(((rack, capacity)) => Server(Machine { name: "s{capacity}", rack, capacity }))
+  usual = ten_servers([(0, 640)])
+  expect next_batch(Run(servers, usual.forecast, usual.policy), 0) == [2, 1]
+}
