@@ -38,6 +38,21 @@ pub fn Run.needed_at(self, minute: Minute) -> Int { @policy.with_reserve(@foreca
 
 pub fn Run.spare_at(self, minute: Minute) -> Int { @capacity_at(minute) - @needed_at(minute) }
 
+// When the batch should be back in service. A step that's overdue is taken to end now.
+pub fn Run.back_at(self, now: Minute) -> Minute {
+  step = @step() else return now
+  later_steps = Step.all.filter(other => Int(other) > Int(step))
+  max(now, @step_began + @policy.minutes_for(step))
+    + later_steps.sum(later => @policy.minutes_for(later))
+}
+
+// When the last of the servers that have been restarted is fully warm.
+pub fn Run.warm_at(self) -> Minute? {
+  checks =
+    @servers.filter_map(server => if server.stage is :returned(checked) { checked } else { none })
+  (try checks.max()) + 1 + @policy.warm_minutes
+}
+
 // Whether there's nothing left for the operator to do.
 pub fn Run.is_settled(self) -> Bool {
   claim result == every server in @servers {

@@ -1,0 +1,94 @@
+// Plays the rest of a run forward, supposing that every step takes its expected time, that every
+// offer is taken at once, and that no stuck or unknown server comes back.
+import ./minutes { Minute, minutes_a_day }
+import ./run { Run }
+
+const horizon = 7 * minutes_a_day
+
+pub data Batch { start: Minute, end: Minute, size: Size, capacity: Int }
+
+// A pause has a `peak` if traffic causes it. Otherwise it only waits for servers to warm.
+pub data Pause { start: Minute, end: Minute, peak: Minute? }
+
+pub type Ending = finishes(Minute) | strands(Size) | over_a_week
+
+// `capacities` has one figure for each minute from `start`, until the capacity stops changing.
+pub data Projection {
+  start: Minute,
+  batches: List<Batch> = [],
+  pauses: List<Pause> = [],
+  capacities: List<Int> = [],
+  ending: Ending = :over_a_week,
+}
+
+pub fn project(take run: Run, now: Minute) -> Projection {
+  var projection = Projection { start: now }
+  var minute = projection.see_batch_through(edit run, now)
+  while minute < now + horizon {
+    start = next_opening(run, minute) else {
+      stranded = run.servers.count(server => server.is_waiting())
+      projection.ending = if stranded > 0 {
+        :strands(stranded)
+      } else {
+        :finishes(run.warm_at() else now)
+      }
+
+      break
+    }
+
+    if start > minute { projection.pauses.push(pause_between(run, minute, start)) }
+    projection.record_until(run, start)
+    batch = run.begin_batch(start)
+    minute = projection.see_batch_through(edit run, start)
+    capacity = batch.sum(position => run.servers[position].machine.capacity)
+    projection.batches.push(Batch { start, end: minute, size: batch.size, capacity })
+  }
+
+  projection.record_until(run, max(minute, run.warm_at() else now) + 1)
+  projection
+}
+
+// Returns the minute at which the batch is back.
+fn Projection.see_batch_through(edit self, edit run: Run, now: Minute) -> Minute {
+  back = run.back_at(now)
+  @record_until(run, back)
+  while run.step() is not none { run.finish_step(back) }
+
+  back
+}
+
+fn Projection.record_until(edit self, run: Run, end: Minute) {
+  for minute in @start + @capacities.size..end { @capacities.push(run.capacity_at(minute)) }
+}
+
+fn smallest_waiting(run: Run) -> Int? {
+  run.servers
+    .filter_map(server => if server.is_waiting() { server.machine.capacity } else { none })
+    .min()
+}
+
+// The first minute at which a batch would be offered. Once every server is warm each day is like
+// the last, so there's no use in looking further than a day past that.
+fn next_opening(run: Run, from: Minute) -> Minute? {
+  smallest = try smallest_waiting(run)
+  length = run.policy.batch_minutes()
+  var start = from
+  for minute in from..=max(from, run.warm_at() else from) + minutes_a_day + length {
+    if run.spare_at(minute) < smallest { start = minute + 1 }
+    if minute == start + length { return start }
+  }
+
+  none
+}
+
+fn pause_between(run: Run, start: Minute, end: Minute) -> Pause {
+  peak = run.forecast.busiest(start, end - 1)
+  spare_when_warm = run.capacity_at(run.warm_at() else start) - run.needed_at(peak)
+  smallest = smallest_waiting(run) else panic("a pause ends in a batch")
+  Pause { start, end, peak: if spare_when_warm < smallest { peak } else { none } }
+}
+
+// The pause that's under way, if there is one.
+pub fn Projection.pause_now(self) -> Pause? { @pauses.first_where(pause => pause.start == @start) }
+
+pub fn Projection.end(self) -> Minute { @start + @capacities.size - 1 }

@@ -1,0 +1,61 @@
+import ./fixtures { ten_servers }
+import ./forecast { Rate }
+import ./minutes { MinuteOfDay }
+
+test "an easy run goes batch after batch, and finishes when the last is warm" {
+  var run = ten_servers([(0, 0)])
+  run.policy.batch_limit = 4
+  plan = project(run, 100)
+  expect plan.batches.map(batch => (batch.start, batch.size)) == [(100, 4), (110, 4), (120, 2)]
+  expect plan.pauses.is_empty() and plan.ending == :finishes(151) and plan.end() == 151
+  expect [0, 9, 10, 12, 20, 51].map(i => plan.capacities[i]) == [600, 600, 200, 220, 180, 1000]
+}
+
+test "a peak brings a pause, which is told from a wait for warming" {
+  plan = project(ten_servers([(0, 480), (99, 480), (100, 790), (101, 480)]), 80)
+  expect plan.pause_now() == Pause { start: 80, end: 101, peak: 100 }
+  expect plan.pauses[1] == Pause { start: 111, end: 117, peak: none }
+}
+
+test "a step that overruns moves the finish" {
+  var run = ten_servers([(0, 0)])
+  run.begin_batch(0)
+  endings = [0, 3, 10].map(now => project(run, now).ending)
+  expect endings == [:finishes(31), :finishes(31), :finishes(38)]
+}
+
+test "servers that can never be spared are counted" {
+  expect project(ten_servers([(0, 721)]), 0).ending == :strands(10)
+}
+
+test "a run that manages one server a day isn't followed to its end" {
+  run = ten_servers([(0, 790), (1, 720), (35, 720), (36, 790)])
+  expect project(run, 0).ending == :over_a_week
+}
+
+test "the projection is what happens to someone who asks every minute" (
+  traffic: [u8; 4],
+  now: MinuteOfDay,
+) {
+  points: List<(MinuteOfDay, Rate)> = List.filled_by(4, i => (i * 360, 780 - Int(traffic[i])))
+  var run = ten_servers(points)
+  plan = project(run, now)
+  var begun = List<(Minute, Size)>()
+  last = if plan.ending is :over_a_week {
+    plan.batches.last()?.start else now
+  } else {
+    plan.end() + 1440
+  }
+
+  for minute in now..=last {
+    if run.step() is some(step) and minute == run.step_began + run.policy.minutes_for(step) {
+      run.finish_step(minute)
+    }
+
+    batch = run.begin_batch(minute)
+    if not batch.is_empty() { begun.push((minute, batch.size)) }
+    expect run.capacity_at(minute) == plan.capacities[min(minute, plan.end()) - now]
+  }
+
+  expect begun == plan.batches.map(batch => (batch.start, batch.size))
+}
