@@ -1,0 +1,66 @@
+// Reads the pasted list of servers.
+import ../rules/server { Machine, Server }
+import ./rows { Problem, Row }
+
+const headings: List<Text> = ["name", "server", "server name", "host", "hostname", "host name"]
+const serving_states: List<Text> = ["up", "ok", "serving", "healthy", "active"]
+
+// Names go into commands that will be pasted into a shell, so they can't hold its syntax.
+const name_bytes =
+  ascii_set_where(c => c is 'a'..='z' | 'A'..='Z' | '0'..='9' | '.' | '-' | '_' | ':')
+
+pub data Fleet { servers: List<Server> = [], problems: List<Problem> = [] }
+
+pub fn read(text: Str) -> Fleet {
+  var fleet = Fleet {}, first_lines = Map<Text, Size>()
+  for row in rows.split(text, headings) {
+    server = read_server(row) catch problem {
+      fleet.problems.push(problem)
+      continue
+    }
+
+    // A server that was listed twice would be counted twice, and restarted twice.
+    name = server.machine.name
+    first_line = first_lines.get_or_insert(name.lower_ascii(), row.line)
+    if first_line == row.line {
+      fleet.servers.push(server)
+    } else {
+      fleet.problems.push(Problem {
+        line: row.line,
+        message: "{name} is already on line {first_line}.",
+      })
+    }
+  }
+
+  fleet
+}
+
+fn read_server(row: Row) -> Server {
+  line = row.line
+  if not 3 <= row.cells.size <= 4 {
+    fail Problem { line, message: "Give a name, a rack and a capacity." }
+  }
+
+  (name, rack, amount) = (row.cells[0], row.cells[1], row.cells[2])
+  if name.is_empty() or name.starts_with("-") or not name.bytes.all(byte => name_bytes.has(byte)) {
+    fail Problem { line, message: "“{name}” isn't a host name." }
+  }
+
+  if rack.is_empty() { fail Problem { line, message: "{name} has no rack." } }
+  capacity = rows.read_rate(amount) else 0
+  if capacity == 0 {
+    fail Problem { line, message: "“{amount}” isn't a capacity, such as 12000 or 12k." }
+  }
+
+  state = (row.cells.get(3) else "up").lower_ascii()
+  if state.to_int() is not none {
+    fail Problem { line, message: "There's a number too many. Write 12000, and not 12,000." }
+  }
+
+  var server = Server(Machine { name, rack, capacity })
+  if not serving_states.has(state) {
+    server.hear(if state == "skip" { :skip } else { :unknown }, 0)
+  }
+
+  server
+}

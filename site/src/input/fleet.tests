@@ -1,0 +1,26 @@
+test "a state that isn't recognized is unknown" {
+  fleet = read("host,rack,qps,state\na,A,1k\nb,A,2k,OK\nc,B,3k,skip\nd,B,4k,flapping")
+  expect fleet.problems.is_empty()
+  expect fleet.servers.map(server => server.machine.capacity) == [1000, 2000, 3000, 4000]
+  expect fleet.servers.map(server => server.stage)
+    == [:waiting, :waiting, :skipped, :troubled(:unknown)]
+}
+
+test "each bad line is explained" {
+  fleet = read("alpha east lots\na,A,1\nA,B,1\nb,A\nc;A;0\nd,A,12,000\n$(halt),A,1\ne,,1")
+  expect fleet.problems.map(problem => "{problem.line}: {problem.message}") == [
+    "1: “lots” isn't a capacity, such as 12000 or 12k.",
+    "3: A is already on line 2.",
+    "4: Give a name, a rack and a capacity.",
+    "5: “0” isn't a capacity, such as 12000 or 12k.",
+    "6: There's a number too many. Write 12000, and not 12,000.",
+    "7: “$(halt)” isn't a host name.",
+    "8: e has no rack.",
+  ]
+}
+
+test "every row becomes a server or a problem" (lines: List<(u8, Text, u16)>) {
+  text = lines.map(((number, rack, capacity)) => "s{number},{rack},{capacity}").join("\n")
+  fleet = read(text)
+  expect fleet.servers.size + fleet.problems.size == rows.split(text, headings).size
+}

@@ -1,0 +1,25 @@
+test "a row reads the same however it's separated" {
+  line =
+    each("a,b,9", "a\tb\t9\t", "a; b; 9", "  a   b 9 # new", `"a","b","9"`, "\u{feff}a, b, 9\r\n")
+  expect split(line, []).map(row => row.cells) == [["a", "b", "9"]]
+}
+
+test "a comma in a number doesn't split a row that has other separators" {
+  expect split(each("a b 12,000", "a\tb\t12,000"), [])[0].cells == ["a", "b", "12,000"]
+}
+
+test "headings, comments and blank lines are passed over but still counted" {
+  expect split("# today\nName,rack\n\na,b\n,,\nname,b", ["name"]).map(row => row.line) == [4, 6]
+  expect split("name,A,100", ["name"]).size == 1
+}
+
+test "rates are read as people write them" {
+  expect read_rate(each("12500", "12,500", "12.5k", "12.5K", "0.0125M")) == 12500
+  expect read_rate(each("", "k", "-5", "-5k", "12.000", "1,5k", "1,50", "0.0001k", "1001M", "1e3"))
+    is none
+}
+
+test "no text makes reading panic" (text: Text) {
+  _ = split(text, ["name"])
+  _ = read_rate(text)
+}

@@ -1,0 +1,74 @@
+// Reads the pasted traffic forecast.
+import ../rules/forecast { Forecast, Point, minutes_between }
+import ../rules/minutes { MinuteOfDay, clock_text, minutes_a_day, of_day }
+import ./rows { Problem, Row }
+
+const headings: List<Text> = ["time", "hour", "when"]
+const long_gap_minutes = 180
+
+// The points are in order of time.
+pub data Traffic { points: List<Point>, problems: List<Problem> }
+
+pub fn read(text: Str) -> Traffic {
+  var highest = Map<MinuteOfDay, Point>(), problems = List<Problem>()
+  for row in rows.split(text, headings) {
+    point = read_point(row) catch problem {
+      problems.push(problem)
+      continue
+    }
+
+    // Two figures for one time may be two regions that should be added up, so that's refused. But a
+    // day often has both 00:00 and 24:00, and there the higher is kept.
+    earlier = highest.get(point.minute)
+    if earlier is not none and not row.cells[0].starts_with("24") {
+      problems.push(Problem {
+        line: row.line,
+        message: "{clock_text(point.minute)} is given twice.",
+      })
+    } else if point.rate >= (earlier?.rate else 0) {
+      highest[point.minute] = point
+    }
+  }
+
+  Traffic { points: highest.values().sorted_by(point => point.minute), problems }
+}
+
+pub fn Traffic.forecast(self) -> Forecast? {
+  if @points.is_empty() or not @problems.is_empty() { return none }
+  Forecast.through(@points)
+}
+
+// Warns of a stretch so long that a straight line across it could hide a peak.
+pub fn Traffic.gap_warning(self) -> Text? {
+  for i, from in @points {
+    to = @points[(i + 1) % @points.size]
+    if minutes_between(from, to) > long_gap_minutes {
+      return "There are no figures between {clock_text(from.minute)} and {clock_text(to.minute)}, so a straight line is assumed."
+    }
+  }
+
+  none
+}
+
+fn read_point(row: Row) -> Point {
+  line = row.line
+  [time, amount] = row.cells else fail Problem { line, message: "Give a time and a rate." }
+  minute = read_time(time)
+    else fail Problem { line, message: "“{time}” isn't a time, such as 18:30." }
+  rate = rows.read_rate(amount)
+    else fail Problem { line, message: "“{amount}” isn't a rate, such as 950k or 1.2M." }
+  Point { minute, rate }
+}
+
+// Reads a time on the 24-hour clock, such as 18:30 or just 18.
+pub fn read_time(text: Str) -> MinuteOfDay? {
+  (hours_text, rest) = text.cut(':')
+  (minutes_text, seconds) = (rest else "00").cut(':')
+  hours = try hours_text.parse_digits(10)
+  past = try minutes_text.parse_digits(10)
+  if hours > 24 or past > 59 or minutes_text.size != 2 or (seconds else "00") != "00" {
+    return none
+  }
+
+  if hours * 60 + past > minutes_a_day { none } else { of_day(hours * 60 + past) }
+}

@@ -1,0 +1,28 @@
+test "times may come in any order, and the higher figure for midnight is kept" {
+  traffic = read("Time\tQPS\n12:30\t1.2M\n0\t5k\n24:00:00\t{each("4k", "5k")}")
+  expect traffic.points == [Point { minute: 0, rate: 5000 }, Point { minute: 750, rate: 1_200_000 }]
+  expect read("0:00 5\n24:00 7").forecast()?.at(0) == 7
+}
+
+test "there's no forecast while any line is wrong" {
+  traffic = read("9:00 5\n9 6\n9pm 5\n10:00 many\n11:00,1,200")
+  expect traffic.forecast() is none and read("").forecast() is none
+  expect traffic.problems.map(problem => "{problem.line}: {problem.message}") == [
+    "2: 09:00 is given twice.",
+    "3: “9pm” isn't a time, such as 18:30.",
+    "4: “many” isn't a rate, such as 950k or 1.2M.",
+    "5: Give a time and a rate.",
+  ]
+}
+
+test "a forecast of office hours gets a warning about the night" {
+  expect read("9 1\n12 1\n15 1").gap_warning()
+    == "There are no figures between 15:00 and 09:00, so a straight line is assumed."
+  expect read(List.filled_by(8, i => "{i * 3} 1").join("\n")).gap_warning() is none
+}
+
+test "every time of day reads back" (minute: MinuteOfDay) {
+  expect read_time(clock_text(minute)) == minute
+}
+
+expect ["24:01", "25", "9:5", "9:60", "-1", "", "9:00:30"].all(text => read_time(text) is none)
