@@ -2,8 +2,10 @@
 import json { Json }
 import ./forecast { Rate }
 
+pub const longest_step = 360
+
 pub type Percent = Int where 0 <= it <= 500, "Enter a whole number from 0 to 500."
-pub type Length = Int where 1 <= it <= 360, "Enter whole minutes, from 1 to 360."
+pub type Length = Int where 1 <= it <= longest_step, "Enter whole minutes, from 1 to 360."
 pub type Count = Int where it >= 1, "Enter a whole number, 1 or more."
 
 pub type Step = drain | restart | check

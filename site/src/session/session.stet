@@ -1,0 +1,151 @@
+// A run together with the record of what has been done in it.
+import json { Json }
+import ../rules/forecast { Forecast }
+import ../rules/minutes { Minute }
+import ../rules/offer
+import ../rules/policy { Policy, Step }
+import ../rules/run { Run }
+import ../rules/server { Report }
+import ./trail { Trail }
+
+// `step_minutes` has how long each step took, for those that were finished.
+pub data PastBatch {
+  start: Minute,
+  end: Minute? = none,
+  positions: List<Size>,
+  step_minutes: List<Int> = [],
+}
+
+pub PastBatch is Json
+
+pub data Entry { minute: Minute, text: Text }
+pub Entry is Json
+
+// A move names the batch or the step that the operator was looking at. It's refused if that's out
+// of date, as it may be when the minute has just turned or another tab has gone ahead.
+pub type Move =
+  | begin(List<Size>)
+  | finish_step(Step)
+  | call_off
+  | report(position: Size, report: Report)
+  | adjust(policy: Policy, forecast: Forecast)
+  | wind_up
+
+pub type Session {
+  pub readonly run: Run,
+  pub readonly started: Minute,
+  pub readonly trail: Trail,
+  pub readonly batches: List<PastBatch> = [],
+  pub readonly log: List<Entry> = [],
+}
+
+pub Session is Json
+
+pub fn Session.new(run: Run, now: Minute) -> Session {
+  text = "The run began, with {run.servers.size.with_noun("server", "servers")}."
+  Session { run, started: now, trail: Trail(now), log: [Entry { minute: now, text }] }
+}
+
+pub fn Session.make(edit self, move: Move, now: Minute) -> ignorable Bool {
+  @trail.catch_up(@run, now)
+  happened = match move {
+    :begin(batch) => @begin(batch, now)
+    :finish_step(step) => @finish_step(step, now)
+    :call_off => @call_off(now)
+    :report(position, report) => @hear(position, report, now)
+    :adjust(policy, forecast) => @adjust(policy, forecast)
+    :wind_up => @wind_up(now)
+  }
+
+  text = happened else return false
+  @log.push(Entry { minute: now, text })
+  if @run.step() is none and edit @batches.last() is some(batch) and batch.end is none {
+    batch.end = now
+  }
+
+  true
+}
+
+// Each of these returns its line for the log, or none if it did nothing.
+
+fn Session.begin(edit self, batch: [Size], now: Minute) -> Text? {
+  if batch.is_empty() or offer.next_batch(@run, now) != batch { return none }
+  positions = @run.begin_batch(now).sorted()
+  @batches.push(PastBatch { start: now, positions })
+  names = positions.map(position => @run.servers[position].machine.name)
+  "Batch {@batches.size} began: {names.join(", ")}."
+}
+
+fn Session.finish_step(edit self, step: Step, now: Minute) -> Text? {
+  if @run.step() != step { return none }
+  if edit @batches.last() is some(batch) { batch.step_minutes.push(now - @run.step_began) }
+  @run.finish_step(now)
+  "Batch {@batches.size} {step_news(step)}."
+}
+
+fn Session.call_off(edit self, now: Minute) -> Text? {
+  if @run.step() != Step.drain { return none }
+  for position in 0..@run.servers.size {
+    if @run.servers[position].is_in_batch() { @run.hear(position, :requeue, now) }
+  }
+
+  "Batch {@batches.size} was called off."
+}
+
+fn Session.hear(edit self, position: Size, report: Report, now: Minute) -> Text? {
+  if not @run.hear(position, report, now) { return none }
+  "{@run.servers[position].machine.name} {report_news(report)}."
+}
+
+fn Session.adjust(edit self, policy: Policy, forecast: Forecast) -> Text? {
+  @run.policy = policy
+  @run.forecast = forecast
+  "The plan was adjusted. The reserve is {policy.reserve_percent}%, and a batch is expected to last {policy.batch_minutes()} minutes."
+}
+
+// Lists every server that isn't done as an exception.
+fn Session.wind_up(edit self, now: Minute) -> Text? {
+  claim if old @run.step() is none { @run.is_settled() }
+
+  if @run.step() is not none or @run.is_settled() { return none }
+  for position in 0..@run.servers.size {
+    @run.hear(position, if @run.servers[position].is_waiting() { :skip } else { :write_off }, now)
+  }
+
+  "The servers that were left were listed as exceptions."
+}
+
+table step_news(step: Step) -> Str {
+  :drain   => "was drained"
+  :restart => "was restarted"
+  :check   => "passed its checks"
+}
+
+table report_news(report: Report) -> Str {
+  :stuck     => "got stuck"
+  :unknown   => "was marked unknown"
+  :requeue   => "went back in the queue"
+  :restarted => "came back restarted"
+  :skip      => "was listed as an exception, and left serving"
+  :write_off => "was listed as an exception, out of service"
+}
+
+// A policy with longer steps, if the last three batches suggest one. It goes by each step's middle
+// time, so that one coffee break isn't taken for the pace.
+pub fn Session.slower_policy(self) -> Policy? {
+  finished = @batches.filter(batch => batch.step_minutes.size == Step.all.size)
+  if finished.size < 3 { return none }
+  lengths = Step.all.map(step => {
+    middle = finished[finished.size - 3..].map(batch => batch.step_minutes[Int(step)]).sorted()[1]
+    middle.clamp(@run.policy.minutes_for(step), policy.longest_step)
+  })
+
+  slower = Policy {
+    ..@run.policy,
+    drain_minutes: lengths[0],
+    restart_minutes: lengths[1],
+    check_minutes: lengths[2],
+  }
+
+  if slower.out_minutes() > @run.policy.out_minutes() + 1 { slower } else { none }
+}

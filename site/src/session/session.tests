@@ -1,0 +1,82 @@
+import ../rules/fixtures { ten_servers }
+
+fn new_session() -> Session { Session(ten_servers([(0, 560)]), 0) }
+
+// Takes the batch that's on offer through its steps, each of which takes the same time.
+fn do_batch(edit session: Session, start: Minute, step_minutes: Int) {
+  expect session.make(:begin(offer.next_batch(session.run, start)), start)
+  for i, step in Step.all {
+    expect session.make(:finish_step(step), start + (i + 1) * step_minutes)
+  }
+}
+
+test "an offer that's out of date is refused" {
+  var session = new_session()
+  seen = offer.next_batch(session.run, 0)
+  session.make(:report(9, :unknown), 0)
+  expect not session.make(:begin(seen), 0) and session.run.step() is none
+}
+
+test "a step can't be finished twice, and a batch can't be called off once it's restarting" {
+  var session = new_session()
+  session.make(:begin([0, 2, 4]), 0)
+  expect session.make(:finish_step(:drain), 1)
+  expect not session.make(:finish_step(:drain), 1) and not session.make(:call_off, 1)
+}
+
+test "the trail remembers what was credited before a later change" {
+  var session = new_session()
+  do_batch(edit session, 5, 1)
+  session.make(:report(0, :unknown), 5000)
+  past = [-1, 0, 5, 19, 4999, 5000].map(minute => session.trail.at(session.run, minute))
+  expect past == [none, 1000, 700, 850, 1000, 900]
+}
+
+test "a slow pace is noticed, and one long break isn't" {
+  var session = new_session()
+  for i, step_minutes in [2, 2, 30] { do_batch(edit session, i * 200, step_minutes) }
+
+  expect session.slower_policy() is none
+  do_batch(edit session, 600, 4)
+  expect session.slower_policy()
+    == Policy { reserve_percent: 25, drain_minutes: 4, check_minutes: 4 }
+}
+
+type Position = Size where it < 10
+type Whim = go_on | whole_batch | call_off | report(Position, Report) | wait(u8)
+
+test "whatever is done, each server is asked to restart at most once and is accounted for" (
+  whims: List<Whim>,
+) {
+  var session = new_session(), now = 0, asked = [0; 10]
+  for whim in whims + [Whim.whole_batch] {
+    match whim {
+      :go_on => go_on(edit session, now, edit asked)
+      :whole_batch => loop {
+        go_on(edit session, now, edit asked)
+        if session.run.step() is none { break }
+      }
+      :call_off => session.make(:call_off, now)
+      :report(position, report) => session.make(:report(position, report), now)
+      :wait(minutes) => now += minutes
+    }
+  }
+
+  session.make(:wind_up, now)
+  expect asked.all(count => count <= 1)
+  expect session.run.servers.all(server => server.is_restarted() != server.is_exception())
+  expect json.try_decode<Session>(json.encode(session)) == session
+}
+
+fn go_on(edit session: Session, now: Minute, edit asked: [Int; 10]) {
+  move: Move = if session.run.step() is some(step) {
+    :finish_step(step)
+  } else {
+    :begin(offer.next_batch(session.run, now))
+  }
+
+  session.make(move, now)
+  for position, server in session.run.servers {
+    if server.stage == :in_batch(:restart) { asked[position] += 1 }
+  }
+}
