@@ -1,0 +1,113 @@
+// The fields that are used both to set up a run and to adjust one.
+import ../input/example
+import ../input/traffic
+import ../rules/minutes { clock_text }
+import ../rules/policy { Policy }
+import ../session/commands { Commands }
+import ./figures { rate_text }
+import ./paste_field { PasteField }
+
+pub view TrafficField(edit text: Text) {
+  live parsed = traffic.read(@text)
+
+  <PasteField
+    title="Expected traffic"
+    hint="A line for each time of day on your own clock, with its requests a second. The day repeats."
+    example={example.traffic_text}
+    problems={@parsed.problems}
+    text={edit @text}
+  >
+    if @parsed.points.max_by(point => point.rate) is some(peak) {
+      <p class="summary">"Traffic peaks at {rate_text(peak.rate)} at {clock_text(peak.minute)}."</p>
+    } else {
+      <p class="muted">"Paste lines such as “18:30, 1.2M”."</p>
+    }
+    if @parsed.gap_warning() is some(warning) { <p class="warning">{warning}</p> }
+  </PasteField>
+}
+
+pub view PolicyFields(edit policy: Policy) {
+  <div class="numbers">
+    <Setting label="Reserve" unit="%">
+      <input
+        aria-label="Reserve"
+        required
+        inputmode="numeric"
+        value={edit @policy.reserve_percent}
+      />
+    </Setting>
+    <Setting label="Largest batch" unit="servers">
+      <input
+        aria-label="Largest batch"
+        required
+        inputmode="numeric"
+        value={edit @policy.batch_limit}
+      />
+    </Setting>
+    <Setting label="From one rack" unit="at most">
+      <input
+        aria-label="From one rack"
+        required
+        inputmode="numeric"
+        value={edit @policy.rack_limit}
+      />
+    </Setting>
+    <Setting label="Draining" unit="min">
+      <input aria-label="Draining" required inputmode="numeric" value={edit @policy.drain_minutes}/>
+    </Setting>
+    <Setting label="Restarting" unit="min">
+      <input
+        aria-label="Restarting"
+        required
+        inputmode="numeric"
+        value={edit @policy.restart_minutes}
+      />
+    </Setting>
+    <Setting label="Checking" unit="min">
+      <input aria-label="Checking" required inputmode="numeric" value={edit @policy.check_minutes}/>
+    </Setting>
+    <Setting label="Warming up" unit="min">
+      <input
+        aria-label="Warming up"
+        required
+        inputmode="numeric"
+        value={edit @policy.warm_minutes}
+      />
+    </Setting>
+  </div>
+}
+
+view Setting(label: Str, unit: Str, children: view()) {
+  <label>{label}<span class="input">children()<span class="muted">{unit}</span></span></label>
+}
+
+pub view CommandFields(edit commands: Commands) {
+  <details>
+    <summary>"Your commands (optional)"</summary>
+    <p class="muted hint">
+      "Each step writes out its command for you to copy. \{name} repeats it for every server, and \{names} lists the whole batch."
+    </p>
+    <div class="commands">
+      <label>
+        "Drain command"
+        <input spellcheck="false" placeholder="lbctl drain \{names}" value={edit @commands.drain}/>
+      </label>
+      <label>
+        "Restart command"
+        <input
+          spellcheck="false"
+          placeholder="ssh \{name} sudo reboot"
+          value={edit @commands.restart}
+        />
+      </label>
+      <label>
+        "Check command"
+        <input
+          spellcheck="false"
+          placeholder="curl -f \{name}:8080/health"
+          value={edit @commands.check}
+        />
+      </label>
+    </div>
+  </details>
+}

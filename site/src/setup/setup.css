@@ -1,0 +1,11 @@
+main { max-width: 80rem; margin: 0 auto; padding: 2rem var(--gutter) 3rem }
+hgroup { margin-bottom: 1.5rem }
+h1 { display: flex; align-items: center; gap: 0.75rem; font-size: clamp(1.35rem, 4vw, 2rem) }
+h1 img { width: 1.25em }
+hgroup p { max-width: 46rem; margin-top: 0.5rem; font-size: 1.05rem }
+form { display: grid; grid-template-columns: repeat(2, minmax(0, 1fr)); gap: 1rem; max-width: none; align-items: stretch }
+.across { grid-column: 1 / -1 }
+
+@media (max-width: 52rem) {
+  form { grid-template-columns: minmax(0, 1fr) }
+}

@@ -1,0 +1,66 @@
+// The first screen, where the servers, the traffic and the policy are entered.
+import storage
+import ../input/example
+import ../input/fleet { Fleet }
+import ../parts/figures { rate_text }
+import ../parts/paste_field { PasteField }
+import ../parts/plan_fields { CommandFields, PolicyFields, TrafficField }
+import ./draft { Draft }
+
+live saved_draft = storage.slot("draft", Draft {})
+
+pub view Setup() {
+  var draft = @saved_draft.value
+  live parsed_fleet = fleet.read(@draft.fleet)
+
+  task save {
+    restart on @draft
+
+    if @draft != @saved_draft.value { @saved_draft.set(@draft) }
+  }
+
+  <main>
+    <hgroup>
+      <h1><img src="/icon.svg" alt=""/>"Rolling Restart Conductor"</h1>
+      <p>
+        "Restart every bidding server while the auctions go on. You get one batch at a time, and only when the rest can carry the traffic and your reserve until that batch is warm again."
+      </p>
+    </hgroup>
+    <form>
+      <section class="panel"><FleetField parsed={@parsed_fleet} text={edit @draft.fleet}/></section>
+      <section class="panel"><TrafficField text={edit @draft.traffic}/></section>
+      <section class="panel across">
+        <h2>"Margins and timings"</h2>
+        <PolicyFields policy={edit @draft.policy}/>
+        <CommandFields commands={edit @draft.commands}/>
+      </section>
+    </form>
+  </main>
+}
+
+view FleetField(parsed: Fleet, edit text: Text) {
+  <PasteField
+    title="Servers"
+    hint="Name, rack and capacity in requests a second. A fourth column may say up, skip or unknown."
+    example={example.fleet_text}
+    problems={parsed.problems}
+    text={edit @text}
+  >
+    servers = parsed.servers
+    if servers.is_empty() {
+      <p class="muted">"Paste lines such as “bid-a01, A, 12000”."</p>
+    } else {
+      racks = Set.of(servers.map(server => server.machine.rack)).size
+      capacity = rate_text(servers.sum(server => server.machine.capacity))
+      <p class="summary">
+        "{servers.size.with_noun("server", "servers")} in {racks.with_noun("rack", "racks")}, with a capacity of {capacity}."
+      </p>
+    }
+    unknown = servers.count(server => server.is_troubled())
+    if unknown > 0 {
+      <p class="warning">
+        "{unknown.with_noun("is", "are")} in an unknown state, and will count for nothing."
+      </p>
+    }
+  </PasteField>
+}
