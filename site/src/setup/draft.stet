@@ -1,7 +1,10 @@
 // What's entered before a run. It's saved as it's typed, and is there again for the next run.
 import json { Json }
 import ../input/example
+import ../input/fleet
+import ../input/traffic
 import ../rules/policy { Policy }
+import ../rules/run { Run }
 import ../session/commands { Commands }
 
 pub data Draft {
@@ -12,3 +15,10 @@ pub data Draft {
 }
 
 pub Draft is Json
+
+// There's no run while any line is wrong, since that line's server would be forgotten.
+pub fn Draft.run(self) -> Run? {
+  parsed = fleet.read(@fleet)
+  if parsed.servers.is_empty() or not parsed.problems.is_empty() { return none }
+  Run(parsed.servers, try traffic.read(@traffic).forecast(), @policy)
+}

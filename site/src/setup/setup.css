@@ -5,6 +5,11 @@ h1 img { width: 1.25em }
 hgroup p { max-width: 46rem; margin-top: 0.5rem; font-size: 1.05rem }
 form { display: grid; grid-template-columns: repeat(2, minmax(0, 1fr)); gap: 1rem; max-width: none; align-items: stretch }
 .across { grid-column: 1 / -1 }
+.start { display: flex; align-items: center; gap: 0.5rem; white-space: nowrap; font-weight: 400 }
+
+/* This keeps the fields from jumping when a half-typed line takes the chart away. */
+.preview { min-height: 27rem }
+.preview .empty { flex: 1; align-content: center }
 
 @media (max-width: 52rem) {
   form { grid-template-columns: minmax(0, 1fr) }

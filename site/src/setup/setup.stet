@@ -5,13 +5,18 @@ import ../input/fleet { Fleet }
 import ../parts/figures { rate_text }
 import ../parts/paste_field { PasteField }
 import ../parts/plan_fields { CommandFields, PolicyFields, TrafficField }
+import ../input/traffic
 import ./draft { Draft }
+import ./preview { Preview }
 
 live saved_draft = storage.slot("draft", Draft {})
 
 pub view Setup() {
   var draft = @saved_draft.value
+  var start_text = "09:00"
+  live start = traffic.read_time(@start_text) else 0
   live parsed_fleet = fleet.read(@draft.fleet)
+  live run = @draft.run()
 
   task save {
     restart on @draft
@@ -27,6 +32,21 @@ pub view Setup() {
       </p>
     </hgroup>
     <form>
+      <section class="panel across preview">
+        <header class="row">
+          <h2>"The plan"</h2>
+          <label class="start end">
+            "Try it from" <input type="time" value={edit @start_text}/>
+          </label>
+        </header>
+        if @run is some(run) {
+          <Preview run={run} start={@start}/>
+        } else {
+          <p class="empty">
+            "The plan will show here once the servers and the traffic below can be read."
+          </p>
+        }
+      </section>
       <section class="panel"><FleetField parsed={@parsed_fleet} text={edit @draft.fleet}/></section>
       <section class="panel"><TrafficField text={edit @draft.traffic}/></section>
       <section class="panel across">

@@ -25,3 +25,19 @@ test "a file can be dropped in, cleared, and replaced by the example" {
   tab.click("Use the example for Servers")
   expect tab.value("Servers") == example.fleet_text
 }
+
+test "the plan follows the servers, the reserve and the starting time" {
+  tab = open_tab("/")
+  tab.type("Servers", "a,A,100\nb,B,100")
+  tab.type("Expected traffic", "0:00 50")
+
+  // One goes at 09:00 and is back at 09:10. It has the 58 that are needed at 09:23, so the other is
+  // back at 09:33.
+  expect tab.texts(css(".outlook")) == ["From 09:00, it would take 2 batches, and finish at 09:54."]
+  tab.type("Try it from", "23:30")
+  expect tab.has_text(css(".outlook"), "finish at 00:24 tomorrow.")
+  tab.type("Reserve", "101")
+  expect tab.has_text(css(".outlook"), "2 servers couldn't be spared at any time of day.")
+  tab.type("Servers", "a,A,100\nb,B")
+  expect tab.count(css(".outlook")) == 0
+}
