@@ -29,6 +29,8 @@ body { background: light-dark(#f2f4f8, #0c0f14); font-variant-numeric: tabular-n
 }
 
 h2 { font-size: 1.05rem }
+.headline { font-size: 1.5rem; letter-spacing: -0.015em }
+.reason { color: var(--muted-foreground) }
 .hint { font-size: 0.8125rem }
 .name { font-family: var(--mono); font-size: 0.875em; overflow-wrap: anywhere }
 input:user-invalid { color: var(--trouble) }

@@ -1,7 +1,11 @@
+import widgets/dialog
 import widgets/toasts
+import ./console/console { RunConsole }
+import ./desk
 import ./setup/setup { Setup }
 
 view Page() {
-  <Setup/>
+  if desk.current is some(job) { <RunConsole job={job}/> } else { <Setup/> }
+  <dialog.ConfirmDialog/>
   <toasts.ToastList/>
 }

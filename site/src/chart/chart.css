@@ -21,7 +21,8 @@ polygon.traffic { fill: color-mix(in srgb, var(--line) 20%, var(--card)); opacit
 .pause, .now, .cursor { position: absolute; inset-block: 0; pointer-events: none }
 .pause {
   container-type: inline-size;
-  padding-top: 0.15rem;
+  align-content: end;
+  padding-bottom: 0.4rem;
   text-align: center;
   font-weight: 600;
   color: var(--foreground);

@@ -9,8 +9,8 @@ pub view Chart(timeline: Timeline, now_label: Str = "Now") {
 
   <figure>
     <figcaption>
-      <span class="key capacity">"Capacity"</span>
-      <span class="key projected">"Projected"</span>
+      <span class="key capacity">"Capacity so far"</span>
+      <span class="key projected">"Projected capacity"</span>
       <span class="key needed">"Traffic + reserve"</span>
       <span class="key traffic">"Traffic"</span>
     </figcaption>

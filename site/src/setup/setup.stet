@@ -1,13 +1,17 @@
 // The first screen, where the servers, the traffic and the policy are entered.
+import icons { Icon }
 import storage
+import widgets/dialog
+import ../desk
 import ../input/example
 import ../input/fleet { Fleet }
 import ../parts/figures { rate_text }
 import ../parts/paste_field { PasteField }
 import ../parts/plan_fields { CommandFields, PolicyFields, TrafficField }
 import ../input/traffic
+import ../rules/projection { project }
 import ./draft { Draft }
-import ./preview { Preview }
+import ./preview { Preview, outlook }
 
 live saved_draft = storage.slot("draft", Draft {})
 
@@ -24,14 +28,35 @@ pub view Setup() {
     if @draft != @saved_draft.value { @saved_draft.set(@draft) }
   }
 
+  action start_live() {
+    skip if running
+
+    has_example = @draft.fleet == example.fleet_text or @draft.traffic == example.traffic_text
+    detail =
+      "Batches will only be safe for your exchange if both the servers and the traffic are yours."
+    if not has_example
+        or await dialog.confirm(
+          "Start with example figures?",
+          detail: detail,
+          accept: "Start anyway",
+        ) {
+      desk.start_live(@draft)
+    }
+  }
+
   <main>
+    if desk.is_unreadable {
+      <p class="alert danger" role="alert">
+        "A saved run couldn't be read. If one was under way, find out which servers it restarted before you start another."
+      </p>
+    }
     <hgroup>
       <h1><img src="/icon.svg" alt=""/>"Rolling Restart Conductor"</h1>
       <p>
         "Restart every bidding server while the auctions go on. You get one batch at a time, and only when the rest can carry the traffic and your reserve until that batch is warm again."
       </p>
     </hgroup>
-    <form>
+    <form on.submit={start_live()}>
       <section class="panel across preview">
         <header class="row">
           <h2>"The plan"</h2>
@@ -41,6 +66,12 @@ pub view Setup() {
         </header>
         if @run is some(run) {
           <Preview run={run} start={@start}/>
+          <div class="ways">
+            <div>
+              <button><Icon name={icons.radio}/>"Start for real"</button>
+              <p class="muted from-now">"From now, {outlook(project(run, desk.local_minute))}"</p>
+            </div>
+          </div>
         } else {
           <p class="empty">
             "The plan will show here once the servers and the traffic below can be read."

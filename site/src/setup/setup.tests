@@ -41,3 +41,20 @@ test "the plan follows the servers, the reserve and the starting time" {
   tab.type("Servers", "a,A,100\nb,B")
   expect tab.count(css(".outlook")) == 0
 }
+
+test "a real run doesn't start on a bad setting, or unasked on the example" {
+  tab = open_tab("/")
+  tab.type("Warming up", each("0", "", "soon"))
+  tab.click("Start for real")
+  expect not tab.is_visible("Start anyway")
+  tab.type("Warming up", "20")
+  tab.click("Start for real")
+  tab.click("Start anyway")
+  expect tab.is_visible("Batch 1: 12 servers")
+}
+
+test "a saved run that can't be read is reported" {
+  tab = open_tab("/")
+  tab.store(:unsent, "job", `{"job":{"session":7}}`)
+  expect tab.has_text(css(".alert"), "A saved run couldn't be read.")
+}

@@ -1,0 +1,148 @@
+// Offers a batch, and leads the operator through its steps.
+import icons { Icon }
+import extra/code_view
+import ../desk
+import ../parts/figures { rate_text }
+import ../rules/minutes { clock_text, length_text, when_text }
+import ../rules/offer
+import ../rules/policy { Step }
+import ../rules/run { Run }
+import ../session/session { Move }
+import ./situation { Situation }
+
+pub table verb(step: Step) -> Str {
+  :drain   => "Drain"
+  :restart => "Restart"
+  :check   => "Check"
+}
+
+table instruction(step: Step) -> Str {
+  :drain   => "Take them out of the load balancer, and let their open auctions end."
+  :restart => "Restart each of them once. If one hangs, mark it stuck and go on without it."
+  :check   => "See that each is healthy, and put it back in the load balancer."
+}
+
+table confirmation(step: Step) -> Str {
+  :drain   => "They're drained"
+  :restart => "They've restarted"
+  :check   => "They're back in service"
+}
+
+// One button confirms every step, so the wait keeps a double click from confirming two.
+action go_on(move: Move) {
+  skip if running
+
+  desk.make(move)
+  await sleep(500ms)
+}
+
+pub view Batch(situation: Situation) {
+  live step = situation.run().step()
+  live batches = situation.job.session.batches
+  live positions = if @step is none {
+    situation.offered.sorted()
+  } else {
+    @batches.last()?.positions else []
+  }
+
+  <Steps current={@step}/>
+  match @step {
+    some(step) => <Instructions situation={situation} step={step}/>
+    none => <Offer situation={situation}/>
+  }
+  <Members run={situation.run()} positions={@positions} has_begun={@step is not none}/>
+  <footer>
+    <button
+      class="primary"
+      on.click={go_on(
+        if @step is some(step) { :finish_step(step) } else { :begin(situation.offered) }
+      )}
+      on.keydown.enter={if event.repeat { event.prevent_default() }}
+    >
+      if @step is some(step) { {confirmation(step)} } else { "Begin this batch" }
+      <Icon name={icons.arrow_right}/>
+    </button>
+  </footer>
+}
+
+view Steps(current: Step?) {
+  <ol class="steps">
+    for step in Step.all {
+      <li
+        class.passed={current is some(reached) and Int(reached) > Int(step)}
+        aria-current={if current == step { "step" } else { "false" }}
+      >
+        {verb(step)}
+      </li>
+    }
+    <li>"Warm"</li>
+  </ol>
+}
+
+view Offer(situation: Situation) {
+  live run = situation.run()
+  live taken = situation.offered.sum(position => @run.servers[position].machine.capacity)
+  live spare = offer.room(@run, situation.now) - @taken
+  live until = when_text(situation.now + @run.policy.batch_minutes(), situation.now)
+  live number = situation.job.session.batches.size + 1
+
+  <h2 class="headline">
+    "Batch {@number}: {situation.offered.size.with_noun("server", "servers")}"
+  </h2>
+  <p class="reason">
+    "It takes out {rate_text(@taken)}. The rest cover traffic and the reserve until {@until}, "
+    "with {rate_text(@spare)} to spare at the tightest."
+  </p>
+}
+
+view Instructions(situation: Situation, step: Step) {
+  live run = situation.run()
+  live names =
+    @run.servers.filter(server => server.is_in_batch()).map(server => server.machine.name)
+  live due = @run.step_began + @run.policy.minutes_for(step)
+
+  <header class="row">
+    <h2 class="headline">"{verb(step)} {@names.size.with_noun("server", "servers")}"</h2>
+    if situation.now > @due {
+      <span class="due badge warning end">"{length_text(situation.now - @due)} over"</span>
+    } else {
+      <span class="due badge end">"Due at {clock_text(@due)}"</span>
+    }
+  </header>
+  <p class="reason">{instruction(step)}</p>
+  <div class="script">
+    <code_view.Code
+      text={situation.job.commands.script(step, @names)}
+      title="Batch {situation.job.session.batches.size}"
+      line_numbers={false}
+      wrap={true}
+    />
+  </div>
+}
+
+// A server that drops out keeps its place, so that the others don't move under the pointer.
+view Members(run: Run, positions: [Size], has_begun: Bool) {
+  <ul class="members" tabindex="-1">
+    for position in positions {
+      server = run.servers.get(position) else continue
+      machine = server.machine
+      <li class.dropped={has_begun and not server.is_in_batch()}>
+        <div>
+          <span class="name">{machine.name}</span>
+          <small class="muted">"Rack {machine.rack} · {rate_text(machine.capacity)}"</small>
+        </div>
+        if server.is_in_batch() {
+          <button
+            class="ghost small"
+            aria-label="{machine.name} is stuck"
+            on.click={desk.make(:report(position, :stuck))}
+          >
+            "Stuck?"
+          </button>
+        } else if has_begun {
+          <span class="badge danger">"Left out"</span>
+        }
+      </li>
+    }
+  </ul>
+}

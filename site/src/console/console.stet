@@ -1,0 +1,29 @@
+// The screen for a run that's under way.
+import ../chart/chart { Chart }
+import ../chart/timeline { Timeline }
+import ../desk
+import ../rules/minutes { clock_text }
+import ../session/job { Job }
+import ./guide { Guide }
+import ./situation { Situation }
+
+pub view RunConsole(job: Job) {
+  live now = job.now(desk.utc_minute)
+  live situation = Situation(job, @now)
+
+  <header class="top">
+    <h1><img src="/icon.svg" alt=""/><span class="wide-only">"Rolling Restart Conductor"</span></h1>
+    <span class="badge success">"Live"</span>
+    <span class="clock">{clock_text(@now)}</span>
+  </header>
+  <main>
+    <div class="column">
+      <Guide situation={@situation}/>
+    </div>
+    <div class="column">
+      <section class="panel" aria-label="Capacity and traffic">
+        <Chart timeline={Timeline(job.session, @situation.plan)}/>
+      </section>
+    </div>
+  </main>
+}

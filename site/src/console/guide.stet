@@ -1,0 +1,61 @@
+// Says what to do now.
+import icons { Icon }
+import ../parts/figures { rate_text }
+import ../rules/minutes { length_text, when_text }
+import ../rules/projection { Pause }
+import ./batch { Batch }
+import ./situation { Situation }
+
+pub view Guide(situation: Situation) {
+  <section class="panel guide" aria-label="What to do now" tabindex="-1">
+    match situation.phase() {
+      :batch => <Batch situation={situation}/>
+      :pause(pause) => <Paused situation={situation} pause={pause}/>
+      :stranded => <Notice
+        icon={icons.octagon_alert}
+        tone="trouble"
+        title="No server can be spared"
+      >
+        "At no time of day could the rest cover traffic and the reserve for a whole batch. "
+        "Bring back a server that's out, adjust the plan, or end the run here."
+      </Notice>
+      :loose_ends => <Notice icon={icons.wrench} tone="trouble" title="Only loose ends are left">
+        "Say what became of each stuck or unknown server, or list them all as exceptions."
+      </Notice>
+      :warming(warm) => <Notice
+        icon={icons.thermometer}
+        tone="warming"
+        title="The last servers are warming"
+      >
+        "There's nothing more to restart. They'll be at full capacity at {when_text(warm, situation.now)}."
+      </Notice>
+      :finished => <Notice icon={icons.circle_check} tone="done" title="The run is complete">
+        "Every server has been restarted once, or is listed as an exception."
+      </Notice>
+    }
+  </section>
+}
+
+view Paused(situation: Situation, pause: Pause) {
+  if pause.peak is some(peak) {
+    run = situation.run()
+    <Notice icon={icons.circle_pause} tone="warming" title="Pause for the traffic peak">
+      "The forecast is {rate_text(run.forecast.at(peak))} at {when_text(peak, situation.now)}, which needs "
+      "{rate_text(run.needed_at(peak))} with the reserve. That leaves no server to spare."
+    </Notice>
+  } else {
+    <Notice icon={icons.thermometer} tone="warming" title="Let them warm up">
+      "No server can be spared until the restarted ones carry more of the load."
+    </Notice>
+  }
+  <p class="countdown">
+    <strong>{length_text(pause.end - situation.now)}</strong>
+    <span class="muted">"until the next batch, at {when_text(pause.end, situation.now)}"</span>
+  </p>
+}
+
+view Notice(icon: icons.Drawing, tone: Literal, title: Str, children: view()) {
+  <div class="emblem {tone}"><Icon name={icon}/></div>
+  <h2 class="headline">{title}</h2>
+  <p class="reason">children()</p>
+}

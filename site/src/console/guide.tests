@@ -1,0 +1,87 @@
+import test_tabs { open_tab, wait }
+import ./steps { do_batch, fill_in, finish_batch, go_on, noon_peak, start_live, steady, text }
+
+with test_tabs
+
+test "a batch is named, and led through its steps with the operator's commands" {
+  tab = fill_in("0:00 200")
+  tab.click("Your commands (optional)")
+  tab.type("Restart command", `reboot {names}`)
+  tab.click("Start for real")
+  expect text(tab, ".headline") == "Batch 1: 3 servers"
+  expect text(tab, ".members .name") == "a1 | b1 | c1"
+  expect text(tab, ".reason")
+    == "It takes out 300. The rest cover traffic and the reserve until 09:30, with 50 to spare at the tightest."
+  go_on(tab, "Begin this batch")
+  expect text(tab, ".headline, .due") == "Drain 3 servers | Due at 09:03"
+  tab.click("b1 is stuck")
+  go_on(tab, "They're drained")
+  expect tab.is_visible("reboot a1 c1")
+  wait(7m)
+  expect text(tab, ".headline, .due") == "Restart 2 servers | 2 min over"
+}
+
+test "the next batch waits for warming, and is smaller for a stuck server" {
+  tab = start_live(steady)
+  go_on(tab, "Begin this batch")
+  tab.click("a1 is stuck")
+  finish_batch(tab)
+  expect text(tab, ".headline, .countdown > *")
+    == "Let them warm up | 11 min | until the next batch, at 09:11"
+  wait(11m)
+  expect text(tab, ".headline") == "Batch 2: 1 server"
+  wait(15m)
+  expect text(tab, ".headline") == "Batch 2: 2 servers"
+}
+
+test "an offer that's left too long is withdrawn as the peak nears" {
+  tab = start_live(noon_peak)
+  wait(90m + 5s)
+  expect text(tab, ".clock, .headline") == "10:30 | Batch 1: 3 servers"
+  wait(1m)
+  expect text(tab, ".headline, .countdown > *")
+    == "Pause for the traffic peak | 1 h 30 min | until the next batch, at 12:01"
+
+  // The line climbs by a third of a request a minute, and is rounded up, so it tops out at 11:58.
+  expect text(tab, ".reason").starts_with("The forecast is 460 at 11:58, which needs 575 ")
+}
+
+test "a double click or a held key confirms only one step" {
+  tab = start_live(steady)
+  tab.double_click("Begin this batch")
+  expect text(tab, ".headline") == "Drain 3 servers"
+  wait(1s)
+  tab.focus("They're drained")
+  tab.key_down("enter")
+  wait(1s)
+  tab.key_repeat("enter")
+  tab.key_up("enter")
+  expect text(tab, ".headline") == "Restart 3 servers"
+  tab.double_click("They've restarted")
+  expect text(tab, ".headline") == "Check 3 servers"
+}
+
+test "a run outlasts a reload, and two tabs keep in step" {
+  first = start_live(steady)
+  go_on(first, "Begin this batch")
+  first.reload()
+  second = open_tab("/")
+  go_on(second, "They're drained")
+  go_on(first, "They've restarted")
+  expect text(second, ".headline") == "Check 3 servers"
+}
+
+test "a run is complete once its last batch is warm" {
+  tab = start_live("0:00 0")
+  do_batch(tab)
+  wait(20m)
+  expect text(tab, ".headline") == "The last servers are warming"
+  wait(1m)
+  expect text(tab, ".headline") == "The run is complete"
+}
+
+test "the forecast is read on the operator's own clock" {
+  tab = fill_in(noon_peak, zone: "Europe/Athens")
+  tab.click("Start for real")
+  expect text(tab, ".clock, .headline") == "11:00 | Pause for the traffic peak"
+}

@@ -1,0 +1,32 @@
+// All that the console shows, worked out from the job and the time.
+import ../rules/minutes { Minute }
+import ../rules/offer
+import ../rules/projection { Pause, Projection, project }
+import ../rules/run { Run }
+import ../session/job { Job }
+
+pub data Situation { job: Job, now: Minute, offered: List<Size>, plan: Projection }
+
+pub type Phase =
+  | batch  // One is on offer or under way.
+  | pause(Pause)
+  | stranded    // Servers are waiting, and there's never room for one.
+  | loose_ends  // Only stuck and unknown servers are left.
+  | warming(Minute)
+  | finished
+
+pub fn Situation.new(job: Job, now: Minute) -> Situation {
+  run = job.session.run
+  Situation { job, now, offered: offer.next_batch(run, now), plan: project(run, now) }
+}
+
+pub fn Situation.run(self) -> read Run { @job.session.run }
+
+pub fn Situation.phase(self) -> Phase {
+  run = @run()
+  if run.step() is not none or not @offered.is_empty() { return :batch }
+  if @plan.pause_now() is some(pause) { return :pause(pause) }
+  if run.servers.any(server => server.is_waiting()) { return :stranded }
+  if not run.is_settled() { return :loose_ends }
+  if run.warm_at() is some(warm) and warm > @now { :warming(warm) } else { :finished }
+}

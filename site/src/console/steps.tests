@@ -1,0 +1,41 @@
+// Steps that the console's tests share. A test's clock starts at 09:00.
+import test_tabs { BrowserTab, css, open_blank_tab, wait }
+
+pub const steady = "0:00 240"
+pub const noon_peak = "0:00 240\n11:00 240\n11:01 440\n12:00 460\n12:01 240"
+
+// There are six servers of 100, and the reserve is a quarter. So steady traffic needs three of
+// them.
+pub fn fill_in(traffic: Str, zone: Str = "UTC") -> BrowserTab {
+  tab = open_blank_tab()
+  tab.set_time_zone(zone)
+  tab.visit("/")
+  tab.type("Servers", "a1,A,100\na2,A,100\nb1,B,100\nb2,B,100\nc1,C,100\nc2,C,100")
+  tab.type("Expected traffic", traffic)
+  tab.type("Reserve", "25")
+  tab
+}
+
+pub fn start_live(traffic: Str) -> BrowserTab {
+  tab = fill_in(traffic)
+  tab.click("Start for real")
+  tab
+}
+
+pub fn go_on(tab: BrowserTab, label: Str) {
+  tab.click(label)
+  wait(1s)
+}
+
+pub fn finish_batch(tab: BrowserTab) {
+  for label in ["They're drained", "They've restarted", "They're back in service"] {
+    go_on(tab, label)
+  }
+}
+
+pub fn do_batch(tab: BrowserTab) {
+  go_on(tab, "Begin this batch")
+  finish_batch(tab)
+}
+
+pub fn text(tab: BrowserTab, selector: Str) -> Text { tab.texts(css(selector)).join(" | ") }

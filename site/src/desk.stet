@@ -1,0 +1,56 @@
+// The page's state, which is the saved job and the time.
+import json { Json }
+import storage
+import widgets/toasts
+import ./rules/minutes { Minute }
+import ./session/job { Job, Timekeeping }
+import ./session/session { Move, Session }
+import ./setup/draft { Draft }
+
+data Saved { job: Job? = none }
+Saved is Json
+
+// This area outlasts a browser's crash. To forget a step could mean restarting a batch twice.
+live saved = storage.slot("job", Saved {}, area: :unsent)
+
+pub live current = @saved.value.job
+pub live is_unreadable = @saved.is_unreadable
+pub var utc_minute = read_clock()
+var utc_offset = Window.utc_offset_minutes()
+pub live local_minute = @utc_minute + @utc_offset
+
+fn read_clock() -> Int { Clock.now().ms().floor_div(60_000) }
+
+fn tick() {
+  @utc_minute = read_clock()
+  @utc_offset = Window.utc_offset_minutes()
+}
+
+task keep_time {
+  loop {
+    await sleep(1s)
+    tick()
+  }
+}
+
+pub fn start_live(draft: Draft) {
+  tick()
+  start(draft, :real(@utc_offset), @local_minute)
+}
+
+// A run that another tab has just started is never replaced.
+fn start(draft: Draft, timekeeping: Timekeeping, now: Minute) {
+  session = Session(draft.run() else return, now)
+  job = Job { session, timekeeping, traffic_text: draft.traffic, commands: draft.commands }
+  @saved.change(it => if it.job is none { it.job = job })
+}
+
+// The clock is read afresh, since a laptop that has just woken may still show an old offer.
+pub fn make(move: Move) {
+  tick()
+  minute = @utc_minute
+  is_made = @saved.change(it => edit it.job is some(job) and job.make(move, minute))
+  if not is_made {
+    toasts.show("Things have just changed, so nothing was done. Have another look.", kind: :warning)
+  }
+}
