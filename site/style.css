@@ -15,6 +15,13 @@
   --exception: light-dark(#8b5cc7, #b794f0);
 }
 
+.is-waiting { --state: var(--waiting) }
+.is-working { --state: var(--working) }
+.is-warming { --state: var(--warming) }
+.is-done { --state: var(--done) }
+.is-stuck, .is-unknown { --state: var(--trouble) }
+.is-exception { --state: var(--exception) }
+
 body { background: light-dark(#f2f4f8, #0c0f14); font-variant-numeric: tabular-nums }
 
 .panel {

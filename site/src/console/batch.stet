@@ -1,6 +1,7 @@
 // Offers a batch, and leads the operator through its steps.
 import icons { Icon }
 import extra/code_view
+import widgets/dialog
 import ../desk
 import ../parts/figures { rate_text }
 import ../rules/minutes { clock_text, length_text, when_text }
@@ -36,6 +37,15 @@ action go_on(move: Move) {
   await sleep(500ms)
 }
 
+action call_off() {
+  skip if running
+
+  detail = "Put its servers back in the load balancer first. They'll count in full, and wait for a later batch."
+  if await dialog.confirm("Call off this batch?", detail: detail, accept: "They're serving again") {
+    desk.make(:call_off)
+  }
+}
+
 pub view Batch(situation: Situation) {
   live step = situation.run().step()
   live batches = situation.job.session.batches
@@ -62,6 +72,9 @@ pub view Batch(situation: Situation) {
       if @step is some(step) { {confirmation(step)} } else { "Begin this batch" }
       <Icon name={icons.arrow_right}/>
     </button>
+    if @step == Step.drain {
+      <button class="ghost" on.click={call_off()}>"Call off"</button>
+    }
   </footer>
 }
 

@@ -4,6 +4,8 @@ import ../chart/timeline { Timeline }
 import ../desk
 import ../rules/minutes { clock_text }
 import ../session/job { Job }
+import ./gauges { Gauges }
+import ./warnings { Advice, Shortfall }
 import ./guide { Guide }
 import ./situation { Situation }
 
@@ -17,8 +19,11 @@ pub view RunConsole(job: Job) {
     <span class="clock">{clock_text(@now)}</span>
   </header>
   <main>
+    <Gauges situation={@situation}/>
     <div class="column">
+      <Shortfall situation={@situation}/>
       <Guide situation={@situation}/>
+      <Advice situation={@situation}/>
     </div>
     <div class="column">
       <section class="panel" aria-label="Capacity and traffic">

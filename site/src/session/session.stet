@@ -130,6 +130,11 @@ table report_news(report: Report) -> Str {
   :write_off => "was listed as an exception, out of service"
 }
 
+// When a settled run ended, which is at its last entry or once its last server was warm.
+pub fn Session.ended(self) -> Minute {
+  max(@log.last()?.minute else @started, @run.warm_at() else @started)
+}
+
 // A policy with longer steps, if the last three batches suggest one. It goes by each step's middle
 // time, so that one coffee break isn't taken for the pace.
 pub fn Session.slower_policy(self) -> Policy? {

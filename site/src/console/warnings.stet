@@ -1,0 +1,54 @@
+// A batch is safe when it's offered, but servers fail and steps overrun. These say when that
+// matters.
+import ../desk
+import ../parts/figures { rate_text }
+import ../rules/minutes { length_text, when_text }
+import ../rules/policy { Step }
+import ./situation { Situation }
+
+const pause_notice_minutes = 45
+
+pub view Shortfall(situation: Situation) {
+  run = situation.run()
+  minute = run.next_shortfall(situation.now) else return
+
+  <p class="alert danger shortfall" role="alert">
+    if minute > situation.now {
+      "From {when_text(minute, situation.now)}, the servers now in service won't cover traffic and the reserve. "
+    } else if run.capacity_at(minute) < run.forecast.at(minute) {
+      "Capacity is {rate_text(run.forecast.at(minute) - run.capacity_at(minute))} below the forecast traffic itself. "
+    } else {
+      "The reserve is {rate_text(-run.spare_at(minute))} short. "
+    }
+    if run.step() == Step.drain {
+      "You can still call this batch off."
+    } else if run.servers.any(server => server.is_in_batch() or server.is_troubled()) {
+      "Bring back any server that you can."
+    }
+  </p>
+}
+
+pub view Advice(situation: Situation) {
+  run = situation.run()
+
+  if situation.plan.pauses.first_where(it => it.peak is not none) is some(pause)
+      and 0 < pause.start - situation.now <= pause_notice_minutes {
+    <p class="alert warning peak-ahead">
+      "A traffic peak is coming. Expect a pause from {when_text(pause.start, situation.now)} "
+      "to {when_text(pause.end, situation.now)}."
+    </p>
+  }
+  if not run.is_settled() and situation.job.session.slower_policy() is some(slower) {
+    <div class="alert warning">
+      <div class="stack">
+        <p class="pace">
+          "Steps have been running over. Allowing for that, a batch would be out for "
+          "{length_text(slower.out_minutes())}, and not {length_text(run.policy.out_minutes())}."
+        </p>
+        <button class="small" on.click={desk.make(:adjust(slower, run.forecast))}>
+          "Plan at that pace"
+        </button>
+      </div>
+    </div>
+  }
+}

@@ -1,0 +1,37 @@
+import test_tabs { wait }
+import ./steps { fill_in, finish_batch, go_on, start_live, text }
+
+with test_tabs
+
+test "a batch that overruns toward a peak gets a warning, and can be called off" {
+  tab = start_live("0:00 240\n9:34 240\n9:35 280\n9:36 440\n10:00 440\n10:01 240")
+  go_on(tab, "Begin this batch")
+  expect text(tab, ".shortfall, .peak-ahead")
+    == "A traffic peak is coming. Expect a pause from 09:10 to 10:01."
+  wait(5m)
+  expect text(tab, ".shortfall").starts_with("From 09:35, ")
+  wait(30m)
+  expect text(tab, ".shortfall") == "The reserve is 50 short. You can still call this batch off."
+  wait(1m)
+  expect text(tab, ".shortfall").starts_with("Capacity is 140 below the forecast traffic itself.")
+  tab.click("Call off")
+  tab.click("They're serving again")
+  expect text(tab, ".shortfall, .in-service dd") == "600 | 50 to spare"
+}
+
+test "a slower pace can be adopted" {
+  tab = fill_in("0:00 0")
+  tab.type("Largest batch", "1")
+  tab.click("Start for real")
+  for _ in 0..3 {
+    go_on(tab, "Begin this batch")
+    wait(8m)
+    finish_batch(tab)
+  }
+
+  expect text(tab, ".pace")
+    == "Steps have been running over. Allowing for that, a batch would be out for 15 min, and not 10 min."
+  expect text(tab, ".finish dt + dd") == "10:15"
+  tab.click("Plan at that pace")
+  expect text(tab, ".pace, .finish dt + dd") == "10:30"
+}
