@@ -26,9 +26,11 @@ fn tick() {
   @utc_offset = Window.utc_offset_minutes()
 }
 
+// This wakes on each quarter minute, so the page turns with the clock and soon catches up after
+// sleep.
 task keep_time {
   loop {
-    await sleep(1s)
+    await sleep(15s - Duration.from_ms(Clock.now().ms().floor_mod(15_000)))
     tick()
   }
 }
