@@ -1,5 +1,6 @@
 import widgets/dialog
 import widgets/toasts
+import widgets/tooltips
 import ./console/console { RunConsole }
 import ./desk
 import ./setup/setup { Setup }
@@ -8,4 +9,5 @@ view Page() {
   if desk.current is some(job) { <RunConsole job={job}/> } else { <Setup/> }
   <dialog.ConfirmDialog/>
   <toasts.ToastList/>
+  <tooltips.Tooltips/>
 }

@@ -56,3 +56,7 @@ pub fn make(move: Move) {
     toasts.show("Things have just changed, so nothing was done. Have another look.", kind: :warning)
   }
 }
+
+pub fn set_note(server_name: Str, note: Str) {
+  @saved.change(it => if edit it.job is some(job) { job.notes[server_name] = note })
+}

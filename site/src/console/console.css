@@ -1,6 +1,6 @@
 .top, main { max-width: 94rem; margin: 0 auto; padding: 0.75rem var(--gutter) }
 .top { display: flex; flex-wrap: wrap; align-items: center; gap: 0.5rem 0.75rem }
-h1 { display: flex; align-items: center; gap: 0.6rem; font-size: 1.05rem }
+h1 { display: flex; align-items: center; gap: 0.6rem; margin: 0; font-size: 1.05rem }
 h1 img { width: 1.75rem }
 .clock { margin-inline-end: auto; font-size: 1.35rem; font-weight: 700 }
 

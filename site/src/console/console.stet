@@ -6,10 +6,14 @@ import ../rules/minutes { clock_text }
 import ../session/job { Job }
 import ./gauges { Gauges }
 import ./warnings { Advice, Shortfall }
+import ./attention { Attention }
+import ./racks { Racks }
+import ./server_dialog { ServerDialog }
 import ./guide { Guide }
 import ./situation { Situation }
 
 pub view RunConsole(job: Job) {
+  var picked: Size? = none
   live now = job.now(desk.utc_minute)
   live situation = Situation(job, @now)
 
@@ -24,11 +28,18 @@ pub view RunConsole(job: Job) {
       <Shortfall situation={@situation}/>
       <Guide situation={@situation}/>
       <Advice situation={@situation}/>
+      <Attention situation={@situation} on.pick={@picked = value}/>
     </div>
     <div class="column">
       <section class="panel" aria-label="Capacity and traffic">
         <Chart timeline={Timeline(job.session, @situation.plan)}/>
       </section>
+      <section class="panel" aria-label="Servers">
+        <Racks situation={@situation} on.pick={@picked = value}/>
+      </section>
     </div>
   </main>
+  if @picked is some(position) {
+    <ServerDialog situation={@situation} position={position} on.close={@picked = none}/>
+  }
 }

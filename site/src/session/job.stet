@@ -8,7 +8,14 @@ import ./session { Move, Session }
 pub type Timekeeping = real(utc_offset: Int)
 pub Timekeeping is Json
 
-pub data Job { session: Session, timekeeping: Timekeeping, traffic_text: Text, commands: Commands }
+pub data Job {
+  session: Session,
+  timekeeping: Timekeeping,
+  traffic_text: Text,
+  commands: Commands,
+  notes: Map<Text, Text> = Map(),
+}
+
 pub Job is Json
 
 pub fn Job.now(self, utc_minute: Int) -> Minute {
@@ -20,3 +27,5 @@ pub fn Job.now(self, utc_minute: Int) -> Minute {
 pub fn Job.make(edit self, move: Move, utc_minute: Int) -> Bool {
   @session.make(move, @now(utc_minute))
 }
+
+pub fn Job.note(self, server_name: Str) -> Text { @notes.get(server_name) else "" }
