@@ -40,6 +40,8 @@ pub fn start_live(draft: Draft) {
   start(draft, :real(@utc_offset), @local_minute)
 }
 
+pub fn start_rehearsal(draft: Draft, from: Minute) { start(draft, :rehearsal(from), from) }
+
 // A run that another tab has just started is never replaced.
 fn start(draft: Draft, timekeeping: Timekeeping, now: Minute) {
   session = Session(draft.run() else return, now)
@@ -59,4 +61,16 @@ pub fn make(move: Move) {
 
 pub fn set_note(server_name: Str, note: Str) {
   @saved.change(it => if edit it.job is some(job) { job.notes[server_name] = note })
+}
+
+pub fn skip_to(minute: Minute) {
+  @saved.change(it => if edit it.job is some(job) { job.skip_to(minute) })
+}
+
+pub fn play_minute(is_unlucky: Bool) {
+  @saved.change(it => if edit it.job is some(job) { job.play_minute(is_unlucky) })
+}
+
+pub fn leave_rehearsal() {
+  @saved.change(it => if it.job?.is_rehearsal() == true { it.job = none })
 }

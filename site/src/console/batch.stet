@@ -112,7 +112,7 @@ view Instructions(situation: Situation, step: Step) {
   live run = situation.run()
   live names =
     @run.servers.filter(server => server.is_in_batch()).map(server => server.machine.name)
-  live due = @run.step_began + @run.policy.minutes_for(step)
+  live due = @run.due_at(step)
 
   <header class="row">
     <h2 class="headline">"{verb(step)} {@names.size.with_noun("server", "servers")}"</h2>
@@ -145,10 +145,11 @@ view Members(run: Run, positions: [Size], has_begun: Bool) {
           <small class="muted">"Rack {machine.rack} · {rate_text(machine.capacity)}"</small>
         </div>
         if server.is_in_batch() {
+          // This can appear under the second half of a double click on “Begin this batch”.
           <button
             class="ghost small"
             aria-label="{machine.name} is stuck"
-            on.click={desk.make(:report(position, :stuck))}
+            on.click={if event.click_count < 2 { desk.make(:report(position, :stuck)) }}
           >
             "Stuck?"
           </button>

@@ -7,6 +7,7 @@ import ../session/job { Job }
 import ./gauges { Gauges }
 import ./warnings { Advice, Shortfall }
 import ./attention { Attention }
+import ./rehearsal { RehearsalControls }
 import ./racks { Racks }
 import ./server_dialog { ServerDialog }
 import ./guide { Guide }
@@ -19,8 +20,13 @@ pub view RunConsole(job: Job) {
 
   <header class="top">
     <h1><img src="/icon.svg" alt=""/><span class="wide-only">"Rolling Restart Conductor"</span></h1>
-    <span class="badge success">"Live"</span>
+    if job.is_rehearsal() {
+      <span class="badge warning">"Rehearsal"</span>
+    } else {
+      <span class="badge success">"Live"</span>
+    }
     <span class="clock">{clock_text(@now)}</span>
+    if job.is_rehearsal() { <RehearsalControls situation={@situation}/> }
   </header>
   <main>
     <Gauges situation={@situation}/>

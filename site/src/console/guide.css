@@ -4,3 +4,5 @@
 .warming { --tone: var(--warming) }
 .done { --tone: var(--done) }
 .countdown strong { display: block; font-size: 2.5rem; line-height: 1.15; letter-spacing: -0.02em }
+
+button { min-height: 2.75rem }

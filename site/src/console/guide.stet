@@ -1,7 +1,8 @@
 // Says what to do now.
 import icons { Icon }
+import ../desk
 import ../parts/figures { rate_text }
-import ../rules/minutes { length_text, when_text }
+import ../rules/minutes { Minute, length_text, when_text }
 import ../rules/projection { Pause }
 import ./batch { Batch }
 import ./situation { Situation }
@@ -33,6 +34,7 @@ pub view Guide(situation: Situation) {
         "Every server has been restarted once, or is listed as an exception."
       </Notice>
     }
+    if situation.phase() is :warming(warm) { <Skip situation={situation} to={warm}/> }
   </section>
 }
 
@@ -52,10 +54,19 @@ view Paused(situation: Situation, pause: Pause) {
     <strong>{length_text(pause.end - situation.now)}</strong>
     <span class="muted">"until the next batch, at {when_text(pause.end, situation.now)}"</span>
   </p>
+  <Skip situation={situation} to={pause.end}/>
 }
 
 view Notice(icon: icons.Drawing, tone: Literal, title: Str, children: view()) {
   <div class="emblem {tone}"><Icon name={icon}/></div>
   <h2 class="headline">{title}</h2>
   <p class="reason">children()</p>
+}
+
+view Skip(situation: Situation, to: Minute) {
+  if situation.job.is_rehearsal() {
+    <button class="primary" on.click={desk.skip_to(to)}>
+      <Icon name={icons.fast_forward}/>"Skip the wait"
+    </button>
+  }
 }

@@ -47,12 +47,13 @@ pub fn Run.next_shortfall(self, now: Minute) -> Minute? {
   none
 }
 
+pub fn Run.due_at(self, step: Step) -> Minute { @step_began + @policy.minutes_for(step) }
+
 // When the batch should be back in service. A step that's overdue is taken to end now.
 pub fn Run.back_at(self, now: Minute) -> Minute {
   step = @step() else return now
   later_steps = Step.all.filter(other => Int(other) > Int(step))
-  max(now, @step_began + @policy.minutes_for(step))
-    + later_steps.sum(later => @policy.minutes_for(later))
+  max(now, @due_at(step)) + later_steps.sum(later => @policy.minutes_for(later))
 }
 
 // When the last of the servers that have been restarted is fully warm.

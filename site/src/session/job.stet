@@ -1,11 +1,13 @@
 // Everything that's saved about the run in hand.
 import json { Json }
 import ../rules/minutes { Minute }
+import ../rules/offer
 import ./commands { Commands }
 import ./session { Move, Session }
 
 // A live run keeps the offset from UTC that it began with, so a clock change can't warm a server.
-pub type Timekeeping = real(utc_offset: Int)
+// A rehearsal has a clock of its own, which only moves when it's told to.
+pub type Timekeeping = real(utc_offset: Int) | rehearsal(Minute)
 pub Timekeeping is Json
 
 pub data Job {
@@ -21,10 +23,40 @@ pub Job is Json
 pub fn Job.now(self, utc_minute: Int) -> Minute {
   match @timekeeping {
     :real(utc_offset) => utc_minute + utc_offset
+    :rehearsal(minute) => minute
   }
 }
 
+pub fn Job.is_rehearsal(self) -> Bool { @timekeeping is :rehearsal(_) }
+
+pub fn Job.skip_to(edit self, minute: Minute) {
+  claim old @is_rehearsal() or identical(self, old self)
+
+  if @timekeeping is :rehearsal(now) { @timekeeping = :rehearsal(max(now, minute)) }
+}
+
+// Plays the operator's part for one minute of a rehearsal. With bad luck, a restart that's due
+// hangs.
+pub fn Job.play_minute(edit self, is_unlucky: Bool) {
+  claim old @is_rehearsal() or identical(self, old self)
+
+  :rehearsal(now) = @timekeeping else return
+  if @session.run.step() is some(step) and now >= @session.run.due_at(step) {
+    hanging = @session.run.servers.find_where(server => server.stage == :in_batch(:restart))
+    if is_unlucky and hanging is some(position) { @session.make(:report(position, :stuck), now) }
+    @session.make(:finish_step(step), now)
+  }
+
+  @session.make(:begin(offer.next_batch(@session.run, now)), now)
+  @skip_to(now + 1)
+}
+
+// In a rehearsal, each step takes at least its expected time.
 pub fn Job.make(edit self, move: Move, utc_minute: Int) -> Bool {
+  if move is :finish_step(step) and @session.run.step() == step {
+    @skip_to(@session.run.due_at(step))
+  }
+
   @session.make(move, @now(utc_minute))
 }
 

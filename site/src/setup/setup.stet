@@ -1,4 +1,5 @@
 // The first screen, where the servers, the traffic and the policy are entered.
+import browser
 import icons { Icon }
 import storage
 import widgets/dialog
@@ -31,6 +32,7 @@ pub view Setup() {
   action start_live() {
     skip if running
 
+    if not document.element("form#setup").report_validity() { return }
     has_example = @draft.fleet == example.fleet_text or @draft.traffic == example.traffic_text
     detail =
       "Batches will only be safe for your exchange if both the servers and the traffic are yours."
@@ -56,19 +58,27 @@ pub view Setup() {
         "Restart every bidding server while the auctions go on. You get one batch at a time, and only when the rest can carry the traffic and your reserve until that batch is warm again."
       </p>
     </hgroup>
-    <form on.submit={start_live()}>
+    <form id="setup" on.submit={desk.start_rehearsal(@draft, @start)}>
       <section class="panel across preview">
         <header class="row">
           <h2>"The plan"</h2>
           <label class="start end">
-            "Try it from" <input type="time" value={edit @start_text}/>
+            "Try it from" <input type="time" required value={edit @start_text}/>
           </label>
         </header>
         if @run is some(run) {
           <Preview run={run} start={@start}/>
           <div class="ways">
             <div>
-              <button><Icon name={icons.radio}/>"Start for real"</button>
+              <button class="primary">
+                <Icon name={icons.play}/>"Rehearse"
+              </button>
+              <p class="muted">"Walk through it on a pretend clock, or watch it play itself."</p>
+            </div>
+            <div>
+              <button type="button" on.click={start_live()}>
+                <Icon name={icons.radio}/>"Start for real"
+              </button>
               <p class="muted from-now">"From now, {outlook(project(run, desk.local_minute))}"</p>
             </div>
           </div>
