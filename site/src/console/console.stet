@@ -8,7 +8,7 @@ import ./gauges { Gauges }
 import ./warnings { Advice, Shortfall }
 import ./attention { Attention }
 import ./rehearsal { RehearsalControls }
-import ./racks { Racks }
+import ./details { Details }
 import ./server_dialog { ServerDialog }
 import ./guide { Guide }
 import ./situation { Situation }
@@ -40,9 +40,7 @@ pub view RunConsole(job: Job) {
       <section class="panel" aria-label="Capacity and traffic">
         <Chart timeline={Timeline(job.session, @situation.plan)}/>
       </section>
-      <section class="panel" aria-label="Servers">
-        <Racks situation={@situation} on.pick={@picked = value}/>
-      </section>
+      <Details situation={@situation} on.pick={@picked = value}/>
     </div>
   </main>
   if @picked is some(position) {
