@@ -71,6 +71,11 @@ pub fn play_minute(is_unlucky: Bool) {
   @saved.change(it => if edit it.job is some(job) { job.play_minute(is_unlucky) })
 }
 
-pub fn leave_rehearsal() {
-  @saved.change(it => if it.job?.is_rehearsal() == true { it.job = none })
+// A live run can only be closed once every server is accounted for.
+pub fn close() {
+  @saved.change(
+    it => if it.job is some(job) and (job.is_rehearsal() or job.session.run.is_settled()) {
+      it.job = none
+    }
+  )
 }

@@ -1,4 +1,6 @@
 // The screen for a run that's under way.
+import icons { Icon }
+import widgets/menus { Menu, MenuItem }
 import ../chart/chart { Chart }
 import ../chart/timeline { Timeline }
 import ../desk
@@ -9,6 +11,7 @@ import ./warnings { Advice, Shortfall }
 import ./attention { Attention }
 import ./rehearsal { RehearsalControls }
 import ./details { Details }
+import ./ending
 import ./server_dialog { ServerDialog }
 import ./guide { Guide }
 import ./situation { Situation }
@@ -27,6 +30,7 @@ pub view RunConsole(job: Job) {
     }
     <span class="clock">{clock_text(@now)}</span>
     if job.is_rehearsal() { <RehearsalControls situation={@situation}/> }
+    <More job={job}/>
   </header>
   <main>
     <Gauges situation={@situation}/>
@@ -46,4 +50,20 @@ pub view RunConsole(job: Job) {
   if @picked is some(position) {
     <ServerDialog situation={@situation} position={position} on.close={@picked = none}/>
   }
+}
+
+view More(job: Job) {
+  live run = job.session.run
+
+  <Menu class="ghost icon" aria-label="More">
+    view label() { <Icon name={icons.ellipsis}/> }
+    <MenuItem on.click={ending.download_report(job)}>"Download the report so far"</MenuItem>
+    <MenuItem on.click={ending.download_log(job)}>"Download the log"</MenuItem>
+    <MenuItem
+      disabled={@run.step() is not none or @run.is_settled()}
+      on.click={ending.wind_up(job)}
+    >
+      "End the run here"
+    </MenuItem>
+  </Menu>
 }

@@ -5,6 +5,7 @@ import ../parts/figures { rate_text }
 import ../rules/minutes { Minute, length_text, when_text }
 import ../rules/projection { Pause }
 import ./batch { Batch }
+import ./ending { Handover }
 import ./situation { Situation }
 
 pub view Guide(situation: Situation) {
@@ -35,6 +36,10 @@ pub view Guide(situation: Situation) {
       </Notice>
     }
     if situation.phase() is :warming(warm) { <Skip situation={situation} to={warm}/> }
+    if situation.phase() is :stranded | :loose_ends {
+      <button on.click={ending.wind_up(situation.job)}>"List the rest as exceptions"</button>
+    }
+    if situation.run().is_settled() { <Handover situation={situation}/> }
   </section>
 }
 

@@ -1,0 +1,57 @@
+import csv
+import test_tabs { role, wait }
+import ./steps { finish_batch, go_on, start_live, steady, text }
+
+with test_tabs
+
+test "a run that's ended early accounts for every server in its report" {
+  tab = start_live(steady)
+  go_on(tab, "Begin this batch")
+  tab.click("a1 is stuck")
+  finish_batch(tab)
+  tab.click("Resolve a1")
+  tab.type("Note for the report", "Ticket 7, urgent")
+  tab.click("Close")
+  tab.click("More")
+  tab.click("End the run here")
+  expect tab.is_visible("List 4 servers as exceptions?")
+  tab.click("End the run")
+  expect text(tab, ".account dd") == "2 | 4"
+  tab.click("Download the report")
+  expect csv.rows(tab.downloads()[0].text(), ',')[1..].map(row => row.join("|")) == [
+    "a1|A|100|exception|Stuck while draining, and given up on|Ticket 7, urgent",
+    "a2|A|100|exception|Left serving, not restarted|",
+    "b1|B|100|restarted|Back at 2027-03-01 09:00|",
+    "b2|B|100|exception|Left serving, not restarted|",
+    "c1|C|100|restarted|Back at 2027-03-01 09:00|",
+    "c2|C|100|exception|Left serving, not restarted|",
+  ]
+}
+
+test "a run isn't complete while a server is stuck, and is only closed when asked twice" {
+  tab = start_live("0:00 0")
+  go_on(tab, "Begin this batch")
+  tab.click("c2 is stuck")
+  finish_batch(tab)
+  wait(25m)
+  expect text(tab, ".finish dt + dd, .headline") == "Up to you | Only loose ends are left"
+  expect not tab.is_visible("Close this run")
+  tab.click("List the rest as exceptions")
+  tab.click("End the run")
+  expect text(tab, ".finish dt + dd, .headline, .account dd")
+    == "09:25 | The run is complete | 5 | 1"
+  tab.click("Close this run")
+  tab.click("Cancel")
+  tab.click("Close this run")
+  tab.click("Close it")
+  expect tab.is_visible("Start for real")
+}
+
+test "a run can't be ended while a batch is out, but its log can be had" {
+  tab = start_live(steady)
+  go_on(tab, "Begin this batch")
+  tab.click("More")
+  expect tab.is_disabled(role(:menuitem, "End the run here"))
+  tab.click("Download the log")
+  expect tab.downloads()[0].text().lines()[1] == "2027-03-01 09:00  Batch 1 began: a1, b1, c1."
+}
