@@ -3,6 +3,7 @@ import json { Json }
 import storage
 import widgets/toasts
 import ./rules/minutes { Minute }
+import ./session/commands { Commands }
 import ./session/job { Job, Timekeeping }
 import ./session/session { Move, Session }
 import ./setup/draft { Draft }
@@ -61,6 +62,13 @@ pub fn make(move: Move) {
 
 pub fn set_note(server_name: Str, note: Str) {
   @saved.change(it => if edit it.job is some(job) { job.notes[server_name] = note })
+}
+
+pub fn set_texts(traffic_text: Str, commands: Commands) {
+  @saved.change(it => if edit it.job is some(job) {
+    job.traffic_text = traffic_text
+    job.commands = commands
+  })
 }
 
 pub fn skip_to(minute: Minute) {

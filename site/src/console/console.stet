@@ -6,18 +6,20 @@ import ../chart/timeline { Timeline }
 import ../desk
 import ../rules/minutes { clock_text }
 import ../session/job { Job }
-import ./gauges { Gauges }
-import ./warnings { Advice, Shortfall }
+import ./adjust { AdjustDialog }
 import ./attention { Attention }
-import ./rehearsal { RehearsalControls }
 import ./details { Details }
 import ./ending
-import ./server_dialog { ServerDialog }
+import ./gauges { Gauges }
 import ./guide { Guide }
+import ./rehearsal { RehearsalControls }
+import ./server_dialog { ServerDialog }
 import ./situation { Situation }
+import ./warnings { Advice, Shortfall }
 
 pub view RunConsole(job: Job) {
   var picked: Size? = none
+  var is_adjusting = false
   live now = job.now(desk.utc_minute)
   live situation = Situation(job, @now)
 
@@ -30,6 +32,9 @@ pub view RunConsole(job: Job) {
     }
     <span class="clock">{clock_text(@now)}</span>
     if job.is_rehearsal() { <RehearsalControls situation={@situation}/> }
+    <button class="ghost" on.click={@is_adjusting = true}>
+      <Icon name={icons.sliders_horizontal}/>"Adjust"
+    </button>
     <More job={job}/>
   </header>
   <main>
@@ -47,6 +52,9 @@ pub view RunConsole(job: Job) {
       <Details situation={@situation} on.pick={@picked = value}/>
     </div>
   </main>
+  if @is_adjusting {
+    <AdjustDialog situation={@situation} on.close={@is_adjusting = false}/>
+  }
   if @picked is some(position) {
     <ServerDialog situation={@situation} position={position} on.close={@picked = none}/>
   }

@@ -17,7 +17,7 @@ pub view Preview(run: Run, start: Minute) {
 
 pub fn outlook(plan: Projection) -> Text {
   match plan.ending {
-    :finishes(_) if plan.batches.is_empty() => "there would be nothing to restart."
+    :finishes(_) if plan.batches.is_empty() => "there would be no batch left to begin."
     :finishes(finish) => {
       peaks = plan.pauses.count(pause => pause.peak is not none)
       pauses = if peaks == 0 { "" } else { " and {peaks.with_noun("pause", "pauses")} for traffic" }

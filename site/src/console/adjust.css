@@ -1,0 +1,2 @@
+.adjust { width: min(44rem, 100vw - 1rem); max-width: none }
+form { max-width: none }

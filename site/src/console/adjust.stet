@@ -1,0 +1,48 @@
+// Changes the forecast, the policy or the commands partway through a run.
+import widgets/dialog
+import ../desk
+import ../input/traffic
+import ../parts/plan_fields { CommandFields, PolicyFields, TrafficField }
+import ../rules/forecast { Forecast }
+import ../rules/policy { Policy }
+import ../rules/projection { project }
+import ../setup/preview { outlook }
+import ./situation { Situation }
+
+pub view AdjustDialog(situation: Situation, on.close) {
+  var traffic_text = situation.job.traffic_text
+  var policy = situation.run().policy
+  var commands = situation.job.commands
+  live forecast = traffic.read(@traffic_text).forecast()
+
+  fn apply() {
+    desk.make(:adjust(@policy, @forecast else return))
+    desk.set_texts(@traffic_text, @commands)
+    on.close()
+  }
+
+  <dialog.AlertDialog class="adjust" aria-label="Adjust the plan" on.close={on.close()}>
+    <form on.submit={apply()}>
+      <h2>"Margins and timings"</h2>
+      <PolicyFields policy={edit @policy}/>
+      <TrafficField text={edit @traffic_text}/>
+      <CommandFields commands={edit @commands}/>
+      if @forecast is some(forecast) {
+        <p class="alert outlook">
+          "With these figures, {outlook_with(situation, @policy, forecast)}"
+        </p>
+      }
+      <footer>
+        <button class="primary" disabled={@forecast is none}>"Apply"</button>
+        <button type="button" on.click={on.close()}>"Cancel"</button>
+      </footer>
+    </form>
+  </dialog.AlertDialog>
+}
+
+fn outlook_with(situation: Situation, policy: Policy, forecast: Forecast) -> Text {
+  var run = copy situation.run()
+  run.policy = policy
+  run.forecast = forecast
+  outlook(project(run, situation.now))
+}

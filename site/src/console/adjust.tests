@@ -1,0 +1,32 @@
+import test_tabs
+import ./steps { start_live, steady, text }
+
+with test_tabs
+
+test "a new forecast and reserve change the offer" {
+  tab = start_live(steady)
+  tab.click("Adjust")
+  tab.type("Expected traffic", "0:00 300")
+  tab.type("Reserve", "70")
+  expect text(tab, ".outlook")
+    == "With these figures, 6 servers couldn't be spared at any time of day."
+  tab.type("Reserve", "50")
+  tab.click("Apply")
+  expect text(tab, ".needed-now dt + dd, .headline") == "450 | Batch 1: 1 server"
+  tab.click("Adjust")
+  expect tab.value("Expected traffic") == "0:00 300"
+}
+
+test "changes that are wrong or canceled do nothing" {
+  tab = start_live(steady)
+  tab.click("Adjust")
+  tab.type("Reserve", "-5")
+  tab.click("Apply")
+  tab.type("Reserve", "90")
+  tab.type("Expected traffic", "noon 300")
+  expect tab.is_disabled("Apply")
+  tab.click("Cancel")
+  expect text(tab, ".headline") == "Batch 1: 3 servers"
+  tab.click("Adjust")
+  expect tab.value("Reserve") == "25"
+}
