@@ -47,7 +47,7 @@ fn reading_at(session: Session, plan: Projection, minute: Minute) -> Reading {
   capacity: Int? = if minute < plan.start {
     session.trail.at(run, minute)
   } else {
-    plan.capacities[min(minute, plan.end()) - plan.start]
+    plan.capacity_at(minute)
   }
 
   Reading { minute, traffic: run.forecast.at(minute), needed: run.needed_at(minute), capacity }

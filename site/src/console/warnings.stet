@@ -10,11 +10,11 @@ const pause_notice_minutes = 45
 
 pub view Shortfall(situation: Situation) {
   run = situation.run()
-  minute = run.next_shortfall(situation.now) else return
+  minute = situation.plan.next_shortfall(run) else return
 
   <p class="alert danger shortfall" role="alert">
     if minute > situation.now {
-      "From {when_text(minute, situation.now)}, the servers now in service won't cover traffic and the reserve. "
+      "From {when_text(minute, situation.now)}, capacity is set to fall short of traffic and the reserve. "
     } else if run.capacity_at(minute) < run.forecast.at(minute) {
       "Capacity is {rate_text(run.forecast.at(minute) - run.capacity_at(minute))} below the forecast traffic itself. "
     } else {

@@ -8,9 +8,14 @@ test "a batch that overruns toward a peak gets a warning, and can be called off"
   go_on(tab, "Begin this batch")
   expect text(tab, ".shortfall, .peak-ahead")
     == "A traffic peak is coming. Expect a pause from 09:10 to 10:01."
-  wait(5m)
-  expect text(tab, ".shortfall").starts_with("From 09:35, ")
-  wait(30m)
+
+  // The peak needs 250 of the batch's 300 by 09:36. So it has to be back by 09:18, and drained by
+  // 09:11.
+  wait(11m)
+  expect text(tab, ".shortfall") == ""
+  wait(1m)
+  expect text(tab, ".shortfall").starts_with("From 09:36, ")
+  wait(23m)
   expect text(tab, ".shortfall") == "The reserve is 50 short. You can still call this batch off."
   wait(1m)
   expect text(tab, ".shortfall").starts_with("Capacity is 140 below the forecast traffic itself.")

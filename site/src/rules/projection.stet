@@ -92,3 +92,18 @@ fn pause_between(run: Run, start: Minute, end: Minute) -> Pause {
 pub fn Projection.pause_now(self) -> Pause? { @pauses.first_where(pause => pause.start == @start) }
 
 pub fn Projection.end(self) -> Minute { @start + @capacities.size - 1 }
+
+pub fn Projection.capacity_at(self, minute: Minute) -> Int {
+  @capacities[min(minute, @end()) - @start]
+}
+
+// The first minute that's short of traffic and the reserve, looking one batch's duration ahead.
+pub fn Projection.next_shortfall(self, run: Run) -> Minute? {
+  for minute in @start..=@start + run.policy.batch_minutes() {
+    // The plan may have an overdue batch back at once, but for this minute it's still out.
+    capacity = if minute == @start { run.capacity_at(minute) } else { @capacity_at(minute) }
+    if capacity < run.needed_at(minute) { return minute }
+  }
+
+  none
+}

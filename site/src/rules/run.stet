@@ -38,15 +38,6 @@ pub fn Run.needed_at(self, minute: Minute) -> Int { @policy.with_reserve(@foreca
 
 pub fn Run.spare_at(self, minute: Minute) -> Int { @capacity_at(minute) - @needed_at(minute) }
 
-// The first minute that's short of traffic and the reserve, looking one batch's duration ahead.
-pub fn Run.next_shortfall(self, now: Minute) -> Minute? {
-  for minute in now..=now + @policy.batch_minutes() {
-    if @spare_at(minute) < 0 { return minute }
-  }
-
-  none
-}
-
 pub fn Run.due_at(self, step: Step) -> Minute { @step_began + @policy.minutes_for(step) }
 
 // When the batch should be back in service. A step that's overdue is taken to end now.
