@@ -11,7 +11,8 @@ pub data Problem { line: Size, message: Text }
 pub fn split(text: Str, headings: [Text]) -> List<Row> {
   var rows = List<Row>()
   for index, whole in text.replace("\u{feff}", "").lines() {
-    line = unicode.trim(whole.cut('#').0)
+    line = unicode.trim(whole.cut_text(" # ").0)
+    if line.starts_with("#") { continue }
     cells = cells_of(line)
     first = cells.first() else continue
     is_heading = rows.is_empty()

@@ -8,6 +8,10 @@ test "a comma in a number doesn't split a row that has other separators" {
   expect split(each("a b 12,000", "a\tb\t12,000"), [])[0].cells == ["a", "b", "12,000"]
 }
 
+test "a number sign in a cell doesn't begin a comment" {
+  expect split("a, Rack #3, 9", [])[0].cells == ["a", "Rack #3", "9"]
+}
+
 test "headings, comments and blank lines are passed over but still counted" {
   expect split("# today\nName,rack\n\na,b\n,,\nname,b", ["name"]).map(row => row.line) == [4, 6]
   expect split("name,A,100", ["name"]).size == 1
