@@ -75,8 +75,8 @@ pub fn skip_to(minute: Minute) {
   @saved.change(it => if edit it.job is some(job) { job.skip_to(minute) })
 }
 
-pub fn play_minute(is_unlucky: Bool) {
-  @saved.change(it => if edit it.job is some(job) { job.play_minute(is_unlucky) })
+pub fn play_minute(dice: Size) {
+  @saved.change(it => if edit it.job is some(job) { job.play_minute(dice) })
 }
 
 // A live run can only be closed once every server is accounted for.

@@ -4,7 +4,7 @@ import ../desk
 import ./situation { Situation }
 
 const played_minute = 120ms
-const batches_per_hang = 8
+const servers_per_hang = 70
 
 pub view RehearsalControls(situation: Situation) {
   var is_playing = false
@@ -14,7 +14,7 @@ pub view RehearsalControls(situation: Situation) {
     run while @is_playing
 
     while @can_play {
-      desk.play_minute(is_unlucky: Random.below(batches_per_hang) == 0)
+      desk.play_minute(dice: Random.below(servers_per_hang))
       await sleep(played_minute)
     }
 

@@ -35,15 +35,19 @@ pub fn Job.skip_to(edit self, minute: Minute) {
   if @timekeeping is :rehearsal(now) { @timekeeping = :rehearsal(max(now, minute)) }
 }
 
-// Plays the operator's part for one minute of a rehearsal. With bad luck, a restart that's due
-// hangs.
-pub fn Job.play_minute(edit self, is_unlucky: Bool) {
+// Plays the operator's part for one minute of a rehearsal. If a restart is due, and `dice` is the
+// place of a server in the batch, that server hangs.
+pub fn Job.play_minute(edit self, dice: Size) {
   claim old @is_rehearsal() or identical(self, old self)
 
   :rehearsal(now) = @timekeeping else return
   if @session.run.step() is some(step) and now >= @session.run.due_at(step) {
-    hanging = @session.run.servers.find_where(server => server.stage == :in_batch(:restart))
-    if is_unlucky and hanging is some(position) { @session.make(:report(position, :stuck), now) }
+    if step == :restart
+        and @session.batches.last() is some(batch)
+        and batch.positions.get(dice) is some(position) {
+      @session.make(:report(position, :stuck), now)
+    }
+
     @session.make(:finish_step(step), now)
   }
 
