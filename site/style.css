@@ -35,8 +35,11 @@ body { background: light-dark(#f2f4f8, #0c0f14); font-variant-numeric: tabular-n
   background: var(--card);
 }
 
+.panel tr:not(:hover) { --row-background: var(--card) }
+.panel thead th { background: var(--card) }
 .panel :is(h2, p, .list) { margin-block: 0 }
 
+header.row { align-items: center }
 h2 { font-size: 1.05rem }
 .headline { font-size: 1.5rem; letter-spacing: -0.015em }
 .reason { color: var(--muted-foreground) }

@@ -12,7 +12,7 @@ test "a new forecast and reserve change the offer" {
     == "With these figures, 6 servers couldn't be spared at any time of day."
   tab.type("Reserve", "50")
   tab.click("Apply")
-  expect text(tab, ".needed-now dt + dd, .headline") == "450 | Batch 1: 1 server"
+  expect text(tab, ".headline, .needed-now dt + dd") == "Batch 1: 1 server | 450"
   tab.click("Adjust")
   expect tab.value("Expected traffic") == "0:00 300"
 }

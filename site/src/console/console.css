@@ -5,9 +5,10 @@ h1 img { width: 1.75rem }
 .clock { margin-inline-end: auto; font-size: 1.35rem; font-weight: 700 }
 
 main { display: grid; grid-template-columns: minmax(22rem, 26rem) minmax(0, 1fr); align-items: start; gap: 1rem; padding-block: 0 3rem }
-main > :global(:not(.column)) { grid-column: 1 / -1 }
+.column > :global(.alert) { margin: 0; border-radius: 0.875rem }
 .column { display: grid; grid-template-columns: minmax(0, 1fr); gap: 1rem }
 
 @media (max-width: 58rem) {
   main { grid-template-columns: minmax(0, 1fr) }
+  .rehearsal { order: 1; width: 100% }
 }

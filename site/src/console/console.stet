@@ -8,6 +8,7 @@ import ../rules/minutes { clock_text }
 import ../session/job { Job }
 import ./adjust { AdjustDialog }
 import ./attention { Attention }
+import ./batch
 import ./details { Details }
 import ./ending
 import ./gauges { Gauges }
@@ -24,21 +25,25 @@ pub view RunConsole(job: Job) {
   live situation = Situation(job, @now)
 
   <header class="top">
-    <h1><img src="/icon.svg" alt=""/><span class="wide-only">"Rolling Restart Conductor"</span></h1>
+    <h1 aria-label="Rolling Restart Conductor">
+      <img src="/icon.svg" alt=""/><span class="wide-only">"Rolling Restart Conductor"</span>
+    </h1>
     if job.is_rehearsal() {
       <span class="badge warning">"Rehearsal"</span>
     } else {
       <span class="badge success">"Live"</span>
     }
     <span class="clock">{clock_text(@now)}</span>
-    if job.is_rehearsal() { <RehearsalControls situation={@situation}/> }
+    if job.is_rehearsal() {
+      <div class="rehearsal"><RehearsalControls situation={@situation}/></div>
+    }
     <button class="ghost" on.click={@is_adjusting = true}>
       <Icon name={icons.sliders_horizontal}/>"Adjust"
     </button>
     <More job={job}/>
   </header>
+  <title>"{title_of(@situation)} · Rolling Restart Conductor"</title>
   <main>
-    <Gauges situation={@situation}/>
     <div class="column">
       <Shortfall situation={@situation}/>
       <Guide situation={@situation}/>
@@ -46,6 +51,7 @@ pub view RunConsole(job: Job) {
       <Attention situation={@situation} on.pick={@picked = value}/>
     </div>
     <div class="column">
+      <Gauges situation={@situation}/>
       <section class="panel" aria-label="Capacity and traffic">
         <Chart timeline={Timeline(job.session, @situation.plan)}/>
       </section>
@@ -74,4 +80,17 @@ view More(job: Job) {
       "End the run here"
     </MenuItem>
   </Menu>
+}
+
+// The operator is mostly in a terminal, so the tab's title tells her when a pause is over.
+fn title_of(situation: Situation) -> Text {
+  match situation.phase() {
+    :batch if situation.run().step() is some(step) =>
+      "{batch.verb(step)} batch {situation.job.session.batches.size}"
+    :batch => "A batch is ready"
+    :pause(pause) => "Paused until {clock_text(pause.end)}"
+    :stranded | :loose_ends => "Needs attention"
+    :warming(warm) => "Warm at {clock_text(warm)}"
+    :finished => "Complete"
+  }
 }

@@ -34,12 +34,12 @@ test "a run isn't complete while a server is stuck, and is only closed when aske
   tab.click("c2 is stuck")
   finish_batch(tab)
   wait(25m)
-  expect text(tab, ".finish dt + dd, .headline") == "Up to you | Only loose ends are left"
+  expect text(tab, ".headline, .finish dt + dd") == "Only loose ends are left | Up to you"
   expect not tab.is_visible("Close this run")
   tab.click("List the rest as exceptions")
   tab.click("End the run")
-  expect text(tab, ".finish dt + dd, .headline, .account dd")
-    == "09:25 | The run is complete | 5 | 1"
+  expect text(tab, ".headline, .account dd, .finish dt + dd")
+    == "The run is complete | 5 | 1 | 09:25"
   tab.click("Close this run")
   tab.click("Cancel")
   tab.click("Close this run")

@@ -63,7 +63,10 @@ view Finish(situation: Situation) {
     :finishes(finish) => {
       <dd>{when_text(finish, situation.now)}</dd>
       <dd>
-        "in {length_text(finish - situation.now)}, {@plan.batches.size.with_noun("more batch", "more batches")}"
+        "in {length_text(finish - situation.now)}"
+        if not @plan.batches.is_empty() {
+          ", {@plan.batches.size.with_noun("more batch", "more batches")}"
+        }
       </dd>
     }
     :strands(count) => {

@@ -19,7 +19,7 @@ test "the finishing time slips with a delay, and stays put once the run is over"
   expect text(tab, ".finish dd") == "09:31 | in 31 min, 1 more batch"
   go_on(tab, "Begin this batch")
   wait(13m)
-  expect text(tab, ".finish dd") == "09:41 | in 28 min, 0 more batches"
+  expect text(tab, ".finish dd") == "09:41 | in 28 min"
   steps.finish_batch(tab)
   wait(25m)
   expect text(tab, ".finish > *") == "Finished | 09:34 | after 34 min"
@@ -27,6 +27,6 @@ test "the finishing time slips with a delay, and stays put once the run is over"
 
 test "there's no finishing time if no server can be spared" {
   tab = start_live("0:00 401")
-  expect text(tab, ".finish dd, .headline")
-    == "Not in sight | no room for 6 servers | No server can be spared"
+  expect text(tab, ".headline, .finish dd")
+    == "No server can be spared | Not in sight | no room for 6 servers"
 }

@@ -28,7 +28,9 @@ test "the next batch waits for warming, and is smaller for a stuck server" {
   finish_batch(tab)
   expect text(tab, ".headline, .countdown > *")
     == "Let them warm up | 11 min | until the next batch, at 09:11"
+  expect tab.title().starts_with("Paused until 09:11")
   wait(11m)
+  expect tab.title().starts_with("A batch is ready")
   expect text(tab, ".headline") == "Batch 2: 1 server"
   wait(15m)
   expect text(tab, ".headline") == "Batch 2: 2 servers"

@@ -1,4 +1,4 @@
-.racks { display: grid; grid-template-columns: fit-content(7rem) minmax(0, 1fr) auto; gap: 0.3rem 0.75rem }
+.racks { display: grid; grid-template-columns: fit-content(7rem) minmax(0, 1fr) auto; gap: 3px 0.75rem }
 .rack { display: grid; grid-column: 1 / -1; grid-template-columns: subgrid; align-items: center }
 .rack .name { font-weight: 600 }
 .rack small { min-width: 2.25rem; text-align: end }
@@ -8,7 +8,7 @@
   --empty: color-mix(in srgb, var(--state) 20%, transparent);
   display: grid;
   place-items: center;
-  height: 1.5rem;
+  height: 1.375rem;
   min-height: 0;
   padding: 0;
   border-radius: 4px;

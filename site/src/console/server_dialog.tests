@@ -7,7 +7,7 @@ test "an unknown server counts for nothing until it's found" {
   tab = start_live(steady)
   tab.click("a1: waiting, 100% of 100")
   tab.click("I don't know its state")
-  expect text(tab, ".in-service dt + dd, .members .name") == "500 | b1 | c1"
+  expect text(tab, ".members .name, .in-service dt + dd") == "b1 | c1 | 500"
   expect text(tab, ".troubled :is(.badge, .name, small)")
     == "100 not counted | a1 | In an unknown state"
   tab.click("Resolve a1")

@@ -27,53 +27,67 @@ pub view TrafficField(edit text: Text) {
 }
 
 pub view PolicyFields(edit policy: Policy) {
-  <div class="numbers">
-    <Setting label="Reserve" unit="%">
-      <input
-        aria-label="Reserve"
-        required
-        inputmode="numeric"
-        value={edit @policy.reserve_percent}
-      />
-    </Setting>
-    <Setting label="Largest batch" unit="servers">
-      <input
-        aria-label="Largest batch"
-        required
-        inputmode="numeric"
-        value={edit @policy.batch_limit}
-      />
-    </Setting>
-    <Setting label="From one rack" unit="at most">
-      <input
-        aria-label="From one rack"
-        required
-        inputmode="numeric"
-        value={edit @policy.rack_limit}
-      />
-    </Setting>
-    <Setting label="Draining" unit="min">
-      <input aria-label="Draining" required inputmode="numeric" value={edit @policy.drain_minutes}/>
-    </Setting>
-    <Setting label="Restarting" unit="min">
-      <input
-        aria-label="Restarting"
-        required
-        inputmode="numeric"
-        value={edit @policy.restart_minutes}
-      />
-    </Setting>
-    <Setting label="Checking" unit="min">
-      <input aria-label="Checking" required inputmode="numeric" value={edit @policy.check_minutes}/>
-    </Setting>
-    <Setting label="Warming up" unit="min">
-      <input
-        aria-label="Warming up"
-        required
-        inputmode="numeric"
-        value={edit @policy.warm_minutes}
-      />
-    </Setting>
+  <div class="settings">
+    <div class="numbers margins">
+      <Setting label="Reserve" unit="%">
+        <input
+          aria-label="Reserve"
+          required
+          inputmode="numeric"
+          value={edit @policy.reserve_percent}
+        />
+      </Setting>
+      <Setting label="Largest batch" unit="servers">
+        <input
+          aria-label="Largest batch"
+          required
+          inputmode="numeric"
+          value={edit @policy.batch_limit}
+        />
+      </Setting>
+      <Setting label="From one rack" unit="at most">
+        <input
+          aria-label="From one rack"
+          required
+          inputmode="numeric"
+          value={edit @policy.rack_limit}
+        />
+      </Setting>
+    </div>
+    <div class="numbers timings">
+      <Setting label="Draining" unit="min">
+        <input
+          aria-label="Draining"
+          required
+          inputmode="numeric"
+          value={edit @policy.drain_minutes}
+        />
+      </Setting>
+      <Setting label="Restarting" unit="min">
+        <input
+          aria-label="Restarting"
+          required
+          inputmode="numeric"
+          value={edit @policy.restart_minutes}
+        />
+      </Setting>
+      <Setting label="Checking" unit="min">
+        <input
+          aria-label="Checking"
+          required
+          inputmode="numeric"
+          value={edit @policy.check_minutes}
+        />
+      </Setting>
+      <Setting label="Warming up" unit="min">
+        <input
+          aria-label="Warming up"
+          required
+          inputmode="numeric"
+          value={edit @policy.warm_minutes}
+        />
+      </Setting>
+    </div>
   </div>
 }
 
