@@ -44,7 +44,7 @@ pub fn Timeline.new(session: Session, plan: Projection) -> Timeline {
 
 fn reading_at(session: Session, plan: Projection, minute: Minute) -> Reading {
   run = session.run
-  capacity: Int? = if minute < plan.start {
+  capacity: Int? = if minute <= plan.start {
     session.trail.at(run, minute)
   } else {
     plan.capacity_at(minute)

@@ -1,0 +1,70 @@
+import test_tabs { css, open_tab, role, wait }
+import ./console/steps { do_batch, fill_in, go_on, noon_peak, start_live, steady, text }
+
+with test_tabs
+
+test "every screen fits a phone" {
+  tab = open_tab("/")
+  tab.resize(360, 800)
+  expect not tab.overflows_horizontally(css("html"))
+  tab.click("Rehearse")
+  go_on(tab, "Begin this batch")
+  for name in ["Racks", "Servers", "Schedule", "Log"] {
+    tab.click(role(:tab, name))
+    expect not tab.overflows_horizontally(css("html"))
+  }
+}
+
+test "a tab that hasn't heard of another's step can't confirm the next by mistake" {
+  tab = start_live(steady)
+  go_on(tab, "Begin this batch")
+  draining = tab.stored(:unsent, "job") else panic("the run should be saved")
+  go_on(tab, "They're drained")
+  restarting = tab.stored(:unsent, "job") else panic("the run should be saved")
+  tab.store(:unsent, "job", draining)
+  tab.store(:unsent, "job", restarting, is_heard: false)
+  tab.click("They're drained")
+  expect text(tab, ".headline") == "Restart 3 servers"
+  expect text(tab, ".toast").contains("nothing was done")
+}
+
+test "a fleet of two thousand can be planned" {
+  set_time_limit(2m)
+  tab = open_tab("/")
+  tab.click("Clear Servers")
+  tab.paste("Servers", List.filled_by(2000, i => "s{i},r{i / 40},2k").join("\n"))
+  tab.click("Rehearse")
+
+  // That's 167 batches of ten minutes each, and 21 more for the last to warm.
+  expect text(tab, ".finish dd") == "13:11 tomorrow | in 28 h 11 min, 167 more batches"
+}
+
+test "clicking at random breaks nothing" {
+  set_time_limit(2m)
+  tab = fill_in(noon_peak)
+  tab.click(each("Rehearse", "Start for real"))
+  tab.run_random_steps(80)
+}
+
+// The chart runs from 08:00 to 11:00, and from 200 up to 700.
+test "the chart draws each figure where it belongs" {
+  tab = start_live(steady)
+  do_batch(tab)
+  wait(18m)
+  expect text(tab, ".level") == "200 | 300 | 400 | 500 | 600 | 700"
+  expect text(tab, ".hours span") == "08:00 | 09:00 | 10:00 | 11:00"
+  lines = ["traffic", "needed", "capacity", "projected"].map(name => {
+    points = tab.attribute(css("polyline.{name}"), "points") else ""
+    "{points.cut(' ').0} to {points.cut_last(' ').1 else ""}"
+  })
+
+  expect lines == [
+    "0.00,92.00 to 100.00,92.00",
+    "0.00,80.00 to 100.00,80.00",
+    "33.33,80.00 to 43.33,29.00",
+    "43.33,29.00 to 100.00,20.00",
+  ]
+  tab.point_at(css(".plot"), tab.bounding_box(css(".plot")).width * 71.0 / 180.0, 20.0)
+  expect text(tab, ".readout > *") == "09:11 | Capacity 450 | Needed 300 | Traffic 240"
+  expect tab.count(css(".block.past")) == 1 and tab.count(css(".block.planned")) == 2
+}
