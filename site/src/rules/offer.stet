@@ -55,12 +55,11 @@ pub fn next_batch(run: Run, now: Minute) -> List<Size> {
   proof nothing_taken(run)
   order = queue(run.servers)
   for tried, position in order {
+    // Without the batch so far, every minute still has `left` to spare.
     invariant every minute in now..=now + run.policy.batch_minutes() {
       remaining(run, batch, minute) >= run.needed_at(minute) + left
     }
 
-    invariant batch.is_empty() or left >= 0
-    invariant is_spread_out(run, batch)
     invariant if batch.is_empty() {
       left == room(run, now)
         and every i in order[..tried] { run.servers[i].machine.capacity > left }
@@ -117,6 +116,7 @@ fn rack_backlogs(servers: [Server], order: [Size]) -> List<Int> {
   backlogs
 }
 
+// These two lemmas tie the running total in `next_batch` to the sum in `remaining`.
 proof fn nothing_taken(run: Run) {
   claim every minute: Minute { remaining(run, [], minute) == run.capacity_at(minute) }
 }

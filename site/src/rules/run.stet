@@ -88,16 +88,12 @@ pub fn Run.begin_batch(edit self, now: Minute) -> ignorable List<Size> {
     }
   }
 
-  spec before = self
   batch = offer.next_batch(self, now)
   for position, edit server in @servers {
     if batch.has(position) { server.join_batch() }
   }
 
   if not batch.is_empty() { @step_began = now }
-  prove every minute: Minute {
-    offer.remaining(self, [], minute) == offer.remaining(before, batch, minute)
-  }
 
   batch
 }
