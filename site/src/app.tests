@@ -68,3 +68,13 @@ test "the chart draws each figure where it belongs" {
   expect text(tab, ".readout > *") == "09:11 | Capacity 450 | Needed 300 | Traffic 240"
   expect tab.count(css(".block.past")) == 1 and tab.count(css(".block.planned")) == 2
 }
+
+test "the chart shades a pause from its start to its end" {
+  tab = start_live(noon_peak)
+  wait(2h)
+  hours = tab.bounding_boxes(css(".hours span")).map(label => label.x + label.width / 2.0)
+  expect tab.texts(css(".hours span"))[3..5] == ["11:00", "12:00"]
+  pause = tab.bounding_box(css(".pause"))
+  expect (pause.x - hours[3]).abs() < 1.0
+  expect (pause.width - (hours[4] - hours[3]) * 61.0 / 60.0).abs() < 1.0
+}

@@ -13,6 +13,7 @@ test "the racks show what's offered, what's warming and what's done" {
   wait(15m)
   tab.click("Begin this batch")
   tab.click("c2 is stuck")
+  expect text(tab, ".restarted dt + dd, .rack small") == "3 of 6 | 1/2 | 1/2 | 1/2"
   expect text(tab, ".tally")
     == "Done 3 | Warming 0 | In the batch 2 | Stuck 1 | Unknown 0 | Exception 0 | Waiting 0"
 }
