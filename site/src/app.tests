@@ -1,5 +1,7 @@
 import test_tabs { css, open_tab, role, wait }
-import ./console/steps { do_batch, fill_in, go_on, noon_peak, start_live, steady, text }
+import ./console/steps {
+  do_batch, fill_in, finish_batch, go_on, noon_peak, start_live, steady, text,
+}
 
 with test_tabs
 
@@ -26,6 +28,19 @@ test "a tab that hasn't heard of another's step can't confirm the next by mistak
   tab.click("They're drained")
   expect text(tab, ".headline") == "Restart 3 servers"
   expect text(tab, ".toast").contains("nothing was done")
+}
+
+test "a question that was left open in one tab can't call off a later batch" {
+  first = start_live(steady)
+  go_on(first, "Begin this batch")
+  first.click("Call off")
+  second = open_tab("/")
+  finish_batch(second)
+  wait(8m)
+  go_on(second, "Begin this batch")
+  first.click("They're serving again")
+  expect text(first, ".toast").contains("nothing was done")
+  expect text(second, ".headline") == "Drain 1 server"
 }
 
 test "a fleet of two thousand can be planned" {

@@ -37,12 +37,12 @@ action go_on(move: Move) {
   await sleep(500ms)
 }
 
-action call_off() {
+action call_off(batch_number: Size) {
   skip if running
 
   detail = "Put its servers back in the load balancer first. They'll count in full, and wait for a later batch."
   if await dialog.confirm("Call off this batch?", detail: detail, accept: "They're serving again") {
-    desk.make(:call_off)
+    desk.make(:call_off(batch_number))
   }
 }
 
@@ -65,7 +65,11 @@ pub view Batch(situation: Situation) {
     <button
       class="primary"
       on.click={go_on(
-        if @step is some(step) { :finish_step(step) } else { :begin(situation.offered) }
+        if @step is some(step) {
+          :finish_step(@batches.size, step)
+        } else {
+          :begin(situation.offered)
+        }
       )}
       on.keydown.enter={if event.repeat { event.prevent_default() }}
     >
@@ -73,7 +77,7 @@ pub view Batch(situation: Situation) {
       <Icon name={icons.arrow_right}/>
     </button>
     if @step == Step.drain {
-      <button class="ghost" on.click={call_off()}>"Call off"</button>
+      <button class="ghost" on.click={call_off(@batches.size)}>"Call off"</button>
     }
   </footer>
 }

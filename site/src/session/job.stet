@@ -48,7 +48,7 @@ pub fn Job.play_minute(edit self, dice: Size) {
       @session.make(:report(position, :stuck), now)
     }
 
-    @session.make(:finish_step(step), now)
+    @session.make(:finish_step(@session.batches.size, step), now)
   }
 
   @session.make(:begin(offer.next_batch(@session.run, now)), now)
@@ -57,7 +57,7 @@ pub fn Job.play_minute(edit self, dice: Size) {
 
 // In a rehearsal, each step takes at least its expected time.
 pub fn Job.make(edit self, move: Move, utc_minute: Int) -> Bool {
-  if move is :finish_step(step) and @session.run.step() == step {
+  if move is :finish_step(batch_number, step) and @session.is_at(batch_number, step) {
     @skip_to(@session.run.due_at(step))
   }
 

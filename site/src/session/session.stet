@@ -21,12 +21,12 @@ pub PastBatch is Json
 pub data Entry { minute: Minute, text: Text }
 pub Entry is Json
 
-// A move names the batch or the step that the operator was looking at. It's refused if that's out
+// A move names the batch and the step that the operator was looking at. It's refused if that's out
 // of date, as it may be when the minute has just turned or another tab has gone ahead.
 pub type Move =
   | begin(List<Size>)
-  | finish_step(Step)
-  | call_off
+  | finish_step(batch_number: Size, step: Step)
+  | call_off(batch_number: Size)
   | report(position: Size, report: Report)
   | adjust(policy: Policy, forecast: Forecast)
   | wind_up
@@ -46,12 +46,17 @@ pub fn Session.new(run: Run, now: Minute) -> Session {
   Session { run, started: now, trail: Trail(now), log: [Entry { minute: now, text }] }
 }
 
+// Whether this batch is out, and at this step. Batches count from 1.
+pub fn Session.is_at(self, batch_number: Size, step: Step) -> Bool {
+  batch_number == @batches.size and @run.step() == step
+}
+
 pub fn Session.make(edit self, move: Move, now: Minute) -> ignorable Bool {
   @trail.catch_up(@run, now)
   happened = match move {
     :begin(batch) => @begin(batch, now)
-    :finish_step(step) => @finish_step(step, now)
-    :call_off => @call_off(now)
+    :finish_step(batch_number, step) => @finish_step(batch_number, step, now)
+    :call_off(batch_number) => @call_off(batch_number, now)
     :report(position, report) => @hear(position, report, now)
     :adjust(policy, forecast) => @adjust(policy, forecast)
     :wind_up => @wind_up(now)
@@ -76,15 +81,15 @@ fn Session.begin(edit self, batch: [Size], now: Minute) -> Text? {
   "Batch {@batches.size} began: {names.join(", ")}."
 }
 
-fn Session.finish_step(edit self, step: Step, now: Minute) -> Text? {
-  if @run.step() != step { return none }
+fn Session.finish_step(edit self, batch_number: Size, step: Step, now: Minute) -> Text? {
+  if not @is_at(batch_number, step) { return none }
   if edit @batches.last() is some(batch) { batch.step_minutes.push(now - @run.step_began) }
   @run.finish_step(now)
   "Batch {@batches.size} {step_news(step)}."
 }
 
-fn Session.call_off(edit self, now: Minute) -> Text? {
-  if @run.step() != Step.drain { return none }
+fn Session.call_off(edit self, batch_number: Size, now: Minute) -> Text? {
+  if not @is_at(batch_number, :drain) { return none }
   for position in 0..@run.servers.size {
     if @run.servers[position].is_in_batch() { @run.hear(position, :requeue, now) }
   }

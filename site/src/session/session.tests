@@ -6,7 +6,7 @@ fn new_session() -> Session { Session(ten_servers([(0, 560)]), 0) }
 fn do_batch(edit session: Session, start: Minute, step_minutes: Int) {
   expect session.make(:begin(offer.next_batch(session.run, start)), start)
   for i, step in Step.all {
-    expect session.make(:finish_step(step), start + (i + 1) * step_minutes)
+    expect session.make(:finish_step(session.batches.size, step), start + (i + 1) * step_minutes)
   }
 }
 
@@ -20,8 +20,16 @@ test "an offer that's out of date is refused" {
 test "a step can't be finished twice, and a batch can't be called off once it's restarting" {
   var session = new_session()
   session.make(:begin([0, 2, 4]), 0)
-  expect session.make(:finish_step(:drain), 1)
-  expect not session.make(:finish_step(:drain), 1) and not session.make(:call_off, 1)
+  expect session.make(:finish_step(1, :drain), 1)
+  expect not session.make(:finish_step(1, :drain), 1) and not session.make(:call_off(1), 1)
+}
+
+test "a move that was meant for an earlier batch is refused" {
+  var session = new_session()
+  do_batch(edit session, 0, 1)
+  expect session.make(:begin(offer.next_batch(session.run, 60)), 60)
+  expect not session.make(each(Move.finish_step(1, :drain), Move.call_off(1)), 61)
+  expect session.is_at(2, :drain)
 }
 
 test "the trail remembers what was credited before a later change" {
@@ -56,7 +64,7 @@ test "whatever is done, each server is asked to restart at most once and is acco
         go_on(edit session, now, edit asked)
         if session.run.step() is none { break }
       }
-      :call_off => session.make(:call_off, now)
+      :call_off => session.make(:call_off(session.batches.size), now)
       :report(position, report) => session.make(:report(position, report), now)
       :wait(minutes) => now += minutes
     }
@@ -70,7 +78,7 @@ test "whatever is done, each server is asked to restart at most once and is acco
 
 fn go_on(edit session: Session, now: Minute, edit asked: [Int; 10]) {
   move: Move = if session.run.step() is some(step) {
-    :finish_step(step)
+    :finish_step(session.batches.size, step)
   } else {
     :begin(offer.next_batch(session.run, now))
   }
