@@ -16,6 +16,7 @@ live saved = storage.slot("job", Saved {}, area: :unsent)
 
 pub live current = @saved.value.job
 pub live is_unreadable = @saved.is_unreadable
+pub live is_unsaved = @saved.has_failed
 pub var utc_minute = read_clock()
 var utc_offset = Window.utc_offset_minutes()
 pub live local_minute = @utc_minute + @utc_offset
@@ -58,6 +59,10 @@ pub fn make(move: Move) {
   if not is_made {
     toasts.show("Things have just changed, so nothing was done. Have another look.", kind: :warning)
   }
+}
+
+pub fn save_again() {
+  @saved.change(_ => {})
 }
 
 pub fn set_note(server_name: Str, note: Str) {

@@ -3,14 +3,21 @@ import icons { Icon }
 import ../desk
 import ../parts/figures { rate_text }
 import ../rules/minutes { Minute, length_text, when_text }
+import ../rules/policy { Step }
 import ../rules/projection { Pause }
 import ./batch { Batch }
 import ./ending { Handover }
 import ./situation { Situation }
 
 pub view Guide(situation: Situation) {
+  // A reload would forget a step that wasn't saved. Only the check may go on, since it puts servers
+  // back in service.
+  must_save_first =
+    desk.is_unsaved and not situation.job.is_rehearsal() and situation.run().step() != Step.check
+
   <section class="panel guide" aria-label="What to do now" tabindex="-1">
     match situation.phase() {
+      :batch if must_save_first => <Unsaved/>
       :batch => <Batch situation={situation}/>
       :pause(pause) => <Paused situation={situation} pause={pause}/>
       :stranded => <Notice
@@ -41,6 +48,14 @@ pub view Guide(situation: Situation) {
     }
     if situation.run().is_settled() { <Handover situation={situation}/> }
   </section>
+}
+
+view Unsaved() {
+  <Notice icon={icons.octagon_alert} tone="trouble" title="The run isn't being saved">
+    "If you went on now, a reload could lead to restarting servers twice. "
+    "Keep this tab open, free some space for the browser, and try again."
+  </Notice>
+  <button class="primary" on.click={desk.save_again()}>"Try saving again"</button>
 }
 
 view Paused(situation: Situation, pause: Pause) {

@@ -73,6 +73,23 @@ test "a run outlasts a reload, and two tabs keep in step" {
   expect text(second, ".headline") == "Check 3 servers"
 }
 
+test "a restart isn't asked for until that has been saved" {
+  tab = start_live(steady)
+  go_on(tab, "Begin this batch")
+  tab.set_storage_full(true)
+  go_on(tab, "They're drained")
+  go_on(tab, "Try saving again")
+  expect text(tab, ".headline") == "The run isn't being saved"
+  tab.set_storage_full(false)
+  go_on(tab, "Try saving again")
+  expect text(tab, ".headline") == "Restart 3 servers"
+  tab.reload()
+  expect text(tab, ".headline") == "Restart 3 servers"
+  tab.set_storage_full(true)
+  go_on(tab, "They've restarted")
+  expect text(tab, ".headline") == "Check 3 servers"
+}
+
 test "a run is complete once its last batch is warm" {
   tab = start_live("0:00 0")
   do_batch(tab)
