@@ -21,7 +21,7 @@ pub fn read(text: Str) -> Fleet {
 
     // A server that was listed twice would be counted twice, and restarted twice.
     name = server.machine.name
-    first_line = first_lines.get_or_insert(name.lower_ascii(), row.line)
+    first_line = first_lines.get_or_insert(host_of(name), row.line)
     if first_line == row.line {
       fleet.servers.push(server)
     } else {
@@ -34,6 +34,9 @@ pub fn read(text: Str) -> Fleet {
 
   fleet
 }
+
+// A host is the same in any case, and with or without the final dot that DNS writes.
+pub fn host_of(name: Str) -> Text { (name.strip_suffix(".") else name).lower_ascii() }
 
 fn read_server(row: Row) -> Server {
   line = row.line

@@ -19,6 +19,11 @@ test "each bad line is explained" {
   ]
 }
 
+test "a host can't be listed twice by spelling it another way" {
+  fleet = read("bid.example,A,1\nbid.example2,A,1\n{each("BID.example", "bid.example.")},B,1")
+  expect fleet.servers.size == 2 and fleet.problems.map(problem => problem.line) == [3]
+}
+
 test "every row becomes a server or a problem" (lines: List<(u8, Text, u16)>) {
   text = lines.map(((number, rack, capacity)) => "s{number},{rack},{capacity}").join("\n")
   fleet = read(text)

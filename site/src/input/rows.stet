@@ -10,7 +10,8 @@ pub data Problem { line: Size, message: Text }
 // `headings`, so that a mistyped first row is reported and not dropped.
 pub fn split(text: Str, headings: [Text]) -> List<Row> {
   var rows = List<Row>()
-  for index, whole in text.replace("\u{feff}", "").lines() {
+  plain = text.replace("\u{feff}", "").replace("\r\n", "\n").replace("\r", "\n")
+  for index, whole in plain.lines() {
     line = unicode.trim(whole.cut_text(" # ").0)
     if line.starts_with("#") { continue }
     cells = cells_of(line)
@@ -47,7 +48,7 @@ fn has_only_grouping_commas(line: Str) -> Bool {
 
 type Scaled = Decimal(6)
 
-// Reads 12000, 12,000, 12k or 1.2M. It refuses 12.000 and 1,5k, which differ by country.
+// Reads 12000, 12,000, 12k or 1.2M. It refuses 12.000, 0,500 and 1,5k, which differ by country.
 pub fn read_rate(text: Str) -> Rate? {
   lower = text.lower_ascii()
   if lower.strip_suffix("m") is some(millions) { return Rate.of((try Scaled.read(millions)).units) }
@@ -58,5 +59,6 @@ pub fn read_rate(text: Str) -> Rate? {
 
   groups = lower.split(',').list()
   if groups[1..].any(group => group.size != 3) { return none }
+  if groups.size > 1 and (try groups[0].parse_digits(10)) == 0 { return none }
   Rate.of(try groups.join("").parse_digits(10))
 }

@@ -17,6 +17,15 @@ test "headings, comments and blank lines are passed over but still counted" {
   expect split("name,A,100", ["name"]).size == 1
 }
 
+test "a comment ends with its line, however lines end" {
+  text = ["a,A,9 # new", "b,A,9"].join(each("\n", "\r\n", "\r"))
+  expect split(text, []).map(row => (row.line, row.cells[0])) == [(1, "a"), (2, "b")]
+}
+
+test "a comma that can't be for thousands is refused" {
+  expect read_rate(each("0,500", ",500")) is none
+}
+
 test "rates are read as people write them" {
   expect read_rate(each("12500", "12,500", "12.5k", "12.5K", "0.0125M")) == 12500
   expect read_rate(each("", "k", "-5", "-5k", "12.000", "1,5k", "1,50", "0.0001k", "1001M", "1e3"))

@@ -11,6 +11,7 @@ pub data Traffic { points: List<Point>, problems: List<Problem> }
 
 pub fn read(text: Str) -> Traffic {
   var highest = Map<MinuteOfDay, Point>(), problems = List<Problem>()
+  var given = Set<(MinuteOfDay, Bool)>()
   for row in rows.split(text, headings) {
     point = read_point(row) catch problem {
       problems.push(problem)
@@ -19,15 +20,17 @@ pub fn read(text: Str) -> Traffic {
 
     // Two figures for one time may be two regions that should be added up, so that's refused. But a
     // day often has both 00:00 and 24:00, and there the higher is kept.
-    earlier = highest.get(point.minute)
-    if earlier is not none and not row.cells[0].starts_with("24") {
+    time = (point.minute, row.cells[0].starts_with("24"))
+    if given.has(time) {
       problems.push(Problem {
         line: row.line,
         message: "{clock_text(point.minute)} is given twice.",
       })
-    } else if point.rate >= (earlier?.rate else 0) {
+    } else if point.rate >= (highest.get(point.minute)?.rate else 0) {
       highest[point.minute] = point
     }
+
+    given.add(time)
   }
 
   Traffic { points: highest.values().sorted_by(point => point.minute), problems }

@@ -4,6 +4,12 @@ test "times may come in any order, and the higher figure for midnight is kept" {
   expect read("0:00 5\n24:00 7").forecast()?.at(0) == 7
 }
 
+test "midnight may be given once each way, in either order" {
+  expect read(each("24:00 5\n0:00 7", "24:00 7\n0:00 5")).forecast()?.at(0) == 7
+  expect read(each("24:00 5\n24:00 7", "0:00 5\n0:00 7")).problems
+    == [Problem { line: 2, message: "00:00 is given twice." }]
+}
+
 test "there's no forecast while any line is wrong" {
   traffic = read("9:00 5\n9 6\n9pm 5\n10:00 many\n11:00,1,200")
   expect traffic.forecast() is none and read("").forecast() is none
