@@ -33,10 +33,15 @@ pub type Server {
   claim 0 <= @restarts <= 1
   claim if @stage is :waiting | :in_batch(:drain) { @restarts == 0 }
   claim if @stage is :in_batch(:restart) | :in_batch(:check) | :returned(_) { @restarts == 1 }
+  claim if @stage is :troubled(:stuck(step)) { (@restarts == 0) == (step == :drain) }
 
 pub Server is Json
 
-pub fn Server.new(machine: Machine) -> Server { Server { machine, stage: :waiting, restarts: 0 } }
+pub fn Server.new(machine: Machine) -> Server {
+  claim result.machine == machine and result.stage == :waiting
+
+  Server { machine, stage: :waiting, restarts: 0 }
+}
 
 pub fn Server.is_waiting(self) -> Bool { @stage is :waiting }
 pub fn Server.is_in_batch(self) -> Bool { @stage is :in_batch(_) }
@@ -72,6 +77,21 @@ pub spec fn may_become(before: Server, after: Server) -> Bool {
     and (after.stage != :in_batch(:restart) or after.stage == before.stage or before.restarts == 0)
 }
 
+spec fn is_asked_at(history: [Server], i: Int) -> Bool {
+  0 < i < history.size
+    and history[i].stage == :in_batch(:restart)
+    and history[i - 1].stage != :in_batch(:restart)
+}
+
+// That's enough to rule out the harm: in no history is a server asked to restart a second time.
+pub proof fn never_asked_twice(history: [Server], first: Size, later: Size) {
+  require every i in 1..history.size { may_become(history[i - 1], history[i]) }
+  require first < later < history.size and is_asked_at(history, first)
+  claim history[later].restarts == 1 and not is_asked_at(history, later)
+
+  if later > first + 1 { never_asked_twice(history, first, later - 1) }
+}
+
 pub fn Server.join_batch(edit self) {
   require @is_waiting()
   claim may_become(old self, self) and @stage == :in_batch(:drain)
@@ -79,10 +99,20 @@ pub fn Server.join_batch(edit self) {
   @stage = :in_batch(:drain)
 }
 
-// Moves on to the next step. A server that isn't in the batch stays as it is.
+// No step is passed over, and warming starts only when the check is passed.
+pub spec fn is_step_on(before: Server, after: Server, now: Minute) -> Bool {
+  match before.stage {
+    :in_batch(:drain) => after.stage == :in_batch(:restart)
+    :in_batch(:restart) => after.stage == :in_batch(:check)
+    :in_batch(:check) => after.stage is :returned(checked) and checked == now
+    else => after == before
+  }
+}
+
 pub fn Server.finish_step(edit self, now: Minute) {
   claim may_become(old self, self)
-  claim old @is_in_batch() or self == old self
+  claim is_step_on(old self, self, now)
+  claim every warm_minutes: Length { @credit(now, warm_minutes) == old @credit(now, warm_minutes) }
 
   match @stage {
     :in_batch(:drain) => {
@@ -113,12 +143,53 @@ fn Server.stage_after(self, report: Report, now: Minute) -> Stage? {
   }
 }
 
-pub fn Server.accepts(self, report: Report) -> Bool { @stage_after(report, 0) is not none }
+// The reports that have to be taken. All others are refused.
+pub spec fn makes_sense(server: Server, report: Report) -> Bool {
+  stage = server.stage
+  match report {
+    :stuck => stage is :in_batch(_) | :returned(_)
+    :unknown => stage is :waiting | :in_batch(_) | :returned(_) | :skipped
+    :requeue => server.restarts == 0 and stage != :waiting
+    :restarted => stage is :troubled(_) | :written_off(_)
+    :skip => stage is :waiting | :troubled(:stuck(:drain)) | :troubled(:stuck(:restart))
+      or (stage == :troubled(:unknown) and server.restarts == 0)
+    :write_off => stage is :troubled(_)
+  }
+}
+
+// What each report promises the operator.
+pub spec fn is_as_reported(before: Server, after: Server, report: Report, now: Minute) -> Bool {
+  (report == :restarted or after.restarts == before.restarts) and match report {
+    :stuck => after.stage is :troubled(:stuck(step))
+      and (before.stage == :in_batch(step) or (before.stage is :returned(_) and step == :check))
+    :unknown => after.stage == :troubled(:unknown)
+    :requeue => after.stage == :waiting
+    :restarted => after.stage is :returned(checked) and checked == now
+    :skip => after.stage == :skipped
+    :write_off => before.stage is :troubled(trouble) and after.stage == :written_off(trouble)
+  }
+}
+
+pub fn Server.accepts(self, report: Report) -> Bool {
+  claim result == makes_sense(self, report)
+
+  @stage_after(report, 0) is not none
+}
 
 pub fn Server.hear(edit self, report: Report, now: Minute) -> ignorable Bool {
   claim may_become(old self, self)
-  claim if result { not @is_in_batch() } else { self == old self }
-  claim if result and report == :unknown { @stage == :troubled(:unknown) }
+  claim result == makes_sense(old self, report)
+  claim if result { is_as_reported(old self, self, report, now) } else { self == old self }
+
+  // The harm to rule out is counting on a server that's down or cold. So only "it's serving" leaves
+  // one any credit, and that isn't believed of one that's known to have restarted.
+  claim if result and report is not :requeue | :skip {
+    every warm_minutes: Length { @credit(now, warm_minutes) == 0 }
+  }
+
+  claim if result and report is :requeue | :skip {
+    @restarts == 0 or old @stage == :troubled(:stuck(:restart))
+  }
 
   @stage = @stage_after(report, now) else return false
   if report == :restarted { @restarts = 1 }
