@@ -7,7 +7,11 @@ pub type Minute = Int
 
 pub type MinuteOfDay = Int where 0 <= it < minutes_a_day
 
-pub fn of_day(minute: Minute) -> MinuteOfDay { minute.floor_mod(minutes_a_day) }
+pub fn of_day(minute: Minute) -> MinuteOfDay {
+  claim (minute - result) % (24 * 60) == 0
+
+  minute.floor_mod(minutes_a_day)
+}
 
 pub fn clock_text(minute: Minute) -> Text {
   "{(of_day(minute) / 60).zero_pad(2)}:{(of_day(minute) % 60).zero_pad(2)}"
