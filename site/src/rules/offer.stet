@@ -10,11 +10,30 @@ pub spec fn remaining(run: Run, batch: [Size], minute: Minute) -> Int {
   })
 }
 
+// The brief's first rule. The batch itself gets no credit, so it holds even if none of it comes
+// back.
+pub spec fn is_covered(run: Run, batch: [Size], now: Minute) -> Bool {
+  every minute: Minute {
+    if now <= minute <= now + run.policy.batch_minutes() {
+      remaining(run, batch, minute) * 100
+        >= run.forecast.at(minute) * (100 + run.policy.reserve_percent)
+    }
+  }
+}
+
 spec fn is_spread_out(run: Run, batch: [Size]) -> Bool {
   every rack: Text {
     batch.count(i => i < run.servers.size and run.servers[i].machine.rack == rack)
       <= run.policy.rack_limit
   }
+}
+
+pub spec fn may_offer(run: Run, batch: [Size], now: Minute) -> Bool {
+  is_covered(run, batch, now)
+    and run.step() is none
+    and batch.size <= run.policy.batch_limit
+    and is_spread_out(run, batch)
+    and every i in batch { i < run.servers.size and run.servers[i].stage == :waiting }
 }
 
 // The most capacity that could go now, and stay away for a batch's whole expected duration.
@@ -32,26 +51,19 @@ pub fn room(run: Run, now: Minute) -> Int {
 
 // The positions of the servers to restart next. It's empty if none can safely go.
 pub fn next_batch(run: Run, now: Minute) -> List<Size> {
-  // The batch itself gets no credit here, so the rule holds even if none of it comes back.
-  claim result.is_empty() or every minute in now..=now + run.policy.batch_minutes() {
-    remaining(run, result, minute) * 100
-      >= run.forecast.at(minute) * (100 + run.policy.reserve_percent)
-  }
-
-  claim every i in result { i < run.servers.size and run.servers[i].restarts == 0 }
-  claim result.size <= run.policy.batch_limit
-  claim is_spread_out(run, result)
+  claim result.is_empty() or may_offer(run, result, now)
 
   // There's no needless pause: with no batch out, any one server that could go gets an offer.
   claim if result.is_empty() and run.step() is none {
-    every server in run.servers {
-      not server.is_waiting() or server.machine.capacity > room(run, now)
+    every i in 0..run.servers.size {
+      run.servers[i].stage != :waiting or not is_covered(run, [i], now)
     }
   }
 
   var batch = List<Size>()
   if run.step() is not none { return batch }
   var left = room(run, now)
+  spec whole_room = left
   proof nothing_taken(run)
   order = queue(run.servers)
   for tried, position in order {
@@ -79,6 +91,14 @@ pub fn next_batch(run: Run, now: Minute) -> List<Size> {
       batch.push(position)
       left -= machine.capacity
     }
+  }
+
+  prove every i in 0..run.servers.size {
+    if run.servers[i].is_waiting() and run.servers[i].machine.capacity > room(run, now) {
+      not is_covered(run, [i], now)
+    }
+  } by {
+    too_large(run, i, now, whole_room)
   }
 
   batch
@@ -116,7 +136,7 @@ fn rack_backlogs(servers: [Server], order: [Size]) -> List<Int> {
   backlogs
 }
 
-// These two lemmas tie the running total in `next_batch` to the sum in `remaining`.
+// These lemmas tie the running total in `next_batch` to the sum in `remaining`.
 proof fn nothing_taken(run: Run) {
   claim every minute: Minute { remaining(run, [], minute) == run.capacity_at(minute) }
 }
@@ -125,4 +145,29 @@ proof fn one_more_taken(run: Run, batch: [Size], position: Size, minute: Minute)
   require position < run.servers.size
   claim remaining(run, batch + [position], minute)
     >= remaining(run, batch, minute) - run.servers[position].machine.capacity
+}
+
+proof fn only_one_taken(run: Run, position: Size, minute: Minute) {
+  require position < run.servers.size
+  claim remaining(run, [position], minute)
+    == remaining(run, [], minute) - run.servers[position].credit(minute, run.policy.warm_minutes)
+}
+
+proof fn too_large(run: Run, position: Size, now: Minute, spare: Int) {
+  require position < run.servers.size
+  require any minute: Minute {
+    now <= minute <= now + run.policy.batch_minutes()
+      and spare == remaining(run, [], minute) - run.needed_at(minute)
+  }
+
+  claim if run.servers[position].is_waiting() and run.servers[position].machine.capacity > spare {
+    not is_covered(run, [position], now)
+  }
+
+  prove every minute: Minute {
+    remaining(run, [position], minute)
+      == remaining(run, [], minute) - run.servers[position].credit(minute, run.policy.warm_minutes)
+  } by {
+    only_one_taken(run, position, minute)
+  }
 }

@@ -4,7 +4,7 @@ import ./forecast { Forecast }
 import ./minutes { Minute }
 import ./offer
 import ./policy { Policy, Step }
-import ./server { Report, Server, may_become }
+import ./server { Report, Server, is_as_reported, is_step_on, makes_sense, may_become }
 
 pub type Run {
   pub readonly servers: List<Server>,
@@ -12,16 +12,39 @@ pub type Run {
   pub policy: Policy,
   pub readonly step_began: Minute = 0,
 }
+  // One button confirms a step for the whole batch, so its servers are never at different steps.
+  claim not (has_step(@servers, :drain) and has_step(@servers, :restart))
+  claim not (has_step(@servers, :drain) and has_step(@servers, :check))
+  claim not (has_step(@servers, :restart) and has_step(@servers, :check))
+  claim every method { follows(old @servers, @servers) }
 
 pub Run is Json
 
+spec fn has_step(servers: [Server], step: Step) -> Bool {
+  any server in servers { server.stage is :in_batch(reached) and reached == step }
+}
+
+// No change adds or drops a server, or restarts one a second time.
+pub spec fn follows(before: [Server], after: [Server]) -> Bool {
+  after.size == before.size and every i in 0..before.size { may_become(before[i], after[i]) }
+}
+
+pub spec fn has_same_plan(before: Run, after: Run) -> Bool {
+  after.policy == before.policy and after.forecast == before.forecast
+}
+
 pub fn Run.new(servers: List<Server>, forecast: Forecast, policy: Policy) -> Run {
+  require every server in servers { not server.is_in_batch() }
+  claim result.servers == servers and result.forecast == forecast and result.policy == policy
+
   Run { servers, forecast, policy }
 }
 
 // The step that the batch is at. There's none between batches, or once all of its servers are
 // stuck.
 pub fn Run.step(self) -> Step? {
+  claim every step: Step { (result == step) == has_step(@servers, step) }
+
   for server in @servers {
     if server.stage is :in_batch(step) { return step }
   }
@@ -64,29 +87,25 @@ pub fn Run.is_settled(self) -> Bool {
   not @servers.any(server => server.is_waiting() or server.is_in_batch() or server.is_troubled())
 }
 
-// No change adds or drops a server, or restarts one a second time.
-spec fn follows(before: [Server], after: [Server]) -> Bool {
-  after.size == before.size and every i in 0..before.size { may_become(before[i], after[i]) }
+// The batch is draining, and every other server is as it was.
+pub spec fn has_begun(before: Run, after: Run, batch: [Size]) -> Bool {
+  after.servers.size == before.servers.size and every i in 0..before.servers.size {
+    if batch.has(i) {
+      after.servers[i].stage == :in_batch(:drain)
+    } else {
+      after.servers[i] == before.servers[i]
+    }
+  }
 }
 
-// Starts to drain the batch that's on offer, if there is one. Nothing else puts a server in a
-// batch.
+// Starts to drain the batch that's on offer, if there is one.
 pub fn Run.begin_batch(edit self, now: Minute) -> ignorable List<Size> {
-  claim follows(old @servers, @servers)
-  claim every i in 0..@servers.size {
-    if result.has(i) {
-      @servers[i].stage == :in_batch(:drain)
-    } else {
-      @servers[i] == old @servers[i]
-    }
-  }
+  claim result == offer.next_batch(old self, now)
+  claim has_begun(old self, self, result) and has_same_plan(old self, self)
+  claim @step_began == if result.is_empty() { old @step_began } else { now }
 
-  // The harm to rule out is that following the page leaves auctions with nothing to serve them.
-  claim result.is_empty() or every minute: Minute {
-    if now <= minute <= now + @policy.batch_minutes() {
-      offer.remaining(self, [], minute) >= @forecast.at(minute)
-    }
-  }
+  // The harm to rule out is that following the page leaves too little in service.
+  claim result.is_empty() or offer.is_covered(self, [], now)
 
   batch = offer.next_batch(self, now)
   for position, edit server in @servers {
@@ -98,16 +117,40 @@ pub fn Run.begin_batch(edit self, now: Minute) -> ignorable List<Size> {
   batch
 }
 
+pub spec fn has_stepped(before: Run, after: Run, now: Minute) -> Bool {
+  after.servers.size == before.servers.size
+    and every i in 0..before.servers.size { is_step_on(before.servers[i], after.servers[i], now) }
+}
+
 pub fn Run.finish_step(edit self, now: Minute) {
-  claim follows(old @servers, @servers)
+  claim has_stepped(old self, self, now) and has_same_plan(old self, self) and @step_began == now
 
   for edit server in @servers { server.finish_step(now) }
 
   @step_began = now
 }
 
+// The report has changed the server that it names, and no other.
+pub spec fn has_heard(
+  before: Run,
+  after: Run,
+  position: Size,
+  report: Report,
+  now: Minute,
+) -> Bool {
+  after.servers.size == before.servers.size and every i in 0..before.servers.size {
+    if i == position {
+      is_as_reported(before.servers[i], after.servers[i], report, now)
+    } else {
+      after.servers[i] == before.servers[i]
+    }
+  }
+}
+
 pub fn Run.hear(edit self, position: Size, report: Report, now: Minute) -> ignorable Bool {
-  claim follows(old @servers, @servers)
+  claim result == old (position < @servers.size and makes_sense(@servers[position], report))
+  claim if result { has_heard(old self, self, position, report, now) } else { self == old self }
+  claim has_same_plan(old self, self) and @step_began == old @step_began
 
   position < @servers.size and @servers[position].hear(report, now)
 }
