@@ -5,7 +5,8 @@ import widgets/toasts
 import ./rules/minutes { Minute }
 import ./session/commands { Commands }
 import ./session/job { Job, Timekeeping }
-import ./session/session { Move, Session }
+import ./session/moves { Move }
+import ./session/session { Session }
 import ./setup/draft { Draft }
 
 data Saved { job: Job? = none }

@@ -8,7 +8,7 @@ import ../rules/minutes { clock_text, length_text, when_text }
 import ../rules/offer
 import ../rules/policy { Step }
 import ../rules/run { Run }
-import ../session/session { Move }
+import ../session/moves { Move }
 import ./situation { Situation }
 
 pub table verb(step: Step) -> Str {

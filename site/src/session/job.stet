@@ -3,7 +3,8 @@ import json { Json }
 import ../rules/minutes { Minute }
 import ../rules/offer
 import ./commands { Commands }
-import ./session { Move, Session }
+import ./moves { Move }
+import ./session { Session }
 
 // A live run keeps the offset from UTC that it began with, so a clock change can't warm a server.
 // A rehearsal has a clock of its own, which only moves when it's told to.

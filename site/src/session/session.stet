@@ -4,8 +4,9 @@ import ../rules/forecast { Forecast }
 import ../rules/minutes { Minute }
 import ../rules/offer
 import ../rules/policy { Policy, Step }
-import ../rules/run { Run }
+import ../rules/run { Run, follows }
 import ../rules/server { Report }
+import ./moves { Move }
 import ./trail { Trail }
 
 // `step_minutes` has how long each step took, for those that were finished.
@@ -21,16 +22,6 @@ pub PastBatch is Json
 pub data Entry { minute: Minute, text: Text }
 pub Entry is Json
 
-// A move names the batch and the step that the operator was looking at. It's refused if that's out
-// of date, as it may be when the minute has just turned or another tab has gone ahead.
-pub type Move =
-  | begin(List<Size>)
-  | finish_step(batch_number: Size, step: Step)
-  | call_off(batch_number: Size)
-  | report(position: Size, report: Report)
-  | adjust(policy: Policy, forecast: Forecast)
-  | wind_up
-
 pub type Session {
   pub readonly run: Run,
   pub readonly started: Minute,
@@ -38,10 +29,13 @@ pub type Session {
   pub readonly batches: List<PastBatch> = [],
   pub readonly log: List<Entry> = [],
 }
+  claim every pub method { follows(old @run.servers, @run.servers) }
 
 pub Session is Json
 
 pub fn Session.new(run: Run, now: Minute) -> Session {
+  claim result.run == run
+
   text = "The run began, with {run.servers.size.with_noun("server", "servers")}."
   Session { run, started: now, trail: Trail(now), log: [Entry { minute: now, text }] }
 }
@@ -52,6 +46,11 @@ pub fn Session.is_at(self, batch_number: Size, step: Step) -> Bool {
 }
 
 pub fn Session.make(edit self, move: Move, now: Minute) -> ignorable Bool {
+  claim result == moves.is_allowed(old @run, old @batches.size, move, now)
+  claim if result { moves.is_made(old @run, @run, move, now) } else { @run == old @run }
+  claim @batches.size == old @batches.size + if result and move is :begin(_) { 1 } else { 0 }
+  claim moves.drains_safely(old @run, @run, now)
+
   @trail.catch_up(@run, now)
   happened = match move {
     :begin(batch) => @begin(batch, now)
@@ -89,8 +88,15 @@ fn Session.finish_step(edit self, batch_number: Size, step: Step, now: Minute) -
 }
 
 fn Session.call_off(edit self, batch_number: Size, now: Minute) -> Text? {
+  claim if result is not none { moves.is_made(old @run, @run, :call_off(batch_number), now) }
+
   if not @is_at(batch_number, :drain) { return none }
+  spec before = @run.servers
   for position in 0..@run.servers.size {
+    invariant @run.servers.size == before.size
+    invariant every i in 0..position { moves.is_called_off(before[i], @run.servers[i]) }
+    invariant every i in position..before.size { @run.servers[i] == before[i] }
+
     if @run.servers[position].is_in_batch() { @run.hear(position, :requeue, now) }
   }
 
@@ -111,9 +117,15 @@ fn Session.adjust(edit self, policy: Policy, forecast: Forecast) -> Text? {
 // Lists every server that isn't done as an exception.
 fn Session.wind_up(edit self, now: Minute) -> Text? {
   claim if old @run.step() is none { @run.is_settled() }
+  claim if result is not none { moves.is_made(old @run, @run, :wind_up, now) }
 
   if @run.step() is not none or @run.is_settled() { return none }
+  spec before = @run.servers
   for position in 0..@run.servers.size {
+    invariant @run.servers.size == before.size
+    invariant every i in 0..position { moves.is_wound_up(before[i], @run.servers[i]) }
+    invariant every i in position..before.size { @run.servers[i] == before[i] }
+
     @run.hear(position, if @run.servers[position].is_waiting() { :skip } else { :write_off }, now)
   }
 

@@ -1,0 +1,64 @@
+// What the operator can do, when she may, and what it does to the run.
+import ../rules/forecast { Forecast }
+import ../rules/minutes { Minute }
+import ../rules/offer
+import ../rules/policy { Policy, Step }
+import ../rules/run { Run, has_begun, has_heard, has_same_plan, has_stepped }
+import ../rules/server { Report, Server, makes_sense }
+
+// A move names the batch and the step that the operator was looking at. It's refused if that's out
+// of date, as it may be when the minute has just turned or another tab has gone ahead.
+pub type Move =
+  | begin(List<Size>)
+  | finish_step(batch_number: Size, step: Step)
+  | call_off(batch_number: Size)
+  | report(position: Size, report: Report)
+  | adjust(policy: Policy, forecast: Forecast)
+  | wind_up
+
+pub spec fn is_allowed(run: Run, batches_begun: Int, move: Move, now: Minute) -> Bool {
+  match move {
+    :begin(batch) => not batch.is_empty() and batch == offer.next_batch(run, now)
+    :finish_step(batch_number, step) => batch_number == batches_begun and run.step() == step
+    :call_off(batch_number) => batch_number == batches_begun and run.step() == Step.drain
+    :report(position, report) =>
+      position < run.servers.size and makes_sense(run.servers[position], report)
+    :adjust(_, _) => true
+    :wind_up => run.step() is none and not run.is_settled()
+  }
+}
+
+pub spec fn is_made(before: Run, after: Run, move: Move, now: Minute) -> Bool {
+  (move is :adjust(_, _) or has_same_plan(before, after)) and match move {
+    :begin(batch) => has_begun(before, after, batch)
+    :finish_step(_, _) => has_stepped(before, after, now)
+    :call_off(_) => after.servers.size == before.servers.size
+      and every i in 0..before.servers.size { is_called_off(before.servers[i], after.servers[i]) }
+    :report(position, report) => has_heard(before, after, position, report, now)
+    :adjust(policy, forecast) =>
+      after.servers == before.servers and after.policy == policy and after.forecast == forecast
+    :wind_up => after.servers.size == before.servers.size
+      and every i in 0..before.servers.size { is_wound_up(before.servers[i], after.servers[i]) }
+  }
+}
+
+pub spec fn is_called_off(before: Server, after: Server) -> Bool {
+  if before.stage is :in_batch(_) { after.stage == :waiting } else { after == before }
+}
+
+// A server that was in trouble stays out of service.
+pub spec fn is_wound_up(before: Server, after: Server) -> Bool {
+  after.restarts == before.restarts and match before.stage {
+    :waiting => after.stage == :skipped
+    :troubled(trouble) => after.stage == :written_off(trouble)
+    else => after == before
+  }
+}
+
+// The harm that no move may do, even one that's added later: to take a server out for a batch, and
+// leave too little to cover the traffic and the reserve.
+pub spec fn drains_safely(before: Run, after: Run, now: Minute) -> Bool {
+  offer.is_covered(after, [], now) or every i in 0..min(before.servers.size, after.servers.size) {
+    if after.servers[i].stage is :in_batch(_) { before.servers[i].stage is :in_batch(_) }
+  }
+}
