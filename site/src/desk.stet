@@ -1,5 +1,4 @@
 // The page's state, which is the saved job and the time.
-import json { Json }
 import storage
 import widgets/toasts
 import ./rules/minutes { Minute }
@@ -7,13 +6,11 @@ import ./session/commands { Commands }
 import ./session/job { Job, Timekeeping }
 import ./session/moves { Move }
 import ./session/session { Session }
+import ./session/shelf { Shelf }
 import ./setup/draft { Draft }
 
-data Saved { job: Job? = none }
-Saved is Json
-
 // This area outlasts a browser's crash. To forget a step could mean restarting a batch twice.
-live saved = storage.slot("job", Saved {}, area: :unsent)
+live saved = storage.slot("job", Shelf(), area: :unsent)
 
 pub live current = @saved.value.job
 pub live is_unreadable = @saved.is_unreadable
@@ -45,18 +42,17 @@ pub fn start_live(draft: Draft) {
 
 pub fn start_rehearsal(draft: Draft, from: Minute) { start(draft, :rehearsal(from), from) }
 
-// A run that another tab has just started is never replaced.
 fn start(draft: Draft, timekeeping: Timekeeping, now: Minute) {
   session = Session(draft.run() else return, now)
-  job = Job { session, timekeeping, traffic_text: draft.traffic, commands: draft.commands }
-  @saved.change(it => if it.job is none { it.job = job })
+  job = Job(session, timekeeping, draft.traffic, draft.commands)
+  @saved.change(it => it.start(job))
 }
 
 // The clock is read afresh, since a laptop that has just woken may still show an old offer.
 pub fn make(move: Move) {
   tick()
   minute = @utc_minute
-  is_made = @saved.change(it => edit it.job is some(job) and job.make(move, minute))
+  is_made = @saved.change(it => it.make(move, minute))
   if not is_made {
     toasts.show("Things have just changed, so nothing was done. Have another look.", kind: :warning)
   }
@@ -66,30 +62,14 @@ pub fn save_again() {
   @saved.change(_ => {})
 }
 
-pub fn set_note(server_name: Str, note: Str) {
-  @saved.change(it => if edit it.job is some(job) { job.notes[server_name] = note })
-}
+pub fn set_note(server_name: Str, note: Str) { @saved.change(it => it.set_note(server_name, note)) }
 
 pub fn set_texts(traffic_text: Str, commands: Commands) {
-  @saved.change(it => if edit it.job is some(job) {
-    job.traffic_text = traffic_text
-    job.commands = commands
-  })
+  @saved.change(it => it.set_texts(traffic_text, commands))
 }
 
-pub fn skip_to(minute: Minute) {
-  @saved.change(it => if edit it.job is some(job) { job.skip_to(minute) })
-}
+pub fn skip_to(minute: Minute) { @saved.change(it => it.skip_to(minute)) }
 
-pub fn play_minute(dice: Size) {
-  @saved.change(it => if edit it.job is some(job) { job.play_minute(dice) })
-}
+pub fn play_minute(dice: Size) { @saved.change(it => it.play_minute(dice)) }
 
-// A live run can only be closed once every server is accounted for.
-pub fn close() {
-  @saved.change(
-    it => if it.job is some(job) and (job.is_rehearsal() or job.session.run.is_settled()) {
-      it.job = none
-    }
-  )
-}
+pub fn close() { @saved.change(it => it.close()) }

@@ -2,6 +2,7 @@
 import json { Json }
 import ../rules/minutes { Minute }
 import ../rules/offer
+import ../rules/run { follows }
 import ./commands { Commands }
 import ./moves { Move }
 import ./session { Session }
@@ -11,17 +12,39 @@ import ./session { Session }
 pub type Timekeeping = real(utc_offset: Int) | rehearsal(Minute)
 pub Timekeeping is Json
 
-pub data Job {
-  session: Session,
-  timekeeping: Timekeeping,
-  traffic_text: Text,
-  commands: Commands,
-  notes: Map<Text, Text> = Map(),
+pub type Job {
+  pub readonly session: Session,
+  pub readonly timekeeping: Timekeeping,
+  pub readonly traffic_text: Text,
+  pub readonly commands: Commands,
+  pub readonly notes: Map<Text, Text> = Map(),
 }
+  claim every method { goes_on(old self, self) }
 
 pub Job is Json
 
+// It's still the same run. A live one keeps its clock, and a rehearsal never turns live.
+pub spec fn goes_on(before: Job, after: Job) -> Bool {
+  follows(before.session.run.servers, after.session.run.servers) and match before.timekeeping {
+    :real(_) => after.timekeeping == before.timekeeping
+    :rehearsal(earlier) => after.timekeeping is :rehearsal(later) and later >= earlier
+  }
+}
+
+pub fn Job.new(
+  session: Session,
+  timekeeping: Timekeeping,
+  traffic_text: Str,
+  commands: Commands,
+) -> Job {
+  claim result.session.run == session.run and result.timekeeping == timekeeping
+
+  Job { session, timekeeping, traffic_text, commands }
+}
+
 pub fn Job.now(self, utc_minute: Int) -> Minute {
+  claim if @timekeeping is :real(utc_offset) { result == utc_minute + utc_offset }
+
   match @timekeeping {
     :real(utc_offset) => utc_minute + utc_offset
     :rehearsal(minute) => minute
@@ -56,8 +79,28 @@ pub fn Job.play_minute(edit self, dice: Size) {
   @skip_to(now + 1)
 }
 
+// A move is made just when it's allowed, by the job's own clock. Otherwise the run is as it was.
+pub spec fn has_answered(
+  before: Job,
+  after: Job,
+  move: Move,
+  utc_minute: Int,
+  is_made: Bool,
+) -> Bool {
+  (run, now) = (before.session.run, after.now(utc_minute))
+  is_made == moves.is_allowed(run, before.session.batches.size, move, now)
+    and moves.drains_safely(run, after.session.run, now)
+    and if is_made {
+      moves.is_made(run, after.session.run, move, now)
+    } else {
+      after.session.run == run
+    }
+}
+
 // In a rehearsal, each step takes at least its expected time.
 pub fn Job.make(edit self, move: Move, utc_minute: Int) -> Bool {
+  claim has_answered(old self, self, move, utc_minute, result)
+
   if move is :finish_step(batch_number, step) and @session.is_at(batch_number, step) {
     @skip_to(@session.run.due_at(step))
   }
@@ -66,3 +109,10 @@ pub fn Job.make(edit self, move: Move, utc_minute: Int) -> Bool {
 }
 
 pub fn Job.note(self, server_name: Str) -> Text { @notes.get(server_name) else "" }
+
+pub fn Job.set_note(edit self, server_name: Str, note: Str) { @notes[server_name] = note }
+
+pub fn Job.set_texts(edit self, traffic_text: Str, commands: Commands) {
+  @traffic_text = traffic_text
+  @commands = commands
+}

@@ -1,0 +1,61 @@
+// Holds the one job that the page keeps. Each change that the page saves is a method here.
+import json { Json }
+import ../rules/minutes { Minute }
+import ./commands { Commands }
+import ./job { Job, goes_on, has_answered }
+import ./moves { Move }
+
+pub type Shelf { pub readonly job: Job? = none }
+  claim every method { keeps_job(old self, self) }
+  // Only the operator's moves change a live run.
+  claim every method except [make] {
+    if old @job is some(before) and before.timekeeping is :real(_) and @job is some(after) {
+      after.session.run == before.session.run
+    }
+  }
+
+pub Shelf is Json
+
+// A job is never replaced, not even by a tab that hasn't heard of it. A live one is only dropped
+// once every server is accounted for.
+spec fn keeps_job(before: Shelf, after: Shelf) -> Bool {
+  job = before.job else return true
+  later = after.job else return job.timekeeping is :rehearsal(_) or job.session.run.is_settled()
+  goes_on(job, later)
+}
+
+pub fn Shelf.new() -> Shelf { Shelf {} }
+
+pub fn Shelf.start(edit self, job: Job) {
+  claim if old @job is none { @job == job }
+
+  if @job is none { @job = job }
+}
+
+pub fn Shelf.make(edit self, move: Move, utc_minute: Int) -> Bool {
+  claim if old @job is some(before) {
+    @job is some(after) and has_answered(before, after, move, utc_minute, result)
+  }
+
+  edit @job is some(job) and job.make(move, utc_minute)
+}
+
+pub fn Shelf.set_note(edit self, server_name: Str, note: Str) {
+  if edit @job is some(job) { job.set_note(server_name, note) }
+}
+
+pub fn Shelf.set_texts(edit self, traffic_text: Str, commands: Commands) {
+  if edit @job is some(job) { job.set_texts(traffic_text, commands) }
+}
+
+pub fn Shelf.skip_to(edit self, minute: Minute) {
+  if edit @job is some(job) { job.skip_to(minute) }
+}
+
+pub fn Shelf.play_minute(edit self, dice: Size) {
+  if edit @job is some(job) { job.play_minute(dice) }
+}
+
+pub fn Shelf.close(edit self) {
+  if @job is some(job) and (job.is_rehearsal() or job.session.run.is_settled()) { @job = none }
+}
