@@ -1,5 +1,5 @@
 // Reads the pasted list of servers.
-import ../rules/server { Machine, Server }
+import ../rules/server { Machine, Server, Stage }
 import ./rows { Problem, Row }
 
 const headings: List<Text> = ["name", "server", "server name", "host", "hostname", "host name"]
@@ -11,24 +11,66 @@ const name_bytes =
 
 pub data Fleet { servers: List<Server> = [], problems: List<Problem> = [] }
 
+// A server that was listed twice would be counted twice, and restarted twice.
+pub spec fn has_no_host_twice(servers: [Server]) -> Bool {
+  every later in 0..servers.size {
+    every earlier in 0..later {
+      host_of(servers[earlier].machine.name) != host_of(servers[later].machine.name)
+    }
+  }
+}
+
+spec fn is_read_from(row: Row, server: Server) -> Bool {
+  3 <= row.cells.size <= 4
+    and server.machine.name == row.cells[0]
+    and server.machine.rack == row.cells[1]
+    and rows.read_rate(row.cells[2]) == server.machine.capacity
+    and server.restarts == 0
+    and server.stage
+      == if row.cells.size == 3 { :waiting } else { stage_named(row.cells[3].lower_ascii()) }
+}
+
+spec fn stage_named(state: Str) -> Stage {
+  match state {
+    "up" | "ok" | "serving" | "healthy" | "active" => :waiting
+    "skip" => :skipped
+    else => :troubled(:unknown)
+  }
+}
+
+pub spec fn has_every_row(text: Str, servers: [Server]) -> Bool {
+  pasted = rows.split(text, headings)
+  servers.size == pasted.size and every i in 0..pasted.size { is_read_from(pasted[i], servers[i]) }
+}
+
 pub fn read(text: Str) -> Fleet {
+  claim has_no_host_twice(result.servers)
+  claim if result.problems.is_empty() { has_every_row(text, result.servers) }
+
   var fleet = Fleet {}, first_lines = Map<Text, Size>()
-  for row in rows.split(text, headings) {
+  pasted = rows.split(text, headings)
+  for done, row in pasted {
+    invariant has_no_host_twice(fleet.servers)
+    invariant every listed in fleet.servers { first_lines.has(host_of(listed.machine.name)) }
+    invariant if fleet.problems.is_empty() {
+      fleet.servers.size == done
+        and every i in 0..done { is_read_from(pasted[i], fleet.servers[i]) }
+    }
+
     server = read_server(row) catch problem {
       fleet.problems.push(problem)
       continue
     }
 
-    // A server that was listed twice would be counted twice, and restarted twice.
     name = server.machine.name
-    first_line = first_lines.get_or_insert(host_of(name), row.line)
-    if first_line == row.line {
-      fleet.servers.push(server)
-    } else {
+    if first_lines.get(host_of(name)) is some(first_line) {
       fleet.problems.push(Problem {
         line: row.line,
         message: "{name} is already on line {first_line}.",
       })
+    } else {
+      first_lines[host_of(name)] = row.line
+      fleet.servers.push(server)
     }
   }
 
@@ -39,6 +81,8 @@ pub fn read(text: Str) -> Fleet {
 pub fn host_of(name: Str) -> Text { (name.strip_suffix(".") else name).lower_ascii() }
 
 fn read_server(row: Row) -> Server {
+  claim if succeeds { is_read_from(row, result) }
+
   line = row.line
   if not 3 <= row.cells.size <= 4 {
     fail Problem { line, message: "Give a name, a rack and a capacity." }

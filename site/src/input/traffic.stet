@@ -1,5 +1,5 @@
 // Reads the pasted traffic forecast.
-import ../rules/forecast { Forecast, Point, minutes_between }
+import ../rules/forecast { Forecast, Point, has_no_time_twice, joins, minutes_between }
 import ../rules/minutes { MinuteOfDay, clock_text, minutes_a_day, of_day }
 import ./rows { Problem, Row }
 
@@ -7,12 +7,52 @@ const headings: List<Text> = ["time", "hour", "when"]
 const long_gap_minutes = 180
 
 // The points are in order of time.
-pub data Traffic { points: List<Point>, problems: List<Problem> }
+pub type Traffic { pub readonly points: List<Point>, pub readonly problems: List<Problem> }
+  claim has_no_time_twice(@points)
+
+// Each point is from a row, and each row has a point at its time that's at least as high.
+pub spec fn has_every_row(text: Str, points: [Point]) -> Bool {
+  pasted = rows.split(text, headings)
+  (every point in points {
+    any row in pasted { is_read_from(row, point) }
+  })
+    and every row in pasted {
+      any point in points { covers(point, row) }
+    }
+}
+
+spec fn is_at_time_of(row: Row, point: Point) -> Bool {
+  row.cells.size == 2 and read_time(row.cells[0]) == point.minute
+}
+
+spec fn is_read_from(row: Row, point: Point) -> Bool {
+  is_at_time_of(row, point) and rows.read_rate(row.cells[1]) == point.rate
+}
+
+spec fn covers(point: Point, row: Row) -> Bool {
+  is_at_time_of(row, point) and rows.read_rate(row.cells[1]) is some(rate) and rate <= point.rate
+}
 
 pub fn read(text: Str) -> Traffic {
+  claim if result.problems.is_empty() { has_every_row(text, result.points) }
+
   var highest = Map<MinuteOfDay, Point>(), problems = List<Problem>()
   var given = Set<(MinuteOfDay, Bool)>()
-  for row in rows.split(text, headings) {
+  pasted = rows.split(text, headings)
+  for done, row in pasted {
+    invariant every minute, kept in highest {
+      kept.minute == minute and any source in pasted { is_read_from(source, kept) }
+    }
+
+    invariant if problems.is_empty() {
+      every earlier in pasted[..done] {
+        earlier.cells.size == 2
+          and read_time(earlier.cells[0]) is some(minute)
+          and highest.get(minute) is some(kept)
+          and covers(kept, earlier)
+      }
+    }
+
     point = read_point(row) catch problem {
       problems.push(problem)
       continue
@@ -37,6 +77,9 @@ pub fn read(text: Str) -> Traffic {
 }
 
 pub fn Traffic.forecast(self) -> Forecast? {
+  claim (result is none) == (@points.is_empty() or not @problems.is_empty())
+  claim if result is some(joined) { joins(joined, @points) }
+
   if @points.is_empty() or not @problems.is_empty() { return none }
   Forecast.through(@points)
 }
@@ -54,6 +97,8 @@ pub fn Traffic.gap_warning(self) -> Text? {
 }
 
 fn read_point(row: Row) -> Point {
+  claim if succeeds { is_read_from(row, result) }
+
   line = row.line
   [time, amount] = row.cells else fail Problem { line, message: "Give a time and a rate." }
   minute = read_time(time)

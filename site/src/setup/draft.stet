@@ -3,6 +3,7 @@ import json { Json }
 import ../input/example
 import ../input/fleet
 import ../input/traffic
+import ../rules/forecast { joins }
 import ../rules/policy { Policy }
 import ../rules/run { Run }
 import ../session/commands { Commands }
@@ -18,6 +19,14 @@ pub Draft is Json
 
 // There's no run while any line is wrong, since that line's server would be forgotten.
 pub fn Draft.run(self) -> Run? {
+  claim if result is some(run) {
+    fleet.has_every_row(@fleet, run.servers)
+      and fleet.has_no_host_twice(run.servers)
+      and traffic.has_every_row(@traffic, traffic.read(@traffic).points)
+      and joins(run.forecast, traffic.read(@traffic).points)
+      and run.policy == @policy
+  }
+
   parsed = fleet.read(@fleet)
   if parsed.servers.is_empty() or not parsed.problems.is_empty() { return none }
   Run(parsed.servers, try traffic.read(@traffic).forecast(), @policy)
