@@ -3,7 +3,22 @@ import widgets/toasts
 import widgets/tooltips
 import ./console/console { RunConsole }
 import ./desk
+import ./session/shelf
 import ./setup/setup { Setup }
+
+// No button calls a batch off, or ends a run, without asking.
+claim before desk.make(move) {
+  if move is :call_off(_) | :wind_up { dialog.confirm returned true }
+}
+
+// Each move is judged by a fresh reading of the clock, and not by the time that's on the screen.
+claim before shelf.Shelf.make(_, _, utc_minute) {
+  any Clock.now() returned moment { is_during(moment, utc_minute) }
+}
+
+spec fn is_during(moment: Moment, utc_minute: Int) -> Bool {
+  utc_minute * 60_000 <= moment.ms() < (utc_minute + 1) * 60_000
+}
 
 view Page() {
   if desk.current is some(job) { <RunConsole job={job}/> } else { <Setup/> }

@@ -5,7 +5,12 @@ import ../rules/projection { Pause, Projection, project }
 import ../rules/run { Run }
 import ../session/job { Job }
 
-pub data Situation { job: Job, now: Minute, offered: List<Size>, plan: Projection }
+pub type Situation {
+  pub readonly job: Job,
+  pub readonly now: Minute,
+  pub readonly offered: List<Size>,
+  pub readonly plan: Projection,
+}
 
 pub type Phase =
   | batch  // One is on offer or under way.
@@ -16,6 +21,9 @@ pub type Phase =
   | finished
 
 pub fn Situation.new(job: Job, now: Minute) -> Situation {
+  claim result.job.session.run == job.session.run and result.now == now
+  claim result.offered == offer.next_batch(job.session.run, now)
+
   run = job.session.run
   Situation { job, now, offered: offer.next_batch(run, now), plan: project(run, now) }
 }
@@ -23,6 +31,18 @@ pub fn Situation.new(job: Job, now: Minute) -> Situation {
 pub fn Situation.run(self) -> read Run { @job.session.run }
 
 pub fn Situation.phase(self) -> Phase {
+  claim (result is :batch) == (@job.session.run.step() is not none or not @offered.is_empty())
+  claim if result is :warming(_) | :finished { @job.session.run.is_settled() }
+
+  // A new run would count every server in full, so this one isn't complete while any is cold.
+  claim if result is :finished {
+    every server in @job.session.run.servers {
+      if server.stage is :returned(checked) {
+        checked + @job.session.run.policy.warm_minutes < @now
+      }
+    }
+  }
+
   run = @run()
   if run.step() is not none or not @offered.is_empty() { return :batch }
   if @plan.pause_now() is some(pause) { return :pause(pause) }
