@@ -2,7 +2,7 @@ import ./forecast { Forecast, Point, Rate }
 import ./minutes { MinuteOfDay }
 import ./policy { Policy }
 import ./run { Run }
-import ./server { Machine, Server }
+import ./server { Machine, Report, Server }
 
 // Ten servers of 100 each, two to a rack. A batch is out for 10 minutes and warms for 20, and the
 // reserve is a quarter.
@@ -11,4 +11,29 @@ pub fn ten_servers(traffic: [(MinuteOfDay, Rate)]) -> Run {
     List.filled_by(10, i => Server(Machine { name: "s{i}", rack: "r{i / 2}", capacity: 100 }))
   forecast = Forecast.through(traffic.map(((minute, rate)) => Point { minute, rate }))
   Run(servers, forecast, Policy { reserve_percent: 25 })
+}
+
+type Few = Int where 1 <= it <= 3
+data Member { size: Few, rack: Few, fate: Report? }
+
+// A small fleet of unequal servers, partway through its first batch.
+pub data Uneven { members: [Member; 8], traffic: [u8; 3], rack_limit: Few, pace: Few, steps: Few }
+
+pub fn Uneven.run(self, now: MinuteOfDay) -> Run {
+  servers = List.filled_by(8, i => {
+    member = @members[i]
+    Server(Machine { name: "s{i}", rack: "r{member.rack}", capacity: member.size * 50 + i })
+  })
+
+  points = List.filled_by(3, i => Point { minute: i * 500, rate: 100 + 2 * Int(@traffic[i]) })
+  policy = Policy { batch_limit: 4, rack_limit: @rack_limit, warm_minutes: @pace * 7 }
+  var run = Run(servers, Forecast.through(points), policy)
+  run.begin_batch(now)
+  for _ in 0..@steps { run.finish_step(now) }
+
+  for position, member in @members {
+    if member.fate is some(report) { run.hear(position, report, now) }
+  }
+
+  run
 }

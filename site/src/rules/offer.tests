@@ -1,4 +1,5 @@
-import ./fixtures { ten_servers }
+import ./fixtures { Uneven, ten_servers }
+import ./minutes { MinuteOfDay }
 import ./server { Machine, Report }
 
 test "a batch takes exactly what the reserve leaves" {
@@ -52,4 +53,43 @@ test "the fullest rack goes first, and a small server fills the room that's left
     machines.map(((rack, capacity)) => Server(Machine { name: "s{capacity}", rack, capacity }))
   usual = ten_servers([(0, 640)])
   expect next_batch(Run(servers, usual.forecast, usual.policy), 0) == [2, 1]
+}
+
+// The brief's rule, worked out without the planner's sums.
+fn could_go(run: Run, batch: [Size], now: Minute) -> Bool {
+  warm = run.policy.warm_minutes
+  for minute in now..=now + 3 + 5 + 2 + warm {
+    var serving = 0
+    for i, server in run.servers {
+      if server.stage is :waiting | :skipped and not batch.has(i) {
+        serving += server.machine.capacity
+      }
+
+      if server.stage is :returned(checked) and minute > checked {
+        serving += server.machine.capacity * min(minute - checked - 1, warm) / warm
+      }
+    }
+
+    if serving * 100 < run.forecast.at(minute) * 115 { return false }
+  }
+
+  racks = batch.map(i => run.servers[i].machine.rack)
+  batch.size <= 4 and racks.all(rack => racks.count(it => it == rack) <= run.policy.rack_limit)
+}
+
+test "an offer names no server twice, and has no room for one more" (
+  uneven: Uneven,
+  start: MinuteOfDay,
+  later: u8,
+) {
+  var run = uneven.run(start)
+  while run.step() is not none { run.finish_step(start) }
+
+  now = start + later
+  batch = next_batch(run, now)
+  expect batch.is_empty() or could_go(run, batch, now)
+  expect Set.of(batch).size == batch.size
+  for i, server in run.servers {
+    if server.stage == :waiting and not batch.has(i) { expect not could_go(run, batch + [i], now) }
+  }
 }

@@ -1,4 +1,4 @@
-import ./fixtures { ten_servers }
+import ./fixtures { Uneven, ten_servers }
 import ./forecast { Rate }
 import ./minutes { MinuteOfDay }
 
@@ -38,7 +38,17 @@ test "the projection is what happens to someone who asks every minute" (
   now: MinuteOfDay,
 ) {
   points: List<(MinuteOfDay, Rate)> = List.filled_by(4, i => (i * 360, 780 - Int(traffic[i])))
-  var run = ten_servers(points)
+  expect_as_projected(ten_servers(points), now)
+}
+
+test "the projection holds from mid-batch, with unequal, stuck and unknown servers" (
+  uneven: Uneven,
+  now: MinuteOfDay,
+) {
+  expect_as_projected(uneven.run(now), now)
+}
+
+fn expect_as_projected(take run: Run, now: Minute) {
   plan = project(run, now)
   var begun = List<(Minute, Size)>()
   last = if plan.ending is :over_a_week {
@@ -58,4 +68,13 @@ test "the projection is what happens to someone who asks every minute" (
   }
 
   expect begun == plan.batches.map(batch => (batch.start, batch.size))
+  waiting = run.servers.count(server => server.is_waiting())
+  match plan.ending {
+    :finishes(finish) => {
+      expect waiting == 0 and run.capacity_at(finish) == run.capacity_at(last)
+      expect finish == now or run.capacity_at(finish - 1) < run.capacity_at(finish)
+    }
+    :strands(count) => expect count == waiting and waiting > 0
+    :over_a_week => {}
+  }
 }
