@@ -55,3 +55,17 @@ test "a run can't be ended while a batch is out, but its log can be had" {
   tab.click("Download the log")
   expect tab.downloads()[0].text().lines()[1] == "2027-03-01 09:00  Batch 1 began: a1, b1, c1."
 }
+
+test "a report from the middle of a run doesn't call a restart done" {
+  tab = start_live(steady)
+  go_on(tab, "Begin this batch")
+  go_on(tab, "They're drained")
+  tab.click("b1 is stuck")
+  tab.click("More")
+  tab.click("Download the report so far")
+  expect csv.rows(tab.downloads()[0].text(), ',')[1..4].map(row => row.join("|")) == [
+    "a1|A|100|unfinished|Restarting|",
+    "a2|A|100|unfinished|Serving, and waiting its turn|",
+    "b1|B|100|unfinished|Stuck while restarting|",
+  ]
+}

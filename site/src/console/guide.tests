@@ -1,4 +1,4 @@
-import test_tabs { open_tab, wait }
+import test_tabs { open_blank_tab, open_tab, wait }
 import ./steps { do_batch, fill_in, finish_batch, go_on, noon_peak, start_live, steady, text }
 
 with test_tabs
@@ -103,4 +103,45 @@ test "the forecast is read on the operator's own clock" {
   tab = fill_in(noon_peak, zone: "Europe/Athens")
   tab.click("Start for real")
   expect text(tab, ".clock, .headline") == "11:00 | Pause for the traffic peak"
+}
+
+test "putting the clocks forward doesn't warm a server" {
+  do_batch(start_live(steady))
+  tab = open_blank_tab()
+  tab.set_time_zone("Europe/Paris")
+  tab.visit("/")
+  expect text(tab, ".clock, .headline, .in-service dt + dd") == "09:00 | Let them warm up | 300"
+}
+
+test "each timing and the limit for a rack reach the plan" {
+  tab = fill_in("0:00 0")
+  tab.type("From one rack", "1")
+  tab.type("Draining", "4")
+  tab.type("Restarting", "9")
+  tab.type("Checking", "1")
+  tab.type("Warming up", "10")
+  tab.click("Start for real")
+  expect text(tab, ".members .name") == "a1 | b1 | c1"
+  expect text(tab, ".reason").contains("until 09:24,")
+  go_on(tab, "Begin this batch")
+  expect text(tab, ".due") == "Due at 09:04"
+  go_on(tab, "They're drained")
+  expect text(tab, ".due") == "Due at 09:09"
+  go_on(tab, "They've restarted")
+  expect text(tab, ".due") == "Due at 09:01"
+  go_on(tab, "They're back in service")
+  wait(6m)
+  expect text(tab, ".in-service dt + dd") == "450"
+}
+
+test "a later batch's list and command name none of the servers before it" {
+  tab = fill_in(steady)
+  tab.click("Your commands (optional)")
+  tab.type("Restart command", `reboot {names}`)
+  tab.click("Start for real")
+  do_batch(tab)
+  wait(15m)
+  go_on(tab, "Begin this batch")
+  go_on(tab, "They're drained")
+  expect text(tab, ".members .name") == "a2 | b2" and tab.is_visible("reboot a2 b2")
 }

@@ -1,5 +1,5 @@
 import test_tabs { wait }
-import ./steps { go_on, start_live, steady, text }
+import ./steps { do_batch, fill_in, go_on, start_live, steady, text }
 
 with test_tabs
 
@@ -38,4 +38,27 @@ test "an exception is listed with its note" {
   tab.reload()
   expect text(tab, ".exceptions :is(.name, small)")
     == "c2 | Left serving, not restarted | Runs the canary"
+}
+
+test "each report is about the server that was picked" {
+  tab = fill_in("0:00 0")
+  tab.type("Servers", "a1,A,100\nb1,B,200\nc1,C,400")
+  tab.click("Start for real")
+  do_batch(tab)
+  wait(21m)
+  tab.click("c1: done, 100% of 400")
+  tab.click("I don't know its state")
+  tab.click("b1: done, 100% of 200")
+  tab.click("It's stuck or unhealthy")
+  expect text(tab, ".troubled :is(.name, small), .in-service dt + dd")
+    == "b1 | Unhealthy after its restart | c1 | In an unknown state | 100"
+  tab.click("Resolve c1")
+  expect text(tab, ".choice strong") == "It has restarted, and is back in service | Give up on it"
+  tab.click("Give up on it")
+  expect text(tab, ".exceptions :is(.name, small), .in-service dt + dd")
+    == "c1 | In an unknown state, and given up on | 100"
+  tab.click("Open c1")
+  tab.click("It has restarted, and is back in service")
+  wait(6m)
+  expect text(tab, ".troubled .name, .exceptions, .in-service dt + dd") == "b1 | 200"
 }
