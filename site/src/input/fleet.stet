@@ -48,14 +48,9 @@ pub fn read(text: Str) -> Fleet {
   claim if result.problems.is_empty() { has_every_row(text, result.servers) }
 
   var fleet = Fleet {}, first_lines = Map<Text, Size>()
-  pasted = rows.split(text, headings)
-  for done, row in pasted {
+  for row in rows.split(text, headings) {
     invariant has_no_host_twice(fleet.servers)
     invariant every listed in fleet.servers { first_lines.has(host_of(listed.machine.name)) }
-    invariant if fleet.problems.is_empty() {
-      fleet.servers.size == done
-        and every i in 0..done { is_read_from(pasted[i], fleet.servers[i]) }
-    }
 
     server = read_server(row) catch problem {
       fleet.problems.push(problem)

@@ -93,6 +93,7 @@ pub fn next_batch(run: Run, now: Minute) -> List<Size> {
     }
   }
 
+  // A server that's larger than the room would leave the tightest minute short.
   prove every i in 0..run.servers.size {
     if run.servers[i].is_waiting() and run.servers[i].machine.capacity > room(run, now) {
       not is_covered(run, [i], now)

@@ -93,7 +93,6 @@ fn Session.call_off(edit self, batch_number: Size, now: Minute) -> Text? {
   if not @is_at(batch_number, :drain) { return none }
   spec before = @run.servers
   for position in 0..@run.servers.size {
-    invariant @run.servers.size == before.size
     invariant every i in 0..position { moves.is_called_off(before[i], @run.servers[i]) }
     invariant every i in position..before.size { @run.servers[i] == before[i] }
 
@@ -122,7 +121,6 @@ fn Session.wind_up(edit self, now: Minute) -> Text? {
   if @run.step() is not none or @run.is_settled() { return none }
   spec before = @run.servers
   for position in 0..@run.servers.size {
-    invariant @run.servers.size == before.size
     invariant every i in 0..position { moves.is_wound_up(before[i], @run.servers[i]) }
     invariant every i in position..before.size { @run.servers[i] == before[i] }
 
