@@ -22,25 +22,34 @@ To see it work, press **Rehearse** and then **Play it for me**. For your own fle
 
 | Rule | Proved | Only tested |
 |-|-|-|
-| **A batch is offered only if the rest can carry the load.** | In every minute from the offer until the batch should be warm again, the other servers' credited capacity covers the forecast plus the reserve. The batch keeps to the limits on its size and on each rack. | Reading the pasted text, turning it into a figure for each minute, and giving the rule the right time. |
-| **An unknown server counts for nothing.** | So does one that's stuck, in a batch or given up on. A restarted one climbs in a straight line from nothing to its full capacity. | That each button reports the right thing about the right server. |
-| **Every server is restarted exactly once, or is an exception.** | No server reaches the restart step twice, and no step or report adds or drops one. A run is settled just when each has one restart and is back, or is an exception. Ending a run between batches always settles it. | That a name pasted twice is refused, that a live run can't be closed until it's settled, and what the report lists. |
-| **There's no needless pause.** | With no batch out, there's an offer whenever one waiting server fits in the spare capacity that the page works out. | That it doesn't underestimate that spare capacity. |
+| **A batch is offered only if the rest can carry the load.** | In every minute from the offer until the batch should be warm again, the other servers' credited capacity covers the forecast plus the reserve. The batch keeps to the limits on its size and on each rack. Only the batch that's on offer can begin, judged in a live run by a fresh reading of the clock. Nothing else that you do puts a server in a batch. | That the card and its commands name that batch, that each setting comes from its own field, and that a run starts in your time zone. |
+| **An unknown server counts for nothing.** | So does one that's stuck, in a batch or given up on. A restarted one climbs in a straight line from nothing, starting when you say that it's back. Each report is taken just when it makes sense, has the effect that it promises, and changes no other server. Ending a run credits none that was out. | That each button reports the right thing about the right server. |
+| **Every server is restarted exactly once, or is an exception.** | A batch goes through drain, restart and check together, and in that order. No server reaches the restart step twice, and nothing that you do, Adjust included, adds or drops one. A confirmation for another step or batch of the run is refused. A run is never replaced by a new one. It's only called complete, and a live one can only be closed, once each server is back from its one restart or is an exception. Ending a run between batches always brings that about. The report's word for a server, restarted or exception, is the right one. | That the report has a row for each server, that a run outlasts a reload, and that a live run asks for no restart while it can't be saved. |
+| **There's no needless pause.** | With no batch out, there's an offer whenever one waiting server could go without breaking the first rule. An offer that's still current is never refused. | That the batch has no room for one more server. |
+| **The plan is made from what you pasted.** | If a run starts, it has one server for each row, with that row's name, rack, capacity and state, and no host twice. The forecast has each pasted figure at its time, and runs in straight lines between them, rounded up. | Splitting the text into rows and cells, reading a number or a time, which spellings are one host, that a time given twice is refused, and that good text is accepted. |
 
-The proofs are about calls that return, and most are in site/src/rules. The projection, the warnings, saving, and all that's drawn are only tested.
+It's also proved that the page asks before it calls a batch off or ends a run, and that a run isn't called complete while a server is warming.
+
+**Where the proofs stop.** They're about calls that return, and reach from a pasted row to the value that's saved, and to the offer that the console is given. The two in app.stet, about asking first and the fresh clock, rely on Stet's experimental model of a page. It's only tested that desk.stet starts a run from the form, and saves each change by way of `Shelf`. So are the projection, the warnings and all that's drawn. Nothing can check your reports or the device's clock, and one run knows nothing of the last. If two tabs save within a few milliseconds, the browser may lose one change.
+
+**Checked at run time.** A saved run is checked as it's read. If it's damaged, so that a batch is at two steps or a restarting server has no restart counted, the page says that it couldn't be read.
 
 ## Where the brief was silent
 
 - A batch's "whole expected duration" includes its warm-up, and the batch gets no credit in its own check. So the reserve holds for that long even if every server in it hangs. It can still be breached if stuck servers stay out into a later peak, or if others fail, and the page warns of that.
-- The reserve is a percentage of the forecast. Traffic runs in straight lines between the pasted times, and the day repeats.
+- The reserve is a percentage of the forecast. Traffic runs in straight lines between the pasted times, and the day repeats. If both 00:00 and 24:00 are given, the higher is kept.
+- Two names are one host if they differ only in case, or by a final dot. Racks are told apart by their exact spelling.
 - One batch is out at a time, and the next may begin while the last is warming. The racks with the most left to do go first.
 - A restart counts from when it's asked for. A server that hangs after that is never queued again. You either see it through yourself and say so, or list it as an exception.
+- If a restart hung, and you say that the server is serving unrestarted, it counts in full at once. That's the only way for a server to do so after its restart was asked for, so be sure that it never went down.
+- A new warm-up time applies to the servers that are already back, too.
+- If the browser can't save a live run, the page holds back the offer, the drain and the restart until it can. A batch's check may go on.
 - The projection supposes that each offer is taken at once, that steps take their expected time, and that stuck and unknown servers stay out. It looks a week ahead.
 - Time is in whole minutes on the device's clock. A run keeps the offset from UTC that it began with, even if the clocks change.
 
 ## The code
 
-In site/src, rules/ is the planner, input/ reads pasted text, and session/ keeps a run's record. None of those has vars or views. desk.stet holds the saved run and the clock, and setup/, console/, chart/ and parts/ draw the page.
+In site/src, rules/ is the planner, input/ reads pasted text, and session/ keeps a run's record. None of those has vars or views. session/moves.stet says when each of the operator's moves is allowed and what it does, so a new move needs a line in both of its lists. desk.stet holds the saved run and the clock, and setup/, console/, chart/ and parts/ draw the page.
 
 It uses Stet's look, data_table, code_view, uploads, icons, dialog, toasts, tabs, menus and tooltips. These were left out:
 
