@@ -1,4 +1,4 @@
-import test_tabs { wait }
+import test_tabs { css, wait }
 import ./steps { do_batch, fill_in, go_on, start_live, steady, text }
 
 with test_tabs
@@ -61,4 +61,19 @@ test "each report is about the server that was picked" {
   tab.click("It has restarted, and is back in service")
   wait(6m)
   expect text(tab, ".troubled .name, .exceptions, .in-service dt + dd") == "b1 | 200"
+}
+
+test "a server that's left serving after a hung restart has to warm, and is an exception" {
+  tab = start_live(steady)
+  go_on(tab, "Begin this batch")
+  go_on(tab, "They're drained")
+  tab.click("a1 is stuck")
+  tab.click("Resolve a1")
+  tab.click(css(".choice", showing: "It's serving"))
+  go_on(tab, "They've restarted")
+  go_on(tab, "They're back in service")
+  expect text(tab, ".headline, .in-service dt + dd") == "Let them warm up | 300"
+  wait(11m)
+  expect text(tab, ".exceptions .name, .restarted dt + dd, .in-service dt + dd")
+    == "a1 | 2 of 6 | 450"
 }
