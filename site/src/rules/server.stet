@@ -182,13 +182,9 @@ pub fn Server.hear(edit self, report: Report, now: Minute) -> ignorable Bool {
   claim if result { is_as_reported(old self, self, report, now) } else { self == old self }
 
   // The harm to rule out is counting on a server that's down or cold. So only "it's serving" leaves
-  // one any credit, and that isn't believed of one that's known to have restarted.
-  claim if result and report is not :requeue | :skip {
+  // one any credit, and only if its restart has never been asked for.
+  claim if result and (report is not :requeue | :skip or @restarts > 0) {
     every warm_minutes: Length { @credit(now, warm_minutes) == 0 }
-  }
-
-  claim if result and report is :requeue | :skip {
-    @restarts == 0 or old @stage == :troubled(:stuck(:restart))
   }
 
   @stage = @stage_after(report, now) else return false

@@ -90,6 +90,7 @@ pub spec fn has_answered(
   (run, now) = (before.session.run, after.now(utc_minute))
   is_made == moves.is_allowed(run, before.session.batches.size, move, now)
     and moves.drains_safely(run, after.session.run, now)
+    and moves.warms_gradually(run, after.session.run, now)
     and if is_made {
       moves.is_made(run, after.session.run, move, now)
     } else {

@@ -62,3 +62,13 @@ pub spec fn drains_safely(before: Run, after: Run, now: Minute) -> Bool {
     if after.servers[i].stage is :in_batch(_) { before.servers[i].stage is :in_batch(_) }
   }
 }
+
+// Nor may any move add to the credit of a server that could be cold. Only time does that. Both
+// sides use the same warm-up, since the operator may change her estimate of it.
+pub spec fn warms_gradually(before: Run, after: Run, now: Minute) -> Bool {
+  warm_minutes = after.policy.warm_minutes
+  every i in 0..min(before.servers.size, after.servers.size) {
+    after.servers[i].restarts == 0
+      or after.servers[i].credit(now, warm_minutes) <= before.servers[i].credit(now, warm_minutes)
+  }
+}

@@ -50,6 +50,7 @@ pub fn Session.make(edit self, move: Move, now: Minute) -> ignorable Bool {
   claim if result { moves.is_made(old @run, @run, move, now) } else { @run == old @run }
   claim @batches.size == old @batches.size + if result and move is :begin(_) { 1 } else { 0 }
   claim moves.drains_safely(old @run, @run, now)
+  claim moves.warms_gradually(old @run, @run, now)
 
   @trail.catch_up(@run, now)
   happened = match move {
