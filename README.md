@@ -41,7 +41,7 @@ It's also proved that the page asks before it calls a batch off or ends a run, a
 - Two names are one host if they differ only in case, or by a final dot. Racks are told apart by their exact spelling.
 - One batch is out at a time, and the next may begin while the last is warming. The racks with the most left to do go first.
 - A restart counts from when it's asked for. A server that hangs after that is never queued again. You either see it through yourself and say so, or list it as an exception.
-- If a restart hung, and you say that the server is serving unrestarted, it counts in full at once. That's the only way for a server to do so after its restart was asked for, so be sure that it never went down.
+- If a restart hung, and you say that it didn't take, the server is an exception. It may have gone down all the same, so it warms from nothing.
 - A new warm-up time applies to the servers that are already back, too.
 - If the browser can't save a live run, the page holds back the offer, the drain and the restart until it can. A batch's check may go on.
 - The projection supposes that each offer is taken at once, that steps take their expected time, and that stuck and unknown servers stay out. It looks a week ahead.

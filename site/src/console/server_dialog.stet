@@ -6,13 +6,14 @@ import ../rules/server { Report }
 import ./situation { Situation }
 import ./status { describe }
 
-table wording(report: Report) -> (Str, Str) {
-  :stuck     => ("It's stuck or unhealthy", "It counts for nothing until you say that it's back.")
-  :unknown   => ("I don't know its state", "It counts for nothing until you find out.")
-  :requeue   => ("It's serving, and still needs its restart", "It counts in full, and waits for a later batch.")
-  :restarted => ("It has restarted, and is back in service", "It warms up from now, and won't be restarted again.")
-  :skip      => ("It's serving, and I'll leave it unrestarted", "It counts in full, and is listed as an exception.")
-  :write_off => ("Give up on it", "It counts for nothing, and is listed as an exception.")
+table wording(report: Report, was_asked_to_restart: Bool) -> (Str, Str) {
+  :stuck     | _     => ("It's stuck or unhealthy", "It counts for nothing until you say that it's back.")
+  :unknown   | _     => ("I don't know its state", "It counts for nothing until you find out.")
+  :requeue   | _     => ("It's serving, and still needs its restart", "It counts in full, and waits for a later batch.")
+  :restarted | _     => ("It has restarted, and is back in service", "It warms up from now, and won't be restarted again.")
+  :skip      | true  => ("It's serving, but its restart didn't take", "It warms up from now, in case it went down, and is listed as an exception.")
+  :skip      | false => ("It's serving, and I'll leave it unrestarted", "It counts in full, and is listed as an exception.")
+  :write_off | _     => ("Give up on it", "It counts for nothing, and is listed as an exception.")
 }
 
 pub view ServerDialog(situation: Situation, position: Size, on.close) {
@@ -43,7 +44,7 @@ pub view ServerDialog(situation: Situation, position: Size, on.close) {
         />
       </label>
       for report in Report.all.filter(it => server.accepts(it)) {
-        (label, effect) = wording(report)
+        (label, effect) = wording(report, server.restarts > 0)
         // The second half of a double click on a tile may land here, and mustn't count.
         <button
           class="plain choice"

@@ -22,7 +22,7 @@ test "a server that hung in its restart can come back, but can't be queued again
   tab.click("a1 is stuck")
   tab.click("Resolve a1")
   expect text(tab, ".choice strong")
-    == "It has restarted, and is back in service | It's serving, and I'll leave it unrestarted | Give up on it"
+    == "It has restarted, and is back in service | It's serving, but its restart didn't take | Give up on it"
   tab.click("It has restarted, and is back in service")
   wait(3m)
   tab.click("a1: warming, 10% of 100")

@@ -37,7 +37,7 @@ pub fn Situation.phase(self) -> Phase {
   // A new run would count every server in full, so this one isn't complete while any is cold.
   claim if result is :finished {
     every server in @job.session.run.servers {
-      if server.stage is :returned(checked) {
+      if server.stage is :returned(checked) | :resumed(checked) {
         checked + @job.session.run.policy.warm_minutes < @now
       }
     }

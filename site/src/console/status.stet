@@ -20,7 +20,7 @@ pub fn status_of(server: Server, run: Run, now: Minute) -> Status {
     :returned(_) => if percent_credited(server, run, now) == 100 { :done } else { :warming }
     :troubled(:stuck(_)) => :stuck
     :troubled(:unknown) => :unknown
-    :skipped | :written_off(_) => :exception
+    :skipped | :resumed(_) | :written_off(_) => :exception
   }
 }
 
@@ -36,8 +36,8 @@ pub fn describe(server: Server, now: Minute) -> Text {
     :in_batch(:check) => "Being checked"
     :returned(checked) => "Restarted, and back since {when_text(checked, now)}"
     :troubled(trouble) => trouble_text(trouble)
-    :skipped if server.restarts > 0 => "Left serving, after a restart that didn't take"
-    :skipped => "Left serving, not restarted"
+    :skipped if server.restarts == 0 => "Left serving, not restarted"
+    :skipped | :resumed(_) => "Left serving, after a restart that didn't take"
     :written_off(trouble) => "{trouble_text(trouble)}, and given up on"
   }
 }

@@ -70,18 +70,16 @@ pub fn Run.back_at(self, now: Minute) -> Minute {
   max(now, @due_at(step)) + later_steps.sum(later => @policy.minutes_for(later))
 }
 
-// When the last of the servers that have been restarted is fully warm.
+// When the last of the servers that have come back is fully warm.
 pub fn Run.warm_at(self) -> Minute? {
-  checks =
-    @servers.filter_map(server => if server.stage is :returned(checked) { checked } else { none })
-  (try checks.max()) + 1 + @policy.warm_minutes
+  (try @servers.filter_map(server => server.back_since()).max()) + 1 + @policy.warm_minutes
 }
 
 // Whether there's nothing left for the operator to do.
 pub fn Run.is_settled(self) -> Bool {
   claim result == every server in @servers {
     (server.stage is :returned(_) and server.restarts == 1)
-      or server.stage is :skipped | :written_off(_)
+      or server.stage is :skipped | :resumed(_) | :written_off(_)
   }
 
   not @servers.any(server => server.is_waiting() or server.is_in_batch() or server.is_troubled())

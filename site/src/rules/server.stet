@@ -13,6 +13,7 @@ pub type Stage =
   | returned(Minute)  // It passed its check during this minute, and has been warming since.
   | troubled(Trouble)
   | skipped               // This exception is still serving.
+  | resumed(Minute)       // This one is serving after a restart that hung, so it may be cold.
   | written_off(Trouble)  // This exception is out of service.
 
 pub Stage is Json
@@ -33,6 +34,7 @@ pub type Server {
   claim 0 <= @restarts <= 1
   claim if @stage is :waiting | :in_batch(:drain) { @restarts == 0 }
   claim if @stage is :in_batch(:restart) | :in_batch(:check) | :returned(_) { @restarts == 1 }
+  claim if @stage is :resumed(_) { @restarts == 1 }
   claim if @stage is :troubled(:stuck(step)) { (@restarts == 0) == (step == :drain) }
 
 pub Server is Json
@@ -47,7 +49,12 @@ pub fn Server.is_waiting(self) -> Bool { @stage is :waiting }
 pub fn Server.is_in_batch(self) -> Bool { @stage is :in_batch(_) }
 pub fn Server.is_troubled(self) -> Bool { @stage is :troubled(_) }
 pub fn Server.is_restarted(self) -> Bool { @stage is :returned(_) }
-pub fn Server.is_exception(self) -> Bool { @stage is :skipped | :written_off(_) }
+pub fn Server.is_exception(self) -> Bool { @stage is :skipped | :resumed(_) | :written_off(_) }
+
+// The minute in which it came back into service, if it had to warm from there.
+pub fn Server.back_since(self) -> Minute? {
+  if @stage is :returned(back) | :resumed(back) { back } else { none }
+}
 
 // The capacity that can be counted on throughout a minute. Warming is counted from the end of the
 // minute in which the check was passed, so that a part of a minute is never taken for a whole one.
@@ -55,13 +62,13 @@ pub fn Server.credit(self, minute: Minute, warm_minutes: Length) -> Rate {
   claim result <= @machine.capacity
   claim if @stage is :waiting | :skipped { result == @machine.capacity }
   claim if @stage is :in_batch(_) | :troubled(_) | :written_off(_) { result == 0 }
-  claim if @stage is :returned(checked) {
+  claim if @stage is :returned(checked) | :resumed(checked) {
     result == @machine.capacity * min(max(minute - checked - 1, 0), warm_minutes) / warm_minutes
   }
 
   match @stage {
     :waiting | :skipped => @machine.capacity
-    :returned(checked) => {
+    :returned(checked) | :resumed(checked) => {
       warmed = minute.saturating_sub(checked).clamp(1, warm_minutes + 1) - 1
       @machine.capacity * warmed / warm_minutes
     }
@@ -130,13 +137,15 @@ fn Server.stage_after(self, report: Report, now: Minute) -> Stage? {
   match (report, @stage) {
     (:stuck, :in_batch(step)) => :troubled(:stuck(step))
     (:stuck, :returned(_)) => :troubled(:stuck(:check))
-    (:unknown, :waiting | :in_batch(_) | :returned(_) | :skipped) => :troubled(:unknown)
+    (:unknown, :waiting | :in_batch(_) | :returned(_) | :skipped | :resumed(_)) =>
+      :troubled(:unknown)
     (:requeue, :in_batch(_) | :troubled(_) | :skipped | :written_off(_)) if @restarts == 0 =>
       :waiting
     (:restarted, :troubled(_) | :written_off(_)) => :returned(now)
     // One that got as far as its check was restarted, so it can only come back by warming up.
     (:skip, :troubled(:stuck(:check))) => none
     (:skip, :troubled(:unknown)) if @restarts > 0 => none
+    (:skip, :troubled(:stuck(:restart))) => :resumed(now)
     (:skip, :waiting | :troubled(_)) => :skipped
     (:write_off, :troubled(trouble)) => :written_off(trouble)
     else => none
@@ -148,7 +157,7 @@ pub spec fn makes_sense(server: Server, report: Report) -> Bool {
   stage = server.stage
   match report {
     :stuck => stage is :in_batch(_) | :returned(_)
-    :unknown => stage is :waiting | :in_batch(_) | :returned(_) | :skipped
+    :unknown => stage is :waiting | :in_batch(_) | :returned(_) | :skipped | :resumed(_)
     :requeue => server.restarts == 0 and stage != :waiting
     :restarted => stage is :troubled(_) | :written_off(_)
     :skip => stage is :waiting | :troubled(:stuck(:drain)) | :troubled(:stuck(:restart))
@@ -165,7 +174,8 @@ pub spec fn is_as_reported(before: Server, after: Server, report: Report, now: M
     :unknown => after.stage == :troubled(:unknown)
     :requeue => after.stage == :waiting
     :restarted => after.stage is :returned(checked) and checked == now
-    :skip => after.stage == :skipped
+    :skip if before.restarts == 0 => after.stage == :skipped
+    :skip => after.stage is :resumed(back) and back == now
     :write_off => before.stage is :troubled(trouble) and after.stage == :written_off(trouble)
   }
 }

@@ -55,6 +55,12 @@ test "a run that the first release saved can be carried on" {
   expect shelf.make(:report(0, :requeue), 12) and not shelf.make(:report(1, :requeue), 12)
 }
 
+test "an earlier release's exception, left serving after a hung restart, can't be queued again" {
+  left_serving = `"stage":"skipped","restarts":1`
+  var shelf = json.decode<Shelf>(saved_text([left_serving, restarting, restarting]))
+  expect not shelf.make(:report(0, :requeue), 12) and shelf.make(:report(0, :unknown), 12)
+}
+
 test "a saved run that has lost a restart, or has a batch at two steps, isn't read" {
   damaged = each(
     stuck_restarting.replace("1", "0"),
