@@ -69,3 +69,25 @@ test "a report from the middle of a run doesn't call a restart done" {
     "b1|B|100|unfinished|Stuck while restarting|",
   ]
 }
+
+test "a live run can't be closed while its servers are cold" {
+  tab = start_live("0:00 0")
+  steps.do_batch(tab)
+  wait(20m)
+  expect tab.is_disabled("Close this run")
+  wait(1m)
+  tab.click("Close this run")
+  tab.click("Close it")
+  expect tab.is_visible("Start for real")
+}
+
+test "closing a run names the servers that the next one mustn't count on" {
+  tab = start_live(steady)
+  go_on(tab, "Begin this batch")
+  for name in ["a1", "b1", "c1"] { go_on(tab, "{name} is stuck") }
+
+  tab.click("List the rest as exceptions")
+  tab.click("End the run")
+  tab.click("Close this run")
+  expect text(tab, "dialog").contains("out of service: a1, b1, c1.")
+}
