@@ -72,4 +72,8 @@ pub fn skip_to(minute: Minute) { @saved.change(it => it.skip_to(minute)) }
 
 pub fn play_minute(dice: Size) { @saved.change(it => it.play_minute(dice)) }
 
-pub fn close() { @saved.change(it => it.close()) }
+pub fn close() {
+  tick()
+  minute = @utc_minute
+  @saved.change(it => it.close(minute))
+}

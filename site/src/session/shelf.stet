@@ -1,12 +1,14 @@
 // Holds the one job that the page keeps. Each change that the page saves is a method here.
 import json { Json }
 import ../rules/minutes { Minute }
+import ../rules/run { Run }
 import ./commands { Commands }
 import ./job { Job, goes_on, has_answered }
 import ./moves { Move }
 
 pub type Shelf { pub readonly job: Job? = none }
   claim every method { keeps_job(old self, self) }
+  claim every method except [close] { old @job is none or @job is not none }
   // Only the operator's moves change a live run.
   claim every method except [make] {
     if old @job is some(before) and before.timekeeping is :real(_) and @job is some(after) {
@@ -56,6 +58,18 @@ pub fn Shelf.play_minute(edit self, dice: Size) {
   if edit @job is some(job) { job.play_minute(dice) }
 }
 
-pub fn Shelf.close(edit self) {
+// The next run will count every server that's in service in full, so by then that has to be true.
+spec fn is_safe_to_forget(run: Run, now: Minute) -> Bool {
+  run.is_settled() and every server in run.servers {
+    server.stage is :written_off(_)
+      or server.credit(now, run.policy.warm_minutes) == server.machine.capacity
+  }
+}
+
+pub fn Shelf.close(edit self, utc_minute: Int) {
+  claim if old @job is some(job) and not job.is_rehearsal() and @job is none {
+    is_safe_to_forget(job.session.run, job.now(utc_minute))
+  }
+
   if @job is some(job) and (job.is_rehearsal() or job.session.run.is_settled()) { @job = none }
 }

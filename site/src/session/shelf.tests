@@ -14,7 +14,7 @@ test "a live run outlasts the buttons of a tab that still shows the setup or a r
   shelf.start(new_job(:rehearsal(0)))
   shelf.skip_to(100)
   shelf.play_minute(0)
-  shelf.close()
+  shelf.close(0)
   expect shelf == begun
 }
 
@@ -22,7 +22,7 @@ test "a live run can be closed once it's wound up, and then takes no moves" {
   var shelf = Shelf()
   shelf.start(new_job(:real(0)))
   expect shelf.make(:wind_up, 0)
-  shelf.close()
+  shelf.close(0)
   expect shelf.job is none and not shelf.make(:report(0, :requeue), 0)
 }
 
