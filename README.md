@@ -28,7 +28,7 @@ To see it work, press **Rehearse** and then **Play it for me**. For your own fle
 | **There's no needless pause.** | With no batch out, there's an offer whenever one waiting server could go without breaking the first rule. An offer that's still current is never refused. | That the batch has no room for one more server. |
 | **The plan is made from what you pasted.** | If a run starts, it has one server for each row, with that row's name, rack, capacity and state, and no host twice. The forecast has each pasted figure at its time, and runs in straight lines between them, rounded up. | Splitting the text into rows and cells, reading a number or a time, which spellings are one host, that a time given twice is refused, and that good text is accepted. |
 
-It's also proved that the page asks before it calls a batch off or ends a run, and that a run isn't called complete while a server is warming.
+It's also proved that the page asks before it calls a batch off or ends a run, and that a run isn't called complete, or closed if it's live, while a server is warming.
 
 **Where the proofs stop.** They're about calls that return, and reach from a pasted row to the value that's saved, and to the offer that the console is given. The two in app.stet, about asking first and the fresh clock, rely on Stet's experimental model of a page. It's only tested that desk.stet starts a run from the form, and saves each change by way of `Shelf`. So are the projection, the warnings and all that's drawn. Nothing can check your reports or the device's clock, and one run knows nothing of the last. If two tabs save within a few milliseconds, the browser may lose one change.
 

@@ -16,12 +16,14 @@ pub action wind_up(job: Job) {
   if await dialog.confirm(title, detail: detail, accept: "End the run") { desk.make(:wind_up) }
 }
 
-action close_run(is_warming: Bool) {
+action close_run(job: Job) {
   skip if running
 
   var detail = "Its record will be erased from this browser, so download the report first."
-  if is_warming {
-    detail += " Some servers are still warming, and a new run would count them in full."
+  lost = job.session.run.servers.filter(server => server.stage is :written_off(_))
+  if not lost.is_empty() and not job.is_rehearsal() {
+    detail += " Still out of service: {lost.map(server => server.machine.name).join(", ")}."
+    detail += " A new run will count each in full, unless your list of servers says “unknown”."
   }
 
   if await dialog.confirm(
@@ -44,6 +46,7 @@ pub fn download_log(job: Job) {
 
 pub view Handover(situation: Situation) {
   servers = situation.run().servers
+  can_close = situation.job.is_rehearsal() or situation.run().is_complete(situation.now)
 
   <dl class="account">
     <div class="is-done">
@@ -60,8 +63,13 @@ pub view Handover(situation: Situation) {
     >
       <Icon name={icons.download}/>"Download the report"
     </button>
-    <button class="ghost" on.click={close_run(is_warming: situation.phase() is :warming(_))}>
+    <button class="ghost" disabled={not can_close} on.click={close_run(situation.job)}>
       "Close this run"
     </button>
   </div>
+  if not can_close {
+    <small class="muted">
+      "It can be closed once they're warm, since a new run would count them in full."
+    </small>
+  }
 }

@@ -85,6 +85,9 @@ pub fn Run.is_settled(self) -> Bool {
   not @servers.any(server => server.is_waiting() or server.is_in_batch() or server.is_troubled())
 }
 
+// Whether there's nothing left to wait for either.
+pub fn Run.is_complete(self, now: Minute) -> Bool { @is_settled() and (@warm_at() else now) <= now }
+
 // The batch is draining, and every other server is as it was.
 pub spec fn has_begun(before: Run, after: Run, batch: [Size]) -> Bool {
   after.servers.size == before.servers.size and every i in 0..before.servers.size {

@@ -71,5 +71,6 @@ pub fn Shelf.close(edit self, utc_minute: Int) {
     is_safe_to_forget(job.session.run, job.now(utc_minute))
   }
 
-  if @job is some(job) and (job.is_rehearsal() or job.session.run.is_settled()) { @job = none }
+  job = @job else return
+  if job.is_rehearsal() or job.session.run.is_complete(job.now(utc_minute)) { @job = none }
 }
