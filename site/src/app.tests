@@ -43,6 +43,60 @@ test "a question that was left open in one tab can't call off a later batch" {
   expect text(second, ".headline") == "Drain 1 server"
 }
 
+test "a question that was left open in a rehearsal can't act on a live run" {
+  first = fill_in(steady)
+  first.click("Rehearse")
+  (clicks, answer, headline) = each(
+    (["Begin this batch", "Call off"], "They're serving again", "Drain 3 servers"),
+    (["More", "End the run here"], "End the run", "Batch 1: 3 servers"),
+  )
+  for label in clicks { go_on(first, label) }
+
+  second = open_tab("/")
+  second.click("Back to setup")
+  second.click("Start for real")
+  if clicks.has("Call off") { go_on(second, "Begin this batch") }
+  first.click(answer)
+  expect text(second, ".headline") == headline
+  expect text(first, ".toast").contains("nothing was done")
+}
+
+test "a question that was left open about one run can't erase the next" {
+  first = start_live("0:00 401")
+  first.click("List the rest as exceptions")
+  first.click("End the run")
+  first.click("Close this run")
+  second = open_tab("/")
+  for label in [
+    "Close this run",
+    "Close it",
+    "Start for real",
+    "List the rest as exceptions",
+    "End the run",
+  ] {
+    second.click(label)
+  }
+
+  first.click("Close it")
+  expect text(second, ".headline") == "The run is complete"
+}
+
+test "a tab that hasn't heard that a server is draining can't count it as serving" {
+  tab = start_live(steady)
+  tab.click("a1: waiting, 100% of 100")
+  tab.click("I don't know its state")
+  unknown = tab.stored(:unsent, "job")
+  tab.click("Resolve a1")
+  tab.click("It's serving, and still needs its restart")
+  go_on(tab, "Begin this batch")
+  draining = tab.stored(:unsent, "job")
+  tab.store(:unsent, "job", unknown)
+  tab.click("Resolve a1")
+  tab.store(:unsent, "job", draining, is_heard: false)
+  tab.click("It's serving, and still needs its restart")
+  expect text(tab, ".headline, .in-service dt + dd") == "Drain 3 servers | 300"
+}
+
 test "a fleet of two thousand can be planned" {
   set_time_limit(2m)
   tab = open_tab("/")

@@ -1,4 +1,4 @@
-import test_tabs
+import test_tabs { open_tab }
 import ./steps { start_live, steady, text }
 
 with test_tabs
@@ -29,4 +29,26 @@ test "changes that are wrong or canceled do nothing" {
   expect text(tab, ".headline") == "Batch 1: 3 servers"
   tab.click("Adjust")
   expect tab.value("Reserve") == "25"
+}
+
+test "a form that was left open can't bring back a forecast that another tab has replaced" {
+  first = start_live(steady)
+  first.click("Adjust")
+  second = open_tab("/")
+  second.click("Adjust")
+  second.type("Expected traffic", "0:00 400")
+  second.click("Apply")
+  first.type("Checking", "3")
+  first.press("enter")
+  expect text(second, ".headline, .needed-now dt + dd") == "Batch 1: 1 server | 500"
+  expect text(first, "dialog .alert").starts_with("The plan has been changed in another tab")
+}
+
+test "a form that was left open still applies after another tab's step" {
+  first = start_live(steady)
+  first.click("Adjust")
+  first.type("Reserve", "10")
+  open_tab("/").click("Begin this batch")
+  first.click("Apply")
+  expect text(first, ".headline, .needed-now dt + dd") == "Drain 3 servers | 264"
 }
