@@ -7,12 +7,12 @@ import ./session/shelf
 import ./setup/setup { Setup }
 
 // No button calls a batch off, or ends a run, without asking.
-claim before desk.make(move) {
+claim before desk.make(move, _) {
   if move is :call_off(_) | :wind_up { dialog.confirm returned true }
 }
 
 // Each move is judged by a fresh reading of the clock, and not by the time that's on the screen.
-claim before shelf.Shelf.make(_, _, utc_minute) {
+claim before shelf.Shelf.make(_, _, _, utc_minute) {
   any Clock.now() returned moment { is_during(moment, utc_minute) }
 }
 

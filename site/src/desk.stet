@@ -13,6 +13,7 @@ import ./setup/draft { Draft }
 live saved = storage.slot("job", Shelf(), area: :unsent)
 
 pub live current = @saved.value.job
+pub live revision = @saved.value.revision
 pub live is_unreadable = @saved.is_unreadable
 pub live is_unsaved = @saved.has_failed
 pub var utc_minute = read_clock()
@@ -49,10 +50,10 @@ fn start(draft: Draft, timekeeping: Timekeeping, now: Minute) {
 }
 
 // The clock is read afresh, since a laptop that has just woken may still show an old offer.
-pub fn make(move: Move) {
+pub fn make(move: Move, seen: Int) {
   tick()
   minute = @utc_minute
-  is_made = @saved.change(it => it.make(move, minute))
+  is_made = @saved.change(it => it.make(move, seen, minute))
   if not is_made {
     toasts.show("Things have just changed, so nothing was done. Have another look.", kind: :warning)
   }
@@ -72,8 +73,8 @@ pub fn skip_to(minute: Minute) { @saved.change(it => it.skip_to(minute)) }
 
 pub fn play_minute(dice: Size) { @saved.change(it => it.play_minute(dice)) }
 
-pub fn close() {
+pub fn close(seen: Int) {
   tick()
   minute = @utc_minute
-  @saved.change(it => it.close(minute))
+  @saved.change(it => it.close(seen, minute))
 }

@@ -16,7 +16,7 @@ pub view AdjustDialog(situation: Situation, on.close) {
   live forecast = traffic.read(@traffic_text).forecast()
 
   fn apply() {
-    desk.make(:adjust(@policy, @forecast else return))
+    desk.make(:adjust(@policy, @forecast else return), desk.revision)
     desk.set_texts(@traffic_text, @commands)
     on.close()
   }

@@ -33,16 +33,17 @@ table confirmation(step: Step) -> Str {
 action go_on(move: Move) {
   skip if running
 
-  desk.make(move)
+  desk.make(move, desk.revision)
   await sleep(500ms)
 }
 
 action call_off(batch_number: Size) {
   skip if running
 
+  seen = desk.revision
   detail = "Put its servers back in the load balancer first. They'll count in full, and wait for a later batch."
   if await dialog.confirm("Call off this batch?", detail: detail, accept: "They're serving again") {
-    desk.make(:call_off(batch_number))
+    desk.make(:call_off(batch_number), seen)
   }
 }
 
@@ -153,7 +154,9 @@ view Members(run: Run, positions: [Size], has_begun: Bool) {
           <button
             class="ghost small"
             aria-label="{machine.name} is stuck"
-            on.click={if event.click_count < 2 { desk.make(:report(position, :stuck)) }}
+            on.click={
+              if event.click_count < 2 { desk.make(:report(position, :stuck), desk.revision) }
+            }
           >
             "Stuck?"
           </button>

@@ -10,15 +10,19 @@ import ./situation { Situation }
 pub action wind_up(job: Job) {
   skip if running
 
+  seen = desk.revision
   left = job.session.run.servers.count(server => server.is_waiting() or server.is_troubled())
   title = "List {left.with_noun("server as an exception", "servers as exceptions")}?"
   detail = "Those that are waiting stay in service, unrestarted. Those that are stuck or unknown are given up on."
-  if await dialog.confirm(title, detail: detail, accept: "End the run") { desk.make(:wind_up) }
+  if await dialog.confirm(title, detail: detail, accept: "End the run") {
+    desk.make(:wind_up, seen)
+  }
 }
 
 action close_run(job: Job) {
   skip if running
 
+  seen = desk.revision
   var detail = "Its record will be erased from this browser, so download the report first."
   lost = job.session.run.servers.filter(server => server.stage is :written_off(_))
   if not lost.is_empty() and not job.is_rehearsal() {
@@ -32,7 +36,7 @@ action close_run(job: Job) {
     accept: "Close it",
     is_destructive: true,
   ) {
-    desk.close()
+    desk.close(seen)
   }
 }
 

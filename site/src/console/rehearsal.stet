@@ -30,6 +30,6 @@ pub view RehearsalControls(situation: Situation) {
       }
     </button>
     <button class="ghost" on.click={desk.skip_to(situation.now + 5)}>"+5 min"</button>
-    <button class="ghost" on.click={desk.close()}>"Back to setup"</button>
+    <button class="ghost" on.click={desk.close(desk.revision)}>"Back to setup"</button>
   </div>
 }

@@ -18,7 +18,7 @@ table wording(report: Report, was_asked_to_restart: Bool) -> (Str, Str) {
 
 pub view ServerDialog(situation: Situation, position: Size, on.close) {
   fn choose(report: Report) {
-    desk.make(:report(position, report))
+    desk.make(:report(position, report), desk.revision)
     on.close()
   }
 

@@ -6,7 +6,12 @@ import ./commands { Commands }
 import ./job { Job, goes_on, has_answered }
 import ./moves { Move }
 
-pub type Shelf { pub readonly job: Job? = none }
+// The operator may be looking at an old view, in a question that was left open or a tab that slept.
+// So each of her decisions names the `revision` that she saw, and is refused if that has passed.
+pub type Shelf { pub readonly job: Job? = none, pub readonly revision: Int = 0 }
+  claim every method {
+    @revision > old @revision or (@revision == old @revision and has_same_run(old self, self))
+  }
   claim every method { keeps_job(old self, self) }
   claim every method except [close] { old @job is none or @job is not none }
   // Only the operator's moves change a live run.
@@ -26,6 +31,11 @@ spec fn keeps_job(before: Shelf, after: Shelf) -> Bool {
   goes_on(job, later)
 }
 
+spec fn has_same_run(before: Shelf, after: Shelf) -> Bool {
+  job = before.job else return after.job is none
+  after.job is some(later) and later.session.run == job.session.run
+}
+
 pub fn Shelf.new() -> Shelf { Shelf {} }
 
 pub fn Shelf.start(edit self, job: Job) {
@@ -34,8 +44,9 @@ pub fn Shelf.start(edit self, job: Job) {
   if @job is none { @job = job }
 }
 
-pub fn Shelf.make(edit self, move: Move, utc_minute: Int) -> Bool {
-  claim if old @job is some(before) {
+pub fn Shelf.make(edit self, move: Move, seen: Int, utc_minute: Int) -> Bool {
+  claim if seen != old @revision { not result and identical(self, old self) }
+  claim if seen == old @revision and old @job is some(before) {
     @job is some(after) and has_answered(before, after, move, utc_minute, result)
   }
 
@@ -66,7 +77,8 @@ spec fn is_safe_to_forget(run: Run, now: Minute) -> Bool {
   }
 }
 
-pub fn Shelf.close(edit self, utc_minute: Int) {
+pub fn Shelf.close(edit self, seen: Int, utc_minute: Int) {
+  claim if seen != old @revision { identical(self, old self) }
   claim if old @job is some(job) and not job.is_rehearsal() and @job is none {
     is_safe_to_forget(job.session.run, job.now(utc_minute))
   }

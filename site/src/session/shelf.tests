@@ -9,21 +9,21 @@ fn new_job(timekeeping: Timekeeping) -> Job {
 test "a live run outlasts the buttons of a tab that still shows the setup or a rehearsal" {
   var shelf = Shelf()
   shelf.start(new_job(:real(0)))
-  expect shelf.make(:begin([0, 2, 4]), 0)
+  expect shelf.make(:begin([0, 2, 4]), shelf.revision, 0)
   begun = copy shelf
   shelf.start(new_job(:rehearsal(0)))
   shelf.skip_to(100)
   shelf.play_minute(0)
-  shelf.close(0)
+  shelf.close(shelf.revision, 0)
   expect shelf == begun
 }
 
 test "a live run can be closed once it's wound up, and then takes no moves" {
   var shelf = Shelf()
   shelf.start(new_job(:real(0)))
-  expect shelf.make(:wind_up, 0)
-  shelf.close(0)
-  expect shelf.job is none and not shelf.make(:report(0, :requeue), 0)
+  expect shelf.make(:wind_up, shelf.revision, 0)
+  shelf.close(shelf.revision, 0)
+  expect shelf.job is none and not shelf.make(:report(0, :requeue), shelf.revision, 0)
 }
 
 // This is laid out as the first release saved it, with three servers in the given states.
@@ -51,14 +51,16 @@ const restarting = `"stage":{"in_batch":"restart"},"restarts":1`
 
 test "a run that the first release saved can be carried on" {
   var shelf = json.decode<Shelf>(saved_text([stuck_draining, stuck_restarting, restarting]))
-  expect shelf.make(:finish_step(1, :restart), 12)
-  expect shelf.make(:report(0, :requeue), 12) and not shelf.make(:report(1, :requeue), 12)
+  expect shelf.make(:finish_step(1, :restart), shelf.revision, 12)
+  expect shelf.make(:report(0, :requeue), shelf.revision, 12)
+    and not shelf.make(:report(1, :requeue), shelf.revision, 12)
 }
 
 test "an earlier release's exception, left serving after a hung restart, can't be queued again" {
   left_serving = `"stage":"skipped","restarts":1`
   var shelf = json.decode<Shelf>(saved_text([left_serving, restarting, restarting]))
-  expect not shelf.make(:report(0, :requeue), 12) and shelf.make(:report(0, :unknown), 12)
+  expect not shelf.make(:report(0, :requeue), shelf.revision, 12)
+    and shelf.make(:report(0, :unknown), shelf.revision, 12)
 }
 
 test "a saved run that has lost a restart, or has a batch at two steps, isn't read" {
