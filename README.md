@@ -24,7 +24,7 @@ To see it work, press **Rehearse** and then **Play it for me**. For your own fle
 |-|-|-|
 | **A batch is offered only if the rest can carry the load.** | In every minute from the offer until the batch should be warm again, the other servers' credited capacity covers the forecast plus the reserve. The batch keeps to the limits on its size and on each rack. Only the batch that's on offer can begin, judged in a live run by a fresh reading of the clock. Nothing else that you do puts a server in a batch. | That the card and its commands name that batch, that each setting comes from its own field, and that a run starts in your time zone. |
 | **An unknown server counts for nothing.** | So does one that's stuck, in a batch or given up on. A restarted one climbs in a straight line from nothing, starting when you say that it's back. Each report is taken just when it makes sense, has the effect that it promises, and changes no other server. Ending a run credits none that was out. | That each button reports the right thing about the right server. |
-| **Every server is restarted exactly once, or is an exception.** | A batch goes through drain, restart and check together, and in that order. No server reaches the restart step twice, and nothing that you do, Adjust included, adds or drops one. A confirmation for another step or batch of the run is refused. A run is never replaced by a new one. It's only called complete, and a live one can only be closed, once each server is back from its one restart or is an exception. Ending a run between batches always brings that about. The report's word for a server, restarted or exception, is the right one. | That the report has a row for each server, that a run outlasts a reload, and that a live run asks for no restart while it can't be saved. |
+| **Every server is restarted exactly once, or is an exception.** | A batch goes through drain, restart and check together, and in that order. No server reaches the restart step twice, and nothing that you do, Adjust included, adds or drops one. A move is refused if it names another step or batch, or if the run has changed since the view that it names. A run is never replaced by a new one. It's only called complete, and a live one can only be closed, once each server is back from its one restart or is an exception. Ending a run between batches always brings that about. The report's word for a server, restarted or exception, is the right one. | That each button, question and form names the view that you saw, that the report has a row for each server, that a run outlasts a reload, and that a live run asks for no restart while it can't be saved. |
 | **There's no needless pause.** | With no batch out, there's an offer whenever one waiting server could go without breaking the first rule. An offer that's still current is never refused. | That the batch has no room for one more server. |
 | **The plan is made from what you pasted.** | If a run starts, it has one server for each row, with that row's name, rack, capacity and state, and no host twice. The forecast has each pasted figure at its time, and runs in straight lines between them, rounded up. | Splitting the text into rows and cells, reading a number or a time, which spellings are one host, that a time given twice is refused, and that good text is accepted. |
 

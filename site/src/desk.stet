@@ -49,14 +49,18 @@ fn start(draft: Draft, timekeeping: Timekeeping, now: Minute) {
   @saved.change(it => it.start(job))
 }
 
+// `seen` is the revision that the operator decided on, so read it before asking her a question.
 // The clock is read afresh, since a laptop that has just woken may still show an old offer.
-pub fn make(move: Move, seen: Int) {
+pub fn make(move: Move, seen: Int) -> ignorable Bool {
   tick()
   minute = @utc_minute
   is_made = @saved.change(it => it.make(move, seen, minute))
-  if not is_made {
-    toasts.show("Things have just changed, so nothing was done. Have another look.", kind: :warning)
-  }
+  if not is_made { show_refusal() }
+  is_made
+}
+
+fn show_refusal() {
+  toasts.show("Things have just changed, so nothing was done. Have another look.", kind: :warning)
 }
 
 pub fn save_again() {
@@ -76,5 +80,5 @@ pub fn play_minute(dice: Size) { @saved.change(it => it.play_minute(dice)) }
 pub fn close(seen: Int) {
   tick()
   minute = @utc_minute
-  @saved.change(it => it.close(seen, minute))
+  if not @saved.change(it => it.close(seen, minute)) { show_refusal() }
 }

@@ -6,17 +6,33 @@ import ../parts/plan_fields { CommandFields, PolicyFields, TrafficField }
 import ../rules/forecast { Forecast }
 import ../rules/policy { Policy }
 import ../rules/projection { project }
+import ../session/commands { Commands }
+import ../session/job { Job }
 import ../setup/preview { outlook }
 import ./situation { Situation }
+
+data Settings { traffic_text: Text, policy: Policy, commands: Commands }
+
+fn settings_of(job: Job) -> Settings {
+  Settings {
+    traffic_text: job.traffic_text,
+    policy: job.session.run.policy,
+    commands: job.commands,
+  }
+}
 
 pub view AdjustDialog(situation: Situation, on.close) {
   var traffic_text = situation.job.traffic_text
   var policy = situation.run().policy
   var commands = situation.job.commands
+  var opened_with = settings_of(situation.job)
   live forecast = traffic.read(@traffic_text).forecast()
 
+  // Applying the form replaces every setting, so it would undo a change that was made meanwhile.
+  live is_outdated = settings_of(situation.job) != @opened_with
+
   fn apply() {
-    desk.make(:adjust(@policy, @forecast else return), desk.revision)
+    if not desk.make(:adjust(@policy, @forecast else return), desk.revision) { return }
     desk.set_texts(@traffic_text, @commands)
     on.close()
   }
@@ -27,13 +43,17 @@ pub view AdjustDialog(situation: Situation, on.close) {
       <PolicyFields policy={edit @policy}/>
       <TrafficField text={edit @traffic_text}/>
       <CommandFields commands={edit @commands}/>
-      if @forecast is some(forecast) {
+      if @is_outdated {
+        <p class="alert danger" role="alert">
+          "The plan has been changed in another tab. Cancel, and open Adjust again to see it."
+        </p>
+      } else if @forecast is some(forecast) {
         <p class="alert outlook">
           "With these figures, {outlook_with(situation, @policy, forecast)}"
         </p>
       }
       <footer>
-        <button class="primary" disabled={@forecast is none}>"Apply"</button>
+        <button class="primary" disabled={@forecast is none or @is_outdated}>"Apply"</button>
         <button type="button" on.click={on.close()}>"Cancel"</button>
       </footer>
     </form>

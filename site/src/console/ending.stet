@@ -50,7 +50,7 @@ pub fn download_log(job: Job) {
 
 pub view Handover(situation: Situation) {
   servers = situation.run().servers
-  can_close = situation.job.is_rehearsal() or situation.run().is_complete(situation.now)
+  can_close = situation.job.can_close(situation.now)
 
   <dl class="account">
     <div class="is-done">

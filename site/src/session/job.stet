@@ -53,6 +53,8 @@ pub fn Job.now(self, utc_minute: Int) -> Minute {
 
 pub fn Job.is_rehearsal(self) -> Bool { @timekeeping is :rehearsal(_) }
 
+pub fn Job.can_close(self, now: Minute) -> Bool { @is_rehearsal() or @session.run.is_complete(now) }
+
 pub fn Job.skip_to(edit self, minute: Minute) {
   claim old @is_rehearsal() or identical(self, old self)
 

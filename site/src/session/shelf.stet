@@ -41,7 +41,9 @@ pub fn Shelf.new() -> Shelf { Shelf {} }
 pub fn Shelf.start(edit self, job: Job) {
   claim if old @job is none { @job == job }
 
-  if @job is none { @job = job }
+  if @job is not none { return }
+  @job = job
+  @revision += 1
 }
 
 pub fn Shelf.make(edit self, move: Move, seen: Int, utc_minute: Int) -> Bool {
@@ -50,7 +52,9 @@ pub fn Shelf.make(edit self, move: Move, seen: Int, utc_minute: Int) -> Bool {
     @job is some(after) and has_answered(before, after, move, utc_minute, result)
   }
 
-  edit @job is some(job) and job.make(move, utc_minute)
+  is_made = seen == @revision and edit @job is some(job) and job.make(move, utc_minute)
+  if is_made { @revision += 1 }
+  is_made
 }
 
 pub fn Shelf.set_note(edit self, server_name: Str, note: Str) {
@@ -66,7 +70,10 @@ pub fn Shelf.skip_to(edit self, minute: Minute) {
 }
 
 pub fn Shelf.play_minute(edit self, dice: Size) {
-  if edit @job is some(job) { job.play_minute(dice) }
+  if edit @job is some(job) and job.is_rehearsal() {
+    job.play_minute(dice)
+    @revision += 1
+  }
 }
 
 // The next run will count every server that's in service in full, so by then that has to be true.
@@ -77,12 +84,15 @@ spec fn is_safe_to_forget(run: Run, now: Minute) -> Bool {
   }
 }
 
-pub fn Shelf.close(edit self, seen: Int, utc_minute: Int) {
+pub fn Shelf.close(edit self, seen: Int, utc_minute: Int) -> ignorable Bool {
   claim if seen != old @revision { identical(self, old self) }
   claim if old @job is some(job) and not job.is_rehearsal() and @job is none {
     is_safe_to_forget(job.session.run, job.now(utc_minute))
   }
 
-  job = @job else return
-  if job.is_rehearsal() or job.session.run.is_complete(job.now(utc_minute)) { @job = none }
+  job = @job else return false
+  if seen != @revision or not job.can_close(job.now(utc_minute)) { return false }
+  @job = none
+  @revision += 1
+  true
 }

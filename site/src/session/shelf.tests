@@ -26,6 +26,15 @@ test "a live run can be closed once it's wound up, and then takes no moves" {
   expect shelf.job is none and not shelf.make(:report(0, :requeue), shelf.revision, 0)
 }
 
+test "a move that was decided on in an earlier run is refused" {
+  var shelf = Shelf()
+  shelf.start(new_job(:rehearsal(0)))
+  seen = shelf.revision
+  expect shelf.close(seen, 0)
+  shelf.start(new_job(:rehearsal(0)))
+  expect not shelf.make(:wind_up, seen, 0) and not shelf.close(seen, 0)
+}
+
 // This is laid out as the first release saved it, with three servers in the given states.
 fn saved_text(states: [Text]) -> Text {
   servers = List.filled_by(states.size, i => {
