@@ -58,3 +58,12 @@ test "a saved run that can't be read is reported" {
   tab.store(:unsent, "job", `{"job":{"session":7}}`)
   expect tab.has_text(css(".alert"), "A saved run couldn't be read.")
 }
+
+test "a setting typed in an older tab doesn't erase the servers that were pasted in another" {
+  older = open_tab("/")
+  tab = open_tab("/")
+  tab.type("Servers", "a,A,5")
+  older.type("Checking", "3")
+  tab.reload()
+  expect tab.value("Servers") == "a,A,5"
+}
