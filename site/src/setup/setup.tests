@@ -67,3 +67,33 @@ test "a setting typed in an older tab doesn't erase the servers that were pasted
   tab.reload()
   expect tab.value("Servers") == "a,A,5"
 }
+
+const edits: List<(Text, Text)> = [
+  ("Servers", "a,A,5"), ("Expected traffic", "0:00 1"), ("Reserve", "7"), ("Drain command", "off"),
+]
+
+test "an edit keeps what another tab saved in the rest of the form, heard of or not" {
+  set_time_limit(2m)
+  tab = open_tab("/")
+  tab.click("Your commands (optional)")
+  for (label, text) in edits { tab.type(label, text) }
+
+  theirs = tab.stored(:local, "draft")
+  is_heard = each(true, false)
+  for (edited, _) in edits {
+    tab.store(:local, "draft", none)
+    tab.store(:local, "draft", theirs, is_heard: is_heard)
+    tab.type(edited, "9")
+    tab.reload()
+    tab.click("Your commands (optional)")
+    for (label, text) in edits {
+      expect tab.value(label) == if label == edited { "9" } else { text }
+    }
+  }
+}
+
+test "the form follows another tab, so that a run starts from the latest figures" {
+  older = open_tab("/")
+  open_tab("/").type("Reserve", "40")
+  expect older.value("Reserve") == "40"
+}
