@@ -17,6 +17,14 @@ pub data Draft {
 
 pub Draft is Json
 
+// Takes only the parts that were edited, since another tab may have saved the others meanwhile.
+pub fn Draft.apply_edits(edit self, before: Draft, edited: Draft) {
+  if edited.fleet != before.fleet { @fleet = edited.fleet }
+  if edited.traffic != before.traffic { @traffic = edited.traffic }
+  if edited.policy != before.policy { @policy = edited.policy }
+  if edited.commands != before.commands { @commands = edited.commands }
+}
+
 // There's no run while any line is wrong, since that line's server would be forgotten.
 pub fn Draft.run(self) -> Run? {
   claim if result is some(run) {

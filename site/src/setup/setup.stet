@@ -18,15 +18,20 @@ live saved_draft = storage.slot("draft", Draft {})
 
 pub view Setup() {
   var draft = @saved_draft.value
+  var last_saved = @saved_draft.value
   var start_text = "09:00"
   live start = traffic.read_time(@start_text) else 0
   live parsed_fleet = fleet.read(@draft.fleet)
   live run = @draft.run()
 
-  task save {
-    restart on @draft
+  // This saves each edit, and shows those that other tabs make.
+  task keep_in_step {
+    restart on @draft, @saved_draft.value
 
-    if @draft != @saved_draft.value { @saved_draft.set(@draft) }
+    (before, edited) = (@last_saved, @draft)
+    if edited != before { @saved_draft.change(it => it.apply_edits(before, edited)) }
+    @last_saved = @saved_draft.value
+    if @draft != @last_saved { @draft = @last_saved }
   }
 
   action start_live() {

@@ -97,3 +97,11 @@ test "the form follows another tab, so that a run starts from the latest figures
   open_tab("/").type("Reserve", "40")
   expect older.value("Reserve") == "40"
 }
+
+test "the form can be filled in while it can't be saved" {
+  tab = open_tab("/")
+  tab.set_storage_full(true)
+  tab.type("Servers", "a,A,5")
+  tab.type("Reserve", "40")
+  expect tab.value("Servers") == "a,A,5" and tab.value("Reserve") == "40"
+}
