@@ -90,6 +90,19 @@ test "a restart isn't asked for until that has been saved" {
   expect text(tab, ".headline") == "Check 3 servers"
 }
 
+test "a restart that was confirmed while storage was full isn't asked for again" {
+  tab = start_live(steady)
+  go_on(tab, "Begin this batch")
+  go_on(tab, "They're drained")
+  tab.set_storage_full(true)
+  go_on(tab, "They've restarted")
+  go_on(tab, "They're back in service")
+  tab.set_storage_full(false)
+  wait(1m)
+  tab.reload()
+  expect text(tab, ".headline") == "Let them warm up"
+}
+
 test "a run is complete once its last batch is warm" {
   tab = start_live("0:00 0")
   do_batch(tab)
