@@ -103,6 +103,28 @@ test "a restart that was confirmed while storage was full isn't asked for again"
   expect text(tab, ".headline") == "Let them warm up"
 }
 
+test "whichever step can't be saved, the page says so until there's room, and then saves it" {
+  set_time_limit(2m)
+  tab = start_live(each(steady, "0:00 0"))
+  for label in [
+    "Begin this batch",
+    "They're drained",
+    "They've restarted",
+    "They're back in service",
+  ] {
+    tab.set_storage_full(true)
+    go_on(tab, label)
+    wait(20s)
+    expect text(tab, ".guide").contains("The run isn't being saved")
+    tab.set_storage_full(false)
+    wait(20s)
+    expect not text(tab, ".guide").contains("The run isn't being saved")
+    headline = text(tab, ".headline")
+    tab.reload()
+    expect text(tab, ".headline") == headline
+  }
+}
+
 test "a run is complete once its last batch is warm" {
   tab = start_live("0:00 0")
   do_batch(tab)
