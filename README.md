@@ -43,7 +43,7 @@ It's also proved that the page asks before it calls a batch off or ends a run, a
 - A restart counts from when it's asked for. A server that hangs after that is never queued again. You either see it through yourself and say so, or list it as an exception.
 - If a restart hung, and you say that it didn't take, the server is an exception. It may have gone down all the same, so it warms from nothing.
 - A new warm-up time applies to the servers that are already back, too.
-- If the browser can't save a live run, the page holds back the offer, the drain and the restart until it can. A batch's check may go on.
+- If the browser can't save a live run, the page holds back the offer, the drain and the restart until it can. A batch's check may go on. It tries again every 15 seconds, and until that works, a reload goes back to the last step that was saved.
 - The projection supposes that each offer is taken at once, that steps take their expected time, and that stuck and unknown servers stay out. It looks a week ahead.
 - Time is in whole minutes on the device's clock. A run keeps the offset from UTC that it began with, even if the clocks change.
 

@@ -28,11 +28,12 @@ fn tick() {
 }
 
 // This wakes on each quarter minute, so the page turns with the clock and soon catches up after
-// sleep.
+// sleep. It also retries a failed save, since a reload would bring back a step that's been done.
 task keep_time {
   loop {
     await sleep(15s - Duration.from_ms(Clock.now().ms().floor_mod(15_000)))
     tick()
+    if @is_unsaved { save_again() }
   }
 }
 

@@ -10,12 +10,20 @@ import ./ending { Handover }
 import ./situation { Situation }
 
 pub view Guide(situation: Situation) {
+  is_at_risk = desk.is_unsaved and not situation.job.is_rehearsal()
+
   // A reload would forget a step that wasn't saved. Only the check may go on, since it puts servers
   // back in service.
   must_save_first =
-    desk.is_unsaved and not situation.job.is_rehearsal() and situation.run().step() != Step.check
+    is_at_risk and situation.phase() is :batch and situation.run().step() != Step.check
 
   <section class="panel guide" aria-label="What to do now" tabindex="-1">
+    if is_at_risk and not must_save_first {
+      <p class="alert danger" role="alert">
+        "The run isn't being saved, so a reload could ask for a restart that you've already done. "
+        "Keep this tab open, and free some space for the browser."
+      </p>
+    }
     match situation.phase() {
       :batch if must_save_first => <Unsaved/>
       :batch => <Batch situation={situation}/>
