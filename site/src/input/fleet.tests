@@ -24,6 +24,15 @@ test "a host can't be listed twice by spelling it another way" {
   expect fleet.servers.size == 2 and fleet.problems.map(problem => problem.line) == [3]
 }
 
+test "a rack can't be split in two by spelling it another way" {
+  expect read("a,Süd,1\nb,Nord,1\nc,SÜD,1\nd,Süd,1").problems
+    == [Problem { line: 3, message: "Rack “SÜD” is written “Süd” above." }]
+}
+
+test "a no-break space, as in a table from a web page, doesn't make a second rack" {
+  expect read("a\tA\t1\nb\tA\u{a0}\t1").servers.map(server => server.machine.rack) == ["A", "A"]
+}
+
 test "every row becomes a server or a problem" (lines: List<(u8, Text, u16)>) {
   text = lines.map(((number, rack, capacity)) => "s{number},{rack},{capacity}").join("\n")
   fleet = read(text)
