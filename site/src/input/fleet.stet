@@ -1,4 +1,5 @@
 // Reads the pasted list of servers.
+import unicode
 import ../rules/server { Machine, Server, Stage }
 import ./rows { Problem, Row }
 
@@ -16,6 +17,16 @@ pub spec fn has_no_host_twice(servers: [Server]) -> Bool {
   every later in 0..servers.size {
     every earlier in 0..later {
       host_of(servers[earlier].machine.name) != host_of(servers[later].machine.name)
+    }
+  }
+}
+
+// The planner tells racks apart by their spelling, so a second one would double a rack's limit.
+pub spec fn has_one_spelling_per_rack(servers: [Server]) -> Bool {
+  every one in servers {
+    every other in servers {
+      one.machine.rack == other.machine.rack
+        or unicode.name_key(one.machine.rack) != unicode.name_key(other.machine.rack)
     }
   }
 }
@@ -45,6 +56,7 @@ pub spec fn has_every_row(text: Str, servers: [Server]) -> Bool {
 
 pub fn read(text: Str) -> Fleet {
   claim has_no_host_twice(result.servers)
+  claim has_one_spelling_per_rack(result.servers)
   claim if result.problems.is_empty() { has_every_row(text, result.servers) }
 
   var fleet = Fleet {}, first_lines = Map<Text, Size>()

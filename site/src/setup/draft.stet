@@ -30,6 +30,7 @@ pub fn Draft.run(self) -> Run? {
   claim if result is some(run) {
     fleet.has_every_row(@fleet, run.servers)
       and fleet.has_no_host_twice(run.servers)
+      and fleet.has_one_spelling_per_rack(run.servers)
       and traffic.has_every_row(@traffic, traffic.read(@traffic).points)
       and joins(run.forecast, traffic.read(@traffic).points)
       and run.policy == @policy
