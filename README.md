@@ -26,7 +26,7 @@ To see it work, press **Rehearse** and then **Play it for me**. For your own fle
 | **An unknown server counts for nothing.** | So does one that's stuck, in a batch or given up on. A restarted one climbs in a straight line from nothing, starting when you say that it's back. Each report is taken just when it makes sense, has the effect that it promises, and changes no other server. Ending a run credits none that was out. | That each button reports the right thing about the right server. |
 | **Every server is restarted exactly once, or is an exception.** | A batch goes through drain, restart and check together, and in that order. No server reaches the restart step twice, and nothing that you do, Adjust included, adds or drops one. A move is refused if it names another step or batch, or if the run has changed since the view that it names. A run is never replaced by a new one. It's only called complete, and a live one can only be closed, once each server is back from its one restart or is an exception. Ending a run between batches always brings that about. The report's word for a server, restarted or exception, is the right one. | That each button, question and form names the view that you saw, that the report has a row for each server, that a run outlasts a reload, and that a live run asks for no restart while it can't be saved. |
 | **There's no needless pause.** | With no batch out, there's an offer whenever one waiting server could go without breaking the first rule. An offer that's still current is never refused. | That the batch has no room for one more server. |
-| **The plan is made from what you pasted.** | If a run starts, it has one server for each row, with that row's name, rack, capacity and state, and no host twice. The forecast has each pasted figure at its time, and runs in straight lines between them, rounded up. | Splitting the text into rows and cells, reading a number or a time, which spellings are one host, that a time given twice is refused, and that good text is accepted. |
+| **The plan is made from what you pasted.** | If a run starts, it has one server for each row, with that row's name, rack, capacity and state, and no host twice. No two racks differ only in case. The forecast has each pasted figure at its time, and runs in straight lines between them, rounded up. | Splitting the text into rows and cells, reading a number or a time, which spellings are one host, that a time given twice is refused, and that good text is accepted. |
 
 It's also proved that the page asks before it calls a batch off or ends a run, and that a run isn't called complete, or closed if it's live, while a server is warming.
 
@@ -38,7 +38,7 @@ It's also proved that the page asks before it calls a batch off or ends a run, a
 
 - A batch's "whole expected duration" includes its warm-up, and the batch gets no credit in its own check. So the reserve holds for that long even if every server in it hangs. It can still be breached if stuck servers stay out into a later peak, or if others fail, and the page warns of that.
 - The reserve is a percentage of the forecast. Traffic runs in straight lines between the pasted times, and the day repeats. If both 00:00 and 24:00 are given, the higher is kept.
-- Two names are one host if they differ only in case, or by a final dot. Racks are told apart by their exact spelling.
+- Two names are one host if they differ only in case, or by a final dot. A rack that's written in two ways, such as `A` and `a`, is refused.
 - One batch is out at a time, and the next may begin while the last is warming. The racks with the most left to do go first.
 - A restart counts from when it's asked for. A server that hangs after that is never queued again. You either see it through yourself and say so, or list it as an exception.
 - If a restart hung, and you say that it didn't take, the server is an exception. It may have gone down all the same, so it warms from nothing.

@@ -59,23 +59,33 @@ pub fn read(text: Str) -> Fleet {
   claim has_one_spelling_per_rack(result.servers)
   claim if result.problems.is_empty() { has_every_row(text, result.servers) }
 
-  var fleet = Fleet {}, first_lines = Map<Text, Size>()
+  var fleet = Fleet {}, first_lines = Map<Text, Size>(), spellings = Map<Text, Text>()
   for row in rows.split(text, headings) {
     invariant has_no_host_twice(fleet.servers)
     invariant every listed in fleet.servers { first_lines.has(host_of(listed.machine.name)) }
+    invariant every listed in fleet.servers {
+      spellings.get(unicode.name_key(listed.machine.rack)) == listed.machine.rack
+    }
 
     server = read_server(row) catch problem {
       fleet.problems.push(problem)
       continue
     }
 
-    name = server.machine.name
+    (name, rack) = (server.machine.name, server.machine.rack)
+    rack_key = unicode.name_key(rack)
     if first_lines.get(host_of(name)) is some(first_line) {
       fleet.problems.push(Problem {
         line: row.line,
         message: "{name} is already on line {first_line}.",
       })
+    } else if spellings.get(rack_key) is some(spelling) and spelling != rack {
+      fleet.problems.push(Problem {
+        line: row.line,
+        message: "Rack “{rack}” is written “{spelling}” above.",
+      })
     } else {
+      spellings[rack_key] = rack
       first_lines[host_of(name)] = row.line
       fleet.servers.push(server)
     }

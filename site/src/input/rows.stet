@@ -33,7 +33,7 @@ fn cells_of(line: Str) -> List<Text> {
     none => line.words().list()
   }
 
-  var cells = parts.map(part => part.trim().replace("\"", ""))
+  var cells = parts.map(part => copy unicode.trim(part.replace("\"", "")))
   while cells.last() == "" { _ = cells.pop() }
 
   cells
