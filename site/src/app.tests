@@ -147,3 +147,18 @@ test "the chart shades a pause from its start to its end" {
   expect (pause.x - hours[3]).abs() < 1.0
   expect (pause.width - (hours[4] - hours[3]) * 61.0 / 60.0).abs() < 1.0
 }
+
+test "the chart's figures can be read with the keyboard" {
+  tab = start_live(steady)
+  do_batch(tab)
+  tab.press_in(css(".plot"), "right")
+  tab.press("right")
+  expect text(tab, ".readout > *") == "09:02 | Capacity 315 | Needed 300 | Traffic 240"
+  tab.press("shift+left")
+  expect text(tab, ".readout > *") == "08:32 | Needed 300 | Traffic 240"
+  for _ in 0..2 { tab.press("shift+left") }
+
+  expect text(tab, ".readout strong") == "08:00"
+  tab.press("tab")
+  expect tab.count(css(".readout")) == 0
+}
