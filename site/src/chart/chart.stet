@@ -1,11 +1,25 @@
 // Draws capacity against traffic, with the batches underneath. The lines stretch with the window,
 // and the labels are laid over them so that they keep their size.
 import ../parts/figures { rate_text }
-import ../rules/minutes { clock_text, when_text }
+import ../rules/minutes { Minute, clock_text, when_text }
 import ./timeline { Reading, Timeline }
 
+const long_stride = 30
+
 pub view Chart(timeline: Timeline, now_label: Str = "Now") {
-  var pointer: F64? = none
+  var cursor: Minute? = none
+
+  fn move_cursor(press: KeyEvent) {
+    direction = match press.key {
+      "ArrowLeft" => -1
+      "ArrowRight" => 1
+      else => return
+    }
+
+    press.prevent_default()
+    readings = direction * if press.shift { long_stride } else { 1 }
+    @cursor = timeline.reading_from(@cursor else timeline.now, readings).minute
+  }
 
   <figure>
     <figcaption>
@@ -16,8 +30,14 @@ pub view Chart(timeline: Timeline, now_label: Str = "Now") {
     </figcaption>
     <div
       class="plot"
-      on.pointermove={@pointer = event.x / event.width}
-      on.pointerleave={@pointer = none}
+      role="group"
+      aria-label="Chart. The left and right keys read its figures, and go faster with Shift."
+      tabindex="0"
+      on.pointermove={@cursor = timeline.reading_near(event.x / event.width).minute}
+      on.pointerleave={@cursor = none}
+      on.keydown={move_cursor(event)}
+      on.focus={@cursor = @cursor else timeline.now}
+      on.blur={@cursor = none}
     >
       for level in timeline.levels {
         <div class="level" style.top="{timeline.y(level)}%"><span>{rate_text(level)}</span></div>
@@ -33,8 +53,8 @@ pub view Chart(timeline: Timeline, now_label: Str = "Now") {
         </div>
       }
       <div class="now" style.left="{timeline.x(timeline.now)}%"><span>{now_label}</span></div>
-      if @pointer is some(share) {
-        <Readout timeline={timeline} reading={timeline.reading_near(share)}/>
+      if @cursor is some(minute) {
+        <Readout timeline={timeline} reading={timeline.reading_from(minute, 0)}/>
       }
     </div>
     <Batches timeline={timeline}/>

@@ -109,6 +109,12 @@ pub fn Timeline.reading_near(self, share_of_width: F64) -> Reading {
   @readings[(share_of_width * F64(last)).round().to_int_clamped(0, last)]
 }
 
+// The reading that's this many on from a minute's own, stopping at the chart's edges.
+pub fn Timeline.reading_from(self, minute: Minute, offset: Int) -> Reading {
+  place = @readings.partition_point(reading => reading.minute < minute)
+  @readings[(place + offset).clamp(0, @readings.size - 1)]
+}
+
 // The points of a polyline through the readings that have this figure.
 pub fn Timeline.line(self, figure: fn(Reading) -> Int?) -> Text {
   points = @readings.filter_map(reading => {
