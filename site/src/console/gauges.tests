@@ -25,6 +25,15 @@ test "the finishing time slips with a delay, and stays put once the run is over"
   expect text(tab, ".finish > *") == "Finished | 09:34 | after 34 min"
 }
 
+test "adjusting a run that's over doesn't move its finishing time" {
+  tab = start_live("0:00 0")
+  do_batch(tab)
+  wait(1h)
+  tab.click("Adjust")
+  tab.click("Apply")
+  expect text(tab, ".finish > *") == "Finished | 09:21 | after 21 min"
+}
+
 test "there's no finishing time if no server can be spared" {
   tab = start_live("0:00 401")
   expect text(tab, ".headline, .finish dd")
