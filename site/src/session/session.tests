@@ -50,6 +50,25 @@ test "a slow pace is noticed, and one long break isn't" {
     == Policy { reserve_percent: 25, drain_minutes: 4, check_minutes: 4 }
 }
 
+test "only a change to a server or the warm-up moves a run's end" (
+  policy: Policy,
+  position: Position,
+  report: Report,
+  later: u16,
+) {
+  var session = new_session()
+  do_batch(edit session, 0, 1)
+  session.make(:wind_up, 60)
+  before = copy session.run
+  move = each(Move.adjust(policy, before.forecast), Move.report(position, report))
+  session.make(move, 60 + Int(later))
+  if session.run.servers != before.servers {
+    expect session.ended() >= 60 + Int(later)
+  } else {
+    expect session.ended() == max(60, 4 + session.run.policy.warm_minutes)
+  }
+}
+
 type Position = Size where it < 10
 type Whim = go_on | whole_batch | call_off | report(Position, Report) | wait(u8)
 
