@@ -19,7 +19,7 @@ pub data PastBatch {
 
 pub PastBatch is Json
 
-pub data Entry { minute: Minute, text: Text }
+pub data Entry { minute: Minute, text: Text, is_adjustment: Bool = false }
 pub Entry is Json
 
 pub type Session {
@@ -63,7 +63,7 @@ pub fn Session.make(edit self, move: Move, now: Minute) -> ignorable Bool {
   }
 
   text = happened else return false
-  @log.push(Entry { minute: now, text })
+  @log.push(Entry { minute: now, text, is_adjustment: move is :adjust(_, _) })
   if @run.step() is none and edit @batches.last() is some(batch) and batch.end is none {
     batch.end = now
   }
@@ -146,9 +146,10 @@ table report_news(report: Report) -> Str {
   :write_off => "was listed as an exception, out of service"
 }
 
-// When a settled run ended, which is at its last entry or once its last server was warm.
+// When a settled run ended, which is at the last change to a server or once they were all warm.
 pub fn Session.ended(self) -> Minute {
-  max(@log.last()?.minute else @started, @run.warm_at() else @started)
+  last_change = @log.last_where(entry => not entry.is_adjustment)
+  max(last_change?.minute else @started, @run.warm_at() else @started)
 }
 
 // A policy with longer steps, if the last three batches suggest one. It goes by each step's middle
