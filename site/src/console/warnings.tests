@@ -1,4 +1,4 @@
-import test_tabs { wait }
+import test_tabs { open_blank_tab, wait }
 import ./steps { fill_in, finish_batch, go_on, start_live, text }
 
 with test_tabs
@@ -39,4 +39,18 @@ test "a slower pace can be adopted" {
   expect text(tab, ".finish dt + dd") == "10:15"
   tab.click("Plan at that pace")
   expect text(tab, ".pace, .finish dt + dd") == "10:30"
+}
+
+test "a live run says when the device's clock has left its own" {
+  (start, zone, news) = each(
+    ("Start for real", "Europe/Paris", "This device's clock now says 10:00"),
+    ("Start for real", "Atlantic/Azores", "This device's clock now says 08:00"),
+    ("Start for real", "Europe/London", ""),
+    ("Rehearse", "Europe/Paris", ""),
+  )
+  fill_in("0:00 0").click(start)
+  tab = open_blank_tab()
+  tab.set_time_zone(zone)
+  tab.visit("/")
+  expect text(tab, ".clock") == "09:00" and text(tab, ".clock-change").cut(',').0 == news
 }
