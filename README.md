@@ -45,7 +45,7 @@ It's also proved that the page asks before it calls a batch off or ends a run, a
 - A new warm-up time applies to the servers that are already back, too.
 - If the browser can't save a live run, the page holds back the offer, the drain and the restart until it can. A batch's check may go on. It tries again every 15 seconds, and until that works, a reload goes back to the last step that was saved.
 - The projection supposes that each offer is taken at once, that steps take their expected time, and that stuck and unknown servers stay out. It looks a week ahead.
-- Time is in whole minutes on the device's clock. A run keeps the offset from UTC that it began with, even if the clocks change.
+- Time is in whole minutes on the device's clock. A run keeps the offset from UTC that it began with, even if the clocks change. The page then says so, and you may have to move the forecast's times.
 
 ## The code
 

@@ -16,7 +16,7 @@ import ./guide { Guide }
 import ./rehearsal { RehearsalControls }
 import ./server_dialog { ServerDialog }
 import ./situation { Situation }
-import ./warnings { Advice, Shortfall }
+import ./warnings { Advice, ClockChange, Shortfall }
 
 pub view RunConsole(job: Job) {
   var picked: Size? = none
@@ -46,6 +46,7 @@ pub view RunConsole(job: Job) {
   <main>
     <div class="column">
       <Shortfall situation={@situation}/>
+      <ClockChange situation={@situation}/>
       <Guide situation={@situation}/>
       <Advice situation={@situation}/>
       <Attention situation={@situation} on.pick={@picked = value}/>

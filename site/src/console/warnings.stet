@@ -2,7 +2,7 @@
 // matters.
 import ../desk
 import ../parts/figures { rate_text }
-import ../rules/minutes { length_text, when_text }
+import ../rules/minutes { clock_text, length_text, when_text }
 import ../rules/policy { Step }
 import ./situation { Situation }
 
@@ -25,6 +25,20 @@ pub view Shortfall(situation: Situation) {
     } else if run.servers.any(server => server.is_in_batch() or server.is_troubled()) {
       "Bring back any server that you can."
     }
+  </p>
+}
+
+// Traffic follows a change to summer time, but not a laptop that travels. Only the operator knows
+// which this is.
+pub view ClockChange(situation: Situation) {
+  shift = desk.local_minute - situation.now
+
+  if shift == 0 or situation.job.is_rehearsal() { return }
+
+  <p class="alert danger clock-change">
+    "This device's clock now says {clock_text(desk.local_minute)}, but the run and its forecast keep the clock that they began with. "
+    "If your traffic follows the new one, use Adjust to make the forecast's times "
+    "{length_text(shift.abs())} {if shift > 0 { "earlier" } else { "later" }}, unless you already have."
   </p>
 }
 
