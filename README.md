@@ -13,7 +13,7 @@ It has no server, and never talks to yours. It knows only what you tell it, and 
 
 To see it work, press **Rehearse** and then **Play it for me**. For your own fleet:
 
-1. Paste the servers, one to a line, as in `bid-a01, A, 12000`. A fourth column may say `skip`. If it says anything else but `up`, `ok`, `serving`, `healthy` or `active`, that server is unknown. A blank means up.
+1. Paste the servers, one to a line, as in `bid-a01, A, 12000`. A fourth column may say `skip`, for a server that's serving but isn't to be restarted. If it says anything else but `up`, `ok`, `serving`, `healthy` or `active`, that server is unknown. A blank means up.
 2. Paste the day's traffic, as in `18:30, 1.2M`, and set the reserve and the timings. You can add your own commands, which each step fills in for you to copy.
 3. Press **Start for real**, and follow the card at the top left. Press **Stuck?** beside a server that hangs. Click any server in the racks to mark it unknown, bring it back, or leave a note. **Adjust** changes the forecast or the timings as you go.
 4. At the end, download the report, which has a row for every server.

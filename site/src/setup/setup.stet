@@ -128,5 +128,11 @@ view FleetField(parsed: Fleet, edit text: Text) {
         "{unknown.with_noun("is", "are")} in an unknown state, and will count for nothing."
       </p>
     }
+    skipped = servers.count(server => server.is_exception())
+    if skipped > 0 {
+      <p class="warning">
+        "{skipped.with_noun("is", "are")} marked skip, and will count in full. Write “unknown” for a server that isn't serving."
+      </p>
+    }
   </PasteField>
 }

@@ -105,3 +105,9 @@ test "the form can be filled in while it can't be saved" {
   tab.type("Reserve", "40")
   expect tab.value("Servers") == "a,A,5" and tab.value("Reserve") == "40"
 }
+
+test "the form says that a skipped server still counts" {
+  tab = open_tab("/")
+  tab.type("Servers", "a,A,5,skip\nb,A,5,skip\nc,A,5")
+  expect tab.has_text(css("p.warning"), "2 are marked skip, and will count in full.")
+}
