@@ -11,8 +11,12 @@ claim before desk.make(move, _) {
   if move is :call_off(_) | :wind_up { dialog.confirm returned true }
 }
 
-// Each move is judged by a fresh reading of the clock, and not by the time that's on the screen.
+// A move or a closing is judged by a fresh reading of the clock, and not by the time on the screen.
 claim before shelf.Shelf.make(_, _, _, utc_minute) {
+  any Clock.now() returned moment { is_during(moment, utc_minute) }
+}
+
+claim before shelf.Shelf.close(_, _, utc_minute) {
   any Clock.now() returned moment { is_during(moment, utc_minute) }
 }
 

@@ -97,6 +97,22 @@ test "a tab that hasn't heard that a server is draining can't count it as servin
   expect text(tab, ".headline, .in-service dt + dd") == "Drain 3 servers | 300"
 }
 
+test "retrying a failed save doesn't undo what another tab has saved since" {
+  tab = start_live(steady)
+  offered = tab.stored(:unsent, "job")
+  do_batch(tab)
+  warming = tab.stored(:unsent, "job")
+  tab.store(:unsent, "job", offered)
+  tab.set_storage_full(true)
+  go_on(tab, "Begin this batch")
+  expect text(tab, ".headline") == "The run isn't being saved"
+  tab.set_storage_full(false)
+  tab.store(:unsent, "job", warming, is_heard: each(true, false))
+  wait(20s)
+  tab.reload()
+  expect text(tab, ".headline") == "Let them warm up"
+}
+
 test "a fleet of two thousand can be planned" {
   set_time_limit(2m)
   tab = open_tab("/")
