@@ -9,6 +9,18 @@ It has no server, and never talks to yours. It knows only what you tell it, and 
     stet prove
     stet release        # writes the site to site/dist
 
+## Open questions for the owner
+
+The brief doesn't settle these, and no claim rules them out. Each can leave too little in service, or repeat a restart.
+
+1. **Should a drain that overruns be allowed on to its restart?** Cover is only required when a batch begins. If the drain lasts into a peak, the page warns and offers to call it off, but still accepts "They're drained". It could refuse instead.
+2. **Should a shorter warm-up apply to servers that are already back?** It does, so cutting it from 20 minutes to 2 can credit them in full and bring an offer at once. If they kept their old time, a mistyped 200 couldn't be corrected.
+3. **Should a server that was given up on stay out in the next run?** It counts in full unless your list says otherwise, and you're reminded of it when you close the run. The page could mark it in your list.
+4. **Should the forecast follow a change of the clocks?** It doesn't, so after a change to summer time it expects each peak an hour late, and the page tells you to move it. To follow would be wrong for a laptop that has traveled.
+5. **Is a blank state "up", even when other rows have one?** It is, which suits a list with a few `skip`s. In an export from a monitor, it may mean unknown.
+6. **How early should a shortfall be announced?** The warning looks one batch's duration ahead, and only the chart shows that stuck servers will leave a later peak short. Batches that end before that peak are still offered.
+7. **Should only one tab be allowed to lead a run?** If two save within a few milliseconds, the browser may lose one change, and a restart that was confirmed would be asked for again.
+
 ## Using it
 
 To see it work, press **Rehearse** and then **Play it for me**. For your own fleet:
@@ -16,21 +28,22 @@ To see it work, press **Rehearse** and then **Play it for me**. For your own fle
 1. Paste the servers, one to a line, as in `bid-a01, A, 12000`. A fourth column may say `skip`, for a server that's serving but isn't to be restarted. If it says anything else but `up`, `ok`, `serving`, `healthy` or `active`, that server is unknown. A blank means up.
 2. Paste the day's traffic, as in `18:30, 1.2M`, and set the reserve and the timings. You can add your own commands, which each step fills in for you to copy.
 3. Press **Start for real**, and follow the card at the top left. Press **Stuck?** beside a server that hangs. Click any server in the racks to mark it unknown, bring it back, or leave a note. **Adjust** changes the forecast or the timings as you go.
-4. At the end, download the report, which has a row for every server.
+4. Point at the chart, or Tab to it and use the arrow keys, to read its figures.
+5. At the end, download the report, which has a row for every server.
 
 ## The rules
 
 | Rule | Proved | Only tested |
 |-|-|-|
 | **A batch is offered only if the rest can carry the load.** | In every minute from the offer until the batch should be warm again, the other servers' credited capacity covers the forecast plus the reserve. The batch keeps to the limits on its size and on each rack. Only the batch that's on offer can begin, judged in a live run by a fresh reading of the clock. Nothing else that you do puts a server in a batch. | That the card and its commands name that batch, that each setting comes from its own field, and that a run starts in your time zone. |
-| **An unknown server counts for nothing.** | So does one that's stuck, in a batch or given up on. A restarted one climbs in a straight line from nothing, starting when you say that it's back. Each report is taken just when it makes sense, has the effect that it promises, and changes no other server. Ending a run credits none that was out. | That each button reports the right thing about the right server. |
+| **An unknown server counts for nothing.** | So does one that's stuck, in a batch or given up on. A restarted one climbs in a straight line from nothing, starting when you say that it's back. Once its restart has been asked for, only time or a shorter warm-up adds to its credit. Each report is taken just when it makes sense, has the effect that it promises, and changes no other server. Ending a run credits none that was out. | That each button reports the right thing about the right server. |
 | **Every server is restarted exactly once, or is an exception.** | A batch goes through drain, restart and check together, and in that order. No server reaches the restart step twice, and nothing that you do, Adjust included, adds or drops one. A move is refused if it names another step or batch, or if the run has changed since the view that it names. A run is never replaced by a new one. It's only called complete, and a live one can only be closed, once each server is back from its one restart or is an exception. Ending a run between batches always brings that about. The report's word for a server, restarted or exception, is the right one. | That each button, question and form names the view that you saw, that the report has a row for each server, that a run outlasts a reload, and that a live run asks for no restart while it can't be saved. |
 | **There's no needless pause.** | With no batch out, there's an offer whenever one waiting server could go without breaking the first rule. An offer that's still current is never refused. | That the batch has no room for one more server. |
 | **The plan is made from what you pasted.** | If a run starts, it has one server for each row, with that row's name, rack, capacity and state, and no host twice. No two racks differ only in case. The forecast has each pasted figure at its time, and runs in straight lines between them, rounded up. | Splitting the text into rows and cells, reading a number or a time, which spellings are one host, that a time given twice is refused, and that good text is accepted. |
 
 It's also proved that the page asks before it calls a batch off or ends a run, and that a run isn't called complete, or closed if it's live, while a server is warming.
 
-**Where the proofs stop.** They're about calls that return, and reach from a pasted row to the value that's saved, and to the offer that the console is given. The two in app.stet, about asking first and the fresh clock, rely on Stet's experimental model of a page. It's only tested that desk.stet starts a run from the form, and saves each change by way of `Shelf`. So are the projection, the warnings and all that's drawn. Nothing can check your reports or the device's clock, and one run knows nothing of the last. If two tabs save within a few milliseconds, the browser may lose one change.
+**Where the proofs stop.** They're about calls that return, and reach from a pasted row to the value that's saved, and to the offer that the console is given. Those in app.stet, about asking first and the fresh clock, rely on Stet's experimental model of a page. It's only tested that desk.stet starts a run from the form, and saves each change by way of `Shelf`. So are the question before a run is closed, that a complete run can be closed, the projection, the warnings and all that's drawn. Nothing can check your reports or the device's clock, and one run knows nothing of the last.
 
 **Checked at run time.** A saved run is checked as it's read. If it's damaged, so that a batch is at two steps or a restarting server has no restart counted, the page says that it couldn't be read.
 
@@ -42,7 +55,8 @@ It's also proved that the page asks before it calls a batch off or ends a run, a
 - One batch is out at a time, and the next may begin while the last is warming. The racks with the most left to do go first.
 - A restart counts from when it's asked for. A server that hangs after that is never queued again. You either see it through yourself and say so, or list it as an exception.
 - If a restart hung, and you say that it didn't take, the server is an exception. It may have gone down all the same, so it warms from nothing.
-- A new warm-up time applies to the servers that are already back, too.
+- A live run can't be closed until its servers are warm, since the next run would count them in full.
+- What you change with Adjust belongs to that run or rehearsal, and isn't copied back to the setup.
 - If the browser can't save a live run, the page holds back the offer, the drain and the restart until it can. A batch's check may go on. It tries again every 15 seconds, and until that works, a reload goes back to the last step that was saved.
 - The projection supposes that each offer is taken at once, that steps take their expected time, and that stuck and unknown servers stay out. It looks a week ahead.
 - Time is in whole minutes on the device's clock. A run keeps the offset from UTC that it began with, even if the clocks change. The page then says so, and you may have to move the forecast's times.

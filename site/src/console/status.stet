@@ -37,6 +37,7 @@ pub fn describe(server: Server, now: Minute) -> Text {
     :returned(checked) => "Restarted, and back since {when_text(checked, now)}"
     :troubled(trouble) => trouble_text(trouble)
     :skipped if server.restarts == 0 => "Left serving, not restarted"
+    // Earlier releases saved a resumed server as skipped.
     :skipped | :resumed(_) => "Left serving, after a restart that didn't take"
     :written_off(trouble) => "{trouble_text(trouble)}, and given up on"
   }
