@@ -111,3 +111,15 @@ test "the form says that a skipped server still counts" {
   tab.type("Servers", "a,A,5,skip\nb,A,5,skip\nc,A,5")
   expect tab.has_text(css("p.warning"), "2 are marked skip, and will count in full.")
 }
+
+test "a first server that's named like a heading is refused for its capacity, and not dropped" {
+  tab = open_tab("/")
+  tab.type("Expected traffic", "0:00 240")
+  tab.type("Servers", "host,A,12.000\na2,A,100\nb1,B,100")
+  expect tab.texts(css(".problems li"))
+    == ["Line 1: “12.000” isn't a capacity, such as 12000 or 12k."]
+  expect not tab.is_visible("Start for real") and not tab.is_visible("Rehearse")
+  tab.type("Servers", "host,rack,capacity\na2,A,100\nb1,B,100")
+  expect tab.is_visible("2 servers in 2 racks, with a capacity of 200.")
+  expect tab.count(css(".problems li")) == 0 and tab.is_visible("Start for real")
+}
