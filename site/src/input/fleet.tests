@@ -1,3 +1,5 @@
+import ./rows { Figure }
+
 test "a state that isn't recognized is unknown" {
   fleet = read("host,rack,qps,state\na,A,1k\nb,A,2k,OK\nc,B,3k,skip\nd,B,4k,flapping")
   expect fleet.problems.is_empty()
@@ -37,4 +39,13 @@ test "every row becomes a server or a problem" (lines: List<(u8, Text, u16)>) {
   text = lines.map(((number, rack, capacity)) => "s{number},{rack},{capacity}").join("\n")
   fleet = read(text)
   expect fleet.servers.size + fleet.problems.size == rows.split(text, headings).size
+}
+
+// This counts the lines that were written, and not the rows that were found in them.
+test "a server with a figure for its capacity is read or refused, on any line and by any name" (
+  figure: Figure,
+) {
+  line = [headings[each(0..headings.size)], "A", figure.text()].join(each(",", "\t", " "))
+  fleet = read(each("", "host,rack,capacity\n", "# today\n\n") + line + "\nb,B,1")
+  expect fleet.servers.size + fleet.problems.size == 2
 }

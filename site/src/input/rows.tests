@@ -36,3 +36,44 @@ test "no text makes reading panic" (text: Text) {
   _ = split(text, ["name"])
   _ = read_rate(text)
 }
+
+// Something that was meant as a number, whether or not it can be read as one.
+pub data Figure { mark: Mark, digit: Digit, rest: List<Piece> }
+
+table Mark | text: Str {
+  plain    | ""
+  minus    | "-"
+  plus     | "+"
+  point    | "."
+  about    | "≈ "
+}
+
+table Digit | text: Str {
+  zero      | "0"
+  seven     | "7"
+  wide      | "７"
+}
+
+table Piece | text: Str {
+  zeros     | "000"
+  point     | "."
+  comma     | ","
+  space     | " "
+  colon     | ":"
+  thousands | "k"
+  unit      | "qps"
+}
+
+pub fn Figure.text(self) -> Text {
+  "{@mark.text}{@digit.text}{@rest.map(piece => piece.text).join("")}"
+}
+
+test "a first row with a figure in any cell is kept" (figure: Figure) {
+  var cells: List<Text> = ["name", "rack", "capacity"]
+  cells.insert(each(1..=3), figure.text())
+  expect split(cells.join(each(",", "\t", "; ", " ")), ["name"]).map(row => row.line) == [1]
+}
+
+test "a heading may have a digit after a letter" {
+  expect split(each("name,rack,p99", "name\track\tqps in 2027", "name,#,(x1000)"), ["name"]) == []
+}

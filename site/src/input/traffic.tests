@@ -1,3 +1,5 @@
+import ./rows { Figure }
+
 test "times may come in any order, and the higher figure for midnight is kept" {
   traffic = read("Time\tQPS\n12:30\t1.2M\n0\t5k\n24:00:00\t{each("4k", "5k")}")
   expect traffic.points == [Point { minute: 0, rate: 5000 }, Point { minute: 750, rate: 1_200_000 }]
@@ -19,6 +21,13 @@ test "there's no forecast while any line is wrong" {
     "4: “many” isn't a rate, such as 950k or 1.2M.",
     "5: Give a time and a rate.",
   ]
+}
+
+test "a first row with a figure for its rate is refused, and not taken for a heading" (
+  figure: Figure,
+) {
+  traffic = read("{headings[each(0..headings.size)]}\t{figure.text()}\n9:00 5")
+  expect traffic.problems.map(problem => problem.line) == [1]
 }
 
 test "a forecast of office hours gets a warning about the night" {
