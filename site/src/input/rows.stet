@@ -7,7 +7,7 @@ pub data Row { line: Size, cells: List<Text> }
 pub data Problem { line: Size, message: Text }
 
 // Blank lines and comments are left out. So is a heading, but only if it begins with one of
-// `headings`, so that a mistyped first row is reported and not dropped.
+// `headings` and has no figure, so that a mistyped first row is reported and not dropped.
 pub fn split(text: Str, headings: [Text]) -> List<Row> {
   var rows = List<Row>()
   plain = text.replace("\u{feff}", "").replace("\r\n", "\n").replace("\r", "\n")
@@ -16,13 +16,19 @@ pub fn split(text: Str, headings: [Text]) -> List<Row> {
     if line.starts_with("#") { continue }
     cells = cells_of(line)
     first = cells.first() else continue
-    is_heading = rows.is_empty()
-      and headings.has(first.lower_ascii())
-      and cells.all(cell => read_rate(cell) is none)
+    is_heading = rows.is_empty() and headings.has(first.lower_ascii()) and not cells.any(is_figure)
     if not is_heading { rows.push(Row { line: index + 1, cells }) }
   }
 
   rows
+}
+
+// Whether a cell begins with a digit, leaving aside any sign or other mark, as in "-5" or ".5k".
+fn is_figure(cell: Str) -> Bool {
+  unicode
+    .split_prefix_where(cell, c => not unicode.is_letter(c)).0
+    .char_list()
+    .any(unicode.is_digit)
 }
 
 fn cells_of(line: Str) -> List<Text> {
