@@ -9,23 +9,11 @@ It has no server, and never talks to yours. It knows only what you tell it, and 
     stet prove
     stet release        # writes the site to site/dist
 
-## Open questions for the owner
-
-The brief doesn't settle these, and no claim rules them out. Each can leave too little in service, or repeat a restart.
-
-1. **Should a drain that overruns be allowed on to its restart?** Cover is only required when a batch begins. If the drain lasts into a peak, the page warns and offers to call it off, but still accepts "They're drained". It could refuse instead.
-2. **Should a shorter warm-up apply to servers that are already back?** It does, so cutting it from 20 minutes to 2 can credit them in full and bring an offer at once. If they kept their old time, a mistyped 200 couldn't be corrected.
-3. **Should a server that was given up on stay out in the next run?** It counts in full unless your list says otherwise, and you're reminded of it when you close the run. The page could mark it in your list.
-4. **Should the forecast follow a change of the clocks?** It doesn't, so after a change to summer time it expects each peak an hour late, and the page tells you to move it. To follow would be wrong for a laptop that has traveled.
-5. **Is a blank state "up", even when other rows have one?** It is, which suits a list with a few `skip`s. In an export from a monitor, it may mean unknown.
-6. **How early should a shortfall be announced?** The warning looks one batch's duration ahead, and only the chart shows that stuck servers will leave a later peak short. Batches that end before that peak are still offered.
-7. **Should only one tab be allowed to lead a run?** If two save within a few milliseconds, the browser may lose one change, and a restart that was confirmed would be asked for again.
-
 ## Using it
 
 To see it work, press **Rehearse** and then **Play it for me**. For your own fleet:
 
-1. Paste the servers, one to a line, as in `bid-a01, A, 12000`. A fourth column may say `skip`, for a server that's serving but isn't to be restarted. If it says anything else but `up`, `ok`, `serving`, `healthy` or `active`, that server is unknown. A blank means up.
+1. Paste the servers, one to a line, as in `bid-a01, A, 12000`. A fourth column may say `skip`, for a server that's serving but isn't to be restarted. If it says anything else but `up`, `ok`, `serving`, `healthy` or `active`, that server is unknown. If any row has one of those five words, every row with no state is unknown too. In any other list, a blank means up.
 2. Paste the day's traffic, as in `18:30, 1.2M`, and set the reserve and the timings. You can add your own commands, which each step fills in for you to copy.
 3. Press **Start for real**, and follow the card at the top left. Press **Stuck?** beside a server that hangs. Click any server in the racks to mark it unknown, bring it back, or leave a note. **Adjust** changes the forecast or the timings as you go.
 4. Point at the chart, or Tab to it and use the arrow keys, to read its figures.
@@ -47,11 +35,20 @@ It's also proved that the page asks before it calls a batch off or ends a run, a
 
 **Checked at run time.** A saved run is checked as it's read. If it's damaged, so that a batch is at two steps or a restarting server has no restart counted, the page says that it couldn't be read.
 
+## Further rules and limits
+
+- **A late restart is held.** A batch goes from drain to restart only if the other servers cover traffic and the reserve in every minute from now until its restart, check and warm-up should be over, both ends included. Otherwise the card gives the first short minute and its shortage, and leads with calling off. The hold lifts by itself once there's cover. A batch that's restarting or being checked is never held.
+- **A server that you gave up on stays out.** Closing a live run sets its state to `unknown` in the setup's list, if it's still listed, and changes nothing else there. To undo that, edit its row. A rehearsal never changes the list.
+- **A short peak is announced a day ahead.** The console says so if the servers that aren't stuck, unknown or given up on would fall short within 24 hours, even at their full capacity. That stops no offer.
+- **A row with a figure is never a heading.** In either box, a first row is passed over if it begins with a word such as `host` or `time`. But it's kept if any of its cells begins with a digit, even after a sign or another mark. So `host,A,-5` is refused, and so is a real heading such as `time,95th percentile`.
+- **A shorter warm-up applies to servers that are already back,** since it corrects your estimate. So it can credit them in full, and bring an offer at once.
+- **The forecast doesn't follow the clocks.** Time is in whole minutes on the device's clock, and a run keeps the offset from UTC that it began with. If the clocks change, the page says so, and you may have to move the forecast's times.
+- **Any tab may lead a run.** If two save within a few milliseconds, the browser may lose one change, and a restart that was confirmed would be asked for again.
+
 ## Where the brief was silent
 
 - A batch's "whole expected duration" includes its warm-up, and the batch gets no credit in its own check. So the reserve holds for that long even if every server in it hangs. It can still be breached if stuck servers stay out into a later peak, or if others fail, and the page warns of that.
 - The reserve is a percentage of the forecast. Traffic runs in straight lines between the pasted times, and the day repeats. If both 00:00 and 24:00 are given, the higher is kept.
-- In either box, a first row is a heading if it begins with a word such as `host` or `time`. It's never one if any of its cells begins with a digit, even after a sign or another mark. So `host,A,-5` is refused, and so is a real heading such as `time,95th percentile`.
 - Two names are one host if they differ only in case, or by a final dot. A rack that's written in two ways, such as `A` and `a`, is refused.
 - One batch is out at a time, and the next may begin while the last is warming. The racks with the most left to do go first.
 - A restart counts from when it's asked for. A server that hangs after that is never queued again. You either see it through yourself and say so, or list it as an exception.
@@ -59,8 +56,7 @@ It's also proved that the page asks before it calls a batch off or ends a run, a
 - A live run can't be closed until its servers are warm, since the next run would count them in full.
 - What you change with Adjust belongs to that run or rehearsal, and isn't copied back to the setup.
 - If the browser can't save a live run, the page holds back the offer, the drain and the restart until it can. A batch's check may go on. It tries again every 15 seconds, and until that works, a reload goes back to the last step that was saved.
-- The projection supposes that each offer is taken at once, that steps take their expected time, and that stuck and unknown servers stay out. It looks a week ahead.
-- Time is in whole minutes on the device's clock. A run keeps the offset from UTC that it began with, even if the clocks change. The page then says so, and you may have to move the forecast's times.
+- The projection supposes that each offer is taken at once, that steps take their expected time, and that stuck and unknown servers stay out. It looks a week ahead. Like **Play it for me**, it calls off a batch that's held when its drain is due, or now if that's past.
 
 ## The code
 
