@@ -13,6 +13,13 @@ pub fn ten_servers(traffic: [(MinuteOfDay, Rate)]) -> Run {
   Run(servers, forecast, Policy { reserve_percent: 25 })
 }
 
+// Five of the ten began to drain at minute 0. The rest are just enough, but for 200 at minute 100.
+pub fn draining_before_spike() -> Run {
+  var run = ten_servers([(0, 400), (99, 400), (100, 560), (101, 400)])
+  run.begin_batch(0)
+  run
+}
+
 type Few = Int where 1 <= it <= 3
 data Member { size: Few, rack: Few, fate: Report? }
 

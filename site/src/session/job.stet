@@ -1,5 +1,6 @@
 // Everything that's saved about the run in hand.
 import json { Json }
+import ../rules/cover
 import ../rules/minutes { Minute }
 import ../rules/offer
 import ../rules/run { follows }
@@ -62,7 +63,8 @@ pub fn Job.skip_to(edit self, minute: Minute) {
 }
 
 // Plays the operator's part for one minute of a rehearsal. If a restart is due, and `dice` is the
-// place of a server in the batch, that server hangs.
+// place of a server in the batch, that server hangs. A batch that's held when it's due is called
+// off.
 pub fn Job.play_minute(edit self, dice: Size) {
   claim old @is_rehearsal() or identical(self, old self)
 
@@ -74,7 +76,9 @@ pub fn Job.play_minute(edit self, dice: Size) {
       @session.make(:report(position, :stuck), now)
     }
 
-    @session.make(:finish_step(@session.batches.size, step), now)
+    number = @session.batches.size
+    is_held = cover.hold(@session.run, now) is not none
+    @session.make(if is_held { :call_off(number) } else { :finish_step(number, step) }, now)
   }
 
   @session.make(:begin(offer.next_batch(@session.run, now)), now)
@@ -92,6 +96,7 @@ pub spec fn has_answered(
   (run, now) = (before.session.run, after.now(utc_minute))
   is_made == moves.is_allowed(run, before.session.batches.size, move, now)
     and moves.drains_safely(run, after.session.run, now)
+    and moves.restarts_safely(run, after.session.run, now)
     and moves.warms_gradually(run, after.session.run, now)
     and if is_made {
       moves.is_made(run, after.session.run, move, now)
@@ -100,11 +105,14 @@ pub spec fn has_answered(
     }
 }
 
-// In a rehearsal, each step takes at least its expected time.
+// In a rehearsal, each step takes at least its expected time. So a batch that's free now may be
+// held by the end of its drain, but one that's held now can't be hurried past its hold.
 pub fn Job.make(edit self, move: Move, utc_minute: Int) -> Bool {
   claim has_answered(old self, self, move, utc_minute, result)
 
-  if move is :finish_step(batch_number, step) and @session.is_at(batch_number, step) {
+  if move is :finish_step(batch_number, step)
+      and @session.is_at(batch_number, step)
+      and cover.hold(@session.run, @now(utc_minute)) is none {
     @skip_to(@session.run.due_at(step))
   }
 

@@ -1,4 +1,5 @@
 // What the operator can do, when she may, and what it does to the run.
+import ../rules/cover
 import ../rules/forecast { Forecast }
 import ../rules/minutes { Minute }
 import ../rules/offer
@@ -19,7 +20,8 @@ pub type Move =
 pub spec fn is_allowed(run: Run, batches_begun: Int, move: Move, now: Minute) -> Bool {
   match move {
     :begin(batch) => not batch.is_empty() and batch == offer.next_batch(run, now)
-    :finish_step(batch_number, step) => batch_number == batches_begun and run.step() == step
+    :finish_step(batch_number, step) =>
+      batch_number == batches_begun and run.step() == step and not cover.is_held(run, now)
     :call_off(batch_number) => batch_number == batches_begun and run.step() == Step.drain
     :report(position, report) =>
       position < run.servers.size and makes_sense(run.servers[position], report)
@@ -60,6 +62,15 @@ pub spec fn is_wound_up(before: Server, after: Server) -> Bool {
 pub spec fn drains_safely(before: Run, after: Run, now: Minute) -> Bool {
   offer.is_covered(after, [], now) or every i in 0..min(before.servers.size, after.servers.size) {
     if after.servers[i].stage is :in_batch(_) { before.servers[i].stage is :in_batch(_) }
+  }
+}
+
+// Nor may any move bring a server to its restart, from which there's no going back, without cover.
+pub spec fn restarts_safely(before: Run, after: Run, now: Minute) -> Bool {
+  cover.covers_restart(after, now) or every i in 0..min(before.servers.size, after.servers.size) {
+    if after.servers[i].stage == :in_batch(:restart) {
+      before.servers[i].stage == :in_batch(:restart)
+    }
   }
 }
 

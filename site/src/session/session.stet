@@ -1,5 +1,6 @@
 // A run together with the record of what has been done in it.
 import json { Json }
+import ../rules/cover
 import ../rules/forecast { Forecast }
 import ../rules/minutes { Minute }
 import ../rules/offer
@@ -50,6 +51,7 @@ pub fn Session.make(edit self, move: Move, now: Minute) -> ignorable Bool {
   claim if result { moves.is_made(old @run, @run, move, now) } else { @run == old @run }
   claim @batches.size == old @batches.size + if result and move is :begin(_) { 1 } else { 0 }
   claim moves.drains_safely(old @run, @run, now)
+  claim moves.restarts_safely(old @run, @run, now)
   claim moves.warms_gradually(old @run, @run, now)
 
   @trail.catch_up(@run, now)
@@ -82,7 +84,7 @@ fn Session.begin(edit self, batch: [Size], now: Minute) -> Text? {
 }
 
 fn Session.finish_step(edit self, batch_number: Size, step: Step, now: Minute) -> Text? {
-  if not @is_at(batch_number, step) { return none }
+  if not @is_at(batch_number, step) or cover.hold(@run, now) is not none { return none }
   if edit @batches.last() is some(batch) { batch.step_minutes.push(now - @run.step_began) }
   @run.finish_step(now)
   "Batch {@batches.size} {step_news(step)}."

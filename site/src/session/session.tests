@@ -1,4 +1,4 @@
-import ../rules/fixtures { ten_servers }
+import ../rules/fixtures { draining_before_spike, ten_servers }
 
 fn new_session() -> Session { Session(ten_servers([(0, 560)]), 0) }
 
@@ -30,6 +30,13 @@ test "a move that was meant for an earlier batch is refused" {
   expect session.make(:begin(offer.next_batch(session.run, 60)), 60)
   expect not session.make(each(Move.finish_step(1, :drain), Move.call_off(1)), 61)
   expect session.is_at(2, :drain)
+}
+
+test "a held batch is refused its restart until there's cover again" {
+  var session = Session(draining_before_spike(), 0)
+  expect not session.make(:finish_step(0, :drain), each(73, 100)) and session.is_at(0, :drain)
+  expect session.run.servers.all(server => server.restarts == 0)
+  expect session.make(:finish_step(0, :drain), 101)
 }
 
 test "the trail remembers what was credited before a later change" {
@@ -81,6 +88,10 @@ test "whatever is done, each server is asked to restart at most once and is acco
       :go_on => go_on(edit session, now, edit asked)
       :whole_batch => loop {
         go_on(edit session, now, edit asked)
+        if cover.hold(session.run, now) is not none {
+          expect session.make(:call_off(session.batches.size), now)
+        }
+
         if session.run.step() is none { break }
       }
       :call_off => session.make(:call_off(session.batches.size), now)

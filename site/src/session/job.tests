@@ -1,0 +1,30 @@
+import ../rules/fixtures { draining_before_spike }
+import ../rules/policy { Length, Step }
+
+// The batch is held from minute 73 through minute 100.
+fn rehearsal_at(now: Minute, drain_due: Length) -> Job {
+  var run = draining_before_spike()
+  run.policy.drain_minutes = drain_due
+  Job(Session(run, 0), :rehearsal(now), "", Commands {})
+}
+
+test "playing calls off a batch that's held when its drain is due, or now if that's past" {
+  (from, due, minute, outcome) = each(
+    (0, 72, 72, "was drained"),
+    (0, 73, 73, "was called off"),
+    (80, 3, 80, "was called off"),
+    (80, 101, 101, "was drained"),
+  )
+  var job = rehearsal_at(from, due)
+  for _ in from..=minute { job.play_minute(dice: 99) }
+
+  entry = job.session.log[1]
+  expect entry.minute == minute and entry.text.contains(outcome)
+}
+
+test "a rehearsal's drain is judged when it ends, and can't skip a hold" {
+  (from, due, is_made, after) = each((0, 72, true, 72), (0, 73, false, 73), (80, 101, false, 80))
+  var job = rehearsal_at(from, due)
+  expect job.make(:finish_step(0, :drain), 0) == is_made and job.now(0) == after
+  expect job.session.run.step() == if is_made { Step.restart } else { Step.drain }
+}
