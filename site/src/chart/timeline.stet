@@ -56,7 +56,7 @@ fn reading_at(session: Session, plan: Projection, minute: Minute) -> Reading {
 fn blocks_of(session: Session, plan: Projection) -> List<Block> {
   begun = session.batches.map(batch => Block {
     start: batch.start,
-    end: batch.end else session.run.back_at(plan.start),
+    end: batch.end else plan.batch_end,
     size: batch.positions.size,
     kind: if batch.end is none { :current } else { :past },
   })

@@ -12,3 +12,10 @@ test "the lines show the past, the plan, the traffic and the reserve" {
   expect timeline.blocks[0] == Block { start: 65, end: 75, size: 3, kind: :current }
   expect timeline.blocks[1] == Block { start: 83, end: 93, size: 1, kind: :planned }
 }
+
+test "a held batch is drawn until it's called off" {
+  var session = Session(ten_servers([(0, 400), (99, 400), (100, 560), (101, 400)]), 0)
+  session.make(:begin([0, 2, 4, 6, 8]), 0)
+  timeline = Timeline(session, projection.project(session.run, 80))
+  expect timeline.blocks[0] == Block { start: 0, end: 80, size: 5, kind: :current }
+}

@@ -96,7 +96,7 @@ fn schedule_rows(situation: Situation) -> List<ScheduleRow> {
       batch.positions.size,
       batch.positions.sum(it => run.servers[it].machine.capacity),
     )
-    end = batch.end else run.back_at(now)
+    end = batch.end else situation.plan.batch_end
     rows.push(ScheduleRow {
       ..timed(batch.start, end, now),
       what: "Batch {rows.size + 1}",

@@ -2,6 +2,7 @@
 // matters.
 import ../desk
 import ../parts/figures { rate_text }
+import ../rules/cover
 import ../rules/minutes { clock_text, length_text, when_text }
 import ../rules/policy { Step }
 import ./situation { Situation }
@@ -10,7 +11,7 @@ const pause_notice_minutes = 45
 
 pub view Shortfall(situation: Situation) {
   run = situation.run()
-  minute = situation.plan.next_shortfall(run) else return
+  minute = cover.next_shortfall(run, situation.now) else return
 
   <p class="alert danger shortfall" role="alert">
     if minute > situation.now {

@@ -42,6 +42,15 @@ pub fn hold(run: Run, now: Minute) -> Shortage? {
   first_shortage(run, now, now + run.policy.batch_minutes() - run.policy.drain_minutes)
 }
 
+// The first short minute within one batch's duration, even if the batch that's out goes ahead. The
+// projection wouldn't show it, since that counts on the operator to call a held batch off.
+pub fn next_shortfall(take run: Run, now: Minute) -> Minute? {
+  back = run.back_at(now)
+  while run.step() is not none { run.finish_step(back) }
+
+  first_shortage(run, now, now + run.policy.batch_minutes())?.minute
+}
+
 // This supposes that nothing happens meanwhile but warming.
 fn first_shortage(run: Run, from: Minute, to: Minute) -> Shortage? {
   for minute in from..=to {

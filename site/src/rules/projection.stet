@@ -1,5 +1,6 @@
 // Plays the rest of a run forward, supposing that every step takes its expected time, that every
 // offer is taken at once, and that no stuck or unknown server comes back.
+import ./cover
 import ./minutes { Minute, minutes_a_day }
 import ./run { Run }
 
@@ -15,6 +16,7 @@ pub type Ending = finishes(Minute) | strands(Size) | over_a_week
 // `capacities` has one figure for each minute from `start`, until the capacity stops changing.
 pub data Projection {
   start: Minute,
+  batch_end: Minute,  // When the batch that's out now is back, or is called off.
   batches: List<Batch> = [],
   pauses: List<Pause> = [],
   capacities: List<Int> = [],
@@ -22,8 +24,9 @@ pub data Projection {
 }
 
 pub fn project(take run: Run, now: Minute) -> Projection {
-  var projection = Projection { start: now }
-  var minute = projection.see_batch_through(edit run, now)
+  var projection = Projection { start: now, batch_end: now }
+  var minute = projection.end_current_batch(edit run, now)
+  projection.batch_end = minute
   while minute < now + horizon {
     start = next_opening(run, minute) else {
       stranded = run.servers.count(server => server.is_waiting())
@@ -46,6 +49,16 @@ pub fn project(take run: Run, now: Minute) -> Projection {
 
   projection.record_until(run, max(minute, run.warm_at() else now) + 1)
   projection
+}
+
+// Calls the batch off if it's held when its drain is due, or now if that's past. No later batch can
+// be held, since each drains on time, and its offer covered the rest of its duration.
+fn Projection.end_current_batch(edit self, edit run: Run, now: Minute) -> Minute {
+  drained = max(now, run.due_at(:drain))
+  if cover.hold(run, drained) is none { return @see_batch_through(edit run, now) }
+  @record_until(run, drained)
+  run.call_off(drained)
+  drained
 }
 
 // Returns the minute at which the batch is back.
@@ -95,15 +108,4 @@ pub fn Projection.end(self) -> Minute { @start + @capacities.size - 1 }
 
 pub fn Projection.capacity_at(self, minute: Minute) -> Int {
   @capacities[min(minute, @end()) - @start]
-}
-
-// The first minute that's short of traffic and the reserve, looking one batch's duration ahead.
-pub fn Projection.next_shortfall(self, run: Run) -> Minute? {
-  for minute in @start..=@start + run.policy.batch_minutes() {
-    // The plan may have an overdue batch back at once, but for this minute it's still out.
-    capacity = if minute == @start { run.capacity_at(minute) } else { @capacity_at(minute) }
-    if capacity < run.needed_at(minute) { return minute }
-  }
-
-  none
 }

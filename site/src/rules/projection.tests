@@ -1,6 +1,7 @@
-import ./fixtures { Uneven, ten_servers }
+import ./fixtures { Uneven, draining_before_spike, ten_servers }
 import ./forecast { Rate }
 import ./minutes { MinuteOfDay }
+import ./policy { Length }
 
 test "an easy run goes batch after batch, and finishes when the last is warm" {
   var run = ten_servers([(0, 0)])
@@ -22,6 +23,18 @@ test "a step that overruns moves the finish" {
   run.begin_batch(0)
   endings = [0, 3, 10].map(now => project(run, now).ending)
   expect endings == [:finishes(31), :finishes(31), :finishes(38)]
+}
+
+test "a batch that's held when its drain is due, or now if that's past, is called off" {
+  (now, due, batch_end, back_in_full) =
+    each((72, 3, 79, false), (73, 3, 73, true), (10, 73, 73, true), (80, 101, 108, false))
+  var run = draining_before_spike()
+  run.policy.drain_minutes = due
+  run.policy.batch_limit = 1
+  plan = project(run, now)
+  expect plan.batch_end == batch_end
+  expect plan.batches.size == if back_in_full { 10 } else { 5 }
+  expect plan.capacity_at(batch_end) == if back_in_full { 900 } else { 500 }
 }
 
 test "servers that can never be spared are counted" {
@@ -48,6 +61,30 @@ test "the projection holds from mid-batch, with unequal, stuck and unknown serve
   expect_as_projected(uneven.run(now), now)
 }
 
+test "the projection holds from a drain that's late, or that has lost its cover" (
+  traffic: [u8; 4],
+  drain_minutes: Length,
+  now: u8,
+) {
+  var run = ten_servers([(0, 400)])
+  run.begin_batch(0)
+  run.forecast = ten_servers(List.filled_by(4, i => (i * 90, 250 + Int(traffic[i])))).forecast
+  run.policy.drain_minutes = drain_minutes
+  expect_as_projected(run, now)
+}
+
+// The rule for a restart, worked out without the planner's.
+fn is_restart_covered(run: Run, now: Minute) -> Bool {
+  policy = run.policy
+  for minute in now..=now + policy.restart_minutes + policy.check_minutes + policy.warm_minutes {
+    if run.capacity_at(minute) * 100 < run.forecast.at(minute) * (100 + policy.reserve_percent) {
+      return false
+    }
+  }
+
+  true
+}
+
 fn expect_as_projected(take run: Run, now: Minute) {
   plan = project(run, now)
   var begun = List<(Minute, Size)>()
@@ -58,8 +95,12 @@ fn expect_as_projected(take run: Run, now: Minute) {
   }
 
   for minute in now..=last {
-    if run.step() is some(step) and minute == run.step_began + run.policy.minutes_for(step) {
-      run.finish_step(minute)
+    if run.step() is some(step) and minute >= run.step_began + run.policy.minutes_for(step) {
+      if step == :drain and not is_restart_covered(run, minute) {
+        run.call_off(minute)
+      } else {
+        run.finish_step(minute)
+      }
     }
 
     batch = run.begin_batch(minute)

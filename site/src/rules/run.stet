@@ -131,6 +131,24 @@ pub fn Run.finish_step(edit self, now: Minute) {
   @step_began = now
 }
 
+spec fn is_called_off(before: Server, after: Server) -> Bool {
+  if before.stage is :in_batch(_) { after.stage == :waiting } else { after == before }
+}
+
+pub spec fn has_called_off(before: Run, after: Run) -> Bool {
+  after.servers.size == before.servers.size
+    and every i in 0..before.servers.size { is_called_off(before.servers[i], after.servers[i]) }
+}
+
+pub fn Run.call_off(edit self, now: Minute) {
+  require @step() == Step.drain
+  claim has_called_off(old self, self) and has_same_plan(old self, self)
+
+  for edit server in @servers {
+    if server.is_in_batch() { server.hear(:requeue, now) }
+  }
+}
+
 // The report has changed the server that it names, and no other.
 pub spec fn has_heard(
   before: Run,

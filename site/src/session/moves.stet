@@ -4,7 +4,7 @@ import ../rules/forecast { Forecast }
 import ../rules/minutes { Minute }
 import ../rules/offer
 import ../rules/policy { Policy, Step }
-import ../rules/run { Run, has_begun, has_heard, has_same_plan, has_stepped }
+import ../rules/run { Run, has_begun, has_called_off, has_heard, has_same_plan, has_stepped }
 import ../rules/server { Report, Server, makes_sense }
 
 // A move names the batch and the step that the operator was looking at. It's refused if that's out
@@ -34,18 +34,13 @@ pub spec fn is_made(before: Run, after: Run, move: Move, now: Minute) -> Bool {
   (move is :adjust(_, _) or has_same_plan(before, after)) and match move {
     :begin(batch) => has_begun(before, after, batch)
     :finish_step(_, _) => has_stepped(before, after, now)
-    :call_off(_) => after.servers.size == before.servers.size
-      and every i in 0..before.servers.size { is_called_off(before.servers[i], after.servers[i]) }
+    :call_off(_) => has_called_off(before, after)
     :report(position, report) => has_heard(before, after, position, report, now)
     :adjust(policy, forecast) =>
       after.servers == before.servers and after.policy == policy and after.forecast == forecast
     :wind_up => after.servers.size == before.servers.size
       and every i in 0..before.servers.size { is_wound_up(before.servers[i], after.servers[i]) }
   }
-}
-
-pub spec fn is_called_off(before: Server, after: Server) -> Bool {
-  if before.stage is :in_batch(_) { after.stage == :waiting } else { after == before }
 }
 
 // A server that was in trouble stays out of service.

@@ -91,17 +91,8 @@ fn Session.finish_step(edit self, batch_number: Size, step: Step, now: Minute) -
 }
 
 fn Session.call_off(edit self, batch_number: Size, now: Minute) -> Text? {
-  claim if result is not none { moves.is_made(old @run, @run, :call_off(batch_number), now) }
-
   if not @is_at(batch_number, :drain) { return none }
-  spec before = @run.servers
-  for position in 0..@run.servers.size {
-    invariant every i in 0..position { moves.is_called_off(before[i], @run.servers[i]) }
-    invariant every i in position..before.size { @run.servers[i] == before[i] }
-
-    if @run.servers[position].is_in_batch() { @run.hear(position, :requeue, now) }
-  }
-
+  @run.call_off(now)
   "Batch {@batches.size} was called off."
 }
 
