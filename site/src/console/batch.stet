@@ -4,6 +4,7 @@ import extra/code_view
 import widgets/dialog
 import ../desk
 import ../parts/figures { rate_text }
+import ../rules/cover { Shortage }
 import ../rules/minutes { clock_text, length_text, when_text }
 import ../rules/offer
 import ../rules/policy { Step }
@@ -49,6 +50,7 @@ action call_off(batch_number: Size) {
 
 pub view Batch(situation: Situation) {
   live step = situation.run().step()
+  live is_held = situation.hold is not none
   live batches = situation.job.session.batches
   live positions = if @step is none {
     situation.offered.sorted()
@@ -58,13 +60,18 @@ pub view Batch(situation: Situation) {
 
   <Steps current={@step}/>
   match @step {
+    some(_) if situation.hold is some(shortage) => <Held situation={situation} shortage={shortage}/>
     some(step) => <Instructions situation={situation} step={step}/>
     none => <Offer situation={situation}/>
   }
   <Members run={situation.run()} positions={@positions} has_begun={@step is not none}/>
   <footer>
+    if @is_held {
+      <button class="primary" on.click={call_off(@batches.size)}>"Call off"</button>
+    }
     <button
-      class="primary"
+      class.primary={not @is_held}
+      disabled={@is_held}
       on.click={go_on(
         if @step is some(step) {
           :finish_step(@batches.size, step)
@@ -77,7 +84,7 @@ pub view Batch(situation: Situation) {
       if @step is some(step) { {confirmation(step)} } else { "Begin this batch" }
       <Icon name={icons.arrow_right}/>
     </button>
-    if @step == Step.drain {
+    if @step == Step.drain and not @is_held {
       <button class="ghost" on.click={call_off(@batches.size)}>"Call off"</button>
     }
   </footer>
@@ -110,6 +117,18 @@ view Offer(situation: Situation) {
   <p class="reason">
     "It takes out {rate_text(@taken)}. The rest cover traffic and the reserve until {@until}, "
     "with {rate_text(@spare)} to spare at the tightest."
+  </p>
+}
+
+view Held(situation: Situation, shortage: Shortage) {
+  <h2 class="headline">"Call off batch {situation.job.session.batches.size}"</h2>
+  <p class="alert danger held" role="alert">
+    "Its restart is held. At {when_text(shortage.minute, situation.now)}, the other servers would be "
+    "{rate_text(shortage.amount)} short of traffic and the reserve."
+  </p>
+  <p class="reason">
+    "Don't restart these servers. Put them back in the load balancer, and call the batch off. "
+    "If you leave them draining, the hold lifts by itself once the others can cover the restart."
   </p>
 }
 

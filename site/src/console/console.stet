@@ -86,6 +86,7 @@ view More(job: Job) {
 // The operator is mostly in a terminal, so the tab's title tells her when a pause is over.
 fn title_of(situation: Situation) -> Text {
   match situation.phase() {
+    :batch if situation.hold is not none => "Batch {situation.job.session.batches.size} is held"
     :batch if situation.run().step() is some(step) =>
       "{batch.verb(step)} batch {situation.job.session.batches.size}"
     :batch => "A batch is ready"

@@ -1,4 +1,5 @@
 // All that the console shows, worked out from the job and the time.
+import ../rules/cover { Shortage }
 import ../rules/minutes { Minute }
 import ../rules/offer
 import ../rules/projection { Pause, Projection, project }
@@ -9,6 +10,7 @@ pub type Situation {
   pub readonly job: Job,
   pub readonly now: Minute,
   pub readonly offered: List<Size>,
+  pub readonly hold: Shortage?,
   pub readonly plan: Projection,
 }
 
@@ -23,9 +25,10 @@ pub type Phase =
 pub fn Situation.new(job: Job, now: Minute) -> Situation {
   claim result.job.session.run == job.session.run and result.now == now
   claim result.offered == offer.next_batch(job.session.run, now)
+  claim (result.hold is not none) == cover.is_held(job.session.run, now)
 
   run = job.session.run
-  Situation { job, now, offered: offer.next_batch(run, now), plan: project(run, now) }
+  Situation { job, now, offered: offer.next_batch(run, now), hold: cover.hold(run, now), plan: project(run, now) }
 }
 
 pub fn Situation.run(self) -> read Run { @job.session.run }

@@ -82,7 +82,9 @@ type Whim = go_on | whole_batch | call_off | report(Position, Report) | wait(u8)
 test "whatever is done, each server is asked to restart at most once and is accounted for" (
   whims: List<Whim>,
 ) {
-  var session = new_session(), now = 0, asked = [0; 10]
+  // With the peak, a drain that's kept waiting is often held.
+  var session = Session(ten_servers([(0, 560), (30, 560), (120, each(560, 700)), (240, 560)]), 0)
+  var now = 0, asked = [0; 10]
   for whim in whims + [Whim.whole_batch] {
     match whim {
       :go_on => go_on(edit session, now, edit asked)

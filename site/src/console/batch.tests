@@ -1,0 +1,91 @@
+import test_tabs { BrowserTab, css, role, wait }
+import ./steps { go_on, start_live, steady, text }
+
+with test_tabs
+
+const early_peak = "0:00 240\n9:34 240\n9:35 440\n10:00 440\n10:01 240"
+
+fn mark_a2_unknown(tab: BrowserTab) {
+  tab.click("a2: waiting, 100% of 100")
+  tab.click("I don't know its state")
+}
+
+test "a drain that runs toward a peak is held, and the card leads with calling off" {
+  tab = start_live(early_peak)
+  go_on(tab, "Begin this batch")
+  wait(7m)
+  expect text(tab, ".clock, .held, .finish dt + dd") == "09:07 | 10:32"
+  expect tab.is_enabled("They're drained")
+  expect text(tab, ".guide footer button") == "They're drained | Call off"
+  wait(1m)
+  expect text(tab, ".clock, .headline, .finish dt + dd") == "09:08 | Call off batch 1 | 11:10"
+  expect text(tab, ".held")
+    == "Its restart is held. At 09:35, the other servers would be 250 short of traffic and the reserve."
+  expect tab.is_disabled("They're drained") and tab.title().starts_with("Batch 1 is held")
+  expect text(tab, ".guide footer button") == "Call off | They're drained"
+  expect text(tab, ".guide .primary") == "Call off"
+  tab.click(role(:tab, "Schedule"))
+  expect tab.has_text(css("tbody tr", showing: "Under way"), "8 min")
+  tab.click("Call off")
+  tab.click("They're serving again")
+  expect text(tab, ".restarted dt + dd, .in-service dt + dd") == "0 of 6 | 600"
+  expect text(tab, ".countdown span, .finish dt + dd") == "until the next batch, at 10:01 | 11:10"
+}
+
+test "a hold outlasts a reload, and lifts by itself when the peak is over" {
+  tab = start_live(early_peak)
+  go_on(tab, "Begin this batch")
+  wait(1h)
+  tab.reload()
+  expect text(tab, ".clock") == "10:00" and tab.is_disabled("They're drained")
+  wait(1m)
+  expect text(tab, ".clock, .headline, .held") == "10:01 | Drain 3 servers"
+  go_on(tab, "They're drained")
+  expect text(tab, ".headline") == "Restart 3 servers"
+}
+
+test "a lost server holds the batch, and putting one of the batch back lifts the hold" {
+  tab = start_live(steady)
+  go_on(tab, "Begin this batch")
+  mark_a2_unknown(tab)
+  expect text(tab, ".held").contains("At 09:00, the other servers would be 100 short")
+  tab.click("c1: in the batch, 0% of 100")
+  tab.click("It's serving, and still needs its restart")
+  go_on(tab, "They're drained")
+  expect text(tab, ".headline, .held") == "Restart 2 servers" and tab.is_visible("a1 b1")
+}
+
+test "Adjust works during a hold, and can lift it" {
+  tab = start_live(early_peak)
+  go_on(tab, "Begin this batch")
+  wait(8m)
+  tab.click("Adjust")
+  tab.type("Warming up", "19")
+  expect text(tab, ".headline") == "Call off batch 1"
+  tab.click("Apply")
+  go_on(tab, "They're drained")
+  expect text(tab, ".headline") == "Restart 3 servers"
+}
+
+test "a batch that's past its drain goes on, whatever is lost" {
+  tab = start_live(steady)
+  go_on(tab, "Begin this batch")
+  go_on(tab, "They're drained")
+  mark_a2_unknown(tab)
+  go_on(tab, "They've restarted")
+  go_on(tab, "They're back in service")
+  expect text(tab, ".restarted dt + dd") == "3 of 6"
+}
+
+test "a tab that hasn't heard of a hold can't go on to the restart" {
+  tab = start_live(steady)
+  go_on(tab, "Begin this batch")
+  free = tab.stored(:unsent, "job")
+  mark_a2_unknown(tab)
+  held = tab.stored(:unsent, "job")
+  tab.store(:unsent, "job", free)
+  tab.store(:unsent, "job", held, is_heard: false)
+  tab.click("They're drained")
+  expect text(tab, ".headline") == "Call off batch 1"
+  expect text(tab, ".toast").contains("nothing was done")
+}
