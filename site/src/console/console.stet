@@ -16,7 +16,7 @@ import ./guide { Guide }
 import ./rehearsal { RehearsalControls }
 import ./server_dialog { ServerDialog }
 import ./situation { Situation }
-import ./warnings { Advice, ClockChange, Shortfall }
+import ./warnings { Advice, ClockChange, ShortPeakAhead, Shortfall }
 
 pub view RunConsole(job: Job) {
   var picked: Size? = none
@@ -46,6 +46,7 @@ pub view RunConsole(job: Job) {
   <main>
     <div class="column">
       <Shortfall situation={@situation}/>
+      <ShortPeakAhead situation={@situation}/>
       <ClockChange situation={@situation}/>
       <Guide situation={@situation}/>
       <Advice situation={@situation}/>

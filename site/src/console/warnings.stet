@@ -29,6 +29,17 @@ pub view Shortfall(situation: Situation) {
   </p>
 }
 
+pub view ShortPeakAhead(situation: Situation) {
+  now = situation.now
+  peak = cover.short_peak(situation.run(), now) else return
+
+  <p class="alert warning short-peak" role="alert">
+    "Capacity will be short of traffic and the reserve from {when_text(peak.from, now)}, "
+    "and by {rate_text(peak.worst.amount)} at {when_text(peak.worst.minute, now)}. "
+    "That's with every server at full capacity, except any that's stuck, unknown or given up on."
+  </p>
+}
+
 // Traffic follows a change to summer time, but not a laptop that travels. Only the operator knows
 // which this is.
 pub view ClockChange(situation: Situation) {

@@ -24,6 +24,28 @@ test "a batch that overruns toward a peak gets a warning, and can be called off"
   expect text(tab, ".shortfall, .in-service dd") == "600 | 50 to spare"
 }
 
+test "a peak that a lost server will leave short is announced at once, and stops no offer" {
+  tab = start_live("0:00 240\n11:00 240\n11:01 440\n11:30 470\n12:00 440\n12:01 240")
+  expect text(tab, ".shortfall, .short-peak") == ""
+  tab.click("a1: waiting, 100% of 100")
+  tab.click("I don't know its state")
+  warning = text(tab, ".short-peak")
+  expect warning.starts_with(
+    "Capacity will be short of traffic and the reserve from 11:01, and by 88 at 11:30. "
+  )
+  expect text(tab, ".shortfall, .members .name") == "b1 | c1"
+  tab.click("Resolve a1")
+  tab.click("Give up on it")
+  expect text(tab, ".short-peak") == warning
+  wait(91m)
+  expect text(tab, ".short-peak") == warning and text(tab, ".shortfall").starts_with("From 11:01, ")
+  wait(90m)
+  expect text(tab, ".short-peak").contains("from 11:01 tomorrow, and by 88 at 11:30 tomorrow.")
+  tab.click("Open a1")
+  tab.click("It's serving, and still needs its restart")
+  expect text(tab, ".shortfall, .short-peak") == ""
+}
+
 test "a slower pace can be adopted" {
   tab = fill_in("0:00 0")
   tab.type("Largest batch", "1")

@@ -1,5 +1,5 @@
 // Finds where capacity falls short of traffic and the reserve.
-import ./minutes { Minute }
+import ./minutes { Minute, minutes_a_day }
 import ./policy { Step }
 import ./run { Run }
 
@@ -59,4 +59,42 @@ fn first_shortage(run: Run, from: Minute, to: Minute) -> Shortage? {
   }
 
   none
+}
+
+// A shortage that no amount of waiting or warming would mend.
+pub data ShortPeak { from: Minute, worst: Shortage }
+
+spec fn lack_at_best(run: Run, minute: Minute) -> Int {
+  best = run.servers.sum(server => {
+    if server.stage is :troubled(_) | :written_off(_) { 0 } else { server.machine.capacity }
+  })
+
+  lack(run, best, minute)
+}
+
+// Looks 24 hours ahead, and takes each server that isn't stuck, unknown or given up on in full.
+pub fn short_peak(run: Run, now: Minute) -> ShortPeak? {
+  claim (result is none) == every minute in now..=now + 24 * 60 { lack_at_best(run, minute) <= 0 }
+  claim if result is some(peak) {
+    now <= peak.from <= peak.worst.minute <= now + 24 * 60
+      and lack_at_best(run, peak.from) > 0
+      and peak.worst.amount == lack_at_best(run, peak.worst.minute)
+      and (every minute in now..peak.from { lack_at_best(run, minute) <= 0 })
+      and (every minute in now..peak.worst.minute { lack_at_best(run, minute) < peak.worst.amount })
+      and every minute in now..=now + 24 * 60 { lack_at_best(run, minute) <= peak.worst.amount }
+  }
+
+  capacity = run.servers.sum(server => {
+    if server.is_troubled() or server.is_given_up() { 0 } else { server.machine.capacity }
+  })
+
+  var peak: ShortPeak? = none
+  for minute in now..=now + minutes_a_day {
+    amount = run.needed_at(minute) - capacity
+    if amount > (peak?.worst.amount else 0) {
+      peak = ShortPeak { from: peak?.from else minute, worst: Shortage { minute, amount } }
+    }
+  }
+
+  peak
 }

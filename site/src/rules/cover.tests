@@ -1,4 +1,4 @@
-import ./fixtures { draining_before_spike }
+import ./fixtures { draining_before_spike, ten_servers }
 
 test "a hold looks from now until the batch should be warm, and includes both ends" {
   run = draining_before_spike()
@@ -18,4 +18,27 @@ test "a batch that's restarting or being checked is never held" {
   for _ in 0..each(1, 2) { run.finish_step(3) }
 
   expect hold(run, 100) is none
+}
+
+test "a short peak is found a day ahead, with the first minute of its largest shortage" {
+  run = ten_servers([
+    (99, 400), (100, 808), (101, 400), (199, 400), (200, 840), (210, 840), (211, 400),
+  ])
+  found = [0, 101, 205, 211].map(now => {
+    short_peak(run, now).map(peak => (peak.from, peak.worst.minute, peak.worst.amount))
+  })
+
+  expect found == [(100, 200, 50), (200, 200, 50), (205, 205, 50), (1540, 1640, 50)]
+}
+
+test "for a short peak, servers that are draining, cold or skipped count in full" {
+  var run = ten_servers([(0, 400)])
+  run.begin_batch(0)
+  run.forecast = ten_servers([(0, 800)]).forecast
+  run.hear(9, :skip, 0)
+  for _ in 0..each(0..4) { run.finish_step(0) }
+
+  expect short_peak(run, 0) is none
+  run.hear(0, :stuck, 0)
+  expect short_peak(run, 0)?.worst == Shortage { minute: 0, amount: 100 }
 }

@@ -49,6 +49,7 @@ pub fn Server.is_waiting(self) -> Bool { @stage is :waiting }
 pub fn Server.is_in_batch(self) -> Bool { @stage is :in_batch(_) }
 pub fn Server.is_troubled(self) -> Bool { @stage is :troubled(_) }
 pub fn Server.is_restarted(self) -> Bool { @stage is :returned(_) }
+pub fn Server.is_given_up(self) -> Bool { @stage is :written_off(_) }
 pub fn Server.is_exception(self) -> Bool { @stage is :skipped | :resumed(_) | :written_off(_) }
 
 // The minute in which it came back into service, if it had to warm from there.
