@@ -10,7 +10,8 @@ const serving_states: List<Text> = ["up", "ok", "serving", "healthy", "active"]
 const name_bytes =
   ascii_set_where(c => c is 'a'..='z' | 'A'..='Z' | '0'..='9' | '.' | '-' | '_' | ':')
 
-pub data Fleet { servers: List<Server> = [], problems: List<Problem> = [] }
+// `unreported` is how many of the servers are unknown because their rows have no state.
+pub data Fleet { servers: List<Server> = [], problems: List<Problem> = [], unreported: Int = 0 }
 
 // A server that was listed twice would be counted twice, and restarted twice.
 pub spec fn has_no_host_twice(servers: [Server]) -> Bool {
@@ -31,14 +32,19 @@ pub spec fn has_one_spelling_per_rack(servers: [Server]) -> Bool {
   }
 }
 
-spec fn is_read_from(row: Row, server: Server) -> Bool {
+spec fn is_read_from(row: Row, server: Server, is_blank_unknown: Bool) -> Bool {
   3 <= row.cells.size <= 4
     and server.machine.name == row.cells[0]
     and server.machine.rack == row.cells[1]
     and rows.read_rate(row.cells[2]) == server.machine.capacity
     and server.restarts == 0
-    and server.stage
-      == if row.cells.size == 3 { :waiting } else { stage_named(row.cells[3].lower_ascii()) }
+    and server.stage == if row.cells.size == 4 {
+      stage_named(row.cells[3].lower_ascii())
+    } else if is_blank_unknown {
+      :troubled(:unknown)
+    } else {
+      :waiting
+    }
 }
 
 spec fn stage_named(state: Str) -> Stage {
@@ -51,7 +57,12 @@ spec fn stage_named(state: Str) -> Stage {
 
 pub spec fn has_every_row(text: Str, servers: [Server]) -> Bool {
   pasted = rows.split(text, headings)
-  servers.size == pasted.size and every i in 0..pasted.size { is_read_from(pasted[i], servers[i]) }
+  has_one_up = any row in pasted {
+    row.cells.size > 3 and stage_named(row.cells[3].lower_ascii()) == :waiting
+  }
+
+  servers.size == pasted.size
+    and every i in 0..pasted.size { is_read_from(pasted[i], servers[i], has_one_up) }
 }
 
 pub fn read(text: Str) -> Fleet {
@@ -59,15 +70,20 @@ pub fn read(text: Str) -> Fleet {
   claim has_one_spelling_per_rack(result.servers)
   claim if result.problems.is_empty() { has_every_row(text, result.servers) }
 
+  pasted = rows.split(text, headings)
+
+  // A monitor that says which servers are up leaves a blank for one that didn't answer.
+  is_blank_unknown =
+    pasted.any(row => row.cells.get(3) is some(state) and serving_states.has(state.lower_ascii()))
   var fleet = Fleet {}, first_lines = Map<Text, Size>(), spellings = Map<Text, Text>()
-  for row in rows.split(text, headings) {
+  for row in pasted {
     invariant has_no_host_twice(fleet.servers)
     invariant every listed in fleet.servers { first_lines.has(host_of(listed.machine.name)) }
     invariant every listed in fleet.servers {
       spellings.get(unicode.name_key(listed.machine.rack)) == listed.machine.rack
     }
 
-    server = read_server(row) catch problem {
+    server = read_server(row, is_blank_unknown) catch problem {
       fleet.problems.push(problem)
       continue
     }
@@ -88,6 +104,7 @@ pub fn read(text: Str) -> Fleet {
       spellings[rack_key] = rack
       first_lines[host_of(name)] = row.line
       fleet.servers.push(server)
+      if is_blank_unknown and row.cells.size == 3 { fleet.unreported += 1 }
     }
   }
 
@@ -97,8 +114,8 @@ pub fn read(text: Str) -> Fleet {
 // A host is the same in any case, and with or without the final dot that DNS writes.
 pub fn host_of(name: Str) -> Text { (name.strip_suffix(".") else name).lower_ascii() }
 
-fn read_server(row: Row) -> Server {
-  claim if succeeds { is_read_from(row, result) }
+fn read_server(row: Row, is_blank_unknown: Bool) -> Server {
+  claim if succeeds { is_read_from(row, result, is_blank_unknown) }
 
   line = row.line
   if not 3 <= row.cells.size <= 4 {
@@ -116,7 +133,7 @@ fn read_server(row: Row) -> Server {
     fail Problem { line, message: "“{amount}” isn't a capacity, such as 12000 or 12k." }
   }
 
-  state = (row.cells.get(3) else "up").lower_ascii()
+  state = (row.cells.get(3) else if is_blank_unknown { "unknown" } else { "up" }).lower_ascii()
   if state.to_int() is not none {
     fail Problem { line, message: "There's a number too many. Write 12000, and not 12,000." }
   }

@@ -1,11 +1,24 @@
 import ./rows { Figure }
 
 test "a state that isn't recognized is unknown" {
-  fleet = read("host,rack,qps,state\na,A,1k\nb,A,2k,OK\nc,B,3k,skip\nd,B,4k,flapping")
+  fleet = read("host,rack,qps,state\na,A,1k,up\nb,A,2k,OK\nc,B,3k,skip\nd,B,4k,flapping")
   expect fleet.problems.is_empty()
   expect fleet.servers.map(server => server.machine.capacity) == [1000, 2000, 3000, 4000]
   expect fleet.servers.map(server => server.stage)
     == [:waiting, :waiting, :skipped, :troubled(:unknown)]
+}
+
+test "a missing state is unknown if any row, above or below, says that it's up" {
+  state = each("up", "OK", "Serving", "healthy", "active")
+  fleet = read("a,A,1\nb,A,1,{state}\nc\tA\t1\t\nd,A,1,\"\" # up\ne,A,1,down")
+  expect fleet.servers.map(server => server.is_troubled()) == [true, false, true, true, true]
+  expect fleet.unreported == 3
+}
+
+test "a missing state is up in any other list" {
+  other = each("b,A,1,skip", "b,A,1,unknown", "b,A,1,down", "up,ok,1", "b,A,1 # up", "# b,A,1,up")
+  fleet = read("host,rack,qps,active\na,A,1\n{other}")
+  expect fleet.servers[0].is_waiting() and fleet.unreported == 0
 }
 
 test "each bad line is explained" {

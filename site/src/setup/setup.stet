@@ -128,6 +128,11 @@ view FleetField(parsed: Fleet, edit text: Text) {
         "{unknown.with_noun("is", "are")} in an unknown state, and will count for nothing."
       </p>
     }
+    if parsed.unreported > 0 {
+      <p class="warning">
+        "{parsed.unreported.with_noun("row has", "rows have")} no state. That means unknown here, since another row says that its server is up."
+      </p>
+    }
     skipped = servers.count(server => server.is_exception())
     if skipped > 0 {
       <p class="warning">

@@ -123,3 +123,20 @@ test "a first server that's named like a heading is refused for its capacity, an
   expect tab.is_visible("2 servers in 2 racks, with a capacity of 200.")
   expect tab.count(css(".problems li")) == 0 and tab.is_visible("Start for real")
 }
+
+test "the form says how many rows are unknown for want of a state, and why" {
+  (state, warnings, in_service) = each(
+    (
+      ",up",
+      "2 are in an unknown state, and will count for nothing. 2 rows have no state. That means unknown here, since another row says that its server is up. ",
+      "200",
+    ),
+    ("", "", "400"),
+  )
+  tab = open_tab("/")
+  tab.type("Servers", "a1,A,100{state}\na2,A,100\nb1,B,100,\nb2,B,100,skip")
+  tab.type("Expected traffic", "0:00 240")
+  expect tab.texts(css("p.warning")).join(" ").starts_with("{warnings}1 is marked skip")
+  tab.click("Start for real")
+  expect tab.texts(css(".in-service dt + dd")) == [in_service]
+}
