@@ -1,4 +1,4 @@
-// Reads the pasted list of servers.
+// Reads the pasted list of servers, and marks states in it.
 import unicode
 import ../rules/server { Machine, Server, Stage }
 import ./rows { Problem, Row }
@@ -38,13 +38,14 @@ spec fn is_read_from(row: Row, server: Server, is_blank_unknown: Bool) -> Bool {
     and server.machine.rack == row.cells[1]
     and rows.read_rate(row.cells[2]) == server.machine.capacity
     and server.restarts == 0
-    and server.stage == if row.cells.size == 4 {
-      stage_named(row.cells[3].lower_ascii())
-    } else if is_blank_unknown {
-      :troubled(:unknown)
-    } else {
-      :waiting
-    }
+    and server.stage
+      == if row.cells.size == 4 {
+        stage_named(row.cells[3].lower_ascii())
+      } else if is_blank_unknown {
+        :troubled(:unknown)
+      } else {
+        :waiting
+      }
 }
 
 spec fn stage_named(state: Str) -> Stage {
@@ -109,6 +110,17 @@ pub fn read(text: Str) -> Fleet {
   }
 
   fleet
+}
+
+// Sets these hosts' state to unknown, and leaves the rest of the text as it was. A row that can't
+// be read is left too, since its state can't be told from its capacity, and no run starts until
+// it's mended.
+pub fn mark_unknown(text: Str, names: [Text]) -> Text {
+  hosts = Set.of(names.map(host_of))
+  rows.map_lines(text, line => {
+    is_named = read(line).servers.any(server => hosts.has(host_of(server.machine.name)))
+    if is_named { rows.with_last_cell(line, 3, "unknown") } else { line }
+  })
 }
 
 // A host is the same in any case, and with or without the final dot that DNS writes.

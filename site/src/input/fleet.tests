@@ -62,3 +62,62 @@ test "a server with a figure for its capacity is read or refused, on any line an
   fleet = read(each("", "host,rack,capacity\n", "# today\n\n") + line + "\nb,B,1")
   expect fleet.servers.size + fleet.problems.size == 2
 }
+
+test "marking a host keeps its row's name, rack, capacity and comment as they were written" {
+  (before, after) = each(
+    ("a1,A,100 # old disk", "a1,A,100,unknown # old disk"),
+    ("A1., Rack #3, 12k, OK  # a1, up", "A1., Rack #3, 12k, unknown  # a1, up"),
+    ("\ta1\tA\t12,000\t", "\ta1\tA\t12,000\tunknown\t"),
+    (`"a1";"A";"100";"skip";;`, `"a1";"A";"100";unknown`),
+    ("a1,A,100, # no answer", "a1,A,100,unknown # no answer"),
+    ("  a1   up  12,000   up # up", "  a1   up  12,000 unknown # up"),
+  )
+  expect mark_unknown(before, ["a1"]) == after
+}
+
+test "marking leaves headings, comments, other hosts and unreadable rows, and adds no host" {
+  text = "\u{feff}host,rack,qps\r\n# a1,A,100\r\n\r\na10,a1,100 # a1\ra1,A,12,000\na1,A\n"
+  expect mark_unknown(text, ["a1", "host", "gone"]) == text
+}
+
+data Written {
+  is_lost: Bool,
+  separator: Choice,
+  state: Choice,
+  margin: Choice,
+  comment: Choice,
+  line_end: Choice,
+}
+
+type Choice = Size where it < 5
+
+fn Written.text(self, name: Str) -> Text {
+  separator = [",", ", ", "\t", ";", "  "][@separator]
+  state = ["", separator, "{separator}up", "{separator}skip", "{separator}\"down\""][@state]
+  margin = ["", " ", "\t", "\u{a0}", "\u{feff}"][@margin]
+  comment = ["", " ", " # old", " # a, b; c\td", " # {name} # up"][@comment]
+  line_end = ["\n", "\r\n", "\r", "\n\n", "\r\u{feff}\n"][@line_end]
+  "{margin}{name}{separator}A{separator}1k{state}{comment}{line_end}"
+}
+
+test "however a list is written, marking changes just the state of just those hosts" (
+  written: List<Written>,
+) {
+  lines = List.filled_by(written.size, i => written[i].text("s{i}"))
+  lost = List.filled_by(written.size, i => if written[i].is_lost { "S{i}." } else { "gone" })
+  marked = mark_unknown(lines.join(""), lost)
+  expect marked == lines.map(line => mark_unknown(line, lost)).join("")
+  expect mark_unknown(marked, lost) == marked
+  fleet = read(marked)
+  expect fleet.problems.is_empty() and fleet.servers.size == written.size
+  for i, server in fleet.servers {
+    expect server.machine == Machine { name: "s{i}", rack: "A", capacity: 1000 }
+    line = mark_unknown(lines[i], lost)
+    if written[i].is_lost {
+      expect server.stage == :troubled(:unknown)
+      expect line.cut_text(" # ").1 == lines[i].cut_text(" # ").1
+    } else {
+      expect line == lines[i]
+    }
+  }
+}

@@ -2,6 +2,8 @@
 import unicode
 import ../rules/forecast { Rate }
 
+const byte_order_mark = "\u{feff}"
+
 // Lines count from 1.
 pub data Row { line: Size, cells: List<Text> }
 pub data Problem { line: Size, message: Text }
@@ -10,9 +12,9 @@ pub data Problem { line: Size, message: Text }
 // `headings` and has no figure, so that a mistyped first row is reported and not dropped.
 pub fn split(text: Str, headings: [Text]) -> List<Row> {
   var rows = List<Row>()
-  plain = text.replace("\u{feff}", "").replace("\r\n", "\n").replace("\r", "\n")
+  plain = text.replace(byte_order_mark, "").replace("\r\n", "\n").replace("\r", "\n")
   for index, whole in plain.lines() {
-    line = unicode.trim(whole.cut_text(" # ").0)
+    line = content_of(whole)
     if line.starts_with("#") { continue }
     cells = cells_of(line)
     first = cells.first() else continue
@@ -31,15 +33,45 @@ fn is_figure(cell: Str) -> Bool {
     .any(unicode.is_digit)
 }
 
-fn cells_of(line: Str) -> List<Text> {
-  separators: [Ascii; 3] = ['\t', ';', ',']
-  parts = match separators.first_where(separator => line.has(separator)) {
-    some(',') if has_only_grouping_commas(line) => line.words().list()
-    some(separator) => line.split(separator).list()
-    none => line.words().list()
+// Rewrites each line, and keeps the breaks between them as they were.
+pub fn map_lines(text: Str, rewrite: fn(Str) -> Text) -> Text {
+  text.split('\n').list().map(part => part.split('\r').list().map(rewrite).join("\r")).join("\n")
+}
+
+// Keeps a row's first `count` cells as they were written, and its comment. Any other cells are
+// replaced by `word`, which is set off as the row's own cells are.
+pub fn with_last_cell(line: Str, count: Size, word: Str) -> Text {
+  plain = line.replace(byte_order_mark, "")
+  content = content_of(plain)
+  parts = parts_of(content)
+  edited = if separator_of(content) is some(separator) {
+    padding = if parts[count - 1].starts_with(" ") { " " } else { "" }
+    "{parts[..count].join("{Char(separator)}")}{Char(separator)}{padding}{word}"
+  } else {
+    var kept = content
+    for part in reverse parts[count..] { kept = kept.trim_suffix(part).trim_end() }
+
+    "{kept} {word}"
   }
 
-  var cells = parts.map(part => copy unicode.trim(part.replace("\"", "")))
+  plain.replace_first(content, edited)
+}
+
+fn content_of(line: Str) -> Str { unicode.trim(line.cut_text(" # ").0) }
+
+// Gives none for a row whose cells are set off by spaces.
+fn separator_of(line: Str) -> Ascii? {
+  separators: [Ascii; 3] = ['\t', ';', ',']
+  separator = try separators.first_where(it => line.has(it))
+  if separator == ',' and has_only_grouping_commas(line) { none } else { separator }
+}
+
+fn parts_of(line: Str) -> List<Str> {
+  if separator_of(line) is some(separator) { line.split(separator).list() } else { line.words().list() }
+}
+
+fn cells_of(line: Str) -> List<Text> {
+  var cells = parts_of(line).map(part => copy unicode.trim(part.replace("\"", "")))
   while cells.last() == "" { _ = cells.pop() }
 
   cells
