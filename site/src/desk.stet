@@ -2,6 +2,7 @@
 import storage
 import widgets/toasts
 import ./rules/minutes { Minute }
+import ./session/closing { Closing }
 import ./session/commands { Commands }
 import ./session/job { Job, Timekeeping }
 import ./session/moves { Move }
@@ -14,6 +15,7 @@ live saved = storage.slot("job", Shelf(), area: :unsent)
 
 pub live current = @saved.value.job
 pub live revision = @saved.value.revision
+pub live closing = @saved.value.closing
 pub live is_unreadable = @saved.is_unreadable
 pub live is_unsaved = @saved.has_failed
 pub var utc_minute = read_clock()
@@ -44,7 +46,14 @@ pub fn start_live(draft: Draft) {
 
 pub fn start_rehearsal(draft: Draft, from: Minute) { start(draft, :rehearsal(from), from) }
 
-fn start(draft: Draft, timekeeping: Timekeeping, now: Minute) {
+// A tab that slept may not have heard that another has closed a run.
+pub fn newest_closing() -> Closing {
+  @saved.read_again()
+  @closing
+}
+
+fn start(take draft: Draft, timekeeping: Timekeeping, now: Minute) {
+  draft.catch_up(newest_closing())
   session = Session(draft.run() else return, now)
   job = Job(session, timekeeping, draft.traffic, draft.commands)
   @saved.change(it => it.start(job))

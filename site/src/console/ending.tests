@@ -1,6 +1,6 @@
 import csv
-import test_tabs { role, wait }
-import ./steps { finish_batch, go_on, start_live, steady, text }
+import test_tabs { BrowserTab, open_tab, role, wait }
+import ./steps { fill_in, finish_batch, go_on, six_servers, start_live, steady, text }
 
 with test_tabs
 
@@ -90,4 +90,110 @@ test "closing a run names the servers that the next one mustn't count on" {
   tab.click("End the run")
   tab.click("Close this run")
   expect text(tab, "dialog").contains("out of service: a1, b1, c1.")
+  expect text(tab, "dialog").contains("Each will be marked “unknown” in your list of servers")
+  expect text(tab, "dialog").contains("To undo that, delete the word from its row")
+}
+
+const listed: Text = six_servers.replace("a1,A,100", "a1,A,100 # old disk")
+const marked: Text = six_servers.replace("a1,A,100", "a1,A,100,unknown # old disk")
+
+// Leaves the closing question open.
+fn give_up_on_a1(start: Str) -> BrowserTab {
+  tab = fill_in(steady)
+  tab.type("Servers", listed)
+  tab.click(start)
+  go_on(tab, "Begin this batch")
+  tab.click("a1 is stuck")
+  finish_batch(tab)
+  for label in ["More", "End the run here", "End the run"] { tab.click(label) }
+
+  wait(21m)
+  tab.click("Close this run")
+  tab
+}
+
+fn expect_a_run_without_a1(tab: BrowserTab) {
+  tab.click("Start for real")
+  expect text(tab, ".members .name, .in-service dt + dd") == "b1 | c1 | 500"
+}
+
+test "a server that was given up on stays out of the next run" {
+  tab = give_up_on_a1("Start for real")
+  tab.click("Close it")
+  expect tab.value("Servers") == marked
+  tab.reload()
+  expect tab.value("Servers") == marked
+  expect_a_run_without_a1(tab)
+}
+
+test "a rehearsal leaves the list as it was" {
+  tab = give_up_on_a1("Rehearse")
+  expect not text(tab, "dialog").contains("will be marked")
+  tab.click("Close it")
+  tab.reload()
+  expect tab.value("Servers") == listed
+}
+
+test "a closing that's refused leaves the list as it was" {
+  first = give_up_on_a1("Start for real")
+  second = open_tab("/")
+  second.click("Open a1")
+  second.click("It has restarted, and is back in service")
+  first.click("Close it")
+  wait(21m)
+  for label in ["Close this run", "Close it"] { first.click(label) }
+
+  expect first.value("Servers") == listed and second.value("Servers") == listed
+}
+
+test "a mark that's undone stays undone, in every tab" {
+  first = give_up_on_a1("Start for real")
+  second = open_tab("/")
+  first.click("Close it")
+  expect second.value("Servers") == marked
+  second.type("Servers", listed)
+  for label in ["Rehearse", "Back to setup"] { first.click(label) }
+
+  first.reload()
+  expect first.value("Servers") == listed and second.value("Servers") == listed
+  first.click("Start for real")
+  expect text(first, ".in-service dt + dd") == "600"
+}
+
+test "a mark that the browser lost is made again" {
+  tab = give_up_on_a1("Start for real")
+  unmarked = tab.stored(:local, "draft")
+  tab.click("Close it")
+  tab.store(:local, "draft", unmarked, is_heard: false)
+  tab.reload()
+  expect tab.value("Servers") == marked
+}
+
+test "a run that's closed while nothing can be saved still keeps its lost server out" {
+  tab = give_up_on_a1("Start for real")
+  tab.set_storage_full(true)
+  tab.click("Close it")
+  expect tab.value("Servers") == marked
+  tab.set_storage_full(false)
+  wait(20s)
+  tab.reload()
+  expect_a_run_without_a1(tab)
+}
+
+test "a tab that slept through a whole run doesn't count the server that it gave up on" {
+  tab = give_up_on_a1("Start for real")
+  unmarked = tab.stored(:local, "draft")
+  tab.click("Close it")
+  (job, draft) = (tab.stored(:unsent, "job"), tab.stored(:local, "draft"))
+  tab.store(:unsent, "job", none)
+  tab.store(:local, "draft", unmarked)
+  expect tab.value("Servers") == listed
+  tab.store(:unsent, "job", job, is_heard: false)
+  tab.store(:local, "draft", draft, is_heard: false)
+  if each(false, true) {
+    tab.paste("Servers", "\n# checked")
+    expect tab.value("Servers") == "{marked}\n# checked"
+  }
+
+  expect_a_run_without_a1(tab)
 }

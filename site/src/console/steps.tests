@@ -4,13 +4,15 @@ import test_tabs { BrowserTab, css, open_blank_tab, wait }
 pub const steady = "0:00 240"
 pub const noon_peak = "0:00 240\n11:00 240\n11:01 440\n12:00 460\n12:01 240"
 
+pub const six_servers = "a1,A,100\na2,A,100\nb1,B,100\nb2,B,100\nc1,C,100\nc2,C,100"
+
 // There are six servers of 100, and the reserve is a quarter. So steady traffic needs three of
 // them.
 pub fn fill_in(traffic: Str, zone: Str = "UTC") -> BrowserTab {
   tab = open_blank_tab()
   tab.set_time_zone(zone)
   tab.visit("/")
-  tab.type("Servers", "a1,A,100\na2,A,100\nb1,B,100\nb2,B,100\nc1,C,100\nc2,C,100")
+  tab.type("Servers", six_servers)
   tab.type("Expected traffic", traffic)
   tab.type("Reserve", "25")
   tab

@@ -75,6 +75,16 @@ pub fn Run.warm_at(self) -> Minute? {
   (try @servers.filter_map(server => server.back_since()).max()) + 1 + @policy.warm_minutes
 }
 
+// The names of the servers that were given up on.
+pub fn Run.given_up(self) -> List<Text> {
+  claim every name: Text {
+    result.has(name)
+      == any server in @servers { server.stage is :written_off(_) and server.machine.name == name }
+  }
+
+  @servers.filter(server => server.is_given_up()).map(server => server.machine.name)
+}
+
 // Whether there's nothing left for the operator to do.
 pub fn Run.is_settled(self) -> Bool {
   claim result == every server in @servers {

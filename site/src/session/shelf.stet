@@ -2,13 +2,22 @@
 import json { Json }
 import ../rules/minutes { Minute }
 import ../rules/run { Run }
+import ./closing { Closing }
 import ./commands { Commands }
 import ./job { Job, goes_on, has_answered }
 import ./moves { Move }
 
 // The operator may be looking at an old view, in a question that was left open or a tab that slept.
 // So each of her decisions names the `revision` that she saw, and is refused if that has passed.
-pub type Shelf { pub readonly job: Job? = none, pub readonly revision: Int = 0 }
+//
+// `closing` is from the last live run. It's kept here so that one save both closes a run and names
+// the servers that stay out, and no crash or full storage can keep the first without the second.
+pub type Shelf {
+  pub readonly job: Job? = none,
+  pub readonly revision: Int = 0,
+  pub readonly closing: Closing = Closing {},
+}
+  claim every method { hands_over(old self, self) }
   claim every method {
     @revision > old @revision or (@revision == old @revision and has_same_run(old self, self))
   }
@@ -29,6 +38,16 @@ spec fn keeps_job(before: Shelf, after: Shelf) -> Bool {
   job = before.job else return true
   later = after.job else return job.timekeeping is :rehearsal(_) or job.session.run.is_settled()
   goes_on(job, later)
+}
+
+// No live run is dropped without naming the servers that it gave up on, and nothing else names any.
+spec fn hands_over(before: Shelf, after: Shelf) -> Bool {
+  if before.job is some(job) and not job.is_rehearsal() and after.job is none {
+    after.closing.revision == after.revision
+      and after.closing.given_up == job.session.run.given_up()
+  } else {
+    after.closing == before.closing
+  }
 }
 
 spec fn has_same_run(before: Shelf, after: Shelf) -> Bool {
@@ -92,7 +111,11 @@ pub fn Shelf.close(edit self, seen: Int, utc_minute: Int) -> ignorable Bool {
 
   job = @job else return false
   if seen != @revision or not job.can_close(job.now(utc_minute)) { return false }
-  @job = none
   @revision += 1
+  if not job.is_rehearsal() {
+    @closing = Closing { revision: @revision, given_up: job.session.run.given_up() }
+  }
+
+  @job = none
   true
 }

@@ -80,3 +80,22 @@ test "a saved run that has lost a restart, or has a batch at two steps, isn't re
   )
   expect json.try_decode<Shelf>(saved_text([stuck_draining, damaged, restarting])) is none
 }
+
+test "closing names the servers that are still given up on, and only for a live run" {
+  var shelf = Shelf()
+  for timekeeping in [Timekeeping.real(0), :rehearsal(0)] {
+    shelf.start(new_job(timekeeping))
+    lost = if timekeeping is :real(_) { 1 } else { 5 }
+    moves: List<Move> = [
+      :report(0, :unknown),
+      :report(0, :write_off),
+      :report(0, :requeue),
+      :report(lost, :unknown),
+      :wind_up,
+    ]
+    for move in moves { expect shelf.make(move, shelf.revision, 0) }
+
+    expect shelf.close(shelf.revision, 0)
+    expect shelf.closing == Closing { revision: 7, given_up: ["s1"] }
+  }
+}

@@ -6,6 +6,7 @@ import ../input/traffic
 import ../rules/forecast { joins }
 import ../rules/policy { Policy }
 import ../rules/run { Run }
+import ../session/closing { Closing }
 import ../session/commands { Commands }
 
 pub data Draft {
@@ -13,16 +14,31 @@ pub data Draft {
   traffic: Text = example.traffic_text,
   policy: Policy = Policy {},
   commands: Commands = Commands {},
+  marked_for: Int = 0,  // The revision of the last closing that `fleet` was marked for.
 }
 
 pub Draft is Json
 
 // Takes only the parts that were edited, since another tab may have saved the others meanwhile.
 pub fn Draft.apply_edits(edit self, before: Draft, edited: Draft) {
-  if edited.fleet != before.fleet { @fleet = edited.fleet }
+  if edited.fleet != before.fleet {
+    @fleet = edited.fleet
+    @marked_for = edited.marked_for
+  }
+
   if edited.traffic != before.traffic { @traffic = edited.traffic }
   if edited.policy != before.policy { @policy = edited.policy }
   if edited.commands != before.commands { @commands = edited.commands }
+}
+
+// Marks the servers that the last run gave up on. It does so once, so that the operator can undo it.
+pub fn Draft.catch_up(edit self, closing: Closing) {
+  claim identical(self, Draft { ..old self, fleet: @fleet, marked_for: closing.revision })
+  claim if old @marked_for == closing.revision { @fleet == old @fleet }
+
+  if @marked_for == closing.revision { return }
+  @fleet = fleet.mark_unknown(@fleet, closing.given_up)
+  @marked_for = closing.revision
 }
 
 // There's no run while any line is wrong, since that line's server would be forgotten.

@@ -50,3 +50,14 @@ test "one wrong line holds back the whole run" {
   expect Draft { ..draft, fleet: "a,A,100\n{each("b,A", "a,B,100")}" }.run() is none
   expect Draft { ..draft, traffic: "9:00 5\nnoon 7" }.run() is none
 }
+
+test "a setup that an earlier release saved is marked once for each closing" {
+  var draft = json.decode<Draft>(`{"fleet":"a,A,1\nb,A,1","traffic":"0:00 1"}`)
+  draft.catch_up(Closing {})
+  draft.catch_up(Closing { revision: 9, given_up: ["a"] })
+  expect draft.fleet == "a,A,1,unknown\nb,A,1"
+  draft.fleet = "a,A,1\nb,A,1"
+  draft.catch_up(Closing { revision: 9, given_up: ["a"] })
+  draft.catch_up(Closing { revision: 20, given_up: ["b"] })
+  expect draft.fleet == "a,A,1\nb,A,1,unknown"
+}

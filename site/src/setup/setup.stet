@@ -24,12 +24,17 @@ pub view Setup() {
   live parsed_fleet = fleet.read(@draft.fleet)
   live run = @draft.run()
 
-  // This saves each edit, and shows those that other tabs make.
+  // This saves each edit, shows those that other tabs make, and marks what the last run gave up on.
   task keep_in_step {
-    restart on @draft, @saved_draft.value
+    restart on @draft, @saved_draft.value, desk.closing
 
     (before, edited) = (@last_saved, @draft)
     if edited != before { @saved_draft.change(it => it.apply_edits(before, edited)) }
+    closing = desk.newest_closing()
+    if @saved_draft.value.marked_for != closing.revision {
+      @saved_draft.change(it => it.catch_up(closing))
+    }
+
     @last_saved = @saved_draft.value
     if @draft != @last_saved { @draft = @last_saved }
   }
