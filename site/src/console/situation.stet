@@ -28,7 +28,13 @@ pub fn Situation.new(job: Job, now: Minute) -> Situation {
   claim (result.hold is not none) == cover.is_held(job.session.run, now)
 
   run = job.session.run
-  Situation { job, now, offered: offer.next_batch(run, now), hold: cover.hold(run, now), plan: project(run, now) }
+  Situation {
+    job,
+    now,
+    offered: offer.next_batch(run, now),
+    hold: cover.hold(run, now),
+    plan: project(run, now),
+  }
 }
 
 pub fn Situation.run(self) -> read Run { @job.session.run }

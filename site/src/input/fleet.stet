@@ -56,14 +56,16 @@ spec fn stage_named(state: Str) -> Stage {
   }
 }
 
-pub spec fn has_every_row(text: Str, servers: [Server]) -> Bool {
-  pasted = rows.split(text, headings)
-  has_one_up = any row in pasted {
+spec fn has_one_up(pasted: [Row]) -> Bool {
+  any row in pasted {
     row.cells.size > 3 and stage_named(row.cells[3].lower_ascii()) == :waiting
   }
+}
 
+pub spec fn has_every_row(text: Str, servers: [Server]) -> Bool {
+  pasted = rows.split(text, headings)
   servers.size == pasted.size
-    and every i in 0..pasted.size { is_read_from(pasted[i], servers[i], has_one_up) }
+    and every i in 0..pasted.size { is_read_from(pasted[i], servers[i], has_one_up(pasted)) }
 }
 
 pub fn read(text: Str) -> Fleet {
@@ -72,10 +74,7 @@ pub fn read(text: Str) -> Fleet {
   claim if result.problems.is_empty() { has_every_row(text, result.servers) }
 
   pasted = rows.split(text, headings)
-
-  // A monitor that says which servers are up leaves a blank for one that didn't answer.
-  is_blank_unknown =
-    pasted.any(row => row.cells.get(3) is some(state) and serving_states.has(state.lower_ascii()))
+  is_blank_unknown = reports_states(pasted)
   var fleet = Fleet {}, first_lines = Map<Text, Size>(), spellings = Map<Text, Text>()
   for row in pasted {
     invariant has_no_host_twice(fleet.servers)
@@ -110,6 +109,13 @@ pub fn read(text: Str) -> Fleet {
   }
 
   fleet
+}
+
+// A monitor that says which servers are up leaves a blank for one that didn't answer.
+fn reports_states(pasted: [Row]) -> Bool {
+  claim result == has_one_up(pasted)
+
+  pasted.any(row => row.cells.get(3) is some(state) and serving_states.has(state.lower_ascii()))
 }
 
 // Sets these hosts' state to unknown, and leaves the rest of the text as it was. A row that can't

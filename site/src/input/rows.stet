@@ -67,7 +67,11 @@ fn separator_of(line: Str) -> Ascii? {
 }
 
 fn parts_of(line: Str) -> List<Str> {
-  if separator_of(line) is some(separator) { line.split(separator).list() } else { line.words().list() }
+  if separator_of(line) is some(separator) {
+    line.split(separator).list()
+  } else {
+    line.words().list()
+  }
 }
 
 fn cells_of(line: Str) -> List<Text> {

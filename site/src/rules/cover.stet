@@ -21,7 +21,9 @@ spec fn lack_without_batch(run: Run, minute: Minute) -> Int {
 // The other servers cover every minute until a batch that restarts now should be warm.
 pub spec fn covers_restart(run: Run, now: Minute) -> Bool {
   warm = now + run.policy.restart_minutes + run.policy.check_minutes + run.policy.warm_minutes
-  every minute in now..=warm { lack_without_batch(run, minute) <= 0 }
+  every minute: Minute {
+    if now <= minute <= warm { lack_without_batch(run, minute) <= 0 }
+  }
 }
 
 pub spec fn is_held(run: Run, now: Minute) -> Bool {
@@ -90,6 +92,14 @@ pub fn short_peak(run: Run, now: Minute) -> ShortPeak? {
 
   var peak: ShortPeak? = none
   for minute in now..=now + minutes_a_day {
+    invariant every earlier in now..minute {
+      lack_at_best(run, earlier) <= (peak?.worst.amount else 0)
+    }
+
+    invariant if peak is some(found) {
+      every earlier in now..found.worst.minute { lack_at_best(run, earlier) < found.worst.amount }
+    }
+
     amount = run.needed_at(minute) - capacity
     if amount > (peak?.worst.amount else 0) {
       peak = ShortPeak { from: peak?.from else minute, worst: Shortage { minute, amount } }

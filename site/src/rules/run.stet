@@ -78,8 +78,9 @@ pub fn Run.warm_at(self) -> Minute? {
 // The names of the servers that were given up on.
 pub fn Run.given_up(self) -> List<Text> {
   claim every name: Text {
-    result.has(name)
-      == any server in @servers { server.stage is :written_off(_) and server.machine.name == name }
+    result.has(name) == any server in @servers {
+      server.stage is :written_off(_) and server.machine.name == name
+    }
   }
 
   @servers.filter(server => server.is_given_up()).map(server => server.machine.name)

@@ -91,6 +91,8 @@ fn Session.finish_step(edit self, batch_number: Size, step: Step, now: Minute) -
 }
 
 fn Session.call_off(edit self, batch_number: Size, now: Minute) -> Text? {
+  claim if result is not none { moves.is_made(old @run, @run, :call_off(batch_number), now) }
+
   if not @is_at(batch_number, :drain) { return none }
   @run.call_off(now)
   "Batch {@batches.size} was called off."

@@ -31,7 +31,8 @@ pub fn Draft.apply_edits(edit self, before: Draft, edited: Draft) {
   if edited.commands != before.commands { @commands = edited.commands }
 }
 
-// Marks the servers that the last run gave up on. It does so once, so that the operator can undo it.
+// Marks the servers that the last run gave up on. It does so once, so that the operator can undo
+// it.
 pub fn Draft.catch_up(edit self, closing: Closing) {
   claim identical(self, Draft { ..old self, fleet: @fleet, marked_for: closing.revision })
   claim if old @marked_for == closing.revision { @fleet == old @fleet }
