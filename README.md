@@ -24,22 +24,24 @@ To see it work, press **Rehearse** and then **Play it for me**. For your own fle
 | Rule | Proved | Only tested |
 |-|-|-|
 | **A batch is offered only if the rest can carry the load.** | In every minute from the offer until the batch should be warm again, the other servers' credited capacity covers the forecast plus the reserve. The batch keeps to the limits on its size and on each rack. Only the batch that's on offer can begin, judged in a live run by a fresh reading of the clock. Nothing else that you do puts a server in a batch. | That the card and its commands name that batch, that each setting comes from its own field, and that a run starts in your time zone. |
+| **A restart is held unless the rest can still carry the load.** | Nothing that you do brings a server to its restart step unless, at that moment, the others cover the forecast plus the reserve until it should be warm. A drain that's covered is never held, and nor is a later step. The hold's first short minute and its shortage are the right ones. | That the card shows those figures and disables its button, and that the projection and **Play it for me** call the batch off. |
 | **An unknown server counts for nothing.** | So does one that's stuck, in a batch or given up on. A restarted one climbs in a straight line from nothing, starting when you say that it's back. Once its restart has been asked for, only time or a shorter warm-up adds to its credit. Each report is taken just when it makes sense, has the effect that it promises, and changes no other server. Ending a run credits none that was out. | That each button reports the right thing about the right server. |
 | **Every server is restarted exactly once, or is an exception.** | A batch goes through drain, restart and check together, and in that order. No server reaches the restart step twice, and nothing that you do, Adjust included, adds or drops one. A move is refused if it names another step or batch, or if the run has changed since the view that it names. A run is never replaced by a new one. It's only called complete, and a live one can only be closed, once each server is back from its one restart or is an exception. Ending a run between batches always brings that about. The report's word for a server, restarted or exception, is the right one. | That each button, question and form names the view that you saw, that the report has a row for each server, that a run outlasts a reload, and that a live run asks for no restart while it can't be saved. |
+| **A server that you gave up on stays out of the next run.** | A live run is never closed without recording just the servers that it gave up on, and a rehearsal records none. | That they're then marked in your list and nothing else there changes, and that the next run starts from the marked list, even after a failed save or in a tab that slept. |
 | **There's no needless pause.** | With no batch out, there's an offer whenever one waiting server could go without breaking the first rule. An offer that's still current is never refused. | That the batch has no room for one more server. |
-| **The plan is made from what you pasted.** | If a run starts, it has one server for each row, with that row's name, rack, capacity and state, and no host twice. No two racks differ only in case. The forecast has each pasted figure at its time, and runs in straight lines between them, rounded up. | Splitting the text into rows and cells, reading a number or a time, which spellings are one host, that a time given twice is refused, and that good text is accepted. |
+| **The plan is made from what you pasted.** | If a run starts, it has one server for each row, with that row's name, rack, capacity and state, and no host twice. A row with no state is unknown just when another says that it's up. No two racks differ only in case. The forecast has each pasted figure at its time, and runs in straight lines between them, rounded up. | Splitting the text into rows and cells, telling a heading from a row, reading a number or a time, which spellings are one host, that a time given twice is refused, and that good text is accepted. |
 
-It's also proved that the page asks before it calls a batch off or ends a run, and that a run isn't called complete, or closed if it's live, while a server is warming.
+It's also proved that the page asks before it calls a batch off or ends a run, and that a run isn't called complete, or closed if it's live, while a server is warming. The search for a short peak is proved to find one just when there is one, with the right minutes and shortage.
 
-**Where the proofs stop.** They're about calls that return, and reach from a pasted row to the value that's saved, and to the offer that the console is given. Those in app.stet, about asking first and the fresh clock, rely on Stet's experimental model of a page. It's only tested that desk.stet starts a run from the form, and saves each change by way of `Shelf`. So are the question before a run is closed, that a complete run can be closed, the projection, the warnings and all that's drawn. Nothing can check your reports or the device's clock, and one run knows nothing of the last.
+**Where the proofs stop.** They're about calls that return, and reach from a pasted row to the value that's saved, and to the offer that the console is given. Those in app.stet, about asking first and the fresh clock, rely on Stet's experimental model of a page. It's only tested that desk.stet starts a run from the form, and saves each change by way of `Shelf`. So are the question before a run is closed, that a complete run can be closed, the projection, the other warnings and all that's drawn. Nothing can check your reports or the device's clock, and one run knows nothing of the last but the servers that it gave up on.
 
 **Checked at run time.** A saved run is checked as it's read. If it's damaged, so that a batch is at two steps or a restarting server has no restart counted, the page says that it couldn't be read.
 
 ## Further rules and limits
 
-- **A late restart is held.** A batch goes from drain to restart only if the other servers cover traffic and the reserve in every minute from now until its restart, check and warm-up should be over, both ends included. Otherwise the card gives the first short minute and its shortage, and leads with calling off. The hold lifts by itself once there's cover. A batch that's restarting or being checked is never held.
-- **A server that you gave up on stays out.** Closing a live run sets its state to `unknown` in the setup's list, if it's still listed, and changes nothing else there. To undo that, edit its row. A rehearsal never changes the list.
-- **A short peak is announced a day ahead.** The console says so if the servers that aren't stuck, unknown or given up on would fall short within 24 hours, even at their full capacity. That stops no offer.
+- **A late restart is held.** A batch goes from drain to restart only if the other servers cover traffic and the reserve in every minute from now until its restart, check and warm-up should be over, both ends included. Otherwise the card gives the first short minute and its shortage, and leads with calling off. The hold lifts by itself once there's cover. A batch that's restarting or being checked is never held. In a rehearsal, confirming a drain moves the clock to when it's due, and the batch may be held there.
+- **A server that you gave up on stays out.** Closing a live run sets its state to `unknown` in the setup's list, if it still has a row that can be read, and changes nothing else there. To undo that, delete the word, or write `up` if other rows say that they're up. A rehearsal never changes the list.
+- **A short peak is announced a day ahead.** The console says so if the servers that aren't stuck, unknown or given up on would fall short within 24 hours, even at their full capacity. That stops no offer. A second warning looks one batch's duration ahead, at the capacity that's credited if the batch that's out goes on.
 - **A row with a figure is never a heading.** In either box, a first row is passed over if it begins with a word such as `host` or `time`. But it's kept if any of its cells begins with a digit, even after a sign or another mark. So `host,A,-5` is refused, and so is a real heading such as `time,95th percentile`.
 - **A shorter warm-up applies to servers that are already back,** since it corrects your estimate. So it can credit them in full, and bring an offer at once.
 - **The forecast doesn't follow the clocks.** Time is in whole minutes on the device's clock, and a run keeps the offset from UTC that it began with. If the clocks change, the page says so, and you may have to move the forecast's times.
