@@ -39,9 +39,18 @@ It's also proved that the page asks before it calls a batch off or ends a run, a
 
 ## Further rules and limits
 
-- **A late restart is held.** A batch goes from drain to restart only if the other servers cover traffic and the reserve in every minute from now until its restart, check and warm-up should be over, both ends included. Otherwise the card gives the first short minute and its shortage, and leads with calling off. The hold lifts by itself once there's cover. A batch that's restarting or being checked is never held. In a rehearsal, confirming a drain moves the clock to when it's due, and the batch may be held there.
+- **A run goes in rounds.** One begins with the run, and another each time that you resume. A round's servers are those that come to the restart step during it.
+- **Each round begins with a trial.** Until you approve it, an offer has at most the **Trial size** (2 by default), less the round's servers so far. Once the trial is full and back in service, you can approve it from the minute when the last of it is fully warm, plus **Watch for** (10 minutes, and at most 360). A rehearsal can skip that wait.
+- **Then batches grow.** An offer has at most twice as many servers as the round has restarted and back in service, warm or not, or the trial size if that's more. With a trial size of 0 there's no trial, and neither cap.
+- **A server fails** when you report it stuck or unknown after its restart was counted, in any round. It counts once in the current round, whatever you report later.
+- **The run halts** when one of the round's servers fails before its trial is approved, when the failures reach **Halt after** (5, or 0 for no limit), even by Adjust, or when you halt it from the trial's card or from More. Nothing is then offered, and a draining batch is held. One that's restarting or being checked goes on, and so do reports, Adjust and ending the run.
+- **Only Resume lifts a halt.** It needs no batch to be out, and a reason that isn't blank. The new round has no failures, and needs its own trial. The log has each approval, halt and resumption.
+- **If no server is waiting or draining,** neither a trial nor a halt is shown, or delays completing and closing the run.
+- **Adjust can change the watch and the limit, but not the trial size.** A run that was saved before there were such settings goes on with all three at 0, and a setup gets the defaults.
+- **The projection supposes approval at the first minute allowed,** or now if that's past, and so does the setup's plan. That wait isn't called a pause for traffic. **Play it for me** approves at that minute, and stops at a halt.
+- **A late restart is held.** A batch goes from drain to restart only if the other servers cover traffic and the reserve in every minute from now until its restart, check and warm-up should be over, both ends included. Otherwise the card gives the first short minute and its shortage, and leads with calling off. The hold lifts by itself once there's cover, unless the run is halted. A batch that's restarting or being checked is never held. In a rehearsal, confirming a drain moves the clock to when it's due, and the batch may be held there.
 - **A server that you gave up on stays out.** Closing a live run sets its state to `unknown` in the setup's list, if it still has a row that can be read, and changes nothing else there. To undo that, delete the word, or write `up` if other rows say that they're up. A rehearsal never changes the list.
-- **A short peak is announced a day ahead.** The console says so if the servers that aren't stuck, unknown or given up on would fall short within 24 hours, even at their full capacity. That stops no offer. A second warning looks one batch's duration ahead, at the capacity that's credited if the batch that's out goes on.
+- **A short peak is announced a day ahead.** The console says so, below the card, if the servers that aren't stuck, unknown or given up on would fall short within 24 hours, even at their full capacity. That stops no offer. A second warning looks one batch's duration ahead, at the capacity that's credited if the batch that's out goes on.
 - **A row with a figure is never a heading.** In either box, a first row is passed over if it begins with a word such as `host` or `time`. But it's kept if any of its cells begins with a digit, even after a sign or another mark. So `host,A,-5` is refused, and so is a real heading such as `time,95th percentile`.
 - **A shorter warm-up applies to servers that are already back,** since it corrects your estimate. So it can credit them in full, and bring an offer at once.
 - **The forecast doesn't follow the clocks.** Time is in whole minutes on the device's clock, and a run keeps the offset from UTC that it began with. If the clocks change, the page says so, and you may have to move the forecast's times.
