@@ -46,9 +46,9 @@ pub view RunConsole(job: Job) {
   <main>
     <div class="column">
       <Shortfall situation={@situation}/>
-      <ShortPeakAhead situation={@situation}/>
       <ClockChange situation={@situation}/>
       <Guide situation={@situation}/>
+      <ShortPeakAhead situation={@situation}/>
       <Advice situation={@situation}/>
       <Attention situation={@situation} on.pick={@picked = value}/>
     </div>

@@ -1,4 +1,4 @@
-import test_tabs { open_blank_tab, wait }
+import test_tabs { css, open_blank_tab, wait }
 import ./steps { fill_in, finish_batch, go_on, start_live, text }
 
 with test_tabs
@@ -44,6 +44,14 @@ test "a peak that a lost server will leave short is announced at once, and stops
   tab.click("Open a1")
   tab.click("It's serving, and still needs its restart")
   expect text(tab, ".shortfall, .short-peak") == ""
+}
+
+test "the warning for a day ahead comes below a held batch's card" {
+  tab = start_live("0:00 240\n11:00 240\n11:01 440\n12:00 440\n12:01 240")
+  go_on(tab, "Begin this batch")
+  tab.click("a2: waiting, 100% of 100")
+  tab.click("I don't know its state")
+  expect tab.count(css(".shortfall + .guide:has(.held) + .short-peak")) == 1
 }
 
 test "a slower pace can be adopted" {
