@@ -147,12 +147,13 @@ view Instructions(situation: Situation, step: Step) {
     }
   </header>
   <p class="reason">{instruction(step)}</p>
+
+  // A browser would wrap a line at the hyphen in a name, so a long one scrolls instead.
   <div class="script">
     <code_view.Code
       text={situation.job.commands.script(step, @names)}
       title="Batch {situation.job.session.batches.size}"
       line_numbers={false}
-      wrap={true}
     />
   </div>
 }

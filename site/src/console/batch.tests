@@ -1,5 +1,5 @@
 import test_tabs { BrowserTab, css, role, wait }
-import ./steps { go_on, start_live, steady, text }
+import ./steps { fill_in, go_on, start_live, steady, text }
 
 with test_tabs
 
@@ -88,4 +88,20 @@ test "a tab that hasn't heard of a hold can't go on to the restart" {
   tab.click("They're drained")
   expect text(tab, ".headline") == "Call off batch 1"
   expect text(tab, ".toast").contains("nothing was done")
+}
+
+test "the box to copy never breaks a name across lines, and copies every name as it's spelled" {
+  names = List.filled_by(12, i => "bid-d{i + 10}")
+  tab = fill_in("0:00 0")
+  tab.type("Servers", names.map(name => "{name},{name},100").join("\n"))
+  tab.resize(360, 800)
+  tab.click("Start for real")
+  go_on(tab, "Begin this batch")
+  tab.click("Copy code")
+  expect tab.copied() == names.join(" ")
+  height = tab.bounding_box(css(".script code")).height
+  for name in names[1..] { tab.click("{name} is stuck") }
+
+  expect tab.bounding_box(css(".script code")).height == height
+  expect not tab.overflows_horizontally(css("html"))
 }
