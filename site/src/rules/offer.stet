@@ -2,6 +2,7 @@
 import ./minutes { Minute }
 import ./run { Run }
 import ./server { Server }
+import ./trial
 
 // What the servers outside a batch can be counted on for.
 pub spec fn remaining(run: Run, batch: [Size], minute: Minute) -> Int {
@@ -32,6 +33,7 @@ pub spec fn may_offer(run: Run, batch: [Size], now: Minute) -> Bool {
   is_covered(run, batch, now)
     and run.step() is none
     and batch.size <= run.policy.batch_limit
+    and trial.allows(run, batch.size)
     and is_spread_out(run, batch)
     and every i in batch { i < run.servers.size and run.servers[i].stage == :waiting }
 }
@@ -53,8 +55,9 @@ pub fn room(run: Run, now: Minute) -> Int {
 pub fn next_batch(run: Run, now: Minute) -> List<Size> {
   claim result.is_empty() or may_offer(run, result, now)
 
-  // There's no needless pause: with no batch out, any one server that could go gets an offer.
-  claim if result.is_empty() and run.step() is none {
+  // There's no needless pause: with no batch out, any one server that could go gets an offer,
+  // unless the round keeps it back.
+  claim if result.is_empty() and run.step() is none and trial.allows(run, 1) {
     every i in 0..run.servers.size {
       run.servers[i].stage != :waiting or not is_covered(run, [i], now)
     }
@@ -62,6 +65,7 @@ pub fn next_batch(run: Run, now: Minute) -> List<Size> {
 
   var batch = List<Size>()
   if run.step() is not none { return batch }
+  limit = min(run.policy.batch_limit, trial.cap(run) else run.policy.batch_limit)
   var left = room(run, now)
   spec whole_room = left
   proof nothing_taken(run)
@@ -78,7 +82,7 @@ pub fn next_batch(run: Run, now: Minute) -> List<Size> {
     }
 
     machine = run.servers[position].machine
-    if batch.size == run.policy.batch_limit { break }
+    if batch.size == limit { break }
     neighbors = batch.count(other => run.servers[other].machine.rack == machine.rack)
     if machine.capacity <= left and neighbors < run.policy.rack_limit {
       prove every minute: Minute {

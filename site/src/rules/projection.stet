@@ -1,15 +1,17 @@
 // Plays the rest of a run forward, supposing that every step takes its expected time, that every
-// offer is taken at once, and that no stuck or unknown server comes back.
+// offer is taken and a trial approved at once, and that no stuck or unknown server comes back.
 import ./cover
 import ./minutes { Minute, minutes_a_day }
 import ./run { Run }
+import ./trial
 
 const horizon = 7 * minutes_a_day
 
 pub data Batch { start: Minute, end: Minute, size: Size, capacity: Int }
 
-// A pause has a `peak` if traffic causes it. Otherwise it only waits for servers to warm.
-pub data Pause { start: Minute, end: Minute, peak: Minute? }
+// A pause has a `peak` if traffic causes it. Otherwise it only waits for a trial to be watched, or
+// for servers to warm.
+pub data Pause { start: Minute, end: Minute, peak: Minute?, is_for_trial: Bool = false }
 
 pub type Ending = finishes(Minute) | strands(Size) | over_a_week
 
@@ -28,6 +30,7 @@ pub fn project(take run: Run, now: Minute) -> Projection {
   var minute = projection.end_current_batch(edit run, now)
   projection.batch_end = minute
   while minute < now + horizon {
+    minute = projection.see_trial_through(edit run, minute)
     start = next_opening(run, minute) else {
       stranded = run.servers.count(server => server.is_waiting())
       projection.ending = if stranded > 0 {
@@ -68,6 +71,17 @@ fn Projection.see_batch_through(edit self, edit run: Run, now: Minute) -> Minute
   while run.step() is not none { run.finish_step(back) }
 
   back
+}
+
+// Returns the minute from which the trial keeps nothing back.
+fn Projection.see_trial_through(edit self, edit run: Run, now: Minute) -> Minute {
+  end = max(now, trial.awaited_from(run) else return now)
+  if end > now {
+    @pauses.push(Pause { start: now, end, peak: none, is_for_trial: true })
+  }
+
+  run.approve(end)
+  end
 }
 
 fn Projection.record_until(edit self, run: Run, end: Minute) {

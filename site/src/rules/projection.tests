@@ -1,7 +1,8 @@
-import ./fixtures { Uneven, draining_before_spike, ten_servers }
+import ./fixtures { Uneven, do_batch, draining_before_spike, guarded, ten_servers }
 import ./forecast { Rate }
 import ./minutes { MinuteOfDay }
 import ./policy { Length }
+import ./round { Safeguards, Watch }
 
 test "an easy run goes batch after batch, and finishes when the last is warm" {
   var run = ten_servers([(0, 0)])
@@ -37,6 +38,28 @@ test "a batch that's held when its drain is due, or now if that's past, is calle
   expect plan.capacity_at(batch_end) == if back_in_full { 900 } else { 500 }
 }
 
+test "a trial is approved at the first minute allowed, or now if that's past" {
+  var run = guarded(Safeguards {})
+  do_batch(edit run, 0)
+  (now, second) = each((10, 41), (41, 41), (60, 60))
+  plan = project(run, now)
+  expect plan.batches.map(batch => (batch.start, batch.size)) == [(second, 4), (second + 10, 4)]
+  expect plan.pauses.size == if now < 41 { 1 } else { 0 }
+}
+
+test "the wait for a trial isn't a pause for traffic, though the wait after it may be" {
+  run = ten_servers([(34, 400), (35, 790), (60, 790), (61, 400)], safeguards: Safeguards {})
+  expect project(run, 0).pauses[..2] == [
+    Pause { start: 10, end: 41, peak: none, is_for_trial: true },
+    Pause { start: 41, end: 61, peak: 41 },
+  ]
+}
+
+test "a trial that keeps no server back doesn't delay the finish" {
+  plan = project(guarded(Safeguards { trial_size: each(10, 11) }), 0)
+  expect plan.ending == :finishes(31) and plan.pauses.is_empty() and plan.end() == 31
+}
+
 test "servers that can never be spared are counted" {
   expect project(ten_servers([(0, 721)]), 0).ending == :strands(10)
 }
@@ -59,6 +82,19 @@ test "the projection holds from mid-batch, with unequal, stuck and unknown serve
   now: MinuteOfDay,
 ) {
   expect_as_projected(uneven.run(now), now)
+}
+
+type TrialSize = Int where 1 <= it <= 9
+
+test "the projection holds through a trial" (
+  uneven: Uneven,
+  trial_size: TrialSize,
+  watch_minutes: Watch,
+  now: MinuteOfDay,
+) {
+  var run = uneven.run(now, safeguards: Safeguards { trial_size, watch_minutes })
+  if run.round.servers.any(i => run.servers[i].stage is not :in_batch(_) | :returned(_)) { return }
+  expect_as_projected(run, now)
 }
 
 test "the projection holds from a drain that's late, or that has lost its cover" (
@@ -103,6 +139,7 @@ fn expect_as_projected(take run: Run, now: Minute) {
       }
     }
 
+    run.approve(minute)
     batch = run.begin_batch(minute)
     if not batch.is_empty() { begun.push((minute, batch.size)) }
     expect run.capacity_at(minute) == plan.capacities[min(minute, plan.end()) - now]

@@ -4,19 +4,29 @@ import ./forecast { Forecast }
 import ./minutes { Minute }
 import ./offer
 import ./policy { Policy, Step }
+import ./round { Round, Safeguards, unguarded }
 import ./server { Report, Server, is_as_reported, is_step_on, makes_sense, may_become }
+import ./trial
 
 pub type Run {
   pub readonly servers: List<Server>,
   pub forecast: Forecast,
   pub policy: Policy,
   pub readonly step_began: Minute = 0,
+  pub readonly safeguards: Safeguards = unguarded,  // An earlier release's run has none.
+  pub readonly round: Round = Round {},
 }
   // One button confirms a step for the whole batch, so its servers are never at different steps.
   claim not (has_step(@servers, :drain) and has_step(@servers, :restart))
   claim not (has_step(@servers, :drain) and has_step(@servers, :check))
   claim not (has_step(@servers, :restart) and has_step(@servers, :check))
   claim every method { follows(old @servers, @servers) }
+  claim every i in @round.servers { i < @servers.size and @servers[i].restarts == 1 }
+  // A trial that isn't approved has room for every server that's about to join it.
+  claim if @safeguards.trial_size > 0 and not @round.is_approved {
+    @round.servers.size + @servers.count(server => server.stage == :in_batch(:drain))
+      <= @safeguards.trial_size
+  }
 
 pub Run is Json
 
@@ -30,14 +40,22 @@ pub spec fn follows(before: [Server], after: [Server]) -> Bool {
 }
 
 pub spec fn has_same_plan(before: Run, after: Run) -> Bool {
-  after.policy == before.policy and after.forecast == before.forecast
+  after.policy == before.policy
+    and after.forecast == before.forecast
+    and after.safeguards == before.safeguards
 }
 
-pub fn Run.new(servers: List<Server>, forecast: Forecast, policy: Policy) -> Run {
+pub fn Run.new(
+  servers: List<Server>,
+  forecast: Forecast,
+  policy: Policy,
+  safeguards: Safeguards = unguarded,
+) -> Run {
   require every server in servers { not server.is_in_batch() }
   claim result.servers == servers and result.forecast == forecast and result.policy == policy
+  claim result.safeguards == safeguards and result.round == Round {}
 
-  Run { servers, forecast, policy }
+  Run { servers, forecast, policy, safeguards }
 }
 
 // The step that the batch is at. There's none between batches, or once all of its servers are
@@ -84,6 +102,19 @@ pub fn Run.given_up(self) -> List<Text> {
   }
 
   @servers.filter(server => server.is_given_up()).map(server => server.machine.name)
+}
+
+pub fn Run.is_on_trial(self) -> Bool { @safeguards.trial_size > 0 and not @round.is_approved }
+
+pub fn Run.has_more_to_restart(self) -> Bool {
+  claim result == any server in @servers { server.stage is :waiting | :in_batch(:drain) }
+
+  @servers.any(server => server.is_waiting() or server.is_draining())
+}
+
+// The names of the servers at these positions, in the order of the fleet.
+pub fn Run.names_of(self, positions: [Size]) -> Text {
+  positions.sorted().map(position => @servers[position].machine.name).join(", ")
 }
 
 // Whether there's nothing left for the operator to do.
@@ -137,7 +168,10 @@ pub spec fn has_stepped(before: Run, after: Run, now: Minute) -> Bool {
 pub fn Run.finish_step(edit self, now: Minute) {
   claim has_stepped(old self, self, now) and has_same_plan(old self, self) and @step_began == now
 
-  for edit server in @servers { server.finish_step(now) }
+  for position, edit server in @servers {
+    if server.is_draining() { @round.servers.push(position) }
+    server.finish_step(now)
+  }
 
   @step_began = now
 }
@@ -183,4 +217,12 @@ pub fn Run.hear(edit self, position: Size, report: Report, now: Minute) -> ignor
   claim has_same_plan(old self, self) and @step_began == old @step_began
 
   position < @servers.size and @servers[position].hear(report, now)
+}
+
+pub fn Run.approve(edit self, now: Minute) -> ignorable Bool {
+  claim result == trial.may_approve(old self, now)
+
+  if now < (trial.approval_from(self) else return false) { return false }
+  @round.is_approved = true
+  true
 }

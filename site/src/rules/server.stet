@@ -47,6 +47,7 @@ pub fn Server.new(machine: Machine) -> Server {
 
 pub fn Server.is_waiting(self) -> Bool { @stage is :waiting }
 pub fn Server.is_in_batch(self) -> Bool { @stage is :in_batch(_) }
+pub fn Server.is_draining(self) -> Bool { @stage is :in_batch(:drain) }
 pub fn Server.is_troubled(self) -> Bool { @stage is :troubled(_) }
 pub fn Server.is_restarted(self) -> Bool { @stage is :returned(_) }
 pub fn Server.is_given_up(self) -> Bool { @stage is :written_off(_) }

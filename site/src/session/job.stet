@@ -4,6 +4,7 @@ import ../rules/cover
 import ../rules/minutes { Minute }
 import ../rules/offer
 import ../rules/run { follows }
+import ../rules/trial
 import ./commands { Commands }
 import ./moves { Move }
 import ./session { Session }
@@ -64,7 +65,7 @@ pub fn Job.skip_to(edit self, minute: Minute) {
 
 // Plays the operator's part for one minute of a rehearsal. If a restart is due, and `dice` is the
 // place of a server in the batch, that server hangs. A batch that's held when it's due is called
-// off.
+// off, and a trial is approved as soon as it may be.
 pub fn Job.play_minute(edit self, dice: Size) {
   claim old @is_rehearsal() or identical(self, old self)
 
@@ -81,6 +82,7 @@ pub fn Job.play_minute(edit self, dice: Size) {
     @session.make(if is_held { :call_off(number) } else { :finish_step(number, step) }, now)
   }
 
+  if trial.awaited_from(@session.run) is not none { @session.make(:approve, now) }
   @session.make(:begin(offer.next_batch(@session.run, now)), now)
   @skip_to(now + 1)
 }

@@ -1,5 +1,6 @@
-import ../rules/fixtures { draining_before_spike }
+import ../rules/fixtures { draining_before_spike, guarded }
 import ../rules/policy { Length, Step }
+import ../rules/round { Safeguards }
 
 // The batch is held from minute 73 through minute 100.
 fn rehearsal_at(now: Minute, drain_due: Length) -> Job {
@@ -27,4 +28,14 @@ test "a rehearsal's drain is judged when it ends, and can't skip a hold" {
   var job = rehearsal_at(from, due)
   expect job.make(:finish_step(0, :drain), 0) == is_made and job.now(0) == after
   expect job.session.run.step() == if is_made { Step.restart } else { Step.drain }
+}
+
+test "playing approves a trial at the first minute allowed, unless it keeps nothing back" {
+  (trial_size, approvals, starts) = each((2, [41].list(), [0, 41, 51].list()), (10, [], [0]))
+  var job = Job(Session(guarded(Safeguards { trial_size }), 0), :rehearsal(0), "", Commands {})
+  for _ in 0..100 { job.play_minute(dice: 99) }
+
+  approved = job.session.log.filter(entry => entry.text.contains("approved"))
+  expect approved.map(entry => entry.minute) == approvals
+  expect job.session.batches.map(batch => batch.start) == starts
 }

@@ -6,6 +6,7 @@ import ../rules/offer
 import ../rules/policy { Policy, Step }
 import ../rules/run { Run, has_begun, has_called_off, has_heard, has_same_plan, has_stepped }
 import ../rules/server { Report, Server, makes_sense }
+import ../rules/trial
 
 // A move names the batch and the step that the operator was looking at. It's refused if that's out
 // of date, as it may be when the minute has just turned or another tab has gone ahead.
@@ -16,6 +17,7 @@ pub type Move =
   | report(position: Size, report: Report)
   | adjust(policy: Policy, forecast: Forecast)
   | wind_up
+  | approve
 
 pub spec fn is_allowed(run: Run, batches_begun: Int, move: Move, now: Minute) -> Bool {
   match move {
@@ -27,6 +29,7 @@ pub spec fn is_allowed(run: Run, batches_begun: Int, move: Move, now: Minute) ->
       position < run.servers.size and makes_sense(run.servers[position], report)
     :adjust(_, _) => true
     :wind_up => run.step() is none and not run.is_settled()
+    :approve => trial.may_approve(run, now)
   }
 }
 
@@ -40,6 +43,7 @@ pub spec fn is_made(before: Run, after: Run, move: Move, now: Minute) -> Bool {
       after.servers == before.servers and after.policy == policy and after.forecast == forecast
     :wind_up => after.servers.size == before.servers.size
       and every i in 0..before.servers.size { is_wound_up(before.servers[i], after.servers[i]) }
+    :approve => after.servers == before.servers
   }
 }
 

@@ -20,6 +20,7 @@ pub data PastBatch {
 
 pub PastBatch is Json
 
+// An adjustment is any entry that changed no server.
 pub data Entry { minute: Minute, text: Text, is_adjustment: Bool = false }
 pub Entry is Json
 
@@ -62,10 +63,11 @@ pub fn Session.make(edit self, move: Move, now: Minute) -> ignorable Bool {
     :report(position, report) => @hear(position, report, now)
     :adjust(policy, forecast) => @adjust(policy, forecast)
     :wind_up => @wind_up(now)
+    :approve => @approve(now)
   }
 
   text = happened else return false
-  @log.push(Entry { minute: now, text, is_adjustment: move is :adjust(_, _) })
+  @log.push(Entry { minute: now, text, is_adjustment: move is :adjust(_, _) | :approve })
   if @run.step() is none and edit @batches.last() is some(batch) and batch.end is none {
     batch.end = now
   }
@@ -79,8 +81,7 @@ fn Session.begin(edit self, batch: [Size], now: Minute) -> Text? {
   if batch.is_empty() or offer.next_batch(@run, now) != batch { return none }
   positions = @run.begin_batch(now).sorted()
   @batches.push(PastBatch { start: now, positions })
-  names = positions.map(position => @run.servers[position].machine.name)
-  "Batch {@batches.size} began: {names.join(", ")}."
+  "Batch {@batches.size} began: {@run.names_of(positions)}."
 }
 
 fn Session.finish_step(edit self, batch_number: Size, step: Step, now: Minute) -> Text? {
@@ -124,6 +125,11 @@ fn Session.wind_up(edit self, now: Minute) -> Text? {
   }
 
   "The servers that were left were listed as exceptions."
+}
+
+fn Session.approve(edit self, now: Minute) -> Text? {
+  if not @run.approve(now) { return none }
+  "The trial of {@run.names_of(@run.round.servers)} was approved, after its watch with no failure."
 }
 
 table step_news(step: Step) -> Str {
