@@ -32,7 +32,13 @@ pub view AdjustDialog(situation: Situation, on.close) {
   live is_outdated = settings_of(situation.job) != @opened_with
 
   fn apply() {
-    if not desk.make(:adjust(@policy, @forecast else return), desk.revision) { return }
+    if not desk.make(
+      :adjust(@policy, @forecast else return, situation.run().safeguards),
+      desk.revision,
+    ) {
+      return
+    }
+
     desk.set_texts(@traffic_text, @commands)
     on.close()
   }

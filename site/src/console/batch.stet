@@ -60,7 +60,10 @@ pub view Batch(situation: Situation) {
 
   <Steps current={@step}/>
   match @step {
-    some(_) if situation.hold is some(shortage) => <Held situation={situation} shortage={shortage}/>
+    some(_) if situation.hold is some(:short(shortage)) => <Held
+      situation={situation}
+      shortage={shortage}
+    />
     some(step) => <Instructions situation={situation} step={step}/>
     none => <Offer situation={situation}/>
   }

@@ -77,5 +77,9 @@ view Finish(situation: Situation) {
       <dd class="danger">"Over a week"</dd>
       <dd>"there's seldom room"</dd>
     }
+    :halted => {
+      <dd class="danger">"Halted"</dd>
+      <dd>"until you resume"</dd>
+    }
   }
 }

@@ -1,5 +1,5 @@
 // All that the console shows, worked out from the job and the time.
-import ../rules/cover { Shortage }
+import ../rules/cover { Hold }
 import ../rules/minutes { Minute }
 import ../rules/offer
 import ../rules/projection { Pause, Projection, project }
@@ -10,7 +10,7 @@ pub type Situation {
   pub readonly job: Job,
   pub readonly now: Minute,
   pub readonly offered: List<Size>,
-  pub readonly hold: Shortage?,
+  pub readonly hold: Hold?,
   pub readonly plan: Projection,
 }
 

@@ -71,7 +71,10 @@ pub view Advice(situation: Situation) {
           "Steps have been running over. Allowing for that, a batch would be out for "
           "{length_text(slower.out_minutes())}, and not {length_text(run.policy.out_minutes())}."
         </p>
-        <button class="small" on.click={desk.make(:adjust(slower, run.forecast), desk.revision)}>
+        <button
+          class="small"
+          on.click={desk.make(:adjust(slower, run.forecast, run.safeguards), desk.revision)}
+        >
           "Plan at that pace"
         </button>
       </div>

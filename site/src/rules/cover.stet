@@ -27,13 +27,16 @@ pub spec fn covers_restart(run: Run, now: Minute) -> Bool {
 }
 
 pub spec fn is_held(run: Run, now: Minute) -> Bool {
-  run.step() == Step.drain and not covers_restart(run, now)
+  run.step() == Step.drain and (run.round.halt is not none or not covers_restart(run, now))
 }
 
-// The first short minute that keeps a draining batch from its restart, if there is one.
-pub fn hold(run: Run, now: Minute) -> Shortage? {
+pub type Hold = short(Shortage) | halted
+
+// What keeps a draining batch from its restart: the first short minute, or failing that, a halt.
+pub fn hold(run: Run, now: Minute) -> Hold? {
   claim (result is not none) == is_held(run, now)
-  claim if result is some(first) {
+  claim if result is some(:halted) { covers_restart(run, now) }
+  claim if result is some(:short(first)) {
     first.minute >= now
       and first.amount == lack_without_batch(run, first.minute)
       and first.amount > 0
@@ -41,7 +44,9 @@ pub fn hold(run: Run, now: Minute) -> Shortage? {
   }
 
   if run.step() != Step.drain { return none }
-  first_shortage(run, now, now + run.policy.batch_minutes() - run.policy.drain_minutes)
+  warm = now + run.policy.batch_minutes() - run.policy.drain_minutes
+  if first_shortage(run, now, warm) is some(shortage) { return :short(shortage) }
+  if run.is_halted() { :halted } else { none }
 }
 
 // The first short minute within one batch's duration, even if the batch that's out goes ahead. The

@@ -33,6 +33,7 @@ pub spec fn may_offer(run: Run, batch: [Size], now: Minute) -> Bool {
   is_covered(run, batch, now)
     and run.step() is none
     and batch.size <= run.policy.batch_limit
+    and run.round.halt is none
     and trial.allows(run, batch.size)
     and is_spread_out(run, batch)
     and every i in batch { i < run.servers.size and run.servers[i].stage == :waiting }
@@ -56,15 +57,18 @@ pub fn next_batch(run: Run, now: Minute) -> List<Size> {
   claim result.is_empty() or may_offer(run, result, now)
 
   // There's no needless pause: with no batch out, any one server that could go gets an offer,
-  // unless the round keeps it back.
-  claim if result.is_empty() and run.step() is none and trial.allows(run, 1) {
+  // unless a halt or a trial keeps it back.
+  claim if result.is_empty()
+      and run.step() is none
+      and run.round.halt is none
+      and trial.allows(run, 1) {
     every i in 0..run.servers.size {
       run.servers[i].stage != :waiting or not is_covered(run, [i], now)
     }
   }
 
   var batch = List<Size>()
-  if run.step() is not none { return batch }
+  if run.step() is not none or run.is_halted() { return batch }
   limit = min(run.policy.batch_limit, trial.cap(run) else run.policy.batch_limit)
   var left = room(run, now)
   spec whole_room = left

@@ -13,7 +13,7 @@ pub data Batch { start: Minute, end: Minute, size: Size, capacity: Int }
 // for servers to warm.
 pub data Pause { start: Minute, end: Minute, peak: Minute?, is_for_trial: Bool = false }
 
-pub type Ending = finishes(Minute) | strands(Size) | over_a_week
+pub type Ending = finishes(Minute) | strands(Size) | over_a_week | halted
 
 // `capacities` has one figure for each minute from `start`, until the capacity stops changing.
 pub data Projection {
@@ -30,6 +30,11 @@ pub fn project(take run: Run, now: Minute) -> Projection {
   var minute = projection.end_current_batch(edit run, now)
   projection.batch_end = minute
   while minute < now + horizon {
+    if run.shown_halt() is not none {
+      projection.ending = :halted
+      break
+    }
+
     minute = projection.see_trial_through(edit run, minute)
     start = next_opening(run, minute) else {
       stranded = run.servers.count(server => server.is_waiting())

@@ -60,6 +60,17 @@ test "a trial that keeps no server back doesn't delay the finish" {
   expect plan.ending == :finishes(31) and plan.pauses.is_empty() and plan.end() == 31
 }
 
+test "a halt calls off a draining batch when it's due, and lets a later step go on" {
+  var run = guarded(Safeguards {})
+  run.begin_batch(0)
+  is_draining = each(true, false)
+  if not is_draining { run.finish_step(3) }
+  run.halt()
+  plan = project(run, 3)
+  expect plan.ending == :halted and plan.batches.is_empty() and plan.pauses.is_empty()
+  expect plan.batch_end == if is_draining { 3 } else { 10 }
+}
+
 test "servers that can never be spared are counted" {
   expect project(ten_servers([(0, 721)]), 0).ending == :strands(10)
 }
@@ -86,14 +97,13 @@ test "the projection holds from mid-batch, with unequal, stuck and unknown serve
 
 type TrialSize = Int where 1 <= it <= 9
 
-test "the projection holds through a trial" (
+test "the projection holds through a trial or a halt" (
   uneven: Uneven,
   trial_size: TrialSize,
   watch_minutes: Watch,
   now: MinuteOfDay,
 ) {
   var run = uneven.run(now, safeguards: Safeguards { trial_size, watch_minutes })
-  if run.round.servers.any(i => run.servers[i].stage is not :in_batch(_) | :returned(_)) { return }
   expect_as_projected(run, now)
 }
 
@@ -132,7 +142,7 @@ fn expect_as_projected(take run: Run, now: Minute) {
 
   for minute in now..=last {
     if run.step() is some(step) and minute >= run.step_began + run.policy.minutes_for(step) {
-      if step == :drain and not is_restart_covered(run, minute) {
+      if step == :drain and (run.is_halted() or not is_restart_covered(run, minute)) {
         run.call_off(minute)
       } else {
         run.finish_step(minute)
@@ -153,6 +163,7 @@ fn expect_as_projected(take run: Run, now: Minute) {
       expect finish == now or run.capacity_at(finish - 1) < run.capacity_at(finish)
     }
     :strands(count) => expect count == waiting and waiting > 0
+    :halted => expect run.is_halted() and waiting > 0
     :over_a_week => {}
   }
 }

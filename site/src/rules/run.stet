@@ -4,7 +4,7 @@ import ./forecast { Forecast }
 import ./minutes { Minute }
 import ./offer
 import ./policy { Policy, Step }
-import ./round { Round, Safeguards, unguarded }
+import ./round { Halt, Round, Safeguards, unguarded }
 import ./server { Report, Server, is_as_reported, is_step_on, makes_sense, may_become }
 import ./trial
 
@@ -26,6 +26,12 @@ pub type Run {
   claim if @safeguards.trial_size > 0 and not @round.is_approved {
     @round.servers.size + @servers.count(server => server.stage == :in_batch(:drain))
       <= @safeguards.trial_size
+  }
+  claim every i in @round.failures { i < @servers.size }
+  // No run goes on at its limit, or with a trial that has gone wrong.
+  claim if 0 < @safeguards.failure_limit <= @round.failures.size { @round.halt is not none }
+  claim if @safeguards.trial_size > 0 and not @round.is_approved and @round.halt is none {
+    every i in @round.servers { @servers[i].stage is :in_batch(_) | :returned(_) }
   }
 
 pub Run is Json
@@ -106,10 +112,18 @@ pub fn Run.given_up(self) -> List<Text> {
 
 pub fn Run.is_on_trial(self) -> Bool { @safeguards.trial_size > 0 and not @round.is_approved }
 
+pub fn Run.is_halted(self) -> Bool { @round.halt is not none }
+
 pub fn Run.has_more_to_restart(self) -> Bool {
   claim result == any server in @servers { server.stage is :waiting | :in_batch(:drain) }
 
   @servers.any(server => server.is_waiting() or server.is_draining())
+}
+
+// A halt is only shown while it keeps a server back. It stands all the same, in case one is queued
+// again.
+pub fn Run.shown_halt(self) -> Halt? {
+  if @has_more_to_restart() { @round.halt } else { none }
 }
 
 // The names of the servers at these positions, in the order of the fleet.
@@ -216,7 +230,30 @@ pub fn Run.hear(edit self, position: Size, report: Report, now: Minute) -> ignor
   claim if result { has_heard(old self, self, position, report, now) } else { self == old self }
   claim has_same_plan(old self, self) and @step_began == old @step_began
 
-  position < @servers.size and @servers[position].hear(report, now)
+  is_on_trial = @is_on_trial()
+  if position >= @servers.size or not @servers[position].hear(report, now) { return false }
+  if report is :stuck | :unknown and @servers[position].restarts > 0 {
+    if not @round.failures.has(position) { @round.failures.push(position) }
+    if is_on_trial and @round.servers.has(position) { @round.stop(:failed_trial) }
+    @round.apply_limit(@safeguards.failure_limit)
+  }
+
+  true
+}
+
+// The trial size can't be changed.
+pub fn Run.adjust(
+  edit self,
+  policy: Policy,
+  forecast: Forecast,
+  safeguards: Safeguards,
+) -> ignorable Bool {
+  if safeguards.trial_size != @safeguards.trial_size { return false }
+  @policy = policy
+  @forecast = forecast
+  @safeguards = safeguards
+  @round.apply_limit(safeguards.failure_limit)
+  true
 }
 
 pub fn Run.approve(edit self, now: Minute) -> ignorable Bool {
@@ -224,5 +261,13 @@ pub fn Run.approve(edit self, now: Minute) -> ignorable Bool {
 
   if now < (trial.approval_from(self) else return false) { return false }
   @round.is_approved = true
+  true
+}
+
+pub fn Run.halt(edit self) { @round.stop(:by_hand) }
+
+pub fn Run.resume(edit self) -> ignorable Bool {
+  if not @is_halted() or @step() is not none { return false }
+  @round = Round {}
   true
 }

@@ -26,6 +26,7 @@ pub fn cap(run: Run) -> Int? {
 // The trial is full, and each of its servers has been warm for as long as it's to be watched.
 pub spec fn may_approve(run: Run, now: Minute) -> Bool {
   not run.round.is_approved
+    and run.round.halt is none
     and 0 < run.safeguards.trial_size == run.round.servers.size
     and every i in run.round.servers {
       run.servers[i].stage is :returned(checked)
@@ -39,7 +40,8 @@ pub fn approval_from(run: Run) -> Minute? {
     may_approve(run, now) == (result is some(first) and first <= now)
   }
 
-  if not run.is_on_trial() or run.round.servers.size < run.safeguards.trial_size { return none }
+  if not run.is_on_trial() or run.is_halted() { return none }
+  if run.round.servers.size < run.safeguards.trial_size { return none }
   var last: Minute? = none
   for position in run.round.servers {
     :returned(checked) = run.servers[position].stage else return none

@@ -65,11 +65,12 @@ pub fn Job.skip_to(edit self, minute: Minute) {
 
 // Plays the operator's part for one minute of a rehearsal. If a restart is due, and `dice` is the
 // place of a server in the batch, that server hangs. A batch that's held when it's due is called
-// off, and a trial is approved as soon as it may be.
+// off, and a trial is approved as soon as it may be. Nothing is played during a halt.
 pub fn Job.play_minute(edit self, dice: Size) {
   claim old @is_rehearsal() or identical(self, old self)
 
   :rehearsal(now) = @timekeeping else return
+  if @session.run.shown_halt() is not none { return }
   if @session.run.step() is some(step) and now >= @session.run.due_at(step) {
     if step == :restart
         and @session.batches.last() is some(batch)

@@ -1,6 +1,6 @@
 import ../rules/fixtures { draining_before_spike, guarded }
 import ../rules/policy { Length, Step }
-import ../rules/round { Safeguards }
+import ../rules/round { Halt, Safeguards }
 
 // The batch is held from minute 73 through minute 100.
 fn rehearsal_at(now: Minute, drain_due: Length) -> Job {
@@ -38,4 +38,16 @@ test "playing approves a trial at the first minute allowed, unless it keeps noth
   approved = job.session.log.filter(entry => entry.text.contains("approved"))
   expect approved.map(entry => entry.minute) == approvals
   expect job.session.batches.map(batch => batch.start) == starts
+}
+
+test "playing stops at a halt" {
+  var job = Job(Session(guarded(Safeguards {}), 0), :rehearsal(0), "", Commands {})
+  for _ in 0..100 { job.play_minute(dice: 0) }
+
+  expect job.session.run.round.halt == Halt.failed_trial and job.now(0) == 9
+}
+
+test "a rehearsal's clock doesn't move for a drain that a halt holds" {
+  var job = rehearsal_at(0, 3)
+  expect job.make(:halt, 0) and not job.make(:finish_step(0, :drain), 0) and job.now(0) == 0
 }

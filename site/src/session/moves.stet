@@ -1,9 +1,11 @@
 // What the operator can do, when she may, and what it does to the run.
+import unicode
 import ../rules/cover
 import ../rules/forecast { Forecast }
 import ../rules/minutes { Minute }
 import ../rules/offer
 import ../rules/policy { Policy, Step }
+import ../rules/round { Safeguards }
 import ../rules/run { Run, has_begun, has_called_off, has_heard, has_same_plan, has_stepped }
 import ../rules/server { Report, Server, makes_sense }
 import ../rules/trial
@@ -15,9 +17,11 @@ pub type Move =
   | finish_step(batch_number: Size, step: Step)
   | call_off(batch_number: Size)
   | report(position: Size, report: Report)
-  | adjust(policy: Policy, forecast: Forecast)
+  | adjust(policy: Policy, forecast: Forecast, safeguards: Safeguards)
   | wind_up
   | approve
+  | halt
+  | resume(reason: Text)
 
 pub spec fn is_allowed(run: Run, batches_begun: Int, move: Move, now: Minute) -> Bool {
   match move {
@@ -27,23 +31,28 @@ pub spec fn is_allowed(run: Run, batches_begun: Int, move: Move, now: Minute) ->
     :call_off(batch_number) => batch_number == batches_begun and run.step() == Step.drain
     :report(position, report) =>
       position < run.servers.size and makes_sense(run.servers[position], report)
-    :adjust(_, _) => true
+    :adjust(_, _, safeguards) => safeguards.trial_size == run.safeguards.trial_size
     :wind_up => run.step() is none and not run.is_settled()
     :approve => trial.may_approve(run, now)
+    :halt => run.round.halt is none
+    :resume(reason) =>
+      run.round.halt is not none and run.step() is none and not unicode.trim(reason).is_empty()
   }
 }
 
 pub spec fn is_made(before: Run, after: Run, move: Move, now: Minute) -> Bool {
-  (move is :adjust(_, _) or has_same_plan(before, after)) and match move {
+  (move is :adjust(_, _, _) or has_same_plan(before, after)) and match move {
     :begin(batch) => has_begun(before, after, batch)
     :finish_step(_, _) => has_stepped(before, after, now)
     :call_off(_) => has_called_off(before, after)
     :report(position, report) => has_heard(before, after, position, report, now)
-    :adjust(policy, forecast) =>
-      after.servers == before.servers and after.policy == policy and after.forecast == forecast
+    :adjust(policy, forecast, safeguards) => after.servers == before.servers
+      and after.policy == policy
+      and after.forecast == forecast
+      and after.safeguards == safeguards
     :wind_up => after.servers.size == before.servers.size
       and every i in 0..before.servers.size { is_wound_up(before.servers[i], after.servers[i]) }
-    :approve => after.servers == before.servers
+    :approve | :halt | :resume(_) => after.servers == before.servers
   }
 }
 

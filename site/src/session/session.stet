@@ -1,10 +1,12 @@
 // A run together with the record of what has been done in it.
 import json { Json }
+import unicode
 import ../rules/cover
 import ../rules/forecast { Forecast }
 import ../rules/minutes { Minute }
 import ../rules/offer
 import ../rules/policy { Policy, Step }
+import ../rules/round { Safeguards }
 import ../rules/run { Run, follows }
 import ../rules/server { Report }
 import ./moves { Move }
@@ -56,18 +58,26 @@ pub fn Session.make(edit self, move: Move, now: Minute) -> ignorable Bool {
   claim moves.warms_gradually(old @run, @run, now)
 
   @trail.catch_up(@run, now)
+  was_halted = @run.is_halted()
   happened = match move {
     :begin(batch) => @begin(batch, now)
     :finish_step(batch_number, step) => @finish_step(batch_number, step, now)
     :call_off(batch_number) => @call_off(batch_number, now)
     :report(position, report) => @hear(position, report, now)
-    :adjust(policy, forecast) => @adjust(policy, forecast)
+    :adjust(policy, forecast, safeguards) => @adjust(policy, forecast, safeguards)
     :wind_up => @wind_up(now)
     :approve => @approve(now)
+    :halt => @halt()
+    :resume(reason) => @resume(reason)
   }
 
   text = happened else return false
-  @log.push(Entry { minute: now, text, is_adjustment: move is :adjust(_, _) | :approve })
+  is_adjustment = move is :adjust(_, _, _) | :approve | :halt | :resume(_)
+  @log.push(Entry { minute: now, text, is_adjustment })
+  if not was_halted and move is not :halt and @run.is_halted() {
+    @log.push(Entry { minute: now, text: halt_news(@run), is_adjustment: true })
+  }
+
   if @run.step() is none and edit @batches.last() is some(batch) and batch.end is none {
     batch.end = now
   }
@@ -104,9 +114,8 @@ fn Session.hear(edit self, position: Size, report: Report, now: Minute) -> Text?
   "{@run.servers[position].machine.name} {report_news(report)}."
 }
 
-fn Session.adjust(edit self, policy: Policy, forecast: Forecast) -> Text? {
-  @run.policy = policy
-  @run.forecast = forecast
+fn Session.adjust(edit self, policy: Policy, forecast: Forecast, safeguards: Safeguards) -> Text? {
+  if not @run.adjust(policy, forecast, safeguards) { return none }
   "The plan was adjusted. The reserve is {policy.reserve_percent}%, and a batch is expected to last {policy.batch_minutes()} minutes."
 }
 
@@ -130,6 +139,31 @@ fn Session.wind_up(edit self, now: Minute) -> Text? {
 fn Session.approve(edit self, now: Minute) -> Text? {
   if not @run.approve(now) { return none }
   "The trial of {@run.names_of(@run.round.servers)} was approved, after its watch with no failure."
+}
+
+fn Session.halt(edit self) -> Text? {
+  if @run.is_halted() { return none }
+  @run.halt()
+  halt_news(@run)
+}
+
+fn Session.resume(edit self, reason: Str) -> Text? {
+  trimmed = unicode.trim(reason)
+  if trimmed.is_empty() or not @run.resume() { return none }
+  "The run was resumed: {trimmed}"
+}
+
+// Says why a run is halted, and names the round's failures.
+pub fn halt_news(run: Run) -> Text {
+  why: Text = match run.round.halt else panic("the run should be halted") {
+    :by_hand => "The run was halted by hand."
+    :failed_trial => "The run halted when a server of its trial failed."
+    :reached_limit(limit) =>
+      "The run halted at its limit of {limit.with_noun("failure", "failures")}."
+  }
+
+  if run.round.failures.is_empty() { return why }
+  "{why} Failed in this round: {run.names_of(run.round.failures)}."
 }
 
 table step_news(step: Step) -> Str {

@@ -1,4 +1,4 @@
-import ../rules/fixtures { draining_before_spike, ten_servers }
+import ../rules/fixtures { draining_before_spike, guarded, ten_servers }
 
 fn new_session() -> Session { Session(ten_servers([(0, 560)]), 0) }
 
@@ -67,13 +67,40 @@ test "only a change to a server or the warm-up moves a run's end" (
   do_batch(edit session, 0, 1)
   session.make(:wind_up, 60)
   before = copy session.run
-  move = each(Move.adjust(policy, before.forecast), Move.report(position, report))
+  move =
+    each(Move.adjust(policy, before.forecast, before.safeguards), Move.report(position, report))
   session.make(move, 60 + Int(later))
   if session.run.servers != before.servers {
     expect session.ended() >= 60 + Int(later)
   } else {
     expect session.ended() == max(60, 4 + session.run.policy.warm_minutes)
   }
+}
+
+test "the log has each approval, halt and resumption, with its reason" {
+  var session = Session(guarded(Safeguards { failure_limit: 1 }), 0)
+  do_batch(edit session, 0, 1)
+  moves: List<Move> = [:approve, :report(2, :stuck), :resume(" Bad disk "), :halt]
+  for move in moves { expect session.make(move, 34) }
+
+  expect not session.make(each(Move.halt, :resume(""), :resume(" \t\u{a0}\u{3000}")), 34)
+  expect session.log[5..].map(entry => entry.text) == [
+    "The trial of s0, s2 was approved, after its watch with no failure.",
+    "s2 got stuck.",
+    "The run halted at its limit of 1 failure. Failed in this round: s2.",
+    "The run was resumed: Bad disk",
+    "The run was halted by hand.",
+  ]
+}
+
+test "a halt that Adjust brings about doesn't move a finished run's end" {
+  var session = Session(guarded(Safeguards { trial_size: 0 }), 0)
+  do_batch(edit session, 0, 1)
+  for report in [Report.stuck, :write_off] { session.make(:report(0, report), 60) }
+
+  (policy, forecast) = (copy session.run.policy, copy session.run.forecast)
+  session.make(:adjust(policy, forecast, Safeguards { trial_size: 0, failure_limit: 1 }), 90)
+  expect session.run.is_halted() and session.ended() == 60
 }
 
 type Position = Size where it < 10

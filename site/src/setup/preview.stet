@@ -27,5 +27,6 @@ pub fn outlook(plan: Projection) -> Text {
     :strands(count) =>
       "{count.with_noun("server", "servers")} couldn't be spared at any time of day."
     :over_a_week => "it would take over a week."
+    :halted => "the run would be halted until you resume it."
   }
 }
