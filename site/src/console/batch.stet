@@ -4,12 +4,13 @@ import extra/code_view
 import widgets/dialog
 import ../desk
 import ../parts/figures { rate_text }
-import ../rules/cover { Shortage }
+import ../rules/cover { Hold }
 import ../rules/minutes { clock_text, length_text, when_text }
 import ../rules/offer
 import ../rules/policy { Step }
 import ../rules/run { Run }
 import ../session/moves { Move }
+import ../session/session { halt_news }
 import ./situation { Situation }
 
 pub table verb(step: Step) -> Str {
@@ -31,7 +32,7 @@ table confirmation(step: Step) -> Str {
 }
 
 // One button confirms every step, so the wait keeps a double click from confirming two.
-action go_on(move: Move) {
+pub action go_on(move: Move) {
   skip if running
 
   desk.make(move, desk.revision)
@@ -60,10 +61,7 @@ pub view Batch(situation: Situation) {
 
   <Steps current={@step}/>
   match @step {
-    some(_) if situation.hold is some(:short(shortage)) => <Held
-      situation={situation}
-      shortage={shortage}
-    />
+    some(_) if situation.hold is some(hold) => <Held situation={situation} hold={hold}/>
     some(step) => <Instructions situation={situation} step={step}/>
     none => <Offer situation={situation}/>
   }
@@ -123,15 +121,25 @@ view Offer(situation: Situation) {
   </p>
 }
 
-view Held(situation: Situation, shortage: Shortage) {
+view Held(situation: Situation, hold: Hold) {
+  run = situation.run()
+
   <h2 class="headline">"Call off batch {situation.job.session.batches.size}"</h2>
   <p class="alert danger held" role="alert">
-    "Its restart is held. At {when_text(shortage.minute, situation.now)}, the other servers would be "
-    "{rate_text(shortage.amount)} short of traffic and the reserve."
+    "Its restart is held."
+    if run.is_halted() { " {halt_news(run)}" }
+    if hold is :short(shortage) {
+      " At {when_text(shortage.minute, situation.now)}, the other servers would be "
+      "{rate_text(shortage.amount)} short of traffic and the reserve."
+    }
   </p>
   <p class="reason">
     "Don't restart these servers. Put them back in the load balancer, and call the batch off. "
-    "If you leave them draining, the hold lifts by itself once the others can cover the restart."
+    if run.is_halted() {
+      "You can resume the run after that."
+    } else {
+      "If you leave them draining, the hold lifts by itself once the others can cover the restart."
+    }
   </p>
 }
 

@@ -76,6 +76,12 @@ view More(job: Job) {
     <MenuItem on.click={ending.download_report(job)}>"Download the report so far"</MenuItem>
     <MenuItem on.click={ending.download_log(job)}>"Download the log"</MenuItem>
     <MenuItem
+      disabled={@run.is_halted() or not @run.has_more_to_restart()}
+      on.click={desk.make(:halt, desk.revision)}
+    >
+      "Halt the run"
+    </MenuItem>
+    <MenuItem
       disabled={@run.step() is not none or @run.is_settled()}
       on.click={ending.wind_up(job)}
     >
@@ -91,6 +97,7 @@ fn title_of(situation: Situation) -> Text {
     :batch if situation.run().step() is some(step) =>
       "{batch.verb(step)} batch {situation.job.session.batches.size}"
     :batch => "A batch is ready"
+    :halted => "Halted"
     :pause(pause) => "Paused until {clock_text(pause.end)}"
     :stranded | :loose_ends => "Needs attention"
     :warming(warm) => "Warm at {clock_text(warm)}"

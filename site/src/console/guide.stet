@@ -1,32 +1,43 @@
 // Says what to do now.
 import icons { Icon }
+import unicode
 import ../desk
 import ../parts/figures { rate_text }
 import ../rules/minutes { Minute, length_text, when_text }
 import ../rules/policy { Step }
 import ../rules/projection { Pause }
+import ../session/session { halt_news }
 import ./batch { Batch }
 import ./ending { Handover }
 import ./situation { Situation }
 
 pub view Guide(situation: Situation) {
+  run = situation.run()
+  is_halted = run.shown_halt() is not none
   is_at_risk = desk.is_unsaved and not situation.job.is_rehearsal()
 
   // A reload would forget a step that wasn't saved. Only the check may go on, since it puts servers
   // back in service.
   must_save_first =
-    is_at_risk and situation.phase() is :batch and situation.run().step() != Step.check
+    is_at_risk and situation.phase() is :batch and run.step() != Step.check
 
   <section class="panel guide" aria-label="What to do now" tabindex="-1">
     if is_at_risk and not must_save_first {
       <p class="alert danger" role="alert">
         "The run isn't being saved, so a reload could ask for a restart that you've already done. "
+        if is_halted { "It could forget this halt, too. " }
         "Keep this tab open, and free some space for the browser."
+      </p>
+    }
+    if is_halted and run.step() is some(:restart | :check) {
+      <p class="alert danger halt" role="alert">
+        "{halt_news(run)} This batch goes on, and you can resume once it's no longer out."
       </p>
     }
     match situation.phase() {
       :batch if must_save_first => <Unsaved/>
       :batch => <Batch situation={situation}/>
+      :halted => <Halted situation={situation}/>
       :pause(pause) => <Paused situation={situation} pause={pause}/>
       :stranded => <Notice
         icon={icons.octagon_alert}
@@ -54,7 +65,7 @@ pub view Guide(situation: Situation) {
     if situation.phase() is :stranded | :loose_ends {
       <button on.click={ending.wind_up(situation.job)}>"List the rest as exceptions"</button>
     }
-    if situation.run().is_settled() { <Handover situation={situation}/> }
+    if run.is_settled() { <Handover situation={situation}/> }
   </section>
 }
 
@@ -64,6 +75,25 @@ view Unsaved() {
     "Keep this tab open, free some space for the browser, and try again."
   </Notice>
   <button class="primary" on.click={desk.save_again()}>"Try saving again"</button>
+}
+
+view Halted(situation: Situation) {
+  var reason = ""
+
+  <Notice icon={icons.octagon_pause} tone="trouble" title="The run is halted">
+    "{halt_news(situation.run())}"
+  </Notice>
+  <form on.submit={batch.go_on(:resume(@reason))}>
+    <label>
+      "Why it's safe to go on"
+      <input value={edit @reason}/>
+    </label>
+    <button class="primary" disabled={unicode.trim(@reason).is_empty()}>"Resume"</button>
+    <small class="muted">
+      "Your reason goes in the log, and a new round begins with no failures."
+      if situation.run().safeguards.trial_size > 0 { " It needs its own trial." }
+    </small>
+  </form>
 }
 
 view Paused(situation: Situation, pause: Pause) {

@@ -16,6 +16,7 @@ pub type Situation {
 
 pub type Phase =
   | batch  // One is on offer or under way.
+  | halted
   | pause(Pause)
   | stranded    // Servers are waiting, and there's never room for one.
   | loose_ends  // Only stuck and unknown servers are left.
@@ -54,6 +55,7 @@ pub fn Situation.phase(self) -> Phase {
 
   run = @run()
   if run.step() is not none or not @offered.is_empty() { return :batch }
+  if run.shown_halt() is not none { return :halted }
   if @plan.pause_now() is some(pause) { return :pause(pause) }
   if run.servers.any(server => server.is_waiting()) { return :stranded }
   if not run.is_settled() { return :loose_ends }

@@ -1,5 +1,5 @@
 // Steps that the console's tests share. A test's clock starts at 09:00.
-import test_tabs { BrowserTab, css, open_blank_tab, wait }
+import test_tabs { BrowserTab, css, open_blank_tab, role, wait }
 
 pub const steady = "0:00 240"
 pub const noon_peak = "0:00 240\n11:00 240\n11:01 440\n12:00 460\n12:01 240"
@@ -41,3 +41,19 @@ pub fn do_batch(tab: BrowserTab) {
 }
 
 pub fn text(tab: BrowserTab, selector: Str) -> Text { tab.texts(css(selector)).join(" | ") }
+
+pub fn halt_by_hand(tab: BrowserTab) {
+  tab.click("More")
+  tab.click(role(:menuitem, "Halt the run"))
+}
+
+pub fn resume(tab: BrowserTab, reason: Str) {
+  tab.type("Why it's safe to go on", reason)
+  go_on(tab, "Resume")
+}
+
+// The newest entry comes first.
+pub fn log_of(tab: BrowserTab) -> List<Text> {
+  tab.click(role(:tab, "Log"))
+  tab.texts(css("tbody td:not(:empty)")).chunks(2).map(cells => cells.join(" "))
+}
