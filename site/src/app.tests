@@ -120,13 +120,15 @@ test "a fleet of two thousand can be planned" {
   tab.paste("Servers", List.filled_by(2000, i => "s{i},r{i / 40},2k").join("\n"))
   tab.click("Rehearse")
 
-  // That's 167 batches of ten minutes each, and 21 more for the last to warm.
-  expect text(tab, ".finish dd") == "13:11 tomorrow | in 28 h 11 min, 167 more batches"
+  // That's batches of 2 and 4, and 167 more for the rest, of ten minutes each. The trial waits 31
+  // minutes, and the last takes 21 to warm.
+  expect text(tab, ".finish dd") == "14:02 tomorrow | in 29 h 2 min, 169 more batches"
 }
 
 test "clicking at random breaks nothing" {
   set_time_limit(2m)
   tab = fill_in(noon_peak)
+  tab.type("Trial size", each("0", "2"))
   tab.click(each("Rehearse", "Start for real"))
   tab.run_random_steps(80)
 }

@@ -119,6 +119,11 @@ view Offer(situation: Situation) {
     "It takes out {rate_text(@taken)}. The rest cover traffic and the reserve until {@until}, "
     "with {rate_text(@spare)} to spare at the tightest."
   </p>
+  if @run.is_on_trial() {
+    <p class="on-trial muted">
+      "This is for the trial of {@run.safeguards.trial_size.with_noun("server", "servers")}. Any more will wait for your approval."
+    </p>
+  }
 }
 
 view Held(situation: Situation, hold: Hold) {

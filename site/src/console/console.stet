@@ -98,6 +98,8 @@ fn title_of(situation: Situation) -> Text {
       "{batch.verb(step)} batch {situation.job.session.batches.size}"
     :batch => "A batch is ready"
     :halted => "Halted"
+    :trial(first) if first > situation.now => "Watching until {clock_text(first)}"
+    :trial(_) => "The trial awaits approval"
     :pause(pause) => "Paused until {clock_text(pause.end)}"
     :stranded | :loose_ends => "Needs attention"
     :warming(warm) => "Warm at {clock_text(warm)}"

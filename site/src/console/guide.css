@@ -6,3 +6,5 @@
 .countdown strong { display: block; font-size: 2.5rem; line-height: 1.15; letter-spacing: -0.02em }
 
 button { min-height: 2.75rem }
+.verdict button { flex: 1 }
+.trial-names { color: var(--foreground) }

@@ -18,8 +18,7 @@ pub view Guide(situation: Situation) {
 
   // A reload would forget a step that wasn't saved. Only the check may go on, since it puts servers
   // back in service.
-  must_save_first =
-    is_at_risk and situation.phase() is :batch and run.step() != Step.check
+  must_save_first = is_at_risk and situation.phase() is :batch and run.step() != Step.check
 
   <section class="panel guide" aria-label="What to do now" tabindex="-1">
     if is_at_risk and not must_save_first {
@@ -38,6 +37,7 @@ pub view Guide(situation: Situation) {
       :batch if must_save_first => <Unsaved/>
       :batch => <Batch situation={situation}/>
       :halted => <Halted situation={situation}/>
+      :trial(first) => <Trial situation={situation} approval_from={first}/>
       :pause(pause) => <Paused situation={situation} pause={pause}/>
       :stranded => <Notice
         icon={icons.octagon_alert}
@@ -94,6 +94,43 @@ view Halted(situation: Situation) {
       if situation.run().safeguards.trial_size > 0 { " It needs its own trial." }
     </small>
   </form>
+}
+
+view Trial(situation: Situation, approval_from: Minute) {
+  run = situation.run()
+  is_early = situation.now < approval_from
+
+  <Notice
+    icon={icons.flask_conical}
+    tone="warming"
+    title={if is_early { "Watch the trial" } else { "Approve the trial?" }}
+  >
+    "Back in service: " <b class="trial-names">{run.names_of(run.round.servers)}</b>
+    ". Approve if the release is serving well, and halt the run if it isn't."
+  </Notice>
+  if is_early {
+    <p class="countdown">
+      <strong>{length_text(approval_from - situation.now)}</strong>
+      <span class="muted">
+        "until you can approve, at {when_text(approval_from, situation.now)}"
+      </span>
+    </p>
+    <Skip situation={situation} to={approval_from}/>
+  }
+
+  // These can appear under the second half of a double click on the button before them.
+  <div class="row verdict">
+    <button
+      class.primary={not is_early}
+      disabled={is_early}
+      on.click={if event.click_count < 2 { batch.go_on(:approve) }}
+    >
+      "Approve"
+    </button>
+    <button on.click={if event.click_count < 2 { desk.make(:halt, desk.revision) }}>
+      "Halt"
+    </button>
+  </div>
 }
 
 view Paused(situation: Situation, pause: Pause) {

@@ -8,7 +8,8 @@ const servers_per_hang = 70
 
 pub view RehearsalControls(situation: Situation) {
   var is_playing = false
-  live can_play = situation.phase() is :batch | :pause(_) | :warming(_) and situation.run().shown_halt() is none
+  live can_play = situation.phase() is :batch | :trial(_) | :pause(_) | :warming(_)
+    and situation.run().shown_halt() is none
 
   task play {
     run while @is_playing

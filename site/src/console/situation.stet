@@ -4,6 +4,7 @@ import ../rules/minutes { Minute }
 import ../rules/offer
 import ../rules/projection { Pause, Projection, project }
 import ../rules/run { Run }
+import ../rules/trial
 import ../session/job { Job }
 
 pub type Situation {
@@ -17,6 +18,7 @@ pub type Situation {
 pub type Phase =
   | batch  // One is on offer or under way.
   | halted
+  | trial(approval_from: Minute)
   | pause(Pause)
   | stranded    // Servers are waiting, and there's never room for one.
   | loose_ends  // Only stuck and unknown servers are left.
@@ -56,6 +58,7 @@ pub fn Situation.phase(self) -> Phase {
   run = @run()
   if run.step() is not none or not @offered.is_empty() { return :batch }
   if run.shown_halt() is not none { return :halted }
+  if trial.awaited_from(run) is some(first) { return :trial(first) }
   if @plan.pause_now() is some(pause) { return :pause(pause) }
   if run.servers.any(server => server.is_waiting()) { return :stranded }
   if not run.is_settled() { return :loose_ends }

@@ -8,13 +8,26 @@ pub const six_servers = "a1,A,100\na2,A,100\nb1,B,100\nb2,B,100\nc1,C,100\nc2,C,
 
 // There are six servers of 100, and the reserve is a quarter. So steady traffic needs three of
 // them.
-pub fn fill_in(traffic: Str, zone: Str = "UTC") -> BrowserTab {
+pub fn fill_in_with_trial(traffic: Str, zone: Str = "UTC") -> BrowserTab {
   tab = open_blank_tab()
   tab.set_time_zone(zone)
   tab.visit("/")
   tab.type("Servers", six_servers)
   tab.type("Expected traffic", traffic)
   tab.type("Reserve", "25")
+  tab
+}
+
+// Only capacity keeps a batch back.
+pub fn fill_in(traffic: Str, zone: Str = "UTC") -> BrowserTab {
+  tab = fill_in_with_trial(traffic, zone: zone)
+  tab.type("Trial size", "0")
+  tab
+}
+
+pub fn start_with_trial(traffic: Str) -> BrowserTab {
+  tab = fill_in_with_trial(traffic)
+  tab.click("Start for real")
   tab
 }
 
@@ -38,6 +51,17 @@ pub fn finish_batch(tab: BrowserTab) {
 pub fn do_batch(tab: BrowserTab) {
   go_on(tab, "Begin this batch")
   finish_batch(tab)
+}
+
+// Confirms each step when it's due, which takes ten minutes.
+pub fn do_batch_on_time(tab: BrowserTab) {
+  tab.click("Begin this batch")
+  wait(3m)
+  tab.click("They're drained")
+  wait(5m)
+  tab.click("They've restarted")
+  wait(2m)
+  tab.click("They're back in service")
 }
 
 pub fn text(tab: BrowserTab, selector: Str) -> Text { tab.texts(css(selector)).join(" | ") }

@@ -117,6 +117,8 @@ fn schedule_rows(situation: Situation) -> List<ScheduleRow> {
   for pause in situation.plan.pauses {
     detail: Text = if pause.peak is some(peak) {
       "Peak at {when_text(peak, now)}"
+    } else if pause.is_for_trial {
+      "Watching the trial"
     } else {
       "Warming up"
     }

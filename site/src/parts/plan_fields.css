@@ -1,6 +1,7 @@
 .settings { display: flex; flex-wrap: wrap; gap: 0.75rem 2rem }
 .margins { flex: 3 1 24rem }
 .timings { flex: 4 1 33rem }
+.settings .hint { align-self: end; margin: 0 }
 .numbers, .commands { display: grid; gap: 0.75rem }
 .numbers { grid-template-columns: repeat(auto-fit, minmax(7.5rem, 1fr)) }
 .numbers input { min-width: 0; width: 100% }

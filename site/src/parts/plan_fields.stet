@@ -3,6 +3,7 @@ import ../input/example
 import ../input/traffic
 import ../rules/minutes { clock_text }
 import ../rules/policy { Policy }
+import ../rules/round { Safeguards }
 import ../session/commands { Commands }
 import ./figures { rate_text }
 import ./paste_field { PasteField }
@@ -88,6 +89,41 @@ pub view PolicyFields(edit policy: Policy) {
         />
       </Setting>
     </div>
+  </div>
+}
+
+pub view SafeguardFields(edit safeguards: Safeguards) {
+  <div class="settings">
+    <div class="numbers margins">
+      <Setting label="Trial size" unit="servers">
+        <input
+          aria-label="Trial size"
+          required
+          inputmode="numeric"
+          value={edit @safeguards.trial_size}
+        />
+      </Setting>
+      <Setting label="Watch for" unit="min">
+        <input
+          aria-label="Watch for"
+          required
+          inputmode="numeric"
+          value={edit @safeguards.watch_minutes}
+        />
+      </Setting>
+      <Setting label="Halt after" unit="failures">
+        <input
+          aria-label="Halt after"
+          required
+          inputmode="numeric"
+          value={edit @safeguards.failure_limit}
+        />
+      </Setting>
+    </div>
+    <p class="muted hint timings">
+      "A few servers go first, and are watched once they're warm. When you approve them, batches grow. "
+      "A 0 means no trial, no watch or no limit."
+    </p>
   </div>
 }
 

@@ -5,6 +5,7 @@ import ../input/fleet
 import ../input/traffic
 import ../rules/forecast { joins }
 import ../rules/policy { Policy }
+import ../rules/round { Safeguards }
 import ../rules/run { Run }
 import ../session/closing { Closing }
 import ../session/commands { Commands }
@@ -13,6 +14,7 @@ pub data Draft {
   fleet: Text = example.fleet_text,
   traffic: Text = example.traffic_text,
   policy: Policy = Policy {},
+  safeguards: Safeguards = Safeguards {},
   commands: Commands = Commands {},
   marked_for: Int = 0,  // The revision of the last closing that `fleet` was marked for.
 }
@@ -28,6 +30,7 @@ pub fn Draft.apply_edits(edit self, before: Draft, edited: Draft) {
 
   if edited.traffic != before.traffic { @traffic = edited.traffic }
   if edited.policy != before.policy { @policy = edited.policy }
+  if edited.safeguards != before.safeguards { @safeguards = edited.safeguards }
   if edited.commands != before.commands { @commands = edited.commands }
 }
 
@@ -51,9 +54,10 @@ pub fn Draft.run(self) -> Run? {
       and traffic.has_every_row(@traffic, traffic.read(@traffic).points)
       and joins(run.forecast, traffic.read(@traffic).points)
       and run.policy == @policy
+      and run.safeguards == @safeguards
   }
 
   parsed = fleet.read(@fleet)
   if parsed.servers.is_empty() or not parsed.problems.is_empty() { return none }
-  Run(parsed.servers, try traffic.read(@traffic).forecast(), @policy)
+  Run(parsed.servers, try traffic.read(@traffic).forecast(), @policy, safeguards: @safeguards)
 }

@@ -61,3 +61,9 @@ test "a setup that an earlier release saved is marked once for each closing" {
   draft.catch_up(Closing { revision: 20, given_up: ["b"] })
   expect draft.fleet == "a,A,1\nb,A,1,unknown"
 }
+
+test "a setup that an earlier release saved gets the default safeguards" {
+  draft = json.decode<Draft>(`{"fleet":"a,A,1","traffic":"0:00 1","policy":{"reserve_percent":25}}`)
+  expect draft.run()?.safeguards
+    == Safeguards { trial_size: 2, watch_minutes: 10, failure_limit: 5 }
+}

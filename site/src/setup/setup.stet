@@ -8,7 +8,7 @@ import ../input/example
 import ../input/fleet { Fleet }
 import ../parts/figures { rate_text }
 import ../parts/paste_field { PasteField }
-import ../parts/plan_fields { CommandFields, PolicyFields, TrafficField }
+import ../parts/plan_fields { CommandFields, PolicyFields, SafeguardFields, TrafficField }
 import ../input/traffic
 import ../rules/projection { project }
 import ./draft { Draft }
@@ -103,6 +103,7 @@ pub view Setup() {
       <section class="panel across">
         <h2>"Margins and timings"</h2>
         <PolicyFields policy={edit @draft.policy}/>
+        <SafeguardFields safeguards={edit @draft.safeguards}/>
         <CommandFields commands={edit @draft.commands}/>
       </section>
     </form>

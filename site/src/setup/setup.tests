@@ -50,7 +50,7 @@ test "a real run doesn't start on a bad setting, or unasked on the example" {
   tab.type("Warming up", "20")
   tab.click("Start for real")
   tab.click("Start anyway")
-  expect tab.is_visible("Batch 1: 12 servers")
+  expect tab.is_visible("Batch 1: 2 servers")
 }
 
 test "a saved run that can't be read is reported" {
@@ -69,7 +69,8 @@ test "a setting typed in an older tab doesn't erase the servers that were pasted
 }
 
 const edits: List<(Text, Text)> = [
-  ("Servers", "a,A,5"), ("Expected traffic", "0:00 1"), ("Reserve", "7"), ("Drain command", "off"),
+  ("Servers", "a,A,5"), ("Expected traffic", "0:00 1"), ("Reserve", "7"), ("Halt after", "7"),
+  ("Drain command", "off"),
 ]
 
 test "an edit keeps what another tab saved in the rest of the form, heard of or not" {
@@ -139,4 +140,17 @@ test "the form says how many rows are unknown for want of a state, and why" {
   expect tab.texts(css("p.warning")).join(" ").starts_with("{warnings}1 is marked skip")
   tab.click("Start for real")
   expect tab.texts(css(".in-service dt + dd")) == [in_service]
+}
+
+test "the plan follows the trial's settings, which have their bounds" {
+  tab = open_tab("/")
+  tab.type("Try it from", "02:00")
+  expect tab.texts(css(".outlook"))
+    == ["From 02:00, it would take 19 batches, and finish at 06:02."]
+  tab.type("Watch for", "0")
+  expect tab.has_text(css(".outlook"), "finish at 05:52.")
+  (label, wrong) = each(("Watch for", "361"), ("Trial size", "-1"), ("Halt after", "-1"))
+  tab.type(label, wrong)
+  tab.click("Rehearse")
+  expect tab.is_visible("Start for real")
 }
