@@ -2,21 +2,24 @@
 import widgets/dialog
 import ../desk
 import ../input/traffic
-import ../parts/plan_fields { CommandFields, PolicyFields, TrafficField }
+import ../parts/plan_fields { CommandFields, PolicyFields, SafeguardFields, TrafficField }
 import ../rules/forecast { Forecast }
 import ../rules/policy { Policy }
 import ../rules/projection { project }
+import ../rules/round { Safeguards }
 import ../session/commands { Commands }
 import ../session/job { Job }
+import ../session/moves { Move }
 import ../setup/preview { outlook }
 import ./situation { Situation }
 
-data Settings { traffic_text: Text, policy: Policy, commands: Commands }
+data Settings { traffic_text: Text, policy: Policy, safeguards: Safeguards, commands: Commands }
 
 fn settings_of(job: Job) -> Settings {
   Settings {
     traffic_text: job.traffic_text,
     policy: job.session.run.policy,
+    safeguards: job.session.run.safeguards,
     commands: job.commands,
   }
 }
@@ -24,6 +27,7 @@ fn settings_of(job: Job) -> Settings {
 pub view AdjustDialog(situation: Situation, on.close) {
   var traffic_text = situation.job.traffic_text
   var policy = situation.run().policy
+  var safeguards = situation.run().safeguards
   var commands = situation.job.commands
   var opened_with = settings_of(situation.job)
   live forecast = traffic.read(@traffic_text).forecast()
@@ -32,13 +36,8 @@ pub view AdjustDialog(situation: Situation, on.close) {
   live is_outdated = settings_of(situation.job) != @opened_with
 
   fn apply() {
-    if not desk.make(
-      :adjust(@policy, @forecast else return, situation.run().safeguards),
-      desk.revision,
-    ) {
-      return
-    }
-
+    move = Move.adjust(@policy, @forecast else return, @safeguards)
+    if not desk.make(move, desk.revision) { return }
     desk.set_texts(@traffic_text, @commands)
     on.close()
   }
@@ -47,6 +46,7 @@ pub view AdjustDialog(situation: Situation, on.close) {
     <form on.submit={apply()}>
       <h2>"Margins and timings"</h2>
       <PolicyFields policy={edit @policy}/>
+      <SafeguardFields safeguards={edit @safeguards} has_started={true}/>
       <TrafficField text={edit @traffic_text}/>
       <CommandFields commands={edit @commands}/>
       if @is_outdated {
@@ -55,7 +55,7 @@ pub view AdjustDialog(situation: Situation, on.close) {
         </p>
       } else if @forecast is some(forecast) {
         <p class="alert outlook">
-          "With these figures, {outlook_with(situation, @policy, forecast)}"
+          "With these figures, {outlook_with(situation, @policy, forecast, @safeguards)}"
         </p>
       }
       <footer>
@@ -66,9 +66,13 @@ pub view AdjustDialog(situation: Situation, on.close) {
   </dialog.AlertDialog>
 }
 
-fn outlook_with(situation: Situation, policy: Policy, forecast: Forecast) -> Text {
+fn outlook_with(
+  situation: Situation,
+  policy: Policy,
+  forecast: Forecast,
+  safeguards: Safeguards,
+) -> Text {
   var run = copy situation.run()
-  run.policy = policy
-  run.forecast = forecast
+  run.adjust(policy, forecast, safeguards)
   outlook(project(run, situation.now))
 }

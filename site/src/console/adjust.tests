@@ -1,5 +1,5 @@
 import test_tabs { open_tab }
-import ./steps { start_live, steady, text }
+import ./steps { do_batch, start_live, start_with_trial, steady, text }
 
 with test_tabs
 
@@ -51,4 +51,41 @@ test "a form that was left open still applies after another tab's step" {
   open_tab("/").click("Begin this batch")
   first.click("Apply")
   expect text(first, ".headline, .needed-now dt + dd") == "Drain 3 servers | 264"
+}
+
+test "the watch and the limit can be changed, but not the trial size" {
+  tab = start_with_trial(steady)
+  do_batch(tab)
+  tab.click("Adjust")
+  expect tab.value("Trial size") == "2" and tab.is_disabled("Trial size")
+  tab.type("Watch for", "60")
+  tab.type("Halt after", "0")
+  expect text(tab, ".outlook").ends_with("finish at 11:10.")
+  tab.click("Apply")
+  expect text(tab, ".countdown span, .failures dd")
+    == "until you can approve, at 10:21 | 0 | no limit"
+}
+
+test "a limit that the failures have reached halts the run, and the form says so first" {
+  tab = start_live(steady)
+  do_batch(tab)
+  tab.click("a1: warming, 0% of 100")
+  tab.click("It's stuck or unhealthy")
+  expect text(tab, ".failures dd") == "1 | halts at 5"
+  tab.click("Adjust")
+  tab.type("Halt after", "1")
+  expect text(tab, ".outlook") == "With these figures, the run would be halted until you resume it."
+  tab.click("Apply")
+  expect text(tab, ".reason")
+    == "The run halted at its limit of 1 failure. Failed in this round: a1."
+}
+
+test "a form that was left open can't bring back a limit that another tab has changed" {
+  first = start_live(steady)
+  first.click("Adjust")
+  second = open_tab("/")
+  second.click("Adjust")
+  second.type("Halt after", "1")
+  second.click("Apply")
+  expect first.is_disabled("Apply")
 }

@@ -1,4 +1,4 @@
-.gauges { display: grid; grid-template-columns: repeat(4, 1fr); gap: 0.75rem 1rem; margin: 0 }
+.gauges { display: grid; grid-template-columns: repeat(3, 1fr) 0.6fr 1fr; gap: 0.75rem 1rem; margin: 0 }
 dt, dd { margin: 0; font-size: 0.8125rem; font-weight: 400; color: var(--muted-foreground) }
 dt + dd { font-size: clamp(1.25rem, 2.4vw, 1.75rem); font-weight: 700; line-height: 1.2; letter-spacing: -0.02em; color: var(--foreground) }
 dd.danger { color: var(--trouble) }
@@ -8,4 +8,5 @@ dd.danger { color: var(--trouble) }
 
 @media (max-width: 40rem) {
   .gauges { grid-template-columns: repeat(2, 1fr) }
+  .finish { grid-column: 1 / -1 }
 }

@@ -34,6 +34,15 @@ pub view Gauges(situation: Situation) {
         <dd>{rate_text(@run.needed_at(@now))}</dd>
         <dd>"{rate_text(@run.forecast.at(@now))} traffic + {@run.policy.reserve_percent}%"</dd>
       </div>
+      <div class="failures">
+        <dt>"Failures"</dt>
+        <dd class.danger={not @run.round.failures.is_empty()}>{@run.round.failures.size}</dd>
+        if @run.safeguards.failure_limit > 0 {
+          <dd>"halts at {@run.safeguards.failure_limit}"</dd>
+        } else {
+          <dd>"no limit"</dd>
+        }
+      </div>
       <div class="finish"><Finish situation={situation}/></div>
     </dl>
     <div class="progress" aria-hidden="true">

@@ -92,12 +92,13 @@ pub view PolicyFields(edit policy: Policy) {
   </div>
 }
 
-pub view SafeguardFields(edit safeguards: Safeguards) {
+pub view SafeguardFields(edit safeguards: Safeguards, has_started: Bool = false) {
   <div class="settings">
     <div class="numbers margins">
       <Setting label="Trial size" unit="servers">
         <input
           aria-label="Trial size"
+          disabled={has_started}
           required
           inputmode="numeric"
           value={edit @safeguards.trial_size}
