@@ -1,5 +1,9 @@
-import test_tabs { open_tab, role, wait }
-import ./steps { do_batch, go_on, halt_by_hand, log_of, resume, start_live, steady, text }
+import json
+import test_tabs { BrowserTab, css, open_tab, role, wait }
+import ./steps {
+  do_batch, do_batch_on_time, fill_in, go_on, halt_by_hand, log_of, resume, six_servers, start_live,
+  start_with_trial, steady, text,
+}
 
 with test_tabs
 
@@ -70,4 +74,134 @@ test "there's nothing to halt once no server is waiting or draining" {
   do_batch(tab)
   tab.click("More")
   expect tab.is_disabled(role(:menuitem, "Halt the run"))
+}
+
+fn report(tab: BrowserTab, name: Str, news: Str) {
+  tab.click(css("button.tile[aria-label^='{name}:']"))
+  tab.click(news)
+}
+
+const is_back = "It has restarted, and is back in service"
+
+test "a failure in the trial halts the run, and the round after it has its own trial" {
+  set_time_limit(2m)
+  tab = start_with_trial(steady)
+  do_batch_on_time(tab)
+  wait(10m)
+  report(tab, "a1", "I don't know its state")
+  news = "The run halted when a server of its trial failed. Failed in this round: a1."
+  expect text(tab, ".clock, .reason, .failures dd") == "09:20 | {news} | 1 | halts at 5"
+  wait(5m)
+  report(tab, "a1", is_back)
+  wait(35m)
+  tab.reload()
+  expect text(tab, ".clock, .reason, .finish dt + dd") == "10:00 | {news} | Halted"
+  tab.type("Why it's safe to go on", "   ")
+  tab.press("enter")
+  expect tab.is_disabled("Resume")
+  resume(tab, "Rolled back")
+  expect log_of(tab)[..3]
+    == ["10:00 The run was resumed: Rolled back", "09:25 a1 came back restarted.", "09:20 {news}"]
+  expect text(tab, ".members .name, .failures dt + dd, .finish dt + dd") == "a2 | c1 | 0 | 11:12"
+  do_batch_on_time(tab)
+  expect text(tab, ".clock, .trial-names, .countdown span")
+    == "10:10 | a2, c1 | until you can approve, at 10:41"
+}
+
+test "the limit counts each server once, and its halt holds a drain in every tab" {
+  set_time_limit(2m)
+  tab = fill_in("0:00 0")
+  tab.type("Largest batch", "3")
+  tab.type("Halt after", "2")
+  tab.click("Start for real")
+  do_batch(tab)
+  go_on(tab, "Begin this batch")
+  for _ in 0..2 {
+    report(tab, "a1", "It's stuck or unhealthy")
+    report(tab, "a1", is_back)
+  }
+
+  expect text(tab, ".headline, .failures dd") == "Drain 3 servers | 1 | halts at 2"
+  free = tab.stored(:unsent, "job")
+  report(tab, "b1", "I don't know its state")
+  held =
+    "Its restart is held. The run halted at its limit of 2 failures. Failed in this round: a1, b1."
+  expect text(tab, ".held") == held and tab.is_disabled("They're drained")
+  halted = tab.stored(:unsent, "job")
+  tab.store(:unsent, "job", free)
+  tab.store(:unsent, "job", halted, is_heard: false)
+  go_on(tab, "They're drained")
+  expect text(tab, ".held") == held and text(tab, ".toast").contains("nothing was done")
+  tab.click("Adjust")
+  tab.type("Halt after", "9")
+  tab.click("Apply")
+  expect text(tab, ".held, .failures dd") == "{held} | 2 | halts at 9"
+  tab.click("Call off")
+  tab.click("They're serving again")
+  resume(tab, "Two bad disks")
+  expect text(tab, ".headline, .members .name") == "Batch 3: 3 servers | a2 | b2 | c2"
+}
+
+test "a batch that's restarting goes on through a halt, and the run can be ended and closed" {
+  set_time_limit(2m)
+  tab = start_with_trial(steady)
+  tab.click("Begin this batch")
+  wait(3m)
+  tab.click("They're drained")
+  halt_by_hand(tab)
+  expect text(tab, ".halt").starts_with("The run was halted by hand. This batch goes on")
+  expect not tab.is_visible("Resume")
+  wait(5m)
+  tab.click("They've restarted")
+  wait(2m)
+  tab.click("They're back in service")
+  expect text(tab, ".headline, .members") == "The run is halted" and tab.is_visible("Resume")
+  for label in ["More", "End the run here", "End the run"] { tab.click(label) }
+
+  expect text(tab, ".account dd, .finish dt + dd") == "2 | 4 | 09:31"
+  wait(21m)
+  expect text(tab, ".clock, .headline") == "09:31 | The run is complete"
+  for label in ["Close this run", "Close it"] { tab.click(label) }
+
+  expect tab.is_visible("Start for real")
+}
+
+// This is laid out as the release before the safeguards saved it, with a1, b1 and c1 draining.
+fn earlier_run(now: Int) -> Text {
+  servers = ["a1", "a2", "b1", "b2", "c1", "c2"].map(name => {
+    machine = json.fill(`{"name":?,"rack":?,"capacity":100}`, name, name.first_bytes(1))
+    stage = if name.ends_with("1") { `{"in_batch":"drain"}` } else { `"waiting"` }
+    `{"machine":` + machine + `,"stage":` + stage + `,"restarts":0}`
+  })
+
+  text = `{"job":{"session":{"run":{"servers":[`
+    + servers.join(",")
+    + `],"forecast":{"by_minute":[`
+    + "240,".repeat(1439)
+    + `240]},"policy":{"reserve_percent":25,"batch_limit":12,"rack_limit":2,"drain_minutes":3,`
+    + `"restart_minutes":5,"check_minutes":2,"warm_minutes":20},"step_began":NOW},"started":NOW,`
+    + `"trail":{"samples":[],"until":NOW},`
+    + `"batches":[{"start":NOW,"positions":[0,2,4],"step_minutes":[]}],"log":[]},`
+    + `"timekeeping":{"real":0},"traffic_text":"0:00 240",`
+    + `"commands":{"drain":"","restart":"","check":""},"notes":{}},"revision":2}`
+  text.replace("NOW", "{now}")
+}
+
+test "a run that was saved before the safeguards goes on without them, and the setup has them" {
+  set_time_limit(2m)
+  tab = open_tab("/")
+  tab.store(:local, "draft", json.fill(`{"fleet":?,"policy":{"reserve_percent":25}}`, six_servers))
+  tab.store(:unsent, "job", earlier_run(Clock.now().ms() / 60_000))
+  tab.reload()
+  go_on(tab, "They're drained")
+  expect text(tab, ".headline, .members .name") == "Restart 3 servers | a1 | b1 | c1"
+  for name in ["a1", "b1", "c1"] { go_on(tab, "{name} is stuck") }
+
+  expect text(tab, ".headline, .failures dd") == "No server can be spared | 3 | no limit"
+  for label in ["List the rest as exceptions", "End the run", "Close this run", "Close it"] {
+    tab.click(label)
+  }
+
+  labels = ["Reserve", "Trial size", "Watch for", "Halt after"]
+  expect labels.map(label => tab.value(label)) == ["25", "2", "10", "5"]
 }
