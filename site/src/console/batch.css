@@ -7,7 +7,10 @@ li { margin: 0 }
 .steps [aria-current=step] { --bar: var(--working); color: var(--foreground); font-weight: 600 }
 
 header { align-items: center }
-.script { --code-max-height: 7rem }
+.script { border: 1px solid var(--border); border-radius: 0.5rem; overflow: hidden }
+.script > :global(:first-child) { margin: 0; border: 0; border-radius: 0 }
+.script > :global(:first-child pre) { display: none }
+.command { max-height: 7rem; margin: 0; padding: 0.5rem 0.75rem; border: 0; background: none; overflow: auto; font-family: var(--mono); font-size: 0.8125rem; line-height: 1.55; white-space: pre-wrap; outline-offset: -2px }
 
 .members { grid-template-columns: repeat(auto-fill, minmax(9.75rem, 1fr)); outline: none }
 .members li {

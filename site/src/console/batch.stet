@@ -4,6 +4,7 @@ import extra/code_view
 import widgets/dialog
 import ../desk
 import ../parts/figures { rate_text }
+import ../parts/whole_words { WholeWords }
 import ../rules/cover { Hold }
 import ../rules/minutes { clock_text, length_text, when_text }
 import ../rules/offer
@@ -131,12 +132,14 @@ view Held(situation: Situation, hold: Hold) {
 
   <h2 class="headline">"Call off batch {situation.job.session.batches.size}"</h2>
   <p class="alert danger held" role="alert">
-    "Its restart is held."
-    if run.is_halted() { " {halt_news(run)}" }
-    if hold is :short(shortage) {
-      " At {when_text(shortage.minute, situation.now)}, the other servers would be "
-      "{rate_text(shortage.amount)} short of traffic and the reserve."
-    }
+    <span>
+      "Its restart is held."
+      if run.is_halted() { " " <WholeWords text={halt_news(run)}/> }
+      if hold is :short(shortage) {
+        " At {when_text(shortage.minute, situation.now)}, the other servers would be "
+        "{rate_text(shortage.amount)} short of traffic and the reserve."
+      }
+    </span>
   </p>
   <p class="reason">
     "Don't restart these servers. Put them back in the load balancer, and call the batch off. "
@@ -152,6 +155,7 @@ view Instructions(situation: Situation, step: Step) {
   live run = situation.run()
   live names =
     @run.servers.filter(server => server.is_in_batch()).map(server => server.machine.name)
+  live script = situation.job.commands.script(step, @names)
   live due = @run.due_at(step)
 
   <header class="row">
@@ -164,13 +168,10 @@ view Instructions(situation: Situation, step: Step) {
   </header>
   <p class="reason">{instruction(step)}</p>
 
-  // A browser would wrap a line at the hyphen in a name, so a long one scrolls instead.
+  // The code view's own lines would break a name or cut it off, so only its bar is shown.
   <div class="script">
-    <code_view.Code
-      text={situation.job.commands.script(step, @names)}
-      title="Batch {situation.job.session.batches.size}"
-      line_numbers={false}
-    />
+    <code_view.Code text={@script} title="Batch {situation.job.session.batches.size}"/>
+    <pre class="command" tabindex="0"><WholeWords text={@script}/></pre>
   </div>
 }
 

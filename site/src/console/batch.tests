@@ -99,9 +99,10 @@ test "the box to copy never breaks a name across lines, and copies every name as
   go_on(tab, "Begin this batch")
   tab.click("Copy code")
   expect tab.copied() == names.join(" ")
-  height = tab.bounding_box(css(".script code")).height
-  for name in names[1..] { tab.click("{name} is stuck") }
-
-  expect tab.bounding_box(css(".script code")).height == height
-  expect not tab.overflows_horizontally(css("html"))
+  box = tab.bounding_box(css(".command"))
+  words = tab.bounding_boxes(css(".command .word"))
+  expect text(tab, ".command") == names.join(" ") and words.size == 12 and words[11].y > words[0].y
+  for word in words {
+    expect (word.width - words[0].width).abs() < 1.0 and word.x + word.width <= box.x + box.width
+  }
 }

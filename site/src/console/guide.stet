@@ -3,6 +3,7 @@ import icons { Icon }
 import unicode
 import ../desk
 import ../parts/figures { rate_text }
+import ../parts/whole_words { WholeWords }
 import ../rules/minutes { Minute, length_text, when_text }
 import ../rules/policy { Step }
 import ../rules/projection { Pause }
@@ -30,7 +31,10 @@ pub view Guide(situation: Situation) {
     }
     if is_halted and run.step() is some(:restart | :check) {
       <p class="alert danger halt" role="alert">
-        "{halt_news(run)} This batch goes on, and you can resume once it's no longer out."
+        <span>
+          <WholeWords text={halt_news(run)}/>
+          " This batch goes on, and you can resume once it's no longer out."
+        </span>
       </p>
     }
     match situation.phase() {
@@ -81,7 +85,7 @@ view Halted(situation: Situation) {
   var reason = ""
 
   <Notice icon={icons.octagon_pause} tone="trouble" title="The run is halted">
-    "{halt_news(situation.run())}"
+    <WholeWords text={halt_news(situation.run())}/>
   </Notice>
   <form on.submit={batch.go_on(:resume(@reason))}>
     <label>
@@ -105,7 +109,8 @@ view Trial(situation: Situation, approval_from: Minute) {
     tone="warming"
     title={if is_early { "Watch the trial" } else { "Approve the trial?" }}
   >
-    "Back in service: " <b class="trial-names">{run.names_of(run.round.servers)}</b>
+    "Back in service: "
+    <b class="trial-names"><WholeWords text={run.names_of(run.round.servers)}/></b>
     ". Approve if the release is serving well, and halt the run if it isn't."
   </Notice>
   if is_early {

@@ -1,0 +1,1 @@
+.word { display: inline-block; overflow-wrap: anywhere }
