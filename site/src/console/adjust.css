@@ -1,2 +1,5 @@
 .adjust { width: min(44rem, 100vw - 1rem); max-width: none }
 form { max-width: none }
+
+/* This keeps Apply in view on a laptop's screen. */
+form :global(.paste) { --code-min-height: 7rem; --code-max-height: 7rem }

@@ -6,6 +6,10 @@ dd.danger { color: var(--trouble) }
 .progress { display: flex; height: 0.5rem; border-radius: 0.25rem; overflow: hidden }
 .progress div { background: var(--state); transition: flex-grow 0.3s }
 
+@media (max-width: 72rem) {
+  .gauges { grid-template-columns: repeat(3, 1fr) }
+}
+
 @media (max-width: 40rem) {
   .gauges { grid-template-columns: repeat(2, 1fr) }
   .finish { grid-column: 1 / -1 }

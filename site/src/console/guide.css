@@ -8,3 +8,4 @@
 button { min-height: 2.75rem }
 .verdict button { flex: 1 }
 .trial-names { color: var(--foreground) }
+form button { width: 100% }
