@@ -46,6 +46,9 @@ pub fn Situation.phase(self) -> Phase {
   claim (result is :batch) == (@job.session.run.step() is not none or not @offered.is_empty())
   claim if result is :warming(_) | :finished { @job.session.run.is_settled() }
 
+  // A trial or a halt is only shown while there's a server for it to keep back.
+  claim if result is :halted | :trial(_) { @job.session.run.has_more_to_restart() }
+
   // A new run would count every server in full, so this one isn't complete while any is cold.
   claim if result is :finished {
     every server in @job.session.run.servers {

@@ -159,18 +159,21 @@ pub spec fn has_begun(before: Run, after: Run, batch: [Size]) -> Bool {
 pub fn Run.begin_batch(edit self, now: Minute) -> ignorable List<Size> {
   claim result == offer.next_batch(old self, now)
   claim has_begun(old self, self, result) and has_same_plan(old self, self)
+  claim @round == old @round
   claim @step_began == if result.is_empty() { old @step_began } else { now }
 
   // The harm to rule out is that following the page leaves too little in service.
   claim result.is_empty() or offer.is_covered(self, [], now)
 
   batch = offer.next_batch(self, now)
+  if batch.is_empty() { return batch }
   for position, edit server in @servers {
+    invariant @servers.count(it => it.stage == :in_batch(:drain)) <= batch.count(i => i < position)
+
     if batch.has(position) { server.join_batch() }
   }
 
-  if not batch.is_empty() { @step_began = now }
-
+  @step_began = now
   batch
 }
 
@@ -179,8 +182,22 @@ pub spec fn has_stepped(before: Run, after: Run, now: Minute) -> Bool {
     and every i in 0..before.servers.size { is_step_on(before.servers[i], after.servers[i], now) }
 }
 
+// The servers that were draining have joined the round, which is otherwise as it was.
+pub spec fn has_enrolled(before: Run, after: Run) -> Bool {
+  (was, round) = (before.round, after.round)
+  round.failures == was.failures
+    and round.is_approved == was.is_approved
+    and round.halt == was.halt
+    and round.servers.size
+      == was.servers.size + before.servers.count(server => server.stage == :in_batch(:drain))
+    and every i in 0..before.servers.size {
+      round.servers.has(i) == (was.servers.has(i) or before.servers[i].stage == :in_batch(:drain))
+    }
+}
+
 pub fn Run.finish_step(edit self, now: Minute) {
   claim has_stepped(old self, self, now) and has_same_plan(old self, self) and @step_began == now
+  claim has_enrolled(old self, self)
 
   for position, edit server in @servers {
     if server.is_draining() { @round.servers.push(position) }
@@ -201,7 +218,7 @@ pub spec fn has_called_off(before: Run, after: Run) -> Bool {
 
 pub fn Run.call_off(edit self, now: Minute) {
   require @step() == Step.drain
-  claim has_called_off(old self, self) and has_same_plan(old self, self)
+  claim has_called_off(old self, self) and has_same_plan(old self, self) and @round == old @round
 
   for edit server in @servers {
     if server.is_in_batch() { server.hear(:requeue, now) }
@@ -225,9 +242,38 @@ pub spec fn has_heard(
   }
 }
 
+// The halt that a round should have, given the one that it had, and whether its trial just failed.
+pub spec fn has_right_halt(before: Run, after: Run, is_trial_failed: Bool) -> Bool {
+  limit = after.safeguards.failure_limit
+  if before.round.halt is not none { return after.round.halt == before.round.halt }
+  if is_trial_failed { return after.round.halt is some(:failed_trial) }
+  if limit > 0 and after.round.failures.size >= limit {
+    after.round.halt is some(:reached_limit(reached)) and reached == limit
+  } else {
+    after.round.halt is none
+  }
+}
+
+// A server fails if it's reported stuck or unknown after its restart was counted. It counts once.
+pub spec fn has_counted(before: Run, after: Run, position: Size, report: Report) -> Bool {
+  (was, round) = (before.round, after.round)
+  is_failure = report is :stuck | :unknown and before.servers[position].restarts == 1
+  is_in_trial =
+    before.safeguards.trial_size > 0 and not was.is_approved and was.servers.has(position)
+  round.servers == was.servers
+    and round.is_approved == was.is_approved
+    and has_right_halt(before, after, is_failure and is_in_trial)
+    and if is_failure and not was.failures.has(position) {
+      round.failures == was.failures + [position]
+    } else {
+      round.failures == was.failures
+    }
+}
+
 pub fn Run.hear(edit self, position: Size, report: Report, now: Minute) -> ignorable Bool {
   claim result == old (position < @servers.size and makes_sense(@servers[position], report))
   claim if result { has_heard(old self, self, position, report, now) } else { self == old self }
+  claim if result { has_counted(old self, self, position, report) }
   claim has_same_plan(old self, self) and @step_began == old @step_began
 
   is_on_trial = @is_on_trial()

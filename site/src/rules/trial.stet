@@ -44,6 +44,10 @@ pub fn approval_from(run: Run) -> Minute? {
   if run.round.servers.size < run.safeguards.trial_size { return none }
   var last: Minute? = none
   for position in run.round.servers {
+    invariant if last is some(latest) {
+      any i in run.round.servers { run.servers[i].stage == :returned(latest) }
+    }
+
     :returned(checked) = run.servers[position].stage else return none
     last = max(checked, last else checked)
   }

@@ -101,6 +101,8 @@ pub spec fn has_answered(
     and moves.drains_safely(run, after.session.run, now)
     and moves.restarts_safely(run, after.session.run, now)
     and moves.warms_gradually(run, after.session.run, now)
+    and moves.heeds_halt(run, after.session.run, move)
+    and moves.heeds_trial(run, after.session.run, move, now)
     and if is_made {
       moves.is_made(run, after.session.run, move, now)
     } else {

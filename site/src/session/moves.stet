@@ -5,8 +5,11 @@ import ../rules/forecast { Forecast }
 import ../rules/minutes { Minute }
 import ../rules/offer
 import ../rules/policy { Policy, Step }
-import ../rules/round { Safeguards }
-import ../rules/run { Run, has_begun, has_called_off, has_heard, has_same_plan, has_stepped }
+import ../rules/round { Round, Safeguards }
+import ../rules/run {
+  Run, has_begun, has_called_off, has_counted, has_enrolled, has_heard, has_right_halt,
+  has_same_plan, has_stepped,
+}
 import ../rules/server { Report, Server, makes_sense }
 import ../rules/trial
 
@@ -41,18 +44,34 @@ pub spec fn is_allowed(run: Run, batches_begun: Int, move: Move, now: Minute) ->
 }
 
 pub spec fn is_made(before: Run, after: Run, move: Move, now: Minute) -> Bool {
-  (move is :adjust(_, _, _) or has_same_plan(before, after)) and match move {
-    :begin(batch) => has_begun(before, after, batch)
-    :finish_step(_, _) => has_stepped(before, after, now)
-    :call_off(_) => has_called_off(before, after)
-    :report(position, report) => has_heard(before, after, position, report, now)
-    :adjust(policy, forecast, safeguards) => after.servers == before.servers
-      and after.policy == policy
-      and after.forecast == forecast
-      and after.safeguards == safeguards
-    :wind_up => after.servers.size == before.servers.size
-      and every i in 0..before.servers.size { is_wound_up(before.servers[i], after.servers[i]) }
-    :approve | :halt | :resume(_) => after.servers == before.servers
+  (move is :adjust(_, _, _) or has_same_plan(before, after))
+    and is_round_after(before, after, move)
+    and match move {
+      :begin(batch) => has_begun(before, after, batch)
+      :finish_step(_, _) => has_stepped(before, after, now)
+      :call_off(_) => has_called_off(before, after)
+      :report(position, report) => has_heard(before, after, position, report, now)
+      :adjust(policy, forecast, safeguards) => after.servers == before.servers
+        and after.policy == policy
+        and after.forecast == forecast
+        and after.safeguards == safeguards
+      :wind_up => after.servers.size == before.servers.size
+        and every i in 0..before.servers.size { is_wound_up(before.servers[i], after.servers[i]) }
+      :approve | :halt | :resume(_) => after.servers == before.servers
+    }
+}
+
+spec fn is_round_after(before: Run, after: Run, move: Move) -> Bool {
+  was = before.round
+  match move {
+    :begin(_) | :call_off(_) | :wind_up => after.round == was
+    :finish_step(_, _) => has_enrolled(before, after)
+    :report(position, report) => has_counted(before, after, position, report)
+    :adjust(_, _, _) => after.round == Round { ..was, halt: after.round.halt }
+      and has_right_halt(before, after, false)
+    :approve => after.round == Round { ..was, is_approved: true }
+    :halt => after.round == Round { ..was, halt: :by_hand }
+    :resume(_) => after.round == Round {}
   }
 }
 
@@ -90,4 +109,37 @@ pub spec fn warms_gradually(before: Run, after: Run, now: Minute) -> Bool {
     after.servers[i].restarts == 0
       or after.servers[i].credit(now, warm_minutes) <= before.servers[i].credit(now, warm_minutes)
   }
+}
+
+// Nor may any move take a server further toward its restart during a halt, which lasts until the
+// operator resumes.
+pub spec fn heeds_halt(before: Run, after: Run, move: Move) -> Bool {
+  if before.round.halt is none { return true }
+  (move is :resume(_) or after.round.halt == before.round.halt)
+    and every i in 0..min(before.servers.size, after.servers.size) {
+      after.servers[i].stage == before.servers[i].stage
+        or after.servers[i].stage is not :in_batch(:drain) | :in_batch(:restart)
+    }
+}
+
+// Nor may any move give the release to more servers than the trial has room for, until the operator
+// approves, by when each of them has to have been warm for the whole watch.
+pub spec fn heeds_trial(before: Run, after: Run, move: Move, now: Minute) -> Bool {
+  trial_size = before.safeguards.trial_size
+  after.safeguards.trial_size == trial_size
+    and (trial_size == 0 or after.round.is_approved or after.round.servers.size <= trial_size)
+    and (move is :resume(_) or every i in before.round.servers { after.round.servers.has(i) })
+    and (every i in 0..min(before.servers.size, after.servers.size) {
+      after.servers[i].stage != :in_batch(:restart)
+        or before.servers[i].stage == :in_batch(:restart)
+        or after.round.servers.has(i)
+    })
+    and if after.round.is_approved and not before.round.is_approved {
+      move is :approve and every i in before.round.servers {
+        before.servers[i].stage is :returned(checked)
+          and now - checked > before.policy.warm_minutes + before.safeguards.watch_minutes
+      }
+    } else {
+      true
+    }
 }

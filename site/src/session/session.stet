@@ -56,6 +56,8 @@ pub fn Session.make(edit self, move: Move, now: Minute) -> ignorable Bool {
   claim moves.drains_safely(old @run, @run, now)
   claim moves.restarts_safely(old @run, @run, now)
   claim moves.warms_gradually(old @run, @run, now)
+  claim moves.heeds_halt(old @run, @run, move)
+  claim moves.heeds_trial(old @run, @run, move, now)
 
   @trail.catch_up(@run, now)
   was_halted = @run.is_halted()
