@@ -29,11 +29,15 @@ pub view Guide(situation: Situation) {
         "Keep this tab open, and free some space for the browser."
       </p>
     }
-    if is_halted and run.step() is some(:restart | :check) {
+    if is_halted and run.step() is some(step) and (step != :drain or must_save_first) {
       <p class="alert danger halt" role="alert">
         <span>
           <WholeWords text={halt_news(run)}/>
-          " This batch goes on, and you can resume once it's no longer out."
+          if must_save_first {
+            " A reload could forget this halt."
+          } else {
+            " This batch goes on, and you can resume once it's no longer out."
+          }
         </span>
       </p>
     }

@@ -61,12 +61,14 @@ test "a tab that shows one halt can't resume from a later one" {
 
 test "a halt that can't be saved says so, and is saved once there's room" {
   tab = start_live(steady)
+  (has_begun, headline) = each((false, "The run is halted"), (true, "Call off batch 1"))
+  if has_begun { go_on(tab, "Begin this batch") }
   tab.set_storage_full(true)
   halt_by_hand(tab)
-  expect text(tab, ".guide .alert").contains("It could forget this halt")
+  expect text(tab, ".guide .alert").contains("could forget this halt")
   tab.set_storage_full(false)
   wait(20s)
-  expect text(open_tab("/"), ".headline") == "The run is halted"
+  expect text(open_tab("/"), ".headline") == headline
 }
 
 test "there's nothing to halt once no server is waiting or draining" {
