@@ -3,7 +3,7 @@ import json { Json }
 import unicode
 import ../rules/cover
 import ../rules/forecast { Forecast }
-import ../rules/minutes { Minute }
+import ../rules/minutes { Minute, length_text }
 import ../rules/offer
 import ../rules/policy { Policy, Step }
 import ../rules/round { Safeguards }
@@ -140,7 +140,8 @@ fn Session.wind_up(edit self, now: Minute) -> Text? {
 
 fn Session.approve(edit self, now: Minute) -> Text? {
   if not @run.approve(now) { return none }
-  "The trial of {@run.names_of(@run.round.servers)} was approved, after its watch with no failure."
+  watch = length_text(@run.safeguards.watch_minutes)
+  "The trial of {@run.names_of(@run.round.servers)} was approved, after its warm-up and a watch of {watch}."
 }
 
 fn Session.halt(edit self) -> Text? {

@@ -85,7 +85,7 @@ test "the log has each approval, halt and resumption, with its reason" {
 
   expect not session.make(each(Move.halt, :resume(""), :resume(" \t\u{a0}\u{3000}")), 34)
   expect session.log[5..].map(entry => entry.text) == [
-    "The trial of s0, s2 was approved, after its watch with no failure.",
+    "The trial of s0, s2 was approved, after its warm-up and a watch of 10 min.",
     "s2 got stuck.",
     "The run halted at its limit of 1 failure. Failed in this round: s2.",
     "The run was resumed: Bad disk",
