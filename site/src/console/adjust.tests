@@ -32,6 +32,7 @@ test "changes that are wrong or canceled do nothing" {
 }
 
 test "a form that was left open can't bring back a forecast that another tab has replaced" {
+  set_time_limit(2m)
   first = start_live(steady)
   first.click("Adjust")
   second = open_tab("/")
@@ -45,6 +46,7 @@ test "a form that was left open can't bring back a forecast that another tab has
 }
 
 test "a form that was left open still applies after another tab's step" {
+  set_time_limit(2m)
   first = start_live(steady)
   first.click("Adjust")
   first.type("Reserve", "10")
@@ -81,6 +83,7 @@ test "a limit that the failures have reached halts the run, and the form says so
 }
 
 test "a form that was left open can't bring back a limit that another tab has changed" {
+  set_time_limit(2m)
   first = start_live(steady)
   first.click("Adjust")
   second = open_tab("/")

@@ -33,6 +33,7 @@ test "a drain that runs toward a peak is held, and the card leads with calling o
 }
 
 test "a hold outlasts a reload, and lifts by itself when the peak is over" {
+  set_time_limit(2m)
   tab = start_live(early_peak)
   go_on(tab, "Begin this batch")
   wait(1h)

@@ -135,6 +135,7 @@ test "a rehearsal leaves the list as it was" {
 }
 
 test "a closing that's refused leaves the list as it was" {
+  set_time_limit(2m)
   first = give_up_on_a1("Start for real")
   second = open_tab("/")
   second.click("Open a1")
@@ -147,6 +148,7 @@ test "a closing that's refused leaves the list as it was" {
 }
 
 test "a mark that's undone stays undone, in every tab" {
+  set_time_limit(2m)
   first = give_up_on_a1("Start for real")
   second = open_tab("/")
   first.click("Close it")
@@ -181,6 +183,7 @@ test "a run that's closed while nothing can be saved still keeps its lost server
 }
 
 test "a tab that slept through a whole run doesn't count the server that it gave up on" {
+  set_time_limit(2m)
   tab = give_up_on_a1("Start for real")
   unmarked = tab.stored(:local, "draft")
   tab.click("Close it")

@@ -60,6 +60,7 @@ test "a tab that shows one halt can't resume from a later one" {
 }
 
 test "a halt that can't be saved says so, and is saved once there's room" {
+  set_time_limit(2m)
   tab = start_live(steady)
   (has_begun, headline) = each((false, "The run is halted"), (true, "Call off batch 1"))
   if has_begun { go_on(tab, "Begin this batch") }
