@@ -14,7 +14,7 @@ It has no server, and never talks to yours. It knows only what you tell it, and 
 To see it work, press **Rehearse** and then **Play it for me**. For your own fleet:
 
 1. Paste the servers, one to a line, as in `bid-a01, A, 12000`. A fourth column may say `skip`, for a server that's serving but isn't to be restarted. If it says anything else but `up`, `ok`, `serving`, `healthy` or `active`, that server is unknown. If any row has one of those five words, every row with no state is unknown too. In any other list, a blank means up.
-2. Paste the day's traffic, as in `18:30, 1.2M`, and set the reserve, the timings and the trial. You can add your own commands, which each step fills in for you to copy.
+2. Paste the day's traffic, as in `18:30, 1.2M`, and set the reserve, the timings, any slow racks and the trial. You can add your own commands, which each step fills in for you to copy.
 3. Press **Start for real**, and follow the card at the top left. Press **Stuck?** beside a server that hangs. Click any server in the racks to mark it unknown, bring it back, or leave a note. **Adjust** changes the forecast or the timings as you go.
 4. Once the trial has been watched, press **Approve**. If the release looks wrong, press **Halt** there, or **Halt the run** under More. To go on after any halt, give a reason and press **Resume**.
 5. Point at the chart, or Tab to it and use the arrow keys, to read its figures.
@@ -48,14 +48,18 @@ It's also proved that the page asks before it calls a batch off or ends a run, a
 - **A server fails** when you report it stuck or unknown after its restart was counted, in any round. It counts once in the current round, whatever you report later.
 - **The run halts** when one of the round's servers fails before its trial is approved, when the failures reach **Halt after** (5, or 0 for no limit), even by Adjust, or when you halt it from the trial's card or from More. Nothing is then offered, and a draining batch is held. One that's restarting or being checked goes on, and so do reports, Adjust and ending the run.
 - **Only Resume lifts a halt.** It needs no batch to be out, and a reason that isn't blank. The new round has no failures, and needs its own trial. The log has each approval, halt and resumption.
-- **If no server is waiting or draining,** neither a trial nor a halt is shown, or delays completing and closing the run.
+- **Halting by hand asks no question.** Like any move, it's refused from an old view, and the page says so. Until a halt can be saved, only its own tab knows of it.
+- **If no server is waiting or draining,** neither a trial nor a halt is shown, or delays completing and closing the run. A halt that comes about then is logged, and stands. It shows if a server is queued again.
+- **A server that sticks in its drain, and that you then restart yourself, is no part of the round.** It doesn't fill the trial or raise the cap. If it fails later, that only counts toward the limit, as it does for a server from an earlier round.
 - **Adjust can change the watch and the limit, but not the trial size.** A run that was saved before there were such settings goes on with all three at 0, and a setup gets the defaults.
 - **The projection supposes approval at the first minute allowed,** or now if that's past, and so does the setup's plan. That wait isn't called a pause for traffic. **Play it for me** approves at that minute, and stops at a halt.
+- **Some racks may warm more slowly.** A server in one of the **Slow racks** climbs in a straight line over **They warm in** (40 minutes, from 1 to 360), or over **Warming up** if that's longer. It shows as warming until its own time is up, and a trial's watch and the end of the run wait for that. The Racks tab marks each slow rack with its time. A setup or a run that was saved before there were slow racks has none.
+- **Slow racks are named with commas between them.** Case, spaces around a name, repeats and empty entries don't matter. A name that isn't one of the fleet's racks is refused, and you can't start, rehearse or apply until it's mended. A rack with a comma in its own name has to be renamed in your list first.
 - **A late restart is held.** A batch goes from drain to restart only if the other servers cover traffic and the reserve in every minute from now until its restart, check and warm-up should be over, both ends included. Otherwise the card gives the first short minute and its shortage, and leads with calling off. The hold lifts by itself once there's cover, unless the run is halted. A batch that's restarting or being checked is never held. In a rehearsal, confirming a drain moves the clock to when it's due, and the batch may be held there.
 - **A server that you gave up on stays out.** Closing a live run sets its state to `unknown` in the setup's list, if it still has a row that can be read, and changes nothing else there. To undo that, delete the word, or write `up` if other rows say that they're up. A rehearsal never changes the list.
-- **A short peak is announced a day ahead.** The console says so, below the card, if the servers that aren't stuck, unknown or given up on would fall short within 24 hours, even at their full capacity. That stops no offer. A second warning looks one batch's duration ahead, at the capacity that's credited if the batch that's out goes on.
+- **A short peak is announced a day ahead.** The console says so, below the card, if the servers that aren't stuck, unknown or given up on would fall short within 24 hours, even at their full capacity. That stops no offer. A second warning looks one batch's duration ahead, at the capacity that's credited if the batch that's out goes on. That's a slow batch's duration while a server from a slow rack is out or warming.
 - **A row with a figure is never a heading.** In either box, a first row is passed over if it begins with a word such as `host` or `time`. But it's kept if any of its cells begins with a digit, even after a sign or another mark. So `host,A,-5` is refused, and so is a real heading such as `time,95th percentile`.
-- **A shorter warm-up applies to servers that are already back,** since it corrects your estimate. So it can credit them in full, and bring an offer at once.
+- **A change to the warm-up or the slow racks applies at once, also to servers that are already back,** since it corrects your estimate. So a shorter time can credit them in full, and bring an offer at once.
 - **The forecast doesn't follow the clocks.** Time is in whole minutes on the device's clock, and a run keeps the offset from UTC that it began with. If the clocks change, the page says so, and you may have to move the forecast's times.
 - **Any tab may lead a run.** If two save within a few milliseconds, the browser may lose one change, such as a halt, or a restart that was confirmed and would be asked for again.
 
@@ -71,9 +75,8 @@ It's also proved that the page asks before it calls a batch off or ends a run, a
 - What you change with Adjust belongs to that run or rehearsal, and isn't copied back to the setup.
 - If the browser can't save a live run, the page holds back the offer, the drain and the restart until it can. A batch's check may go on. It tries again every 15 seconds, and until that works, a reload goes back to the last step that was saved.
 - The projection supposes that each offer is taken at once, that steps take their expected time, and that stuck and unknown servers stay out. It looks a week ahead. Like **Play it for me**, it calls off a batch that's held when its drain is due, or now if that's past.
-- A server that sticks in its drain, and that you then restart yourself, is no part of the round. It doesn't fill the trial or raise the cap. If it fails later, that only counts toward the limit, as it does for a server from an earlier round.
-- A halt that comes about while no server is waiting or draining is logged, and stands. It shows if a server is queued again.
-- Halting by hand asks no question. Like any move, it's refused from an old view, and the page says so. Until a halt can be saved, only its own tab knows of it.
+- A batch is only warm once its slowest server is. So one with a server from a slow rack needs cover for that longer time, in its offer and at its restart, and any other needs it for the usual time. A server that would leave a batch uncovered is passed over, and the next is tried. One that drops out of a batch no longer lengthens it.
+- A slow rack is marked with the time that applies to it, which is **Warming up** if that's longer.
 
 ## The code
 
