@@ -25,7 +25,7 @@ pub view ServerDialog(situation: Situation, position: Size, on.close) {
   run = situation.run()
   server = run.servers.get(position) else return
   machine = server.machine
-  credit = server.credit(situation.now, run.policy.warm_minutes)
+  credit = server.credit(situation.now, run.policy)
 
   <dialog.Dialog aria-label={machine.name} on.close={on.close()}>
     <div class="stack">

@@ -53,7 +53,7 @@ pub fn Situation.phase(self) -> Phase {
   claim if result is :finished {
     every server in @job.session.run.servers {
       if server.stage is :returned(checked) | :resumed(checked) {
-        checked + @job.session.run.policy.warm_minutes < @now
+        checked + server.warm_up(@job.session.run.policy) < @now
       }
     }
   }

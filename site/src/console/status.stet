@@ -25,7 +25,7 @@ pub fn status_of(server: Server, run: Run, now: Minute) -> Status {
 }
 
 pub fn percent_credited(server: Server, run: Run, now: Minute) -> Int {
-  100 * server.credit(now, run.policy.warm_minutes) / max(server.machine.capacity, 1)
+  100 * server.credit(now, run.policy) / max(server.machine.capacity, 1)
 }
 
 pub fn describe(server: Server, now: Minute) -> Text {

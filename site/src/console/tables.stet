@@ -48,7 +48,7 @@ fn server_rows(situation: Situation) -> List<ServerRow> {
       name: server.machine.name,
       rack: server.machine.rack,
       status: status_of(server, run, situation.now).label,
-      credited: server.credit(situation.now, run.policy.warm_minutes),
+      credited: server.credit(situation.now, run.policy),
       capacity: server.machine.capacity,
     }
   })

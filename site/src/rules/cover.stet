@@ -12,7 +12,7 @@ spec fn lack(run: Run, capacity: Int, minute: Minute) -> Int {
 
 spec fn lack_without_batch(run: Run, minute: Minute) -> Int {
   others = run.servers.sum(server => {
-    if server.stage is :in_batch(_) { 0 } else { server.credit(minute, run.policy.warm_minutes) }
+    if server.stage is :in_batch(_) { 0 } else { server.credit(minute, run.policy) }
   })
 
   lack(run, others, minute)

@@ -7,7 +7,7 @@ import ./trial
 // What the servers outside a batch can be counted on for.
 pub spec fn remaining(run: Run, batch: [Size], minute: Minute) -> Int {
   range_list(0, run.servers.size).sum(i => {
-    if batch.has(i) { 0 } else { run.servers[i].credit(minute, run.policy.warm_minutes) }
+    if batch.has(i) { 0 } else { run.servers[i].credit(minute, run.policy) }
   })
 }
 
@@ -159,7 +159,7 @@ proof fn one_more_taken(run: Run, batch: [Size], position: Size, minute: Minute)
 proof fn only_one_taken(run: Run, position: Size, minute: Minute) {
   require position < run.servers.size
   claim remaining(run, [position], minute)
-    == remaining(run, [], minute) - run.servers[position].credit(minute, run.policy.warm_minutes)
+    == remaining(run, [], minute) - run.servers[position].credit(minute, run.policy)
 }
 
 proof fn too_large(run: Run, position: Size, now: Minute, spare: Int) {
@@ -175,7 +175,7 @@ proof fn too_large(run: Run, position: Size, now: Minute, spare: Int) {
 
   prove every minute: Minute {
     remaining(run, [position], minute)
-      == remaining(run, [], minute) - run.servers[position].credit(minute, run.policy.warm_minutes)
+      == remaining(run, [], minute) - run.servers[position].credit(minute, run.policy)
   } by {
     only_one_taken(run, position, minute)
   }

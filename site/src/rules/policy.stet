@@ -19,6 +19,8 @@ pub data Policy {
   restart_minutes: Length = 5,
   check_minutes: Length = 2,
   warm_minutes: Length = 20,
+  slow_racks: List<Text> = [],  // These are spelled as the fleet spells them.
+  slow_minutes: Length = 40,
 }
 
 pub Policy is Json
@@ -29,6 +31,13 @@ pub fn Policy.minutes_for(self, step: Step) -> Length {
     :restart => @restart_minutes
     :check => @check_minutes
   }
+}
+
+pub fn Policy.is_slow(self, rack: Str) -> Bool { @slow_racks.has(rack) }
+
+// A slow rack never warms sooner than the others.
+pub fn Policy.warm_up(self, is_slow: Bool) -> Length {
+  if is_slow { max(@slow_minutes, @warm_minutes) } else { @warm_minutes }
 }
 
 // How long a batch is expected to be out of service.

@@ -78,7 +78,7 @@ pub fn Run.step(self) -> Step? {
 
 // What can be counted on at a minute, if nothing happens meanwhile but warming.
 pub fn Run.capacity_at(self, minute: Minute) -> Int {
-  @servers.sum(server => server.credit(minute, @policy.warm_minutes))
+  @servers.sum(server => server.credit(minute, @policy))
 }
 
 pub fn Run.needed_at(self, minute: Minute) -> Int { @policy.with_reserve(@forecast.at(minute)) }
@@ -95,9 +95,7 @@ pub fn Run.back_at(self, now: Minute) -> Minute {
 }
 
 // When the last of the servers that have come back is fully warm.
-pub fn Run.warm_at(self) -> Minute? {
-  (try @servers.filter_map(server => server.back_since()).max()) + 1 + @policy.warm_minutes
-}
+pub fn Run.warm_at(self) -> Minute? { @servers.filter_map(server => server.warm_at(@policy)).max() }
 
 // The names of the servers that were given up on.
 pub fn Run.given_up(self) -> List<Text> {

@@ -2,7 +2,7 @@
 import json { Json }
 import ./forecast { Rate }
 import ./minutes { Minute }
-import ./policy { Length, Step }
+import ./policy { Length, Policy, Step }
 
 pub type Trouble = stuck(Step) | unknown
 pub Trouble is Json
@@ -53,24 +53,44 @@ pub fn Server.is_restarted(self) -> Bool { @stage is :returned(_) }
 pub fn Server.is_given_up(self) -> Bool { @stage is :written_off(_) }
 pub fn Server.is_exception(self) -> Bool { @stage is :skipped | :resumed(_) | :written_off(_) }
 
-// The minute in which it came back into service, if it had to warm from there.
-pub fn Server.back_since(self) -> Minute? {
-  if @stage is :returned(back) | :resumed(back) { back } else { none }
+pub fn Server.is_slow(self, policy: Policy) -> Bool { policy.is_slow(@machine.rack) }
+
+pub fn Server.warm_up(self, policy: Policy) -> Length {
+  claim result
+    == if policy.slow_racks.has(@machine.rack) {
+      max(policy.slow_minutes, policy.warm_minutes)
+    } else {
+      policy.warm_minutes
+    }
+
+  policy.warm_up(@is_slow(policy))
+}
+
+// The minute from which it's fully warm, if it came back into service cold.
+pub fn Server.warm_at(self, policy: Policy) -> Minute? {
+  if @stage is :returned(back) | :resumed(back) { back + 1 + @warm_up(policy) } else { none }
 }
 
 // The capacity that can be counted on throughout a minute. Warming is counted from the end of the
 // minute in which the check was passed, so that a part of a minute is never taken for a whole one.
-pub fn Server.credit(self, minute: Minute, warm_minutes: Length) -> Rate {
+pub fn Server.credit(self, minute: Minute, policy: Policy) -> Rate {
   claim result <= @machine.capacity
   claim if @stage is :waiting | :skipped { result == @machine.capacity }
   claim if @stage is :in_batch(_) | :troubled(_) | :written_off(_) { result == 0 }
   claim if @stage is :returned(checked) | :resumed(checked) {
-    result == @machine.capacity * min(max(minute - checked - 1, 0), warm_minutes) / warm_minutes
+    length = @warm_up(policy)
+    result == @machine.capacity * min(max(minute - checked - 1, 0), length) / length
+  }
+
+  // The harm to rule out is counting on old hardware too soon, whatever the other settings are.
+  claim if policy.slow_racks.has(@machine.rack) and @stage is :returned(back) | :resumed(back) {
+    result * policy.slow_minutes <= @machine.capacity * max(minute - back - 1, 0)
   }
 
   match @stage {
     :waiting | :skipped => @machine.capacity
     :returned(checked) | :resumed(checked) => {
+      warm_minutes = @warm_up(policy)
       warmed = minute.saturating_sub(checked).clamp(1, warm_minutes + 1) - 1
       @machine.capacity * warmed / warm_minutes
     }
@@ -121,7 +141,7 @@ pub spec fn is_step_on(before: Server, after: Server, now: Minute) -> Bool {
 pub fn Server.finish_step(edit self, now: Minute) {
   claim may_become(old self, self)
   claim is_step_on(old self, self, now)
-  claim every warm_minutes: Length { @credit(now, warm_minutes) == old @credit(now, warm_minutes) }
+  claim every policy: Policy { @credit(now, policy) == old @credit(now, policy) }
 
   match @stage {
     :in_batch(:drain) => {
@@ -196,7 +216,7 @@ pub fn Server.hear(edit self, report: Report, now: Minute) -> ignorable Bool {
   // The harm to rule out is counting on a server that's down or cold. So only "it's serving" leaves
   // one any credit, and only if its restart has never been asked for.
   claim if result and (report is not :requeue | :skip or @restarts > 0) {
-    every warm_minutes: Length { @credit(now, warm_minutes) == 0 }
+    every policy: Policy { @credit(now, policy) == 0 }
   }
 
   @stage = @stage_after(report, now) else return false

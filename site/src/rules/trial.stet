@@ -30,7 +30,7 @@ pub spec fn may_approve(run: Run, now: Minute) -> Bool {
     and 0 < run.safeguards.trial_size == run.round.servers.size
     and every i in run.round.servers {
       run.servers[i].stage is :returned(checked)
-        and checked + 1 + run.policy.warm_minutes + run.safeguards.watch_minutes <= now
+        and checked + 1 + run.servers[i].warm_up(run.policy) + run.safeguards.watch_minutes <= now
     }
 }
 
@@ -45,14 +45,15 @@ pub fn approval_from(run: Run) -> Minute? {
   var last: Minute? = none
   for position in run.round.servers {
     invariant if last is some(latest) {
-      any i in run.round.servers { run.servers[i].stage == :returned(latest) }
+      any i in run.round.servers { run.servers[i].warm_at(run.policy) == latest }
     }
 
-    :returned(checked) = run.servers[position].stage else return none
-    last = max(checked, last else checked)
+    if not run.servers[position].is_restarted() { return none }
+    warm = try run.servers[position].warm_at(run.policy)
+    last = max(warm, last else warm)
   }
 
-  (try last) + 1 + run.policy.warm_minutes + run.safeguards.watch_minutes
+  (try last) + run.safeguards.watch_minutes
 }
 
 // The same, but only if there's a server for the trial to keep back.

@@ -22,6 +22,17 @@ test "a trial can't be approved while it's out, or before its watch is over" {
   expect not run.approve(first - 1) and run.approve(first) and not run.approve(first)
 }
 
+test "a trial is watched from when its last server is warm, even if that one came back first" {
+  var run = guarded(Safeguards {})
+  run.policy.batch_limit = 1
+  (rack, first) = each(("r0", 61), ("r1", 71), ("r2", 51))
+  run.policy.slow_racks = [rack]
+  for start in [0, 10] { do_batch(edit run, start) }
+
+  expect run.round.servers == [0, 2] and run.warm_at() == first - 10
+  expect not run.approve(first - 1) and run.approve(first)
+}
+
 test "after approval, an offer is at most twice what the round has back, warm or not" {
   var run = guarded(Safeguards { trial_size: 1 })
   expect do_batch(edit run, 0) == 1 and run.approve(41)

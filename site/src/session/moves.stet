@@ -102,12 +102,11 @@ pub spec fn restarts_safely(before: Run, after: Run, now: Minute) -> Bool {
 }
 
 // Nor may any move add to the credit of a server that could be cold. Only time does that. Both
-// sides use the same warm-up, since the operator may change her estimate of it.
+// sides use the same warm-ups, since the operator may change her estimate of them.
 pub spec fn warms_gradually(before: Run, after: Run, now: Minute) -> Bool {
-  warm_minutes = after.policy.warm_minutes
   every i in 0..min(before.servers.size, after.servers.size) {
     after.servers[i].restarts == 0
-      or after.servers[i].credit(now, warm_minutes) <= before.servers[i].credit(now, warm_minutes)
+      or after.servers[i].credit(now, after.policy) <= before.servers[i].credit(now, after.policy)
   }
 }
 
@@ -137,7 +136,8 @@ pub spec fn heeds_trial(before: Run, after: Run, move: Move, now: Minute) -> Boo
     and if after.round.is_approved and not before.round.is_approved {
       move is :approve and every i in before.round.servers {
         before.servers[i].stage is :returned(checked)
-          and now - checked > before.policy.warm_minutes + before.safeguards.watch_minutes
+          and now - checked
+            > before.servers[i].warm_up(before.policy) + before.safeguards.watch_minutes
       }
     } else {
       true

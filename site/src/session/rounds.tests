@@ -48,7 +48,7 @@ fn Model.offer_size(self, session: Session) -> Int {
 fn Model.may_approve(self, session: Session, now: Int) -> Bool {
   if @is_halted or @is_approved or @trial_size == 0 or @members.size < @trial_size { return false }
   for position in @members {
-    if session.run.servers[position].credit(now - @watch, 20) < 100 { return false }
+    if session.run.servers[position].credit(now - @watch, session.run.policy) < 100 { return false }
   }
 
   true
@@ -78,10 +78,12 @@ fn Model.report(edit self, edit session: Session, position: Size, report: Report
 test "offers, approvals, halts and failures are those of a plain model" (
   trial_size: Few,
   limit: Few,
+  is_one_rack_slow: Bool,
   whims: List<Whim>,
 ) {
   var run = guarded(Safeguards { trial_size, failure_limit: limit })
   run.policy.batch_limit = 3
+  if is_one_rack_slow { run.policy.slow_racks = ["r1"] }
   var session = Session(run, 0), model = Model { trial_size, limit }, now = 0
 
   // Few generated runs would get past their trial without this start.

@@ -47,6 +47,16 @@ test "the trail remembers what was credited before a later change" {
   expect past == [none, 1000, 700, 850, 1000, 900]
 }
 
+test "the trail follows a slow server until it's warm, and keeps its past when that's changed" {
+  var run = ten_servers([(0, 560)])
+  run.policy.slow_racks = ["r0"]
+  var session = Session(run, 0)
+  do_batch(edit session, 5, 1)
+  session.make(:adjust(Policy { ..run.policy, slow_racks: [] }, run.forecast, run.safeguards), 45)
+  expect [29, 39, 44, 45].map(minute => session.trail.at(session.run, minute))
+    == [950, 975, 987, 1000]
+}
+
 test "a slow pace is noticed, and one long break isn't" {
   var session = new_session()
   for i, step_minutes in [2, 2, 30] { do_batch(edit session, i * 200, step_minutes) }

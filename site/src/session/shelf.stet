@@ -98,8 +98,7 @@ pub fn Shelf.play_minute(edit self, dice: Size) {
 // The next run will count every server that's in service in full, so by then that has to be true.
 spec fn is_safe_to_forget(run: Run, now: Minute) -> Bool {
   run.is_settled() and every server in run.servers {
-    server.stage is :written_off(_)
-      or server.credit(now, run.policy.warm_minutes) == server.machine.capacity
+    server.stage is :written_off(_) or server.credit(now, run.policy) == server.machine.capacity
   }
 }
 
