@@ -109,8 +109,9 @@ view Steps(current: Step?) {
 view Offer(situation: Situation) {
   live run = situation.run()
   live taken = situation.offered.sum(position => @run.servers[position].machine.capacity)
-  live spare = offer.room(@run, situation.now) - @taken
-  live until = when_text(situation.now + @run.policy.batch_minutes(), situation.now)
+  live is_slow = situation.offered.any(position => @run.servers[position].is_slow(@run.policy))
+  live spare = offer.room(@run, situation.now, @is_slow) - @taken
+  live until = when_text(situation.now + @run.policy.batch_minutes(@is_slow), situation.now)
   live number = situation.job.session.batches.size + 1
 
   <h2 class="headline">

@@ -1,5 +1,6 @@
 // Finds where capacity falls short of traffic and the reserve.
 import ./minutes { Minute, minutes_a_day }
+import ./offer
 import ./policy { Step }
 import ./run { Run }
 
@@ -20,7 +21,8 @@ spec fn lack_without_batch(run: Run, minute: Minute) -> Int {
 
 // The other servers cover every minute until a batch that restarts now should be warm.
 pub spec fn covers_restart(run: Run, now: Minute) -> Bool {
-  warm = now + run.policy.restart_minutes + run.policy.check_minutes + run.policy.warm_minutes
+  back = now + run.policy.restart_minutes + run.policy.check_minutes
+  warm = back + run.policy.warm_up(offer.has_slow_server(run, []))
   every minute: Minute {
     if now <= minute <= warm { lack_without_batch(run, minute) <= 0 }
   }
@@ -44,18 +46,24 @@ pub fn hold(run: Run, now: Minute) -> Hold? {
   }
 
   if run.step() != Step.drain { return none }
-  warm = now + run.policy.batch_minutes() - run.policy.drain_minutes
+  is_slow = run.servers.any(server => server.is_in_batch() and server.is_slow(run.policy))
+  warm = now + run.policy.batch_minutes(is_slow) - run.policy.drain_minutes
   if first_shortage(run, now, warm) is some(shortage) { return :short(shortage) }
   if run.is_halted() { :halted } else { none }
 }
 
 // The first short minute within one batch's duration, even if the batch that's out goes ahead. The
-// projection wouldn't show it, since that counts on the operator to call a held batch off.
+// projection wouldn't show it, since that counts on the operator to call a held batch off. It looks
+// as far as a slow batch lasts while a slow server is out or warming.
 pub fn next_shortfall(take run: Run, now: Minute) -> Minute? {
   back = run.back_at(now)
   while run.step() is not none { run.finish_step(back) }
 
-  first_shortage(run, now, now + run.policy.batch_minutes())?.minute
+  is_slow = run.servers.any(server => {
+    server.is_slow(run.policy) and (server.warm_at(run.policy) else now) > now
+  })
+
+  first_shortage(run, now, now + run.policy.batch_minutes(is_slow))?.minute
 }
 
 // This supposes that nothing happens meanwhile but warming.

@@ -6,6 +6,25 @@ test "a hold looks from now until the batch should be warm, and includes both en
   expect [72, 73, 100, 101].map(now => hold(run, now)) == [none, spike, spike, none]
 }
 
+test "a hold looks further while a slow server is in the batch" {
+  var run = draining_before_spike()
+  run.policy.slow_racks = ["r0"]
+  expect hold(run, 52) is none and hold(run, 53) is some(:short(_))
+  run.hear(0, :stuck, 53)
+  expect hold(run, 72) is none and hold(run, 73) is some(:short(_))
+}
+
+test "the warning of a shortfall looks further while a slow server is out or warming" {
+  var run = ten_servers([(0, 400), (99, 400), (100, 900), (101, 400)])
+  run.policy.slow_racks = ["r0"]
+  expect [69, 70].map(now => next_shortfall(run, now)) == [none, 100]
+  run.begin_batch(20)
+  expect [49, 50].map(now => next_shortfall(run, now)) == [none, 100]
+  for _ in 0..3 { run.finish_step(20) }
+
+  expect [49, 50, 60, 61, 70].map(now => next_shortfall(run, now)) == [none, 100, 100, none, 100]
+}
+
 test "a hold credits the servers that are warming, minute by minute" {
   var run = draining_before_spike()
   run.hear(9, :unknown, 0)

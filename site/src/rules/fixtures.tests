@@ -36,7 +36,15 @@ type Few = Int where 1 <= it <= 3
 data Member { size: Few, rack: Few, fate: Report? }
 
 // A small fleet of unequal servers, partway through its first batch.
-pub data Uneven { members: [Member; 8], traffic: [u8; 3], rack_limit: Few, pace: Few, steps: Few }
+pub data Uneven {
+  members: [Member; 8],
+  traffic: [u8; 3],
+  rack_limit: Few,
+  pace: Few,
+  steps: Few,
+  slow_racks: [Few?; 2],
+  slow_pace: Few,
+}
 
 pub fn Uneven.run(self, now: MinuteOfDay, safeguards: Safeguards = unguarded) -> Run {
   servers = List.filled_by(8, i => {
@@ -45,7 +53,14 @@ pub fn Uneven.run(self, now: MinuteOfDay, safeguards: Safeguards = unguarded) ->
   })
 
   points = List.filled_by(3, i => Point { minute: i * 500, rate: 100 + 2 * Int(@traffic[i]) })
-  policy = Policy { batch_limit: 4, rack_limit: @rack_limit, warm_minutes: @pace * 7 }
+  policy = Policy {
+    batch_limit: 4,
+    rack_limit: @rack_limit,
+    warm_minutes: @pace * 7,
+    slow_racks: @slow_racks.filter_map(rack => rack.map(it => "r{it}")),
+    slow_minutes: @slow_pace.pow(4),
+  }
+
   var run = Run(servers, Forecast.through(points), policy, safeguards: safeguards)
   run.begin_batch(now)
   for _ in 0..@steps { run.finish_step(now) }

@@ -11,11 +11,19 @@ pub spec fn remaining(run: Run, batch: [Size], minute: Minute) -> Int {
   })
 }
 
+// Whether a slow rack has a server in this batch, or in the one that's out.
+pub spec fn has_slow_server(run: Run, batch: [Size]) -> Bool {
+  any i in 0..run.servers.size {
+    (batch.has(i) or run.servers[i].stage is :in_batch(_))
+      and run.policy.slow_racks.has(run.servers[i].machine.rack)
+  }
+}
+
 // The brief's first rule. The batch itself gets no credit, so it holds even if none of it comes
 // back.
 pub spec fn is_covered(run: Run, batch: [Size], now: Minute) -> Bool {
   every minute: Minute {
-    if now <= minute <= now + run.policy.batch_minutes() {
+    if now <= minute <= now + run.policy.batch_minutes(has_slow_server(run, batch)) {
       remaining(run, batch, minute) * 100
         >= run.forecast.at(minute) * (100 + run.policy.reserve_percent)
     }
@@ -40,12 +48,13 @@ pub spec fn may_offer(run: Run, batch: [Size], now: Minute) -> Bool {
 }
 
 // The most capacity that could go now, and stay away for a batch's whole expected duration.
-pub fn room(run: Run, now: Minute) -> Int {
-  claim every minute in now..=now + run.policy.batch_minutes() { result <= run.spare_at(minute) }
-  claim any minute in now..=now + run.policy.batch_minutes() { result == run.spare_at(minute) }
+pub fn room(run: Run, now: Minute, is_slow: Bool) -> Int {
+  spec end = now + run.policy.batch_minutes(is_slow)
+  claim every minute in now..=end { result <= run.spare_at(minute) }
+  claim any minute in now..=end { result == run.spare_at(minute) }
 
   var least = run.spare_at(now)
-  for minute in now + 1..=now + run.policy.batch_minutes() {
+  for minute in now + 1..=now + run.policy.batch_minutes(is_slow) {
     least = min(least, run.spare_at(minute))
   }
 
@@ -70,24 +79,32 @@ pub fn next_batch(run: Run, now: Minute) -> List<Size> {
   var batch = List<Size>()
   if run.step() is not none or run.is_halted() { return batch }
   limit = min(run.policy.batch_limit, trial.cap(run) else run.policy.batch_limit)
-  var left = room(run, now)
-  spec whole_room = left
+  usual_room = room(run, now, false)
+  slow_room = if run.policy.slow_racks.is_empty() { usual_room } else { room(run, now, true) }
+  var taken = 0, is_slow = false
   proof nothing_taken(run)
   order = queue(run.servers)
   for tried, position in order {
-    // Without the batch so far, every minute still has `left` to spare.
-    invariant every minute in now..=now + run.policy.batch_minutes() {
-      remaining(run, batch, minute) >= run.needed_at(minute) + left
+    invariant every minute: Minute {
+      remaining(run, batch, minute) >= run.capacity_at(minute) - taken
     }
 
+    invariant is_slow == has_slow_server(run, batch)
+    invariant batch.is_empty() or taken <= if is_slow { slow_room } else { usual_room }
     invariant if batch.is_empty() {
-      left == room(run, now)
-        and every i in order[..tried] { run.servers[i].machine.capacity > left }
+      taken == 0 and every i in order[..tried] {
+        run.servers[i].machine.capacity
+          > if run.servers[i].is_slow(run.policy) { slow_room } else { usual_room }
+      }
     }
 
     machine = run.servers[position].machine
     if batch.size == limit { break }
     neighbors = batch.count(other => run.servers[other].machine.rack == machine.rack)
+
+    // One slow server makes the whole batch last longer, so all of it has to fit that room.
+    would_be_slow = is_slow or run.policy.is_slow(machine.rack)
+    left = (if would_be_slow { slow_room } else { usual_room }) - taken
     if machine.capacity <= left and neighbors < run.policy.rack_limit {
       prove every minute: Minute {
         remaining(run, batch + [position], minute)
@@ -97,17 +114,19 @@ pub fn next_batch(run: Run, now: Minute) -> List<Size> {
       }
 
       batch.push(position)
-      left -= machine.capacity
+      taken += machine.capacity
+      is_slow = would_be_slow
     }
   }
 
-  // A server that's larger than the room would leave the tightest minute short.
+  // A server that's larger than its room would leave the tightest minute short.
   prove every i in 0..run.servers.size {
-    if run.servers[i].is_waiting() and run.servers[i].machine.capacity > room(run, now) {
+    spare = if run.servers[i].is_slow(run.policy) { slow_room } else { usual_room }
+    if run.servers[i].is_waiting() and run.servers[i].machine.capacity > spare {
       not is_covered(run, [i], now)
     }
   } by {
-    too_large(run, i, now, whole_room)
+    too_large(run, i, now, if run.servers[i].is_slow(run.policy) { slow_room } else { usual_room })
   }
 
   batch
@@ -165,7 +184,7 @@ proof fn only_one_taken(run: Run, position: Size, minute: Minute) {
 proof fn too_large(run: Run, position: Size, now: Minute, spare: Int) {
   require position < run.servers.size
   require any minute: Minute {
-    now <= minute <= now + run.policy.batch_minutes()
+    now <= minute <= now + run.policy.batch_minutes(run.servers[position].is_slow(run.policy))
       and spare == remaining(run, [], minute) - run.needed_at(minute)
   }
 

@@ -55,17 +55,40 @@ test "the fullest rack goes first, and a small server fills the room that's left
   expect next_batch(Run(servers, usual.forecast, usual.policy), 0) == [2, 1]
 }
 
+test "a batch with a slow server needs cover until that one is warm, and any other doesn't" {
+  var run = ten_servers([(0, 400), (99, 400), (100, 790), (101, 400)])
+  run.policy.slow_racks = ["r1"]
+  expect [49, 50, 69].map(now => next_batch(run, now))
+    == [[0, 2, 4, 6, 8], [0, 4, 6, 8, 1], [0, 4, 6, 8, 1]]
+}
+
+test "a slow server's longer cover has to spare the servers before it and after it too" {
+  var run = ten_servers([(0, 400), (39, 400), (40, 640), (41, 400)])
+  (rack, expected) =
+    each(("r0", [0, 2].list()), ("r1", [0, 2].list()), ("r2", [0, 2, 6, 8, 1].list()))
+  run.policy.slow_racks = [rack]
+  expect next_batch(run, 0) == expected
+}
+
+fn warm_up_of(server: Server, run: Run) -> Int {
+  policy = run.policy
+  is_slower =
+    policy.slow_racks.has(server.machine.rack) and policy.slow_minutes > policy.warm_minutes
+  if is_slower { policy.slow_minutes } else { policy.warm_minutes }
+}
+
 // The brief's rule, worked out without the planner's sums.
 fn could_go(run: Run, batch: [Size], now: Minute) -> Bool {
-  warm = run.policy.warm_minutes
-  for minute in now..=now + 3 + 5 + 2 + warm {
+  slowest = batch.map(i => warm_up_of(run.servers[i], run)).max() else 0
+  for minute in now..=now + 3 + 5 + 2 + slowest {
     var serving = 0
     for i, server in run.servers {
       if server.stage is :waiting | :skipped and not batch.has(i) {
         serving += server.machine.capacity
       }
 
-      if server.stage is :returned(checked) and minute > checked {
+      if server.stage is :returned(checked) | :resumed(checked) and minute > checked {
+        warm = warm_up_of(server, run)
         serving += server.machine.capacity * min(minute - checked - 1, warm) / warm
       }
     }
@@ -77,7 +100,7 @@ fn could_go(run: Run, batch: [Size], now: Minute) -> Bool {
   batch.size <= 4 and racks.all(rack => racks.count(it => it == rack) <= run.policy.rack_limit)
 }
 
-test "an offer names no server twice, and has no room for one more" (
+test "an offer names no server twice, keeps to the order, and has no room for one more" (
   uneven: Uneven,
   start: MinuteOfDay,
   later: u8,
@@ -92,4 +115,11 @@ test "an offer names no server twice, and has no room for one more" (
   for i, server in run.servers {
     if server.stage == :waiting and not batch.has(i) { expect not could_go(run, batch + [i], now) }
   }
+
+  var in_order = List<Size>()
+  for i in queue(run.servers) {
+    if could_go(run, in_order + [i], now) { in_order.push(i) }
+  }
+
+  expect batch == in_order
 }

@@ -43,11 +43,16 @@ pub fn Policy.warm_up(self, is_slow: Bool) -> Length {
 // How long a batch is expected to be out of service.
 pub fn Policy.out_minutes(self) -> Int { @drain_minutes + @restart_minutes + @check_minutes }
 
-// A batch's whole expected duration, which lasts until its servers are warm again.
-pub fn Policy.batch_minutes(self) -> Int {
-  claim result == @drain_minutes + @restart_minutes + @check_minutes + @warm_minutes
+// A batch's whole expected duration, which lasts until its servers are warm again. A slow batch is
+// one that has a server from a slow rack.
+pub fn Policy.batch_minutes(self, is_slow: Bool) -> Int {
+  claim result
+    == @drain_minutes
+      + @restart_minutes
+      + @check_minutes
+      + if is_slow { max(@slow_minutes, @warm_minutes) } else { @warm_minutes }
 
-  @out_minutes() + @warm_minutes
+  @out_minutes() + @warm_up(is_slow)
 }
 
 // The least capacity that covers this traffic and the reserve on top of it.
@@ -57,5 +62,5 @@ pub fn Policy.with_reserve(self, traffic: Rate) -> Int {
   (traffic * (100 + @reserve_percent) + 99) / 100
 }
 
-expect Policy {}.batch_minutes() == 30
+expect [false, true].map(is_slow => Policy {}.batch_minutes(is_slow)) == [30, 50]
 expect [0, 100, 101].map(traffic => Policy {}.with_reserve(traffic)) == [0, 115, 117]

@@ -36,7 +36,7 @@ pub fn project(take run: Run, now: Minute) -> Projection {
     }
 
     minute = projection.see_trial_through(edit run, minute)
-    start = next_opening(run, minute) else {
+    opening = next_opening(run, minute) else {
       stranded = run.servers.count(server => server.is_waiting())
       projection.ending = if stranded > 0 {
         :strands(stranded)
@@ -47,7 +47,8 @@ pub fn project(take run: Run, now: Minute) -> Projection {
       break
     }
 
-    if start > minute { projection.pauses.push(pause_between(run, minute, start)) }
+    start = opening.start
+    if start > minute { projection.pauses.push(pause_before(run, minute, opening)) }
     projection.record_until(run, start)
     batch = run.begin_batch(start)
     minute = projection.see_batch_through(edit run, start)
@@ -93,31 +94,53 @@ fn Projection.record_until(edit self, run: Run, end: Minute) {
   for minute in @start + @capacities.size..end { @capacities.push(run.capacity_at(minute)) }
 }
 
-fn smallest_waiting(run: Run) -> Int? {
-  run.servers
-    .filter_map(server => if server.is_waiting() { server.machine.capacity } else { none })
-    .min()
+// From `start`, a server of this capacity can be spared for `length` minutes.
+data Opening { start: Minute, length: Int, capacity: Int }
+
+// The capacity of the smallest waiting server, for each duration that a batch could have.
+fn smallest_waiting(run: Run) -> Map<Int, Int> {
+  var smallest = Map<Int, Int>()
+  for is_slow in [false, true] {
+    capacities = run.servers.filter_map(server => {
+      is_wanted = server.is_waiting() and server.is_slow(run.policy) == is_slow
+      if is_wanted { server.machine.capacity } else { none }
+    })
+
+    capacity = capacities.min() else continue
+    length = run.policy.batch_minutes(is_slow)
+    smallest[length] = min(capacity, smallest.get(length) else capacity)
+  }
+
+  smallest
 }
 
 // The first minute at which a batch would be offered. Once every server is warm each day is like
 // the last, so there's no use in looking further than a day past that.
-fn next_opening(run: Run, from: Minute) -> Minute? {
-  smallest = try smallest_waiting(run)
-  length = run.policy.batch_minutes()
-  var start = from
-  for minute in from..=max(from, run.warm_at() else from) + minutes_a_day + length {
-    if run.spare_at(minute) < smallest { start = minute + 1 }
-    if minute == start + length { return start }
+fn next_opening(run: Run, from: Minute) -> Opening? {
+  var openings =
+    smallest_waiting(run).map((length, capacity) => Opening { start: from, length, capacity })
+  longest = try openings.map(opening => opening.length).max()
+  for minute in from..=max(from, run.warm_at() else from) + minutes_a_day + longest {
+    spare = run.spare_at(minute)
+    for edit opening in openings {
+      if spare < opening.capacity and minute <= opening.start + opening.length {
+        opening.start = minute + 1
+      }
+    }
+
+    // A short opening may be certain while a longer one that starts before it is still in doubt.
+    first = try openings.min_by(opening => (opening.start, opening.capacity))
+    if minute >= first.start + first.length { return first }
   }
 
   none
 }
 
-fn pause_between(run: Run, start: Minute, end: Minute) -> Pause {
+fn pause_before(run: Run, start: Minute, opening: Opening) -> Pause {
+  end = opening.start
   peak = run.forecast.busiest(start, end - 1)
   spare_when_warm = run.capacity_at(run.warm_at() else start) - run.needed_at(peak)
-  smallest = smallest_waiting(run) else panic("a pause ends in a batch")
-  Pause { start, end, peak: if spare_when_warm < smallest { peak } else { none } }
+  Pause { start, end, peak: if spare_when_warm < opening.capacity { peak } else { none } }
 }
 
 // The pause that's under way, if there is one.

@@ -3,6 +3,7 @@ import ./forecast { Rate }
 import ./minutes { MinuteOfDay }
 import ./policy { Length }
 import ./round { Safeguards, Watch }
+import ./server { Machine, Server }
 
 test "an easy run goes batch after batch, and finishes when the last is warm" {
   var run = ten_servers([(0, 0)])
@@ -80,6 +81,72 @@ test "a run that manages one server a day isn't followed to its end" {
   expect project(run, 0).ending == :over_a_week
 }
 
+// There's a server of 50 in a slow rack, one of 200 in another, and 750 that stay in service.
+fn small_slow_and_large(traffic: [(MinuteOfDay, Rate)]) -> Run {
+  machines: List<(Text, u16)> = [("slow", 50), ("usual", 200), ("kept", 750)]
+  usual = ten_servers(traffic)
+  var run = Run(
+    machines.map(((rack, capacity)) => Server(Machine { name: rack, rack, capacity })),
+    usual.forecast,
+    policy.Policy { ..usual.policy, slow_racks: ["slow"] },
+  )
+  run.hear(2, :skip, 0)
+  run
+}
+
+test "a slow server that fits first goes first, though a later opening is certain sooner" {
+  plan = project(small_slow_and_large([(0, 720), (4, 720), (5, 400), (1000, 400)]), 0)
+  expect plan.batches.map(batch => (batch.start, batch.capacity)) == [(0, 50), (10, 200)]
+}
+
+test "a pause is for traffic, though it has room for a slow server that a later peak keeps back" {
+  run = small_slow_and_large([
+    (0, 720), (4, 720), (5, 400), (44, 400), (45, 790), (46, 400), (1000, 400),
+  ])
+  expect project(run, 0).pauses
+    == [Pause { start: 0, end: 5, peak: 0 }, Pause { start: 15, end: 46, peak: 45 }]
+}
+
+test "slow racks that never have a long enough opening are left, and the others go" {
+  var run = ten_servers([(0, 790), (1, 0), (45, 0), (46, 790)])
+  run.policy.slow_racks = ["r4"]
+  plan = project(run, 0)
+  expect plan.ending == :strands(2) and plan.batches.map(batch => batch.size) == [8]
+}
+
+test "if every server warms alike, the plan is that of one warm-up" (
+  uneven: Uneven,
+  now: MinuteOfDay,
+) {
+  var run = uneven.run(now, safeguards: Safeguards {})
+  var plain = run
+  plain.policy.slow_racks = []
+  if each(false, true) {
+    run.policy.slow_racks = ["r1", "r2", "r3"]
+    plain.policy.warm_minutes = max(run.policy.warm_minutes, run.policy.slow_minutes)
+  } else {
+    run.policy.slow_minutes = min(run.policy.warm_minutes, run.policy.slow_minutes)
+  }
+
+  expect project(run, now) == project(plain, now)
+}
+
+type Gap = Int where 1 <= it <= 60
+
+test "the projection holds between sharp peaks, which slow and usual batches fit differently" (
+  uneven: Uneven,
+  peaks: [(Gap, u8); 6],
+) {
+  var run = uneven.run(0), points: List<(MinuteOfDay, Rate)> = [(0, 100)], minute = 0
+  for (gap, height) in peaks {
+    minute += gap + 2
+    points.extend([(minute - 1, 100), (minute, 3 * Int(height)), (minute + 1, 100)])
+  }
+
+  run.forecast = ten_servers(points).forecast
+  expect_as_projected(run, 0)
+}
+
 test "the projection is what happens to someone who asks every minute" (
   traffic: [u8; 4],
   now: MinuteOfDay,
@@ -110,19 +177,28 @@ test "the projection holds through a trial or a halt" (
 test "the projection holds from a drain that's late, or that has lost its cover" (
   traffic: [u8; 4],
   drain_minutes: Length,
+  is_slow: Bool,
   now: u8,
 ) {
   var run = ten_servers([(0, 400)])
   run.begin_batch(0)
   run.forecast = ten_servers(List.filled_by(4, i => (i * 90, 250 + Int(traffic[i])))).forecast
   run.policy.drain_minutes = drain_minutes
+  if is_slow { run.policy.slow_racks = ["r0"] }
   expect_as_projected(run, now)
 }
 
 // The rule for a restart, worked out without the planner's.
 fn is_restart_covered(run: Run, now: Minute) -> Bool {
   policy = run.policy
-  for minute in now..=now + policy.restart_minutes + policy.check_minutes + policy.warm_minutes {
+  var warm = policy.warm_minutes
+  for server in run.servers {
+    if server.is_in_batch() and policy.slow_racks.has(server.machine.rack) {
+      warm = max(warm, policy.slow_minutes)
+    }
+  }
+
+  for minute in now..=now + policy.restart_minutes + policy.check_minutes + warm {
     if run.capacity_at(minute) * 100 < run.forecast.at(minute) * (100 + policy.reserve_percent) {
       return false
     }

@@ -118,7 +118,7 @@ fn Session.hear(edit self, position: Size, report: Report, now: Minute) -> Text?
 
 fn Session.adjust(edit self, policy: Policy, forecast: Forecast, safeguards: Safeguards) -> Text? {
   if not @run.adjust(policy, forecast, safeguards) { return none }
-  "The plan was adjusted. The reserve is {policy.reserve_percent}%, and a batch is expected to last {policy.batch_minutes()} minutes."
+  "The plan was adjusted. The reserve is {policy.reserve_percent}%, and a batch is expected to last {policy.batch_minutes(false)} minutes."
 }
 
 // Lists every server that isn't done as an exception.
