@@ -1,4 +1,4 @@
-.adjust { width: min(44rem, 100vw - 1rem); max-width: none }
+.adjust { width: min(64rem, 100vw - 1rem); max-width: none }
 form { max-width: none }
 
 /* This keeps Apply in view on a laptop's screen. */

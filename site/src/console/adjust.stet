@@ -1,8 +1,11 @@
 // Changes the forecast, the policy or the commands partway through a run.
 import widgets/dialog
 import ../desk
+import ../input/slow_racks
 import ../input/traffic
-import ../parts/plan_fields { CommandFields, PolicyFields, SafeguardFields, TrafficField }
+import ../parts/plan_fields {
+  CommandFields, PolicyFields, SafeguardFields, SlowRackFields, TrafficField,
+}
 import ../rules/forecast { Forecast }
 import ../rules/policy { Policy }
 import ../rules/projection { project }
@@ -27,16 +30,23 @@ fn settings_of(job: Job) -> Settings {
 pub view AdjustDialog(situation: Situation, on.close) {
   var traffic_text = situation.job.traffic_text
   var policy = situation.run().policy
+  var slow_text = situation.run().policy.slow_racks.join(", ")
   var safeguards = situation.run().safeguards
   var commands = situation.job.commands
   var opened_with = settings_of(situation.job)
   live forecast = traffic.read(@traffic_text).forecast()
+  live slow = slow_racks.read(@slow_text, situation.run().servers)
+  live new_policy: Policy? = if @slow.unknown.is_empty() {
+    Policy { ..@policy, slow_racks: @slow.racks }
+  } else {
+    none
+  }
 
   // Applying the form replaces every setting, so it would undo a change that was made meanwhile.
   live is_outdated = settings_of(situation.job) != @opened_with
 
   fn apply() {
-    move = Move.adjust(@policy, @forecast else return, @safeguards)
+    move = Move.adjust(@new_policy else return, @forecast else return, @safeguards)
     if not desk.make(move, desk.revision) { return }
     desk.set_texts(@traffic_text, @commands)
     on.close()
@@ -46,6 +56,11 @@ pub view AdjustDialog(situation: Situation, on.close) {
     <form on.submit={apply()}>
       <h2>"Margins and timings"</h2>
       <PolicyFields policy={edit @policy}/>
+      <SlowRackFields
+        text={edit @slow_text}
+        minutes={edit @policy.slow_minutes}
+        problem={@slow.problem()}
+      />
       <SafeguardFields safeguards={edit @safeguards} has_started={true}/>
       <TrafficField text={edit @traffic_text}/>
       <CommandFields commands={edit @commands}/>
@@ -53,13 +68,15 @@ pub view AdjustDialog(situation: Situation, on.close) {
         <p class="alert danger" role="alert">
           "The plan has been changed in another tab. Cancel, and open Adjust again to see it."
         </p>
-      } else if @forecast is some(forecast) {
+      } else if @forecast is some(forecast) and @new_policy is some(new_policy) {
         <p class="alert outlook">
-          "With these figures, {outlook_with(situation, @policy, forecast, @safeguards)}"
+          "With these figures, {outlook_with(situation, new_policy, forecast, @safeguards)}"
         </p>
       }
       <footer>
-        <button class="primary" disabled={@forecast is none or @is_outdated}>"Apply"</button>
+        <button class="primary" disabled={@forecast is none or @new_policy is none or @is_outdated}>
+          "Apply"
+        </button>
         <button type="button" on.click={on.close()}>"Cancel"</button>
       </footer>
     </form>

@@ -2,7 +2,7 @@
 import ../input/example
 import ../input/traffic
 import ../rules/minutes { clock_text }
-import ../rules/policy { Policy }
+import ../rules/policy { Length, Policy }
 import ../rules/round { Safeguards }
 import ../session/commands { Commands }
 import ./figures { rate_text }
@@ -87,6 +87,27 @@ pub view PolicyFields(edit policy: Policy) {
           inputmode="numeric"
           value={edit @policy.warm_minutes}
         />
+      </Setting>
+    </div>
+  </div>
+}
+
+pub view SlowRackFields(edit text: Text, edit minutes: Length, problem: Text?) {
+  <div class="settings slow">
+    if problem is some(message) {
+      <p class="danger hint margins" role="alert">{message}</p>
+    } else {
+      <p class="muted hint margins">
+        "Name any racks that take longer to warm up, with commas between them."
+      </p>
+    }
+    <div class="numbers timings">
+      <label>
+        "Slow racks"
+        <input spellcheck="false" aria-invalid={problem is not none} value={edit @text}/>
+      </label>
+      <Setting label="They warm in" unit="min">
+        <input aria-label="They warm in" required inputmode="numeric" value={edit @minutes}/>
       </Setting>
     </div>
   </div>

@@ -2,6 +2,7 @@
 import json { Json }
 import ../input/example
 import ../input/fleet
+import ../input/slow_racks { has_named_racks, names_only_racks }
 import ../input/traffic
 import ../rules/forecast { joins }
 import ../rules/policy { Policy }
@@ -14,6 +15,7 @@ pub data Draft {
   fleet: Text = example.fleet_text,
   traffic: Text = example.traffic_text,
   policy: Policy = Policy {},
+  slow_racks: Text = "",  // A run's policy gets its slow racks from this, once the fleet is read.
   safeguards: Safeguards = Safeguards {},
   commands: Commands = Commands {},
   marked_for: Int = 0,  // The revision of the last closing that `fleet` was marked for.
@@ -30,6 +32,7 @@ pub fn Draft.apply_edits(edit self, before: Draft, edited: Draft) {
 
   if edited.traffic != before.traffic { @traffic = edited.traffic }
   if edited.policy != before.policy { @policy = edited.policy }
+  if edited.slow_racks != before.slow_racks { @slow_racks = edited.slow_racks }
   if edited.safeguards != before.safeguards { @safeguards = edited.safeguards }
   if edited.commands != before.commands { @commands = edited.commands }
 }
@@ -53,11 +56,16 @@ pub fn Draft.run(self) -> Run? {
       and fleet.has_one_spelling_per_rack(run.servers)
       and traffic.has_every_row(@traffic, traffic.read(@traffic).points)
       and joins(run.forecast, traffic.read(@traffic).points)
-      and run.policy == @policy
+      and run.policy == Policy { ..@policy, slow_racks: run.policy.slow_racks }
+      and has_named_racks(@slow_racks, run.servers, run.policy.slow_racks)
+      and names_only_racks(@slow_racks, run.servers)
       and run.safeguards == @safeguards
   }
 
   parsed = fleet.read(@fleet)
   if parsed.servers.is_empty() or not parsed.problems.is_empty() { return none }
-  Run(parsed.servers, try traffic.read(@traffic).forecast(), @policy, safeguards: @safeguards)
+  slow = slow_racks.read(@slow_racks, parsed.servers)
+  if not slow.unknown.is_empty() { return none }
+  policy = Policy { ..@policy, slow_racks: slow.racks }
+  Run(parsed.servers, try traffic.read(@traffic).forecast(), policy, safeguards: @safeguards)
 }

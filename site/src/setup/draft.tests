@@ -67,3 +67,14 @@ test "a setup that an earlier release saved gets the default safeguards" {
   expect draft.run()?.safeguards
     == Safeguards { trial_size: 2, watch_minutes: 10, failure_limit: 5 }
 }
+
+test "a setup that an earlier release saved has no slow racks" {
+  draft = json.decode<Draft>(`{"fleet":"a,A,1","traffic":"0:00 1","policy":{"warm_minutes":25}}`)
+  expect draft.slow_racks == "" and draft.run()?.policy == Policy { warm_minutes: 25 }
+}
+
+test "a slow rack that has left the fleet holds back the run" {
+  draft = Draft { fleet: "a,A,1\nb,B,1", traffic: "0:00 1", slow_racks: "b" }
+  expect draft.run()?.policy == Policy { slow_racks: ["B"] }
+  expect Draft { ..draft, fleet: "a,A,1" }.run() is none
+}

@@ -6,9 +6,12 @@ import widgets/dialog
 import ../desk
 import ../input/example
 import ../input/fleet { Fleet }
+import ../input/slow_racks
 import ../parts/figures { rate_text }
 import ../parts/paste_field { PasteField }
-import ../parts/plan_fields { CommandFields, PolicyFields, SafeguardFields, TrafficField }
+import ../parts/plan_fields {
+  CommandFields, PolicyFields, SafeguardFields, SlowRackFields, TrafficField,
+}
 import ../input/traffic
 import ../rules/projection { project }
 import ./draft { Draft }
@@ -22,6 +25,7 @@ pub view Setup() {
   var start_text = "09:00"
   live start = traffic.read_time(@start_text) else 0
   live parsed_fleet = fleet.read(@draft.fleet)
+  live slow_problem = slow_racks.read(@draft.slow_racks, @parsed_fleet.servers).problem()
   live run = @draft.run()
 
   // This saves each edit, shows those that other tabs make, and marks what the last run gave up on.
@@ -94,7 +98,12 @@ pub view Setup() {
           </div>
         } else {
           <p class="empty">
-            "The plan will show here once the servers and the traffic below can be read."
+            "The plan will show here once the servers and the traffic below can be read"
+            if @slow_problem is none {
+              "."
+            } else {
+              ", and “Slow racks” names only the fleet's racks."
+            }
           </p>
         }
       </section>
@@ -103,6 +112,11 @@ pub view Setup() {
       <section class="panel across">
         <h2>"Margins and timings"</h2>
         <PolicyFields policy={edit @draft.policy}/>
+        <SlowRackFields
+          text={edit @draft.slow_racks}
+          minutes={edit @draft.policy.slow_minutes}
+          problem={@slow_problem}
+        />
         <SafeguardFields safeguards={edit @draft.safeguards}/>
         <CommandFields commands={edit @draft.commands}/>
       </section>

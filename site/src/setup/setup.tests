@@ -70,7 +70,7 @@ test "a setting typed in an older tab doesn't erase the servers that were pasted
 
 const edits: List<(Text, Text)> = [
   ("Servers", "a,A,5"), ("Expected traffic", "0:00 1"), ("Reserve", "7"), ("Halt after", "7"),
-  ("Drain command", "off"),
+  ("Drain command", "off"), ("Slow racks", "A"),
 ]
 
 test "an edit keeps what another tab saved in the rest of the form, heard of or not" {
