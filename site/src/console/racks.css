@@ -1,5 +1,6 @@
 .racks { display: grid; grid-template-columns: fit-content(7rem) minmax(0, 1fr) auto; gap: 3px 0.75rem }
 .rack { display: grid; grid-column: 1 / -1; grid-template-columns: subgrid; align-items: center }
+.heading { display: flex; flex-wrap: wrap; align-items: center; gap: 0 0.5rem }
 .rack .name { font-weight: 600 }
 .rack small { min-width: 2.25rem; text-align: end }
 .tiles { display: grid; grid-template-columns: repeat(20, minmax(0, 1fr)); gap: 3px }

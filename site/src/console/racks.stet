@@ -11,7 +11,18 @@ pub view Racks(situation: Situation, on.pick: Size) {
   <div class="racks">
     for rack, positions in by_rack(@run.servers) {
       <div class="rack" role="group" aria-label="Rack {rack}">
-        <span class="name">{rack}</span>
+        <div class="heading">
+          <span class="name">{rack}</span>
+          if @run.policy.is_slow(rack) {
+            minutes = @run.policy.warm_up(true)
+            <span
+              class="badge warning slow"
+              data-tip="This rack warms in {minutes.with_noun("minute", "minutes")}"
+            >
+              "{minutes} min"
+            </span>
+          }
+        </div>
         <div class="tiles">
           for position in positions {
             server = @run.servers[position]

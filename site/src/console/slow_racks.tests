@@ -1,4 +1,5 @@
-import test_tabs { BrowserTab, css, open_tab, wait }
+import json
+import test_tabs { BrowserTab, css, open_tab, role, wait }
 import ./steps { do_batch_on_time, fill_in, go_on, steady, text }
 
 with test_tabs
@@ -20,11 +21,90 @@ fn adjust(tab: BrowserTab, label: Str, value: Str) {
   tab.click("Apply")
 }
 
+test "a slow rack is marked, and its servers are credited over their own time" {
+  set_time_limit(2m)
+  tab = start_with_slow("C", steady)
+  expect text(tab, ".members .name, {finish}") == "a1 | b1 | c1 | 10:30"
+  expect text(tab, ".reason").contains("until 09:50, with 0 to spare")
+  expect text(tab, ".rack .heading > *") == "A | B | C | 40 min"
+  do_batch_on_time(tab)
+  wait(8m)
+  expect text(tab, ".clock, .headline") == "09:18 | Let them warm up"
+  wait(1m)
+  expect text(tab, ".clock, .members .name") == "09:19 | a2"
+  expect text(tab, ".reason").contains("until 09:49, with 0 to spare")
+  wait(2m)
+  for label in ["a1: warming, 50% of 100", "b1: warming, 50% of 100", "c1: warming, 25% of 100"] {
+    expect tab.is_visible(label)
+  }
+
+  expect text(tab, ".clock, {in_service}") == "09:21 | 425"
+  tab.press_in(css(".plot"), "right")
+  expect text(tab, ".readout > *").starts_with("09:22 | Capacity 337")
+  tab.click("c1: warming, 25% of 100")
+  expect text(tab, ".standing").ends_with("counts for 25 of its 100.")
+  tab.click("Close")
+  tab.click(role(:tab, "Servers"))
+  expect text(tab, "tbody td").contains("c1 | C | Warming | 25 | 100")
+}
+
+test "the run isn't complete, and can't be closed, until the slow servers are warm" {
+  set_time_limit(2m)
+  tab = start_with_slow("C", "0:00 0")
+  do_batch_on_time(tab)
+  wait(21m)
+  expect text(tab, ".clock, {in_service}") == "09:31 | 500"
+  expect tab.count(css("button.is-warming")) == 2
+  expect tab.is_visible("c1: warming, 50% of 100") and tab.is_visible("c2: warming, 50% of 100")
+  wait(19m)
+  expect text(tab, ".clock, .headline, {in_service}")
+    == "09:50 | The last servers are warming | 594"
+  expect tab.is_disabled("Close this run")
+  wait(1m)
+  expect text(tab, ".clock, .headline, {in_service}") == "09:51 | The run is complete | 600"
+  expect not tab.is_disabled("Close this run")
+}
+
+test "a slow server that was stuck climbs from when it's reported back" {
+  set_time_limit(2m)
+  tab = start_with_slow("C", "0:00 0")
+  tab.click("Begin this batch")
+  wait(3m)
+  tab.click("They're drained")
+  tab.click("c1 is stuck")
+  wait(5m)
+  tab.click("They've restarted")
+  wait(2m)
+  tab.click("They're back in service")
+  wait(10m)
+  tab.click("Resolve c1")
+  tab.click("It has restarted, and is back in service")
+  wait(21m)
+  expect text(tab, ".clock") == "09:41" and tab.is_visible("c1: warming, 50% of 100")
+  wait(19m)
+  expect tab.is_visible("c1: warming, 97% of 100")
+  wait(1m)
+  expect text(tab, ".clock") == "10:01" and tab.is_visible("c1: done, 100% of 100")
+}
+
+test "a rack that's made slow holds a draining batch that would still be cold at a peak" {
+  set_time_limit(2m)
+  tab = start_with_slow("", "0:00 240\n9:39 240\n9:40 320\n9:41 240")
+  go_on(tab, "Begin this batch")
+  adjust(tab, "Slow racks", "C")
+  expect text(tab, ".held").contains("At 09:40, the other servers would be 100 short")
+  expect tab.is_disabled("They're drained")
+  tab.click("Call off")
+  tab.click("They're serving again")
+  expect text(tab, ".members .name") == "a1 | a2 | b1"
+}
+
 test "with no rack that's slower than the rest, the run is as it was" {
   set_time_limit(2m)
   (racks, minutes) = each(("", "40"), ("C", "10"))
   tab = start_with_slow(racks, steady, minutes: minutes)
   expect text(tab, finish) == "10:09"
+  expect text(tab, ".rack .slow") == if racks == "" { "" } else { "20 min" }
   do_batch_on_time(tab)
   wait(7m)
   expect text(tab, ".headline") == "Let them warm up"
@@ -60,7 +140,7 @@ test "the setup refuses a name that isn't a rack, until it's mended" {
   tab.type("Slow racks", " a , C,c,")
   expect text(tab, ".outlook").ends_with("finish at 10:35.")
   tab.click(each("Start for real", "Rehearse"))
-  expect text(tab, finish) == "10:35"
+  expect text(tab, "{finish}, .rack .heading > *") == "10:35 | A | 40 min | B | C | 40 min"
   tab.click("Adjust")
   expect tab.value("Slow racks") == "A, C"
 }
@@ -101,4 +181,45 @@ test "a form that was left open can't clear the slow racks that another tab has 
   first.click("Adjust")
   adjust(open_tab("/"), "Slow racks", "C")
   expect first.is_disabled("Apply") and text(first, finish) == "10:30"
+}
+
+// This is laid out as the release before slow racks saved it, with a1, b1 and c1 just back.
+fn earlier_run(now: Int) -> Text {
+  servers = ["a1", "a2", "b1", "b2", "c1", "c2"].map(name => {
+    rack = name.first_bytes(1).upper_ascii()
+    machine = json.fill(`{"name":?,"rack":?,"capacity":100}`, name, rack)
+    state = if name.ends_with("1") {
+      `{"returned":NOW},"restarts":1`
+    } else {
+      `"waiting","restarts":0`
+    }
+
+    `{"machine":` + machine + `,"stage":` + state + `}`
+  })
+
+  saved = `{"job":{"session":{"run":{"servers":[`
+    + servers.join(",")
+    + `],"forecast":{"by_minute":[`
+    + "240,".repeat(1439)
+    + `240]},"policy":{"reserve_percent":25,"batch_limit":12,"rack_limit":2,"drain_minutes":3,`
+    + `"restart_minutes":5,"check_minutes":2,"warm_minutes":20},"step_began":NOW,`
+    + `"safeguards":{"trial_size":0,"watch_minutes":10,"failure_limit":5},`
+    + `"round":{"servers":[0,2,4],"failures":[],"is_approved":false}},"started":BEGAN,`
+    + `"trail":{"samples":[{"minute":BEGAN,"capacity":300}],"until":NOW},`
+    + `"batches":[{"start":BEGAN,"end":NOW,"positions":[0,2,4],"step_minutes":[3,5,2]}],"log":[]},`
+    + `"timekeeping":{"real":0},"traffic_text":"0:00 240",`
+    + `"commands":{"drain":"","restart":"","check":""},"notes":{}},"revision":5}`
+  saved.replace("NOW", "{now}").replace("BEGAN", "{now - 10}")
+}
+
+test "a run that was saved before there were slow racks has none" {
+  set_time_limit(2m)
+  tab = open_tab("/")
+  wait(10m)
+  tab.store(:unsent, "job", earlier_run(Clock.now().ms() / 60_000))
+  tab.reload()
+  wait(11m)
+  expect text(tab, ".clock, {in_service}, .rack .slow") == "09:21 | 450"
+  tab.click("Adjust")
+  expect tab.value("Slow racks") == "" and tab.value("They warm in") == "40"
 }

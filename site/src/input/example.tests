@@ -25,3 +25,15 @@ test "from two in the morning, the example grows from its trial and meets no pea
   wary = project(Run(servers, forecast, Policy {}, safeguards: Safeguards { trial_size: 1 }), 120)
   expect wary.batches[..4].map(batch => batch.size) == [1, 2, 6, 12]
 }
+
+test "from nine in the morning, two slow racks cost the example less than a slow fleet does" {
+  servers = fleet.read(fleet_text).servers
+  forecast = traffic.read(traffic_text).forecast() else panic("the example should read")
+  (policy, finish) = each(
+    (Policy {}, 15 * 60 + 32),
+    (Policy { warm_minutes: 45 }, 16 * 60 + 57),
+    (Policy { slow_racks: ["A", "B"], slow_minutes: 45 }, 16 * 60 + 17),
+  )
+  plan = project(Run(servers, forecast, policy, safeguards: Safeguards {}), 9 * 60)
+  expect plan.ending == :finishes(finish)
+}

@@ -103,6 +103,18 @@ test "the log has each approval, halt and resumption, with its reason" {
   ]
 }
 
+test "the log of an adjustment names any slow racks, and how long their batches last" {
+  var session = new_session()
+  run = copy session.run
+  for policy in [run.policy, Policy { ..run.policy, slow_racks: ["r1", "r3"] }] {
+    session.make(:adjust(policy, run.forecast, run.safeguards), 0)
+  }
+
+  usual = "The plan was adjusted. The reserve is 25%, and a batch is expected to last 30 minutes."
+  expect session.log[1..].map(entry => entry.text)
+    == [usual, "{usual} One with a server from a slow rack (r1, r3) is expected to last 50."]
+}
+
 test "a halt that Adjust brings about doesn't move a finished run's end" {
   var session = Session(guarded(Safeguards { trial_size: 0 }), 0)
   do_batch(edit session, 0, 1)
