@@ -90,8 +90,11 @@ pub fn Server.credit(self, minute: Minute, policy: Policy) -> Rate {
   match @stage {
     :waiting | :skipped => @machine.capacity
     :returned(checked) | :resumed(checked) => {
+      // A projection asks this millions of times, mostly of servers that would be warm in any rack.
+      since = minute.saturating_sub(checked)
+      if since > policy.warm_up(true) { return @machine.capacity }
       warm_minutes = @warm_up(policy)
-      warmed = minute.saturating_sub(checked).clamp(1, warm_minutes + 1) - 1
+      warmed = since.clamp(1, warm_minutes + 1) - 1
       @machine.capacity * warmed / warm_minutes
     }
     else => 0
