@@ -33,19 +33,31 @@ pub fn read(text: Str, servers: [Server]) -> SlowRacks {
 
   names = names_in(text)
   named = Set.of(names.map(name => unicode.name_key(name)))
-  var slow = SlowRacks { racks: [], unknown: [] }, seen = Set<Text>()
-  for server in servers {
+  var racks = List<Text>(), keys = Set<Text>()
+  for at, server in servers {
+    invariant every known in keys {
+      any listed in servers[..at] { unicode.name_key(listed.machine.rack) == known }
+    }
+
     rack = server.machine.rack
     key = unicode.name_key(rack)
-    seen.add(key)
-    if named.has(key) and not slow.racks.has(rack) { slow.racks.push(rack) }
+    keys.add(key)
+    if named.has(key) and not racks.has(rack) { racks.push(rack) }
   }
 
+  unknown = names.filter(name => not keys.has(unicode.name_key(name)))
+  SlowRacks { racks, unknown: each_once(unknown) }
+}
+
+fn each_once(names: [Text]) -> List<Text> {
+  claim result.is_empty() == names.is_empty()
+
+  var once = List<Text>(), seen = Set<Text>()
   for name in names {
-    if seen.add(unicode.name_key(name)) { slow.unknown.push(name) }
+    if seen.add(unicode.name_key(name)) { once.push(name) }
   }
 
-  slow
+  once
 }
 
 pub fn SlowRacks.problem(self) -> Text? {

@@ -47,14 +47,34 @@ pub spec fn may_offer(run: Run, batch: [Size], now: Minute) -> Bool {
     and every i in batch { i < run.servers.size and run.servers[i].stage == :waiting }
 }
 
+spec fn is_room(run: Run, now: Minute, is_slow: Bool, spare: Int) -> Bool {
+  end = now + run.policy.batch_minutes(is_slow)
+  (every minute: Minute {
+    if now <= minute <= end { spare <= remaining(run, [], minute) - run.needed_at(minute) }
+  })
+    and any minute: Minute {
+      now <= minute <= end and spare == remaining(run, [], minute) - run.needed_at(minute)
+    }
+}
+
 // The most capacity that could go now, and stay away for a batch's whole expected duration.
 pub fn room(run: Run, now: Minute, is_slow: Bool) -> Int {
   spec end = now + run.policy.batch_minutes(is_slow)
   claim every minute in now..=end { result <= run.spare_at(minute) }
   claim any minute in now..=end { result == run.spare_at(minute) }
+  claim is_room(run, now, is_slow, result)
 
+  proof nothing_taken(run)
   var least = run.spare_at(now)
   for minute in now + 1..=now + run.policy.batch_minutes(is_slow) {
+    invariant every earlier in now..minute {
+      least <= remaining(run, [], earlier) - run.needed_at(earlier)
+    }
+
+    invariant any earlier in now..minute {
+      least == remaining(run, [], earlier) - run.needed_at(earlier)
+    }
+
     least = min(least, run.spare_at(minute))
   }
 
@@ -82,14 +102,14 @@ pub fn next_batch(run: Run, now: Minute) -> List<Size> {
   usual_room = room(run, now, false)
   slow_room = if run.policy.slow_racks.is_empty() { usual_room } else { room(run, now, true) }
   var taken = 0, is_slow = false
-  proof nothing_taken(run)
   order = queue(run.servers)
   for tried, position in order {
     invariant every minute: Minute {
-      remaining(run, batch, minute) >= run.capacity_at(minute) - taken
+      remaining(run, batch, minute) >= remaining(run, [], minute) - taken
     }
 
     invariant is_slow == has_slow_server(run, batch)
+    invariant every i in batch { i < run.servers.size and run.servers[i].is_waiting() }
     invariant batch.is_empty() or taken <= if is_slow { slow_room } else { usual_room }
     invariant if batch.is_empty() {
       taken == 0 and every i in order[..tried] {
@@ -121,12 +141,22 @@ pub fn next_batch(run: Run, now: Minute) -> List<Size> {
 
   // A server that's larger than its room would leave the tightest minute short.
   prove every i in 0..run.servers.size {
-    spare = if run.servers[i].is_slow(run.policy) { slow_room } else { usual_room }
-    if run.servers[i].is_waiting() and run.servers[i].machine.capacity > spare {
+    server = run.servers[i]
+    if server.is_waiting()
+        and server.machine.capacity
+          > (if server.is_slow(run.policy) { slow_room } else { usual_room }) {
       not is_covered(run, [i], now)
     }
   } by {
-    too_large(run, i, now, if run.servers[i].is_slow(run.policy) { slow_room } else { usual_room })
+    if run.servers[i].is_slow(run.policy) {
+      too_large(run, i, now, true, slow_room)
+    } else {
+      too_large(run, i, now, false, usual_room)
+    }
+  }
+
+  if not batch.is_empty() {
+    proof small_enough(run, batch, now, if is_slow { slow_room } else { usual_room })
   }
 
   batch
@@ -181,13 +211,18 @@ proof fn only_one_taken(run: Run, position: Size, minute: Minute) {
     == remaining(run, [], minute) - run.servers[position].credit(minute, run.policy)
 }
 
-proof fn too_large(run: Run, position: Size, now: Minute, spare: Int) {
-  require position < run.servers.size
-  require any minute: Minute {
-    now <= minute <= now + run.policy.batch_minutes(run.servers[position].is_slow(run.policy))
-      and spare == remaining(run, [], minute) - run.needed_at(minute)
+proof fn small_enough(run: Run, batch: [Size], now: Minute, spare: Int) {
+  require is_room(run, now, has_slow_server(run, batch), spare)
+  require every minute: Minute {
+    remaining(run, batch, minute) >= remaining(run, [], minute) - spare
   }
 
+  claim is_covered(run, batch, now)
+}
+
+proof fn too_large(run: Run, position: Size, now: Minute, is_slow: Bool, spare: Int) {
+  require position < run.servers.size and is_slow == run.servers[position].is_slow(run.policy)
+  require is_room(run, now, is_slow, spare)
   claim if run.servers[position].is_waiting() and run.servers[position].machine.capacity > spare {
     not is_covered(run, [position], now)
   }
