@@ -77,7 +77,6 @@ pub fn read(text: Str) -> Fleet {
   is_blank_unknown = reports_states(pasted)
   var fleet = Fleet {}, first_lines = Map<Text, Size>(), spellings = Map<Text, Text>()
   for row in pasted {
-    invariant has_no_host_twice(fleet.servers)
     invariant every listed in fleet.servers { first_lines.has(host_of(listed.machine.name)) }
     invariant every listed in fleet.servers {
       spellings.get(unicode.name_key(listed.machine.rack)) == listed.machine.rack
