@@ -24,14 +24,15 @@ To see it work, press **Rehearse** and then **Play it for me**. For your own fle
 
 | Rule | Proved | Only tested |
 |-|-|-|
-| **A batch is offered only if the rest can carry the load.** | In every minute from the offer until the batch should be warm again, the other servers' credited capacity covers the forecast plus the reserve. The batch keeps to the limits on its size and on each rack. Only the batch that's on offer can begin, judged in a live run by a fresh reading of the clock. Nothing else that you do puts a server in a batch. | That the card and its commands name that batch, that each setting comes from its own field, and that a run starts in your time zone. |
-| **A restart is held unless the rest can still carry the load.** | Nothing that you do brings a server to its restart step unless, at that moment, the others cover the forecast plus the reserve until it should be warm. A drain that's covered is only held by a halt, and a later step never is. The hold's first short minute and its shortage are the right ones. | That the card shows those figures and disables its button, and that the projection and **Play it for me** call the batch off. |
+| **A batch is offered only if the rest can carry the load.** | In every minute from the offer until the batch's slowest server should be warm again, the other servers' credited capacity covers the forecast plus the reserve. The batch keeps to the limits on its size and on each rack. Only the batch that's on offer can begin, judged in a live run by a fresh reading of the clock. Nothing else that you do puts a server in a batch. | That the card and its commands name that batch, that each setting comes from its own field, and that a run starts in your time zone. |
+| **A restart is held unless the rest can still carry the load.** | Nothing that you do brings a server to its restart step unless, at that moment, the others cover the forecast plus the reserve until its whole batch should be warm. A drain that's covered is only held by a halt, and a later step never is. The hold's first short minute and its shortage are the right ones. | That the card shows those figures and disables its button, and that the projection and **Play it for me** call the batch off. |
 | **No more than a trial is restarted until you approve it.** | Each server that comes to its restart step joins the round, and stays in it until you resume. A round with a trial has no more of them than its size until it's approved. Only your approval does that, and it's taken just when the trial is full, not halted, and has been warm for the whole watch. Every offer keeps to the round's cap, before approval and after. Adjust can't change the trial size. | The card's names and countdown, the log, and that the projection and **Play it for me** approve on time. |
 | **A halt stops the run until you resume it.** | A report counts as a failure just when it should, and once in a round. The run halts just when its trial fails, when the count reaches the limit, or when you say so, and it keeps its first reason. From then on, no move begins a batch or brings a server to its restart step. Only resuming lifts it, which is taken just when no batch is out and the reason isn't blank, and begins an empty round. | That a halt outlasts a reload and reaches other tabs, what the card and the log say, that **Play it for me** stops, and that a halted run can be closed. |
-| **An unknown server counts for nothing.** | So does one that's stuck, in a batch or given up on. A restarted one climbs in a straight line from nothing, starting when you say that it's back. Once its restart has been asked for, only time or a shorter warm-up adds to its credit. Each report is taken just when it makes sense, has the effect that it promises, and changes no other server. Ending a run credits none that was out. | That each button reports the right thing about the right server. |
+| **An unknown server counts for nothing.** | So does one that's stuck, in a batch or given up on. A restarted one climbs in a straight line from nothing, starting when you say that it's back. Once its restart has been asked for, only time or a shorter warm-up for its rack adds to its credit. Each report is taken just when it makes sense, has the effect that it promises, and changes no other server. Ending a run credits none that was out. | That each button reports the right thing about the right server. |
+| **A server in a slow rack is never credited faster than its own warm-up allows.** | It climbs over the longer of the two times, and any other server over **Warming up**. The offer, the hold, the trial's watch and closing the run all go by each server's own time. A run that starts from the setup has just the slow racks that were named, and none starts while a name isn't a rack. | Splitting the names at their commas, that Adjust applies those that it read and refuses a wrong one, the message, the marks, the tiles, the chart and the projection. That with no slow racks, the offers and figures are what they were. |
 | **Every server is restarted exactly once, or is an exception.** | A batch goes through drain, restart and check together, and in that order. No server reaches the restart step twice, and nothing that you do, Adjust included, adds or drops one. A move is refused if it names another step or batch, or if the run has changed since the view that it names. A run is never replaced by a new one. It's only called complete, and a live one can only be closed, once each server is back from its one restart or is an exception. Ending a run between batches always brings that about. The report's word for a server, restarted or exception, is the right one. | That each button, question and form names the view that you saw, that the report has a row for each server, that a run outlasts a reload, and that a live run asks for no restart while it can't be saved. |
 | **A server that you gave up on stays out of the next run.** | A live run is never closed without recording just the servers that it gave up on, and a rehearsal records none. | That they're then marked in your list and nothing else there changes, and that the next run starts from the marked list, even after a failed save or in a tab that slept. |
-| **There's no needless pause.** | With no batch out, there's an offer whenever one waiting server could go without breaking the first rule, unless the run is halted or its trial is full. An offer that's still current is never refused. | That the batch has no room for one more server. |
+| **There's no needless pause.** | With no batch out, there's an offer whenever one waiting server could go without breaking the first rule, unless the run is halted or its trial is full. An offer that's still current is never refused. | That servers are tried in the planner's order, and that the batch has no room for one more. |
 | **The plan is made from what you pasted.** | If a run starts, it has one server for each row, with that row's name, rack, capacity and state, and no host twice. A row with no state is unknown just when another says that it's up. No two racks differ only in case. The forecast has each pasted figure at its time, and runs in straight lines between them, rounded up. | Splitting the text into rows and cells, telling a heading from a row, reading a number or a time, which spellings are one host, that a time given twice is refused, and that good text is accepted. |
 
 It's also proved that the page asks before it calls a batch off or ends a run, and that a run isn't called complete, or closed if it's live, while a server is warming. The search for a short peak is proved to find one just when there is one, with the right minutes and shortage.
@@ -86,6 +87,6 @@ It uses Stet's look, data_table, code_view, uploads, icons, dialog, toasts, tabs
 
 - **undo**, since undoing a restart on the page wouldn't undo it on the server, and could lead to a second one. A wrong report is corrected by another report.
 - **shortcuts**, since a key that was meant for a terminal mustn't confirm a step.
-- **tree_view** and **combobox**, since the racks show every server at once, and the table has a search.
+- **tree_view** and **combobox**, since the racks show every server at once, and the table has a search. **Slow racks** is a plain field and not a MultiSelect, since it's to take names as they're typed, with commas, and refuse a wrong one.
 - **zoomable** and **panes**, since the chart and the columns fit themselves to the run and the window.
 - **sortable**, since the planner chooses the order.
