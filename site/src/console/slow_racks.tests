@@ -163,9 +163,6 @@ test "the slow racks' time is from 1 to 360 minutes, in the setup and in Adjust"
   (wrong, right, finished) = each(("0", "1", "09:31"), ("361", "360", "15:11"))
   tab = start_with_slow("C", "0:00 0", minutes: wrong)
   expect tab.is_visible("Start for real")
-
-  // The page quotes the refused entry in a notice, which would cover the buttons of Adjust.
-  tab.click("Dismiss")
   tab.type("They warm in", "40")
   tab.click("Start for real")
   adjust(tab, "They warm in", wrong)
