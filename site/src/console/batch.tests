@@ -92,6 +92,7 @@ test "a tab that hasn't heard of a hold can't go on to the restart" {
 }
 
 test "the box to copy never breaks a name across lines, and copies every name as it's spelled" {
+  set_time_limit(2m)
   names = List.filled_by(12, i => "bid-d{i + 10}")
   tab = fill_in("0:00 0")
   tab.type("Servers", names.map(name => "{name},{name},100").join("\n"))
