@@ -22,24 +22,60 @@ To see it work, press **Rehearse** and then **Play it for me**. For your own fle
 
 ## The rules
 
-| Rule | Proved | Only tested |
-|-|-|-|
-| **A batch is offered only if the rest can carry the load.** | In every minute from the offer until the batch's slowest server should be warm again, the other servers' credited capacity covers the forecast plus the reserve. The batch keeps to the limits on its size and on each rack. Only the batch that's on offer can begin, judged in a live run by a fresh reading of the clock. Nothing else that you do puts a server in a batch. | That the card and its commands name that batch, that each setting comes from its own field, and that a run starts in your time zone. |
-| **A restart is held unless the rest can still carry the load.** | Nothing that you do brings a server to its restart step unless, at that moment, the others cover the forecast plus the reserve until its whole batch should be warm. A drain that's covered is only held by a halt, and a later step never is. The hold's first short minute and its shortage are the right ones. | That the card shows those figures and disables its button, and that the projection and **Play it for me** call the batch off. |
-| **No more than a trial is restarted until you approve it.** | Each server that comes to its restart step joins the round, and stays in it until you resume. A round with a trial has no more of them than its size until it's approved. Only your approval does that, and it's taken just when the trial is full, not halted, and has been warm for the whole watch. Every offer keeps to the round's cap, before approval and after. Adjust can't change the trial size. | The card's names and countdown, the log, and that the projection and **Play it for me** approve on time. |
-| **A halt stops the run until you resume it.** | A report counts as a failure just when it should, and once in a round. The run halts just when its trial fails, when the count reaches the limit, or when you say so, and it keeps its first reason. From then on, no move begins a batch or brings a server to its restart step. Only resuming lifts it, which is taken just when no batch is out and the reason isn't blank, and begins an empty round. | That a halt outlasts a reload and reaches other tabs, what the card and the log say, that **Play it for me** stops, and that a halted run can be closed. |
-| **An unknown server counts for nothing.** | So does one that's stuck, in a batch or given up on. A restarted one climbs in a straight line from nothing, starting when you say that it's back. Once its restart has been asked for, only time or a shorter warm-up for its rack adds to its credit. Each report is taken just when it makes sense, has the effect that it promises, and changes no other server. Ending a run credits none that was out. | That each button reports the right thing about the right server. |
-| **A server in a slow rack is never credited faster than its own warm-up allows.** | It climbs over the longer of the two times, and any other server over **Warming up**. The offer, the hold, the trial's watch and closing the run all go by each server's own time. A run that starts from the setup has just the slow racks that were named, and none starts while a name isn't a rack. | Splitting the names at their commas, that Adjust applies those that it read and refuses a wrong one, the message, the marks, the tiles, the chart and the projection. That with no slow racks, the offers and figures are what they were. |
-| **Every server is restarted exactly once, or is an exception.** | A batch goes through drain, restart and check together, and in that order. No server reaches the restart step twice, and nothing that you do, Adjust included, adds or drops one. A move is refused if it names another step or batch, or if the run has changed since the view that it names. A run is never replaced by a new one. It's only called complete, and a live one can only be closed, once each server is back from its one restart or is an exception. Ending a run between batches always brings that about. The report's word for a server, restarted or exception, is the right one. | That each button, question and form names the view that you saw, that the report has a row for each server, that a run outlasts a reload, and that a live run asks for no restart while it can't be saved. |
-| **A server that you gave up on stays out of the next run.** | A live run is never closed without recording just the servers that it gave up on, and a rehearsal records none. | That they're then marked in your list and nothing else there changes, and that the next run starts from the marked list, even after a failed save or in a tab that slept. |
-| **There's no needless pause.** | With no batch out, there's an offer whenever one waiting server could go without breaking the first rule, unless the run is halted or its trial is full. An offer that's still current is never refused. | That servers are tried in the planner's order, and that the batch has no room for one more. |
-| **The plan is made from what you pasted.** | If a run starts, it has one server for each row, with that row's name, rack, capacity and state, and no host twice. A row with no state is unknown just when another says that it's up. No two racks differ only in case. The forecast has each pasted figure at its time, and runs in straight lines between them, rounded up. | Splitting the text into rows and cells, telling a heading from a row, reading a number or a time, which spellings are one host, that a time given twice is refused, and that good text is accepted. |
+To *cover* a minute is to have enough credited capacity for its forecast traffic plus the reserve. A *round* lasts from the start of a run, or from Resume, until the next Resume.
 
-It's also proved that the page asks before it calls a batch off or ends a run, and that a run isn't called complete, or closed if it's live, while a server is warming. The search for a short peak is proved to find one just when there is one, with the right minutes and shortage.
+**A batch is offered only if the rest can carry the load.**
+- Proved: the other servers cover every minute from the offer until the batch's slowest server should be warm. The batch keeps to **Largest batch** and **From one rack**. Only the batch on offer can begin, and a live run reads the clock again to check that. Nothing else puts a server in a batch.
+- Only tested: that a run starts in your time zone.
 
-**Where the proofs stop.** They're about calls that return, and reach from a pasted row to the value that's saved, and to the offer that the console is given. Those in app.stet, about asking first and the fresh clock, rely on Stet's experimental model of a page. It's only tested that desk.stet starts a run from the form, and saves each change by way of `Shelf`. So are the question before a run is closed, that a complete run can be closed, the projection, the other warnings and all that's drawn. Nothing can check your reports or the device's clock, and one run knows nothing of the last but the servers that it gave up on.
+**A restart is held unless the rest can still carry the load.**
+- Proved: a batch goes from drain to restart only if the others then cover every minute until it should be warm. If they don't, the hold has the right first short minute and shortage. The only other thing that holds a drain is a halt. Later steps are never held.
 
-**Checked at run time.** A saved run is checked as it's read. If it's damaged, so that a batch is at two steps, a restarting server has no restart counted or a trial is over its size, the page says that it couldn't be read.
+**In each round, no more than a trial is restarted until you approve it.**
+- Proved: until you approve, no more servers reach the round's restart step than the **Trial size**. You can approve exactly when the trial is full, has been warm for the whole watch, and isn't halted. After that, an offer has at most twice as many servers as the round has brought back, or the trial size if that's more. Adjust can't change the trial size.
+- Not covered: a server that sticks in its drain, and that you then restart yourself, doesn't count toward the trial.
+
+**A halt stops the run until you resume it.**
+- Proved: a server counts as a failure when you report it stuck or unknown after its restart was asked for, and at most once in a round. The run halts exactly when its trial fails, the failures reach **Halt after**, or you halt it. From then on, no batch begins or goes on to its restart, and the halt keeps its first reason. Only Resume lifts it, which needs a reason and no batch out, and begins a new round.
+- Only tested: that a halted run can be closed.
+
+**An unknown server counts for nothing.**
+- Proved: nor does one that's stuck, in a batch or given up on, and ending the run doesn't change that. A restarted server climbs in a straight line from nothing, once you say that it's back. After its restart has been asked for, only time or a shorter warm-up adds to its credit. What you report about a server is accepted exactly when it fits that server's state, and changes that server alone, as promised.
+
+**A server in a slow rack is never credited faster than its own warm-up allows.**
+- Proved: it climbs over **They warm in** or **Warming up**, whichever is longer. Any other server climbs over **Warming up**. The offer, the hold, the trial's watch and closing the run all use each server's own time. A run starts with exactly the slow racks that the setup names, and doesn't start while a name isn't a rack.
+- Only tested: splitting the names at their commas, and that Adjust applies the names and refuses a wrong one. Also that with no slow racks, the offers and figures are what they were before.
+- Neither proved nor tested: that **Plan at that pace**, which appears when steps run late, keeps the slow racks.
+
+**Every server is restarted exactly once, or is an exception.**
+- Proved: a batch's servers go through drain, restart and check together, in that order. No server reaches the restart step twice, and none is added or dropped. A decision made on an old view of the run is refused, and starting a new run never replaces the one in hand. A run is only called complete, and a live one can only be closed, once every server is an exception or is back from its one restart, and none is warming. Ending a run between batches makes exceptions of all that aren't done. The report's word for a server, restarted or exception, is the right one.
+- Only tested: that the report has a row for each server, and that a complete run can be closed.
+
+**A server that you gave up on stays out of the next run.**
+- Proved: closing a live run records exactly the servers that it gave up on. A rehearsal records none.
+- Only tested: that they're then marked in your list, that nothing else there changes, and that the next run starts from the marked list, even after a failed save or in a tab that slept.
+
+**There's no needless pause.**
+- Proved: with no batch out, there's an offer whenever the rest could carry the load without some one waiting server, unless the run is halted or a full trial awaits approval. An offer that's still current can always begin.
+- Only tested: the order in which servers are tried, and that a batch has no room for one more.
+
+**The plan is made from what you pasted.**
+- Proved: a run starts with one server for each row, with that row's name, rack, capacity and state. No host is listed twice, and no two racks differ only in case. A row with no state is unknown exactly when another row says that its server is up. The forecast has each pasted figure at its time, or the higher of two for one time, and runs in straight lines between them, rounded up.
+- Only tested: reading the text. That means splitting it into rows and cells, telling a heading from a row, reading numbers and times, telling which spellings are one host, refusing a time that's given twice, and accepting good text.
+
+It's also proved that you're asked before a button calls a batch off or ends a run, and that the search for a short peak finds one exactly when there is one, with the right minutes and shortage.
+
+**Where the proofs stop.** For all of the rules, these parts are only tested:
+
+- **What you see and press:** the cards, commands, tiles, marks, chart, log and other warnings, and the question before a run is closed. So is the wiring: that each setting in the setup and in Adjust comes from its own field, and that each button acts on the server and the view that you saw.
+- **The projection and Play it for me,** including when they call a batch off, approve a trial or stop at a halt.
+- **Saving:** that a run, with its halt and its slow racks, outlasts a reload and reaches other tabs, and that a live run asks for no restart while it can't be saved. If a save is lost, a restart can be asked for twice.
+
+The proofs don't rule out a crash or a hang. Those about asking first and reading the clock again rely on Stet's experimental model of a page. Nothing can check your reports or the device's clock, and one run knows nothing of the last but the servers that it gave up on.
+
+**Don't open a run in a release from before slow racks.** It credits them too soon, and erases them from the run when it saves. Reload any open tabs after an update.
+
+**Checked at run time.** A saved run is checked as it's read. If it's cut short, or damaged so that a batch is at two steps, a restarting server has no restart counted or a trial is over its size, the page says that it couldn't be read. It then lets you start a new run, which knows nothing of that one's restarts.
 
 ## Further rules and limits
 
