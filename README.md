@@ -90,7 +90,8 @@ The proofs don't rule out a crash or a hang. Those about asking first and readin
 - **A server that sticks in its drain, and that you then restart yourself, is no part of the round.** It doesn't fill the trial or raise the cap. If it fails later, that only counts toward the limit, as it does for a server from an earlier round.
 - **Adjust can change the watch and the limit, but not the trial size.** A run that was saved before there were such settings goes on with all three at 0, and a setup gets the defaults.
 - **The projection supposes approval at the first minute allowed,** or now if that's past, and so does the setup's plan. That wait isn't called a pause for traffic. **Play it for me** approves at that minute, and stops at a halt.
-- **Some racks may warm more slowly.** A server in one of the **Slow racks** climbs in a straight line over **They warm in** (40 minutes, from 1 to 360), or over **Warming up** if that's longer. It shows as warming until its own time is up, and a trial's watch and the end of the run wait for that. The Racks tab marks each slow rack with its time. A setup or a run that was saved before there were slow racks has none.
+- **Some racks may warm more slowly.** A server in one of the **Slow racks** climbs in a straight line over **They warm in** (40 minutes, from 1 to 360), or over **Warming up** if that's longer. It shows as warming until its own time is up, and a trial's watch and the end of the run wait for that. The Racks tab marks each slow rack with the time that applies to it. A setup or a run that was saved before there were slow racks has none.
+- **A batch is only warm once its slowest server is.** So one with a server from a slow rack needs cover for that longer time, in its offer and at its restart, and any other needs it for the usual time. A server that would leave a batch uncovered is passed over, and the next is tried. One that drops out of a batch no longer lengthens it.
 - **Slow racks are named with commas between them.** Case, spaces around a name, repeats and empty entries don't matter. A name that isn't one of the fleet's racks is refused, and you can't start, rehearse or apply until it's mended. A rack with a comma in its own name has to be renamed in your list first.
 - **A late restart is held.** A batch goes from drain to restart only if the other servers cover traffic and the reserve in every minute from now until its restart, check and warm-up should be over, both ends included. Otherwise the card gives the first short minute and its shortage, and leads with calling off. The hold lifts by itself once there's cover, unless the run is halted. A batch that's restarting or being checked is never held. In a rehearsal, confirming a drain moves the clock to when it's due, and the batch may be held there.
 - **A server that you gave up on stays out.** Closing a live run sets its state to `unknown` in the setup's list, if it still has a row that can be read, and changes nothing else there. To undo that, delete the word, or write `up` if other rows say that they're up. A rehearsal never changes the list.
@@ -112,8 +113,6 @@ The proofs don't rule out a crash or a hang. Those about asking first and readin
 - What you change with Adjust belongs to that run or rehearsal, and isn't copied back to the setup.
 - If the browser can't save a live run, the page holds back the offer, the drain and the restart until it can. A batch's check may go on. It tries again every 15 seconds, and until that works, a reload goes back to the last step that was saved.
 - The projection supposes that each offer is taken at once, that steps take their expected time, and that stuck and unknown servers stay out. It looks a week ahead. Like **Play it for me**, it calls off a batch that's held when its drain is due, or now if that's past.
-- A batch is only warm once its slowest server is. So one with a server from a slow rack needs cover for that longer time, in its offer and at its restart, and any other needs it for the usual time. A server that would leave a batch uncovered is passed over, and the next is tried. One that drops out of a batch no longer lengthens it.
-- A slow rack is marked with the time that applies to it, which is **Warming up** if that's longer.
 
 ## The code
 
