@@ -1,6 +1,7 @@
-import test_tabs { becomes_true, css, open_tab, wait }
+import test_tabs { BrowserTab, becomes_true, css, open_tab, wait }
 import ./steps {
-  do_batch, fill_in, fill_in_with_trial, go_on, halt_by_hand, log_of, start_live, steady, text,
+  do_batch, fill_in, fill_in_with_trial, go_on, halt_by_hand, log_of, resume, start_live, steady,
+  text,
 }
 
 with test_tabs
@@ -96,4 +97,70 @@ test "a rehearsal shows the commands, but says not to run them, and only a live 
 
   expect text(tab, ".headline") == "Let them warm up"
   expect text(tab, ".guide").contains("This is a rehearsal") == is_rehearsal
+}
+
+// The fields are found on the page, so that one that's added later is tried too.
+test "Enter starts nothing in any field of the setup" {
+  set_time_limit(2m)
+  tab = fill_in(steady)
+  tab.click("Your commands (optional)")
+  labels = tab.texts(css("label"))
+  expect labels.size == tab.count(css("input:not([type=file])")) and not labels.is_empty()
+  for label in labels {
+    tab.click(css("label", text: label))
+    expect tab.count(css("input:focus")) == 1
+    tab.press("enter")
+    expect tab.is_visible("Start for real")
+  }
+}
+
+// The card and the title say that it's a rehearsal exactly when the top bar does, and a rehearsal
+// hands out no command.
+fn says_what_it_is(tab: BrowserTab) -> Bool {
+  card = text(tab, ".guide")
+  if text(tab, ".top .badge") != "Rehearsal" {
+    return not "{card} {tab.title()}".lower_ascii().contains("rehears")
+  }
+
+  card.contains("This is a rehearsal")
+    and tab.title().starts_with("Rehearsal")
+    and not card.contains("Copy")
+    and (tab.count(css(".command")) == 0 or card.contains("Don't run"))
+}
+
+test "every kind of card says whether it's a rehearsal" {
+  set_time_limit(2m)
+  start = each("Rehearse", "Start for real")
+  tab = fill_in_with_trial(steady)
+  tab.click(start)
+  var headlines = List<Text>()
+  for step in [
+    "Begin this batch", "halt", "Call off", "They're serving again", "resume", "Begin this batch",
+    "They're drained", "They've restarted", "They're back in service", "wait", "Approve", "More",
+    "End the run here", "End the run",
+  ] {
+    match step {
+      "halt" => halt_by_hand(tab)
+      "resume" => resume(tab, "Nothing was wrong")
+      "wait" if start == "Rehearse" => tab.click("Skip the wait")
+      "wait" => wait(31m)
+      else => go_on(tab, step)
+    }
+
+    expect says_what_it_is(tab)
+    if not headlines.has(text(tab, ".headline")) { headlines.push(text(tab, ".headline")) }
+  }
+
+  expect headlines == [
+    "Drain 2 servers", "Call off batch 1", "The run is halted", "Batch 2: 2 servers",
+    "Restart 2 servers", "Check 2 servers", "Watch the trial", "Approve the trial?",
+    "Batch 3: 3 servers", "The run is complete",
+  ]
+}
+
+test "whatever is pressed, the card says whether it's a rehearsal" {
+  set_time_limit(2m)
+  tab = fill_in(each(steady, "0:00 401"))
+  tab.click("Rehearse")
+  always(() => says_what_it_is(tab), () => tab.run_random_steps(25))
 }
