@@ -67,7 +67,7 @@ It's also proved that you're asked before a button calls a batch off or ends a r
 
 **Where the proofs stop.** For all of the rules, these parts are only tested:
 
-- **What you see and press:** the cards, commands, tiles, marks, chart, log and other warnings, and the question before a run is closed. So is the wiring: that each setting in the setup and in Adjust comes from its own field, and that each button acts on the server and the view that you saw.
+- **What you see and press:** the cards, including that a rehearsal's always says that it's one, and the commands, tiles, marks, chart, log and other warnings, and the question before a run is closed. So is the wiring: that each setting in the setup and in Adjust comes from its own field, and that each button acts on the server and the view that you saw.
 - **The projection and Play it for me,** including when they call a batch off, approve a trial or stop at a halt.
 - **Saving:** that a run, with its halt and its slow racks, outlasts a reload and reaches other tabs, and that a live run asks for no restart while it can't be saved. If a save is lost, a restart can be asked for twice.
 
@@ -93,6 +93,7 @@ The proofs don't rule out a crash or a hang. Those about asking first and readin
 - **Some racks may warm more slowly.** A server in one of the **Slow racks** climbs in a straight line over **They warm in** (40 minutes, from 1 to 360), or over **Warming up** if that's longer. It shows as warming until its own time is up, and a trial's watch and the end of the run wait for that. The Racks tab marks each slow rack with the time that applies to it. A setup or a run that was saved before there were slow racks has none.
 - **A batch is only warm once its slowest server is.** So one with a server from a slow rack needs cover for that longer time, in its offer and at its restart, and any other needs it for the usual time. A server that would leave a batch uncovered is passed over, and the next is tried. One that drops out of a batch no longer lengthens it.
 - **Slow racks are named with commas between them.** Case, spaces around a name, repeats and empty entries don't matter. A name that isn't one of the fleet's racks is refused, and you can't start, rehearse or apply until it's mended. A rack with a comma in its own name has to be renamed in your list first.
+- **A rehearsal says that it's one,** on every card and at the start of the tab's title. Its card shows your commands, but says not to run them, and has no Copy button. Enter in a setup field starts nothing, and a run or a rehearsal opens at the top of the page.
 - **A late restart is held.** A batch goes from drain to restart only if the other servers cover traffic and the reserve in every minute from now until its restart, check and warm-up should be over, both ends included. Otherwise the card gives the first short minute and its shortage, and leads with calling off. The hold lifts by itself once there's cover, unless the run is halted. A batch that's restarting or being checked is never held. In a rehearsal, confirming a drain moves the clock to when it's due, and the batch may be held there.
 - **A server that you gave up on stays out.** Closing a live run sets its state to `unknown` in the setup's list, if it still has a row that can be read, and changes nothing else there. To undo that, delete the word, or write `up` if other rows say that they're up. A rehearsal never changes the list.
 - **A short peak is announced a day ahead.** The console says so, below the card, if the servers that aren't stuck, unknown or given up on would fall short within 24 hours, even at their full capacity. That stops no offer. A second warning looks one batch's duration ahead, at the capacity that's credited if the batch that's out goes on. That's a slow batch's duration while a server from a slow rack is out or warming.

@@ -10,6 +10,7 @@ header { align-items: center }
 .script { border: 1px solid var(--border); border-radius: 0.5rem; overflow: hidden }
 .script > :global(:first-child) { margin: 0; border: 0; border-radius: 0 }
 .script > :global(:first-child pre) { display: none }
+.caution { padding: 0.5rem 0.75rem 0; font-size: 0.8125rem; font-weight: 600 }
 .command { max-height: 7rem; margin: 0; padding: 0.5rem 0.75rem; border: 0; background: none; overflow: auto; font-family: var(--mono); font-size: 0.8125rem; line-height: 1.55; white-space: pre-wrap; outline-offset: -2px }
 
 .members { grid-template-columns: repeat(auto-fill, minmax(9.75rem, 1fr)); outline: none }

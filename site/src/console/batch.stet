@@ -169,9 +169,13 @@ view Instructions(situation: Situation, step: Step) {
   </header>
   <p class="reason">{instruction(step)}</p>
 
-  // The code view's own lines would break a name or cut it off, so only its bar is shown.
   <div class="script">
-    <code_view.Code text={@script} title="Batch {situation.job.session.batches.size}"/>
+    if situation.job.is_rehearsal() {
+      <p class="warning caution">"Don't run these commands. This is only a rehearsal."</p>
+    } else {
+      // The code view's own lines would break a name or cut it off, so only its bar is shown.
+      <code_view.Code text={@script} title="Batch {situation.job.session.batches.size}"/>
+    }
     <pre class="command" tabindex="0"><WholeWords text={@script}/></pre>
   </div>
 }

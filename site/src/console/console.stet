@@ -23,6 +23,10 @@ pub view RunConsole(job: Job) {
   var is_adjusting = false
   live now = job.now(desk.utc_minute)
   live situation = Situation(job, @now)
+  live title_prefix = if job.is_rehearsal() { "Rehearsal · " } else { "" }
+
+  // The browser would keep the place that the setup was scrolled to.
+  task open_at_top { Window.scroll("html", 0, 0) }
 
   <header class="top">
     <h1 aria-label="Rolling Restart Conductor">
@@ -42,7 +46,7 @@ pub view RunConsole(job: Job) {
     </button>
     <More job={job}/>
   </header>
-  <title>"{title_of(@situation)} · Rolling Restart Conductor"</title>
+  <title>"{@title_prefix}{title_of(@situation)} · Rolling Restart Conductor"</title>
   <main>
     <div class="column">
       <Shortfall situation={@situation}/>

@@ -22,6 +22,13 @@ pub view Guide(situation: Situation) {
   must_save_first = is_at_risk and situation.phase() is :batch and run.step() != Step.check
 
   <section class="panel guide" aria-label="What to do now" tabindex="-1">
+    if situation.job.is_rehearsal() {
+      <p class="alert warning">
+        <span>
+          <b>"This is a rehearsal."</b> " Its clock is pretend, so leave your servers alone."
+        </span>
+      </p>
+    }
     if is_at_risk and not must_save_first {
       <p class="alert danger" role="alert">
         "The run isn't being saved, so a reload could ask for a restart that you've already done. "

@@ -60,6 +60,7 @@ test "playing approves the trial on time, and stops at a halt" {
 }
 
 test "Enter in the restart command or the reserve starts nothing" {
+  set_time_limit(2m)
   tab = fill_in(steady)
   tab.click("Your commands (optional)")
   tab.type("Restart command", `ssh {name} sudo reboot`)

@@ -43,10 +43,12 @@ pub view Setup() {
     if @draft != @last_saved { @draft = @last_saved }
   }
 
+  fn check_fields() -> Bool { document.element("form#setup").report_validity() }
+
   action start_live() {
     skip if running
 
-    if not document.element("form#setup").report_validity() { return }
+    if not check_fields() { return }
     has_example = @draft.fleet == example.fleet_text or @draft.traffic == example.traffic_text
     detail =
       "Batches will only be safe for your exchange if both the servers and the traffic are yours."
@@ -72,7 +74,9 @@ pub view Setup() {
         "Restart every bidding server while the auctions go on. You get one batch at a time, and only when the rest can carry the traffic and your reserve until that batch is warm again."
       </p>
     </hgroup>
-    <form id="setup" on.submit={desk.start_rehearsal(@draft, @start)}>
+
+    // It has no submit button, which Enter in a field would press.
+    <form id="setup">
       <section class="panel across preview">
         <header class="row">
           <h2>"The plan"</h2>
@@ -84,7 +88,11 @@ pub view Setup() {
           <Preview run={run} start={@start}/>
           <div class="ways">
             <div>
-              <button class="primary">
+              <button
+                type="button"
+                class="primary"
+                on.click={if check_fields() { desk.start_rehearsal(@draft, @start) }}
+              >
                 <Icon name={icons.play}/>"Rehearse"
               </button>
               <p class="muted">"Walk through it on a pretend clock, or watch it play itself."</p>
