@@ -121,3 +121,9 @@ test "however a list is written, marking changes just the state of just those ho
     }
   }
 }
+
+test "a state that's a word, a number sign in a rack and a comment after a row are all accepted" {
+  fleet = read("d1,D,100,down\nd2, Rack #3, 100 # new\nd3,D,100,#N/A\nd4,D,100,http 503")
+  expect fleet.problems.is_empty() and fleet.servers[1].machine.rack == "Rack #3"
+  expect fleet.servers.map(server => server.is_troubled()) == [true, false, true, true]
+}

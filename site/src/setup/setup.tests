@@ -1,4 +1,5 @@
 import test_tabs { css, open_tab }
+import ../console/steps { fill_in, six_servers, start_live, steady }
 
 with test_tabs
 
@@ -153,4 +154,37 @@ test "the plan follows the trial's settings, which have their bounds" {
   tab.type(label, wrong)
   tab.click("Rehearse")
   expect tab.is_visible("Start for real")
+}
+
+fn traffic_with(third_line: Str) -> Text { "0:00,240\n8:00,240\n{third_line}\n10:00,240" }
+
+test "a forecast whose peak is a spreadsheet's error is refused, in the setup and in Adjust" {
+  set_time_limit(2m)
+  refusal = "Line 3: “#REF!” can't begin a row. For a comment, put a space after the first #."
+  tab = fill_in(traffic_with("#REF!,480"))
+  expect tab.texts(css(".problems li")) == [refusal] and not tab.is_visible("Start for real")
+  tab.type("Expected traffic", steady)
+  for label in ["Start for real", "Adjust"] { tab.click(label) }
+
+  tab.type("Expected traffic", traffic_with("#REF!,480"))
+  expect tab.texts(css(".problems li")) == [refusal] and tab.is_disabled("Apply")
+}
+
+test "a peak brings a pause, unless it's in a comment" {
+  set_time_limit(2m)
+  (third_line, shown) = each(
+    ("9:00,480", "20 min until the next batch, at 09:20"),
+    ("# 9:00,480", "a1 | b1 | c1"),
+    ("#", "a1 | b1 | c1"),
+  )
+  expect steps.text(start_live(traffic_with(third_line)), ".countdown, .members .name") == shown
+}
+
+test "a broken seventh row is refused" {
+  set_time_limit(2m)
+  tab = open_tab("/")
+  for row in ["#N/A,C,100", "#d1,D,100", "d1,D,12,5k", "d1 rack 7 12k"] {
+    tab.type("Servers", "{six_servers}\n{row}")
+    expect tab.has_text(css(".problems li"), "Line 7: ") and not tab.is_visible("Start for real")
+  }
 }
