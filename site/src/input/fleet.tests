@@ -1,4 +1,4 @@
-import ./rows { Figure }
+import ./rows { Figure, Line }
 
 test "a state that isn't recognized is unknown" {
   fleet = read("host,rack,qps,state\na,A,1k,up\nb,A,2k,OK\nc,B,3k,skip\nd,B,4k,flapping")
@@ -126,4 +126,21 @@ test "a state that's a word, a number sign in a rack and a comment after a row a
   fleet = read("d1,D,100,down\nd2, Rack #3, 100 # new\nd3,D,100,#N/A\nd4,D,100,http 503")
   expect fleet.problems.is_empty() and fleet.servers[1].machine.rack == "Rack #3"
   expect fleet.servers.map(server => server.is_troubled()) == [true, false, true, true]
+}
+
+test "every line is a server or is refused by its number, unless it's blank or a comment" (
+  lines: List<Line>,
+) {
+  fleet = read(List.filled_by(lines.size, i => lines[i].text("s{i},A,{i + 1}")).join("\n"))
+  for i, line in lines {
+    listed = fleet.servers.count(server => server.machine.capacity == i + 1)
+    refused = fleet.problems.count(problem => problem.line == i + 1)
+    expect listed + refused == if line is :row(_, _, _) { 1 } else { 0 }
+  }
+}
+
+test "a figure that spills into the fourth cell is never taken for a state" (figure: Figure) {
+  spilled = Figure { ..figure, mark: :plain }.text()
+  fleet = read(["a", "A", "12", spilled].join(each(",", "\t", "; ", " ")))
+  expect fleet.servers.is_empty() and fleet.problems.size == 1
 }

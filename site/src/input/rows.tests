@@ -40,7 +40,7 @@ test "no text makes reading panic" (text: Text) {
 // Something that was meant as a number, whether or not it can be read as one.
 pub data Figure { mark: Mark, digit: Digit, rest: List<Piece> }
 
-table Mark | text: Str {
+pub table Mark | text: Str {
   plain    | ""
   minus    | "-"
   plus     | "+"
@@ -76,4 +76,39 @@ test "a first row with a figure in any cell is kept" (figure: Figure) {
 
 test "a heading may have a digit after a letter" {
   expect split(each("name,rack,p99", "name\track\tqps in 2027", "name,#,(x1000)"), ["name"]) == []
+}
+
+// A line of either box. It's written as what it's meant to be, so a test needn't ask the reader.
+pub type Line =
+  | blank(Gap?)
+  | comment(margin: Gap?, gap: Gap?)
+  | row(margin: Gap?, damage: List<Damage>, has_comment: Bool)
+
+pub table Gap | text: Str {
+  space    | " "
+  tab      | "\t"
+  no_break | "\u{a0}"
+  wide     | "\u{3000}"
+}
+
+pub table Damage | text: Str {
+  hash      | "#"
+  error     | "#REF!"
+  comma     | ","
+  semicolon | ";"
+  quote     | "\""
+  slashes   | "//"
+  dash      | "-"
+}
+
+pub fn Line.text(self, cells: Str) -> Text {
+  match self {
+    :blank(gap) => gap?.text else ""
+    :comment(margin, none) => "{margin?.text else ""}#"
+    :comment(margin, some(gap)) => "{margin?.text else ""}#{gap.text}{cells}"
+    :row(margin, damage, has_comment) => {
+      comment = if has_comment { " # new" } else { "" }
+      "{margin?.text else ""}{damage.map(it => it.text).join("")}{cells}{comment}"
+    }
+  }
 }

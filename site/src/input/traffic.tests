@@ -1,4 +1,4 @@
-import ./rows { Figure }
+import ./rows { Figure, Line }
 
 test "times may come in any order, and the higher figure for midnight is kept" {
   traffic = read("Time\tQPS\n12:30\t1.2M\n0\t5k\n24:00:00\t{each("4k", "5k")}")
@@ -41,3 +41,14 @@ test "every time of day reads back" (minute: MinuteOfDay) {
 }
 
 expect ["24:01", "25", "9:5", "9:60", "-1", "", "9:00:30"].all(text => read_time(text) is none)
+
+test "every line is a point or is refused by its number, unless it's blank or a comment" (
+  lines: Map<MinuteOfDay, Line>,
+) {
+  traffic = read(lines.map((minute, line) => line.text("{clock_text(minute)},5")).join("\n"))
+  for i, (minute, line) in lines.map((minute, line) => (minute, line)) {
+    listed = traffic.points.count(point => point.minute == minute)
+    refused = traffic.problems.count(problem => problem.line == i + 1)
+    expect listed + refused == if line is :row(_, _, _) { 1 } else { 0 }
+  }
+}
