@@ -13,7 +13,7 @@ It has no server, and never talks to yours. It knows only what you tell it, and 
 
 To see it work, press **Rehearse** and then **Play it for me**. For your own fleet:
 
-1. Paste the servers, one to a line, as in `bid-a01, A, 12000`. A fourth column may say `skip`, for a server that's serving but isn't to be restarted. If it says anything else but `up`, `ok`, `serving`, `healthy` or `active`, that server is unknown. If any row has one of those five words, every row with no state is unknown too. In any other list, a blank means up.
+1. Paste the servers, one to a line, as in `bid-a01, A, 12000`. A fourth column may say `skip`, for a server that's serving but isn't to be restarted. If it has any other word but `up`, `ok`, `serving`, `healthy` or `active`, that server is unknown. If any row has one of those five words, every row with no state is unknown too. In any other list, a blank means up.
 2. Paste the day's traffic, as in `18:30, 1.2M`, and set the reserve, the timings, any slow racks and the trial. You can add your own commands, which each step fills in for you to copy.
 3. Press **Start for real**, and follow the card at the top left. Press **Stuck?** beside a server that hangs. Click any server in the racks to mark it unknown, bring it back, or leave a note. **Adjust** changes the forecast or the timings as you go.
 4. Once the trial has been watched, press **Approve**. If the release looks wrong, press **Halt** there, or **Halt the run** under More. To go on after any halt, give a reason and press **Resume**.
@@ -61,7 +61,7 @@ To *cover* a minute is to have enough credited capacity for its forecast traffic
 
 **The plan is made from what you pasted.**
 - Proved: a run starts with one server for each row, with that row's name, rack, capacity and state. No host is listed twice, and no two racks differ only in case. A row with no state is unknown exactly when another row says that its server is up. The forecast has each pasted figure at its time, or the higher of two for one time, and runs in straight lines between them, rounded up.
-- Only tested: reading the text. That means splitting it into rows and cells, telling a heading from a row, reading numbers and times, telling which spellings are one host, refusing a time that's given twice, and accepting good text.
+- Only tested: reading the text. That means splitting it into rows and cells, telling a heading or a comment from a row, so that no other line is dropped, refusing a figure in the fourth cell, reading numbers and times, telling which spellings are one host, refusing a time that's given twice, and accepting good text.
 
 It's also proved that you're asked before a button calls a batch off or ends a run, and that the search for a short peak finds one exactly when there is one, with the right minutes and shortage.
 
@@ -97,6 +97,8 @@ The proofs don't rule out a crash or a hang. Those about asking first and readin
 - **A late restart is held.** A batch goes from drain to restart only if the other servers cover traffic and the reserve in every minute from now until its restart, check and warm-up should be over, both ends included. Otherwise the card gives the first short minute and its shortage, and leads with calling off. The hold lifts by itself once there's cover, unless the run is halted. A batch that's restarting or being checked is never held. In a rehearsal, confirming a drain moves the clock to when it's due, and the batch may be held there.
 - **A server that you gave up on stays out.** Closing a live run sets its state to `unknown` in the setup's list, if it still has a row that can be read, and changes nothing else there. To undo that, delete the word, or write `up` if other rows say that they're up. A rehearsal never changes the list.
 - **A short peak is announced a day ahead.** The console says so, below the card, if the servers that aren't stuck, unknown or given up on would fall short within 24 hours, even at their full capacity. That stops no offer. A second warning looks one batch's duration ahead, at the capacity that's credited if the batch that's out goes on. That's a slow batch's duration while a server from a slow rack is out or warming.
+- **Every line is in the plan or is refused, unless it's blank, a heading or a comment.** In either box, a line is a comment only if its opening `#` stands alone or has white space after it. Any other line that begins with `#`, such as `#REF!,480`, is refused by its number. A row may end in a comment, after a `#` that has a space on each side. A row whose cells are all empty is blank.
+- **A server whose fourth cell begins with a digit is refused,** as in `a,A,12,5k` or `d1 rack 7 12k`. So is one whose fourth cell is a whole number with a sign.
 - **A row with a figure is never a heading.** In either box, a first row is passed over if it begins with a word such as `host` or `time`. But it's kept if any of its cells begins with a digit, even after a sign or another mark. So `host,A,-5` is refused, and so is a real heading such as `time,95th percentile`.
 - **A change to the warm-up or the slow racks applies at once, also to servers that are already back,** since it corrects your estimate. So a shorter time can credit them in full, and bring an offer at once.
 - **The forecast doesn't follow the clocks.** Time is in whole minutes on the device's clock, and a run keeps the offset from UTC that it began with. If the clocks change, the page says so, and you may have to move the forecast's times.

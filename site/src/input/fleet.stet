@@ -134,6 +134,7 @@ pub fn host_of(name: Str) -> Text { (name.strip_suffix(".") else name).lower_asc
 fn read_server(row: Row, is_blank_unknown: Bool) -> Server {
   claim if succeeds { is_read_from(row, result, is_blank_unknown) }
 
+  row.refuse_hash()
   line = row.line
   if not 3 <= row.cells.size <= 4 {
     fail Problem { line, message: "Give a name, a rack and a capacity." }
@@ -153,6 +154,13 @@ fn read_server(row: Row, is_blank_unknown: Bool) -> Server {
   state = (row.cells.get(3) else if is_blank_unknown { "unknown" } else { "up" }).lower_ascii()
   if state.to_int() is not none {
     fail Problem { line, message: "There's a number too many. Write 12000, and not 12,000." }
+  }
+
+  if state.char_list().first() is some(first) and unicode.is_digit(first) {
+    fail Problem {
+      line,
+      message: "“{row.cells[3]}” isn't a state, since it begins with a digit. Write 12.5k, and not 12,5k. If a rack's name has a space, put commas between the cells.",
+    }
   }
 
   var server = Server(Machine { name, rack, capacity })

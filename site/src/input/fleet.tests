@@ -144,3 +144,13 @@ test "a figure that spills into the fourth cell is never taken for a state" (fig
   fleet = read(["a", "A", "12", spilled].join(each(",", "\t", "; ", " ")))
   expect fleet.servers.is_empty() and fleet.problems.size == 1
 }
+
+test "a line that may have been meant as a comment is told how to be one, and spares the heading" {
+  fleet = read("#from the wiki\nname,rack,capacity\n#N/A,C,100\n## a,A,1\na,A,12,5k")
+  expect fleet.problems.map(problem => "{problem.line}: {problem.message}") == [
+    "1: “#from” can't begin a row. For a comment, put a space after the first #.",
+    "3: “#N/A” can't begin a row. For a comment, put a space after the first #.",
+    "4: “## a” can't begin a row. For a comment, put a space after the first #.",
+    "5: “5k” isn't a state, since it begins with a digit. Write 12.5k, and not 12,5k. If a rack's name has a space, put commas between the cells.",
+  ]
+}

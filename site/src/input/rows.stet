@@ -15,14 +15,31 @@ pub fn split(text: Str, headings: [Text]) -> List<Row> {
   plain = text.replace(byte_order_mark, "").replace("\r\n", "\n").replace("\r", "\n")
   for index, whole in plain.lines() {
     line = content_of(whole)
-    if line.starts_with("#") { continue }
+    if is_comment(line) { continue }
     cells = cells_of(line)
     first = cells.first() else continue
-    is_heading = rows.is_empty() and headings.has(first.lower_ascii()) and not cells.any(is_figure)
+    is_heading = headings.has(first.lower_ascii())
+      and not cells.any(is_figure)
+      and rows.all(row => row.begins_with_hash())
     if not is_heading { rows.push(Row { line: index + 1, cells }) }
   }
 
   rows
+}
+
+// A spreadsheet's errors begin with a number sign too, as in "#REF!".
+fn is_comment(line: Str) -> Bool { line.starts_with("#") and unicode.words(line)[0] == "#" }
+
+fn Row.begins_with_hash(self) -> Bool { @cells.first() is some(first) and first.starts_with("#") }
+
+// Such a row may have been meant as a comment, so this says how to write one.
+pub fn Row.refuse_hash(self) {
+  if @begins_with_hash() {
+    fail Problem {
+      line: @line,
+      message: "“{@cells[0]}” can't begin a row. For a comment, put a space after the first #.",
+    }
+  }
 }
 
 // Whether a cell begins with a digit, leaving aside any sign or other mark, as in "-5" or ".5k".

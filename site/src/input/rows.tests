@@ -41,11 +41,11 @@ test "no text makes reading panic" (text: Text) {
 pub data Figure { mark: Mark, digit: Digit, rest: List<Piece> }
 
 pub table Mark | text: Str {
-  plain    | ""
-  minus    | "-"
-  plus     | "+"
-  point    | "."
-  about    | "≈ "
+  plain        | ""
+  minus        | "-"
+  plus         | "+"
+  point        | "."
+  about        | "≈ "
 }
 
 table Digit | text: Str {
@@ -85,20 +85,20 @@ pub type Line =
   | row(margin: Gap?, damage: List<Damage>, has_comment: Bool)
 
 pub table Gap | text: Str {
-  space    | " "
-  tab      | "\t"
-  no_break | "\u{a0}"
-  wide     | "\u{3000}"
+  space       | " "
+  tab         | "\t"
+  no_break    | "\u{a0}"
+  wide        | "\u{3000}"
 }
 
 pub table Damage | text: Str {
-  hash      | "#"
-  error     | "#REF!"
-  comma     | ","
-  semicolon | ";"
-  quote     | "\""
-  slashes   | "//"
-  dash      | "-"
+  hash           | "#"
+  error          | "#REF!"
+  comma          | ","
+  semicolon      | ";"
+  quote          | "\""
+  slashes        | "//"
+  dash           | "-"
 }
 
 pub fn Line.text(self, cells: Str) -> Text {

@@ -99,6 +99,7 @@ pub fn Traffic.gap_warning(self) -> Text? {
 fn read_point(row: Row) -> Point {
   claim if succeeds { is_read_from(row, result) }
 
+  row.refuse_hash()
   line = row.line
   [time, amount] = row.cells else fail Problem { line, message: "Give a time and a rate." }
   minute = read_time(time)
