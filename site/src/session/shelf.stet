@@ -1,5 +1,6 @@
 // Holds the one job that the page keeps. Each change that the page saves is a method here.
 import json { Json }
+import ../input/fleet { host_of }
 import ../rules/minutes { Minute }
 import ../rules/run { Run }
 import ./closing { Closing }
@@ -23,6 +24,7 @@ pub type Shelf {
   }
   claim every method { keeps_job(old self, self) }
   claim every method except [close] { old @job is none or @job is not none }
+  claim every method except [start] { old @job is not none or @job is none }
   // Only the operator's moves change a live run.
   claim every method except [make] {
     if old @job is some(before) and before.timekeeping is :real(_) and @job is some(after) {
@@ -57,8 +59,19 @@ spec fn has_same_run(before: Shelf, after: Shelf) -> Bool {
 
 pub fn Shelf.new() -> Shelf { Shelf {} }
 
-pub fn Shelf.start(edit self, job: Job) {
+// `believed` names the servers that the operator has agreed to count again.
+pub fn Shelf.start(edit self, job: Job, believed: [Text] = []) {
   claim if old @job is none { @job == job }
+
+  // The harm to rule out is leaning on a server that may still be dead, without her knowing.
+  claim if old @job is none and @job is some(started) and not started.is_rehearsal() {
+    every lost in @closing.given_up {
+      believed.has(lost) or every server in started.session.run.servers {
+        host_of(server.machine.name) != host_of(lost)
+          or every minute: Minute { server.credit(minute, started.session.run.policy) == 0 }
+      }
+    }
+  }
 
   if @job is not none { return }
   @job = job
