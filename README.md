@@ -51,9 +51,9 @@ To *cover* a minute is to have enough credited capacity for its forecast traffic
 - Proved: a batch's servers go through drain, restart and check together, in that order. No server reaches the restart step twice, and none is added or dropped. A decision made on an old view of the run is refused, and starting a new run never replaces the one in hand. A run is only called complete, and a live one can only be closed, once every server is an exception or is back from its one restart, and none is warming. Ending a run between batches makes exceptions of all that aren't done. The report's word for a server, restarted or exception, is the right one.
 - Only tested: that the report has a row for each server, and that a complete run can be closed.
 
-**A server that you gave up on stays out of the next run.**
-- Proved: closing a live run records exactly the servers that it gave up on. A rehearsal records none.
-- Only tested: that they're then marked in your list, that nothing else there changes, and that the next run starts from the marked list, even after a failed save or in a tab that slept.
+**The next live run never counts a server that you gave up on without asking you.**
+- Proved: closing a live run records exactly the servers that it gave up on, and nothing else changes that record. A live run only starts with one of them counted if you said yes to a question about it, and that keeps no other run from starting.
+- Only tested: the words of that question and of the setup's warning, and telling which spellings are one host. Also that those servers are marked in your list, that nothing else there changes, and that the next run starts from the marked list, even after a failed save or in a tab that slept.
 
 **There's no needless pause.**
 - Proved: with no batch out, there's an offer whenever the rest could carry the load without some one waiting server, unless the run is halted or a full trial awaits approval. An offer that's still current can always begin.
@@ -75,7 +75,7 @@ The proofs don't rule out a crash or a hang. Those about asking first and readin
 
 **Don't open a run in a release from before slow racks.** It credits them too soon, and erases them from the run when it saves. Reload any open tabs after an update.
 
-**Checked at run time.** A saved run is checked as it's read. If it's cut short, or damaged so that a batch is at two steps, a restarting server has no restart counted or a trial is over its size, the page says that it couldn't be read. It then lets you start a new run, which knows nothing of that one's restarts.
+**Checked at run time.** A saved run is checked as it's read. If it's cut short, or damaged so that a batch is at two steps, a restarting server has no restart counted or a trial is over its size, the page says that it couldn't be read. It then lets you start a new run, which knows nothing of that one's restarts, or of any server that was given up on.
 
 ## Further rules and limits
 
@@ -96,6 +96,7 @@ The proofs don't rule out a crash or a hang. Those about asking first and readin
 - **A rehearsal says that it's one,** on every card and at the start of the tab's title. Its card shows your commands, but says not to run them, and has no Copy button. Enter in a setup field starts nothing, and a run or a rehearsal opens at the top of the page.
 - **A late restart is held.** A batch goes from drain to restart only if the other servers cover traffic and the reserve in every minute from now until its restart, check and warm-up should be over, both ends included. Otherwise the card gives the first short minute and its shortage, and leads with calling off. The hold lifts by itself once there's cover, unless the run is halted. A batch that's restarting or being checked is never held. In a rehearsal, confirming a drain moves the clock to when it's due, and the batch may be held there.
 - **A server that you gave up on stays out.** Closing a live run sets its state to `unknown` in the setup's list, if it still has a row that can be read, and changes nothing else there. To undo that, delete the word, or write `up` if other rows say that they're up. A rehearsal never changes the list.
+- **You're asked before it's counted again.** While your list would count a server that the last live run gave up on, even as `skip`, the setup warns of it by name, and **Start for real** asks first. If you go on, your list is believed. This lasts through reloads and rehearsals, until the next live run starts. If another tab adds such a server while the question is open, your yes starts nothing.
 - **A short peak is announced a day ahead.** The console says so, below the card, if the servers that aren't stuck, unknown or given up on would fall short within 24 hours, even at their full capacity. That stops no offer. A second warning looks one batch's duration ahead, at the capacity that's credited if the batch that's out goes on. That's a slow batch's duration while a server from a slow rack is out or warming.
 - **Every line is in the plan or is refused, unless it's blank, a heading or a comment.** In either box, a line is a comment only if its opening `#` stands alone or has white space after it. Any other line that begins with `#`, such as `#REF!,480`, is refused by its number. A row may end in a comment, after a `#` that has a space on each side. A row whose cells are all empty is blank.
 - **A server whose fourth cell begins with a digit is refused,** as in `a,A,12,5k` or `d1 rack 7 12k`. So is one whose fourth cell is a whole number with a sign.

@@ -3,12 +3,18 @@ import widgets/toasts
 import widgets/tooltips
 import ./console/console { RunConsole }
 import ./desk
+import ./session/closing { warning_of }
 import ./session/shelf
 import ./setup/setup { Setup }
 
 // No button calls a batch off, or ends a run, without asking.
 claim before desk.make(move, _) {
   if move is :call_off(_) | :wind_up { dialog.confirm returned true }
+}
+
+// A server that was given up on is only counted again after a yes to a question that names it.
+claim before shelf.Shelf.start(_, _, believed) {
+  believed.is_empty() or dialog.confirm(detail: warning_of(believed)) returned true
 }
 
 // A move or a closing is judged by a fresh reading of the clock, and not by the time on the screen.

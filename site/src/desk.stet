@@ -39,12 +39,13 @@ task keep_time {
   }
 }
 
-pub fn start_live(draft: Draft) {
+// `believed` names the servers that were given up on, and that the operator has agreed to count.
+pub fn start_live(draft: Draft, believed: [Text]) {
   tick()
-  start(draft, :real(@utc_offset), @local_minute)
+  start(draft, :real(@utc_offset), @local_minute, believed)
 }
 
-pub fn start_rehearsal(draft: Draft, from: Minute) { start(draft, :rehearsal(from), from) }
+pub fn start_rehearsal(draft: Draft, from: Minute) { start(draft, :rehearsal(from), from, []) }
 
 // A tab that slept may not have heard that another has closed a run.
 pub fn newest_closing() -> Closing {
@@ -52,11 +53,12 @@ pub fn newest_closing() -> Closing {
   @closing
 }
 
-fn start(take draft: Draft, timekeeping: Timekeeping, now: Minute) {
+fn start(take draft: Draft, timekeeping: Timekeeping, now: Minute, believed: [Text]) {
   draft.catch_up(newest_closing())
   session = Session(draft.run() else return, now)
   job = Job(session, timekeeping, draft.traffic, draft.commands)
-  @saved.change(it => it.start(job))
+  @saved.change(it => it.start(job, believed: believed))
+  if @current is none { show_refusal() }
 }
 
 // `seen` is the revision that the operator decided on, so read it before asking her a question.

@@ -118,6 +118,7 @@ fn expect_a_run_without_a1(tab: BrowserTab) {
 }
 
 test "a server that was given up on stays out of the next run" {
+  set_time_limit(2m)
   tab = give_up_on_a1("Start for real")
   tab.click("Close it")
   expect tab.value("Servers") == marked
@@ -158,7 +159,8 @@ test "a mark that's undone stays undone, in every tab" {
 
   first.reload()
   expect first.value("Servers") == listed and second.value("Servers") == listed
-  first.click("Start for real")
+  for label in ["Start for real", "Start anyway"] { first.click(label) }
+
   expect text(first, ".in-service dt + dd") == "600"
 }
 

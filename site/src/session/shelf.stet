@@ -61,7 +61,13 @@ pub fn Shelf.new() -> Shelf { Shelf {} }
 
 // `believed` names the servers that the operator has agreed to count again.
 pub fn Shelf.start(edit self, job: Job, believed: [Text] = []) {
-  claim if old @job is none { @job == job }
+  spec is_agreed = every lost in (old @closing).counted_in(job.session.run.servers) {
+    believed.has(lost)
+  }
+
+  claim if old @job is none {
+    if job.is_rehearsal() or is_agreed { @job == job } else { identical(self, old self) }
+  }
 
   // The harm to rule out is leaning on a server that may still be dead, without her knowing.
   claim if old @job is none and @job is some(started) and not started.is_rehearsal() {
@@ -74,6 +80,8 @@ pub fn Shelf.start(edit self, job: Job, believed: [Text] = []) {
   }
 
   if @job is not none { return }
+  counted = @closing.counted_in(job.session.run.servers)
+  if not job.is_rehearsal() and not counted.all(lost => believed.has(lost)) { return }
   @job = job
   @revision += 1
 }

@@ -48,6 +48,14 @@ pub fn Draft.catch_up(edit self, closing: Closing) {
   @marked_for = closing.revision
 }
 
+// The servers that the last run gave up on, and that the list would count even once it's marked.
+pub fn Draft.counted_again(self, closing: Closing) -> List<Text> {
+  if closing.given_up.is_empty() { return [] }
+  var marked = copy self
+  marked.catch_up(closing)
+  closing.counted_in(fleet.read(marked.fleet).servers)
+}
+
 // There's no run while any line is wrong, since that line's server would be forgotten.
 pub fn Draft.run(self) -> Run? {
   claim if result is some(run) {

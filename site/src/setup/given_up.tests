@@ -5,6 +5,7 @@ import ../console/steps { six_servers, start_live, steady, text }
 with test_tabs
 
 const warning = "The last live run gave up on c1, but your list would count it as serving."
+const advice: Text = "{warning} Write “unknown” for a server that hasn't been mended."
 
 fn end_and_close(tab: BrowserTab) {
   for label in ["More", "End the run here", "End the run", "Close this run", "Close it"] {
@@ -28,14 +29,14 @@ test "a file that counts a server that was given up on is warned of, until a liv
   expect tab.value("Servers") == with_c1("c1,C,100,unknown") and text(tab, ".given-up") == ""
   tab.add_file("fleet.csv", "text/csv", six_servers.bytes)
   tab.drop_files("Servers", ["fleet.csv"])
-  expect text(tab, ".given-up") == warning
+  expect text(tab, ".given-up") == advice
   tab.reload()
-  expect text(tab, ".given-up") == warning
+  expect text(tab, ".given-up") == advice
   for label in ["Rehearse", "Back to setup", "Start for real"] { tab.click(label) }
 
   expect text(tab, "dialog").contains(warning)
   tab.click("Cancel")
-  expect text(tab, ".given-up") == warning
+  expect text(tab, ".given-up") == advice
   for label in ["Start for real", "Start anyway"] { tab.click(label) }
 
   expect text(tab, ".members .name, .in-service dt + dd") == "a1 | b1 | c1 | 600"
@@ -51,9 +52,51 @@ test "a row that's changed by hand is asked about just when it would count" {
     each(("c1,C,100", true), ("C1,C,100,skip", true), ("c1,C,100,down", false), ("", false))
   tab = give_up_on_c1()
   tab.type("Servers", with_c1(row))
-  expect text(tab, ".given-up") == if is_counted { warning } else { "" }
+  expect text(tab, ".given-up") == if is_counted { advice } else { "" }
   tab.click("Start for real")
   expect text(tab, "dialog").contains(warning) == is_counted
   if is_counted { tab.click("Start anyway") }
   expect text(tab, ".in-service dt + dd") == if is_counted { "600" } else { "500" }
+}
+
+test "a yes only covers the servers that its question named" {
+  set_time_limit(2m)
+  first = start_live(steady)
+  for name in ["c1", "c2"] {
+    first.click("{name}: waiting, 100% of 100")
+    first.click("I don't know its state")
+  }
+
+  end_and_close(first)
+  first.type("Servers", "{six_servers},unknown")
+  first.click("Start for real")
+  expect text(first, "dialog").contains(warning)
+  open_tab("/").type("Servers", six_servers)
+  first.click("Start anyway")
+  expect text(first, ".toast").contains("nothing was done")
+  first.click("Start for real")
+  expect text(first, "dialog").contains("gave up on c1, c2, but your list would count them")
+  first.click("Start anyway")
+  expect text(first, ".in-service dt + dd") == "600"
+}
+
+test "the warning stays while other lines are wrong, and the example is still asked about" {
+  set_time_limit(2m)
+  tab = give_up_on_c1()
+  tab.type("Servers", "{six_servers}\nd1,D")
+  expect text(tab, ".given-up") == advice
+  tab.type("Servers", six_servers)
+  for label in [
+    "Clear Expected traffic",
+    "Use the example for Expected traffic",
+    "Start for real",
+  ] {
+    tab.click(label)
+  }
+
+  expect text(tab, "dialog").contains(warning)
+  tab.click("Start anyway")
+  expect text(tab, "dialog").contains("Start with example figures?")
+  tab.click("Start anyway")
+  expect text(tab, ".in-service dt + dd") == "600"
 }

@@ -14,6 +14,7 @@ import ../parts/plan_fields {
 }
 import ../input/traffic
 import ../rules/projection { project }
+import ../session/closing { warning_of }
 import ./draft { Draft }
 import ./preview { Preview, outlook }
 
@@ -27,6 +28,7 @@ pub view Setup() {
   live parsed_fleet = fleet.read(@draft.fleet)
   live slow_problem = slow_racks.read(@draft.slow_racks, @parsed_fleet.servers).problem()
   live run = @draft.run()
+  live counted_again = @draft.counted_again(desk.closing)
 
   // This saves each edit, shows those that other tabs make, and marks what the last run gave up on.
   task keep_in_step {
@@ -49,6 +51,17 @@ pub view Setup() {
     skip if running
 
     if not check_fields() { return }
+    counted = @draft.counted_again(desk.newest_closing())
+    if not counted.is_empty()
+        and not await dialog.confirm(
+          "Count what you gave up on?",
+          detail: warning_of(counted),
+          accept: "Start anyway",
+          is_destructive: true,
+        ) {
+      return
+    }
+
     has_example = @draft.fleet == example.fleet_text or @draft.traffic == example.traffic_text
     detail =
       "Batches will only be safe for your exchange if both the servers and the traffic are yours."
@@ -58,7 +71,7 @@ pub view Setup() {
           detail: detail,
           accept: "Start anyway",
         ) {
-      desk.start_live(@draft)
+      desk.start_live(@draft, counted)
     }
   }
 
@@ -115,7 +128,14 @@ pub view Setup() {
           </p>
         }
       </section>
-      <section class="panel"><FleetField parsed={@parsed_fleet} text={edit @draft.fleet}/></section>
+      <section class="panel">
+        <FleetField parsed={@parsed_fleet} text={edit @draft.fleet}/>
+        if not @counted_again.is_empty() {
+          <p class="alert warning given-up" role="alert">
+            "{warning_of(@counted_again)} Write “unknown” for a server that hasn't been mended."
+          </p>
+        }
+      </section>
       <section class="panel"><TrafficField text={edit @draft.traffic}/></section>
       <section class="panel across">
         <h2>"Margins and timings"</h2>
