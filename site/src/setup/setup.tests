@@ -1,4 +1,4 @@
-import test_tabs { css, open_tab }
+import test_tabs { TabStorageArea, css, open_tab, wait }
 import ../console/steps { fill_in, six_servers, start_live, steady }
 
 with test_tabs
@@ -186,5 +186,40 @@ test "a broken seventh row is refused" {
   for row in ["#N/A,C,100", "#d1,D,100", "d1,D,12,5k", "d1 rack 7 12k"] {
     tab.type("Servers", "{six_servers}\n{row}")
     expect tab.has_text(css(".problems li"), "Line 7: ") and not tab.is_visible("Start for real")
+  }
+}
+
+// The fields are found on the page, so that one that's added later is tried too.
+test "every field outlasts a crash, even if it couldn't be saved at first" {
+  set_time_limit(2m)
+  tab = open_tab("/")
+  tab.click("Your commands (optional)")
+  fields = tab.texts(css("label")).map(label => css("label", text: label))
+  focused = css(":focus")
+  tab.set_storage_full(each(false, true))
+  for label in ["Servers", "Expected traffic"] { tab.type(label, "7") }
+
+  var typed = List<Text>()
+  for field in fields {
+    tab.click(field)
+    typed.push(if tab.attribute(focused, "type") == "time" { "07:00" } else { "7" })
+    tab.type(focused, typed[typed.size - 1])
+  }
+
+  tab.set_storage_full(false)
+  wait(20s)
+
+  // A crash can take what's in any area but `:unsent`.
+  for area in [TabStorageArea.local, :session, :device, :tab] {
+    for key in tab.stored_keys(area) { tab.store(area, key, none, is_heard: false) }
+  }
+
+  tab.reload()
+  tab.click("Your commands (optional)")
+  expect tab.value("Servers") == "7" and tab.value("Expected traffic") == "7"
+  expect not fields.is_empty()
+  for i, field in fields {
+    tab.click(field)
+    expect tab.value(focused) == typed[i]
   }
 }
