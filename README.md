@@ -6,6 +6,7 @@ It has no server, and never talks to yours. It knows only what you tell it, and 
 
     stet run --watch    # serves the page, and prints its address
     stet test           # needs Node 22.15 or later, and Chromium
+    stet test --scripts # also kills a Chromium, to see what outlasts that
     stet prove
     stet release        # writes the site to site/dist
 
@@ -69,11 +70,11 @@ It's also proved that you're asked before a button calls a batch off or ends a r
 
 - **What you see and press:** the cards, including that a rehearsal's always says that it's one, and the commands, tiles, marks, chart, log and other warnings, and the question before a run is closed. So is the wiring: that each setting in the setup and in Adjust comes from its own field, and that each button acts on the server and the view that you saw.
 - **The projection and Play it for me,** including when they call a batch off, approve a trial or stop at a halt.
-- **Saving:** that a run, with its halt and its slow racks, outlasts a reload and reaches other tabs, and that a live run asks for no restart while it can't be saved. If a save is lost, a restart can be asked for twice.
+- **Saving:** that a run, with its halt and its slow racks, outlasts a reload and reaches other tabs, and that a live run asks for no restart while it can't be saved. Also that the run and the setup outlast a killed browser. If a save is lost, a restart can be asked for twice.
 
 The proofs don't rule out a crash or a hang. Those about asking first and reading the clock again rely on Stet's experimental model of a page. Nothing can check your reports or the device's clock, and one run knows nothing of the last but the servers that it gave up on.
 
-**Don't open a run in a release from before slow racks.** It credits them too soon, and erases them from the run when it saves. Reload any open tabs after an update.
+**Don't open a run in a release from before slow racks.** It credits them too soon, and erases them from the run when it saves. Reload any open tabs after an update. A release from before the setup outlasted a crash shows the setup as that release left it, without your later edits.
 
 **Checked at run time.** A saved run is checked as it's read. If it's cut short, or damaged so that a batch is at two steps, a restarting server has no restart counted or a trial is over its size, the page says that it couldn't be read. It then lets you start a new run, which knows nothing of that one's restarts, or of any server that was given up on.
 
@@ -103,6 +104,7 @@ The proofs don't rule out a crash or a hang. Those about asking first and readin
 - **A row with a figure is never a heading.** In either box, a first row is passed over if it begins with a word such as `host` or `time`. But it's kept if any of its cells begins with a digit, even after a sign or another mark. So `host,A,-5` is refused, and so is a real heading such as `time,95th percentile`.
 - **A change to the warm-up or the slow racks applies at once, also to servers that are already back,** since it corrects your estimate. So a shorter time can credit them in full, and bring an offer at once.
 - **The forecast doesn't follow the clocks.** Time is in whole minutes on the device's clock, and a run keeps the offset from UTC that it began with. If the clocks change, the page says so, and you may have to move the forecast's times.
+- **The whole setup outlasts a browser's crash, as a run does.** That includes **Try it from**. A save that fails is tried again every 15 seconds. A setup that an earlier release saved opens as it was left.
 - **Any tab may lead a run.** If two save within a few milliseconds, the browser may lose one change, such as a halt, or a restart that was confirmed and would be asked for again.
 
 ## Where the brief was silent
@@ -120,7 +122,7 @@ The proofs don't rule out a crash or a hang. Those about asking first and readin
 
 ## The code
 
-In site/src, rules/ is the planner, input/ reads pasted text, and session/ keeps a run's record. None of those has vars or views. session/moves.stet says when each of the operator's moves is allowed and what it does, so a new move needs a line in each of its lists. desk.stet holds the saved run and the clock, and setup/, console/, chart/ and parts/ draw the page.
+In site/src, rules/ is the planner, input/ reads pasted text, and session/ keeps a run's record. None of those has vars or views. session/moves.stet says when each of the operator's moves is allowed and what it does, so a new move needs a line in each of its lists. desk.stet holds the saved run, the saved setup and the clock, and setup/, console/, chart/ and parts/ draw the page.
 
 It uses Stet's look, data_table, code_view, uploads, icons, dialog, toasts, tabs, menus and tooltips. The box to copy has code_view's bar, but draws its own lines, since code_view's would wrap a name at its hyphen. These were left out:
 

@@ -1,4 +1,4 @@
-// The page's state, which is the saved job and the time.
+// The page's state, which is the saved job, the saved setup and the time.
 import storage
 import widgets/toasts
 import ./rules/minutes { Minute }
@@ -13,7 +13,13 @@ import ./setup/draft { Draft }
 // This area outlasts a browser's crash. To forget a step could mean restarting a batch twice.
 live saved = storage.slot("job", Shelf(), area: :unsent)
 
+// Earlier releases kept the setup in the usual area. That one stands in until the first edit. To
+// copy it as the page opens could overwrite a newer one that's about to come back after a crash.
+live earlier_draft = storage.slot("draft", Draft {})
+live saved_draft = storage.slot("draft", @earlier_draft.value, area: :unsent)
+
 pub live current = @saved.value.job
+pub live setup = @saved_draft.value
 pub live revision = @saved.value.revision
 pub live closing = @saved.value.closing
 pub live is_unreadable = @saved.is_unreadable
@@ -36,7 +42,17 @@ task keep_time {
     await sleep(15s - Duration.from_ms(Clock.now().ms().floor_mod(15_000)))
     tick()
     if @is_unsaved { save_again() }
+    if @saved_draft.has_failed {
+      @saved_draft.change(_ => {})
+    }
   }
+}
+
+// Saves what was edited in the setup, and marks what the last run gave up on.
+pub fn save_setup(before: Draft, edited: Draft) {
+  if edited != before { @saved_draft.change(it => it.apply_edits(before, edited)) }
+  newest = newest_closing()
+  if @setup.marked_for != newest.revision { @saved_draft.change(it => it.catch_up(newest)) }
 }
 
 // `believed` names the servers that were given up on, and that the operator has agreed to count.

@@ -166,9 +166,9 @@ test "a mark that's undone stays undone, in every tab" {
 
 test "a mark that the browser lost is made again" {
   tab = give_up_on_a1("Start for real")
-  unmarked = tab.stored(:local, "draft")
+  unmarked = tab.stored(:unsent, "draft")
   tab.click("Close it")
-  tab.store(:local, "draft", unmarked, is_heard: false)
+  tab.store(:unsent, "draft", unmarked, is_heard: false)
   tab.reload()
   expect tab.value("Servers") == marked
 }
@@ -187,14 +187,14 @@ test "a run that's closed while nothing can be saved still keeps its lost server
 test "a tab that slept through a whole run doesn't count the server that it gave up on" {
   set_time_limit(2m)
   tab = give_up_on_a1("Start for real")
-  unmarked = tab.stored(:local, "draft")
+  unmarked = tab.stored(:unsent, "draft")
   tab.click("Close it")
-  (job, draft) = (tab.stored(:unsent, "job"), tab.stored(:local, "draft"))
+  (job, draft) = (tab.stored(:unsent, "job"), tab.stored(:unsent, "draft"))
   tab.store(:unsent, "job", none)
-  tab.store(:local, "draft", unmarked)
+  tab.store(:unsent, "draft", unmarked)
   expect tab.value("Servers") == listed
   tab.store(:unsent, "job", job, is_heard: false)
-  tab.store(:local, "draft", draft, is_heard: false)
+  tab.store(:unsent, "draft", draft, is_heard: false)
   if each(false, true) {
     tab.paste("Servers", "\n# checked")
     expect tab.value("Servers") == "{marked}\n# checked"

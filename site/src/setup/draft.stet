@@ -18,6 +18,7 @@ pub data Draft {
   slow_racks: Text = "",  // A run's policy gets its slow racks from this, once the fleet is read.
   safeguards: Safeguards = Safeguards {},
   commands: Commands = Commands {},
+  try_from: Text = "09:00",
   marked_for: Int = 0,  // The revision of the last closing that `fleet` was marked for.
 }
 
@@ -35,6 +36,7 @@ pub fn Draft.apply_edits(edit self, before: Draft, edited: Draft) {
   if edited.slow_racks != before.slow_racks { @slow_racks = edited.slow_racks }
   if edited.safeguards != before.safeguards { @safeguards = edited.safeguards }
   if edited.commands != before.commands { @commands = edited.commands }
+  if edited.try_from != before.try_from { @try_from = edited.try_from }
 }
 
 // Marks the servers that the last run gave up on. It does so once, so that the operator can undo

@@ -1,7 +1,6 @@
 // The first screen, where the servers, the traffic and the policy are entered.
 import browser
 import icons { Icon }
-import storage
 import widgets/dialog
 import ../desk
 import ../input/example
@@ -15,16 +14,12 @@ import ../parts/plan_fields {
 import ../input/traffic
 import ../rules/projection { project }
 import ../session/closing { warning_of }
-import ./draft { Draft }
 import ./preview { Preview, outlook }
 
-live saved_draft = storage.slot("draft", Draft {})
-
 pub view Setup() {
-  var draft = @saved_draft.value
-  var last_saved = @saved_draft.value
-  var start_text = "09:00"
-  live start = traffic.read_time(@start_text) else 0
+  var draft = desk.setup
+  var last_saved = desk.setup
+  live start = traffic.read_time(@draft.try_from) else 0
   live parsed_fleet = fleet.read(@draft.fleet)
   live slow_problem = slow_racks.read(@draft.slow_racks, @parsed_fleet.servers).problem()
   live run = @draft.run()
@@ -32,16 +27,10 @@ pub view Setup() {
 
   // This saves each edit, shows those that other tabs make, and marks what the last run gave up on.
   task keep_in_step {
-    restart on @draft, @saved_draft.value, desk.closing
+    restart on @draft, desk.setup, desk.closing
 
-    (before, edited) = (@last_saved, @draft)
-    if edited != before { @saved_draft.change(it => it.apply_edits(before, edited)) }
-    closing = desk.newest_closing()
-    if @saved_draft.value.marked_for != closing.revision {
-      @saved_draft.change(it => it.catch_up(closing))
-    }
-
-    @last_saved = @saved_draft.value
+    desk.save_setup(@last_saved, @draft)
+    @last_saved = desk.setup
     if @draft != @last_saved { @draft = @last_saved }
   }
 
@@ -94,7 +83,7 @@ pub view Setup() {
         <header class="row">
           <h2>"The plan"</h2>
           <label class="start end">
-            "Try it from" <input type="time" required value={edit @start_text}/>
+            "Try it from" <input type="time" required value={edit @draft.try_from}/>
           </label>
         </header>
         if @run is some(run) {

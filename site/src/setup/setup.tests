@@ -1,4 +1,4 @@
-import test_tabs { TabStorageArea, css, open_tab, wait }
+import test_tabs { TabStorageArea, css, open_blank_tab, open_tab, wait }
 import ../console/steps { fill_in, six_servers, start_live, steady }
 
 with test_tabs
@@ -80,11 +80,11 @@ test "an edit keeps what another tab saved in the rest of the form, heard of or 
   tab.click("Your commands (optional)")
   for (label, text) in edits { tab.type(label, text) }
 
-  theirs = tab.stored(:local, "draft")
+  theirs = tab.stored(:unsent, "draft")
   is_heard = each(true, false)
   for (edited, _) in edits {
-    tab.store(:local, "draft", none)
-    tab.store(:local, "draft", theirs, is_heard: is_heard)
+    tab.store(:unsent, "draft", none)
+    tab.store(:unsent, "draft", theirs, is_heard: is_heard)
     tab.type(edited, "9")
     tab.reload()
     tab.click("Your commands (optional)")
@@ -221,5 +221,26 @@ test "every field outlasts a crash, even if it couldn't be saved at first" {
   for i, field in fields {
     tab.click(field)
     expect tab.value(focused) == typed[i]
+  }
+}
+
+test "a setup that an earlier release saved opens as it was left, and goes on from there" {
+  set_time_limit(2m)
+  tab = open_blank_tab()
+  tab.store(
+    :local,
+    "draft",
+    `{"fleet":"a,A,5,skip","traffic":"0:00 1","policy":{"reserve_percent":30},"slow_racks":"a",`
+      + `"safeguards":{"trial_size":1},"commands":{"drain":"off"},"marked_for":0}`,
+  )
+  tab.visit("/")
+  expect tab.stored(:unsent, "draft") is none
+  for checking in ["2", "9"] {
+    tab.click("Your commands (optional)")
+    labels = ["Servers", "Expected traffic", "Reserve", "Slow racks", "Trial size", "Drain command"]
+    expect labels.map(label => tab.value(label)) == ["a,A,5,skip", "0:00 1", "30", "a", "1", "off"]
+    expect tab.value("Checking") == checking
+    tab.type("Checking", "9")
+    tab.reload()
   }
 }
