@@ -154,3 +154,40 @@ test "a line that may have been meant as a comment is told how to be one, and sp
     "5: “5k” isn't a state, since it begins with a digit. Write 12.5k, and not 12,5k. If a rack's name has a space, put commas between the cells.",
   ]
 }
+
+// One way to write a rack. A person sees "Row 1", "Row1", "Row 1 B" or "Row1 B".
+pub data Rack { first_gap: Spacing?, second_gap: Spacing?, is_upper: Bool }
+data Spacing { first: Space, more: List<Space>, has_zero_width: Bool }
+
+table Space | text: Str {
+  plain    | " "
+  no_break | "\u{a0}"
+  narrow   | "\u{202f}"
+  thin     | "\u{2009}"
+  wide     | "\u{3000}"
+}
+
+fn Spacing.text(self) -> Text {
+  zero_width = if @has_zero_width { "\u{200b}" } else { "" }
+  "{@first.text}{zero_width}{@more.map(space => space.text).join("")}"
+}
+
+pub fn Rack.text(self) -> Text {
+  end = if @second_gap is some(gap) { "{gap.text()}B" } else { "" }
+  "{if @is_upper { "ROW" } else { "Row" }}{@first_gap?.text() else ""}1{end}"
+}
+
+pub fn Rack.is_same_as(self, other: Rack) -> Bool {
+  (@first_gap is none, @second_gap is none) == (other.first_gap is none, other.second_gap is none)
+}
+
+test "a list is refused just when it writes one rack in two ways" (one: Rack, other: Rack) {
+  problems = read("a,{one.text()},1\nb,{other.text()},1").problems
+  if one.is_same_as(other) and one.text() != other.text() {
+    expect problems.map(problem => problem.line) == [2]
+    has_same_gaps = one.first_gap == other.first_gap and one.second_gap == other.second_gap
+    expect problems[0].message.contains("spaces") == not has_same_gaps
+  } else {
+    expect problems.is_empty()
+  }
+}
