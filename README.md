@@ -45,7 +45,7 @@ To *cover* a minute is to have enough credited capacity for its forecast traffic
 
 **A server in a slow rack is never credited faster than its own warm-up allows.**
 - Proved: it climbs over **They warm in** or **Warming up**, whichever is longer. Any other server climbs over **Warming up**. The offer, the hold, the trial's watch and closing the run all use each server's own time. A run starts with exactly the slow racks that the setup names, and doesn't start while a name isn't a rack.
-- Only tested: splitting the names at their commas, and that Adjust applies the names and refuses a wrong one. Also that with no slow racks, the offers and figures are what they were before.
+- Only tested: splitting the names at their commas, telling which spellings are one rack, and that Adjust applies the names and refuses a wrong one. Also that with no slow racks, the offers and figures are what they were before.
 - Neither proved nor tested: that **Plan at that pace**, which appears when steps run late, keeps the slow racks.
 
 **Every server is restarted exactly once, or is an exception.**
@@ -61,8 +61,8 @@ To *cover* a minute is to have enough credited capacity for its forecast traffic
 - Only tested: the order in which servers are tried, and that a batch has no room for one more.
 
 **The plan is made from what you pasted.**
-- Proved: a run starts with one server for each row, with that row's name, rack, capacity and state. No host is listed twice, and no two racks differ only in case. A row with no state is unknown exactly when another row says that its server is up. The forecast has each pasted figure at its time, or the higher of two for one time, and runs in straight lines between them, rounded up.
-- Only tested: reading the text. That means splitting it into rows and cells, telling a heading or a comment from a row, so that no other line is dropped, refusing a figure in the fourth cell, reading numbers and times, telling which spellings are one host, refusing a time that's given twice, and accepting good text.
+- Proved: a run starts with one server for each row, with that row's name, rack, capacity and state. No host is listed twice, and no rack is written in two ways. A row with no state is unknown exactly when another row says that its server is up. The forecast has each pasted figure at its time, or the higher of two for one time, and runs in straight lines between them, rounded up.
+- Only tested: reading the text. That means splitting it into rows and cells, telling a heading or a comment from a row, so that no other line is dropped, refusing a figure in the fourth cell, reading numbers and times, telling which spellings are one host or one rack, refusing a time that's given twice, and accepting good text.
 
 It's also proved that you're asked before a button calls a batch off or ends a run, and that the search for a short peak finds one exactly when there is one, with the right minutes and shortage.
 
@@ -93,7 +93,7 @@ The proofs don't rule out a crash or a hang. Those about asking first and readin
 - **The projection supposes approval at the first minute allowed,** or now if that's past, and so does the setup's plan. That wait isn't called a pause for traffic. **Play it for me** approves at that minute, and stops at a halt.
 - **Some racks may warm more slowly.** A server in one of the **Slow racks** climbs in a straight line over **They warm in** (40 minutes, from 1 to 360), or over **Warming up** if that's longer. It shows as warming until its own time is up, and a trial's watch and the end of the run wait for that. The Racks tab marks each slow rack with the time that applies to it. A setup or a run that was saved before there were slow racks has none.
 - **A batch is only warm once its slowest server is.** So one with a server from a slow rack needs cover for that longer time, in its offer and at its restart, and any other needs it for the usual time. A server that would leave a batch uncovered is passed over, and the next is tried. One that drops out of a batch no longer lengthens it.
-- **Slow racks are named with commas between them.** Case, spaces around a name, repeats and empty entries don't matter. A name that isn't one of the fleet's racks is refused, and you can't start, rehearse or apply until it's mended. A rack with a comma in its own name has to be renamed in your list first.
+- **Slow racks are named with commas between them.** Case, spaces around a name, the kind or number of spaces in a gap, repeats and empty entries don't matter. A name that isn't one of the fleet's racks is refused, and you can't start, rehearse or apply until it's mended. A rack with a comma in its own name has to be renamed in your list first.
 - **A rehearsal says that it's one,** on every card and at the start of the tab's title. Its card shows your commands, but says not to run them, and has no Copy button. Enter in a setup field starts nothing, and a run or a rehearsal opens at the top of the page.
 - **A late restart is held.** A batch goes from drain to restart only if the other servers cover traffic and the reserve in every minute from now until its restart, check and warm-up should be over, both ends included. Otherwise the card gives the first short minute and its shortage, and leads with calling off. The hold lifts by itself once there's cover, unless the run is halted. A batch that's restarting or being checked is never held. In a rehearsal, confirming a drain moves the clock to when it's due, and the batch may be held there.
 - **A server that you gave up on stays out.** Closing a live run sets its state to `unknown` in the setup's list, if it still has a row that can be read, and changes nothing else there. To undo that, delete the word, or write `up` if other rows say that they're up. A rehearsal never changes the list.
@@ -101,6 +101,8 @@ The proofs don't rule out a crash or a hang. Those about asking first and readin
 - **A short peak is announced a day ahead.** The console says so, below the card, if the servers that aren't stuck, unknown or given up on would fall short within 24 hours, even at their full capacity. That stops no offer. A second warning looks one batch's duration ahead, at the capacity that's credited if the batch that's out goes on. That's a slow batch's duration while a server from a slow rack is out or warming.
 - **Every line is in the plan or is refused, unless it's blank, a heading or a comment.** In either box, a line is a comment only if its opening `#` stands alone or has white space after it. Any other line that begins with `#`, such as `#REF!,480`, is refused by its number. A row may end in a comment, after a `#` that has a space on each side. A row whose cells are all empty is blank.
 - **A server whose fourth cell begins with a digit is refused,** as in `a,A,12,5k` or `d1 rack 7 12k`. So is one whose fourth cell is a whole number with a sign.
+- **Racks that differ only in the kind or number of spaces in a gap are refused,** as `A` and `a` are. `Row1` and `Row 1` are two racks, and a zero-width space counts as nothing.
+- **A run that was saved before these refusals goes on as it is.** But Adjust reads its boxes by today's rules. So it refuses a line of traffic such as `#note` until that's mended, and a name in **Slow racks** applies to each rack that differs from it only in its spaces.
 - **A row with a figure is never a heading.** In either box, a first row is passed over if it begins with a word such as `host` or `time`. But it's kept if any of its cells begins with a digit, even after a sign or another mark. So `host,A,-5` is refused, and so is a real heading such as `time,95th percentile`.
 - **A change to the warm-up or the slow racks applies at once, also to servers that are already back,** since it corrects your estimate. So a shorter time can credit them in full, and bring an offer at once.
 - **The forecast doesn't follow the clocks.** Time is in whole minutes on the device's clock, and a run keeps the offset from UTC that it began with. If the clocks change, the page says so, and you may have to move the forecast's times.

@@ -27,7 +27,7 @@ pub spec fn has_one_spelling_per_rack(servers: [Server]) -> Bool {
   every one in servers {
     every other in servers {
       one.machine.rack == other.machine.rack
-        or unicode.name_key(one.machine.rack) != unicode.name_key(other.machine.rack)
+        or rack_key(one.machine.rack) != rack_key(other.machine.rack)
     }
   }
 }
@@ -79,7 +79,7 @@ pub fn read(text: Str) -> Fleet {
   for row in pasted {
     invariant every listed in fleet.servers { first_lines.has(host_of(listed.machine.name)) }
     invariant every listed in fleet.servers {
-      spellings.get(unicode.name_key(listed.machine.rack)) == listed.machine.rack
+      spellings.get(rack_key(listed.machine.rack)) == listed.machine.rack
     }
 
     server = read_server(row, is_blank_unknown) catch problem {
@@ -88,19 +88,16 @@ pub fn read(text: Str) -> Fleet {
     }
 
     (name, rack) = (server.machine.name, server.machine.rack)
-    rack_key = unicode.name_key(rack)
+    key = rack_key(rack)
     if first_lines.get(host_of(name)) is some(first_line) {
       fleet.problems.push(Problem {
         line: row.line,
         message: "{name} is already on line {first_line}.",
       })
-    } else if spellings.get(rack_key) is some(spelling) and spelling != rack {
-      fleet.problems.push(Problem {
-        line: row.line,
-        message: "Rack “{rack}” is written “{spelling}” above.",
-      })
+    } else if spellings.get(key) is some(spelling) and spelling != rack {
+      fleet.problems.push(Problem { line: row.line, message: respelling_text(rack, spelling) })
     } else {
-      spellings[rack_key] = rack
+      spellings[key] = rack
       first_lines[host_of(name)] = row.line
       fleet.servers.push(server)
       if is_blank_unknown and row.cells.size == 3 { fleet.unreported += 1 }
@@ -130,6 +127,18 @@ pub fn mark_unknown(text: Str, names: [Text]) -> Text {
 
 // A host is the same in any case, and with or without the final dot that DNS writes.
 pub fn host_of(name: Str) -> Text { (name.strip_suffix(".") else name).lower_ascii() }
+
+// A rack is the same in any case, and whatever spaces are in a gap. One of no width isn't a gap.
+pub fn rack_key(rack: Str) -> Text {
+  unicode.name_key(unicode.words(rack.replace("\u{200b}", "")).join(" "))
+}
+
+// Two that differ in their spaces look alike on the page, so that has to be said.
+fn respelling_text(rack: Str, earlier: Str) -> Text {
+  has_same_spaces = unicode.name_key(rack) == unicode.name_key(earlier)
+  how = if has_same_spaces { "" } else { ", with a different kind or number of spaces" }
+  "Rack “{rack}” is written “{earlier}” above{how}."
+}
 
 fn read_server(row: Row, is_blank_unknown: Bool) -> Server {
   claim if succeeds { is_read_from(row, result, is_blank_unknown) }

@@ -1,6 +1,7 @@
 // Reads the names of the racks that warm more slowly.
 import unicode
 import ../rules/server { Server }
+import ./fleet { rack_key }
 
 // `racks` are spelled as the fleet spells them, and `unknown` as they were typed.
 pub data SlowRacks { racks: List<Text>, unknown: List<Text> }
@@ -9,9 +10,7 @@ fn names_in(text: Str) -> List<Text> {
   text.split(',').list().map(name => copy unicode.trim(name)).filter(name => not name.is_empty())
 }
 
-spec fn is_in(name: Str, server: Server) -> Bool {
-  unicode.name_key(name) == unicode.name_key(server.machine.rack)
-}
+spec fn is_in(name: Str, server: Server) -> Bool { rack_key(name) == rack_key(server.machine.rack) }
 
 // A server's rack is among `racks` just when the text names it.
 pub spec fn has_named_racks(text: Str, servers: [Server], racks: [Text]) -> Bool {
@@ -32,20 +31,20 @@ pub fn read(text: Str, servers: [Server]) -> SlowRacks {
   claim result.unknown.is_empty() == names_only_racks(text, servers)
 
   names = names_in(text)
-  named = Set.of(names.map(name => unicode.name_key(name)))
+  named = Set.of(names.map(name => rack_key(name)))
   var racks = List<Text>(), keys = Set<Text>()
   for at, server in servers {
     invariant every known in keys {
-      any listed in servers[..at] { unicode.name_key(listed.machine.rack) == known }
+      any listed in servers[..at] { rack_key(listed.machine.rack) == known }
     }
 
     rack = server.machine.rack
-    key = unicode.name_key(rack)
+    key = rack_key(rack)
     keys.add(key)
     if named.has(key) and not racks.has(rack) { racks.push(rack) }
   }
 
-  unknown = names.filter(name => not keys.has(unicode.name_key(name)))
+  unknown = names.filter(name => not keys.has(rack_key(name)))
   SlowRacks { racks, unknown: each_once(unknown) }
 }
 
@@ -54,7 +53,7 @@ fn each_once(names: [Text]) -> List<Text> {
 
   var once = List<Text>(), seen = Set<Text>()
   for name in names {
-    if seen.add(unicode.name_key(name)) { once.push(name) }
+    if seen.add(rack_key(name)) { once.push(name) }
   }
 
   once
