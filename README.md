@@ -53,8 +53,8 @@ To *cover* a minute is to have enough credited capacity for its forecast traffic
 - Only tested: that the report has a row for each server, and that a complete run can be closed.
 
 **The next live run never counts a server that you gave up on without asking you.**
-- Proved: closing a live run records exactly the servers that it gave up on, and nothing else changes that record. A live run only starts with one of them counted if you said yes to a question about it, and that keeps no other run from starting.
-- Only tested: the words of that question and of the setup's warning, and telling which spellings are one host. Also that those servers are marked in your list, that nothing else there changes, and that the next run starts from the marked list, even after a failed save or in a tab that slept.
+- Proved: closing a live run records exactly the servers that it gave up on, and nothing else changes that record. A live run that counts any of them only starts once you've said yes to a question about each one that it counts. The record never stops a rehearsal, or a run that counts none of them.
+- Only tested: the question's words, that a yes starts the run, the setup's warning, and telling which spellings are one host. Also that those servers are marked in your list, that nothing else there changes, and that the next run starts from the marked list, even after a failed save or in a tab that slept.
 
 **There's no needless pause.**
 - Proved: with no batch out, there's an offer whenever the rest could carry the load without some one waiting server, unless the run is halted or a full trial awaits approval. An offer that's still current can always begin.
@@ -74,7 +74,7 @@ It's also proved that you're asked before a button calls a batch off or ends a r
 
 The proofs don't rule out a crash or a hang. Those about asking first and reading the clock again rely on Stet's experimental model of a page. Nothing can check your reports or the device's clock, and one run knows nothing of the last but the servers that it gave up on.
 
-**Don't open a run in a release from before slow racks.** It credits them too soon, and erases them from the run when it saves. Reload any open tabs after an update. A release from before the setup outlasted a crash shows the setup as that release left it, without your later edits.
+**Don't open a run in a release from before slow racks.** It credits them too soon, and erases them from the run when it saves. Reload any open tabs after an update. The setup is saved in a new place, so an earlier release shows it as that release left it, without your later edits.
 
 **Checked at run time.** A saved run is checked as it's read. If it's cut short, or damaged so that a batch is at two steps, a restarting server has no restart counted or a trial is over its size, the page says that it couldn't be read. It then lets you start a new run, which knows nothing of that one's restarts, or of any server that was given up on.
 
@@ -103,7 +103,7 @@ The proofs don't rule out a crash or a hang. Those about asking first and readin
 - **A server whose fourth cell begins with a digit is refused,** as in `a,A,12,5k` or `d1 rack 7 12k`. So is one whose fourth cell is a whole number with a sign.
 - **Racks that differ only in the kind or number of spaces in a gap are refused,** as `A` and `a` are. `Row1` and `Row 1` are two racks, and a zero-width space counts as nothing.
 - **A run that was saved before these refusals goes on as it is.** But Adjust reads its boxes by today's rules. So it refuses a line of traffic such as `#note` until that's mended, and a name in **Slow racks** applies to each rack that differs from it only in its spaces.
-- **A row with a figure is never a heading.** In either box, a first row is passed over if it begins with a word such as `host` or `time`. But it's kept if any of its cells begins with a digit, even after a sign or another mark. So `host,A,-5` is refused, and so is a real heading such as `time,95th percentile`.
+- **A row with a figure is never a heading.** In either box, a row that comes before all the servers or times is passed over if it begins with a word such as `host` or `time`. But it's kept if any of its cells begins with a digit, even after a sign or another mark. So `host,A,-5` is refused, and so is a real heading such as `time,95th percentile`.
 - **A change to the warm-up or the slow racks applies at once, also to servers that are already back,** since it corrects your estimate. So a shorter time can credit them in full, and bring an offer at once.
 - **The forecast doesn't follow the clocks.** Time is in whole minutes on the device's clock, and a run keeps the offset from UTC that it began with. If the clocks change, the page says so, and you may have to move the forecast's times.
 - **The whole setup outlasts a browser's crash, as a run does.** That includes **Try it from**. A save that fails is tried again every 15 seconds. A setup that an earlier release saved opens as it was left.
@@ -126,7 +126,7 @@ The proofs don't rule out a crash or a hang. Those about asking first and readin
 
 In site/src, rules/ is the planner, input/ reads pasted text, and session/ keeps a run's record. None of those has vars or views. session/moves.stet says when each of the operator's moves is allowed and what it does, so a new move needs a line in each of its lists. desk.stet holds the saved run, the saved setup and the clock, and setup/, console/, chart/ and parts/ draw the page.
 
-It uses Stet's look, data_table, code_view, uploads, icons, dialog, toasts, tabs, menus and tooltips. The box to copy has code_view's bar, but draws its own lines, since code_view's would wrap a name at its hyphen. These were left out:
+It uses Stet's look, data_table, code_view, uploads, icons, dialog, toasts, tabs, menus and tooltips. A live run's box to copy has code_view's bar, but draws its own lines, since code_view's would wrap a name at its hyphen. These were left out:
 
 - **undo**, since undoing a restart on the page wouldn't undo it on the server, and could lead to a second one. A wrong report is corrected by another report.
 - **shortcuts**, since a key that was meant for a terminal mustn't confirm a step.
