@@ -9,7 +9,7 @@ import { tmpdir } from "node:os"
 import { extname, join } from "node:path"
 import { setTimeout as sleep } from "node:timers/promises"
 
-const { SITE, PORT, CHROME_PATH, CHROME } = process.env
+const { SITE, CHROME_PATH, CHROME, STET_NO_BROWSER_SANDBOX } = process.env
 const types = { ".html": "text/html", ".js": "text/javascript", ".css": "text/css" }
 const profile = mkdtempSync(join(tmpdir(), "crash-"))
 
@@ -18,14 +18,17 @@ const server = createServer((request, response) => {
   const file = join(SITE, path === "/" ? "index.html" : path)
   if (!existsSync(file)) return response.writeHead(404).end()
   response.writeHead(200, { "content-type": types[extname(file)] ?? "" }).end(readFileSync(file))
-}).listen(PORT, "127.0.0.1")
+}).listen(0, "127.0.0.1")
+await once(server, "listening")
+const url = `http://127.0.0.1:${server.address().port}/`
+const sandbox = STET_NO_BROWSER_SANDBOX ? ["--no-sandbox"] : []
 
 // Opens the page, does `work` there, and then kills all of the browser's processes at once.
 async function until_killed(work) {
   const browser = spawn(
     CHROME_PATH ?? CHROME ?? "chromium",
-    ["--headless", "--no-sandbox", "--remote-debugging-pipe", `--user-data-dir=${profile}`],
-    { detached: true, stdio: ["ignore", "ignore", "ignore", "pipe", "pipe"] },
+    ["--headless", "--remote-debugging-pipe", `--user-data-dir=${profile}`, ...sandbox],
+    { detached: true, stdio: ["ignore", "ignore", "inherit", "pipe", "pipe"] },
   )
   const exited = once(browser, "exit")
   const waiting = []
@@ -36,13 +39,14 @@ async function until_killed(work) {
     for (const message of messages.map(JSON.parse)) waiting[message.id]?.(message.result)
   })
 
-  const send = (method, params, sessionId) => new Promise(resolve => {
+  const send = (method, params, sessionId) => new Promise((resolve, reject) => {
+    setTimeout(reject, 60_000, new Error(`Chromium didn't answer ${method}`)).unref()
     const id = waiting.push(resolve) - 1
     browser.stdio[3].write(JSON.stringify({ id, method, params, sessionId }) + "\0")
   })
 
   try {
-    const { targetId } = await send("Target.createTarget", { url: `http://127.0.0.1:${PORT}/` })
+    const { targetId } = await send("Target.createTarget", { url })
     const { sessionId } = await send("Target.attachToTarget", { targetId, flatten: true })
 
     // Runs a function in the page, and tries again until what it looks for has been drawn.
@@ -57,7 +61,7 @@ async function until_killed(work) {
       throw new Error(`The page never let this be done: ${expression}`)
     })
   } finally {
-    process.kill(-browser.pid, "SIGKILL")
+    if ((browser.exitCode ?? browser.signalCode) === null) process.kill(-browser.pid, "SIGKILL")
     await exited
   }
 }
