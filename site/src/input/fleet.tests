@@ -160,11 +160,11 @@ pub data Rack { first_gap: Spacing?, second_gap: Spacing?, is_upper: Bool }
 data Spacing { first: Space, more: List<Space>, has_zero_width: Bool }
 
 table Space | text: Str {
-  plain    | " "
-  no_break | "\u{a0}"
-  narrow   | "\u{202f}"
-  thin     | "\u{2009}"
-  wide     | "\u{3000}"
+  plain     | " "
+  no_break  | "\u{a0}"
+  narrow    | "\u{202f}"
+  thin      | "\u{2009}"
+  wide      | "\u{3000}"
 }
 
 fn Spacing.text(self) -> Text {
