@@ -1,7 +1,5 @@
 import test_tabs { css, open_tab, role, wait }
-import ./console/steps {
-  do_batch, fill_in, finish_batch, go_on, noon_peak, start_live, steady, text,
-}
+import ./steps { do_batch, fill_in_without_trial, finish_batch, go_on, noon_peak, start_live_without_trial, steady, text }
 
 with test_tabs
 
@@ -18,7 +16,7 @@ test "every screen fits a phone" {
 }
 
 test "a tab that hasn't heard of another's step can't confirm the next by mistake" {
-  tab = start_live(steady)
+  tab = start_live_without_trial(steady)
   go_on(tab, "Begin this batch")
   draining = tab.stored(:unsent, "job") else panic("the run should be saved")
   go_on(tab, "They're drained")
@@ -31,7 +29,7 @@ test "a tab that hasn't heard of another's step can't confirm the next by mistak
 }
 
 test "a question that was left open in one tab can't call off a later batch" {
-  first = start_live(steady)
+  first = start_live_without_trial(steady)
   go_on(first, "Begin this batch")
   first.click("Call off")
   second = open_tab("/")
@@ -44,7 +42,7 @@ test "a question that was left open in one tab can't call off a later batch" {
 }
 
 test "a question that was left open in a rehearsal can't act on a live run" {
-  first = fill_in(steady)
+  first = fill_in_without_trial(steady)
   first.click("Rehearse")
   (clicks, answer, headline) = each(
     (["Begin this batch", "Call off"], "They're serving again", "Drain 3 servers"),
@@ -62,7 +60,7 @@ test "a question that was left open in a rehearsal can't act on a live run" {
 }
 
 test "a question that was left open about one run can't erase the next" {
-  first = start_live("0:00 401")
+  first = start_live_without_trial("0:00 401")
   first.click("List the rest as exceptions")
   first.click("End the run")
   first.click("Close this run")
@@ -82,7 +80,7 @@ test "a question that was left open about one run can't erase the next" {
 }
 
 test "a tab that hasn't heard that a server is draining can't count it as serving" {
-  tab = start_live(steady)
+  tab = start_live_without_trial(steady)
   tab.click("a1: waiting, 100% of 100")
   tab.click("I don't know its state")
   unknown = tab.stored(:unsent, "job")
@@ -98,7 +96,7 @@ test "a tab that hasn't heard that a server is draining can't count it as servin
 }
 
 test "retrying a failed save doesn't undo what another tab has saved since" {
-  tab = start_live(steady)
+  tab = start_live_without_trial(steady)
   offered = tab.stored(:unsent, "job")
   do_batch(tab)
   warming = tab.stored(:unsent, "job")
@@ -127,7 +125,7 @@ test "a fleet of two thousand can be planned" {
 
 test "clicking at random breaks nothing" {
   set_time_limit(2m)
-  tab = fill_in(noon_peak)
+  tab = fill_in_without_trial(noon_peak)
   tab.type("Trial size", each("0", "2"))
   tab.click(each("Rehearse", "Start for real"))
   tab.run_random_steps(80)
@@ -135,7 +133,7 @@ test "clicking at random breaks nothing" {
 
 // The chart runs from 08:00 to 11:00, and from 200 up to 700.
 test "the chart draws each figure where it belongs" {
-  tab = start_live(steady)
+  tab = start_live_without_trial(steady)
   do_batch(tab)
   wait(18m)
   expect text(tab, ".level") == "200 | 300 | 400 | 500 | 600 | 700"
@@ -157,7 +155,7 @@ test "the chart draws each figure where it belongs" {
 }
 
 test "the chart shades a pause from its start to its end" {
-  tab = start_live(noon_peak)
+  tab = start_live_without_trial(noon_peak)
   wait(2h)
   hours = tab.bounding_boxes(css(".hours span")).map(label => label.x + label.width / 2.0)
   expect tab.texts(css(".hours span"))[3..5] == ["11:00", "12:00"]
@@ -167,7 +165,7 @@ test "the chart shades a pause from its start to its end" {
 }
 
 test "the chart's figures can be read with the keyboard" {
-  tab = start_live(steady)
+  tab = start_live_without_trial(steady)
   do_batch(tab)
   tab.press_in(css(".plot"), "right")
   tab.press("right")

@@ -1,10 +1,10 @@
 import test_tabs { open_tab }
-import ./steps { do_batch, start_live, start_with_trial, steady, text }
+import ../steps { do_batch, start_live_with_trial, start_live_without_trial, steady, text }
 
 with test_tabs
 
 test "a new forecast and reserve change the offer" {
-  tab = start_live(steady)
+  tab = start_live_without_trial(steady)
   tab.click("Adjust")
   tab.type("Expected traffic", "0:00 300")
   tab.type("Reserve", "70")
@@ -18,7 +18,7 @@ test "a new forecast and reserve change the offer" {
 }
 
 test "changes that are wrong or canceled do nothing" {
-  tab = start_live(steady)
+  tab = start_live_without_trial(steady)
   tab.click("Adjust")
   tab.type("Reserve", "-5")
   tab.click("Apply")
@@ -33,7 +33,7 @@ test "changes that are wrong or canceled do nothing" {
 
 test "a form that was left open can't bring back a forecast that another tab has replaced" {
   set_time_limit(2m)
-  first = start_live(steady)
+  first = start_live_without_trial(steady)
   first.click("Adjust")
   second = open_tab("/")
   second.click("Adjust")
@@ -47,7 +47,7 @@ test "a form that was left open can't bring back a forecast that another tab has
 
 test "a form that was left open still applies after another tab's step" {
   set_time_limit(2m)
-  first = start_live(steady)
+  first = start_live_without_trial(steady)
   first.click("Adjust")
   first.type("Reserve", "10")
   open_tab("/").click("Begin this batch")
@@ -56,7 +56,7 @@ test "a form that was left open still applies after another tab's step" {
 }
 
 test "the watch and the limit can be changed, but not the trial size" {
-  tab = start_with_trial(steady)
+  tab = start_live_with_trial(steady)
   do_batch(tab)
   tab.click("Adjust")
   expect tab.value("Trial size") == "2" and tab.is_disabled("Trial size")
@@ -69,7 +69,7 @@ test "the watch and the limit can be changed, but not the trial size" {
 }
 
 test "a limit that the failures have reached halts the run, and the form says so first" {
-  tab = start_live(steady)
+  tab = start_live_without_trial(steady)
   do_batch(tab)
   tab.click("a1: warming, 0% of 100")
   tab.click("It's stuck or unhealthy")
@@ -84,7 +84,7 @@ test "a limit that the failures have reached halts the run, and the form says so
 
 test "a form that was left open can't bring back a limit that another tab has changed" {
   set_time_limit(2m)
-  first = start_live(steady)
+  first = start_live_without_trial(steady)
   first.click("Adjust")
   second = open_tab("/")
   second.click("Adjust")

@@ -1,5 +1,5 @@
 import test_tabs { BrowserTab, css, role, wait }
-import ./steps { fill_in, go_on, start_live, steady, text }
+import ../steps { fill_in_without_trial, go_on, start_live_without_trial, steady, text }
 
 with test_tabs
 
@@ -11,7 +11,7 @@ fn mark_a2_unknown(tab: BrowserTab) {
 }
 
 test "a drain that runs toward a peak is held, and the card leads with calling off" {
-  tab = start_live(early_peak)
+  tab = start_live_without_trial(early_peak)
   go_on(tab, "Begin this batch")
   wait(7m)
   expect text(tab, ".clock, .held, .finish dt + dd") == "09:07 | 10:32"
@@ -34,7 +34,7 @@ test "a drain that runs toward a peak is held, and the card leads with calling o
 
 test "a hold outlasts a reload, and lifts by itself when the peak is over" {
   set_time_limit(2m)
-  tab = start_live(early_peak)
+  tab = start_live_without_trial(early_peak)
   go_on(tab, "Begin this batch")
   wait(1h)
   tab.reload()
@@ -46,7 +46,7 @@ test "a hold outlasts a reload, and lifts by itself when the peak is over" {
 }
 
 test "a lost server holds the batch, and putting one of the batch back lifts the hold" {
-  tab = start_live(steady)
+  tab = start_live_without_trial(steady)
   go_on(tab, "Begin this batch")
   mark_a2_unknown(tab)
   expect text(tab, ".held").contains("At 09:00, the other servers would be 100 short")
@@ -57,7 +57,7 @@ test "a lost server holds the batch, and putting one of the batch back lifts the
 }
 
 test "Adjust works during a hold, and can lift it" {
-  tab = start_live(early_peak)
+  tab = start_live_without_trial(early_peak)
   go_on(tab, "Begin this batch")
   wait(8m)
   tab.click("Adjust")
@@ -69,7 +69,7 @@ test "Adjust works during a hold, and can lift it" {
 }
 
 test "a batch that's past its drain goes on, whatever is lost" {
-  tab = start_live(steady)
+  tab = start_live_without_trial(steady)
   go_on(tab, "Begin this batch")
   go_on(tab, "They're drained")
   mark_a2_unknown(tab)
@@ -79,7 +79,7 @@ test "a batch that's past its drain goes on, whatever is lost" {
 }
 
 test "a tab that hasn't heard of a hold can't go on to the restart" {
-  tab = start_live(steady)
+  tab = start_live_without_trial(steady)
   go_on(tab, "Begin this batch")
   free = tab.stored(:unsent, "job")
   mark_a2_unknown(tab)
@@ -94,7 +94,7 @@ test "a tab that hasn't heard of a hold can't go on to the restart" {
 test "the box to copy never breaks a name across lines, and copies every name as it's spelled" {
   set_time_limit(2m)
   names = List.filled_by(12, i => "bid-d{i + 10}")
-  tab = fill_in("0:00 0")
+  tab = fill_in_without_trial("0:00 0")
   tab.type("Servers", names.map(name => "{name},{name},100").join("\n"))
   tab.resize(360, 800)
   tab.click("Start for real")

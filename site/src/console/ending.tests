@@ -1,11 +1,11 @@
 import csv
 import test_tabs { BrowserTab, open_tab, role, wait }
-import ./steps { fill_in, finish_batch, go_on, six_servers, start_live, steady, text }
+import ../steps { do_batch, fill_in_without_trial, finish_batch, go_on, six_servers, start_live_without_trial, steady, text }
 
 with test_tabs
 
 test "a run that's ended early accounts for every server in its report" {
-  tab = start_live(steady)
+  tab = start_live_without_trial(steady)
   go_on(tab, "Begin this batch")
   tab.click("a1 is stuck")
   finish_batch(tab)
@@ -29,7 +29,7 @@ test "a run that's ended early accounts for every server in its report" {
 }
 
 test "a run isn't complete while a server is stuck, and is only closed when asked twice" {
-  tab = start_live("0:00 0")
+  tab = start_live_without_trial("0:00 0")
   go_on(tab, "Begin this batch")
   tab.click("c2 is stuck")
   finish_batch(tab)
@@ -48,7 +48,7 @@ test "a run isn't complete while a server is stuck, and is only closed when aske
 }
 
 test "a run can't be ended while a batch is out, but its log can be had" {
-  tab = start_live(steady)
+  tab = start_live_without_trial(steady)
   go_on(tab, "Begin this batch")
   tab.click("More")
   expect tab.is_disabled(role(:menuitem, "End the run here"))
@@ -57,7 +57,7 @@ test "a run can't be ended while a batch is out, but its log can be had" {
 }
 
 test "a report from the middle of a run doesn't call a restart done" {
-  tab = start_live(steady)
+  tab = start_live_without_trial(steady)
   go_on(tab, "Begin this batch")
   go_on(tab, "They're drained")
   tab.click("b1 is stuck")
@@ -71,8 +71,8 @@ test "a report from the middle of a run doesn't call a restart done" {
 }
 
 test "a live run can't be closed while its servers are cold" {
-  tab = start_live("0:00 0")
-  steps.do_batch(tab)
+  tab = start_live_without_trial("0:00 0")
+  do_batch(tab)
   wait(20m)
   expect tab.is_disabled("Close this run")
   wait(1m)
@@ -82,7 +82,7 @@ test "a live run can't be closed while its servers are cold" {
 }
 
 test "closing a run names the servers that the next one mustn't count on" {
-  tab = start_live(steady)
+  tab = start_live_without_trial(steady)
   go_on(tab, "Begin this batch")
   for name in ["a1", "b1", "c1"] { go_on(tab, "{name} is stuck") }
 
@@ -99,7 +99,7 @@ const marked: Text = six_servers.replace("a1,A,100", "a1,A,100,unknown # old dis
 
 // Leaves the closing question open.
 fn give_up_on_a1(start: Str) -> BrowserTab {
-  tab = fill_in(steady)
+  tab = fill_in_without_trial(steady)
   tab.type("Servers", listed)
   tab.click(start)
   go_on(tab, "Begin this batch")

@@ -1,10 +1,10 @@
 import test_tabs { open_blank_tab, open_tab, wait }
-import ./steps { do_batch, fill_in, finish_batch, go_on, noon_peak, start_live, steady, text }
+import ../steps { do_batch, fill_in_without_trial, finish_batch, go_on, noon_peak, start_live_without_trial, steady, text }
 
 with test_tabs
 
 test "a batch is named, and led through its steps with the operator's commands" {
-  tab = fill_in("0:00 200")
+  tab = fill_in_without_trial("0:00 200")
   tab.click("Your commands (optional)")
   tab.type("Restart command", `reboot {names}`)
   tab.click("Start for real")
@@ -22,7 +22,7 @@ test "a batch is named, and led through its steps with the operator's commands" 
 }
 
 test "the next batch waits for warming, and is smaller for a stuck server" {
-  tab = start_live(steady)
+  tab = start_live_without_trial(steady)
   go_on(tab, "Begin this batch")
   tab.click("a1 is stuck")
   finish_batch(tab)
@@ -37,7 +37,7 @@ test "the next batch waits for warming, and is smaller for a stuck server" {
 }
 
 test "an offer that's left too long is withdrawn as the peak nears" {
-  tab = start_live(noon_peak)
+  tab = start_live_without_trial(noon_peak)
   wait(90m + 5s)
   expect text(tab, ".clock, .headline") == "10:30 | Batch 1: 3 servers"
   wait(1m)
@@ -49,7 +49,7 @@ test "an offer that's left too long is withdrawn as the peak nears" {
 }
 
 test "a double click or a held key confirms only one step" {
-  tab = start_live(steady)
+  tab = start_live_without_trial(steady)
   tab.double_click("Begin this batch")
   expect text(tab, ".headline") == "Drain 3 servers"
   wait(1s)
@@ -64,7 +64,7 @@ test "a double click or a held key confirms only one step" {
 }
 
 test "a run outlasts a reload, and two tabs keep in step" {
-  first = start_live(steady)
+  first = start_live_without_trial(steady)
   go_on(first, "Begin this batch")
   first.reload()
   second = open_tab("/")
@@ -74,7 +74,7 @@ test "a run outlasts a reload, and two tabs keep in step" {
 }
 
 test "a restart isn't asked for until that has been saved" {
-  tab = start_live(steady)
+  tab = start_live_without_trial(steady)
   go_on(tab, "Begin this batch")
   tab.set_storage_full(true)
   go_on(tab, "They're drained")
@@ -91,7 +91,7 @@ test "a restart isn't asked for until that has been saved" {
 }
 
 test "a restart that was confirmed while storage was full isn't asked for again" {
-  tab = start_live(steady)
+  tab = start_live_without_trial(steady)
   go_on(tab, "Begin this batch")
   go_on(tab, "They're drained")
   tab.set_storage_full(true)
@@ -105,7 +105,7 @@ test "a restart that was confirmed while storage was full isn't asked for again"
 
 test "whichever step can't be saved, the page says so until there's room, and then saves it" {
   set_time_limit(2m)
-  tab = start_live(each(steady, "0:00 0"))
+  tab = start_live_without_trial(each(steady, "0:00 0"))
   for label in [
     "Begin this batch",
     "They're drained",
@@ -126,7 +126,7 @@ test "whichever step can't be saved, the page says so until there's room, and th
 }
 
 test "a run is complete once its last batch is warm" {
-  tab = start_live("0:00 0")
+  tab = start_live_without_trial("0:00 0")
   do_batch(tab)
   wait(20m)
   expect text(tab, ".headline") == "The last servers are warming"
@@ -135,13 +135,13 @@ test "a run is complete once its last batch is warm" {
 }
 
 test "the forecast is read on the operator's own clock" {
-  tab = fill_in(noon_peak, zone: "Europe/Athens")
+  tab = fill_in_without_trial(noon_peak, zone: "Europe/Athens")
   tab.click("Start for real")
   expect text(tab, ".clock, .headline") == "11:00 | Pause for the traffic peak"
 }
 
 test "putting the clocks forward doesn't warm a server" {
-  do_batch(start_live(steady))
+  do_batch(start_live_without_trial(steady))
   tab = open_blank_tab()
   tab.set_time_zone("Europe/Paris")
   tab.visit("/")
@@ -149,7 +149,7 @@ test "putting the clocks forward doesn't warm a server" {
 }
 
 test "each timing and the limit for a rack reach the plan" {
-  tab = fill_in("0:00 0")
+  tab = fill_in_without_trial("0:00 0")
   tab.type("From one rack", "1")
   tab.type("Draining", "4")
   tab.type("Restarting", "9")
@@ -170,7 +170,7 @@ test "each timing and the limit for a rack reach the plan" {
 }
 
 test "a later batch's list and command name none of the servers before it" {
-  tab = fill_in(steady)
+  tab = fill_in_without_trial(steady)
   tab.click("Your commands (optional)")
   tab.type("Restart command", `reboot {names}`)
   tab.click("Start for real")

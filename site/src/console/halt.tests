@@ -1,14 +1,11 @@
 import json
 import test_tabs { BrowserTab, css, open_tab, role, wait }
-import ./steps {
-  do_batch, do_batch_on_time, fill_in, go_on, halt_by_hand, log_of, resume, six_servers, start_live,
-  start_with_trial, steady, text,
-}
+import ../steps { do_batch, do_batch_on_time, fill_in_without_trial, go_on, halt_by_hand, log_of, resume, six_servers, start_live_with_trial, start_live_without_trial, steady, text }
 
 with test_tabs
 
 test "a halt by hand takes the offer away until there's a reason to resume" {
-  tab = start_live(steady)
+  tab = start_live_without_trial(steady)
   halt_by_hand(tab)
   expect text(tab, ".headline, .reason, .finish dt + dd")
     == "The run is halted | The run was halted by hand. | Halted"
@@ -20,7 +17,7 @@ test "a halt by hand takes the offer away until there's a reason to resume" {
 }
 
 test "a halt holds a draining batch, and one warning gives any shortage as well" {
-  tab = start_live(steady)
+  tab = start_live_without_trial(steady)
   go_on(tab, "Begin this batch")
   halt_by_hand(tab)
   expect text(tab, ".headline, .guide .alert, .guide .primary")
@@ -34,7 +31,7 @@ test "a halt holds a draining batch, and one warning gives any shortage as well"
 }
 
 test "a tab that hasn't heard of a halt can't begin a batch" {
-  tab = start_live(steady)
+  tab = start_live_without_trial(steady)
   offered = tab.stored(:unsent, "job")
   halt_by_hand(tab)
   halted = tab.stored(:unsent, "job")
@@ -46,7 +43,7 @@ test "a tab that hasn't heard of a halt can't begin a batch" {
 }
 
 test "a tab that shows one halt can't resume from a later one" {
-  tab = start_live(steady)
+  tab = start_live_without_trial(steady)
   halt_by_hand(tab)
   first = tab.stored(:unsent, "job")
   resume(tab, "False alarm")
@@ -61,7 +58,7 @@ test "a tab that shows one halt can't resume from a later one" {
 
 test "a halt that can't be saved says so, and is saved once there's room" {
   set_time_limit(2m)
-  tab = start_live(steady)
+  tab = start_live_without_trial(steady)
   (has_begun, headline) = each((false, "The run is halted"), (true, "Call off batch 1"))
   if has_begun { go_on(tab, "Begin this batch") }
   tab.set_storage_full(true)
@@ -73,7 +70,7 @@ test "a halt that can't be saved says so, and is saved once there's room" {
 }
 
 test "there's nothing to halt once no server is waiting or draining" {
-  tab = start_live("0:00 0")
+  tab = start_live_without_trial("0:00 0")
   do_batch(tab)
   tab.click("More")
   expect tab.is_disabled(role(:menuitem, "Halt the run"))
@@ -88,7 +85,7 @@ const is_back = "It has restarted, and is back in service"
 
 test "a failure in the trial halts the run, and the round after it has its own trial" {
   set_time_limit(2m)
-  tab = start_with_trial(steady)
+  tab = start_live_with_trial(steady)
   do_batch_on_time(tab)
   wait(10m)
   report(tab, "a1", "I don't know its state")
@@ -113,7 +110,7 @@ test "a failure in the trial halts the run, and the round after it has its own t
 
 test "the limit counts each server once, and its halt holds a drain in every tab" {
   set_time_limit(2m)
-  tab = fill_in("0:00 0")
+  tab = fill_in_without_trial("0:00 0")
   tab.type("Largest batch", "3")
   tab.type("Halt after", "2")
   tab.click("Start for real")
@@ -147,7 +144,7 @@ test "the limit counts each server once, and its halt holds a drain in every tab
 
 test "a batch that's restarting goes on through a halt, and the run can be ended and closed" {
   set_time_limit(2m)
-  tab = start_with_trial(steady)
+  tab = start_live_with_trial(steady)
   tab.click("Begin this batch")
   wait(3m)
   tab.click("They're drained")

@@ -1,10 +1,10 @@
 import test_tabs { css, wait }
-import ./steps { do_batch, start_live, steady, text }
+import ../steps { do_batch, start_live_without_trial, steady, text }
 
 with test_tabs
 
 test "the racks show what's offered, what's warming and what's done" {
-  tab = start_live(steady)
+  tab = start_live_without_trial(steady)
   expect tab.name_of(css(".rack:last-child .offered")) == "c1: waiting, 100% of 100"
   do_batch(tab)
   wait(6m)

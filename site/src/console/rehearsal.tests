@@ -1,13 +1,10 @@
 import test_tabs { BrowserTab, becomes_true, css, open_tab, wait }
-import ./steps {
-  do_batch, fill_in, fill_in_with_trial, go_on, halt_by_hand, log_of, resume, start_live, steady,
-  text,
-}
+import ../steps { do_batch, fill_in_with_trial, fill_in_without_trial, go_on, halt_by_hand, log_of, resume, start_live_without_trial, steady, text }
 
 with test_tabs
 
 test "a rehearsal's clock moves with the steps, and not by itself" {
-  tab = fill_in(steady)
+  tab = fill_in_without_trial(steady)
   tab.type("Try it from", "23:55")
   tab.click("Rehearse")
   wait(3m)
@@ -22,7 +19,7 @@ test "a rehearsal's clock moves with the steps, and not by itself" {
 }
 
 test "a live run can't be hurried" {
-  tab = start_live(steady)
+  tab = start_live_without_trial(steady)
   do_batch(tab)
   expect text(tab, ".clock, .headline") == "09:00 | Let them warm up"
   expect not tab.is_visible("Skip the wait") and not tab.is_visible("+5 min")
@@ -61,7 +58,7 @@ test "playing approves the trial on time, and stops at a halt" {
 
 test "Enter in the restart command or the reserve starts nothing" {
   set_time_limit(2m)
-  tab = fill_in(steady)
+  tab = fill_in_without_trial(steady)
   tab.click("Your commands (optional)")
   tab.type("Restart command", `ssh {name} sudo reboot`)
   tab.press_in(each("Restart command", "Reserve"), "enter")
@@ -70,7 +67,7 @@ test "Enter in the restart command or the reserve starts nothing" {
 
 test "a run or a rehearsal opens at the top of the page" {
   set_time_limit(2m)
-  tab = fill_in(steady)
+  tab = fill_in_without_trial(steady)
   tab.resize(390, 400)
   start = each("Rehearse", "Start for real")
   tab.focus(start)
@@ -82,7 +79,7 @@ test "a run or a rehearsal opens at the top of the page" {
 test "a rehearsal shows the commands, but says not to run them, and only a live run can copy them" {
   set_time_limit(2m)
   (start, is_rehearsal) = each(("Rehearse", true), ("Start for real", false))
-  tab = fill_in(steady)
+  tab = fill_in_without_trial(steady)
   tab.click("Your commands (optional)")
   tab.type("Restart command", `ssh {name} sudo reboot`)
   tab.click(start)
@@ -103,7 +100,7 @@ test "a rehearsal shows the commands, but says not to run them, and only a live 
 // The fields are found on the page, so that one that's added later is tried too.
 test "Enter starts nothing in any field of the setup" {
   set_time_limit(2m)
-  tab = fill_in(steady)
+  tab = fill_in_without_trial(steady)
   tab.click("Your commands (optional)")
   labels = tab.texts(css("label"))
   expect labels.size == tab.count(css("input:not([type=file])")) and not labels.is_empty()
@@ -161,7 +158,7 @@ test "every kind of card says whether it's a rehearsal" {
 
 test "whatever is pressed, the card says whether it's a rehearsal" {
   set_time_limit(2m)
-  tab = fill_in(each(steady, "0:00 401"))
+  tab = fill_in_without_trial(each(steady, "0:00 401"))
   tab.click("Rehearse")
   always(() => says_what_it_is(tab), () => tab.run_random_steps(25))
 }

@@ -1,10 +1,10 @@
 import test_tabs { css, wait }
-import ./steps { do_batch, fill_in, go_on, start_live, steady, text }
+import ../steps { do_batch, fill_in_without_trial, go_on, start_live_without_trial, steady, text }
 
 with test_tabs
 
 test "an unknown server counts for nothing until it's found" {
-  tab = start_live(steady)
+  tab = start_live_without_trial(steady)
   tab.click("a1: waiting, 100% of 100")
   tab.click("I don't know its state")
   expect text(tab, ".members .name, .in-service dt + dd") == "b1 | c1 | 500"
@@ -16,7 +16,7 @@ test "an unknown server counts for nothing until it's found" {
 }
 
 test "a server that hung in its restart can come back, but can't be queued again" {
-  tab = start_live(steady)
+  tab = start_live_without_trial(steady)
   go_on(tab, "Begin this batch")
   go_on(tab, "They're drained")
   tab.click("a1 is stuck")
@@ -31,7 +31,7 @@ test "a server that hung in its restart can come back, but can't be queued again
 }
 
 test "an exception is listed with its note" {
-  tab = start_live(steady)
+  tab = start_live_without_trial(steady)
   tab.click("c2: waiting, 100% of 100")
   tab.type("Note for the report", "Runs the canary")
   tab.click("It's serving, and I'll leave it unrestarted")
@@ -41,7 +41,7 @@ test "an exception is listed with its note" {
 }
 
 test "each report is about the server that was picked" {
-  tab = fill_in("0:00 0")
+  tab = fill_in_without_trial("0:00 0")
   tab.type("Servers", "a1,A,100\nb1,B,200\nc1,C,400")
   tab.click("Start for real")
   do_batch(tab)
@@ -64,7 +64,7 @@ test "each report is about the server that was picked" {
 }
 
 test "a server that's left serving after a hung restart has to warm, and is an exception" {
-  tab = start_live(steady)
+  tab = start_live_without_trial(steady)
   go_on(tab, "Begin this batch")
   go_on(tab, "They're drained")
   tab.click("a1 is stuck")

@@ -1,14 +1,15 @@
 import json
 import test_tabs { BrowserTab, css, open_tab, role, wait }
-import ./steps { do_batch_on_time, fill_in, go_on, steady, text }
+import ../steps { do_batch_on_time, fill_in_without_trial, go_on, steady, text }
 
 with test_tabs
 
 const in_service = ".in-service dt + dd"
 const finish = ".finish dt + dd"
 
-fn start_with_slow(racks: Str, traffic: Str, minutes: Str = "40") -> BrowserTab {
-  tab = fill_in(traffic)
+// The run is live, and has no trial.
+fn start_with_slow_racks(racks: Str, traffic: Str, minutes: Str = "40") -> BrowserTab {
+  tab = fill_in_without_trial(traffic)
   tab.type("Slow racks", racks)
   tab.type("They warm in", minutes)
   tab.click("Start for real")
@@ -23,7 +24,7 @@ fn adjust(tab: BrowserTab, label: Str, value: Str) {
 
 test "a slow rack is marked, and its servers are credited over their own time" {
   set_time_limit(2m)
-  tab = start_with_slow("C", steady)
+  tab = start_with_slow_racks("C", steady)
   expect text(tab, ".members .name, {finish}") == "a1 | b1 | c1 | 10:30"
   expect text(tab, ".reason").contains("until 09:50, with 0 to spare")
   expect text(tab, ".rack .heading > *") == "A | B | C | 40 min"
@@ -50,7 +51,7 @@ test "a slow rack is marked, and its servers are credited over their own time" {
 
 test "the run isn't complete, and can't be closed, until the slow servers are warm" {
   set_time_limit(2m)
-  tab = start_with_slow("C", "0:00 0")
+  tab = start_with_slow_racks("C", "0:00 0")
   do_batch_on_time(tab)
   wait(21m)
   expect text(tab, ".clock, {in_service}") == "09:31 | 500"
@@ -67,7 +68,7 @@ test "the run isn't complete, and can't be closed, until the slow servers are wa
 
 test "a slow server that was stuck climbs from when it's reported back" {
   set_time_limit(2m)
-  tab = start_with_slow("C", "0:00 0")
+  tab = start_with_slow_racks("C", "0:00 0")
   tab.click("Begin this batch")
   wait(3m)
   tab.click("They're drained")
@@ -89,7 +90,7 @@ test "a slow server that was stuck climbs from when it's reported back" {
 
 test "a rack that's made slow holds a draining batch that would still be cold at a peak" {
   set_time_limit(2m)
-  tab = start_with_slow("", "0:00 240\n9:39 240\n9:40 320\n9:41 240")
+  tab = start_with_slow_racks("", "0:00 240\n9:39 240\n9:40 320\n9:41 240")
   go_on(tab, "Begin this batch")
   adjust(tab, "Slow racks", "C")
   expect text(tab, ".held").contains("At 09:40, the other servers would be 100 short")
@@ -102,7 +103,7 @@ test "a rack that's made slow holds a draining batch that would still be cold at
 test "with no rack that's slower than the rest, the run is as it was" {
   set_time_limit(2m)
   (racks, minutes) = each(("", "40"), ("C", "10"))
-  tab = start_with_slow(racks, steady, minutes: minutes)
+  tab = start_with_slow_racks(racks, steady, minutes: minutes)
   expect text(tab, finish) == "10:09"
   expect text(tab, ".rack .slow") == if racks == "" { "" } else { "20 min" }
   do_batch_on_time(tab)
@@ -114,7 +115,7 @@ test "with no rack that's slower than the rest, the run is as it was" {
 
 test "Adjust applies at once to slow servers that are already back" {
   set_time_limit(2m)
-  tab = start_with_slow("C", "0:00 0")
+  tab = start_with_slow_racks("C", "0:00 0")
   do_batch_on_time(tab)
   wait(21m)
   adjust(tab, "They warm in", "80")
@@ -129,7 +130,7 @@ const no_such_rack = "“D” isn't one of the fleet's racks."
 
 test "the setup refuses a name that isn't a rack, until it's mended" {
   set_time_limit(2m)
-  tab = fill_in(steady)
+  tab = fill_in_without_trial(steady)
   expect tab.value("Slow racks") == "" and tab.value("They warm in") == "40"
   tab.type("Slow racks", "C, D")
   tab.press("enter")
@@ -147,7 +148,7 @@ test "the setup refuses a name that isn't a rack, until it's mended" {
 
 test "Adjust refuses a name that isn't a rack, until it's mended" {
   set_time_limit(2m)
-  tab = start_with_slow("C", steady)
+  tab = start_with_slow_racks("C", steady)
   tab.click("Adjust")
   tab.type("Slow racks", "C, D")
   tab.press("enter")
@@ -161,7 +162,7 @@ test "Adjust refuses a name that isn't a rack, until it's mended" {
 test "the slow racks' time is from 1 to 360 minutes, in the setup and in Adjust" {
   set_time_limit(2m)
   (wrong, right, finished) = each(("0", "1", "09:31"), ("361", "360", "15:11"))
-  tab = start_with_slow("C", "0:00 0", minutes: wrong)
+  tab = start_with_slow_racks("C", "0:00 0", minutes: wrong)
   expect tab.is_visible("Start for real")
   tab.type("They warm in", "40")
   tab.click("Start for real")
@@ -174,7 +175,7 @@ test "the slow racks' time is from 1 to 360 minutes, in the setup and in Adjust"
 
 test "a form that was left open can't clear the slow racks that another tab has named" {
   set_time_limit(2m)
-  first = start_with_slow("", steady)
+  first = start_with_slow_racks("", steady)
   first.click("Adjust")
   adjust(open_tab("/"), "Slow racks", "C")
   expect first.is_disabled("Apply") and text(first, finish) == "10:30"
@@ -222,7 +223,7 @@ test "a run that was saved before there were slow racks has none" {
 }
 
 fn row_1_with(first_gap: Str, second_gap: Str) -> BrowserTab {
-  tab = fill_in(steady)
+  tab = fill_in_without_trial(steady)
   tab.type("Servers", "c1,Row{first_gap}1,100\nc2,Row{second_gap}1,100\nx,X,600,skip")
   tab.type("From one rack", "1")
   tab

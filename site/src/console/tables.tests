@@ -1,5 +1,5 @@
 import test_tabs { BrowserTab, css, role, wait }
-import ./steps { do_batch, go_on, start_live, steady, text }
+import ../steps { do_batch, go_on, start_live_without_trial, steady, text }
 
 with test_tabs
 
@@ -10,7 +10,7 @@ fn rows_under(tab: BrowserTab, name: Str) -> List<Text> {
 }
 
 test "the table of servers says what each counts for" {
-  tab = start_live(steady)
+  tab = start_live_without_trial(steady)
   do_batch(tab)
   wait(5m)
   expect rows_under(tab, "Servers")[..2]
@@ -20,7 +20,7 @@ test "the table of servers says what each counts for" {
 }
 
 test "the schedule has what's done and what's to come" {
-  tab = start_live(steady)
+  tab = start_live_without_trial(steady)
   do_batch(tab)
 
   // A third of the first batch's 300 is back at 09:08, and 255 of it at 09:18.
@@ -34,7 +34,7 @@ test "the schedule has what's done and what's to come" {
 }
 
 test "the log has the newest entry first" {
-  tab = start_live(steady)
+  tab = start_live_without_trial(steady)
   go_on(tab, "Begin this batch")
   wait(2m)
   tab.click("b1 is stuck")

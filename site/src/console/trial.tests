@@ -1,14 +1,11 @@
 import test_tabs { css, role, wait }
-import ./steps {
-  do_batch, do_batch_on_time, fill_in_with_trial, go_on, log_of, start_live, start_with_trial,
-  steady, text,
-}
+import ../steps { do_batch, do_batch_on_time, fill_in_with_trial, go_on, log_of, start_live_with_trial, start_live_without_trial, steady, text }
 
 with test_tabs
 
 test "nothing follows the trial until it's warm, watched and approved" {
   set_time_limit(2m)
-  tab = start_with_trial(steady)
+  tab = start_live_with_trial(steady)
   expect text(tab, ".members .name, .finish dt + dd") == "a1 | b1 | 10:30"
   expect text(tab, ".on-trial").starts_with("This is for the trial of 2 servers.")
   do_batch_on_time(tab)
@@ -30,13 +27,13 @@ test "nothing follows the trial until it's warm, watched and approved" {
 }
 
 test "with a trial size of 0, only capacity limits the first offer" {
-  expect text(start_live(steady), ".members .name, .on-trial, .finish dt + dd")
+  expect text(start_live_without_trial(steady), ".members .name, .on-trial, .finish dt + dd")
     == "a1 | b1 | c1 | 10:09"
 }
 
 test "a server that sticks in its drain is no failure, and another takes its place in the trial" {
   set_time_limit(2m)
-  tab = start_with_trial("0:00 0")
+  tab = start_live_with_trial("0:00 0")
   tab.click("Begin this batch")
   tab.click("a1 is stuck")
   for (time, label) in [
@@ -57,7 +54,7 @@ test "a server that sticks in its drain is no failure, and another takes its pla
 
 test "a peak keeps back the batch after the trial, but not its approval" {
   set_time_limit(2m)
-  tab = start_with_trial("0:00 240\n9:34 240\n9:35 440\n10:00 440\n10:01 240")
+  tab = start_live_with_trial("0:00 240\n9:34 240\n9:35 440\n10:00 440\n10:01 240")
   expect text(tab, ".finish dt + dd") == "10:50"
   expect text(tab, ".peak-ahead").ends_with("Expect a pause from 09:41 to 10:01.")
   tab.click(role(:tab, "Schedule"))
@@ -95,7 +92,7 @@ test "a rehearsal can skip the watch, and a double click there approves nothing"
 
 test "a tab that hasn't heard of a change can't approve" {
   set_time_limit(2m)
-  tab = start_with_trial(steady)
+  tab = start_live_with_trial(steady)
   do_batch(tab)
   wait(31m)
   ready = tab.stored(:unsent, "job")

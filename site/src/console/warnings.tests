@@ -1,10 +1,10 @@
 import test_tabs { css, open_blank_tab, wait }
-import ./steps { fill_in, finish_batch, go_on, start_live, text }
+import ../steps { fill_in_without_trial, finish_batch, go_on, start_live_without_trial, text }
 
 with test_tabs
 
 test "a batch that overruns toward a peak gets a warning, and can be called off" {
-  tab = start_live("0:00 240\n9:34 240\n9:35 280\n9:36 440\n10:00 440\n10:01 240")
+  tab = start_live_without_trial("0:00 240\n9:34 240\n9:35 280\n9:36 440\n10:00 440\n10:01 240")
   go_on(tab, "Begin this batch")
   expect text(tab, ".shortfall, .peak-ahead")
     == "A traffic peak is coming. Expect a pause from 09:10 to 10:01."
@@ -25,7 +25,7 @@ test "a batch that overruns toward a peak gets a warning, and can be called off"
 }
 
 test "a peak that a lost server will leave short is announced at once, and stops no offer" {
-  tab = start_live("0:00 240\n11:00 240\n11:01 440\n11:30 470\n12:00 440\n12:01 240")
+  tab = start_live_without_trial("0:00 240\n11:00 240\n11:01 440\n11:30 470\n12:00 440\n12:01 240")
   expect text(tab, ".shortfall, .short-peak") == ""
   tab.click("a1: waiting, 100% of 100")
   tab.click("I don't know its state")
@@ -47,7 +47,7 @@ test "a peak that a lost server will leave short is announced at once, and stops
 }
 
 test "the warning for a day ahead comes below a held batch's card" {
-  tab = start_live("0:00 240\n11:00 240\n11:01 440\n12:00 440\n12:01 240")
+  tab = start_live_without_trial("0:00 240\n11:00 240\n11:01 440\n12:00 440\n12:01 240")
   go_on(tab, "Begin this batch")
   tab.click("a2: waiting, 100% of 100")
   tab.click("I don't know its state")
@@ -55,7 +55,7 @@ test "the warning for a day ahead comes below a held batch's card" {
 }
 
 test "a slower pace can be adopted" {
-  tab = fill_in("0:00 0")
+  tab = fill_in_without_trial("0:00 0")
   tab.type("Largest batch", "1")
   tab.click("Start for real")
   for _ in 0..3 {
@@ -78,7 +78,7 @@ test "a live run says when the device's clock has left its own" {
     ("Start for real", "Europe/London", ""),
     ("Rehearse", "Europe/Paris", ""),
   )
-  fill_in("0:00 0").click(start)
+  fill_in_without_trial("0:00 0").click(start)
   tab = open_blank_tab()
   tab.set_time_zone(zone)
   tab.visit("/")

@@ -1,6 +1,6 @@
 // What the setup does about a server that the last live run gave up on.
 import test_tabs { BrowserTab, open_tab }
-import ../console/steps { six_servers, start_live, steady, text }
+import ../steps { six_servers, start_live_without_trial, steady, text }
 
 with test_tabs
 
@@ -14,7 +14,7 @@ fn end_and_close(tab: BrowserTab) {
 }
 
 fn give_up_on_c1() -> BrowserTab {
-  tab = start_live(steady)
+  tab = start_live_without_trial(steady)
   tab.click("c1: waiting, 100% of 100")
   tab.click("I don't know its state")
   end_and_close(tab)
@@ -61,7 +61,7 @@ test "a row that's changed by hand is asked about just when it would count" {
 
 test "a yes only covers the servers that its question named" {
   set_time_limit(2m)
-  first = start_live(steady)
+  first = start_live_without_trial(steady)
   for name in ["c1", "c2"] {
     first.click("{name}: waiting, 100% of 100")
     first.click("I don't know its state")

@@ -1,5 +1,5 @@
 import test_tabs { TabStorageArea, css, open_blank_tab, open_tab, wait }
-import ../console/steps { fill_in, six_servers, start_live, steady }
+import ../steps { fill_in_without_trial, six_servers, start_live_without_trial, steady, text }
 
 with test_tabs
 
@@ -78,7 +78,7 @@ test "an edit keeps what another tab saved in the rest of the form, heard of or 
   set_time_limit(2m)
   tab = open_tab("/")
   tab.click("Your commands (optional)")
-  for (label, text) in edits { tab.type(label, text) }
+  for (label, typed) in edits { tab.type(label, typed) }
 
   theirs = tab.stored(:unsent, "draft")
   is_heard = each(true, false)
@@ -88,8 +88,8 @@ test "an edit keeps what another tab saved in the rest of the form, heard of or 
     tab.type(edited, "9")
     tab.reload()
     tab.click("Your commands (optional)")
-    for (label, text) in edits {
-      expect tab.value(label) == if label == edited { "9" } else { text }
+    for (label, typed) in edits {
+      expect tab.value(label) == if label == edited { "9" } else { typed }
     }
   }
 }
@@ -161,7 +161,7 @@ fn traffic_with(third_line: Str) -> Text { "0:00,240\n8:00,240\n{third_line}\n10
 test "a forecast whose peak is a spreadsheet's error is refused, in the setup and in Adjust" {
   set_time_limit(2m)
   refusal = "Line 3: “#REF!” can't begin a row. For a comment, put a space after the first #."
-  tab = fill_in(traffic_with("#REF!,480"))
+  tab = fill_in_without_trial(traffic_with("#REF!,480"))
   expect tab.texts(css(".problems li")) == [refusal] and not tab.is_visible("Start for real")
   tab.type("Expected traffic", steady)
   for label in ["Start for real", "Adjust"] { tab.click(label) }
@@ -177,7 +177,8 @@ test "a peak brings a pause, unless it's in a comment" {
     ("# 9:00,480", "a1 | b1 | c1"),
     ("#", "a1 | b1 | c1"),
   )
-  expect steps.text(start_live(traffic_with(third_line)), ".countdown, .members .name") == shown
+  expect text(start_live_without_trial(traffic_with(third_line)), ".countdown, .members .name")
+    == shown
 }
 
 test "a broken seventh row is refused" {

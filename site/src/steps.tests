@@ -1,4 +1,4 @@
-// Steps that the console's tests share. A test's clock starts at 09:00.
+// Steps that the page's tests share. A test's clock starts at 09:00.
 import test_tabs { BrowserTab, css, open_blank_tab, role, wait }
 
 pub const steady = "0:00 240"
@@ -7,7 +7,7 @@ pub const noon_peak = "0:00 240\n11:00 240\n11:01 440\n12:00 460\n12:01 240"
 pub const six_servers = "a1,A,100\na2,A,100\nb1,B,100\nb2,B,100\nc1,C,100\nc2,C,100"
 
 // There are six servers of 100, and the reserve is a quarter. So steady traffic needs three of
-// them.
+// them. The trial has its default size, which is 2.
 pub fn fill_in_with_trial(traffic: Str, zone: Str = "UTC") -> BrowserTab {
   tab = open_blank_tab()
   tab.set_time_zone(zone)
@@ -19,20 +19,20 @@ pub fn fill_in_with_trial(traffic: Str, zone: Str = "UTC") -> BrowserTab {
 }
 
 // Only capacity keeps a batch back.
-pub fn fill_in(traffic: Str, zone: Str = "UTC") -> BrowserTab {
+pub fn fill_in_without_trial(traffic: Str, zone: Str = "UTC") -> BrowserTab {
   tab = fill_in_with_trial(traffic, zone: zone)
   tab.type("Trial size", "0")
   tab
 }
 
-pub fn start_with_trial(traffic: Str) -> BrowserTab {
+pub fn start_live_with_trial(traffic: Str) -> BrowserTab {
   tab = fill_in_with_trial(traffic)
   tab.click("Start for real")
   tab
 }
 
-pub fn start_live(traffic: Str) -> BrowserTab {
-  tab = fill_in(traffic)
+pub fn start_live_without_trial(traffic: Str) -> BrowserTab {
+  tab = fill_in_without_trial(traffic)
   tab.click("Start for real")
   tab
 }
