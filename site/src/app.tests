@@ -1,5 +1,8 @@
 import test_tabs { css, open_tab, role, wait }
-import ./steps { do_batch, fill_in_without_trial, finish_batch, go_on, noon_peak, start_live_without_trial, steady, text }
+import ./steps {
+  close_run, do_batch, fill_in_without_trial, finish_batch, go_on, list_rest_as_exceptions,
+  noon_peak, report, start_live_without_trial, steady, text,
+}
 
 with test_tabs
 
@@ -61,31 +64,21 @@ test "a question that was left open in a rehearsal can't act on a live run" {
 
 test "a question that was left open about one run can't erase the next" {
   first = start_live_without_trial("0:00 401")
-  first.click("List the rest as exceptions")
-  first.click("End the run")
+  list_rest_as_exceptions(first)
   first.click("Close this run")
   second = open_tab("/")
-  for label in [
-    "Close this run",
-    "Close it",
-    "Start for real",
-    "List the rest as exceptions",
-    "End the run",
-  ] {
-    second.click(label)
-  }
-
+  close_run(second)
+  second.click("Start for real")
+  list_rest_as_exceptions(second)
   first.click("Close it")
   expect text(second, ".headline") == "The run is complete"
 }
 
 test "a tab that hasn't heard that a server is draining can't count it as serving" {
   tab = start_live_without_trial(steady)
-  tab.click("a1: waiting, 100% of 100")
-  tab.click("I don't know its state")
+  report(tab, "a1", :unknown)
   unknown = tab.stored(:unsent, "job")
-  tab.click("Resolve a1")
-  tab.click("It's serving, and still needs its restart")
+  report(tab, "a1", :requeue)
   go_on(tab, "Begin this batch")
   draining = tab.stored(:unsent, "job")
   tab.store(:unsent, "job", unknown)

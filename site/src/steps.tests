@@ -37,6 +37,7 @@ pub fn start_live_without_trial(traffic: Str) -> BrowserTab {
   tab
 }
 
+// The button for a step takes no second press for a moment, so this waits that out.
 pub fn go_on(tab: BrowserTab, label: Str) {
   tab.click(label)
   wait(1s)
@@ -54,8 +55,7 @@ pub fn do_batch(tab: BrowserTab) {
 }
 
 // Confirms each step when it's due, which takes ten minutes.
-pub fn do_batch_on_time(tab: BrowserTab) {
-  tab.click("Begin this batch")
+pub fn finish_batch_on_time(tab: BrowserTab) {
   wait(3m)
   tab.click("They're drained")
   wait(5m)
@@ -64,7 +64,35 @@ pub fn do_batch_on_time(tab: BrowserTab) {
   tab.click("They're back in service")
 }
 
-pub fn text(tab: BrowserTab, selector: Str) -> Text { tab.texts(css(selector)).join(" | ") }
+pub fn do_batch_on_time(tab: BrowserTab) {
+  tab.click("Begin this batch")
+  finish_batch_on_time(tab)
+}
+
+pub fn call_off(tab: BrowserTab) {
+  tab.click("Call off")
+  tab.click("They're serving again")
+}
+
+pub table News | label: Str {
+  stuck        | "It's stuck or unhealthy"
+  unknown      | "I don't know its state"
+  requeue      | "It's serving, and still needs its restart"
+  restarted    | "It has restarted, and is back in service"
+  give_up      | "Give up on it"
+}
+
+// Opens a server from its tile in the racks, and says what has become of it.
+pub fn report(tab: BrowserTab, name: Str, news: News) {
+  tab.click(css("button.tile[aria-label^='{name}:']"))
+  tab.click(news.label)
+}
+
+pub fn adjust(tab: BrowserTab, label: Str, value: Str) {
+  tab.click("Adjust")
+  tab.type(label, value)
+  tab.click("Apply")
+}
 
 pub fn halt_by_hand(tab: BrowserTab) {
   tab.click("More")
@@ -76,8 +104,30 @@ pub fn resume(tab: BrowserTab, reason: Str) {
   go_on(tab, "Resume")
 }
 
-// The newest entry comes first.
-pub fn log_of(tab: BrowserTab) -> List<Text> {
-  tab.click(role(:tab, "Log"))
-  tab.texts(css("tbody td:not(:empty)")).chunks(2).map(cells => cells.join(" "))
+// The menu offers this between any two batches.
+pub fn end_run(tab: BrowserTab) {
+  for label in ["More", "End the run here", "End the run"] { tab.click(label) }
+}
+
+// The card offers this once no server can go.
+pub fn list_rest_as_exceptions(tab: BrowserTab) {
+  for label in ["List the rest as exceptions", "End the run"] { tab.click(label) }
+}
+
+pub fn close_run(tab: BrowserTab) {
+  for label in ["Close this run", "Close it"] { tab.click(label) }
+}
+
+pub fn end_and_close(tab: BrowserTab) {
+  end_run(tab)
+  close_run(tab)
+}
+
+pub fn text(tab: BrowserTab, selector: Str) -> Text { tab.texts(css(selector)).join(" | ") }
+
+// Opens one of the tabs under the chart, and reads its table.
+pub fn rows_under(tab: BrowserTab, name: Str) -> List<Text> {
+  tab.click(role(:tab, name))
+  width = tab.count(css("thead th"))
+  tab.texts(css("tbody td:not(:empty)")).chunks(width).map(cells => cells.join(" | "))
 }

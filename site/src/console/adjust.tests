@@ -1,5 +1,7 @@
 import test_tabs { open_tab }
-import ../steps { do_batch, start_live_with_trial, start_live_without_trial, steady, text }
+import ../steps {
+  adjust, do_batch, report, start_live_with_trial, start_live_without_trial, steady, text,
+}
 
 with test_tabs
 
@@ -19,9 +21,7 @@ test "a new forecast and reserve change the offer" {
 
 test "changes that are wrong or canceled do nothing" {
   tab = start_live_without_trial(steady)
-  tab.click("Adjust")
-  tab.type("Reserve", "-5")
-  tab.click("Apply")
+  adjust(tab, "Reserve", "-5")
   tab.type("Reserve", "90")
   tab.type("Expected traffic", "noon 300")
   expect tab.is_disabled("Apply")
@@ -36,9 +36,7 @@ test "a form that was left open can't bring back a forecast that another tab has
   first = start_live_without_trial(steady)
   first.click("Adjust")
   second = open_tab("/")
-  second.click("Adjust")
-  second.type("Expected traffic", "0:00 400")
-  second.click("Apply")
+  adjust(second, "Expected traffic", "0:00 400")
   first.type("Checking", "3")
   first.press("enter")
   expect text(second, ".headline, .needed-now dt + dd") == "Batch 1: 1 server | 500"
@@ -71,8 +69,8 @@ test "the watch and the limit can be changed, but not the trial size" {
 test "a limit that the failures have reached halts the run, and the form says so first" {
   tab = start_live_without_trial(steady)
   do_batch(tab)
-  tab.click("a1: warming, 0% of 100")
-  tab.click("It's stuck or unhealthy")
+  expect tab.is_visible("a1: warming, 0% of 100")
+  report(tab, "a1", :stuck)
   expect text(tab, ".failures dd") == "1 | halts at 5"
   tab.click("Adjust")
   tab.type("Halt after", "1")
@@ -87,8 +85,6 @@ test "a form that was left open can't bring back a limit that another tab has ch
   first = start_live_without_trial(steady)
   first.click("Adjust")
   second = open_tab("/")
-  second.click("Adjust")
-  second.type("Halt after", "1")
-  second.click("Apply")
+  adjust(second, "Halt after", "1")
   expect first.is_disabled("Apply")
 }

@@ -1,14 +1,11 @@
-import test_tabs { BrowserTab, css, role, wait }
-import ../steps { fill_in_without_trial, go_on, start_live_without_trial, steady, text }
+import test_tabs { css, role, wait }
+import ../steps {
+  call_off, fill_in_without_trial, go_on, report, start_live_without_trial, steady, text,
+}
 
 with test_tabs
 
 const early_peak = "0:00 240\n9:34 240\n9:35 440\n10:00 440\n10:01 240"
-
-fn mark_a2_unknown(tab: BrowserTab) {
-  tab.click("a2: waiting, 100% of 100")
-  tab.click("I don't know its state")
-}
 
 test "a drain that runs toward a peak is held, and the card leads with calling off" {
   tab = start_live_without_trial(early_peak)
@@ -26,8 +23,7 @@ test "a drain that runs toward a peak is held, and the card leads with calling o
   expect text(tab, ".guide .primary") == "Call off"
   tab.click(role(:tab, "Schedule"))
   expect tab.has_text(css("tbody tr", showing: "Under way"), "8 min")
-  tab.click("Call off")
-  tab.click("They're serving again")
+  call_off(tab)
   expect text(tab, ".restarted dt + dd, .in-service dt + dd") == "0 of 6 | 600"
   expect text(tab, ".countdown span, .finish dt + dd") == "until the next batch, at 10:01 | 11:10"
 }
@@ -48,10 +44,10 @@ test "a hold outlasts a reload, and lifts by itself when the peak is over" {
 test "a lost server holds the batch, and putting one of the batch back lifts the hold" {
   tab = start_live_without_trial(steady)
   go_on(tab, "Begin this batch")
-  mark_a2_unknown(tab)
+  report(tab, "a2", :unknown)
   expect text(tab, ".held").contains("At 09:00, the other servers would be 100 short")
-  tab.click("c1: in the batch, 0% of 100")
-  tab.click("It's serving, and still needs its restart")
+  expect tab.is_visible("c1: in the batch, 0% of 100")
+  report(tab, "c1", :requeue)
   go_on(tab, "They're drained")
   expect text(tab, ".headline, .held") == "Restart 2 servers" and tab.is_visible("a1 b1")
 }
@@ -72,7 +68,7 @@ test "a batch that's past its drain goes on, whatever is lost" {
   tab = start_live_without_trial(steady)
   go_on(tab, "Begin this batch")
   go_on(tab, "They're drained")
-  mark_a2_unknown(tab)
+  report(tab, "a2", :unknown)
   go_on(tab, "They've restarted")
   go_on(tab, "They're back in service")
   expect text(tab, ".restarted dt + dd") == "3 of 6"
@@ -82,7 +78,7 @@ test "a tab that hasn't heard of a hold can't go on to the restart" {
   tab = start_live_without_trial(steady)
   go_on(tab, "Begin this batch")
   free = tab.stored(:unsent, "job")
-  mark_a2_unknown(tab)
+  report(tab, "a2", :unknown)
   held = tab.stored(:unsent, "job")
   tab.store(:unsent, "job", free)
   tab.store(:unsent, "job", held, is_heard: false)

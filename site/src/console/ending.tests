@@ -1,6 +1,9 @@
 import csv
 import test_tabs { BrowserTab, open_tab, role, wait }
-import ../steps { do_batch, fill_in_without_trial, finish_batch, go_on, six_servers, start_live_without_trial, steady, text }
+import ../steps {
+  close_run, do_batch, end_run, fill_in_without_trial, finish_batch, go_on, list_rest_as_exceptions,
+  report, six_servers, start_live_without_trial, steady, text,
+}
 
 with test_tabs
 
@@ -36,14 +39,12 @@ test "a run isn't complete while a server is stuck, and is only closed when aske
   wait(25m)
   expect text(tab, ".headline, .finish dt + dd") == "Only loose ends are left | Up to you"
   expect not tab.is_visible("Close this run")
-  tab.click("List the rest as exceptions")
-  tab.click("End the run")
+  list_rest_as_exceptions(tab)
   expect text(tab, ".headline, .account dd, .finish dt + dd")
     == "The run is complete | 5 | 1 | 09:25"
   tab.click("Close this run")
   tab.click("Cancel")
-  tab.click("Close this run")
-  tab.click("Close it")
+  close_run(tab)
   expect tab.is_visible("Start for real")
 }
 
@@ -76,8 +77,7 @@ test "a live run can't be closed while its servers are cold" {
   wait(20m)
   expect tab.is_disabled("Close this run")
   wait(1m)
-  tab.click("Close this run")
-  tab.click("Close it")
+  close_run(tab)
   expect tab.is_visible("Start for real")
 }
 
@@ -86,8 +86,7 @@ test "closing a run names the servers that the next one mustn't count on" {
   go_on(tab, "Begin this batch")
   for name in ["a1", "b1", "c1"] { go_on(tab, "{name} is stuck") }
 
-  tab.click("List the rest as exceptions")
-  tab.click("End the run")
+  list_rest_as_exceptions(tab)
   tab.click("Close this run")
   expect text(tab, "dialog").contains("out of service: a1, b1, c1.")
   expect text(tab, "dialog").contains("Each will be marked “unknown” in your list of servers")
@@ -105,8 +104,7 @@ fn give_up_on_a1(start: Str) -> BrowserTab {
   go_on(tab, "Begin this batch")
   tab.click("a1 is stuck")
   finish_batch(tab)
-  for label in ["More", "End the run here", "End the run"] { tab.click(label) }
-
+  end_run(tab)
   wait(21m)
   tab.click("Close this run")
   tab
@@ -139,12 +137,10 @@ test "a closing that's refused leaves the list as it was" {
   set_time_limit(2m)
   first = give_up_on_a1("Start for real")
   second = open_tab("/")
-  second.click("Open a1")
-  second.click("It has restarted, and is back in service")
+  report(second, "a1", :restarted)
   first.click("Close it")
   wait(21m)
-  for label in ["Close this run", "Close it"] { first.click(label) }
-
+  close_run(first)
   expect first.value("Servers") == listed and second.value("Servers") == listed
 }
 

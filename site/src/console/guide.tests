@@ -1,5 +1,8 @@
 import test_tabs { open_blank_tab, open_tab, wait }
-import ../steps { do_batch, fill_in_without_trial, finish_batch, go_on, noon_peak, start_live_without_trial, steady, text }
+import ../steps {
+  do_batch, fill_in_without_trial, finish_batch, go_on, noon_peak, start_live_without_trial, steady,
+  text,
+}
 
 with test_tabs
 

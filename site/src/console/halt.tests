@@ -1,6 +1,10 @@
 import json
-import test_tabs { BrowserTab, css, open_tab, role, wait }
-import ../steps { do_batch, do_batch_on_time, fill_in_without_trial, go_on, halt_by_hand, log_of, resume, six_servers, start_live_with_trial, start_live_without_trial, steady, text }
+import test_tabs { open_tab, role, wait }
+import ../steps {
+  adjust, call_off, close_run, do_batch, do_batch_on_time, end_run, fill_in_without_trial, go_on,
+  halt_by_hand, list_rest_as_exceptions, report, resume, rows_under, six_servers,
+  start_live_with_trial, start_live_without_trial, steady, text,
+}
 
 with test_tabs
 
@@ -12,8 +16,8 @@ test "a halt by hand takes the offer away until there's a reason to resume" {
   expect tab.title().starts_with("Halted") and tab.is_disabled("Resume")
   resume(tab, "False alarm")
   expect text(tab, ".headline") == "Batch 1: 3 servers"
-  expect log_of(tab)[..2]
-    == ["09:00 The run was resumed: False alarm", "09:00 The run was halted by hand."]
+  expect rows_under(tab, "Log")[..2]
+    == ["09:00 | The run was resumed: False alarm", "09:00 | The run was halted by hand."]
 }
 
 test "a halt holds a draining batch, and one warning gives any shortage as well" {
@@ -23,8 +27,7 @@ test "a halt holds a draining batch, and one warning gives any shortage as well"
   expect text(tab, ".headline, .guide .alert, .guide .primary")
     == "Call off batch 1 | Its restart is held. The run was halted by hand. | Call off"
   expect tab.is_disabled("They're drained") and not tab.is_visible("Resume")
-  tab.click("a2: waiting, 100% of 100")
-  tab.click("I don't know its state")
+  report(tab, "a2", :unknown)
   expect text(tab, ".guide .alert")
     == "Its restart is held. The run was halted by hand. At 09:00, the other servers would be 100 short of traffic and the reserve."
   expect not text(tab, ".guide").contains("lifts by itself")
@@ -76,23 +79,16 @@ test "there's nothing to halt once no server is waiting or draining" {
   expect tab.is_disabled(role(:menuitem, "Halt the run"))
 }
 
-fn report(tab: BrowserTab, name: Str, news: Str) {
-  tab.click(css("button.tile[aria-label^='{name}:']"))
-  tab.click(news)
-}
-
-const is_back = "It has restarted, and is back in service"
-
 test "a failure in the trial halts the run, and the round after it has its own trial" {
   set_time_limit(2m)
   tab = start_live_with_trial(steady)
   do_batch_on_time(tab)
   wait(10m)
-  report(tab, "a1", "I don't know its state")
+  report(tab, "a1", :unknown)
   news = "The run halted when a server of its trial failed. Failed in this round: a1."
   expect text(tab, ".clock, .reason, .failures dd") == "09:20 | {news} | 1 | halts at 5"
   wait(5m)
-  report(tab, "a1", is_back)
+  report(tab, "a1", :restarted)
   wait(35m)
   tab.reload()
   expect text(tab, ".clock, .reason, .finish dt + dd") == "10:00 | {news} | Halted"
@@ -100,8 +96,11 @@ test "a failure in the trial halts the run, and the round after it has its own t
   tab.press("enter")
   expect tab.is_disabled("Resume")
   resume(tab, "Rolled back")
-  expect log_of(tab)[..3]
-    == ["10:00 The run was resumed: Rolled back", "09:25 a1 came back restarted.", "09:20 {news}"]
+  expect rows_under(tab, "Log")[..3] == [
+    "10:00 | The run was resumed: Rolled back",
+    "09:25 | a1 came back restarted.",
+    "09:20 | {news}",
+  ]
   expect text(tab, ".members .name, .failures dt + dd, .finish dt + dd") == "a2 | c1 | 0 | 11:12"
   do_batch_on_time(tab)
   expect text(tab, ".clock, .trial-names, .countdown span")
@@ -117,13 +116,13 @@ test "the limit counts each server once, and its halt holds a drain in every tab
   do_batch(tab)
   go_on(tab, "Begin this batch")
   for _ in 0..2 {
-    report(tab, "a1", "It's stuck or unhealthy")
-    report(tab, "a1", is_back)
+    report(tab, "a1", :stuck)
+    report(tab, "a1", :restarted)
   }
 
   expect text(tab, ".headline, .failures dd") == "Drain 3 servers | 1 | halts at 2"
   free = tab.stored(:unsent, "job")
-  report(tab, "b1", "I don't know its state")
+  report(tab, "b1", :unknown)
   held =
     "Its restart is held. The run halted at its limit of 2 failures. Failed in this round: a1, b1."
   expect text(tab, ".held") == held and tab.is_disabled("They're drained")
@@ -132,12 +131,9 @@ test "the limit counts each server once, and its halt holds a drain in every tab
   tab.store(:unsent, "job", halted, is_heard: false)
   go_on(tab, "They're drained")
   expect text(tab, ".held") == held and text(tab, ".toast").contains("nothing was done")
-  tab.click("Adjust")
-  tab.type("Halt after", "9")
-  tab.click("Apply")
+  adjust(tab, "Halt after", "9")
   expect text(tab, ".held, .failures dd") == "{held} | 2 | halts at 9"
-  tab.click("Call off")
-  tab.click("They're serving again")
+  call_off(tab)
   resume(tab, "Two bad disks")
   expect text(tab, ".headline, .members .name") == "Batch 3: 3 servers | a2 | b2 | c2"
 }
@@ -156,13 +152,11 @@ test "a batch that's restarting goes on through a halt, and the run can be ended
   wait(2m)
   tab.click("They're back in service")
   expect text(tab, ".headline, .members") == "The run is halted" and tab.is_visible("Resume")
-  for label in ["More", "End the run here", "End the run"] { tab.click(label) }
-
+  end_run(tab)
   expect text(tab, ".account dd, .finish dt + dd") == "2 | 4 | 09:31"
   wait(21m)
   expect text(tab, ".clock, .headline") == "09:31 | The run is complete"
-  for label in ["Close this run", "Close it"] { tab.click(label) }
-
+  close_run(tab)
   expect tab.is_visible("Start for real")
 }
 
@@ -198,10 +192,8 @@ test "a run that was saved before the safeguards goes on without them, and the s
   for name in ["a1", "b1", "c1"] { go_on(tab, "{name} is stuck") }
 
   expect text(tab, ".headline, .failures dd") == "No server can be spared | 3 | no limit"
-  for label in ["List the rest as exceptions", "End the run", "Close this run", "Close it"] {
-    tab.click(label)
-  }
-
+  list_rest_as_exceptions(tab)
+  close_run(tab)
   labels = ["Reserve", "Trial size", "Watch for", "Halt after"]
   expect labels.map(label => tab.value(label)) == ["25", "2", "10", "5"]
 }

@@ -1,5 +1,8 @@
 import test_tabs { BrowserTab, becomes_true, css, open_tab, wait }
-import ../steps { do_batch, fill_in_with_trial, fill_in_without_trial, go_on, halt_by_hand, log_of, resume, start_live_without_trial, steady, text }
+import ../steps {
+  do_batch, fill_in_with_trial, fill_in_without_trial, go_on, halt_by_hand, resume, rows_under,
+  start_live_without_trial, steady, text,
+}
 
 with test_tabs
 
@@ -53,7 +56,8 @@ test "playing approves the trial on time, and stops at a halt" {
   stopped_at = text(tab, ".clock")
   wait(5s)
   expect text(tab, ".clock") == stopped_at and tab.is_disabled("Play it for me")
-  expect log_of(tab).any(entry => entry.starts_with("09:41 The trial of a1, b1 was approved"))
+  expect rows_under(tab, "Log")
+    .any(entry => entry.starts_with("09:41 | The trial of a1, b1 was approved"))
 }
 
 test "Enter in the restart command or the reserve starts nothing" {

@@ -1,3 +1,4 @@
+// These tests are about the dialog and the ways to open it, so they press each button themselves.
 import test_tabs { css, wait }
 import ../steps { do_batch, fill_in_without_trial, go_on, start_live_without_trial, steady, text }
 

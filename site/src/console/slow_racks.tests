@@ -1,6 +1,8 @@
 import json
 import test_tabs { BrowserTab, css, open_tab, role, wait }
-import ../steps { do_batch_on_time, fill_in_without_trial, go_on, steady, text }
+import ../steps {
+  adjust, call_off, do_batch_on_time, fill_in_without_trial, go_on, report, steady, text,
+}
 
 with test_tabs
 
@@ -14,12 +16,6 @@ fn start_with_slow_racks(racks: Str, traffic: Str, minutes: Str = "40") -> Brows
   tab.type("They warm in", minutes)
   tab.click("Start for real")
   tab
-}
-
-fn adjust(tab: BrowserTab, label: Str, value: Str) {
-  tab.click("Adjust")
-  tab.type(label, value)
-  tab.click("Apply")
 }
 
 test "a slow rack is marked, and its servers are credited over their own time" {
@@ -78,8 +74,7 @@ test "a slow server that was stuck climbs from when it's reported back" {
   wait(2m)
   tab.click("They're back in service")
   wait(10m)
-  tab.click("Resolve c1")
-  tab.click("It has restarted, and is back in service")
+  report(tab, "c1", :restarted)
   wait(21m)
   expect text(tab, ".clock") == "09:41" and tab.is_visible("c1: warming, 50% of 100")
   wait(19m)
@@ -95,8 +90,7 @@ test "a rack that's made slow holds a draining batch that would still be cold at
   adjust(tab, "Slow racks", "C")
   expect text(tab, ".held").contains("At 09:40, the other servers would be 100 short")
   expect tab.is_disabled("They're drained")
-  tab.click("Call off")
-  tab.click("They're serving again")
+  call_off(tab)
   expect text(tab, ".members .name") == "a1 | a2 | b1"
 }
 

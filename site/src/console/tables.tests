@@ -1,13 +1,7 @@
-import test_tabs { BrowserTab, css, role, wait }
-import ../steps { do_batch, go_on, start_live_without_trial, steady, text }
+import test_tabs { wait }
+import ../steps { do_batch, go_on, rows_under, start_live_without_trial, steady, text }
 
 with test_tabs
-
-fn rows_under(tab: BrowserTab, name: Str) -> List<Text> {
-  tab.click(role(:tab, name))
-  width = tab.count(css("thead th"))
-  tab.texts(css("tbody td:not(:empty)")).chunks(width).map(cells => cells.join(" | "))
-}
 
 test "the table of servers says what each counts for" {
   tab = start_live_without_trial(steady)

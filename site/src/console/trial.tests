@@ -1,5 +1,8 @@
 import test_tabs { css, role, wait }
-import ../steps { do_batch, do_batch_on_time, fill_in_with_trial, go_on, log_of, start_live_with_trial, start_live_without_trial, steady, text }
+import ../steps {
+  do_batch, do_batch_on_time, fill_in_with_trial, finish_batch_on_time, go_on, report, rows_under,
+  start_live_with_trial, start_live_without_trial, steady, text,
+}
 
 with test_tabs
 
@@ -18,7 +21,7 @@ test "nothing follows the trial until it's warm, watched and approved" {
   if each(true, false) {
     tab.double_click("Approve")
     expect text(tab, ".headline, .members .name, .on-trial") == "Batch 2: 3 servers | a2 | b2 | c1"
-    expect log_of(tab)[0].starts_with("09:41 The trial of a1, b1 was approved")
+    expect rows_under(tab, "Log")[0].starts_with("09:41 | The trial of a1, b1 was approved")
   } else {
     wait(19m)
     expect text(tab, ".clock, .headline, .members, .finish dt + dd")
@@ -36,15 +39,7 @@ test "a server that sticks in its drain is no failure, and another takes its pla
   tab = start_live_with_trial("0:00 0")
   tab.click("Begin this batch")
   tab.click("a1 is stuck")
-  for (time, label) in [
-    (3m, "They're drained"),
-    (5m, "They've restarted"),
-    (2m, "They're back in service"),
-  ] {
-    wait(time)
-    tab.click(label)
-  }
-
+  finish_batch_on_time(tab)
   expect text(tab, ".clock, .members .name") == "09:10 | c1"
   wait(1s)
   do_batch_on_time(tab)
@@ -96,8 +91,7 @@ test "a tab that hasn't heard of a change can't approve" {
   do_batch(tab)
   wait(31m)
   ready = tab.stored(:unsent, "job")
-  tab.click("c2: waiting, 100% of 100")
-  tab.click("I don't know its state")
+  report(tab, "c2", :unknown)
   changed = tab.stored(:unsent, "job")
   tab.store(:unsent, "job", ready)
   tab.store(:unsent, "job", changed, is_heard: false)

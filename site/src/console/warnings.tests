@@ -1,5 +1,7 @@
 import test_tabs { css, open_blank_tab, wait }
-import ../steps { fill_in_without_trial, finish_batch, go_on, start_live_without_trial, text }
+import ../steps {
+  call_off, fill_in_without_trial, finish_batch, go_on, report, start_live_without_trial, text,
+}
 
 with test_tabs
 
@@ -19,38 +21,33 @@ test "a batch that overruns toward a peak gets a warning, and can be called off"
   expect text(tab, ".shortfall") == "The reserve is 50 short. You can still call this batch off."
   wait(1m)
   expect text(tab, ".shortfall").starts_with("Capacity is 140 below the forecast traffic itself.")
-  tab.click("Call off")
-  tab.click("They're serving again")
+  call_off(tab)
   expect text(tab, ".shortfall, .in-service dd") == "600 | 50 to spare"
 }
 
 test "a peak that a lost server will leave short is announced at once, and stops no offer" {
   tab = start_live_without_trial("0:00 240\n11:00 240\n11:01 440\n11:30 470\n12:00 440\n12:01 240")
   expect text(tab, ".shortfall, .short-peak") == ""
-  tab.click("a1: waiting, 100% of 100")
-  tab.click("I don't know its state")
+  report(tab, "a1", :unknown)
   warning = text(tab, ".short-peak")
   expect warning.starts_with(
     "Capacity will be short of traffic and the reserve from 11:01, and by 88 at 11:30. "
   )
   expect text(tab, ".shortfall, .members .name") == "b1 | c1"
-  tab.click("Resolve a1")
-  tab.click("Give up on it")
+  report(tab, "a1", :give_up)
   expect text(tab, ".short-peak") == warning
   wait(91m)
   expect text(tab, ".short-peak") == warning and text(tab, ".shortfall").starts_with("From 11:01, ")
   wait(90m)
   expect text(tab, ".short-peak").contains("from 11:01 tomorrow, and by 88 at 11:30 tomorrow.")
-  tab.click("Open a1")
-  tab.click("It's serving, and still needs its restart")
+  report(tab, "a1", :requeue)
   expect text(tab, ".shortfall, .short-peak") == ""
 }
 
 test "the warning for a day ahead comes below a held batch's card" {
   tab = start_live_without_trial("0:00 240\n11:00 240\n11:01 440\n12:00 440\n12:01 240")
   go_on(tab, "Begin this batch")
-  tab.click("a2: waiting, 100% of 100")
-  tab.click("I don't know its state")
+  report(tab, "a2", :unknown)
   expect tab.count(css(".shortfall + .guide:has(.held) + .short-peak")) == 1
 }
 

@@ -1,22 +1,15 @@
 // What the setup does about a server that the last live run gave up on.
 import test_tabs { BrowserTab, open_tab }
-import ../steps { six_servers, start_live_without_trial, steady, text }
+import ../steps { end_and_close, report, six_servers, start_live_without_trial, steady, text }
 
 with test_tabs
 
 const warning = "The last live run gave up on c1, but your list would count it as serving."
 const advice: Text = "{warning} Write “unknown” for a server that hasn't been mended."
 
-fn end_and_close(tab: BrowserTab) {
-  for label in ["More", "End the run here", "End the run", "Close this run", "Close it"] {
-    tab.click(label)
-  }
-}
-
 fn give_up_on_c1() -> BrowserTab {
   tab = start_live_without_trial(steady)
-  tab.click("c1: waiting, 100% of 100")
-  tab.click("I don't know its state")
+  report(tab, "c1", :unknown)
   end_and_close(tab)
   tab
 }
@@ -62,10 +55,7 @@ test "a row that's changed by hand is asked about just when it would count" {
 test "a yes only covers the servers that its question named" {
   set_time_limit(2m)
   first = start_live_without_trial(steady)
-  for name in ["c1", "c2"] {
-    first.click("{name}: waiting, 100% of 100")
-    first.click("I don't know its state")
-  }
+  for name in ["c1", "c2"] { report(first, name, :unknown) }
 
   end_and_close(first)
   first.type("Servers", "{six_servers},unknown")
