@@ -1,7 +1,8 @@
 import test_tabs { css, open_tab, role, wait }
 import ./steps {
   close_run, do_batch, fill_in_without_trial, finish_batch, go_on, list_rest_as_exceptions,
-  noon_peak, report, start_live_without_trial, steady, text,
+  noon_peak, report, save_from_elsewhere, saves_after, sleep_through, start_live_without_trial,
+  steady, text,
 }
 
 with test_tabs
@@ -21,11 +22,7 @@ test "every screen fits a phone" {
 test "a tab that hasn't heard of another's step can't confirm the next by mistake" {
   tab = start_live_without_trial(steady)
   go_on(tab, "Begin this batch")
-  draining = tab.stored(:unsent, "job") else panic("the run should be saved")
-  go_on(tab, "They're drained")
-  restarting = tab.stored(:unsent, "job") else panic("the run should be saved")
-  tab.store(:unsent, "job", draining)
-  tab.store(:unsent, "job", restarting, is_heard: false)
+  sleep_through(tab, () => go_on(tab, "They're drained"))
   tab.click("They're drained")
   expect text(tab, ".headline") == "Restart 3 servers"
   expect text(tab, ".toast").contains("nothing was done")
@@ -77,28 +74,25 @@ test "a question that was left open about one run can't erase the next" {
 test "a tab that hasn't heard that a server is draining can't count it as serving" {
   tab = start_live_without_trial(steady)
   report(tab, "a1", :unknown)
-  unknown = tab.stored(:unsent, "job")
-  report(tab, "a1", :requeue)
-  go_on(tab, "Begin this batch")
-  draining = tab.stored(:unsent, "job")
-  tab.store(:unsent, "job", unknown)
+  draining = saves_after(tab, () => {
+    report(tab, "a1", :requeue)
+    go_on(tab, "Begin this batch")
+  })
+
   tab.click("Resolve a1")
-  tab.store(:unsent, "job", draining, is_heard: false)
+  save_from_elsewhere(tab, draining, is_heard: false)
   tab.click("It's serving, and still needs its restart")
   expect text(tab, ".headline, .in-service dt + dd") == "Drain 3 servers | 300"
 }
 
 test "retrying a failed save doesn't undo what another tab has saved since" {
   tab = start_live_without_trial(steady)
-  offered = tab.stored(:unsent, "job")
-  do_batch(tab)
-  warming = tab.stored(:unsent, "job")
-  tab.store(:unsent, "job", offered)
+  warming = saves_after(tab, () => do_batch(tab))
   tab.set_storage_full(true)
   go_on(tab, "Begin this batch")
   expect text(tab, ".headline") == "The run isn't being saved"
   tab.set_storage_full(false)
-  tab.store(:unsent, "job", warming, is_heard: each(true, false))
+  save_from_elsewhere(tab, warming, is_heard: each(true, false))
   wait(20s)
   tab.reload()
   expect text(tab, ".headline") == "Let them warm up"

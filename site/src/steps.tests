@@ -131,3 +131,33 @@ pub fn rows_under(tab: BrowserTab, name: Str) -> List<Text> {
   width = tab.count(css("thead th"))
   tab.texts(css("tbody td:not(:empty)")).chunks(width).map(cells => cells.join(" | "))
 }
+
+// All that the browser has saved for the page.
+pub data Saves { job: Text?, draft: Text? }
+
+pub fn saves_of(tab: BrowserTab) -> Saves {
+  Saves { job: tab.stored(:unsent, "job"), draft: tab.stored(:unsent, "draft") }
+}
+
+// Saves these as another tab would. A tab that's asleep doesn't hear of that, and goes on showing
+// what it did.
+pub fn save_from_elsewhere(tab: BrowserTab, saves: Saves, is_heard: Bool) {
+  tab.store(:unsent, "job", saves.job, is_heard: is_heard)
+  tab.store(:unsent, "draft", saves.draft, is_heard: is_heard)
+}
+
+// Gives what another tab would save by taking these steps, and leaves this one where it was.
+pub fn saves_after(tab: BrowserTab, steps: fn()) -> Saves {
+  before = saves_of(tab)
+  steps()
+  after = saves_of(tab)
+  expect after != before
+  save_from_elsewhere(tab, before, is_heard: true)
+  after
+}
+
+// Leaves the tab as if it had slept while another took these steps. A test's tabs never sleep, so
+// this one plays both parts.
+pub fn sleep_through(tab: BrowserTab, steps: fn()) {
+  save_from_elsewhere(tab, saves_after(tab, steps), is_heard: false)
+}

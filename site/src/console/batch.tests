@@ -1,6 +1,7 @@
 import test_tabs { css, role, wait }
 import ../steps {
-  call_off, fill_in_without_trial, go_on, report, start_live_without_trial, steady, text,
+  call_off, fill_in_without_trial, go_on, report, sleep_through, start_live_without_trial, steady,
+  text,
 }
 
 with test_tabs
@@ -77,11 +78,7 @@ test "a batch that's past its drain goes on, whatever is lost" {
 test "a tab that hasn't heard of a hold can't go on to the restart" {
   tab = start_live_without_trial(steady)
   go_on(tab, "Begin this batch")
-  free = tab.stored(:unsent, "job")
-  report(tab, "a2", :unknown)
-  held = tab.stored(:unsent, "job")
-  tab.store(:unsent, "job", free)
-  tab.store(:unsent, "job", held, is_heard: false)
+  sleep_through(tab, () => report(tab, "a2", :unknown))
   tab.click("They're drained")
   expect text(tab, ".headline") == "Call off batch 1"
   expect text(tab, ".toast").contains("nothing was done")

@@ -1,8 +1,9 @@
 import csv
 import test_tabs { BrowserTab, open_tab, role, wait }
 import ../steps {
-  close_run, do_batch, end_run, fill_in_without_trial, finish_batch, go_on, list_rest_as_exceptions,
-  report, six_servers, start_live_without_trial, steady, text,
+  Saves, close_run, do_batch, end_run, fill_in_without_trial, finish_batch, go_on,
+  list_rest_as_exceptions, report, save_from_elsewhere, saves_of, six_servers, sleep_through,
+  start_live_without_trial, steady, text,
 }
 
 with test_tabs
@@ -96,10 +97,14 @@ test "closing a run names the servers that the next one mustn't count on" {
 const listed: Text = six_servers.replace("a1,A,100", "a1,A,100 # old disk")
 const marked: Text = six_servers.replace("a1,A,100", "a1,A,100,unknown # old disk")
 
-// Leaves the closing question open.
-fn give_up_on_a1(start: Str) -> BrowserTab {
+fn fill_in_listed() -> BrowserTab {
   tab = fill_in_without_trial(steady)
   tab.type("Servers", listed)
+  tab
+}
+
+// Starts a run, ends it with a1 stuck, and leaves the closing question open.
+fn give_up_on_a1(tab: BrowserTab, start: Str = "Start for real") {
   tab.click(start)
   go_on(tab, "Begin this batch")
   tab.click("a1 is stuck")
@@ -107,7 +112,6 @@ fn give_up_on_a1(start: Str) -> BrowserTab {
   end_run(tab)
   wait(21m)
   tab.click("Close this run")
-  tab
 }
 
 fn expect_a_run_without_a1(tab: BrowserTab) {
@@ -117,7 +121,8 @@ fn expect_a_run_without_a1(tab: BrowserTab) {
 
 test "a server that was given up on stays out of the next run" {
   set_time_limit(2m)
-  tab = give_up_on_a1("Start for real")
+  tab = fill_in_listed()
+  give_up_on_a1(tab)
   tab.click("Close it")
   expect tab.value("Servers") == marked
   tab.reload()
@@ -126,7 +131,8 @@ test "a server that was given up on stays out of the next run" {
 }
 
 test "a rehearsal leaves the list as it was" {
-  tab = give_up_on_a1("Rehearse")
+  tab = fill_in_listed()
+  give_up_on_a1(tab, start: "Rehearse")
   expect not text(tab, "dialog").contains("will be marked")
   tab.click("Close it")
   tab.reload()
@@ -135,7 +141,8 @@ test "a rehearsal leaves the list as it was" {
 
 test "a closing that's refused leaves the list as it was" {
   set_time_limit(2m)
-  first = give_up_on_a1("Start for real")
+  first = fill_in_listed()
+  give_up_on_a1(first)
   second = open_tab("/")
   report(second, "a1", :restarted)
   first.click("Close it")
@@ -146,7 +153,8 @@ test "a closing that's refused leaves the list as it was" {
 
 test "a mark that's undone stays undone, in every tab" {
   set_time_limit(2m)
-  first = give_up_on_a1("Start for real")
+  first = fill_in_listed()
+  give_up_on_a1(first)
   second = open_tab("/")
   first.click("Close it")
   expect second.value("Servers") == marked
@@ -161,16 +169,18 @@ test "a mark that's undone stays undone, in every tab" {
 }
 
 test "a mark that the browser lost is made again" {
-  tab = give_up_on_a1("Start for real")
-  unmarked = tab.stored(:unsent, "draft")
+  tab = fill_in_listed()
+  give_up_on_a1(tab)
+  unmarked = saves_of(tab).draft
   tab.click("Close it")
-  tab.store(:unsent, "draft", unmarked, is_heard: false)
+  save_from_elsewhere(tab, Saves { ..saves_of(tab), draft: unmarked }, is_heard: false)
   tab.reload()
   expect tab.value("Servers") == marked
 }
 
 test "a run that's closed while nothing can be saved still keeps its lost server out" {
-  tab = give_up_on_a1("Start for real")
+  tab = fill_in_listed()
+  give_up_on_a1(tab)
   tab.set_storage_full(true)
   tab.click("Close it")
   expect tab.value("Servers") == marked
@@ -182,15 +192,13 @@ test "a run that's closed while nothing can be saved still keeps its lost server
 
 test "a tab that slept through a whole run doesn't count the server that it gave up on" {
   set_time_limit(2m)
-  tab = give_up_on_a1("Start for real")
-  unmarked = tab.stored(:unsent, "draft")
-  tab.click("Close it")
-  (job, draft) = (tab.stored(:unsent, "job"), tab.stored(:unsent, "draft"))
-  tab.store(:unsent, "job", none)
-  tab.store(:unsent, "draft", unmarked)
+  tab = fill_in_listed()
+  sleep_through(tab, () => {
+    give_up_on_a1(tab)
+    tab.click("Close it")
+  })
+
   expect tab.value("Servers") == listed
-  tab.store(:unsent, "job", job, is_heard: false)
-  tab.store(:unsent, "draft", draft, is_heard: false)
   if each(false, true) {
     tab.paste("Servers", "\n# checked")
     expect tab.value("Servers") == "{marked}\n# checked"

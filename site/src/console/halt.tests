@@ -2,7 +2,7 @@ import json
 import test_tabs { open_tab, role, wait }
 import ../steps {
   adjust, call_off, close_run, do_batch, do_batch_on_time, end_run, fill_in_without_trial, go_on,
-  halt_by_hand, list_rest_as_exceptions, report, resume, rows_under, six_servers,
+  halt_by_hand, list_rest_as_exceptions, report, resume, rows_under, six_servers, sleep_through,
   start_live_with_trial, start_live_without_trial, steady, text,
 }
 
@@ -35,11 +35,7 @@ test "a halt holds a draining batch, and one warning gives any shortage as well"
 
 test "a tab that hasn't heard of a halt can't begin a batch" {
   tab = start_live_without_trial(steady)
-  offered = tab.stored(:unsent, "job")
-  halt_by_hand(tab)
-  halted = tab.stored(:unsent, "job")
-  tab.store(:unsent, "job", offered)
-  tab.store(:unsent, "job", halted, is_heard: false)
+  sleep_through(tab, () => halt_by_hand(tab))
   tab.click("Begin this batch")
   expect text(tab, ".headline") == "The run is halted"
   expect text(tab, ".toast").contains("nothing was done")
@@ -48,12 +44,11 @@ test "a tab that hasn't heard of a halt can't begin a batch" {
 test "a tab that shows one halt can't resume from a later one" {
   tab = start_live_without_trial(steady)
   halt_by_hand(tab)
-  first = tab.stored(:unsent, "job")
-  resume(tab, "False alarm")
-  halt_by_hand(tab)
-  second = tab.stored(:unsent, "job")
-  tab.store(:unsent, "job", first)
-  tab.store(:unsent, "job", second, is_heard: false)
+  sleep_through(tab, () => {
+    resume(tab, "False alarm")
+    halt_by_hand(tab)
+  })
+
   resume(tab, "Still a false alarm")
   expect text(tab, ".headline") == "The run is halted"
   expect text(tab, ".toast").contains("nothing was done")
@@ -121,14 +116,13 @@ test "the limit counts each server once, and its halt holds a drain in every tab
   }
 
   expect text(tab, ".headline, .failures dd") == "Drain 3 servers | 1 | halts at 2"
-  free = tab.stored(:unsent, "job")
-  report(tab, "b1", :unknown)
   held =
     "Its restart is held. The run halted at its limit of 2 failures. Failed in this round: a1, b1."
-  expect text(tab, ".held") == held and tab.is_disabled("They're drained")
-  halted = tab.stored(:unsent, "job")
-  tab.store(:unsent, "job", free)
-  tab.store(:unsent, "job", halted, is_heard: false)
+  sleep_through(tab, () => {
+    report(tab, "b1", :unknown)
+    expect text(tab, ".held") == held and tab.is_disabled("They're drained")
+  })
+
   go_on(tab, "They're drained")
   expect text(tab, ".held") == held and text(tab, ".toast").contains("nothing was done")
   adjust(tab, "Halt after", "9")

@@ -1,7 +1,7 @@
 import test_tabs { css, role, wait }
 import ../steps {
   do_batch, do_batch_on_time, fill_in_with_trial, finish_batch_on_time, go_on, report, rows_under,
-  start_live_with_trial, start_live_without_trial, steady, text,
+  sleep_through, start_live_with_trial, start_live_without_trial, steady, text,
 }
 
 with test_tabs
@@ -90,11 +90,7 @@ test "a tab that hasn't heard of a change can't approve" {
   tab = start_live_with_trial(steady)
   do_batch(tab)
   wait(31m)
-  ready = tab.stored(:unsent, "job")
-  report(tab, "c2", :unknown)
-  changed = tab.stored(:unsent, "job")
-  tab.store(:unsent, "job", ready)
-  tab.store(:unsent, "job", changed, is_heard: false)
+  sleep_through(tab, () => report(tab, "c2", :unknown))
   go_on(tab, "Approve")
   expect text(tab, ".headline") == "Approve the trial?"
   expect text(tab, ".toast").contains("nothing was done")

@@ -1,5 +1,8 @@
 import test_tabs { TabStorageArea, css, open_blank_tab, open_tab, wait }
-import ../steps { fill_in_without_trial, six_servers, start_live_without_trial, steady, text }
+import ../steps {
+  fill_in_without_trial, save_from_elsewhere, saves_of, six_servers, start_live_without_trial,
+  steady, text,
+}
 
 with test_tabs
 
@@ -78,13 +81,14 @@ test "an edit keeps what another tab saved in the rest of the form, heard of or 
   set_time_limit(2m)
   tab = open_tab("/")
   tab.click("Your commands (optional)")
+  untouched = saves_of(tab)
   for (label, typed) in edits { tab.type(label, typed) }
 
-  theirs = tab.stored(:unsent, "draft")
+  theirs = saves_of(tab)
   is_heard = each(true, false)
   for (edited, _) in edits {
-    tab.store(:unsent, "draft", none)
-    tab.store(:unsent, "draft", theirs, is_heard: is_heard)
+    save_from_elsewhere(tab, untouched, is_heard: true)
+    save_from_elsewhere(tab, theirs, is_heard: is_heard)
     tab.type(edited, "9")
     tab.reload()
     tab.click("Your commands (optional)")
