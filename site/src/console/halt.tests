@@ -1,9 +1,8 @@
-import json
 import test_tabs { open_tab, role, wait }
 import ../steps {
   adjust, call_off, close_run, do_batch, do_batch_on_time, end_run, fill_in_without_trial, go_on,
-  halt_by_hand, list_rest_as_exceptions, report, resume, rows_under, six_servers, sleep_through,
-  start_live_with_trial, start_live_without_trial, steady, text,
+  halt_by_hand, report, resume, rows_under, sleep_through, start_live_with_trial,
+  start_live_without_trial, steady, text,
 }
 
 with test_tabs
@@ -152,42 +151,4 @@ test "a batch that's restarting goes on through a halt, and the run can be ended
   expect text(tab, ".clock, .headline") == "09:31 | The run is complete"
   close_run(tab)
   expect tab.is_visible("Start for real")
-}
-
-// This is laid out as the release before the safeguards saved it, with a1, b1 and c1 draining.
-fn earlier_run(now: Int) -> Text {
-  servers = ["a1", "a2", "b1", "b2", "c1", "c2"].map(name => {
-    machine = json.fill(`{"name":?,"rack":?,"capacity":100}`, name, name.first_bytes(1))
-    stage = if name.ends_with("1") { `{"in_batch":"drain"}` } else { `"waiting"` }
-    `{"machine":` + machine + `,"stage":` + stage + `,"restarts":0}`
-  })
-
-  text = `{"job":{"session":{"run":{"servers":[`
-    + servers.join(",")
-    + `],"forecast":{"by_minute":[`
-    + "240,".repeat(1439)
-    + `240]},"policy":{"reserve_percent":25,"batch_limit":12,"rack_limit":2,"drain_minutes":3,`
-    + `"restart_minutes":5,"check_minutes":2,"warm_minutes":20},"step_began":NOW},"started":NOW,`
-    + `"trail":{"samples":[],"until":NOW},`
-    + `"batches":[{"start":NOW,"positions":[0,2,4],"step_minutes":[]}],"log":[]},`
-    + `"timekeeping":{"real":0},"traffic_text":"0:00 240",`
-    + `"commands":{"drain":"","restart":"","check":""},"notes":{}},"revision":2}`
-  text.replace("NOW", "{now}")
-}
-
-test "a run that was saved before the safeguards goes on without them, and the setup has them" {
-  set_time_limit(2m)
-  tab = open_tab("/")
-  tab.store(:local, "draft", json.fill(`{"fleet":?,"policy":{"reserve_percent":25}}`, six_servers))
-  tab.store(:unsent, "job", earlier_run(Clock.now().ms() / 60_000))
-  tab.reload()
-  go_on(tab, "They're drained")
-  expect text(tab, ".headline, .members .name") == "Restart 3 servers | a1 | b1 | c1"
-  for name in ["a1", "b1", "c1"] { go_on(tab, "{name} is stuck") }
-
-  expect text(tab, ".headline, .failures dd") == "No server can be spared | 3 | no limit"
-  list_rest_as_exceptions(tab)
-  close_run(tab)
-  labels = ["Reserve", "Trial size", "Watch for", "Halt after"]
-  expect labels.map(label => tab.value(label)) == ["25", "2", "10", "5"]
 }

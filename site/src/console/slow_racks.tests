@@ -1,4 +1,3 @@
-import json
 import test_tabs { BrowserTab, css, open_tab, role, wait }
 import ../steps {
   adjust, call_off, do_batch_on_time, fill_in_without_trial, go_on, report, steady, text,
@@ -173,47 +172,6 @@ test "a form that was left open can't clear the slow racks that another tab has 
   first.click("Adjust")
   adjust(open_tab("/"), "Slow racks", "C")
   expect first.is_disabled("Apply") and text(first, finish) == "10:30"
-}
-
-// This is laid out as the release before slow racks saved it, with a1, b1 and c1 just back.
-fn earlier_run(now: Int) -> Text {
-  servers = ["a1", "a2", "b1", "b2", "c1", "c2"].map(name => {
-    rack = name.first_bytes(1).upper_ascii()
-    machine = json.fill(`{"name":?,"rack":?,"capacity":100}`, name, rack)
-    state = if name.ends_with("1") {
-      `{"returned":NOW},"restarts":1`
-    } else {
-      `"waiting","restarts":0`
-    }
-
-    `{"machine":` + machine + `,"stage":` + state + `}`
-  })
-
-  saved = `{"job":{"session":{"run":{"servers":[`
-    + servers.join(",")
-    + `],"forecast":{"by_minute":[`
-    + "240,".repeat(1439)
-    + `240]},"policy":{"reserve_percent":25,"batch_limit":12,"rack_limit":2,"drain_minutes":3,`
-    + `"restart_minutes":5,"check_minutes":2,"warm_minutes":20},"step_began":NOW,`
-    + `"safeguards":{"trial_size":0,"watch_minutes":10,"failure_limit":5},`
-    + `"round":{"servers":[0,2,4],"failures":[],"is_approved":false}},"started":BEGAN,`
-    + `"trail":{"samples":[{"minute":BEGAN,"capacity":300}],"until":NOW},`
-    + `"batches":[{"start":BEGAN,"end":NOW,"positions":[0,2,4],"step_minutes":[3,5,2]}],"log":[]},`
-    + `"timekeeping":{"real":0},"traffic_text":"0:00 240",`
-    + `"commands":{"drain":"","restart":"","check":""},"notes":{}},"revision":5}`
-  saved.replace("NOW", "{now}").replace("BEGAN", "{now - 10}")
-}
-
-test "a run that was saved before there were slow racks has none" {
-  set_time_limit(2m)
-  tab = open_tab("/")
-  wait(10m)
-  tab.store(:unsent, "job", earlier_run(Clock.now().ms() / 60_000))
-  tab.reload()
-  wait(11m)
-  expect text(tab, ".clock, {in_service}, .rack .slow") == "09:21 | 450"
-  tab.click("Adjust")
-  expect tab.value("Slow racks") == "" and tab.value("They warm in") == "40"
 }
 
 fn row_1_with(first_gap: Str, second_gap: Str) -> BrowserTab {

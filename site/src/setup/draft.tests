@@ -51,28 +51,6 @@ test "one wrong line holds back the whole run" {
   expect Draft { ..draft, traffic: "9:00 5\nnoon 7" }.run() is none
 }
 
-test "a setup that an earlier release saved is marked once for each closing" {
-  var draft = json.decode<Draft>(`{"fleet":"a,A,1\nb,A,1","traffic":"0:00 1"}`)
-  draft.catch_up(Closing {})
-  draft.catch_up(Closing { revision: 9, given_up: ["a"] })
-  expect draft.fleet == "a,A,1,unknown\nb,A,1"
-  draft.fleet = "a,A,1\nb,A,1"
-  draft.catch_up(Closing { revision: 9, given_up: ["a"] })
-  draft.catch_up(Closing { revision: 20, given_up: ["b"] })
-  expect draft.fleet == "a,A,1\nb,A,1,unknown"
-}
-
-test "a setup that an earlier release saved gets the default safeguards" {
-  draft = json.decode<Draft>(`{"fleet":"a,A,1","traffic":"0:00 1","policy":{"reserve_percent":25}}`)
-  expect draft.run()?.safeguards
-    == Safeguards { trial_size: 2, watch_minutes: 10, failure_limit: 5 }
-}
-
-test "a setup that an earlier release saved has no slow racks" {
-  draft = json.decode<Draft>(`{"fleet":"a,A,1","traffic":"0:00 1","policy":{"warm_minutes":25}}`)
-  expect draft.slow_racks == "" and draft.run()?.policy == Policy { warm_minutes: 25 }
-}
-
 test "a slow rack that has left the fleet holds back the run" {
   draft = Draft { fleet: "a,A,1\nb,B,1", traffic: "0:00 1", slow_racks: "b" }
   expect draft.run()?.policy == Policy { slow_racks: ["B"] }

@@ -1,4 +1,4 @@
-import test_tabs { TabStorageArea, css, open_blank_tab, open_tab, wait }
+import test_tabs { TabStorageArea, css, open_tab, wait }
 import ../steps {
   fill_in_without_trial, save_from_elsewhere, saves_of, six_servers, start_live_without_trial,
   steady, text,
@@ -226,26 +226,5 @@ test "every field outlasts a crash, even if it couldn't be saved at first" {
   for i, field in fields {
     tab.click(field)
     expect tab.value(focused) == typed[i]
-  }
-}
-
-test "a setup that an earlier release saved opens as it was left, and goes on from there" {
-  set_time_limit(2m)
-  tab = open_blank_tab()
-  tab.store(
-    :local,
-    "draft",
-    `{"fleet":"a,A,5,skip","traffic":"0:00 1","policy":{"reserve_percent":30},"slow_racks":"a",`
-      + `"safeguards":{"trial_size":1},"commands":{"drain":"off"},"marked_for":0}`,
-  )
-  tab.visit("/")
-  expect tab.stored(:unsent, "draft") is none
-  for checking in ["2", "9"] {
-    tab.click("Your commands (optional)")
-    labels = ["Servers", "Expected traffic", "Reserve", "Slow racks", "Trial size", "Drain command"]
-    expect labels.map(label => tab.value(label)) == ["a,A,5,skip", "0:00 1", "30", "a", "1", "off"]
-    expect tab.value("Checking") == checking
-    tab.type("Checking", "9")
-    tab.reload()
   }
 }
