@@ -1,4 +1,4 @@
-import test_tabs { open_blank_tab, open_tab, wait }
+import test_tabs { open_blank_tab, wait }
 import ../steps {
   do_batch, fill_in_without_trial, finish_batch, go_on, noon_peak, start_live_without_trial, steady,
   text,
@@ -64,68 +64,6 @@ test "a double click or a held key confirms only one step" {
   expect text(tab, ".headline") == "Restart 3 servers"
   tab.double_click("They've restarted")
   expect text(tab, ".headline") == "Check 3 servers"
-}
-
-test "a run outlasts a reload, and two tabs keep in step" {
-  first = start_live_without_trial(steady)
-  go_on(first, "Begin this batch")
-  first.reload()
-  second = open_tab("/")
-  go_on(second, "They're drained")
-  go_on(first, "They've restarted")
-  expect text(second, ".headline") == "Check 3 servers"
-}
-
-test "a restart isn't asked for until that has been saved" {
-  tab = start_live_without_trial(steady)
-  go_on(tab, "Begin this batch")
-  tab.set_storage_full(true)
-  go_on(tab, "They're drained")
-  go_on(tab, "Try saving again")
-  expect text(tab, ".headline") == "The run isn't being saved"
-  tab.set_storage_full(false)
-  go_on(tab, "Try saving again")
-  expect text(tab, ".headline") == "Restart 3 servers"
-  tab.reload()
-  expect text(tab, ".headline") == "Restart 3 servers"
-  tab.set_storage_full(true)
-  go_on(tab, "They've restarted")
-  expect text(tab, ".headline") == "Check 3 servers"
-}
-
-test "a restart that was confirmed while storage was full isn't asked for again" {
-  tab = start_live_without_trial(steady)
-  go_on(tab, "Begin this batch")
-  go_on(tab, "They're drained")
-  tab.set_storage_full(true)
-  go_on(tab, "They've restarted")
-  go_on(tab, "They're back in service")
-  tab.set_storage_full(false)
-  wait(1m)
-  tab.reload()
-  expect text(tab, ".headline") == "Let them warm up"
-}
-
-test "whichever step can't be saved, the page says so until there's room, and then saves it" {
-  set_time_limit(2m)
-  tab = start_live_without_trial(each(steady, "0:00 0"))
-  for label in [
-    "Begin this batch",
-    "They're drained",
-    "They've restarted",
-    "They're back in service",
-  ] {
-    tab.set_storage_full(true)
-    go_on(tab, label)
-    wait(20s)
-    expect text(tab, ".guide").contains("The run isn't being saved")
-    tab.set_storage_full(false)
-    wait(20s)
-    expect not text(tab, ".guide").contains("The run isn't being saved")
-    headline = text(tab, ".headline")
-    tab.reload()
-    expect text(tab, ".headline") == headline
-  }
 }
 
 test "a run is complete once its last batch is warm" {

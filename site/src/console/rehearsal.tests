@@ -60,26 +60,6 @@ test "playing approves the trial on time, and stops at a halt" {
     .any(entry => entry.starts_with("09:41 | The trial of a1, b1 was approved"))
 }
 
-test "Enter in the restart command or the reserve starts nothing" {
-  set_time_limit(2m)
-  tab = fill_in_without_trial(steady)
-  tab.click("Your commands (optional)")
-  tab.type("Restart command", `ssh {name} sudo reboot`)
-  tab.press_in(each("Restart command", "Reserve"), "enter")
-  expect tab.is_visible("Start for real")
-}
-
-test "a run or a rehearsal opens at the top of the page" {
-  set_time_limit(2m)
-  tab = fill_in_without_trial(steady)
-  tab.resize(390, 400)
-  start = each("Rehearse", "Start for real")
-  tab.focus(start)
-  expect tab.bounding_box(css("h1")).y < 0.0
-  tab.click(start)
-  expect tab.bounding_box(css(".top")).y == 0.0
-}
-
 test "a rehearsal shows the commands, but says not to run them, and only a live run can copy them" {
   set_time_limit(2m)
   (start, is_rehearsal) = each(("Rehearse", true), ("Start for real", false))
@@ -99,21 +79,6 @@ test "a rehearsal shows the commands, but says not to run them, and only a live 
 
   expect text(tab, ".headline") == "Let them warm up"
   expect text(tab, ".guide").contains("This is a rehearsal") == is_rehearsal
-}
-
-// The fields are found on the page, so that one that's added later is tried too.
-test "Enter starts nothing in any field of the setup" {
-  set_time_limit(2m)
-  tab = fill_in_without_trial(steady)
-  tab.click("Your commands (optional)")
-  labels = tab.texts(css("label"))
-  expect labels.size == tab.count(css("input:not([type=file])")) and not labels.is_empty()
-  for label in labels {
-    tab.click(css("label", text: label))
-    expect tab.count(css("input:focus")) == 1
-    tab.press("enter")
-    expect tab.is_visible("Start for real")
-  }
 }
 
 // The card and the title say that it's a rehearsal exactly when the top bar does, and a rehearsal

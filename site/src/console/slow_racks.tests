@@ -174,23 +174,11 @@ test "a form that was left open can't clear the slow racks that another tab has 
   expect first.is_disabled("Apply") and text(first, finish) == "10:30"
 }
 
-fn row_1_with(first_gap: Str, second_gap: Str) -> BrowserTab {
-  tab = fill_in_without_trial(steady)
-  tab.type("Servers", "c1,Row{first_gap}1,100\nc2,Row{second_gap}1,100\nx,X,600,skip")
-  tab.type("From one rack", "1")
-  tab
-}
-
-test "a rack that's written with other spaces is refused" {
-  set_time_limit(2m)
-  tab = row_1_with(" ", each("  ", "\u{a0}"))
-  expect text(tab, ".problems li").starts_with("Line 2: ")
-  expect text(tab, ".problems li").contains("spaces") and not tab.is_visible("Start for real")
-}
-
 test "a slow rack may be named with other spaces than the fleet's" {
   set_time_limit(2m)
-  tab = row_1_with("\u{a0}", "\u{a0}")
+  tab = fill_in_without_trial(steady)
+  tab.type("Servers", "c1,Row\u{a0}1,100\nc2,Row\u{a0}1,100\nx,X,600,skip")
+  tab.type("From one rack", "1")
   tab.type("Slow racks", "row 1")
   tab.click("Start for real")
   expect text(tab, ".members .name") == "c1" and text(tab, ".reason").contains("until 09:50")

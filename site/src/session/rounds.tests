@@ -1,4 +1,5 @@
-// Plays generated runs beside a plain model of the rounds, which is kept from the ticket's words.
+// Plays generated runs beside a plain model of the rounds, which follows the rules in README.md.
+// It repeats the code on purpose, so share nothing between them.
 import json
 import ../rules/fixtures { guarded }
 import ../rules/offer

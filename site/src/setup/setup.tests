@@ -228,3 +228,35 @@ test "every field outlasts a crash, even if it couldn't be saved at first" {
     expect tab.value(focused) == typed[i]
   }
 }
+
+test "Enter in the restart command or the reserve starts nothing" {
+  set_time_limit(2m)
+  tab = fill_in_without_trial(steady)
+  tab.click("Your commands (optional)")
+  tab.type("Restart command", `ssh {name} sudo reboot`)
+  tab.press_in(each("Restart command", "Reserve"), "enter")
+  expect tab.is_visible("Start for real")
+}
+
+// The fields are found on the page, so that one that's added later is tried too.
+test "Enter starts nothing in any field of the setup" {
+  set_time_limit(2m)
+  tab = fill_in_without_trial(steady)
+  tab.click("Your commands (optional)")
+  labels = tab.texts(css("label"))
+  expect labels.size == tab.count(css("input:not([type=file])")) and not labels.is_empty()
+  for label in labels {
+    tab.click(css("label", text: label))
+    expect tab.count(css("input:focus")) == 1
+    tab.press("enter")
+    expect tab.is_visible("Start for real")
+  }
+}
+
+test "a rack that's written with other spaces is refused" {
+  set_time_limit(2m)
+  tab = fill_in_without_trial(steady)
+  tab.type("Servers", "c1,Row 1,100\nc2,Row{each("  ", "\u{a0}")}1,100\nx,X,600,skip")
+  expect text(tab, ".problems li").starts_with("Line 2: ")
+  expect text(tab, ".problems li").contains("spaces") and not tab.is_visible("Start for real")
+}
