@@ -1,7 +1,7 @@
 import test_tabs { css, role, wait }
 import ../steps {
-  call_off, fill_in_without_trial, go_on, report, sleep_through, start_live_without_trial, steady,
-  text,
+  call_off, fill_in_without_trial, go_on, report, rows_under, sleep_through,
+  start_live_without_trial, steady, text,
 }
 
 with test_tabs
@@ -100,4 +100,40 @@ test "the box to copy never breaks a name across lines, and copies every name as
   for word in words {
     expect (word.width - words[0].width).abs() < 1.0 and word.x + word.width <= box.x + box.width
   }
+}
+
+test "a stuck server keeps its place on the card, and stays out when the batch is called off" {
+  set_time_limit(2m)
+  tab = start_live_without_trial(steady)
+  go_on(tab, "Begin this batch")
+  tab.click("b1 is stuck")
+  expect text(tab, ".members :is(.name, .badge)") == "a1 | b1 | Left out | c1"
+  wait(2m)
+  call_off(tab)
+  expect text(tab, ".clock, .in-service dt + dd, .failures dt + dd") == "09:02 | 500 | 0"
+  expect text(tab, ".headline, .members .name") == "Batch 2: 2 servers | a1 | c1"
+  expect rows_under(tab, "Schedule")[0]
+    == "09:00 | Batch 1 | 2 min | 3 servers, 300 | Not completed"
+}
+
+test "a command may have both kinds of name or neither, and Adjust changes it for good" {
+  set_time_limit(2m)
+  tab = fill_in_without_trial(steady)
+  tab.click("Your commands (optional)")
+  tab.type("Drain command", `lb drain {name} --of {names}`)
+  tab.type("Restart command", "deploy --drained")
+  tab.click("Start for real")
+  go_on(tab, "Begin this batch")
+  tab.click("Copy code")
+  expect tab.copied()
+    == "lb drain a1 --of a1 b1 c1\nlb drain b1 --of a1 b1 c1\nlb drain c1 --of a1 b1 c1"
+  go_on(tab, "They're drained")
+  expect text(tab, ".command") == "deploy --drained"
+  for label in ["Adjust", "Your commands (optional)"] { tab.click(label) }
+
+  tab.type("Restart command", `reboot {names}`)
+  tab.click("Apply")
+  expect text(tab, ".command") == "reboot a1 b1 c1"
+  tab.reload()
+  expect text(tab, ".command") == "reboot a1 b1 c1"
 }

@@ -1,5 +1,7 @@
 import test_tabs { wait }
-import ../steps { do_batch, finish_batch, go_on, start_live_without_trial, steady, text }
+import ../steps {
+  do_batch, fill_in_without_trial, finish_batch, go_on, start_live_without_trial, steady, text,
+}
 
 with test_tabs
 
@@ -38,4 +40,14 @@ test "there's no finishing time if no server can be spared" {
   tab = start_live_without_trial("0:00 401")
   expect text(tab, ".headline, .finish dd")
     == "No server can be spared | Not in sight | no room for 6 servers"
+}
+
+test "a run that manages one server a day is said to take over a week" {
+  set_time_limit(2m)
+  tab = fill_in_without_trial("0:00 790\n0:01 720\n0:35 720\n0:36 790")
+  tab.type("Servers", List.filled_by(10, i => "s{i},A,100").join("\n"))
+  expect text(tab, ".outlook") == "From 09:00, it would take over a week."
+  tab.click("Start for real")
+  expect text(tab, ".countdown span, .finish dt + dd")
+    == "until the next batch, at 00:01 tomorrow | Over a week"
 }

@@ -152,3 +152,30 @@ test "a batch that's restarting goes on through a halt, and the run can be ended
   close_run(tab)
   expect tab.is_visible("Start for real")
 }
+
+test "a halt that can't be saved lets a check go on, under an alert for each" {
+  set_time_limit(2m)
+  unsaved = "The run isn't being saved, so a reload could ask for a restart that you've already done. It could forget this halt, too. Keep this tab open, and free some space for the browser."
+  goes_on =
+    "The run was halted by hand. This batch goes on, and you can resume once it's no longer out."
+  tab = start_live_without_trial(steady)
+  for label in ["Begin this batch", "They're drained"] { go_on(tab, label) }
+
+  halt_by_hand(tab)
+  tab.set_storage_full(true)
+  go_on(tab, "They've restarted")
+  expect text(tab, ".guide .alert, .headline") == "{unsaved} | {goes_on} | Check 3 servers"
+  go_on(tab, "They're back in service")
+  expect text(tab, ".guide .alert, .headline") == "{unsaved} | The run is halted"
+}
+
+test "a drain or a restart that waits for a save still tells of a halt" {
+  set_time_limit(2m)
+  tab = start_live_without_trial(steady)
+  go_on(tab, "Begin this batch")
+  if each(false, true) { go_on(tab, "They're drained") }
+  tab.set_storage_full(true)
+  halt_by_hand(tab)
+  expect text(tab, ".guide .alert, .headline")
+    == "The run was halted by hand. A reload could forget this halt. | The run isn't being saved"
+}

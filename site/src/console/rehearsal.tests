@@ -1,3 +1,4 @@
+import csv
 import test_tabs { BrowserTab, becomes_true, css, open_tab, wait }
 import ../steps {
   do_batch, fill_in_with_trial, fill_in_without_trial, go_on, halt_by_hand, resume, rows_under,
@@ -130,4 +131,31 @@ test "whatever is pressed, the card says whether it's a rehearsal" {
   tab = fill_in_without_trial(each(steady, "0:00 401"))
   tab.click("Rehearse")
   always(() => says_what_it_is(tab), () => tab.run_random_steps(25))
+}
+
+test "a rehearsal goes on while it can't be saved" {
+  tab = fill_in_without_trial(steady)
+  tab.click("Rehearse")
+  tab.set_storage_full(true)
+  for label in ["Begin this batch", "They're drained"] { go_on(tab, label) }
+
+  expect text(tab, ".guide .alert, .headline")
+    == "This is a rehearsal. Its clock is pretend, so leave your servers alone. | Restart 3 servers"
+}
+
+test "a rehearsal's title and files follow its own clock past midnight" {
+  set_time_limit(2m)
+  tab = fill_in_without_trial("0:00 0")
+  tab.type("Try it from", "23:55")
+  tab.click("Rehearse")
+  do_batch(tab)
+  expect tab.title().starts_with("Rehearsal · Warm at 00:26")
+  for label in ["Download the report", "More", "Download the log"] { tab.click(label) }
+
+  outcomes = csv.rows(tab.downloads()[0].text(), ',')[1..].map(row => row[3..5].join(" | "))
+  expect outcomes.size == 6
+  expect outcomes.all(outcome => outcome == "restarted | Back at 00:05 on rehearsal day 2")
+  expect tab.downloads()[1].text().starts_with("23:55 on rehearsal day 1")
+  tab.click("Skip the wait")
+  expect tab.title().starts_with("Rehearsal · Complete")
 }

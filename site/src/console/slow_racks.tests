@@ -1,6 +1,7 @@
 import test_tabs { BrowserTab, css, open_tab, role, wait }
 import ../steps {
-  adjust, call_off, do_batch_on_time, fill_in_without_trial, go_on, report, steady, text,
+  adjust, call_off, do_batch_on_time, fill_in_without_trial, finish_batch, go_on, report, steady,
+  text,
 }
 
 with test_tabs
@@ -182,4 +183,23 @@ test "a slow rack may be named with other spaces than the fleet's" {
   tab.type("Slow racks", "row 1")
   tab.click("Start for real")
   expect text(tab, ".members .name") == "c1" and text(tab, ".reason").contains("until 09:50")
+}
+
+test "planning at a slower pace keeps the slow racks" {
+  set_time_limit(2m)
+  tab = fill_in_without_trial("0:00 0")
+  tab.type("Largest batch", "1")
+  tab.type("Slow racks", "C")
+  tab.click("Start for real")
+  for _ in 0..3 {
+    go_on(tab, "Begin this batch")
+    wait(8m)
+    finish_batch(tab)
+  }
+
+  expect text(tab, ".clock, {finish}") == "09:24 | 10:35"
+  tab.click("Plan at that pace")
+  expect text(tab, "{finish}, .rack .heading > *") == "10:50 | A | B | C | 40 min"
+  tab.click("Adjust")
+  expect tab.value("Slow racks") == "C" and tab.value("Draining") == "8"
 }

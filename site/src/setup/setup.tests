@@ -260,3 +260,46 @@ test "a rack that's written with other spaces is refused" {
   expect text(tab, ".problems li").starts_with("Line 2: ")
   expect text(tab, ".problems li").contains("spaces") and not tab.is_visible("Start for real")
 }
+
+test "the plan is given from the time to try and from now, even with nothing to restart" {
+  set_time_limit(2m)
+  tab = fill_in_without_trial(steady)
+  tab.type("Try it from", "02:00")
+  expect tab.texts(css(".outlook, .from-now")) == [
+    "From 02:00, it would take 4 batches, and finish at 03:09.",
+    "From now, it would take 4 batches, and finish at 10:09.",
+  ]
+  tab.type("Servers", "a1,A,400,skip")
+  expect tab.texts(css(".outlook, .from-now")) == [
+    "From 02:00, there would be no batch left to begin.",
+    "From now, there would be no batch left to begin.",
+  ]
+  tab.click("Start for real")
+  expect text(tab, ".headline, .account dd") == "The run is complete | 0 | 1"
+}
+
+test "a file that isn't plain text is refused, and the list stays" {
+  tab = fill_in_without_trial(steady)
+  tab.add_file("fleet.csv", "text/csv", [0xff, 0xfe, 0x61, 0x00])
+  tab.drop_files("Servers", ["fleet.csv"])
+  expect text(tab, ".toast").contains("That file isn't plain text.")
+  expect tab.value("Servers") == six_servers
+}
+
+test "only the first four mistakes are listed, and the rest are counted" {
+  tab = open_tab("/")
+  tab.type("Servers", six_servers.replace(",100", ""))
+  listed = List.filled_by(4, i => "Line {i + 1}: Give a name, a rack and a capacity.")
+  expect tab.texts(css(".problems li")) == listed + ["And 2 more."]
+}
+
+test "a signed whole number in the fourth cell is refused, and any other signed text is a state" {
+  set_time_limit(2m)
+  tab = open_tab("/")
+  tab.type("Servers", "{six_servers}\nd1,D,100,+5")
+  expect text(tab, ".problems li")
+    == "Line 7: There's a number too many. Write 12000, and not 12,000."
+  tab.type("Servers", "{six_servers}\nd1,D,100,-5k")
+  expect text(tab, ".problems li") == ""
+  expect tab.is_visible("1 is in an unknown state, and will count for nothing.")
+}
