@@ -3,7 +3,7 @@ import widgets/toasts
 import widgets/tooltips
 import ./console/console { RunConsole }
 import ./desk
-import ./session/closing { warning_of }
+import ./session/closing { given_up_warning }
 import ./session/shelf
 import ./setup/setup { Setup }
 
@@ -13,8 +13,8 @@ claim before desk.make(move, _) {
 }
 
 // A server that was given up on is only counted again after a yes to a question that names it.
-claim before shelf.Shelf.start(_, _, believed) {
-  believed.is_empty() or dialog.confirm(detail: warning_of(believed)) returned true
+claim before shelf.Shelf.start(_, _, agreed) {
+  agreed.is_empty() or dialog.confirm(detail: given_up_warning(agreed)) returned true
 }
 
 // A move or a closing is judged by a fresh reading of the clock, and not by the time on the screen.

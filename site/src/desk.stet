@@ -48,17 +48,18 @@ task keep_time {
   }
 }
 
-// Saves what was edited in the setup, and marks what the last run gave up on.
+// Saves what was edited in the setup. It also saves the marks for what the last run gave up on, so
+// that the operator sees them in her list, and can undo them.
 pub fn save_setup(before: Draft, edited: Draft) {
   if edited != before { @saved_draft.change(it => it.apply_edits(before, edited)) }
   newest = newest_closing()
-  if @setup.marked_for != newest.revision { @saved_draft.change(it => it.catch_up(newest)) }
+  if @setup.marked_for != newest.revision { @saved_draft.change(it => it.mark_given_up(newest)) }
 }
 
-// `believed` names the servers that were given up on, and that the operator has agreed to count.
-pub fn start_live(draft: Draft, believed: [Text]) {
+// `agreed` names the servers that were given up on, and that the operator has agreed to count.
+pub fn start_live(draft: Draft, agreed: [Text]) {
   tick()
-  start(draft, :real(@utc_offset), @local_minute, believed)
+  start(draft, :real(@utc_offset), @local_minute, agreed)
 }
 
 pub fn start_rehearsal(draft: Draft, from: Minute) { start(draft, :rehearsal(from), from, []) }
@@ -69,11 +70,12 @@ pub fn newest_closing() -> Closing {
   @closing
 }
 
-fn start(take draft: Draft, timekeeping: Timekeeping, now: Minute, believed: [Text]) {
-  draft.catch_up(newest_closing())
+fn start(take draft: Draft, timekeeping: Timekeeping, now: Minute, agreed: [Text]) {
+  // The form of a tab that slept through the last run has none of its marks.
+  draft.mark_given_up(newest_closing())
   session = Session(draft.run() else return, now)
   job = Job(session, timekeeping, draft.traffic, draft.commands)
-  @saved.change(it => it.start(job, believed: believed))
+  @saved.change(it => it.start(job, agreed: agreed))
   if @current is none { show_refusal() }
 }
 

@@ -50,6 +50,12 @@ test "an earlier release's exception, left serving after a hung restart, can't b
     and shelf.make(:report(0, :unknown), shelf.revision, 12)
 }
 
+test "a server that was given up on is read and saved under its first name" {
+  given_up = `"stage":{"written_off":"unknown"},"restarts":0`
+  shelf = json.decode<Shelf>(first_release_run([given_up, restarting, restarting]))
+  expect shelf.job?.session.run.given_up() == ["s0"] and json.encode(shelf).contains(given_up)
+}
+
 test "a saved run that has lost a restart, or has a batch at two steps, isn't read" {
   damaged = each(
     stuck_restarting.replace("1", "0"),
@@ -138,12 +144,12 @@ test "a run that was saved before there were slow racks has none" with test_tabs
 
 test "a setup that an earlier release saved is marked once for each closing" {
   var draft = json.decode<Draft>(`{"fleet":"a,A,1\nb,A,1","traffic":"0:00 1"}`)
-  draft.catch_up(Closing {})
-  draft.catch_up(Closing { revision: 9, given_up: ["a"] })
+  draft.mark_given_up(Closing {})
+  draft.mark_given_up(Closing { revision: 9, given_up: ["a"] })
   expect draft.fleet == "a,A,1,unknown\nb,A,1"
   draft.fleet = "a,A,1\nb,A,1"
-  draft.catch_up(Closing { revision: 9, given_up: ["a"] })
-  draft.catch_up(Closing { revision: 20, given_up: ["b"] })
+  draft.mark_given_up(Closing { revision: 9, given_up: ["a"] })
+  draft.mark_given_up(Closing { revision: 20, given_up: ["b"] })
   expect draft.fleet == "a,A,1\nb,A,1,unknown"
 }
 

@@ -24,9 +24,9 @@ action close_run(job: Job) {
 
   seen = desk.revision
   var detail = "Its record will be erased from this browser, so download the report first."
-  lost = job.session.run.given_up()
-  if not lost.is_empty() and not job.is_rehearsal() {
-    detail += " Still out of service: {lost.join(", ")}."
+  given_up = job.session.run.given_up()
+  if not given_up.is_empty() and not job.is_rehearsal() {
+    detail += " Still out of service: {given_up.join(", ")}."
     detail += " Each will be marked “unknown” in your list of servers, and count for nothing in the next run."
     detail += " To undo that, delete the word from its row, or write “up” there if other rows say that they're up."
   }

@@ -28,7 +28,7 @@ pub fn servers_csv(job: Job) -> Text {
 
 fn outcome_of(server: Server, job: Job) -> (Text, Text) {
   claim (result.0 == "restarted") == (server.stage is :returned(_) and server.restarts == 1)
-  claim (result.0 == "exception") == (server.stage is :skipped | :resumed(_) | :written_off(_))
+  claim (result.0 == "exception") == (server.stage is :skipped | :resumed(_) | :given_up(_))
 
   if server.stage is :returned(checked) { return ("restarted", "Back at {stamp(checked, job)}") }
   (

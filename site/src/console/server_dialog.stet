@@ -13,7 +13,7 @@ table wording(report: Report, was_asked_to_restart: Bool) -> (Str, Str) {
   :restarted | _     => ("It has restarted, and is back in service", "It warms up from now, and won't be restarted again.")
   :skip      | true  => ("It's serving, but its restart didn't take", "It warms up from now, in case it went down, and is listed as an exception.")
   :skip      | false => ("It's serving, and I'll leave it unrestarted", "It counts in full, and is listed as an exception.")
-  :write_off | _     => ("Give up on it", "It counts for nothing, and is listed as an exception.")
+  :give_up   | _     => ("Give up on it", "It counts for nothing, and is listed as an exception.")
 }
 
 pub view ServerDialog(situation: Situation, position: Size, on.close) {

@@ -20,7 +20,7 @@ pub fn status_of(server: Server, run: Run, now: Minute) -> Status {
     :returned(_) => if percent_credited(server, run, now) == 100 { :done } else { :warming }
     :troubled(:stuck(_)) => :stuck
     :troubled(:unknown) => :unknown
-    :skipped | :resumed(_) | :written_off(_) => :exception
+    :skipped | :resumed(_) | :given_up(_) => :exception
   }
 }
 
@@ -39,7 +39,7 @@ pub fn describe(server: Server, now: Minute) -> Text {
     :skipped if server.restarts == 0 => "Left serving, not restarted"
     // Earlier releases saved a resumed server as skipped.
     :skipped | :resumed(_) => "Left serving, after a restart that didn't take"
-    :written_off(trouble) => "{trouble_text(trouble)}, and given up on"
+    :given_up(trouble) => "{trouble_text(trouble)}, and given up on"
   }
 }
 

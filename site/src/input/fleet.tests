@@ -81,7 +81,7 @@ test "marking leaves headings, comments, other hosts and unreadable rows, and ad
 }
 
 data Written {
-  is_lost: Bool,
+  is_given_up: Bool,
   separator: Choice,
   state: Choice,
   margin: Choice,
@@ -104,16 +104,17 @@ test "however a list is written, marking changes just the state of just those ho
   written: List<Written>,
 ) {
   lines = List.filled_by(written.size, i => written[i].text("s{i}"))
-  lost = List.filled_by(written.size, i => if written[i].is_lost { "S{i}." } else { "gone" })
-  marked = mark_unknown(lines.join(""), lost)
-  expect marked == lines.map(line => mark_unknown(line, lost)).join("")
-  expect mark_unknown(marked, lost) == marked
+  given_up =
+    List.filled_by(written.size, i => if written[i].is_given_up { "S{i}." } else { "gone" })
+  marked = mark_unknown(lines.join(""), given_up)
+  expect marked == lines.map(line => mark_unknown(line, given_up)).join("")
+  expect mark_unknown(marked, given_up) == marked
   fleet = read(marked)
   expect fleet.problems.is_empty() and fleet.servers.size == written.size
   for i, server in fleet.servers {
     expect server.machine == Machine { name: "s{i}", rack: "A", capacity: 1000 }
-    line = mark_unknown(lines[i], lost)
-    if written[i].is_lost {
+    line = mark_unknown(lines[i], given_up)
+    if written[i].is_given_up {
       expect server.stage == :troubled(:unknown)
       expect line.cut_text(" # ").1 == lines[i].cut_text(" # ").1
     } else {

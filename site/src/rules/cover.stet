@@ -81,7 +81,7 @@ pub data ShortPeak { from: Minute, worst: Shortage }
 
 spec fn lack_at_best(run: Run, minute: Minute) -> Int {
   best = run.servers.sum(server => {
-    if server.stage is :troubled(_) | :written_off(_) { 0 } else { server.machine.capacity }
+    if server.stage is :troubled(_) | :given_up(_) { 0 } else { server.machine.capacity }
   })
 
   lack(run, best, minute)

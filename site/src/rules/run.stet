@@ -100,9 +100,8 @@ pub fn Run.warm_at(self) -> Minute? { @servers.filter_map(server => server.warm_
 // The names of the servers that were given up on.
 pub fn Run.given_up(self) -> List<Text> {
   claim every name: Text {
-    result.has(name) == any server in @servers {
-      server.stage is :written_off(_) and server.machine.name == name
-    }
+    result.has(name)
+      == any server in @servers { server.stage is :given_up(_) and server.machine.name == name }
   }
 
   @servers.filter(server => server.is_given_up()).map(server => server.machine.name)
@@ -133,7 +132,7 @@ pub fn Run.names_of(self, positions: [Size]) -> Text {
 pub fn Run.is_settled(self) -> Bool {
   claim result == every server in @servers {
     (server.stage is :returned(_) and server.restarts == 1)
-      or server.stage is :skipped | :resumed(_) | :written_off(_)
+      or server.stage is :skipped | :resumed(_) | :given_up(_)
   }
 
   not @servers.any(server => server.is_waiting() or server.is_in_batch() or server.is_troubled())

@@ -12,14 +12,14 @@ pub type Stage =
   | in_batch(Step)
   | returned(Minute)  // It passed its check during this minute, and has been warming since.
   | troubled(Trouble)
-  | skipped               // This exception is still serving.
-  | resumed(Minute)       // This one is serving after a restart that hung, so it may be cold.
-  | written_off(Trouble)  // This exception is out of service.
+  | skipped            // This exception is still serving.
+  | resumed(Minute)    // This one is serving after a restart that hung, so it may be cold.
+  | given_up(Trouble)  // This exception is out of service.
 
-pub Stage is Json
+pub Stage is Json { given_up as "written_off" }
 
 // What the operator can say about one server.
-pub type Report = stuck | unknown | requeue | restarted | skip | write_off
+pub type Report = stuck | unknown | requeue | restarted | skip | give_up
 
 pub data Machine { name: Text, rack: Text, capacity: Rate }
 pub Machine is Json
@@ -50,8 +50,8 @@ pub fn Server.is_in_batch(self) -> Bool { @stage is :in_batch(_) }
 pub fn Server.is_draining(self) -> Bool { @stage is :in_batch(:drain) }
 pub fn Server.is_troubled(self) -> Bool { @stage is :troubled(_) }
 pub fn Server.is_restarted(self) -> Bool { @stage is :returned(_) }
-pub fn Server.is_given_up(self) -> Bool { @stage is :written_off(_) }
-pub fn Server.is_exception(self) -> Bool { @stage is :skipped | :resumed(_) | :written_off(_) }
+pub fn Server.is_given_up(self) -> Bool { @stage is :given_up(_) }
+pub fn Server.is_exception(self) -> Bool { @stage is :skipped | :resumed(_) | :given_up(_) }
 
 pub fn Server.is_slow(self, policy: Policy) -> Bool { policy.is_slow(@machine.rack) }
 
@@ -76,7 +76,7 @@ pub fn Server.warm_at(self, policy: Policy) -> Minute? {
 pub fn Server.credit(self, minute: Minute, policy: Policy) -> Rate {
   claim result <= @machine.capacity
   claim if @stage is :waiting | :skipped { result == @machine.capacity }
-  claim if @stage is :in_batch(_) | :troubled(_) | :written_off(_) { result == 0 }
+  claim if @stage is :in_batch(_) | :troubled(_) | :given_up(_) { result == 0 }
   claim if @stage is :returned(checked) | :resumed(checked) {
     length = @warm_up(policy)
     result == @machine.capacity * min(max(minute - checked - 1, 0), length) / length
@@ -164,15 +164,14 @@ fn Server.stage_after(self, report: Report, now: Minute) -> Stage? {
     (:stuck, :returned(_)) => :troubled(:stuck(:check))
     (:unknown, :waiting | :in_batch(_) | :returned(_) | :skipped | :resumed(_)) =>
       :troubled(:unknown)
-    (:requeue, :in_batch(_) | :troubled(_) | :skipped | :written_off(_)) if @restarts == 0 =>
-      :waiting
-    (:restarted, :troubled(_) | :written_off(_)) => :returned(now)
+    (:requeue, :in_batch(_) | :troubled(_) | :skipped | :given_up(_)) if @restarts == 0 => :waiting
+    (:restarted, :troubled(_) | :given_up(_)) => :returned(now)
     // One that got as far as its check was restarted, so it can only come back by warming up.
     (:skip, :troubled(:stuck(:check))) => none
     (:skip, :troubled(:unknown)) if @restarts > 0 => none
     (:skip, :troubled(:stuck(:restart))) => :resumed(now)
     (:skip, :waiting | :troubled(_)) => :skipped
-    (:write_off, :troubled(trouble)) => :written_off(trouble)
+    (:give_up, :troubled(trouble)) => :given_up(trouble)
     else => none
   }
 }
@@ -184,10 +183,10 @@ pub spec fn makes_sense(server: Server, report: Report) -> Bool {
     :stuck => stage is :in_batch(_) | :returned(_)
     :unknown => stage is :waiting | :in_batch(_) | :returned(_) | :skipped | :resumed(_)
     :requeue => server.restarts == 0 and stage != :waiting
-    :restarted => stage is :troubled(_) | :written_off(_)
+    :restarted => stage is :troubled(_) | :given_up(_)
     :skip => stage is :waiting | :troubled(:stuck(:drain)) | :troubled(:stuck(:restart))
       or (stage == :troubled(:unknown) and server.restarts == 0)
-    :write_off => stage is :troubled(_)
+    :give_up => stage is :troubled(_)
   }
 }
 
@@ -201,7 +200,7 @@ pub spec fn is_as_reported(before: Server, after: Server, report: Report, now: M
     :restarted => after.stage is :returned(checked) and checked == now
     :skip if before.restarts == 0 => after.stage == :skipped
     :skip => after.stage is :resumed(back) and back == now
-    :write_off => before.stage is :troubled(trouble) and after.stage == :written_off(trouble)
+    :give_up => before.stage is :troubled(trouble) and after.stage == :given_up(trouble)
   }
 }
 

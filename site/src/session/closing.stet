@@ -1,4 +1,8 @@
-// What a closed run leaves for the next one.
+// What a closed live run leaves for the next one, which is the servers that it gave up on.
+//
+// `Shelf.close` records them here, and `Draft.mark_given_up` marks them unknown in the setup's
+// list. The operator may undo a mark, or paste a list without it. The setup then warns her, and
+// `Shelf.start` refuses a live run until she has agreed to count each of them.
 import json { Json }
 import ../input/fleet { host_of }
 import ../rules/server { Server }
@@ -7,12 +11,12 @@ import ../rules/server { Server }
 pub data Closing { revision: Int = 0, given_up: List<Text> = [] }
 pub Closing is Json
 
-// Those that were given up on, but that a run of `servers` would count all the same.
-pub fn Closing.counted_in(self, servers: [Server]) -> List<Text> {
-  claim every lost: Text {
-    result.has(lost)
-      == (@given_up.has(lost) and any server in servers {
-        host_of(server.machine.name) == host_of(lost) and not server.is_troubled()
+// The names of those that a run of `servers` would count as serving all the same.
+pub fn Closing.given_up_but_counted(self, servers: [Server]) -> List<Text> {
+  claim every name: Text {
+    result.has(name)
+      == (@given_up.has(name) and any server in servers {
+        host_of(server.machine.name) == host_of(name) and not server.is_troubled()
       })
   }
 
@@ -27,10 +31,10 @@ pub fn Closing.counted_in(self, servers: [Server]) -> List<Text> {
     if not server.is_troubled() { hosts.add(host_of(server.machine.name)) }
   }
 
-  @given_up.filter(lost => hosts.has(host_of(lost)))
+  @given_up.filter(name => hosts.has(host_of(name)))
 }
 
-pub fn warning_of(counted: [Text]) -> Text {
-  them = if counted.size == 1 { "it" } else { "them" }
-  "The last live run gave up on {counted.join(", ")}, but your list would count {them} as serving."
+pub fn given_up_warning(names: [Text]) -> Text {
+  them = if names.size == 1 { "it" } else { "them" }
+  "The last live run gave up on {names.join(", ")}, but your list would count {them} as serving."
 }

@@ -79,7 +79,7 @@ spec fn is_round_after(before: Run, after: Run, move: Move) -> Bool {
 pub spec fn is_wound_up(before: Server, after: Server) -> Bool {
   after.restarts == before.restarts and match before.stage {
     :waiting => after.stage == :skipped
-    :troubled(trouble) => after.stage == :written_off(trouble)
+    :troubled(trouble) => after.stage == :given_up(trouble)
     else => after == before
   }
 }

@@ -134,7 +134,7 @@ fn Session.wind_up(edit self, now: Minute) -> Text? {
     invariant every i in 0..position { moves.is_wound_up(before[i], @run.servers[i]) }
     invariant every i in position..before.size { @run.servers[i] == before[i] }
 
-    @run.hear(position, if @run.servers[position].is_waiting() { :skip } else { :write_off }, now)
+    @run.hear(position, if @run.servers[position].is_waiting() { :skip } else { :give_up }, now)
   }
 
   "The servers that were left were listed as exceptions."
@@ -183,7 +183,7 @@ table report_news(report: Report) -> Str {
   :requeue   => "went back in the queue"
   :restarted => "came back restarted"
   :skip      => "was listed as an exception, and left serving"
-  :write_off => "was listed as an exception, out of service"
+  :give_up   => "was listed as an exception, out of service"
 }
 
 // When a settled run ended, which is at the last change to a server or once they were all warm.

@@ -118,7 +118,7 @@ test "the log of an adjustment names any slow racks, and how long their batches 
 test "a halt that Adjust brings about doesn't move a finished run's end" {
   var session = Session(guarded(Safeguards { trial_size: 0 }), 0)
   do_batch(edit session, 0, 1)
-  for report in [Report.stuck, :write_off] { session.make(:report(0, report), 60) }
+  for report in [Report.stuck, :give_up] { session.make(:report(0, report), 60) }
 
   (policy, forecast) = (copy session.run.policy, copy session.run.forecast)
   session.make(:adjust(policy, forecast, Safeguards { trial_size: 0, failure_limit: 1 }), 90)

@@ -59,10 +59,10 @@ spec fn has_same_run(before: Shelf, after: Shelf) -> Bool {
 
 pub fn Shelf.new() -> Shelf { Shelf {} }
 
-// `believed` names the servers that the operator has agreed to count again.
-pub fn Shelf.start(edit self, job: Job, believed: [Text] = []) {
-  spec is_agreed = every lost in (old @closing).counted_in(job.session.run.servers) {
-    believed.has(lost)
+// `agreed` names the servers that were given up on, and that the operator has agreed to count.
+pub fn Shelf.start(edit self, job: Job, agreed: [Text] = []) {
+  spec is_agreed = every name in (old @closing).given_up_but_counted(job.session.run.servers) {
+    agreed.has(name)
   }
 
   claim if old @job is none {
@@ -71,17 +71,17 @@ pub fn Shelf.start(edit self, job: Job, believed: [Text] = []) {
 
   // The harm to rule out is leaning on a server that may still be dead, without her knowing.
   claim if old @job is none and @job is some(started) and not started.is_rehearsal() {
-    every lost in @closing.given_up {
-      believed.has(lost) or every server in started.session.run.servers {
-        host_of(server.machine.name) != host_of(lost)
+    every name in @closing.given_up {
+      agreed.has(name) or every server in started.session.run.servers {
+        host_of(server.machine.name) != host_of(name)
           or every minute: Minute { server.credit(minute, started.session.run.policy) == 0 }
       }
     }
   }
 
   if @job is not none { return }
-  counted = @closing.counted_in(job.session.run.servers)
-  if not job.is_rehearsal() and not counted.all(lost => believed.has(lost)) { return }
+  to_agree = @closing.given_up_but_counted(job.session.run.servers)
+  if not job.is_rehearsal() and not to_agree.all(name => agreed.has(name)) { return }
   @job = job
   @revision += 1
 }
@@ -119,7 +119,7 @@ pub fn Shelf.play_minute(edit self, dice: Size) {
 // The next run will count every server that's in service in full, so by then that has to be true.
 spec fn is_safe_to_forget(run: Run, now: Minute) -> Bool {
   run.is_settled() and every server in run.servers {
-    server.stage is :written_off(_) or server.credit(now, run.policy) == server.machine.capacity
+    server.stage is :given_up(_) or server.credit(now, run.policy) == server.machine.capacity
   }
 }
 

@@ -39,12 +39,12 @@ test "closing names the servers that are still given up on, and only for a live 
   var shelf = Shelf()
   for timekeeping in [Timekeeping.real(0), :rehearsal(0)] {
     shelf.start(new_job(timekeeping))
-    lost = if timekeeping is :real(_) { 1 } else { 5 }
+    position = if timekeeping is :real(_) { 1 } else { 5 }
     moves: List<Move> = [
       :report(0, :unknown),
-      :report(0, :write_off),
+      :report(0, :give_up),
       :report(0, :requeue),
-      :report(lost, :unknown),
+      :report(position, :unknown),
       :wind_up,
     ]
     for move in moves { expect shelf.make(move, shelf.revision, 0) }

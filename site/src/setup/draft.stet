@@ -41,7 +41,7 @@ pub fn Draft.apply_edits(edit self, before: Draft, edited: Draft) {
 
 // Marks the servers that the last run gave up on. It does so once, so that the operator can undo
 // it.
-pub fn Draft.catch_up(edit self, closing: Closing) {
+pub fn Draft.mark_given_up(edit self, closing: Closing) {
   claim identical(self, Draft { ..old self, fleet: @fleet, marked_for: closing.revision })
   claim if old @marked_for == closing.revision { @fleet == old @fleet }
 
@@ -50,12 +50,18 @@ pub fn Draft.catch_up(edit self, closing: Closing) {
   @marked_for = closing.revision
 }
 
-// The servers that the last run gave up on, and that the list would count even once it's marked.
-pub fn Draft.counted_again(self, closing: Closing) -> List<Text> {
+// The servers that the last run gave up on, and that a run from this draft would count. A run
+// starts from the marked list, so that's the one to judge, even if the marks haven't reached the
+// form yet.
+pub fn Draft.given_up_but_counted(self, closing: Closing) -> List<Text> {
   if closing.given_up.is_empty() { return [] }
   var marked = copy self
-  marked.catch_up(closing)
-  closing.counted_in(fleet.read(marked.fleet).servers)
+  marked.mark_given_up(closing)
+  closing.given_up_but_counted(fleet.read(marked.fleet).servers)
+}
+
+pub fn Draft.has_example(self) -> Bool {
+  @fleet == example.fleet_text or @traffic == example.traffic_text
 }
 
 // There's no run while any line is wrong, since that line's server would be forgotten.

@@ -13,7 +13,7 @@ import ../parts/plan_fields {
 }
 import ../input/traffic
 import ../rules/projection { project }
-import ../session/closing { warning_of }
+import ../session/closing { given_up_warning }
 import ./preview { Preview, outlook }
 
 pub view Setup() {
@@ -23,7 +23,7 @@ pub view Setup() {
   live parsed_fleet = fleet.read(@draft.fleet)
   live slow_problem = slow_racks.read(@draft.slow_racks, @parsed_fleet.servers).problem()
   live run = @draft.run()
-  live counted_again = @draft.counted_again(desk.closing)
+  live given_up_but_counted = @draft.given_up_but_counted(desk.closing)
 
   // This saves each edit, shows those that other tabs make, and marks what the last run gave up on.
   task keep_in_step {
@@ -40,28 +40,10 @@ pub view Setup() {
     skip if running
 
     if not check_fields() { return }
-    counted = @draft.counted_again(desk.newest_closing())
-    if not counted.is_empty()
-        and not await dialog.confirm(
-          "Count what you gave up on?",
-          detail: warning_of(counted),
-          accept: "Start anyway",
-          is_destructive: true,
-        ) {
-      return
-    }
-
-    has_example = @draft.fleet == example.fleet_text or @draft.traffic == example.traffic_text
-    detail =
-      "Batches will only be safe for your exchange if both the servers and the traffic are yours."
-    if not has_example
-        or await dialog.confirm(
-          "Start with example figures?",
-          detail: detail,
-          accept: "Start anyway",
-        ) {
-      desk.start_live(@draft, counted)
-    }
+    given_up = @draft.given_up_but_counted(desk.newest_closing())
+    if not given_up.is_empty() and not await agrees_to_count(given_up) { return }
+    if @draft.has_example() and not await agrees_to_use_example() { return }
+    desk.start_live(@draft, agreed: given_up)
   }
 
   <main>
@@ -119,9 +101,9 @@ pub view Setup() {
       </section>
       <section class="panel">
         <FleetField parsed={@parsed_fleet} text={edit @draft.fleet}/>
-        if not @counted_again.is_empty() {
+        if not @given_up_but_counted.is_empty() {
           <p class="alert warning given-up" role="alert">
-            "{warning_of(@counted_again)} Write “unknown” for a server that hasn't been mended."
+            "{given_up_warning(@given_up_but_counted)} Write “unknown” for a server that hasn't been mended."
           </p>
         }
       </section>
@@ -139,6 +121,23 @@ pub view Setup() {
       </section>
     </form>
   </main>
+}
+
+fn agrees_to_count(given_up: [Text]) -> Bool {
+  await dialog.confirm(
+    "Count what you gave up on?",
+    detail: given_up_warning(given_up),
+    accept: "Start anyway",
+    is_destructive: true,
+  )
+}
+
+fn agrees_to_use_example() -> Bool {
+  await dialog.confirm(
+    "Start with example figures?",
+    detail: "Batches will only be safe for your exchange if both the servers and the traffic are yours.",
+    accept: "Start anyway",
+  )
 }
 
 view FleetField(parsed: Fleet, edit text: Text) {
