@@ -1,4 +1,4 @@
-// The page's state, which is the saved job, the saved setup and the time.
+// The page's state, which is the saved shelf with its job, the setup's saved draft and the time.
 import storage
 import widgets/toasts
 import ./rules/minutes { Minute }
@@ -11,19 +11,19 @@ import ./session/shelf { Shelf }
 import ./setup/draft { Draft }
 
 // This area outlasts a browser's crash. To forget a step could mean restarting a batch twice.
-live saved = storage.slot("job", Shelf(), area: :unsent)
+live saved_shelf = storage.slot("job", Shelf(), area: :unsent)
 
-// Earlier releases kept the setup in the usual area. That one stands in until the first edit. To
+// Earlier releases kept the draft in the usual area. That one stands in until the first edit. To
 // copy it as the page opens could overwrite a newer one that's about to come back after a crash.
 live earlier_draft = storage.slot("draft", Draft {})
 live saved_draft = storage.slot("draft", @earlier_draft.value, area: :unsent)
 
-pub live current = @saved.value.job
-pub live setup = @saved_draft.value
-pub live revision = @saved.value.revision
-pub live closing = @saved.value.closing
-pub live is_unreadable = @saved.is_unreadable
-pub live is_unsaved = @saved.has_failed
+pub live current = @saved_shelf.value.job
+pub live draft = @saved_draft.value
+pub live revision = @saved_shelf.value.revision
+pub live closing = @saved_shelf.value.closing
+pub live is_unreadable = @saved_shelf.is_unreadable
+pub live is_unsaved = @saved_shelf.has_failed
 pub var utc_minute = read_clock()
 var utc_offset = Window.utc_offset_minutes()
 pub live local_minute = @utc_minute + @utc_offset
@@ -36,24 +36,31 @@ fn tick() {
 }
 
 // This wakes on each quarter minute, so the page turns with the clock and soon catches up after
-// sleep. It also retries a failed save, since a reload would bring back a step that's been done.
+// sleep. It also retries any failed save, since a reload would lose a step or an edit.
 task keep_time {
   loop {
     await sleep(15s - Duration.from_ms(Clock.now().ms().floor_mod(15_000)))
     tick()
-    if @is_unsaved { save_again() }
-    if @saved_draft.has_failed {
-      @saved_draft.change(_ => {})
-    }
+    if @saved_shelf.has_failed { save_shelf_again() }
+    if @saved_draft.has_failed { save_draft_again() }
   }
 }
 
-// Saves what was edited in the setup. It also saves the marks for what the last run gave up on, so
+// A slot is saved by any change, even one that does nothing.
+pub fn save_shelf_again() {
+  @saved_shelf.change(_ => {})
+}
+
+fn save_draft_again() {
+  @saved_draft.change(_ => {})
+}
+
+// Saves what was edited in the draft. It also saves the marks for what the last run gave up on, so
 // that the operator sees them in her list, and can undo them.
-pub fn save_setup(before: Draft, edited: Draft) {
+pub fn save_draft(before: Draft, edited: Draft) {
   if edited != before { @saved_draft.change(it => it.apply_edits(before, edited)) }
   newest = newest_closing()
-  if @setup.marked_for != newest.revision { @saved_draft.change(it => it.mark_given_up(newest)) }
+  if @draft.marked_for != newest.revision { @saved_draft.change(it => it.mark_given_up(newest)) }
 }
 
 // `agreed` names the servers that were given up on, and that the operator has agreed to count.
@@ -66,7 +73,7 @@ pub fn start_rehearsal(draft: Draft, from: Minute) { start(draft, :rehearsal(fro
 
 // A tab that slept may not have heard that another has closed a run.
 pub fn newest_closing() -> Closing {
-  @saved.read_again()
+  @saved_shelf.read_again()
   @closing
 }
 
@@ -75,7 +82,7 @@ fn start(take draft: Draft, timekeeping: Timekeeping, now: Minute, agreed: [Text
   draft.mark_given_up(newest_closing())
   session = Session(draft.run() else return, now)
   job = Job(session, timekeeping, draft.traffic, draft.commands)
-  @saved.change(it => it.start(job, agreed: agreed))
+  @saved_shelf.change(it => it.start(job, agreed: agreed))
   if @current is none { show_refusal() }
 }
 
@@ -84,7 +91,7 @@ fn start(take draft: Draft, timekeeping: Timekeeping, now: Minute, agreed: [Text
 pub fn make(move: Move, seen: Int) -> ignorable Bool {
   tick()
   minute = @utc_minute
-  is_made = @saved.change(it => it.make(move, seen, minute))
+  is_made = @saved_shelf.change(it => it.make(move, seen, minute))
   if not is_made { show_refusal() }
   is_made
 }
@@ -93,22 +100,20 @@ fn show_refusal() {
   toasts.show("Things have just changed, so nothing was done. Have another look.", kind: :warning)
 }
 
-pub fn save_again() {
-  @saved.change(_ => {})
+pub fn set_note(server_name: Str, note: Str) {
+  @saved_shelf.change(it => it.set_note(server_name, note))
 }
-
-pub fn set_note(server_name: Str, note: Str) { @saved.change(it => it.set_note(server_name, note)) }
 
 pub fn set_texts(traffic_text: Str, commands: Commands) {
-  @saved.change(it => it.set_texts(traffic_text, commands))
+  @saved_shelf.change(it => it.set_texts(traffic_text, commands))
 }
 
-pub fn skip_to(minute: Minute) { @saved.change(it => it.skip_to(minute)) }
+pub fn skip_to(minute: Minute) { @saved_shelf.change(it => it.skip_to(minute)) }
 
-pub fn play_minute(dice: Size) { @saved.change(it => it.play_minute(dice)) }
+pub fn play_minute(dice: Size) { @saved_shelf.change(it => it.play_minute(dice)) }
 
 pub fn close(seen: Int) {
   tick()
   minute = @utc_minute
-  if not @saved.change(it => it.close(seen, minute)) { show_refusal() }
+  if not @saved_shelf.change(it => it.close(seen, minute)) { show_refusal() }
 }

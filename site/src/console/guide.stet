@@ -89,7 +89,7 @@ view Unsaved() {
     "If you went on now, a reload could lead to restarting servers twice. "
     "Keep this tab open, free some space for the browser, and try again."
   </Notice>
-  <button class="primary" on.click={desk.save_again()}>"Try saving again"</button>
+  <button class="primary" on.click={desk.save_shelf_again()}>"Try saving again"</button>
 }
 
 view Halted(situation: Situation) {

@@ -17,8 +17,8 @@ import ../session/closing { given_up_warning }
 import ./preview { Preview, outlook }
 
 pub view Setup() {
-  var draft = desk.setup
-  var last_saved = desk.setup
+  var draft = desk.draft
+  var last_saved = desk.draft
   live start = traffic.read_time(@draft.try_from) else 0
   live parsed_fleet = fleet.read(@draft.fleet)
   live slow_problem = slow_racks.read(@draft.slow_racks, @parsed_fleet.servers).problem()
@@ -27,10 +27,10 @@ pub view Setup() {
 
   // This saves each edit, shows those that other tabs make, and marks what the last run gave up on.
   task keep_in_step {
-    restart on @draft, desk.setup, desk.closing
+    restart on @draft, desk.draft, desk.closing
 
-    desk.save_setup(@last_saved, @draft)
-    @last_saved = desk.setup
+    desk.save_draft(@last_saved, @draft)
+    @last_saved = desk.draft
     if @draft != @last_saved { @draft = @last_saved }
   }
 
