@@ -10,8 +10,8 @@ import ../rules/minutes { clock_text, length_text, when_text }
 import ../rules/offer
 import ../rules/policy { Step }
 import ../rules/run { Run }
-import ../session/moves { Move }
 import ../session/session { halt_news }
+import ./presses { is_first_click }
 import ./situation { Situation }
 
 pub table verb(step: Step) -> Str {
@@ -30,14 +30,6 @@ table confirmation(step: Step) -> Str {
   :drain   => "They're drained"
   :restart => "They've restarted"
   :check   => "They're back in service"
-}
-
-// One button confirms every step, so the wait keeps a double click from confirming two.
-pub action go_on(move: Move) {
-  skip if running
-
-  desk.make(move, desk.revision)
-  await sleep(500ms)
 }
 
 action call_off(batch_number: Size) {
@@ -74,7 +66,7 @@ pub view Batch(situation: Situation) {
     <button
       class.primary={not @is_held}
       disabled={@is_held}
-      on.click={go_on(
+      on.click={presses.make_once(
         if @step is some(step) {
           :finish_step(@batches.size, step)
         } else {
@@ -197,7 +189,7 @@ view Members(run: Run, positions: [Size], has_begun: Bool) {
             class="ghost small"
             aria-label="{machine.name} is stuck"
             on.click={
-              if event.click_count < 2 { desk.make(:report(position, :stuck), desk.revision) }
+              if is_first_click(event) { desk.make(:report(position, :stuck), desk.revision) }
             }
           >
             "Stuck?"

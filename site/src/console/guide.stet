@@ -10,6 +10,7 @@ import ../rules/projection { Pause }
 import ../session/session { halt_news }
 import ./batch { Batch }
 import ./ending { Handover }
+import ./presses { is_first_click }
 import ./situation { Situation }
 
 pub view Guide(situation: Situation) {
@@ -98,7 +99,7 @@ view Halted(situation: Situation) {
   <Notice icon={icons.octagon_pause} tone="trouble" title="The run is halted">
     <WholeWords text={halt_news(situation.run())}/>
   </Notice>
-  <form on.submit={batch.go_on(:resume(@reason))}>
+  <form on.submit={presses.make_once(:resume(@reason))}>
     <label>
       "Why it's safe to go on"
       <input value={edit @reason}/>
@@ -139,11 +140,11 @@ view Trial(situation: Situation, approval_from: Minute) {
     <button
       class.primary={not is_early}
       disabled={is_early}
-      on.click={if event.click_count < 2 { batch.go_on(:approve) }}
+      on.click={if is_first_click(event) { presses.make_once(:approve) }}
     >
       "Approve"
     </button>
-    <button on.click={if event.click_count < 2 { desk.make(:halt, desk.revision) }}>
+    <button on.click={if is_first_click(event) { desk.make(:halt, desk.revision) }}>
       "Halt"
     </button>
   </div>

@@ -3,6 +3,7 @@ import widgets/dialog
 import ../desk
 import ../parts/figures { rate_text }
 import ../rules/server { Report }
+import ./presses { is_first_click }
 import ./situation { Situation }
 import ./status { describe }
 
@@ -49,7 +50,7 @@ pub view ServerDialog(situation: Situation, position: Size, on.close) {
         <button
           class="plain choice"
           aria-label={label}
-          on.click={if event.click_count < 2 { choose(report) }}
+          on.click={if is_first_click(event) { choose(report) }}
         >
           <strong>{label}</strong><small class="muted">{effect}</small>
         </button>
