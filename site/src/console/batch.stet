@@ -52,6 +52,13 @@ pub view Batch(situation: Situation) {
     @batches.last()?.positions else []
   }
 
+  // A halt holds a draining batch, whose own alert tells of it. Only a later step needs this one.
+  if situation.run().shown_halt() is not none and not @is_held {
+    <HaltAlert
+      run={situation.run()}
+      advice="This batch goes on, and you can resume once it's no longer out."
+    />
+  }
   <Steps current={@step}/>
   match @step {
     some(_) if situation.hold is some(hold) => <Held situation={situation} hold={hold}/>
@@ -82,6 +89,12 @@ pub view Batch(situation: Situation) {
       <button class="ghost" on.click={call_off(@batches.size)}>"Call off"</button>
     }
   </footer>
+}
+
+pub view HaltAlert(run: Run, advice: Str) {
+  <p class="alert danger halt" role="alert">
+    <span><WholeWords text={halt_news(run)}/> " {advice}"</span>
+  </p>
 }
 
 view Steps(current: Step?) {

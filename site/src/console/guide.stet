@@ -7,90 +7,68 @@ import ../parts/whole_words { WholeWords }
 import ../rules/minutes { Minute, length_text, when_text }
 import ../rules/policy { Step }
 import ../rules/projection { Pause }
+import ../rules/run { Run }
 import ../session/session { halt_news }
-import ./batch { Batch }
+import ./batch { Batch, HaltAlert }
 import ./ending { Handover }
 import ./presses { is_first_click }
 import ./situation { Situation }
 
 pub view Guide(situation: Situation) {
-  run = situation.run()
-  is_halted = run.shown_halt() is not none
   is_at_risk = desk.is_unsaved and not situation.job.is_rehearsal()
 
-  // A reload would forget a step that wasn't saved. Only the check may go on, since it puts servers
-  // back in service.
-  must_save_first = is_at_risk and situation.phase() is :batch and run.step() != Step.check
-
   <section class="panel guide" aria-label="What to do now" tabindex="-1">
-    if situation.job.is_rehearsal() {
-      <p class="alert warning">
-        <span>
-          <b>"This is a rehearsal."</b> " Its clock is pretend, so leave your servers alone."
-        </span>
-      </p>
+    if situation.job.is_rehearsal() { <RehearsalAlert/> }
+    if is_at_risk and leads_to_restart(situation) {
+      <SaveFirst run={situation.run()}/>
+    } else {
+      if is_at_risk { <UnsavedAlert run={situation.run()}/> }
+      <Card situation={situation}/>
     }
-    if is_at_risk and not must_save_first {
-      <p class="alert danger" role="alert">
-        "The run isn't being saved, so a reload could ask for a restart that you've already done. "
-        if is_halted { "It could forget this halt, too. " }
-        "Keep this tab open, and free some space for the browser."
-      </p>
-    }
-    if is_halted and run.step() is some(step) and (step != :drain or must_save_first) {
-      <p class="alert danger halt" role="alert">
-        <span>
-          <WholeWords text={halt_news(run)}/>
-          if must_save_first {
-            " A reload could forget this halt."
-          } else {
-            " This batch goes on, and you can resume once it's no longer out."
-          }
-        </span>
-      </p>
-    }
-    match situation.phase() {
-      :batch if must_save_first => <Unsaved/>
-      :batch => <Batch situation={situation}/>
-      :halted => <Halted situation={situation}/>
-      :trial(first) => <Trial situation={situation} approval_from={first}/>
-      :pause(pause) => <Paused situation={situation} pause={pause}/>
-      :stranded => <Notice
-        icon={icons.octagon_alert}
-        tone="trouble"
-        title="No server can be spared"
-      >
-        "At no time of day could the rest cover traffic and the reserve for a whole batch. "
-        "Bring back a server that's out, adjust the plan, or end the run here."
-      </Notice>
-      :loose_ends => <Notice icon={icons.wrench} tone="trouble" title="Only loose ends are left">
-        "Say what became of each stuck or unknown server, or list them all as exceptions."
-      </Notice>
-      :warming(warm) => <Notice
-        icon={icons.thermometer}
-        tone="warming"
-        title="The last servers are warming"
-      >
-        "There's nothing more to restart. They'll be at full capacity at {when_text(warm, situation.now)}."
-      </Notice>
-      :finished => <Notice icon={icons.circle_check} tone="done" title="The run is complete">
-        "Every server has been restarted once, or is listed as an exception."
-      </Notice>
-    }
-    if situation.phase() is :warming(warm) { <Skip situation={situation} to={warm}/> }
-    if situation.phase() is :stranded | :loose_ends {
-      <button on.click={ending.wind_up(situation.job)}>"List the rest as exceptions"</button>
-    }
-    if run.is_settled() { <Handover situation={situation}/> }
   </section>
 }
 
-view Unsaved() {
+// A reload would forget a step that wasn't saved, and ask for its restart again. So the offer, the
+// drain and the restart wait for a save. The check doesn't, since it puts servers back in service.
+fn leads_to_restart(situation: Situation) -> Bool {
+  situation.phase() is :batch and situation.run().step() != Step.check
+}
+
+view RehearsalAlert() {
+  <p class="alert warning">
+    <span><b>"This is a rehearsal."</b> " Its clock is pretend, so leave your servers alone."</span>
+  </p>
+}
+
+view SaveFirst(run: Run) {
+  if run.shown_halt() is not none {
+    <HaltAlert run={run} advice="A reload could forget this halt."/>
+  }
   <Notice icon={icons.octagon_alert} tone="trouble" title="The run isn't being saved">
     "If you went on now, a reload could lead to restarting servers twice. "
     "Keep this tab open, free some space for the browser, and try again."
   </Notice>
   <button class="primary" on.click={desk.save_shelf_again()}>"Try saving again"</button>
+}
+
+view UnsavedAlert(run: Run) {
+  <p class="alert danger" role="alert">
+    "The run isn't being saved, so a reload could ask for a restart that you've already done. "
+    if run.shown_halt() is not none { "It could forget this halt, too. " }
+    "Keep this tab open, and free some space for the browser."
+  </p>
+}
+
+// Two phases share a view where they share buttons, which then keep the focus from one to the next.
+view Card(situation: Situation) {
+  match situation.phase() {
+    :batch => <Batch situation={situation}/>
+    :halted => <Halted situation={situation}/>
+    :trial(first) => <Trial situation={situation} approval_from={first}/>
+    :pause(pause) => <Paused situation={situation} pause={pause}/>
+    :stranded | :loose_ends => <Stalled situation={situation}/>
+    :warming(_) | :finished => <Settled situation={situation}/>
+  }
 }
 
 view Halted(situation: Situation) {
@@ -167,6 +145,34 @@ view Paused(situation: Situation, pause: Pause) {
     <span class="muted">"until the next batch, at {when_text(pause.end, situation.now)}"</span>
   </p>
   <Skip situation={situation} to={pause.end}/>
+}
+
+view Stalled(situation: Situation) {
+  if situation.phase() is :stranded {
+    <Notice icon={icons.octagon_alert} tone="trouble" title="No server can be spared">
+      "At no time of day could the rest cover traffic and the reserve for a whole batch. "
+      "Bring back a server that's out, adjust the plan, or end the run here."
+    </Notice>
+  } else {
+    <Notice icon={icons.wrench} tone="trouble" title="Only loose ends are left">
+      "Say what became of each stuck or unknown server, or list them all as exceptions."
+    </Notice>
+  }
+  <button on.click={ending.wind_up(situation.job)}>"List the rest as exceptions"</button>
+}
+
+view Settled(situation: Situation) {
+  if situation.phase() is :warming(warm) {
+    <Notice icon={icons.thermometer} tone="warming" title="The last servers are warming">
+      "There's nothing more to restart. They'll be at full capacity at {when_text(warm, situation.now)}."
+    </Notice>
+    <Skip situation={situation} to={warm}/>
+  } else {
+    <Notice icon={icons.circle_check} tone="done" title="The run is complete">
+      "Every server has been restarted once, or is listed as an exception."
+    </Notice>
+  }
+  <Handover situation={situation}/>
 }
 
 view Notice(icon: icons.Drawing, tone: Literal, title: Str, children: view()) {
