@@ -8,7 +8,7 @@ import ../parts/whole_words { WholeWords }
 import ../rules/cover { Hold }
 import ../rules/minutes { clock_text, length_text, when_text }
 import ../rules/offer
-import ../rules/policy { Step }
+import ../rules/policy { Step, slow_if }
 import ../rules/run { Run }
 import ../session/session { halt_news }
 import ./presses { is_first_click }
@@ -114,9 +114,9 @@ view Steps(current: Step?) {
 view Offer(situation: Situation) {
   live run = situation.run()
   live taken = situation.offered.sum(position => @run.servers[position].machine.capacity)
-  live is_slow = situation.offered.any(position => @run.servers[position].is_slow(@run.policy))
-  live spare = offer.room(@run, situation.now, @is_slow) - @taken
-  live until = when_text(situation.now + @run.policy.batch_minutes(@is_slow), situation.now)
+  live speed = slow_if(situation.offered.any(it => @run.servers[it].is_slow(@run.policy)))
+  live spare = offer.room(@run, situation.now, @speed) - @taken
+  live until = when_text(situation.now + @run.policy.batch_minutes(@speed), situation.now)
   live number = situation.job.session.batches.size + 1
 
   <h2 class="headline">

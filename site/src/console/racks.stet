@@ -14,7 +14,7 @@ pub view Racks(situation: Situation, on.pick: Size) {
         <div class="heading">
           <span class="name">{rack}</span>
           if @run.policy.is_slow(rack) {
-            minutes = @run.policy.warm_up(true)
+            minutes = @run.policy.warm_up(:slow)
             <span
               class="badge warning slow"
               data-tip="This rack warms in {minutes.with_noun("minute", "minutes")}"

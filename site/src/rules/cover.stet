@@ -1,7 +1,7 @@
 // Finds where capacity falls short of traffic and the reserve.
 import ./minutes { Minute, minutes_a_day }
 import ./offer
-import ./policy { Step }
+import ./policy { Step, slow_if }
 import ./run { Run }
 
 pub data Shortage { minute: Minute, amount: Int }
@@ -22,7 +22,7 @@ spec fn lack_without_batch(run: Run, minute: Minute) -> Int {
 // The other servers cover every minute until a batch that restarts now should be warm.
 pub spec fn covers_restart(run: Run, now: Minute) -> Bool {
   back = now + run.policy.restart_minutes + run.policy.check_minutes
-  warm = back + run.policy.warm_up(offer.has_slow_server(run, []))
+  warm = back + run.policy.warm_up(offer.speed_of(run, []))
   every minute: Minute {
     if now <= minute <= warm { lack_without_batch(run, minute) <= 0 }
   }
@@ -46,8 +46,8 @@ pub fn hold(run: Run, now: Minute) -> Hold? {
   }
 
   if run.step() != Step.drain { return none }
-  is_slow = run.servers.any(server => server.is_in_batch() and server.is_slow(run.policy))
-  warm = now + run.policy.batch_minutes(is_slow) - run.policy.drain_minutes
+  speed = slow_if(run.servers.any(server => server.is_in_batch() and server.is_slow(run.policy)))
+  warm = now + run.policy.batch_minutes(speed) - run.policy.drain_minutes
   if first_shortage(run, now, warm) is some(shortage) { return :short(shortage) }
   if run.is_halted() { :halted } else { none }
 }
@@ -59,11 +59,11 @@ pub fn next_shortfall(take run: Run, now: Minute) -> Minute? {
   back = run.back_at(now)
   while run.step() is not none { run.finish_step(back) }
 
-  is_slow = run.servers.any(server => {
+  is_slow_one_cold = run.servers.any(server => {
     server.is_slow(run.policy) and (server.warm_at(run.policy) else now) > now
   })
 
-  first_shortage(run, now, now + run.policy.batch_minutes(is_slow))?.minute
+  first_shortage(run, now, now + run.policy.batch_minutes(slow_if(is_slow_one_cold)))?.minute
 }
 
 // This supposes that nothing happens meanwhile but warming.

@@ -1,5 +1,6 @@
 // Chooses the next batch.
 import ./minutes { Minute }
+import ./policy { Speed }
 import ./run { Run }
 import ./server { Server }
 import ./trial
@@ -11,19 +12,21 @@ pub spec fn remaining(run: Run, batch: [Size], minute: Minute) -> Int {
   })
 }
 
-// Whether a slow rack has a server in this batch, or in the one that's out.
-pub spec fn has_slow_server(run: Run, batch: [Size]) -> Bool {
-  any i in 0..run.servers.size {
+// It's slow if a slow rack has a server in this batch, or in the one that's out.
+pub spec fn speed_of(run: Run, batch: [Size]) -> Speed {
+  has_slow_server = any i in 0..run.servers.size {
     (batch.has(i) or run.servers[i].stage is :in_batch(_))
       and run.policy.slow_racks.has(run.servers[i].machine.rack)
   }
+
+  if has_slow_server { :slow } else { :usual }
 }
 
 // The brief's first rule. The batch itself gets no credit, so it holds even if none of it comes
 // back.
 pub spec fn is_covered(run: Run, batch: [Size], now: Minute) -> Bool {
   every minute: Minute {
-    if now <= minute <= now + run.policy.batch_minutes(has_slow_server(run, batch)) {
+    if now <= minute <= now + run.policy.batch_minutes(speed_of(run, batch)) {
       remaining(run, batch, minute) * 100
         >= run.forecast.at(minute) * (100 + run.policy.reserve_percent)
     }
@@ -47,8 +50,8 @@ pub spec fn may_offer(run: Run, batch: [Size], now: Minute) -> Bool {
     and every i in batch { i < run.servers.size and run.servers[i].stage == :waiting }
 }
 
-spec fn is_room(run: Run, now: Minute, is_slow: Bool, spare: Int) -> Bool {
-  end = now + run.policy.batch_minutes(is_slow)
+spec fn is_room(run: Run, now: Minute, speed: Speed, spare: Int) -> Bool {
+  end = now + run.policy.batch_minutes(speed)
   (every minute: Minute {
     if now <= minute <= end { spare <= remaining(run, [], minute) - run.needed_at(minute) }
   })
@@ -58,15 +61,15 @@ spec fn is_room(run: Run, now: Minute, is_slow: Bool, spare: Int) -> Bool {
 }
 
 // The most capacity that could go now, and stay away for a batch's whole expected duration.
-pub fn room(run: Run, now: Minute, is_slow: Bool) -> Int {
-  spec end = now + run.policy.batch_minutes(is_slow)
+pub fn room(run: Run, now: Minute, speed: Speed) -> Int {
+  spec end = now + run.policy.batch_minutes(speed)
   claim every minute in now..=end { result <= run.spare_at(minute) }
   claim any minute in now..=end { result == run.spare_at(minute) }
-  claim is_room(run, now, is_slow, result)
+  claim is_room(run, now, speed, result)
 
   proof nothing_taken(run)
   var least = run.spare_at(now)
-  for minute in now + 1..=now + run.policy.batch_minutes(is_slow) {
+  for minute in now + 1..=now + run.policy.batch_minutes(speed) {
     invariant every earlier in now..minute {
       least <= remaining(run, [], earlier) - run.needed_at(earlier)
     }
@@ -99,8 +102,8 @@ pub fn next_batch(run: Run, now: Minute) -> List<Size> {
   var batch = List<Size>()
   if run.step() is not none or run.is_halted() { return batch }
   limit = min(run.policy.batch_limit, trial.cap(run) else run.policy.batch_limit)
-  usual_room = room(run, now, false)
-  slow_room = if run.policy.slow_racks.is_empty() { usual_room } else { room(run, now, true) }
+  usual_room = room(run, now, :usual)
+  slow_room = if run.policy.slow_racks.is_empty() { usual_room } else { room(run, now, :slow) }
   var taken = 0, is_slow = false
   order = queue(run.servers)
   for tried, position in order {
@@ -108,7 +111,7 @@ pub fn next_batch(run: Run, now: Minute) -> List<Size> {
       remaining(run, batch, minute) >= remaining(run, [], minute) - taken
     }
 
-    invariant is_slow == has_slow_server(run, batch)
+    invariant is_slow == (speed_of(run, batch) is :slow)
     invariant every i in batch { i < run.servers.size and run.servers[i].is_waiting() }
     invariant batch.is_empty() or taken <= if is_slow { slow_room } else { usual_room }
     invariant if batch.is_empty() {
@@ -149,9 +152,9 @@ pub fn next_batch(run: Run, now: Minute) -> List<Size> {
     }
   } by {
     if run.servers[i].is_slow(run.policy) {
-      too_large(run, i, now, true, slow_room)
+      too_large(run, i, now, :slow, slow_room)
     } else {
-      too_large(run, i, now, false, usual_room)
+      too_large(run, i, now, :usual, usual_room)
     }
   }
 
@@ -212,7 +215,7 @@ proof fn only_one_taken(run: Run, position: Size, minute: Minute) {
 }
 
 proof fn small_enough(run: Run, batch: [Size], now: Minute, spare: Int) {
-  require is_room(run, now, has_slow_server(run, batch), spare)
+  require is_room(run, now, speed_of(run, batch), spare)
   require every minute: Minute {
     remaining(run, batch, minute) >= remaining(run, [], minute) - spare
   }
@@ -220,9 +223,9 @@ proof fn small_enough(run: Run, batch: [Size], now: Minute, spare: Int) {
   claim is_covered(run, batch, now)
 }
 
-proof fn too_large(run: Run, position: Size, now: Minute, is_slow: Bool, spare: Int) {
-  require position < run.servers.size and is_slow == run.servers[position].is_slow(run.policy)
-  require is_room(run, now, is_slow, spare)
+proof fn too_large(run: Run, position: Size, now: Minute, speed: Speed, spare: Int) {
+  require position < run.servers.size and speed == run.servers[position].speed(run.policy)
+  require is_room(run, now, speed, spare)
   claim if run.servers[position].is_waiting() and run.servers[position].machine.capacity > spare {
     not is_covered(run, [position], now)
   }

@@ -11,6 +11,13 @@ pub type Count = Int where it >= 1, "Enter a whole number, 1 or more."
 pub type Step = drain | restart | check
 pub Step is Json
 
+// How fast a server warms, which goes by its rack. A batch is slow if any of its servers is.
+pub type Speed = usual | slow
+
+pub fn slow_if(is_slow: Bool) -> Speed {
+  if is_slow { :slow } else { :usual }
+}
+
 pub data Policy {
   reserve_percent: Percent = 15,
   batch_limit: Count = 12,
@@ -36,23 +43,22 @@ pub fn Policy.minutes_for(self, step: Step) -> Length {
 pub fn Policy.is_slow(self, rack: Str) -> Bool { @slow_racks.has(rack) }
 
 // A slow rack never warms sooner than the others.
-pub fn Policy.warm_up(self, is_slow: Bool) -> Length {
-  if is_slow { max(@slow_minutes, @warm_minutes) } else { @warm_minutes }
+pub fn Policy.warm_up(self, speed: Speed) -> Length {
+  if speed is :slow { max(@slow_minutes, @warm_minutes) } else { @warm_minutes }
 }
 
 // How long a batch is expected to be out of service.
 pub fn Policy.out_minutes(self) -> Int { @drain_minutes + @restart_minutes + @check_minutes }
 
-// A batch's whole expected duration, which lasts until its servers are warm again. A slow batch is
-// one that has a server from a slow rack.
-pub fn Policy.batch_minutes(self, is_slow: Bool) -> Int {
+// A batch's whole expected duration, which lasts until its servers are warm again.
+pub fn Policy.batch_minutes(self, speed: Speed) -> Int {
   claim result
     == @drain_minutes
       + @restart_minutes
       + @check_minutes
-      + if is_slow { max(@slow_minutes, @warm_minutes) } else { @warm_minutes }
+      + if speed is :slow { max(@slow_minutes, @warm_minutes) } else { @warm_minutes }
 
-  @out_minutes() + @warm_up(is_slow)
+  @out_minutes() + @warm_up(speed)
 }
 
 // The least capacity that covers this traffic and the reserve on top of it.
@@ -62,5 +68,5 @@ pub fn Policy.with_reserve(self, traffic: Rate) -> Int {
   (traffic * (100 + @reserve_percent) + 99) / 100
 }
 
-expect [false, true].map(is_slow => Policy {}.batch_minutes(is_slow)) == [30, 50]
+expect Speed.all.map(speed => Policy {}.batch_minutes(speed)) == [30, 50]
 expect [0, 100, 101].map(traffic => Policy {}.with_reserve(traffic)) == [0, 115, 117]

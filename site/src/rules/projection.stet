@@ -2,6 +2,7 @@
 // offer is taken and a trial approved at once, and that no stuck or unknown server comes back.
 import ./cover
 import ./minutes { Minute, minutes_a_day }
+import ./policy { Speed }
 import ./run { Run }
 import ./trial
 
@@ -100,14 +101,14 @@ data Opening { start: Minute, length: Int, capacity: Int }
 // The capacity of the smallest waiting server, for each duration that a batch could have.
 fn smallest_waiting(run: Run) -> Map<Int, Int> {
   var smallest = Map<Int, Int>()
-  for is_slow in [false, true] {
+  for speed in Speed.all {
     capacities = run.servers.filter_map(server => {
-      is_wanted = server.is_waiting() and server.is_slow(run.policy) == is_slow
+      is_wanted = server.is_waiting() and server.speed(run.policy) == speed
       if is_wanted { server.machine.capacity } else { none }
     })
 
     capacity = capacities.min() else continue
-    length = run.policy.batch_minutes(is_slow)
+    length = run.policy.batch_minutes(speed)
     smallest[length] = min(capacity, smallest.get(length) else capacity)
   }
 

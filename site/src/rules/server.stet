@@ -2,7 +2,7 @@
 import json { Json }
 import ./forecast { Rate }
 import ./minutes { Minute }
-import ./policy { Length, Policy, Step }
+import ./policy { Length, Policy, Speed, Step, slow_if }
 
 pub type Trouble = stuck(Step) | unknown
 pub Trouble is Json
@@ -54,6 +54,7 @@ pub fn Server.is_given_up(self) -> Bool { @stage is :given_up(_) }
 pub fn Server.is_exception(self) -> Bool { @stage is :skipped | :resumed(_) | :given_up(_) }
 
 pub fn Server.is_slow(self, policy: Policy) -> Bool { policy.is_slow(@machine.rack) }
+pub fn Server.speed(self, policy: Policy) -> Speed { slow_if(@is_slow(policy)) }
 
 pub fn Server.warm_up(self, policy: Policy) -> Length {
   claim result
@@ -63,7 +64,7 @@ pub fn Server.warm_up(self, policy: Policy) -> Length {
       policy.warm_minutes
     }
 
-  policy.warm_up(@is_slow(policy))
+  policy.warm_up(@speed(policy))
 }
 
 // The minute from which it's fully warm, if it came back into service cold.
@@ -92,7 +93,7 @@ pub fn Server.credit(self, minute: Minute, policy: Policy) -> Rate {
     :returned(checked) | :resumed(checked) => {
       // A projection asks this millions of times, mostly of servers that would be warm in any rack.
       since = minute.saturating_sub(checked)
-      if since > policy.warm_up(true) { return @machine.capacity }
+      if since > policy.warm_up(:slow) { return @machine.capacity }
       warm_minutes = @warm_up(policy)
       warmed = since.clamp(1, warm_minutes + 1) - 1
       @machine.capacity * warmed / warm_minutes

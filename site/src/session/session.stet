@@ -118,9 +118,9 @@ fn Session.hear(edit self, position: Size, report: Report, now: Minute) -> Text?
 
 fn Session.adjust(edit self, policy: Policy, forecast: Forecast, safeguards: Safeguards) -> Text? {
   if not @run.adjust(policy, forecast, safeguards) { return none }
-  news = "The plan was adjusted. The reserve is {policy.reserve_percent}%, and a batch is expected to last {policy.batch_minutes(false)} minutes."
+  news = "The plan was adjusted. The reserve is {policy.reserve_percent}%, and a batch is expected to last {policy.batch_minutes(:usual)} minutes."
   if policy.slow_racks.is_empty() { return news }
-  "{news} One with a server from a slow rack ({policy.slow_racks.join(", ")}) is expected to last {policy.batch_minutes(true)}."
+  "{news} One with a server from a slow rack ({policy.slow_racks.join(", ")}) is expected to last {policy.batch_minutes(:slow)}."
 }
 
 // Lists every server that isn't done as an exception.
