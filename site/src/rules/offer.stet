@@ -84,6 +84,27 @@ pub fn room(run: Run, now: Minute, speed: Speed) -> Int {
   least
 }
 
+// The room for a batch of each speed.
+data Rooms { usual: Int, slow: Int }
+
+fn Rooms.at(self, speed: Speed) -> Int {
+  if speed is :slow { @slow } else { @usual }
+}
+
+spec fn are_rooms(run: Run, now: Minute, rooms: Rooms) -> Bool {
+  is_room(run, now, :usual, rooms.usual)
+    and (run.policy.slow_racks.is_empty() or is_room(run, now, :slow, rooms.slow))
+}
+
+// Finding a room is costly, and with no slow racks the slow one is never used.
+fn rooms_at(run: Run, now: Minute) -> Rooms {
+  claim are_rooms(run, now, result)
+
+  usual = room(run, now, :usual)
+  slow = if run.policy.slow_racks.is_empty() { usual } else { room(run, now, :slow) }
+  Rooms { usual, slow }
+}
+
 // The positions of the servers to restart next. It's empty if none can safely go.
 pub fn next_batch(run: Run, now: Minute) -> List<Size> {
   claim result.is_empty() or may_offer(run, result, now)
@@ -99,67 +120,50 @@ pub fn next_batch(run: Run, now: Minute) -> List<Size> {
     }
   }
 
-  var batch = List<Size>()
-  if run.step() is not none or run.is_halted() { return batch }
+  if run.step() is not none or run.is_halted() { return [] }
   limit = min(run.policy.batch_limit, trial.cap(run) else run.policy.batch_limit)
-  usual_room = room(run, now, :usual)
-  slow_room = if run.policy.slow_racks.is_empty() { usual_room } else { room(run, now, :slow) }
-  var taken = 0, is_slow = false
+  rooms = rooms_at(run, now)
+  batch = fill(run, rooms, limit)
+  proof covered_if_it_fits(run, batch, now, rooms)
+  prove every i, server in run.servers {
+    if server.is_waiting() and is_too_large(run, server, rooms) { not is_covered(run, [i], now) }
+  } by {
+    not_covered_if_too_large(run, i, now, rooms)
+  }
+
+  batch
+}
+
+// Takes each waiting server in its turn, and passes over any that the batch has no room for.
+fn fill(run: Run, rooms: Rooms, limit: Size) -> List<Size> {
+  proved require run.step() is none
+  claim result.size <= limit and is_spread_out(run, result) and are_waiting(run, result)
+  claim result.is_empty() or fits(run, result, rooms)
+  claim if result.is_empty() and limit > 0 {
+    every server in run.servers { not server.is_waiting() or is_too_large(run, server, rooms) }
+  }
+
+  var batch = List<Size>(), taken = 0, speed = Speed.usual
   order = queue(run.servers)
   for tried, position in order {
-    invariant every minute: Minute {
-      remaining(run, batch, minute) >= remaining(run, [], minute) - taken
-    }
-
-    invariant is_slow == (speed_of(run, batch) is :slow)
-    invariant every i in batch { i < run.servers.size and run.servers[i].is_waiting() }
-    invariant batch.is_empty() or taken <= if is_slow { slow_room } else { usual_room }
+    invariant taken == capacity_of(run, batch) and speed == speed_of(run, batch)
+    invariant batch.is_empty() or taken <= rooms.at(speed)
     invariant if batch.is_empty() {
-      taken == 0 and every i in order[..tried] {
-        run.servers[i].machine.capacity
-          > if run.servers[i].is_slow(run.policy) { slow_room } else { usual_room }
-      }
+      every i in order[..tried] { is_too_large(run, run.servers[i], rooms) }
     }
 
-    machine = run.servers[position].machine
     if batch.size == limit { break }
-    neighbors = batch.count(other => run.servers[other].machine.rack == machine.rack)
+    server = run.servers[position]
+    neighbors = batch.count(other => run.servers[other].machine.rack == server.machine.rack)
 
     // One slow server makes the whole batch last longer, so all of it has to fit that room.
-    would_be_slow = is_slow or run.policy.is_slow(machine.rack)
-    left = (if would_be_slow { slow_room } else { usual_room }) - taken
-    if machine.capacity <= left and neighbors < run.policy.rack_limit {
-      prove every minute: Minute {
-        remaining(run, batch + [position], minute)
-          >= remaining(run, batch, minute) - machine.capacity
-      } by {
-        one_more_taken(run, batch, position, minute)
-      }
-
+    new_speed = if server.is_slow(run.policy) { Speed.slow } else { speed }
+    has_room = taken + server.machine.capacity <= rooms.at(new_speed)
+    if has_room and neighbors < run.policy.rack_limit {
       batch.push(position)
-      taken += machine.capacity
-      is_slow = would_be_slow
+      taken += server.machine.capacity
+      speed = new_speed
     }
-  }
-
-  // A server that's larger than its room would leave the tightest minute short.
-  prove every i in 0..run.servers.size {
-    server = run.servers[i]
-    if server.is_waiting()
-        and server.machine.capacity
-          > (if server.is_slow(run.policy) { slow_room } else { usual_room }) {
-      not is_covered(run, [i], now)
-    }
-  } by {
-    if run.servers[i].is_slow(run.policy) {
-      too_large(run, i, now, :slow, slow_room)
-    } else {
-      too_large(run, i, now, :usual, usual_room)
-    }
-  }
-
-  if not batch.is_empty() {
-    proof small_enough(run, batch, now, if is_slow { slow_room } else { usual_room })
   }
 
   batch
@@ -197,7 +201,62 @@ fn rack_backlogs(servers: [Server], order: [Size]) -> List<Int> {
   backlogs
 }
 
-// These lemmas tie the running total in `next_batch` to the sum in `remaining`.
+// The rest is proof. It ties the capacities that `fill` adds up to the cover that an offer claims.
+
+spec fn are_waiting(run: Run, batch: [Size]) -> Bool {
+  every i in batch { i < run.servers.size and run.servers[i].is_waiting() }
+}
+
+spec fn capacity_of(run: Run, batch: [Size]) -> Int {
+  batch.sum(i => run.servers[i].machine.capacity)
+}
+
+spec fn fits(run: Run, batch: [Size], rooms: Rooms) -> Bool {
+  capacity_of(run, batch) <= rooms.at(speed_of(run, batch))
+}
+
+spec fn is_too_large(run: Run, server: Server, rooms: Rooms) -> Bool {
+  server.machine.capacity > rooms.at(server.speed(run.policy))
+}
+
+proof fn covered_if_it_fits(run: Run, batch: [Size], now: Minute, rooms: Rooms) {
+  require are_rooms(run, now, rooms) and are_waiting(run, batch)
+  claim if fits(run, batch, rooms) { is_covered(run, batch, now) }
+
+  prove every minute: Minute {
+    remaining(run, batch, minute) >= remaining(run, [], minute) - capacity_of(run, batch)
+  } by {
+    all_taken(run, batch, minute)
+  }
+}
+
+// A server that's larger than its room would leave the tightest minute short.
+proof fn not_covered_if_too_large(run: Run, position: Size, now: Minute, rooms: Rooms) {
+  require position < run.servers.size and are_rooms(run, now, rooms) and run.step() is none
+
+  spec server = run.servers[position]
+  claim if server.is_waiting() and is_too_large(run, server, rooms) {
+    not is_covered(run, [position], now)
+  }
+
+  prove every minute: Minute {
+    remaining(run, [position], minute)
+      == remaining(run, [], minute) - server.credit(minute, run.policy)
+  } by {
+    only_one_taken(run, position, minute)
+  }
+}
+
+proof fn all_taken(run: Run, batch: [Size], minute: Minute) {
+  require every i in batch { i < run.servers.size }
+  claim remaining(run, batch, minute) >= remaining(run, [], minute) - capacity_of(run, batch)
+
+  if batch.last() is some(last) {
+    all_taken(run, batch[..batch.size - 1], minute)
+    one_more_taken(run, batch[..batch.size - 1], last, minute)
+  }
+}
+
 proof fn nothing_taken(run: Run) {
   claim every minute: Minute { remaining(run, [], minute) == run.capacity_at(minute) }
 }
@@ -212,28 +271,4 @@ proof fn only_one_taken(run: Run, position: Size, minute: Minute) {
   require position < run.servers.size
   claim remaining(run, [position], minute)
     == remaining(run, [], minute) - run.servers[position].credit(minute, run.policy)
-}
-
-proof fn small_enough(run: Run, batch: [Size], now: Minute, spare: Int) {
-  require is_room(run, now, speed_of(run, batch), spare)
-  require every minute: Minute {
-    remaining(run, batch, minute) >= remaining(run, [], minute) - spare
-  }
-
-  claim is_covered(run, batch, now)
-}
-
-proof fn too_large(run: Run, position: Size, now: Minute, speed: Speed, spare: Int) {
-  require position < run.servers.size and speed == run.servers[position].speed(run.policy)
-  require is_room(run, now, speed, spare)
-  claim if run.servers[position].is_waiting() and run.servers[position].machine.capacity > spare {
-    not is_covered(run, [position], now)
-  }
-
-  prove every minute: Minute {
-    remaining(run, [position], minute)
-      == remaining(run, [], minute) - run.servers[position].credit(minute, run.policy)
-  } by {
-    only_one_taken(run, position, minute)
-  }
 }
