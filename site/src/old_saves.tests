@@ -164,6 +164,27 @@ test "a setup that an earlier release saved has no slow racks" {
   expect draft.slow_racks == "" and draft.run()?.policy == Policy { warm_minutes: 25 }
 }
 
+test "a setup that was saved with a whole policy keeps each figure, and saves them as it did" {
+  numbers = `"policy":{"reserve_percent":1,"batch_limit":2,"rack_limit":3,"drain_minutes":4,`
+    + `"restart_minutes":5,"check_minutes":6,"warm_minutes":7,`
+  draft = json.decode<Draft>(
+    `{"fleet":"a,A,1",` + numbers + `"slow_racks":[],"slow_minutes":8},"slow_racks":"a"}`
+  )
+  expect draft.run()?.policy == Policy {
+    reserve_percent: 1,
+    batch_limit: 2,
+    rack_limit: 3,
+    drain_minutes: 4,
+    restart_minutes: 5,
+    check_minutes: 6,
+    warm_minutes: 7,
+    slow_racks: ["A"],
+    slow_minutes: 8,
+  }
+
+  expect json.encode(draft).contains(numbers + `"slow_minutes":8},"slow_racks":"a"`)
+}
+
 test "a setup that an earlier release saved opens as it was left, and goes on from there"
     with test_tabs {
   set_time_limit(2m)

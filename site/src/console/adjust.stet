@@ -1,6 +1,7 @@
 // Changes the forecast, the policy or the commands partway through a run.
 import widgets/dialog
 import ../desk
+import ../input/policy_numbers { PolicyNumbers }
 import ../input/slow_racks
 import ../input/traffic
 import ../parts/plan_fields {
@@ -29,24 +30,20 @@ fn settings_of(job: Job) -> Settings {
 
 pub view AdjustDialog(situation: Situation, on.close) {
   var traffic_text = situation.job.traffic_text
-  var policy = situation.run().policy
+  var numbers = PolicyNumbers.of(situation.run().policy)
   var slow_text = situation.run().policy.slow_racks.join(", ")
   var safeguards = situation.run().safeguards
   var commands = situation.job.commands
   var opened_with = settings_of(situation.job)
   live forecast = traffic.read(@traffic_text).forecast()
   live slow = slow_racks.read(@slow_text, situation.run().servers)
-  live new_policy: Policy? = if @slow.unknown.is_empty() {
-    Policy { ..@policy, slow_racks: @slow.racks }
-  } else {
-    none
-  }
+  live policy = @slow.policy_with(@numbers)
 
   // Applying the form replaces every setting, so it would undo a change that was made meanwhile.
   live is_outdated = settings_of(situation.job) != @opened_with
 
   fn apply() {
-    move = Move.adjust(@new_policy else return, @forecast else return, @safeguards)
+    move = Move.adjust(@policy else return, @forecast else return, @safeguards)
     if not desk.make(move, desk.revision) { return }
     desk.set_texts(@traffic_text, @commands)
     on.close()
@@ -55,10 +52,10 @@ pub view AdjustDialog(situation: Situation, on.close) {
   <dialog.AlertDialog class="adjust" aria-label="Adjust the plan" on.close={on.close()}>
     <form on.submit={apply()}>
       <h2>"Margins and timings"</h2>
-      <PolicyFields policy={edit @policy}/>
+      <PolicyFields numbers={edit @numbers}/>
       <SlowRackFields
         text={edit @slow_text}
-        minutes={edit @policy.slow_minutes}
+        minutes={edit @numbers.slow_minutes}
         problem={@slow.problem()}
       />
       <SafeguardFields safeguards={edit @safeguards} has_started={true}/>
@@ -68,13 +65,13 @@ pub view AdjustDialog(situation: Situation, on.close) {
         <p class="alert danger" role="alert">
           "The plan has been changed in another tab. Cancel, and open Adjust again to see it."
         </p>
-      } else if @forecast is some(forecast) and @new_policy is some(new_policy) {
+      } else if @forecast is some(forecast) and @policy is some(policy) {
         <p class="alert outlook">
-          "With these figures, {outlook_with(situation, new_policy, forecast, @safeguards)}"
+          "With these figures, {outlook_with(situation, policy, forecast, @safeguards)}"
         </p>
       }
       <footer>
-        <button class="primary" disabled={@forecast is none or @new_policy is none or @is_outdated}>
+        <button class="primary" disabled={@forecast is none or @policy is none or @is_outdated}>
           "Apply"
         </button>
         <button type="button" on.click={on.close()}>"Cancel"</button>

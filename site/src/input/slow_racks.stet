@@ -1,7 +1,9 @@
 // Reads the names of the racks that warm more slowly.
 import unicode
+import ../rules/policy { Policy }
 import ../rules/server { Server }
 import ./fleet { rack_key }
+import ./policy_numbers { PolicyNumbers }
 
 // `racks` are spelled as the fleet spells them, and `unknown` as they were typed.
 pub data SlowRacks { racks: List<Text>, unknown: List<Text> }
@@ -57,6 +59,11 @@ fn each_once(names: [Text]) -> List<Text> {
   }
 
   once
+}
+
+// There's no policy while any name isn't a rack.
+pub fn SlowRacks.policy_with(self, numbers: PolicyNumbers) -> Policy? {
+  if @unknown.is_empty() { numbers.with_slow_racks(@racks) } else { none }
 }
 
 pub fn SlowRacks.problem(self) -> Text? {

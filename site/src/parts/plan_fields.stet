@@ -1,8 +1,9 @@
 // The fields that are used both to set up a run and to adjust one.
 import ../input/example
+import ../input/policy_numbers { PolicyNumbers }
 import ../input/traffic
 import ../rules/minutes { clock_text }
-import ../rules/policy { Length, Policy }
+import ../rules/policy { Length }
 import ../rules/round { Safeguards }
 import ../session/commands { Commands }
 import ./figures { rate_text }
@@ -27,7 +28,7 @@ pub view TrafficField(edit text: Text) {
   </PasteField>
 }
 
-pub view PolicyFields(edit policy: Policy) {
+pub view PolicyFields(edit numbers: PolicyNumbers) {
   <div class="settings">
     <div class="numbers margins">
       <Setting label="Reserve" unit="%">
@@ -35,7 +36,7 @@ pub view PolicyFields(edit policy: Policy) {
           aria-label="Reserve"
           required
           inputmode="numeric"
-          value={edit @policy.reserve_percent}
+          value={edit @numbers.reserve_percent}
         />
       </Setting>
       <Setting label="Largest batch" unit="servers">
@@ -43,7 +44,7 @@ pub view PolicyFields(edit policy: Policy) {
           aria-label="Largest batch"
           required
           inputmode="numeric"
-          value={edit @policy.batch_limit}
+          value={edit @numbers.batch_limit}
         />
       </Setting>
       <Setting label="From one rack" unit="at most">
@@ -51,7 +52,7 @@ pub view PolicyFields(edit policy: Policy) {
           aria-label="From one rack"
           required
           inputmode="numeric"
-          value={edit @policy.rack_limit}
+          value={edit @numbers.rack_limit}
         />
       </Setting>
     </div>
@@ -61,7 +62,7 @@ pub view PolicyFields(edit policy: Policy) {
           aria-label="Draining"
           required
           inputmode="numeric"
-          value={edit @policy.drain_minutes}
+          value={edit @numbers.drain_minutes}
         />
       </Setting>
       <Setting label="Restarting" unit="min">
@@ -69,7 +70,7 @@ pub view PolicyFields(edit policy: Policy) {
           aria-label="Restarting"
           required
           inputmode="numeric"
-          value={edit @policy.restart_minutes}
+          value={edit @numbers.restart_minutes}
         />
       </Setting>
       <Setting label="Checking" unit="min">
@@ -77,7 +78,7 @@ pub view PolicyFields(edit policy: Policy) {
           aria-label="Checking"
           required
           inputmode="numeric"
-          value={edit @policy.check_minutes}
+          value={edit @numbers.check_minutes}
         />
       </Setting>
       <Setting label="Warming up" unit="min">
@@ -85,7 +86,7 @@ pub view PolicyFields(edit policy: Policy) {
           aria-label="Warming up"
           required
           inputmode="numeric"
-          value={edit @policy.warm_minutes}
+          value={edit @numbers.warm_minutes}
         />
       </Setting>
     </div>

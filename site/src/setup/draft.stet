@@ -2,10 +2,10 @@
 import json { Json }
 import ../input/example
 import ../input/fleet
+import ../input/policy_numbers { PolicyNumbers }
 import ../input/slow_racks { has_named_racks, names_only_racks }
 import ../input/traffic
 import ../rules/forecast { joins }
-import ../rules/policy { Policy }
 import ../rules/round { Safeguards }
 import ../rules/run { Run }
 import ../session/closing { Closing }
@@ -14,15 +14,15 @@ import ../session/commands { Commands }
 pub data Draft {
   fleet: Text = example.fleet_text,
   traffic: Text = example.traffic_text,
-  policy: Policy = Policy {},
-  slow_racks: Text = "",  // A run's policy gets its slow racks from this, once the fleet is read.
+  numbers: PolicyNumbers = PolicyNumbers {},
+  slow_racks: Text = "",
   safeguards: Safeguards = Safeguards {},
   commands: Commands = Commands {},
   try_from: Text = "09:00",
   marked_for: Int = 0,  // The revision of the last closing that `fleet` was marked for.
 }
 
-pub Draft is Json
+pub Draft is Json { numbers as "policy" }
 
 // Takes only the parts that were edited, since another tab may have saved the others meanwhile.
 pub fn Draft.apply_edits(edit self, before: Draft, edited: Draft) {
@@ -32,7 +32,7 @@ pub fn Draft.apply_edits(edit self, before: Draft, edited: Draft) {
   }
 
   if edited.traffic != before.traffic { @traffic = edited.traffic }
-  if edited.policy != before.policy { @policy = edited.policy }
+  if edited.numbers != before.numbers { @numbers = edited.numbers }
   if edited.slow_racks != before.slow_racks { @slow_racks = edited.slow_racks }
   if edited.safeguards != before.safeguards { @safeguards = edited.safeguards }
   if edited.commands != before.commands { @commands = edited.commands }
@@ -72,7 +72,7 @@ pub fn Draft.run(self) -> Run? {
       and fleet.has_one_spelling_per_rack(run.servers)
       and traffic.has_every_row(@traffic, traffic.read(@traffic).points)
       and joins(run.forecast, traffic.read(@traffic).points)
-      and run.policy == Policy { ..@policy, slow_racks: run.policy.slow_racks }
+      and PolicyNumbers.of(run.policy) == @numbers
       and has_named_racks(@slow_racks, run.servers, run.policy.slow_racks)
       and names_only_racks(@slow_racks, run.servers)
       and run.safeguards == @safeguards
@@ -80,8 +80,6 @@ pub fn Draft.run(self) -> Run? {
 
   parsed = fleet.read(@fleet)
   if parsed.servers.is_empty() or not parsed.problems.is_empty() { return none }
-  slow = slow_racks.read(@slow_racks, parsed.servers)
-  if not slow.unknown.is_empty() { return none }
-  policy = Policy { ..@policy, slow_racks: slow.racks }
+  policy = try slow_racks.read(@slow_racks, parsed.servers).policy_with(@numbers)
   Run(parsed.servers, try traffic.read(@traffic).forecast(), policy, safeguards: @safeguards)
 }

@@ -1,5 +1,6 @@
 import ../rules/forecast { Rate }
 import ../rules/minutes { MinuteOfDay }
+import ../rules/policy { Policy }
 import ../rules/server { Machine }
 
 type Capacity = Rate where it > 0

@@ -110,10 +110,10 @@ pub view Setup() {
       <section class="panel"><TrafficField text={edit @draft.traffic}/></section>
       <section class="panel across">
         <h2>"Margins and timings"</h2>
-        <PolicyFields policy={edit @draft.policy}/>
+        <PolicyFields numbers={edit @draft.numbers}/>
         <SlowRackFields
           text={edit @draft.slow_racks}
-          minutes={edit @draft.policy.slow_minutes}
+          minutes={edit @draft.numbers.slow_minutes}
           problem={@slow_problem}
         />
         <SafeguardFields safeguards={edit @draft.safeguards}/>
