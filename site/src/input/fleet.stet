@@ -17,7 +17,7 @@ pub data Fleet { servers: List<Server> = [], problems: List<Problem> = [], unrep
 pub spec fn has_no_host_twice(servers: [Server]) -> Bool {
   every later in 0..servers.size {
     every earlier in 0..later {
-      host_of(servers[earlier].machine.name) != host_of(servers[later].machine.name)
+      host_key(servers[earlier].machine.name) != host_key(servers[later].machine.name)
     }
   }
 }
@@ -75,36 +75,32 @@ pub fn read(text: Str) -> Fleet {
 
   pasted = rows.split(text, headings)
   is_blank_unknown = reports_states(pasted)
-  var fleet = Fleet {}, first_lines = Map<Text, Size>(), spellings = Map<Text, Text>()
-  for row in pasted {
-    invariant every listed in fleet.servers { first_lines.has(host_of(listed.machine.name)) }
-    invariant every listed in fleet.servers {
+  var servers = List<Server>(), unreported = 0
+  var first_lines = Map<Text, Size>(), spellings = Map<Text, Text>()
+  problems = rows.read_each(pasted, row => {
+    invariant every listed in servers { first_lines.has(host_key(listed.machine.name)) }
+    invariant every listed in servers {
       spellings.get(rack_key(listed.machine.rack)) == listed.machine.rack
     }
 
-    server = read_server(row, is_blank_unknown) catch problem {
-      fleet.problems.push(problem)
-      continue
+    server = read_server(row, is_blank_unknown)
+    (line, name, rack) = (row.line, server.machine.name, server.machine.rack)
+    if first_lines.get(host_key(name)) is some(first_line) {
+      fail Problem { line, message: "{name} is already on line {first_line}." }
     }
 
-    (name, rack) = (server.machine.name, server.machine.rack)
     key = rack_key(rack)
-    if first_lines.get(host_of(name)) is some(first_line) {
-      fleet.problems.push(Problem {
-        line: row.line,
-        message: "{name} is already on line {first_line}.",
-      })
-    } else if spellings.get(key) is some(spelling) and spelling != rack {
-      fleet.problems.push(Problem { line: row.line, message: respelling_text(rack, spelling) })
-    } else {
-      spellings[key] = rack
-      first_lines[host_of(name)] = row.line
-      fleet.servers.push(server)
-      if is_blank_unknown and row.cells.size == 3 { fleet.unreported += 1 }
+    if spellings.get(key) is some(spelling) and spelling != rack {
+      fail Problem { line, message: respelling_text(rack, spelling) }
     }
-  }
 
-  fleet
+    spellings[key] = rack
+    first_lines[host_key(name)] = line
+    servers.push(server)
+    if is_blank_unknown and row.cells.size == 3 { unreported += 1 }
+  })
+
+  Fleet { servers, problems, unreported }
 }
 
 // A monitor that says which servers are up leaves a blank for one that didn't answer.
@@ -118,15 +114,15 @@ fn reports_states(pasted: [Row]) -> Bool {
 // be read is left too, since its state can't be told from its capacity, and no run starts until
 // it's mended.
 pub fn mark_unknown(text: Str, names: [Text]) -> Text {
-  hosts = Set.of(names.map(host_of))
+  hosts = Set.of(names.map(host_key))
   rows.map_lines(text, line => {
-    is_named = read(line).servers.any(server => hosts.has(host_of(server.machine.name)))
+    is_named = read(line).servers.any(server => hosts.has(host_key(server.machine.name)))
     if is_named { rows.with_last_cell(line, 3, "unknown") } else { line }
   })
 }
 
 // A host is the same in any case, and with or without the final dot that DNS writes.
-pub fn host_of(name: Str) -> Text { (name.strip_suffix(".") else name).lower_ascii() }
+pub fn host_key(name: Str) -> Text { (name.strip_suffix(".") else name).lower_ascii() }
 
 // A rack is the same in any case, and whatever spaces are in a gap. One of no width isn't a gap.
 pub fn rack_key(rack: Str) -> Text {
@@ -143,7 +139,6 @@ fn respelling_text(rack: Str, earlier: Str) -> Text {
 fn read_server(row: Row, is_blank_unknown: Bool) -> Server {
   claim if succeeds { is_read_from(row, result, is_blank_unknown) }
 
-  row.refuse_hash()
   line = row.line
   if not 3 <= row.cells.size <= 4 {
     fail Problem { line, message: "Give a name, a rack and a capacity." }
@@ -160,22 +155,27 @@ fn read_server(row: Row, is_blank_unknown: Bool) -> Server {
     fail Problem { line, message: "“{amount}” isn't a capacity, such as 12000 or 12k." }
   }
 
+  if row.cells.get(3) is some(cell) and spilled_figure_text(cell) is some(message) {
+    fail Problem { line, message }
+  }
+
   state = (row.cells.get(3) else if is_blank_unknown { "unknown" } else { "up" }).lower_ascii()
-  if state.to_int() is not none {
-    fail Problem { line, message: "There's a number too many. Write 12000, and not 12,000." }
-  }
-
-  if state.char_list().first() is some(first) and unicode.is_digit(first) {
-    fail Problem {
-      line,
-      message: "“{row.cells[3]}” isn't a state, since it begins with a digit. Write 12.5k, and not 12,5k. If a rack's name has a space, put commas between the cells.",
-    }
-  }
-
   var server = Server(Machine { name, rack, capacity })
   if not serving_states.has(state) {
     server.hear(if state == "skip" { :skip } else { :unknown }, 0)
   }
 
   server
+}
+
+// A figure in the fourth cell has spilled from the third, so the capacity was misread too. A whole
+// number, even with a sign, is likely the end of 12,000. Anything else that begins with a digit is
+// likely from 12,5k, or from a rack with a space. What's neither, such as -5k, passes as a state.
+fn spilled_figure_text(cell: Str) -> Text? {
+  if cell.to_int() is not none {
+    return "There's a number too many. Write 12000, and not 12,000."
+  }
+
+  if not unicode.is_digit(try cell.char_list().first()) { return none }
+  "“{cell}” isn't a state, since it begins with a digit. Write 12.5k, and not 12,5k. If a rack's name has a space, put commas between the cells."
 }

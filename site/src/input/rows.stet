@@ -4,42 +4,53 @@ import ../rules/forecast { Rate }
 
 const byte_order_mark = "\u{feff}"
 
-// Lines count from 1.
-pub data Row { line: Size, cells: List<Text> }
+// Lines count from 1. A row has a stray # if it begins with one that doesn't make it a comment.
+pub data Row { line: Size, cells: List<Text>, has_stray_hash: Bool }
 pub data Problem { line: Size, message: Text }
 
-// Blank lines and comments are left out. So is a heading, but only if it begins with one of
-// `headings` and has no figure, so that a mistyped first row is reported and not dropped.
+// Blank lines, comments and headings are left out.
 pub fn split(text: Str, headings: [Text]) -> List<Row> {
-  var rows = List<Row>()
+  // A heading has to come before the data. A row with a stray # was probably meant as a comment, so
+  // it doesn't count as data, or the heading below it would be refused as well.
+  var rows = List<Row>(), has_data = false
   plain = text.replace(byte_order_mark, "").replace("\r\n", "\n").replace("\r", "\n")
-  for index, whole in plain.lines() {
-    line = content_of(whole)
-    if is_comment(line) { continue }
-    cells = cells_of(line)
-    first = cells.first() else continue
-    is_heading = headings.has(first.lower_ascii())
-      and not cells.any(is_figure)
-      and rows.all(row => row.begins_with_hash())
-    if not is_heading { rows.push(Row { line: index + 1, cells }) }
+  for index, line in plain.lines() {
+    cells = cells_of(content_of(line))
+    if cells.is_empty() or (not has_data and is_heading(cells, headings)) { continue }
+    has_stray_hash = cells[0].starts_with("#")
+    if not has_stray_hash { has_data = true }
+    rows.push(Row { line: index + 1, cells, has_stray_hash })
   }
 
   rows
 }
 
-// A spreadsheet's errors begin with a number sign too, as in "#REF!".
-fn is_comment(line: Str) -> Bool { line.starts_with("#") and unicode.words(line)[0] == "#" }
-
-fn Row.begins_with_hash(self) -> Bool { @cells.first() is some(first) and first.starts_with("#") }
-
-// Such a row may have been meant as a comment, so this says how to write one.
-pub fn Row.refuse_hash(self) {
-  if @begins_with_hash() {
-    fail Problem {
-      line: @line,
-      message: "“{@cells[0]}” can't begin a row. For a comment, put a space after the first #.",
+// Passes each row to `read_row`, and returns the problems in the order of their lines. A row with a
+// stray # is refused here, so no reader has to look for one.
+pub fn read_each(rows: [Row], read_row: fn(Row) fails Problem) -> List<Problem> {
+  var problems = List<Problem>()
+  for row in rows {
+    if row.has_stray_hash {
+      message = "“{row.cells[0]}” can't begin a row. For a comment, put a space after the first #."
+      problems.push(Problem { line: row.line, message })
+    } else {
+      read_row(row) catch problem { problems.push(problem) }
     }
   }
+
+  problems
+}
+
+// A line without its comment, or the spaces around it. A # only begins a comment as a word of its
+// own, since it may also be in a rack's name, or begin a spreadsheet's error such as "#REF!".
+fn content_of(line: Str) -> Str {
+  content = unicode.trim(line.cut_text(" # ").0)
+  if content.starts_with("#") and unicode.words(content)[0] == "#" { "" } else { content }
+}
+
+// A row with a figure is never one, so that a mistyped first row is reported and not dropped.
+fn is_heading(cells: [Text], headings: [Text]) -> Bool {
+  headings.has(cells[0].lower_ascii()) and not cells.any(is_figure)
 }
 
 // Whether a cell begins with a digit, leaving aside any sign or other mark, as in "-5" or ".5k".
@@ -73,8 +84,6 @@ pub fn with_last_cell(line: Str, count: Size, word: Str) -> Text {
 
   plain.replace_first(content, edited)
 }
-
-fn content_of(line: Str) -> Str { unicode.trim(line.cut_text(" # ").0) }
 
 // Gives none for a row whose cells are set off by spaces.
 fn separator_of(line: Str) -> Ascii? {

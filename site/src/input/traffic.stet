@@ -36,43 +36,34 @@ spec fn covers(point: Point, row: Row) -> Bool {
 pub fn read(text: Str) -> Traffic {
   claim if result.problems.is_empty() { has_every_row(text, result.points) }
 
-  var highest = Map<MinuteOfDay, Point>(), problems = List<Problem>()
-  var given = Set<(MinuteOfDay, Bool)>()
+  var highest = Map<MinuteOfDay, Point>(), given = Set<(MinuteOfDay, Bool)>()
+  spec var accepted = List<Row>()
   pasted = rows.split(text, headings)
-  for done, row in pasted {
+  problems = rows.read_each(pasted, row => {
     invariant every minute, kept in highest {
       kept.minute == minute and any source in pasted { is_read_from(source, kept) }
     }
 
-    invariant if problems.is_empty() {
-      every earlier in pasted[..done] {
-        earlier.cells.size == 2
-          and read_time(earlier.cells[0]) is some(minute)
-          and highest.get(minute) is some(kept)
-          and covers(kept, earlier)
-      }
+    invariant every earlier in accepted {
+      earlier.cells.size == 2
+        and read_time(earlier.cells[0]) is some(minute)
+        and highest.get(minute) is some(kept)
+        and covers(kept, earlier)
     }
 
-    point = read_point(row) catch problem {
-      problems.push(problem)
-      continue
-    }
+    point = read_point(row)
 
     // Two figures for one time may be two regions that should be added up, so that's refused. But a
     // day often has both 00:00 and 24:00, and there the higher is kept.
-    time = (point.minute, row.cells[0].starts_with("24"))
-    if given.has(time) {
-      problems.push(Problem {
-        line: row.line,
-        message: "{clock_text(point.minute)} is given twice.",
-      })
-    } else if point.rate >= (highest.get(point.minute)?.rate else 0) {
-      highest[point.minute] = point
+    if not given.add((point.minute, row.cells[0].starts_with("24"))) {
+      fail Problem { line: row.line, message: "{clock_text(point.minute)} is given twice." }
     }
 
-    given.add(time)
-  }
+    if point.rate >= (highest.get(point.minute)?.rate else 0) { highest[point.minute] = point }
+    spec accepted += [row]
+  })
 
+  prove if problems.is_empty() { accepted == pasted }
   Traffic { points: highest.values().sorted_by(point => point.minute), problems }
 }
 
@@ -99,7 +90,6 @@ pub fn Traffic.gap_warning(self) -> Text? {
 fn read_point(row: Row) -> Point {
   claim if succeeds { is_read_from(row, result) }
 
-  row.refuse_hash()
   line = row.line
   [time, amount] = row.cells else fail Problem { line, message: "Give a time and a rate." }
   minute = read_time(time)

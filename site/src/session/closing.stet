@@ -4,7 +4,7 @@
 // list. The operator may undo a mark, or paste a list without it. The setup then warns her, and
 // `Shelf.start` refuses a live run until she has agreed to count each of them.
 import json { Json }
-import ../input/fleet { host_of }
+import ../input/fleet { host_key }
 import ../rules/server { Server }
 
 // `revision` is the shelf's as the run was closed, which tells one closing from another.
@@ -16,7 +16,7 @@ pub fn Closing.given_up_but_counted(self, servers: [Server]) -> List<Text> {
   claim every name: Text {
     result.has(name)
       == (@given_up.has(name) and any server in servers {
-        host_of(server.machine.name) == host_of(name) and not server.is_troubled()
+        host_key(server.machine.name) == host_key(name) and not server.is_troubled()
       })
   }
 
@@ -24,14 +24,14 @@ pub fn Closing.given_up_but_counted(self, servers: [Server]) -> List<Text> {
   for at, server in servers {
     invariant every host: Text {
       hosts.has(host) == any listed in servers[..at] {
-        host_of(listed.machine.name) == host and not listed.is_troubled()
+        host_key(listed.machine.name) == host and not listed.is_troubled()
       }
     }
 
-    if not server.is_troubled() { hosts.add(host_of(server.machine.name)) }
+    if not server.is_troubled() { hosts.add(host_key(server.machine.name)) }
   }
 
-  @given_up.filter(name => hosts.has(host_of(name)))
+  @given_up.filter(name => hosts.has(host_key(name)))
 }
 
 pub fn given_up_warning(names: [Text]) -> Text {

@@ -1,6 +1,6 @@
 // Holds the one job that the page keeps. Each change that the page saves is a method here.
 import json { Json }
-import ../input/fleet { host_of }
+import ../input/fleet { host_key }
 import ../rules/minutes { Minute }
 import ../rules/run { Run }
 import ./closing { Closing }
@@ -73,7 +73,7 @@ pub fn Shelf.start(edit self, job: Job, agreed: [Text] = []) {
   claim if old @job is none and @job is some(started) and not started.is_rehearsal() {
     every name in @closing.given_up {
       agreed.has(name) or every server in started.session.run.servers {
-        host_of(server.machine.name) != host_of(name)
+        host_key(server.machine.name) != host_key(name)
           or every minute: Minute { server.credit(minute, started.session.run.policy) == 0 }
       }
     }
