@@ -1,6 +1,6 @@
 .settings { display: flex; flex-wrap: wrap; gap: 0.75rem 2rem }
-.margins { flex: 3 1 24rem }
-.timings { flex: 4 1 33rem }
+.left { flex: 3 1 24rem }
+.right { flex: 4 1 33rem }
 .settings .hint { align-self: end; margin: 0; overflow-wrap: anywhere }
 .numbers, .commands { display: grid; gap: 0.75rem }
 .numbers { grid-template-columns: repeat(auto-fit, minmax(7.5rem, 1fr)) }

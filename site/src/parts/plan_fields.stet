@@ -30,65 +30,16 @@ pub view TrafficField(edit text: Text) {
 
 pub view PolicyFields(edit numbers: PolicyNumbers) {
   <div class="settings">
-    <div class="numbers margins">
-      <Setting label="Reserve" unit="%">
-        <input
-          aria-label="Reserve"
-          required
-          inputmode="numeric"
-          value={edit @numbers.reserve_percent}
-        />
-      </Setting>
-      <Setting label="Largest batch" unit="servers">
-        <input
-          aria-label="Largest batch"
-          required
-          inputmode="numeric"
-          value={edit @numbers.batch_limit}
-        />
-      </Setting>
-      <Setting label="From one rack" unit="at most">
-        <input
-          aria-label="From one rack"
-          required
-          inputmode="numeric"
-          value={edit @numbers.rack_limit}
-        />
-      </Setting>
+    <div class="numbers left">
+      <NumberField label="Reserve" unit="%" value={edit @numbers.reserve_percent}/>
+      <NumberField label="Largest batch" unit="servers" value={edit @numbers.batch_limit}/>
+      <NumberField label="From one rack" unit="at most" value={edit @numbers.rack_limit}/>
     </div>
-    <div class="numbers timings">
-      <Setting label="Draining" unit="min">
-        <input
-          aria-label="Draining"
-          required
-          inputmode="numeric"
-          value={edit @numbers.drain_minutes}
-        />
-      </Setting>
-      <Setting label="Restarting" unit="min">
-        <input
-          aria-label="Restarting"
-          required
-          inputmode="numeric"
-          value={edit @numbers.restart_minutes}
-        />
-      </Setting>
-      <Setting label="Checking" unit="min">
-        <input
-          aria-label="Checking"
-          required
-          inputmode="numeric"
-          value={edit @numbers.check_minutes}
-        />
-      </Setting>
-      <Setting label="Warming up" unit="min">
-        <input
-          aria-label="Warming up"
-          required
-          inputmode="numeric"
-          value={edit @numbers.warm_minutes}
-        />
-      </Setting>
+    <div class="numbers right">
+      <NumberField label="Draining" unit="min" value={edit @numbers.drain_minutes}/>
+      <NumberField label="Restarting" unit="min" value={edit @numbers.restart_minutes}/>
+      <NumberField label="Checking" unit="min" value={edit @numbers.check_minutes}/>
+      <NumberField label="Warming up" unit="min" value={edit @numbers.warm_minutes}/>
     </div>
   </div>
 }
@@ -96,62 +47,48 @@ pub view PolicyFields(edit numbers: PolicyNumbers) {
 pub view SlowRackFields(edit text: Text, edit minutes: Length, problem: Text?) {
   <div class="settings slow">
     if problem is some(message) {
-      <p class="danger hint margins" role="alert">{message}</p>
+      <p class="danger hint left" role="alert">{message}</p>
     } else {
-      <p class="muted hint margins">
+      <p class="muted hint left">
         "Name any racks that take longer to warm up, with commas between them."
       </p>
     }
-    <div class="numbers timings">
+    <div class="numbers right">
       <label>
         "Slow racks"
         <input spellcheck="false" aria-invalid={problem is not none} value={edit @text}/>
       </label>
-      <Setting label="They warm in" unit="min">
-        <input aria-label="They warm in" required inputmode="numeric" value={edit @minutes}/>
-      </Setting>
+      <NumberField label="They warm in" unit="min" value={edit @minutes}/>
     </div>
   </div>
 }
 
 pub view SafeguardFields(edit safeguards: Safeguards, has_started: Bool = false) {
   <div class="settings">
-    <div class="numbers margins">
-      <Setting label="Trial size" unit="servers">
-        <input
-          aria-label="Trial size"
-          disabled={has_started}
-          required
-          inputmode="numeric"
-          value={edit @safeguards.trial_size}
-        />
-      </Setting>
-      <Setting label="Watch for" unit="min">
-        <input
-          aria-label="Watch for"
-          required
-          inputmode="numeric"
-          value={edit @safeguards.watch_minutes}
-        />
-      </Setting>
-      <Setting label="Halt after" unit="failures">
-        <input
-          aria-label="Halt after"
-          required
-          inputmode="numeric"
-          value={edit @safeguards.failure_limit}
-        />
-      </Setting>
+    <div class="numbers left">
+      <NumberField
+        label="Trial size"
+        unit="servers"
+        value={edit @safeguards.trial_size}
+        disabled={has_started}
+      />
+      <NumberField label="Watch for" unit="min" value={edit @safeguards.watch_minutes}/>
+      <NumberField label="Halt after" unit="failures" value={edit @safeguards.failure_limit}/>
     </div>
-    <p class="muted hint timings">
+    <p class="muted hint right">
       "A few servers go first, and are watched once they're warm. When you approve them, batches grow. "
       "A 0 means no trial, no watch or no limit."
     </p>
   </div>
 }
 
-view Setting(label: Str, unit: Str, children: view()) {
-  <label>{label}<span class="input">children()<span class="muted">{unit}</span></span></label>
+view NumberField(label: Str, unit: Str, ...input) {
+  <label>
+    {label}
+    <span class="input">
+      <input aria-label={label} required inputmode="numeric" .../><span class="muted">{unit}</span>
+    </span>
+  </label>
 }
 
 pub view CommandFields(edit commands: Commands) {
