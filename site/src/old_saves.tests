@@ -5,6 +5,7 @@ import test_tabs { open_blank_tab, open_tab, wait }
 import ./rules/policy { Policy }
 import ./rules/round { Safeguards }
 import ./session/closing { Closing }
+import ./session/session { Entry }
 import ./session/shelf { Shelf }
 import ./setup/draft { Draft }
 import ./steps { close_run, go_on, list_rest_as_exceptions, six_servers, text }
@@ -54,6 +55,12 @@ test "a server that was given up on is read and saved under its first name" {
   given_up = `"stage":{"written_off":"unknown"},"restarts":0`
   shelf = json.decode<Shelf>(first_release_run([given_up, restarting, restarting]))
   expect shelf.job?.session.run.given_up() == ["s0"] and json.encode(shelf).contains(given_up)
+}
+
+test "an entry that changed no server is read and saved under its first name" {
+  saved = `{"minute":7,"text":"The run was halted by hand.","is_adjustment":true}`
+  entry = json.decode<Entry>(saved)
+  expect entry.changed_no_server and json.encode(entry) == saved
 }
 
 test "a saved run that has lost a restart, or has a batch at two steps, isn't read" {

@@ -22,9 +22,9 @@ pub data PastBatch {
 
 pub PastBatch is Json
 
-// An adjustment is any entry that changed no server.
-pub data Entry { minute: Minute, text: Text, is_adjustment: Bool = false }
-pub Entry is Json
+// An adjustment, an approval, a halt or a resumption changes no server, so it's never a run's end.
+pub data Entry { minute: Minute, text: Text, changed_no_server: Bool = false }
+pub Entry is Json { changed_no_server as "is_adjustment" }
 
 pub type Session {
   pub readonly run: Run,
@@ -74,10 +74,10 @@ pub fn Session.make(edit self, move: Move, now: Minute) -> ignorable Bool {
   }
 
   text = happened else return false
-  is_adjustment = move is :adjust(_, _, _) | :approve | :halt | :resume(_)
-  @log.push(Entry { minute: now, text, is_adjustment })
+  changed_no_server = move is :adjust(_, _, _) | :approve | :halt | :resume(_)
+  @log.push(Entry { minute: now, text, changed_no_server })
   if not was_halted and move is not :halt and @run.is_halted() {
-    @log.push(Entry { minute: now, text: halt_news(@run), is_adjustment: true })
+    @log.push(Entry { minute: now, text: halt_news(@run), changed_no_server: true })
   }
 
   if @run.step() is none and edit @batches.last() is some(batch) and batch.end is none {
@@ -188,7 +188,7 @@ table report_news(report: Report) -> Str {
 
 // When a settled run ended, which is at the last change to a server or once they were all warm.
 pub fn Session.ended(self) -> Minute {
-  last_change = @log.last_where(entry => not entry.is_adjustment)
+  last_change = @log.last_where(entry => not entry.changed_no_server)
   max(last_change?.minute else @started, @run.warm_at() else @started)
 }
 
