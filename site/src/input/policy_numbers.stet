@@ -19,6 +19,17 @@ pub data PolicyNumbers {
 // Earlier releases saved a whole policy in the setup, with a list that was always empty.
 pub PolicyNumbers is Json { removed = ["slow_racks"] }
 
+pub spec fn has_numbers(policy: Policy, numbers: PolicyNumbers) -> Bool {
+  policy.reserve_percent == numbers.reserve_percent
+    and policy.batch_limit == numbers.batch_limit
+    and policy.rack_limit == numbers.rack_limit
+    and policy.drain_minutes == numbers.drain_minutes
+    and policy.restart_minutes == numbers.restart_minutes
+    and policy.check_minutes == numbers.check_minutes
+    and policy.warm_minutes == numbers.warm_minutes
+    and policy.slow_minutes == numbers.slow_minutes
+}
+
 pub fn PolicyNumbers.of(policy: Policy) -> PolicyNumbers {
   // This fails if a policy gains a field that the forms leave out.
   claim result.with_slow_racks(policy.slow_racks) == policy

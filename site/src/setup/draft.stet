@@ -2,7 +2,7 @@
 import json { Json }
 import ../input/example
 import ../input/fleet
-import ../input/policy_numbers { PolicyNumbers }
+import ../input/policy_numbers { PolicyNumbers, has_numbers }
 import ../input/slow_racks { has_named_racks, names_only_racks }
 import ../input/traffic
 import ../rules/forecast { joins }
@@ -72,7 +72,7 @@ pub fn Draft.run(self) -> Run? {
       and fleet.has_one_spelling_per_rack(run.servers)
       and traffic.has_every_row(@traffic, traffic.read(@traffic).points)
       and joins(run.forecast, traffic.read(@traffic).points)
-      and PolicyNumbers.of(run.policy) == @numbers
+      and has_numbers(run.policy, @numbers)
       and has_named_racks(@slow_racks, run.servers, run.policy.slow_racks)
       and names_only_racks(@slow_racks, run.servers)
       and run.safeguards == @safeguards
