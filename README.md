@@ -1,132 +1,212 @@
 # Rolling Restart Conductor
 
-A web page that guides one operator through restarting a fleet of bidding servers while the auctions go on. It names each batch, leads her through draining, restarting and checking it, credits the servers as they warm, pauses for traffic peaks, and keeps a projected finishing time. Against a bad release, it begins with a small trial, and halts when servers fail.
+This web page guides one operator through restarting a fleet of bidding servers while the auctions go on. It names each batch, leads you through draining, restarting and checking it, credits the servers as they warm, pauses for traffic peaks, and keeps a projected finishing time. Against a bad release, it begins with a small trial, and halts when servers fail.
 
-It has no server, and never talks to yours. It knows only what you tell it, and keeps that in your browser. It's written in Stet, whose pages are experimental, and has only been tried in Chromium.
+It has no server, and never talks to yours. It knows only what you tell it, and keeps that in your browser. To open it, run `stet run --watch`, which prints its address.
 
-    stet run --watch    # serves the page, and prints its address
+## Running a restart
+
+Try this example first, as a rehearsal.
+
+1. Replace the text in **Servers** with these lines. Each has a name, a rack and a capacity in requests a second.
+
+       a1, A, 100
+       a2, A, 100
+       b1, B, 100
+       b2, B, 100
+       c1, C, 100
+       c2, C, 100
+
+2. Replace **Expected traffic** with `0:00, 240`, which means 240 all day. The page warns that it has no other figures. A real forecast has a line for each hour or so, such as `18:30, 1.2M`.
+3. Set **Reserve** to 25, so that 300 has to stay in service, and leave the other settings alone. The plan says "From 09:00, it would take 3 batches, and finish at 10:30."
+4. Press **Rehearse**. The card at the top left offers a1 and b1 as the trial. Press **Begin this batch**, and confirm its drain, restart and check.
+5. Press **Skip the wait** to pass their warm-up and watch, and **Approve** at 09:41. Take the next batch, which is a2, b2 and c1, through its steps.
+6. Skip the wait until c2 is offered at 09:59, and take that through too. After one more wait, the run is complete at 10:30, and you can download its report.
+
+For your own fleet, set the timings and any slow racks, and press **Start for real**. You can add your own commands, which each step fills in for you to copy. As you go:
+
+- Press **Stuck?** beside a server that hangs. Click any server in the racks to mark it unknown, bring it back or leave a note.
+- Press **Adjust** to change the forecast, the settings or the commands for this run.
+- If the release looks wrong, press **Halt** on the trial's card, or **Halt the run** under More.
+- To read the chart's figures, point at it, or Tab to it and use the arrow keys.
+
+## The rules
+
+To *cover* a minute is to have enough credited capacity for its forecast traffic plus the reserve, which is a percentage of that traffic.
+
+The proofs are about what the page decides. What it shows is only tested, and so is the wiring: that each setting comes from its own field, and that each button acts on the server and the view that you saw.
+
+### Offers and holds
+
+These are proved:
+
+- A batch is offered only if the other servers cover every minute from now until its slowest server should be warm. So the reserve holds for that long even if the whole batch hangs.
+- A batch keeps to **Largest batch** and **From one rack**. One batch is out at a time, and the next may begin while the last is warming.
+- There's no needless pause. With no batch out, there's an offer whenever any one waiting server could be spared, unless a halt or a trial keeps it back.
+- A server joins a batch only when you begin the current offer, which you always can. A live run reads the clock again to check that it's current.
+- A batch is held at its drain, and can't go on to its restart, unless the others cover every minute from now until it should be warm, both ends included. A server that has dropped out no longer lengthens that time. The hold names the first short minute and its shortage, and lifts once there's cover. Nothing else holds a drain but a halt, and later steps are never held.
+- You're asked before a button calls a batch off.
+
+These are only tested:
+
+- The racks with the most left to do go first. A server that doesn't fit is passed over and the next is tried, until there's no room for one more.
+- A held batch's card leads with calling it off.
+
+### What a server counts for
+
+These are proved:
+
+- A server that's unknown, stuck, in a batch or given up on counts for nothing, and ending the run doesn't change that.
+- A restarted server climbs in a straight line from nothing, once you say that it's back. That takes **Warming up**, or in one of the **Slow racks**, **They warm in** if that's longer. The offer, the hold, the trial's watch and closing the run all use each server's own time.
+- Once a server's restart has been asked for, only time or a shorter warm-up adds to its credit. A change to the warm-up or the slow racks applies at once, even to servers that are back, since it corrects your estimate.
+- A run starts with exactly the slow racks that the setup names, and doesn't start while a name isn't one of the fleet's racks.
+
+These are only tested:
+
+- Slow racks are named with commas between them, in any spelling that counts as the same rack. Spaces around a name, repeats and empty entries don't matter. Adjust applies the names too, and refuses a wrong one.
+- **They warm in** is from 1 to 360 minutes, and 40 by default. The Racks tab marks each slow rack with its time, and a server shows as warming until its own time is up.
+
+### Restarts and exceptions
+
+These are proved:
+
+- A batch's servers go through drain, restart and check together, in that order. No server is added to a run or dropped from it.
+- No server reaches the restart step twice. A restart counts from when it's asked for, so you either see a server that hangs after that through yourself, or list it as an exception.
+- What you report about a server is accepted exactly when it fits that server's state, and changes no other server. If you say that a hung restart didn't take, the server is an exception, and warms from nothing in case it went down.
+- You can end a run between batches, and you're asked first. Every server that isn't done then becomes an exception.
+- A run is only called complete, and a live one can only be closed, once every server is an exception or is back from its restart, and none is warming. The next run would count a warming server in full.
+- The report's word for a server, restarted or exception, is the right one.
+
+It's only tested that the report has a row for each server, and that a complete run can be closed, after a question.
+
+### Trials and halts
+
+A run goes in *rounds*. One begins with the run, and another each time that you resume. A round's servers are those that come to the restart step during it.
+
+These are proved:
+
+- Each round begins with a trial. Until you approve it, the round has no more servers than the **Trial size** (2 by default), which Adjust can't change. With a size of 0, there's no trial and no cap on growth.
+- You can approve exactly when the trial is full, isn't halted, and has been warm for **Watch for** (10 minutes by default, and at most 360).
+- After that, an offer has at most twice as many servers as the round has back in service, warm or not, or the trial size if that's more.
+- A server fails when you report it stuck or unknown after its restart was counted, in this round or an earlier one. It counts once in the current round, whatever you report later.
+- The run halts exactly when a server of an unapproved trial fails, when the failures reach **Halt after** (5 by default, or 0 for no limit), even by Adjust, or when you halt it.
+- A halt keeps its first reason. While it stands, no batch begins or goes on to its restart, but reports, Adjust and ending the run go on.
+- Only **Resume** lifts a halt. It needs a reason that isn't blank, and no batch to be out. The new round has no failures.
+
+These are only tested:
+
+- Halting by hand asks no question. The log has each approval, halt and resumption.
+- While no server is waiting or draining, neither a trial nor a halt is shown, or delays completing and closing the run. A halt still stands, and shows if a server is queued again.
+
+### Servers that you gave up on
+
+These are proved:
+
+- Closing a live run records exactly the servers that it gave up on, and nothing else changes that record.
+- A live run that would count any of them, even as `skip`, only starts once you've said yes to a question about each one that it counts. The record stops no other run, and no rehearsal.
+
+These are only tested:
+
+- Closing a live run marks each of them `unknown` in the setup's list, if it still has a row that can be read, and changes nothing else there. The next run starts from the marked list, even after a failed save or in a tab that slept.
+- To undo a mark, delete the word, or write `up` if other rows say that they're up. The setup then warns of that server by name, through reloads and rehearsals, until the next live run starts.
+- A yes starts the run from your list as it stands. But if another tab has added such a server since you were asked, nothing starts, and the page says so.
+
+### What you paste
+
+A server's row may have a state in a fourth cell. `skip` is for one that's serving, but isn't to be restarted. `up`, `ok`, `serving`, `healthy` and `active` all mean up, and any other word means unknown.
+
+These are proved:
+
+- A run starts with one server for each row, with that row's name, rack, capacity and state. It never starts from a list that has one host twice, or one rack written in two ways.
+- A row with no state is unknown if another row says that its server is up. Otherwise it's up.
+- The forecast has each pasted figure at its time, or the higher if both 00:00 and 24:00 are given. It runs in straight lines between them, rounded up, and the day repeats.
+
+Reading the text is only tested. That covers its rows, cells, numbers and times, that good text is accepted, and these rules:
+
+- In either box, every line is in the plan or is refused by its number, unless it's blank, a comment or a heading. A row of empty cells, such as `,,`, is blank.
+- A line is a comment if its opening `#` stands alone or has white space after it. Any other line that begins with `#`, such as `#REF!,480`, is refused. A row may end in a comment, after a `#` with a space on each side.
+- A heading comes before all the servers or times, and begins with a word such as `host` or `time`. None of its cells may begin with a digit, even after a sign or another mark, so `host,A,-5` and `time,95th percentile` are refused.
+- A fourth cell is refused if it begins with a digit, as in `a,A,12,5k` or `d1 rack 7 12k`, or is a whole number with a sign. So is a time that's given twice.
+- Two names are one host if they differ only in case, or by a final dot. They're one rack if they differ only in case, or in the kind or number of spaces in a gap. `Row1` and `Row 1` are two racks, and a zero-width space counts as nothing.
+
+### Looking ahead
+
+It's proved that a short peak is found exactly when the servers that aren't stuck, unknown or given up on would fall short within 24 hours, even at full capacity. Its minutes and its shortage are the right ones.
+
+These are only tested:
+
+- A short peak is announced below the card, and stops no offer.
+- A second warning looks one batch's duration ahead, at the capacity that's credited if the batch that's out goes on. That's a slow batch's duration while a slow server is out or warming.
+- The projection, which is also the setup's plan, looks a week ahead. It supposes that each offer is taken at once, that steps take their expected time, and that stuck and unknown servers stay out.
+- It calls off a batch that's held when its drain is due, and approves a trial at the first minute allowed, or does either now if that's past. The wait for a trial isn't called a pause for traffic.
+- When steps run late, **Plan at that pace** lengthens their times, and keeps the slow racks.
+
+### Rehearsals
+
+These are only tested:
+
+- A rehearsal says that it's one, on every card and at the start of the tab's title. It shows your commands, but says not to run them, and has no Copy button. It never changes your list.
+- Its clock is pretend, so it can skip any wait. Confirming a drain moves the clock to when that's due, and the batch may be held there.
+- **Play it for me** calls off and approves as the projection does, and stops at a halt.
+- Enter in a setup field starts nothing. A run or a rehearsal opens at the top of the page.
+
+### Saving and tabs
+
+It's proved that a decision made on an old view of the run is refused, and that starting a run never replaces the one in hand.
+
+These are only tested:
+
+- A run, and the whole setup with **Try it from**, outlast a reload or a killed browser, and reach other tabs. Any tab may lead a run, and one that's out of date says that it did nothing.
+- A save that fails is tried again every 15 seconds. While a live run can't be saved, its offer, drain and restart are held back, but a check may go on.
+- A run starts in your time zone, and counts whole minutes on the device's clock.
+
+A saved run is checked each time that it's read. The page says that it couldn't be read if it's cut short, or if a batch is at two steps, a restarting server has no restart counted or a trial is over its size.
+
+## Known limits
+
+**In a run**
+
+- Nothing can check your reports or the device's clock. A run knows nothing of the last one but the servers that it gave up on.
+- The reserve can still be breached if stuck servers stay out into a later peak, or if others fail. The page warns of that.
+- A server that sticks in its drain, and that you then restart yourself, is no part of the round, so it gets the release with no approval. It doesn't fill the trial or raise the cap, and its failure only counts toward **Halt after**.
+- "Its restart didn't take" isn't offered for a server that's unknown or given up on. If its restart was asked for, you can only bring it back as restarted, and the report then says that it was.
+- With slow racks, a pause's card can blame the wrong peak. The pause and its end are right.
+- A run keeps the offset from UTC that it began with. If the clocks change, the page says so, and you may have to move the forecast's times.
+- A shell's own `${name}` in a command is filled in too, so call such a variable something else.
+
+**In the setup**
+
+- What you change with Adjust isn't copied back, so name any new slow racks again for the next run.
+- Marking a server `unknown` in the list overwrites its `skip`. If you undo the mark, write `skip` again, or the server will be restarted.
+- **Clear** and **Open a file** replace the text, with no question or undo.
+- A rack with a comma in its name can't be made slow, so rename it in your list before you start.
+- A top row that begins with a heading's word and has no figure, such as `host,A,#N/A`, is taken for a heading, even just below a real one.
+
+**In the browser**
+
+- If a save is lost, a restart can be asked for twice, or a halt forgotten. That can happen if two tabs save within a few milliseconds, if the browser is killed just after a press, or if you reload while saves are failing. Until a change is saved, only its own tab knows of it.
+- If a saved run couldn't be read, you can start a new one, which knows nothing of its restarts or of any server that was given up on.
+- Stet's pages are experimental, and this one has only been tried in Chromium. The proofs don't rule out a crash or a hang, and those about asking first and reading the clock again rely on Stet's experimental model of a page.
+
+**With older releases**
+
+- Don't open a run in a release from before slow racks. It credits them too soon, and erases them from the run when it saves. Reload any open tabs after an update.
+- Older releases kept the setup in another place. After a rollback to one, you'll see the setup without the edits that you've made since.
+- A run or a setup from before slow racks has none. A run from before trials goes on with **Trial size**, **Watch for** and **Halt after** at 0, and a setup gets their defaults.
+- An older run goes on as it was saved, but Adjust reads its boxes by today's rules. So a line of traffic such as `#note` has to be mended, and a slow rack's name also covers any rack that differs from it only in its spaces.
+
+## The code
+
     stet test           # needs Node 22.15 or later, and Chromium
     stet test --scripts # also kills a Chromium, to see what outlasts that
     stet prove
     stet release        # writes the site to site/dist
 
-## Using it
+In site/src, rules/ is the planner, input/ reads what's typed or pasted, and session/ keeps a run's record. None of those has vars or views. session/moves.stet says when each of the operator's moves is allowed and what it does, so a new move needs a line in each of its lists. desk.stet holds the saved run, the setup's draft and the clock, and setup/, console/, chart/ and parts/ draw the page.
 
-To see it work, press **Rehearse** and then **Play it for me**. For your own fleet:
+Tests lie beside their subjects. The page's tests share the steps in steps.tests, and old_saves.tests has what earlier releases saved. Spec functions and the tests' plain models repeat the code on purpose, so keep them apart from it.
 
-1. Paste the servers, one to a line, as in `bid-a01, A, 12000`. A fourth column may say `skip`, for a server that's serving but isn't to be restarted. If it has any other word but `up`, `ok`, `serving`, `healthy` or `active`, that server is unknown. If any row has one of those five words, every row with no state is unknown too. In any other list, a blank means up.
-2. Paste the day's traffic, as in `18:30, 1.2M`, and set the reserve, the timings, any slow racks and the trial. You can add your own commands, which each step fills in for you to copy.
-3. Press **Start for real**, and follow the card at the top left. Press **Stuck?** beside a server that hangs. Click any server in the racks to mark it unknown, bring it back, or leave a note. **Adjust** changes the forecast or the timings as you go.
-4. Once the trial has been watched, press **Approve**. If the release looks wrong, press **Halt** there, or **Halt the run** under More. To go on after any halt, give a reason and press **Resume**.
-5. Point at the chart, or Tab to it and use the arrow keys, to read its figures.
-6. At the end, download the report, which has a row for every server.
-
-## The rules
-
-To *cover* a minute is to have enough credited capacity for its forecast traffic plus the reserve. A *round* lasts from the start of a run, or from Resume, until the next Resume.
-
-**A batch is offered only if the rest can carry the load.**
-- Proved: the other servers cover every minute from the offer until the batch's slowest server should be warm. The batch keeps to **Largest batch** and **From one rack**. Only the batch on offer can begin, and a live run reads the clock again to check that. Nothing else puts a server in a batch.
-- Only tested: that a run starts in your time zone.
-
-**A restart is held unless the rest can still carry the load.**
-- Proved: a batch goes from drain to restart only if the others then cover every minute until it should be warm. If they don't, the hold has the right first short minute and shortage. The only other thing that holds a drain is a halt. Later steps are never held.
-
-**In each round, no more than a trial is restarted until you approve it.**
-- Proved: until you approve, no more servers reach the round's restart step than the **Trial size**. You can approve exactly when the trial is full, has been warm for the whole watch, and isn't halted. After that, an offer has at most twice as many servers as the round has brought back, or the trial size if that's more. Adjust can't change the trial size.
-- Not covered: a server that sticks in its drain, and that you then restart yourself, doesn't count toward the trial.
-
-**A halt stops the run until you resume it.**
-- Proved: a server counts as a failure when you report it stuck or unknown after its restart was asked for, and at most once in a round. The run halts exactly when its trial fails, the failures reach **Halt after**, or you halt it. From then on, no batch begins or goes on to its restart, and the halt keeps its first reason. Only Resume lifts it, which needs a reason and no batch out, and begins a new round.
-- Only tested: that a halted run can be closed.
-
-**An unknown server counts for nothing.**
-- Proved: nor does one that's stuck, in a batch or given up on, and ending the run doesn't change that. A restarted server climbs in a straight line from nothing, once you say that it's back. After its restart has been asked for, only time or a shorter warm-up adds to its credit. What you report about a server is accepted exactly when it fits that server's state, and changes that server alone, as promised.
-
-**A server in a slow rack is never credited faster than its own warm-up allows.**
-- Proved: it climbs over **They warm in** or **Warming up**, whichever is longer. Any other server climbs over **Warming up**. The offer, the hold, the trial's watch and closing the run all use each server's own time. A run starts with exactly the slow racks that the setup names, and doesn't start while a name isn't a rack.
-- Only tested: splitting the names at their commas, telling which spellings are one rack, and that Adjust applies the names and refuses a wrong one. Also that with no slow racks, the offers and figures are what they were before.
-- Neither proved nor tested: that **Plan at that pace**, which appears when steps run late, keeps the slow racks.
-
-**Every server is restarted exactly once, or is an exception.**
-- Proved: a batch's servers go through drain, restart and check together, in that order. No server reaches the restart step twice, and none is added or dropped. A decision made on an old view of the run is refused, and starting a new run never replaces the one in hand. A run is only called complete, and a live one can only be closed, once every server is an exception or is back from its one restart, and none is warming. Ending a run between batches makes exceptions of all that aren't done. The report's word for a server, restarted or exception, is the right one.
-- Only tested: that the report has a row for each server, and that a complete run can be closed.
-
-**The next live run never counts a server that you gave up on without asking you.**
-- Proved: closing a live run records exactly the servers that it gave up on, and nothing else changes that record. A live run that counts any of them only starts once you've said yes to a question about each one that it counts. The record never stops a rehearsal, or a run that counts none of them.
-- Only tested: the question's words, that a yes starts the run, the setup's warning, and telling which spellings are one host. Also that those servers are marked in your list, that nothing else there changes, and that the next run starts from the marked list, even after a failed save or in a tab that slept.
-
-**There's no needless pause.**
-- Proved: with no batch out, there's an offer whenever the rest could carry the load without some one waiting server, unless the run is halted or a full trial awaits approval. An offer that's still current can always begin.
-- Only tested: the order in which servers are tried, and that a batch has no room for one more.
-
-**The plan is made from what you pasted.**
-- Proved: a run starts with one server for each row, with that row's name, rack, capacity and state. No host is listed twice, and no rack is written in two ways. A row with no state is unknown exactly when another row says that its server is up. The forecast has each pasted figure at its time, or the higher of two for one time, and runs in straight lines between them, rounded up.
-- Only tested: reading the text. That means splitting it into rows and cells, telling a heading or a comment from a row, so that no other line is dropped, refusing a figure in the fourth cell, reading numbers and times, telling which spellings are one host or one rack, refusing a time that's given twice, and accepting good text.
-
-It's also proved that you're asked before a button calls a batch off or ends a run, and that the search for a short peak finds one exactly when there is one, with the right minutes and shortage.
-
-**Where the proofs stop.** For all of the rules, these parts are only tested:
-
-- **What you see and press:** the cards, including that a rehearsal's always says that it's one, and the commands, tiles, marks, chart, log and other warnings, and the question before a run is closed. So is the wiring: that each setting in the setup and in Adjust comes from its own field, and that each button acts on the server and the view that you saw.
-- **The projection and Play it for me,** including when they call a batch off, approve a trial or stop at a halt.
-- **Saving:** that a run, with its halt and its slow racks, outlasts a reload and reaches other tabs, and that a live run asks for no restart while it can't be saved. Also that the run and the setup outlast a killed browser. If a save is lost, a restart can be asked for twice.
-
-The proofs don't rule out a crash or a hang. Those about asking first and reading the clock again rely on Stet's experimental model of a page. Nothing can check your reports or the device's clock, and one run knows nothing of the last but the servers that it gave up on.
-
-**Don't open a run in a release from before slow racks.** It credits them too soon, and erases them from the run when it saves. Reload any open tabs after an update. The setup is saved in a new place, so an earlier release shows it as that release left it, without your later edits.
-
-**Checked at run time.** A saved run is checked as it's read. If it's cut short, or damaged so that a batch is at two steps, a restarting server has no restart counted or a trial is over its size, the page says that it couldn't be read. It then lets you start a new run, which knows nothing of that one's restarts, or of any server that was given up on.
-
-## Further rules and limits
-
-- **A run goes in rounds.** One begins with the run, and another each time that you resume. A round's servers are those that come to the restart step during it.
-- **Each round begins with a trial.** Until you approve it, an offer has at most the **Trial size** (2 by default), less the round's servers so far. Once the trial is full and back in service, you can approve it from the minute when the last of it is fully warm, plus **Watch for** (10 minutes, and at most 360). A rehearsal can skip that wait.
-- **Then batches grow.** An offer has at most twice as many servers as the round has restarted and back in service, warm or not, or the trial size if that's more. With a trial size of 0 there's no trial, and neither cap.
-- **A server fails** when you report it stuck or unknown after its restart was counted, in any round. It counts once in the current round, whatever you report later.
-- **The run halts** when one of the round's servers fails before its trial is approved, when the failures reach **Halt after** (5, or 0 for no limit), even by Adjust, or when you halt it from the trial's card or from More. Nothing is then offered, and a draining batch is held. One that's restarting or being checked goes on, and so do reports, Adjust and ending the run.
-- **Only Resume lifts a halt.** It needs no batch to be out, and a reason that isn't blank. The new round has no failures, and needs its own trial. The log has each approval, halt and resumption.
-- **Halting by hand asks no question.** Like any move, it's refused from an old view, and the page says so. Until a halt can be saved, only its own tab knows of it.
-- **If no server is waiting or draining,** neither a trial nor a halt is shown, or delays completing and closing the run. A halt that comes about then is logged, and stands. It shows if a server is queued again.
-- **A server that sticks in its drain, and that you then restart yourself, is no part of the round.** It doesn't fill the trial or raise the cap. If it fails later, that only counts toward the limit, as it does for a server from an earlier round.
-- **Adjust can change the watch and the limit, but not the trial size.** A run that was saved before there were such settings goes on with all three at 0, and a setup gets the defaults.
-- **The projection supposes approval at the first minute allowed,** or now if that's past, and so does the setup's plan. That wait isn't called a pause for traffic. **Play it for me** approves at that minute, and stops at a halt.
-- **Some racks may warm more slowly.** A server in one of the **Slow racks** climbs in a straight line over **They warm in** (40 minutes, from 1 to 360), or over **Warming up** if that's longer. It shows as warming until its own time is up, and a trial's watch and the end of the run wait for that. The Racks tab marks each slow rack with the time that applies to it. A setup or a run that was saved before there were slow racks has none.
-- **A batch is only warm once its slowest server is.** So one with a server from a slow rack needs cover for that longer time, in its offer and at its restart, and any other needs it for the usual time. A server that would leave a batch uncovered is passed over, and the next is tried. One that drops out of a batch no longer lengthens it.
-- **Slow racks are named with commas between them.** Case, spaces around a name, the kind or number of spaces in a gap, repeats and empty entries don't matter. A name that isn't one of the fleet's racks is refused, and you can't start, rehearse or apply until it's mended. A rack with a comma in its own name has to be renamed in your list first.
-- **A rehearsal says that it's one,** on every card and at the start of the tab's title. Its card shows your commands, but says not to run them, and has no Copy button. Enter in a setup field starts nothing, and a run or a rehearsal opens at the top of the page.
-- **A late restart is held.** A batch goes from drain to restart only if the other servers cover traffic and the reserve in every minute from now until its restart, check and warm-up should be over, both ends included. Otherwise the card gives the first short minute and its shortage, and leads with calling off. The hold lifts by itself once there's cover, unless the run is halted. A batch that's restarting or being checked is never held. In a rehearsal, confirming a drain moves the clock to when it's due, and the batch may be held there.
-- **A server that you gave up on stays out.** Closing a live run sets its state to `unknown` in the setup's list, if it still has a row that can be read, and changes nothing else there. To undo that, delete the word, or write `up` if other rows say that they're up. A rehearsal never changes the list.
-- **You're asked before it's counted again.** While your list would count a server that the last live run gave up on, even as `skip`, the setup warns of it by name, and **Start for real** asks first. If you go on, your list is believed. This lasts through reloads and rehearsals, until the next live run starts. If another tab adds such a server while the question is open, your yes starts nothing.
-- **A short peak is announced a day ahead.** The console says so, below the card, if the servers that aren't stuck, unknown or given up on would fall short within 24 hours, even at their full capacity. That stops no offer. A second warning looks one batch's duration ahead, at the capacity that's credited if the batch that's out goes on. That's a slow batch's duration while a server from a slow rack is out or warming.
-- **Every line is in the plan or is refused, unless it's blank, a heading or a comment.** In either box, a line is a comment only if its opening `#` stands alone or has white space after it. Any other line that begins with `#`, such as `#REF!,480`, is refused by its number. A row may end in a comment, after a `#` that has a space on each side. A row whose cells are all empty is blank.
-- **A server whose fourth cell begins with a digit is refused,** as in `a,A,12,5k` or `d1 rack 7 12k`. So is one whose fourth cell is a whole number with a sign.
-- **Racks that differ only in the kind or number of spaces in a gap are refused,** as `A` and `a` are. `Row1` and `Row 1` are two racks, and a zero-width space counts as nothing.
-- **A run that was saved before these refusals goes on as it is.** But Adjust reads its boxes by today's rules. So it refuses a line of traffic such as `#note` until that's mended, and a name in **Slow racks** applies to each rack that differs from it only in its spaces.
-- **A row with a figure is never a heading.** In either box, a row that comes before all the servers or times is passed over if it begins with a word such as `host` or `time`. But it's kept if any of its cells begins with a digit, even after a sign or another mark. So `host,A,-5` is refused, and so is a real heading such as `time,95th percentile`.
-- **A change to the warm-up or the slow racks applies at once, also to servers that are already back,** since it corrects your estimate. So a shorter time can credit them in full, and bring an offer at once.
-- **The forecast doesn't follow the clocks.** Time is in whole minutes on the device's clock, and a run keeps the offset from UTC that it began with. If the clocks change, the page says so, and you may have to move the forecast's times.
-- **The whole setup outlasts a browser's crash, as a run does.** That includes **Try it from**. A save that fails is tried again every 15 seconds. A setup that an earlier release saved opens as it was left.
-- **Any tab may lead a run.** If two save within a few milliseconds, the browser may lose one change, such as a halt, or a restart that was confirmed and would be asked for again.
-
-## Where the brief was silent
-
-- A batch's "whole expected duration" includes its warm-up, and the batch gets no credit in its own check. So the reserve holds for that long even if every server in it hangs. It can still be breached if stuck servers stay out into a later peak, or if others fail, and the page warns of that.
-- The reserve is a percentage of the forecast. Traffic runs in straight lines between the pasted times, and the day repeats. If both 00:00 and 24:00 are given, the higher is kept.
-- Two names are one host if they differ only in case, or by a final dot. A rack that's written in two ways, such as `A` and `a`, is refused.
-- One batch is out at a time, and the next may begin while the last is warming. The racks with the most left to do go first.
-- A restart counts from when it's asked for. A server that hangs after that is never queued again. You either see it through yourself and say so, or list it as an exception.
-- If a restart hung, and you say that it didn't take, the server is an exception. It may have gone down all the same, so it warms from nothing.
-- A live run can't be closed until its servers are warm, since the next run would count them in full.
-- What you change with Adjust belongs to that run or rehearsal, and isn't copied back to the setup.
-- If the browser can't save a live run, the page holds back the offer, the drain and the restart until it can. A batch's check may go on. It tries again every 15 seconds, and until that works, a reload goes back to the last step that was saved.
-- The projection supposes that each offer is taken at once, that steps take their expected time, and that stuck and unknown servers stay out. It looks a week ahead. Like **Play it for me**, it calls off a batch that's held when its drain is due, or now if that's past.
-
-## The code
-
-In site/src, rules/ is the planner, input/ reads pasted text, and session/ keeps a run's record. None of those has vars or views. session/moves.stet says when each of the operator's moves is allowed and what it does, so a new move needs a line in each of its lists. desk.stet holds the saved run, the saved setup and the clock, and setup/, console/, chart/ and parts/ draw the page.
-
-It uses Stet's look, data_table, code_view, uploads, icons, dialog, toasts, tabs, menus and tooltips. A live run's box to copy has code_view's bar, but draws its own lines, since code_view's would wrap a name at its hyphen. These were left out:
+The page uses Stet's look, data_table, code_view, uploads, icons, dialog, toasts, tabs, menus and tooltips. A live run's box to copy has code_view's bar, but draws its own lines, since code_view's would wrap a name at its hyphen. These were left out:
 
 - **undo**, since undoing a restart on the page wouldn't undo it on the server, and could lead to a second one. A wrong report is corrected by another report.
 - **shortcuts**, since a key that was meant for a terminal mustn't confirm a step.

@@ -1,5 +1,5 @@
 import test_tabs { css, open_tab, role }
-import ./steps { fill_in_without_trial, go_on, noon_peak, steady, text }
+import ./steps { do_batch, fill_in_without_trial, go_on, noon_peak, steady, text }
 
 with test_tabs
 
@@ -44,4 +44,27 @@ test "a run or a rehearsal opens at the top of the page" {
   expect tab.bounding_box(css("h1")).y < 0.0
   tab.click(start)
   expect tab.bounding_box(css(".top")).y == 0.0
+}
+
+test "the example in README.md works as shown" {
+  set_time_limit(2m)
+  tab = open_tab("/")
+  tab.type("Servers", "a1, A, 100\na2, A, 100\nb1, B, 100\nb2, B, 100\nc1, C, 100\nc2, C, 100")
+  tab.type("Expected traffic", "0:00, 240")
+  expect text(tab, "p.warning").starts_with("There are no figures between")
+  tab.type("Reserve", "25")
+  expect text(tab, ".outlook") == "From 09:00, it would take 3 batches, and finish at 10:30."
+  tab.click("Rehearse")
+  expect text(tab, ".members .name, .needed-now dt + dd") == "a1 | b1 | 300"
+  do_batch(tab)
+  for label in ["Skip the wait", "Approve"] { go_on(tab, label) }
+
+  expect text(tab, ".clock, .members .name") == "09:41 | a2 | b2 | c1"
+  do_batch(tab)
+  tab.click("Skip the wait")
+  expect text(tab, ".clock, .members .name") == "09:59 | c2"
+  do_batch(tab)
+  tab.click("Skip the wait")
+  expect text(tab, ".clock, .headline") == "10:30 | The run is complete"
+  expect tab.is_visible("Download the report")
 }
