@@ -46,6 +46,22 @@ test "the plan follows the servers, the reserve and the starting time" {
   expect tab.count(css(".outlook")) == 0
 }
 
+test "the plan for two thousand servers follows their slow racks" {
+  set_time_limit(10m)
+  (slow_count, slow_minutes, finish) =
+    each((0, 40, "14:02"), (5, 40, "14:22"), (5, 10, "14:02"), (25, 90, "16:02"))
+  tab = open_tab("/")
+
+  // With the servers given last, the large plan is only made once.
+  tab.click("Clear Servers")
+  tab.type("Slow racks", List.filled_by(slow_count, i => "r{i + 1}").join(", "))
+  tab.type("They warm in", "{slow_minutes}")
+  servers = List.filled_by(2000, i => "s{i}, r{i / 40}, {1500 + i % 3 * 500}")
+  tab.paste("Servers", servers.join("\n"))
+  expect text(tab, ".outlook")
+    == "From 09:00, it would take 169 batches, and finish at {finish} tomorrow."
+}
+
 test "a real run doesn't start on a bad setting, or unasked on the example" {
   tab = open_tab("/")
   tab.type("Warming up", each("0", "", "soon"))
