@@ -206,6 +206,8 @@ In site/src, rules/ is the planner, input/ reads what's typed or pasted, and ses
 
 Tests lie beside their subjects. The page's tests share the steps in steps.tests, and old_saves.tests has what earlier releases saved. Spec functions and the tests' plain models repeat the code on purpose, so keep them apart from it.
 
+No test checks how fast the plan redraws. Most of that time goes to `Server.credit` and what it calls, where a call or two more can show. After a change there, time the old and new builds turn about in Chromium, with 2,000 servers, with slow racks and without.
+
 The page uses Stet's look, data_table, code_view, uploads, icons, dialog, toasts, tabs, menus and tooltips. A live run's box to copy has code_view's bar, but draws its own lines, since code_view's would wrap a name at its hyphen. These were left out:
 
 - **undo**, since undoing a restart on the page wouldn't undo it on the server, and could lead to a second one. A wrong report is corrected by another report.

@@ -14,7 +14,7 @@ pub Step is Json
 // How fast a server warms, which goes by its rack. A batch is slow if any of its servers is.
 pub type Speed = usual | slow
 
-pub fn slow_if(is_slow: Bool) -> Speed {
+pub inline fn slow_if(is_slow: Bool) -> Speed {
   if is_slow { :slow } else { :usual }
 }
 

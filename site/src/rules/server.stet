@@ -54,7 +54,9 @@ pub fn Server.is_given_up(self) -> Bool { @stage is :given_up(_) }
 pub fn Server.is_exception(self) -> Bool { @stage is :skipped | :resumed(_) | :given_up(_) }
 
 pub fn Server.is_slow(self, policy: Policy) -> Bool { policy.is_slow(@machine.rack) }
-pub fn Server.speed(self, policy: Policy) -> Speed { slow_if(@is_slow(policy)) }
+
+// A projection asks this millions of times. As calls, this and `slow_if` slow it by about a tenth.
+pub inline fn Server.speed(self, policy: Policy) -> Speed { slow_if(@is_slow(policy)) }
 
 pub fn Server.warm_up(self, policy: Policy) -> Length {
   claim result
